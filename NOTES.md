@@ -1,0 +1,51 @@
+# Notes
+
+## Open questions
+The brief is silent on these. Each says what the app does today.
+
+- **Is an allowance a hard limit?** Yes. But one district's withdrawal raises the others' travel, which can leave one of them over its allowance through no act of its own. The withdrawal goes through, that district and the manager are both shown the overrun, and the days can't be fixed until they fit.
+- **Who takes a leftover half day when remainders are equal?** The district that joined the outing later.
+- **Can a district withdraw once the truck has left, if the outing isn't closed yet?** No, since that would leave the others with its part. The manager can still correct its days.
+- **What if a closed outing is rained off?** Its charges stand, and it can't be reopened. The manager can raise the districts' allowances to make up for it.
+- **Is the year a calendar year?** Yes, and unused days don't carry over.
+- **May districts see each other's allowances?** No. They do see each other's days and shares in an outing.
+
+## Rules that must always hold
+Who may see and do what:
+- Nobody gets in without an invitation from a fleet manager, and a visitor sees nothing.
+- Everyone who is signed in sees the calendar, and each outing's days, shares and history.
+- Only a manager adds districts, sets allowances and says which district an engineer works for.
+- Only a manager posts, edits, closes or cancels an outing.
+- An engineer reserves and withdraws days only for their own district, and only before the day that the truck leaves. A manager can do so for any district until the outing is closed.
+- A district's allowance is seen only by its own engineers and the managers.
+- Only managers see people's email addresses.
+
+The truck:
+- The truck is never on two outings on the same day.
+- No day is reserved twice, and no travel day is reserved for work.
+- An outing's travel days don't change while anyone has days in it.
+
+Travel:
+- An outing's travel is shared in whole half days that add up to it exactly.
+- Each share is in proportion to the district's working days, rounded down, and the half days left over go to the largest remainders.
+- A district that works fewer days never pays more travel than one that works more.
+- Joining an outing never costs more than going alone.
+- Once an outing is closed, nothing in it changes. Its shares are fixed, and nobody can withdraw.
+
+Allowances:
+- No district can reserve its way past its allowance, counting its working days and its shares of travel as they then stand.
+- What closed outings have charged a district in a year is never more than its allowance.
+
+History:
+- Every change to an outing is recorded with who made it, and the record is never altered.
+
+## Other rules
+- An outing is some whole days of travel out, at least one working day, and some whole days of travel back. Any day of the week can be one of those.
+- An outing lasts up to 60 days, and lies within one year, whose allowances it's charged to.
+- An outing has to leave after today when it's posted or moved.
+- Going alone means the same working days and all of the outing's travel.
+- A district with no allowance for a year has none to spend.
+- A district that's over its allowance can still make any change that doesn't raise its charge.
+- A district keeps its place in the order of joining when it changes its days, and loses it when it withdraws.
+- An outing that nobody has joined can't be closed, only canceled. A canceled outing charges nobody, frees its dates, and stays on record.
+- Districts can be renamed but not removed, and no two have the same name.
