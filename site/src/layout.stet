@@ -1,0 +1,68 @@
+// What the screens share.
+import avatar { Avatar }
+import icons { Icon }
+import router
+import widgets/dialog
+import widgets/toasts
+import ../../src/account
+import ./sign_in { SignInAgain }
+
+// Goes around every screen.
+pub view Layout(children: view()) {
+  <title>"Days with the Bridge Truck"</title>
+  if Server.session_ended { <SignInAgain/> }
+
+  // An invisible screen keeps its typing and its scroll position.
+  <div class.signed-out={Server.session_ended}>children()</div>
+  <dialog.ConfirmDialog/>
+  <toasts.ToastList/>
+
+  // The last title wins, and the screen's may be private.
+  if Server.session_ended { <title>"Sign in again"</title> }
+}
+
+// Goes around the screens that a visitor can reach.
+pub view Entrance(children: view()) in Layout {
+  <main class="flow narrow entrance">
+    <p class="wordmark"><Icon name={icons.truck}/>"Days with the Bridge Truck"</p>
+    children()
+  </main>
+}
+
+// Goes around the screens that need an account.
+pub view Shell(children: view()) in Layout {
+  live me = await Server.account.me()
+
+  task live { await Server.follow_changes() }
+
+  <div class="shell">
+    <header>
+      <a class="brand" href="/"><Icon name={icons.truck}/>"Bridge Truck"</a>
+      <nav>
+        <a href="/" aria-current={if_in_section("")}><Icon name={icons.map}/>"Districts"</a>
+        if @me.is_manager {
+          <a href="/people" aria-current={if_in_section("people")}>
+            <Icon name={icons.users}/>"People"
+          </a>
+        }
+      </nav>
+      <div class="row">
+        <a class="row own-account" href="/account" aria-label="Your account">
+          <Avatar name={@me.name}/>
+          <span class="wide-only">{@me.name}</span>
+        </a>
+        // This waits for unfinished saves itself, and holds even if the tab is closed meanwhile.
+        <button class="ghost small" on.click={Server.sign_out("/")}>"Sign out"</button>
+      </div>
+    </header>
+    <main class="flow">children()</main>
+  </div>
+}
+
+fn if_in_section(section: Str) -> Literal? {
+  if (router.segments().first() else "") == section { "page" } else { none }
+}
+
+// An input and its label. If what's typed is refused, Stet puts the reason after the label, inside
+// the div.
+pub view Field(label: Str, ...input) {<div><label>{label} <input .../></label></div>}

@@ -1,0 +1,6 @@
+// Who may see and do what. Queries and mutations ask these functions, and don't test the user
+// themselves. The exports that are only for fleet managers take `Staff`, which tests that.
+import server/backend { User }
+import ./roles
+
+pub fn is_manager(user: User) -> Bool { roles.with_rank(user.role) is :manager }

@@ -1,0 +1,46 @@
+// The districts that share the truck.
+import calls { Edit }
+import unicode
+import server/backend { Staff, Tx, User }
+import ./state { State }
+
+pub type DistrictName = state.DistrictName
+
+pub data District { key id: Text, name: DistrictName, number: Int }
+
+pub fn get(db: State, id: Str) -> District {
+  saved = db.districts.get(id) else fail calls.not_found("There's no such district.")
+  District { id, name: saved.name, number: saved.number }
+}
+
+// Gives them in the order that they were added.
+export query list(_: User, db: State) -> List<District> {
+  db.districts.all().keys().map(id => get(db, id))
+}
+
+export mutation add(_: Staff, edit db: State, edit tx: Tx, name: DistrictName) -> Text {
+  id = tx.new_id()
+  check_name_is_free(db, id, name)
+  db.districts.insert(id, state.District { name, number: db.districts.size() })
+  id
+}
+
+export mutation rename(
+  _: Staff,
+  edit db: State,
+  id: Text,
+  change: Edit<DistrictName>,
+) -> DistrictName {
+  district = get(db, id)
+  name = change.over(district.name)
+  check_name_is_free(db, id, name)
+  db.districts.put(id, state.District { name, number: district.number })
+  name
+}
+
+fn check_name_is_free(db: State, id: Str, name: Str) {
+  (holder_id, holder) = db.districts.find(it => it.name, unicode.name_key(name)) else return
+  if holder_id != id {
+    fail calls.invalid("There's already a district called {holder.name}.", field: "name")
+  }
+}

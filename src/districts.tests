@@ -1,0 +1,30 @@
+import test_tabs { css }
+import server/scenarios
+import ./account { joined, signed_in }
+import ./main { play }
+
+test "a manager adds districts, but not two with the same name" with scenarios, test_tabs {
+  play(() => {
+    tab = signed_in("manager").open_tab("/")
+    for name in ["North", "Coast", " north"] {
+      tab.type("New district", name)
+      tab.click("Add district")
+    }
+
+    expect tab.is_visible("There's already a district called North.")
+    expect tab.texts(css("main li")) == ["North", "Coast"]
+  })
+}
+
+test "a district can be renamed, but not to another's name or by an engineer" with scenarios {
+  play(() => {
+    (manager, ann) = (signed_in("manager"), joined("ann"))
+    north = manager.send(Server.districts.add("north"))
+    _ = manager.send(Server.districts.add("Coast"))
+    _ = manager.send(Server.districts.rename(north, Edit.of("north", "North")))
+    to_coast = Server.districts.rename(north, Edit.of("North", "COAST"))
+    expect manager.send(to_coast) fails e and e.message.contains("already a district called Coast")
+    expect ann.send(to_coast) fails e and e.kind is :forbidden
+    expect ann.send(Server.districts.list()).map(it => Text(it.name)) == ["North", "Coast"]
+  })
+}

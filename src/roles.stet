@@ -1,0 +1,14 @@
+// Each account has one role, which is saved as its rank (`user.role`). An export that takes `Staff`
+// in place of `User` refuses everyone but a fleet manager.
+
+pub type Role = engineer | manager
+
+// The gap is for roles that are added later, since a saved rank can't change its meaning.
+pub table Role.rank(self) -> Int {
+  :engineer => 0
+  :manager  => 5
+}
+
+pub fn with_rank(rank: Int) -> Role {
+  if rank >= Role.manager.rank() { :manager } else { :engineer }
+}

@@ -1,0 +1,20 @@
+// The tests behind `State.rules` and `State.invariants`, which say in words what each one is for.
+// Each compares the State before a change with the State after it, and reads only what changed.
+import server/saved_state { Tx }
+import ./roles { Role }
+import ./state { State }
+
+fn is_by_manager(tx: Tx) -> Bool { tx.role >= Role.manager.rank() }
+
+// ## People and districts
+
+pub fn names_are_own(before: State, after: State, tx: Tx) -> Bool {
+  after.names.all_changes(before.names, (id, _, _) => id == tx.user_id or is_by_manager(tx))
+}
+
+pub fn manager_keeps_districts(before: State, after: State, tx: Tx) -> Bool {
+  after.districts.all_changes(
+    before.districts,
+    (_, _, now) => is_by_manager(tx) and now is not none,
+  )
+}

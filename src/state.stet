@@ -1,0 +1,66 @@
+// What the server saves, and the rules that it follows. Rows are held in memory, and each change is
+// synced to a log on disk before the reply is sent.
+import unicode
+import server/members
+import server/saved_state
+import server/store
+import ./roles { Role }
+import ./rules
+
+// A form shows the message that follows each `where`.
+pub type UserName = Text
+  where not it.is_blank() and it.char_count() <= 100, "Enter a name of up to 100 characters."
+
+pub type DistrictName = Text
+  where not it.is_blank() and it.char_count() <= 40, "Enter a name of up to 40 characters."
+
+// `number` counts the districts in the order that they were added, and picks each one's color.
+pub data District { name: DistrictName, number: Int }
+
+pub data DistrictIndexes { name: store.Index<Text> }
+
+pub DistrictIndexes is store.Indexes<Text, District> {
+  fn add_keys(edit self, _id: Text, district: District) {
+    @name.add_unique(unicode.name_key(district.name))
+  }
+}
+
+pub type State {
+  // By user id. Show these to others, and not email addresses.
+  pub names: store.Table<Text, UserName> = store.Table(),
+  pub districts: store.Table<Text, District, store.InMemory, DistrictIndexes> = store.Table(),
+}
+
+pub State is store.Tables
+
+pub const database = saved_state.Database<State>.new()
+
+// Users sign in with an email address that they've shown is theirs. Their session is in a cookie.
+pub const store_options: saved_state.Options = saved_state.Options {
+  members: members.Options {
+    token_transport: :cookie,
+    names: :confirmed_emails,
+    top_role: Role.manager.rank(),  // So that a manager who leaves can be removed by another.
+  },
+}
+
+pub State is saved_state.Stored {
+  keeps_members = true
+  keeps_jobs = true
+  staff_role = Role.manager.rank()
+
+  // This runs after every change, whichever mutation or job made it. If a rule is broken, nothing
+  // is saved. Each `proved require` has `stet prove` show that no mutation breaks that rule.
+  fn rules(before: State, after: State, edit tx: saved_state.Tx) {
+    // A new table won't compile until it's listed here, as a reminder to give it a rule.
+    State { names: _, districts: _ } = after
+
+    tx.guard_rule("only a manager names someone else", rules.names_are_own(before, after, tx))
+
+    kept_districts = tx.keeps_rule(
+      "only a manager adds or renames a district, and none is removed",
+      rules.manager_keeps_districts(before, after, tx),
+    )
+    proved require kept_districts
+  }
+}
