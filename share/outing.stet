@@ -1,0 +1,145 @@
+// An outing, the days that districts have reserved in it, and what each is charged. Everyone who is
+// signed in may see all of this, so the server sends it to the page as it's saved.
+import time { Date }
+import ./half_days { HalfDays }
+import ./plan { Note, Plan }
+import ./sharing
+
+// One district's days in an outing. `work` says which bridges they're for.
+pub data Booking { district_id: Text, days: List<Date>, work: Note = "" }
+  where not days.is_empty(), every i in 1..days.size { days[i - 1] < days[i] }
+
+// Closing saves each booking's share of the travel, so that nothing is ever worked out again.
+pub type Status = open | closed(shares: List<HalfDays>) | canceled
+
+// The bookings are in the order that the districts joined.
+pub data Outing { plan: Plan, bookings: List<Booking> = [], status: Status = :open }
+  where bookings.all(booking => booking.days.all(day => plan.is_working_day(day))),
+    are_apart(bookings),
+    status is not :closed(shares)
+      or (shares.size == bookings.size and shares.sum(share => Int(share)) == Int(plan.travel()))
+
+// No district is there twice, and no day is reserved twice.
+fn are_apart(bookings: [Booking]) -> Bool {
+  every i, one in bookings {
+    every j, other in bookings {
+      i == j
+        or (one.district_id != other.district_id and not one.days.any(day => other.days.has(day)))
+    }
+  }
+}
+
+// ## Days
+
+pub fn Outing.booking_of(self, district_id: Str) -> read Booking? {
+  @bookings.first_where(booking => booking.district_id == district_id)
+}
+
+pub fn Outing.booking_on(self, day: Date) -> read Booking? {
+  @bookings.first_where(booking => booking.days.has(day))
+}
+
+pub fn Outing.free_days(self) -> List<Date> {
+  @plan.working_days().filter(day => @booking_on(day) is none)
+}
+
+// Whether the day is one that this district has, or could have.
+pub fn Outing.is_free_for(self, district_id: Str, day: Date) -> Bool {
+  @plan.is_working_day(day)
+    and @bookings.all(booking => booking.district_id == district_id or not booking.days.has(day))
+}
+
+pub fn Outing.bookings_except(self, district_id: Str) -> List<Booking> {
+  @bookings.filter(booking => booking.district_id != district_id)
+}
+
+// ## Changes
+
+// A district that had days already keeps its place, and a new one goes last.
+pub fn Outing.with_booking(self, booking: Booking) -> Outing {
+  require @status is :open and booking.days.all(day => @is_free_for(booking.district_id, day))
+  claim result.plan == @plan and result.status is :open and result.bookings.has(booking)
+  claim result.bookings_except(booking.district_id) == @bookings_except(booking.district_id)
+
+  var bookings = copy @bookings
+  match bookings.find_where(it => it.district_id == booking.district_id) {
+    some(place) => bookings[place] = booking
+    none => bookings.push(booking)
+  }
+
+  Outing { plan: @plan, bookings }
+}
+
+pub fn Outing.without(self, district_id: Str) -> Outing {
+  require @status is :open
+  claim result.plan == @plan and result.status is :open and result.booking_of(district_id) is none
+  claim result.bookings_except(district_id) == @bookings_except(district_id)
+
+  Outing { plan: @plan, bookings: @bookings_except(district_id) }
+}
+
+// Closing fixes the shares just as they stood.
+pub fn Outing.closed(self) -> Outing {
+  require @status is :open and not @bookings.is_empty()
+  claim result.plan == @plan and result.bookings == @bookings
+  claim result.status is :closed(shares) and shares == @shares()
+
+  Outing { ..self, status: :closed(@shares()) }
+}
+
+// ## Charges
+
+// What an outing costs one district. `saved` is the travel that it's spared by not going alone.
+pub data Charge { work: HalfDays, travel: HalfDays, saved: HalfDays }
+
+pub fn Charge.total(self) -> HalfDays { @work + @travel }
+
+pub fn Charge.total_alone(self) -> HalfDays { @total() + @saved }
+
+// Gives each booking's share of the travel. While the outing is open, they're only estimates.
+pub fn Outing.shares(self) -> List<HalfDays> {
+  claim result.size == @bookings.size
+  claim if @status is not :canceled and not @bookings.is_empty() {
+    result.sum(share => Int(share)) == Int(@plan.travel())
+  }
+
+  match @status {
+    :closed(shares) => shares
+    :open if not @bookings.is_empty() =>
+      sharing.split(@plan.travel(), @bookings.map(booking => Int(booking.days.size)))
+    else => List.filled(@bookings.size, HalfDays(0))
+  }
+}
+
+// Returns none if the district has no days in the outing, or it has been canceled.
+pub fn Outing.charge_to(self, district_id: Str) -> Charge? {
+  claim (result is none) == (@status is :canceled or @booking_of(district_id) is none)
+  claim if result is some(charge) {
+    any i, booking in @bookings {
+      booking.district_id == district_id
+        and Int(charge.work) == 2 * booking.days.size
+        and charge.travel == @shares()[i]
+        and charge.saved == @plan.travel() - charge.travel
+    }
+  }
+
+  if @status is :canceled { return none }
+  place = try @bookings.find_where(booking => booking.district_id == district_id)
+  travel = @shares()[place]
+  Charge {
+    work: half_days.of_days(@bookings[place].days.size),
+    travel,
+    saved: @plan.travel() - travel,
+  }
+}
+
+// What a district that hasn't joined would be charged for this many days, if it joined now. Returns
+// none if there aren't that many free.
+pub fn Outing.quote(self, day_count: Int) -> Charge? {
+  require @status is :open and day_count > 0
+
+  free = @free_days()
+  if day_count > free.size { return none }
+  newcomer = Booking { district_id: "newcomer", days: free[..day_count] }
+  @with_booking(newcomer).charge_to(newcomer.district_id)
+}

@@ -1,0 +1,68 @@
+// These helpers are for the server's tests too.
+pub fn date(text: Str) -> Date { Date.parse(text) else panic("that isn't a date") }
+
+// The tests' outings are in April 2027. Scenes start a month before.
+pub fn april(day: Int) -> Date { Date.of(2027, 4, day) else panic("that isn't in April") }
+
+// It has 2 days out, 10 working days from the 7th to the 16th, and 2 days back.
+pub fn canyon_plan() -> Plan {
+  Plan { area: "Salt Canyon", leaves: april(5), returns: april(18), days_out: 2, days_back: 2 }
+}
+
+pub fn booking(district_id: Str, days: [Int]) -> Booking {
+  Booking { district_id, days: days.map(day => april(day)) }
+}
+
+fn shared_by_two() -> Outing {
+  Outing {
+    plan: canyon_plan(),
+    bookings: [booking("north", [7, 8, 9, 10, 11]), booking("coast", [13, 14, 15])],
+  }
+}
+
+fn districts_of(outing: Outing) -> List<Text> { outing.bookings.map(it => copy it.district_id) }
+
+test "only the days between the travel can be reserved, and by one district each" {
+  outing = shared_by_two()
+  expect outing.free_days() == [april(12), april(16)]
+  expect not outing.is_free_for("north", april(each(4, 5, 6, 13, 17, 18, 19)))
+  expect outing.is_free_for("north", april(each(7, 12, 16)))
+}
+
+test "a district is charged its working days and its share, and saves the rest of the travel" {
+  outing = shared_by_two()
+  expect outing.charge_to("north") == Charge { work: 10, travel: 5, saved: 3 }
+  expect outing.charge_to("coast") == Charge { work: 6, travel: 3, saved: 5 }
+  expect outing.charge_to("hills") is none
+  expect outing.without("north").charge_to("coast") == Charge { work: 6, travel: 8, saved: 0 }
+}
+
+test "a canceled outing charges nobody" {
+  expect Outing { ..shared_by_two(), status: :canceled }.charge_to("north") is none
+}
+
+test "a closed outing charges the shares that were saved" {
+  expect shared_by_two().closed().status == :closed([5, 3])
+  expect Outing { ..shared_by_two(), status: :closed([1, 7]) }.charge_to("north")?.travel
+    == HalfDays(1)
+}
+
+test "a district keeps its place when it changes its days, and loses it when it withdraws" {
+  fewer = booking("north", [7])
+  expect districts_of(shared_by_two().with_booking(fewer)) == ["north", "coast"]
+  expect districts_of(shared_by_two().without("north").with_booking(fewer)) == ["coast", "north"]
+}
+
+test "a quote is what a newcomer would be charged" {
+  outing = shared_by_two()
+  expect outing.quote(2) == Charge { work: 4, travel: 2, saved: 6 }
+  expect outing.quote(2) == outing.with_booking(booking("hills", [12, 16])).charge_to("hills")
+  expect outing.quote(3) is none
+  expect Outing { plan: canyon_plan() }.quote(3) == Charge { work: 6, travel: 8, saved: 0 }
+}
+
+test "outings overlap if they have even one day in common" {
+  later = Plan { ..canyon_plan(), leaves: april(18), returns: april(30) }
+  expect canyon_plan().overlaps(later) and later.overlaps(canyon_plan())
+  expect not canyon_plan().overlaps(Plan { ..later, leaves: april(19) })
+}
