@@ -3,7 +3,7 @@ import server/scenarios { anonymous }
 import server/two_worlds
 import ./account { joined, signed_in }
 import ./main { play }
-import ./people { invited }
+import ./people { in_new_district, invited }
 
 // This fails if a user can see or change what's another's, or use what's only for managers. It
 // finds each export by itself. Whatever the app means to share is listed here.
@@ -21,12 +21,12 @@ test "each route keeps users apart" with scenarios {
 test "only a manager can tell what someone's email address is" with scenarios {
   set_time_limit(5m)
   two_worlds.run(play, worlds => {
-    (manager, (bo, _)) = (signed_in("manager"), invited("bo"))
+    (manager, bo, job) = (signed_in("manager"), joined("bo"), in_new_district("North"))
     _ = worlds.secretly_either(
       owner: manager,
       outsiders: [bo, anonymous()],
-      () => manager.post_call(Server.people.invite("Ann", "ann@example.com", :engineer)),
-      () => manager.post_call(Server.people.invite("Ann", "amy@example.com", :engineer)),
+      () => manager.post_call(Server.people.invite("Ann", "ann@example.com", job)),
+      () => manager.post_call(Server.people.invite("Ann", "amy@example.com", job)),
     )
   })
 }

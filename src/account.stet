@@ -4,16 +4,22 @@ import server/backend { Password, Session, User }
 import ../share/joining { anyone_may_join }
 import ./access
 import ./account_mail
+import ./districts
 import ./state { database, State }
 
 pub type UserName = state.UserName
 
 pub fn name_of(db: State, user_id: Str) -> Text { db.names.get(user_id) else "" }
 
-pub data Me { name: Text, is_manager: Bool }
+// A manager has no district.
+pub data Me { name: Text, is_manager: Bool, district: districts.District? }
 
 export query me(user: User, db: State) -> Me {
-  Me { name: name_of(db, user.id), is_manager: access.is_manager(user) }
+  Me {
+    name: name_of(db, user.id),
+    is_manager: access.is_manager(user),
+    district: districts.of_engineer(db, user.id),
+  }
 }
 
 // The page calls this twice: the first call mails a code, and the second brings it. Without that, a

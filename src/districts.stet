@@ -13,6 +13,8 @@ pub fn get(db: State, id: Str) -> District {
   District { id, name: saved.name, number: saved.number }
 }
 
+pub fn of_engineer(db: State, user_id: Str) -> District? { get(db, try db.engineers.get(user_id)) }
+
 // Gives them in the order that they were added.
 export query list(_: User, db: State) -> List<District> {
   db.districts.all().keys().map(id => get(db, id))

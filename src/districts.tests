@@ -18,8 +18,8 @@ test "a manager adds districts, but not two with the same name" with scenarios, 
 
 test "a district can be renamed, but not to another's name or by an engineer" with scenarios {
   play(() => {
-    (manager, ann) = (signed_in("manager"), joined("ann"))
-    north = manager.send(Server.districts.add("north"))
+    (manager, ann) = (signed_in("manager"), joined("north"))
+    north = copy manager.send(Server.districts.list())[0].id
     _ = manager.send(Server.districts.add("Coast"))
     _ = manager.send(Server.districts.rename(north, Edit.of("north", "North")))
     to_coast = Server.districts.rename(north, Edit.of("North", "COAST"))

@@ -9,6 +9,7 @@ import server/password_reset
 import ./account
 import ./account { UserName }
 import ./account_mail
+import ./districts { District }
 import ./roles
 import ./roles { Role }
 import ./state { database, State }
@@ -25,22 +26,27 @@ pub fn add_first_manager() {
   )
 }
 
+pub type Job = engineer(Text) | manager  // An engineer's has the id of their district.
+
 pub data Person {
   key id: Text,
   name: Text,
   email: Text,
   role: Role,
+  district: District?,
   is_invited: Bool,
   is_disabled: Bool,
   may_change: Bool,
 }
 
 export query list(staff: Staff) -> List<Person> {
+  db = database.state()
   database.members().list().items.map(member => Person {
     id: member.id,
-    name: account.name_of(database.state(), member.id),
+    name: account.name_of(db, member.id),
     email: member.name,
     role: roles.with_rank(member.role),
+    district: districts.of_engineer(db, member.id),
     is_invited: member.invited,
     is_disabled: member.disabled,
     may_change: member.id != staff.id,
@@ -50,18 +56,31 @@ export query list(staff: Staff) -> List<Person> {
 // Adds a member, and mails them a link. Until they've used it, inviting them again sends a new one.
 // Checking the mail settings needs a port, which a transaction can't use. So this returns `After`,
 // and Invitation's `save` is the transaction.
-export mutation invite(_: Staff, name: UserName, email: Text, role: Role) -> After<Invitation, ()> {
+export mutation invite(_: Staff, name: UserName, email: Text, job: Job) -> After<Invitation, ()> {
   account_mail.check_can_send()
-  After(Invitation { name, email, role })
+  After(Invitation { name, email, job })
 }
 
-data Invitation { name: UserName, email: Text, role: Role }
+data Invitation { name: UserName, email: Text, job: Job }
 
 Invitation is backend.Change {
   fn save(self, staff: Staff, edit db: State, edit tx: Tx) {
     member = password_reset.invite(edit tx, @email, members.as_staff(staff), database)
-    members.set_role(edit tx, member.id, @role.rank(), members.as_staff(staff), database)
+    give_job(staff, edit db, edit tx, member.id, @job)
     db.names.put(member.id, @name)
+  }
+}
+
+export mutation set_job(staff: Staff, edit db: State, edit tx: Tx, id: Text, job: Job) {
+  give_job(staff, edit db, edit tx, id, job)
+}
+
+fn give_job(staff: Staff, edit db: State, edit tx: Tx, id: Str, job: Job) {
+  role = if job is :manager { Role.manager } else { Role.engineer }
+  members.set_role(edit tx, id, role.rank(), members.as_staff(staff), database)
+  match job {
+    :engineer(district_id) => db.engineers.put(id, districts.get(db, district_id).id)
+    :manager => db.engineers.remove(id)
   }
 }
 
@@ -69,10 +88,7 @@ Invitation is backend.Change {
 export mutation withdraw(staff: Staff, edit db: State, edit tx: Tx, id: Text) {
   members.withdraw_invitation(edit tx, id, members.as_staff(staff), database)
   db.names.remove(id)
-}
-
-export mutation set_role(staff: Staff, edit _db: State, edit tx: Tx, id: Text, role: Role) {
-  members.set_role(edit tx, id, role.rank(), members.as_staff(staff), database)
+  db.engineers.remove(id)
 }
 
 // For someone who has left. They're signed out and can't sign in, and their rows stay.

@@ -1,17 +1,22 @@
-import test_tabs { open_tab }
+import test_tabs { css, open_tab }
 import server/scenarios { TestClient, anonymous, checkpoint }
 import ./account { mailed_code, signed_in }
 import ./main { play }
 import ./people
 import ./reset
-import ./roles { Role }
+import ./districts
 
 // Returns someone whom the manager has invited, and their account's id.
-pub fn invited(name: Str, role: Role = :engineer) -> (TestClient, Text) {
+pub fn invited(name: Str, job: Job) -> (TestClient, Text) {
   (manager, since) = (signed_in("manager"), checkpoint())
-  manager.send(Server.people.invite(name, "{name}@example.com", role))
+  manager.send(Server.people.invite(name, "{name}@example.com", job))
   anonymous().send(Server.reset.set_password(mailed_code(name, since), "a-password"))
   (signed_in(name), id_of(manager, name))
+}
+
+// Returns the job of an engineer in a district that this adds.
+pub fn in_new_district(name: Str) -> Job {
+  :engineer(signed_in("manager").send(Server.districts.add(name)))
 }
 
 fn id_of(manager: TestClient, name: Str) -> Text {
@@ -21,29 +26,49 @@ fn id_of(manager: TestClient, name: Str) -> Text {
 
 test "a manager invites another, demotes them, and disables them" with scenarios, test_tabs {
   play(() => {
+    _ = in_new_district("North")
     (office, since) = (signed_in("manager").open_tab("/account"), checkpoint())
     office.click("People")
+    office.click("Invite someone")
     office.type("Their name", "ann")
     office.type("Their email", "ann@example.com")
-    office.type("Their role", "manager")
-    office.click("Invite")
+    office.type("Their job", "Fleet manager")
+    office.click("Send invitation")
     anonymous().send(Server.reset.set_password(mailed_code("ann", since), "a-password"))
 
     ann = signed_in("ann")
     expect ann.send(Server.people.list()).size == 2
-    office.click("Make ann@example.com engineer")
+    office.click("Change ann@example.com")
+    office.click("Make engineer for North")
+    expect ann.send(Server.account.me()).district?.name == "North"
     expect ann.send(Server.people.list()) fails e and e.kind is :forbidden
-    office.click("Disable ann@example.com")
+    office.click("Change ann@example.com")
+    office.click("Disable account")
     expect ann.send(Server.people.list()) fails e and e.kind is :signed_out
+  })
+}
+
+test "an engineer is invited to a district, and listed with it" with scenarios, test_tabs {
+  play(() => {
+    _ = (in_new_district("North"), in_new_district("Coast"))
+    office = signed_in("manager").open_tab("/people")
+    office.click("Invite someone")
+    office.type("Their name", "Bo")
+    office.type("Their email", "bo@example.com")
+    office.type("Their district", "Coast")
+    office.click("Send invitation")
+    expect office.texts(css("tbody td"))[..4]
+      == ["Bo", "bo@example.com", "Engineer, Coast", "Invited"]
   })
 }
 
 test "an engineer can't invite anyone, give a role, or disable an account" with scenarios {
   play(() => {
-    ((ann, ann_id), (_, bo_id)) = (invited("ann"), invited("bo"))
-    inviting = Server.people.invite("cy", "cy@example.com", :engineer)
+    job = in_new_district("North")
+    ((ann, ann_id), (_, bo_id)) = (invited("ann", job), invited("bo", job))
+    inviting = Server.people.invite("cy", "cy@example.com", job)
     expect ann.send(inviting) fails e and e.kind is :forbidden
-    expect ann.send(Server.people.set_role(ann_id, :manager)) fails e and e.kind is :forbidden
+    expect ann.send(Server.people.set_job(ann_id, :manager)) fails e and e.kind is :forbidden
     expect ann.send(Server.people.set_disabled(bo_id, true)) fails e and e.kind is :forbidden
   })
 }

@@ -18,3 +18,7 @@ pub fn manager_keeps_districts(before: State, after: State, tx: Tx) -> Bool {
     (_, _, now) => is_by_manager(tx) and now is not none,
   )
 }
+
+pub fn manager_places_engineers(before: State, after: State, tx: Tx) -> Bool {
+  after.engineers.all_changes(before.engineers, (_, _, _) => is_by_manager(tx))
+}

@@ -6,6 +6,9 @@ import ./state { District }
 fn starting_state() -> State {
   var db = State {}
   db.districts.insert("north", District { name: "North", number: 0 })
+  db.districts.insert("coast", District { name: "Coast", number: 1 })
+  db.engineers.insert("ann", "north")
+  db.engineers.insert("bo", "coast")
   db
 }
 
@@ -38,4 +41,10 @@ test "only a manager adds or renames a district, and nobody removes one" {
   expect is_allowed("manager", db => db.districts.put(id, district))
   expect breaks("renames a district", "ann", db => db.districts.put(id, district))
   expect breaks("none is removed", "manager", db => db.districts.remove("north"))
+}
+
+test "only a manager says which district an engineer works for" {
+  expect is_allowed("manager", db => db.engineers.put("ann", "coast"))
+  expect breaks("which district", each("ann", "bo"), db => db.engineers.put("ann", "coast"))
+  expect breaks("which district", "bo", db => db.engineers.remove("ann"))
 }

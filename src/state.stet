@@ -29,6 +29,7 @@ pub type State {
   // By user id. Show these to others, and not email addresses.
   pub names: store.Table<Text, UserName> = store.Table(),
   pub districts: store.Table<Text, District, store.InMemory, DistrictIndexes> = store.Table(),
+  pub engineers: store.Table<Text, Text> = store.Table(),  // each one's district, by user id
 }
 
 pub State is store.Tables
@@ -53,7 +54,7 @@ pub State is saved_state.Stored {
   // is saved. Each `proved require` has `stet prove` show that no mutation breaks that rule.
   fn rules(before: State, after: State, edit tx: saved_state.Tx) {
     // A new table won't compile until it's listed here, as a reminder to give it a rule.
-    State { names: _, districts: _ } = after
+    State { names: _, districts: _, engineers: _ } = after
 
     tx.guard_rule("only a manager names someone else", rules.names_are_own(before, after, tx))
 
@@ -62,5 +63,11 @@ pub State is saved_state.Stored {
       rules.manager_keeps_districts(before, after, tx),
     )
     proved require kept_districts
+
+    kept_engineers = tx.keeps_rule(
+      "only a manager says which district an engineer works for",
+      rules.manager_places_engineers(before, after, tx),
+    )
+    proved require kept_engineers
   }
 }

@@ -1,73 +1,140 @@
 // The managers' list of accounts. For anyone else the query is refused, and they get the error
 // page.
+import fields
+import icons { Icon }
+import extra/data_table { DataTable }
+import widgets/menus
+import widgets/toasts
+import ../../src/districts { District }
 import ../../src/people { Person }
-import ../../src/roles { Role }
-import ./layout { Field, Shell }
+import ./layout { Field, FormDialog, Shell }
+
+data Row { name: Text, email: Text, job: Text, status: Text, person: Person }
+Row is fields.Fields
+
+fn row_for(person: Person) -> Row {
+  job = match (person.role, person.district) {
+    (:manager, _) => "Fleet manager"
+    (:engineer, some(district)) => "Engineer, {district.name}"
+    (:engineer, none) => "Engineer"
+  }
+
+  status = if person.is_disabled {
+    "Disabled"
+  } else if person.is_invited {
+    "Invited"
+  } else {
+    "Active"
+  }
+
+  Row { name: person.name, email: person.email, job, status, person }
+}
 
 view PeopleScreen() at "/people" in Shell {
   live everyone = await Server.people.list()
+  live all_districts = await Server.districts.list()
+  live columns = [
+    data_table.column("name", "Name"),
+    data_table.column("email", "Email"),
+    data_table.column("job", "Job", filter: true),
+    data_table.column("status", "Status"),
+    data_table.actions_column("Actions"),
+  ]
+  live table =
+    data_table.table(@everyone.map(row_for), row => row.person.id, @columns, default_sort: "name")
+  var is_inviting = false
 
   <title>"People"</title>
-  <h1>"People"</h1>
-  <ul class="list">
-    for person in @everyone { <PersonRow person={person}/> }
-  </ul>
-  <h2>"Invite someone"</h2>
-  <form
-    class="card"
-    on.submit={
-      await Server.people.invite(form)
-      form.reset()
-    }
-  >
-    <Field label="Their name" name="name" required autocomplete="off"/>
-    <Field label="Their email" name="email" type="email" required autocomplete="off"/>
-    <label>
-      "Their role"
-      <select name="role">
-        for role in Role.all key role {
-          <option value={role}>{role.name}</option>
+  <header>
+    <hgroup>
+      <h1>"People"</h1>
+      <p>"Engineers reserve days for their own district. Managers run the calendar."</p>
+    </hgroup>
+    <button class="primary" on.click={@is_inviting = true}>"Invite someone"</button>
+  </header>
+  <DataTable table={@table} label="People">
+    view cell(row, field) {
+      match field {
+        "status" => <span
+          class="status"
+          class.success={row.status == "Active"}
+          class.warning={row.status == "Invited"}
+        >
+          {row.status}
+        </span>
+        "actions" => if row.person.may_change {
+          <PersonMenu person={row.person} all_districts={@all_districts}/>
         }
-      </select>
-    </label>
-    <p class="muted">"A manager can demote or disable any other manager, including you."</p>
-    <button class="primary">"Invite"</button>
-  </form>
+        else => "{@table.cell_text(row, field)}"
+      }
+    }
+  </DataTable>
+  if @is_inviting {
+    <InviteDialog all_districts={@all_districts} on.close={@is_inviting = false}/>
+  }
 }
 
-view PersonRow(person: Person) {
-  <li tabindex="-1">
-    <div>
-      "{person.name} ({person.email})"
-      <small>
-        {person.role.name}
-        if person.is_invited { ", invited" }
-      </small>
-    </div>
-    if person.may_change {
-      for role in Role.all.filter(it => it != person.role) key role {
-        <button
-          aria-label="Make {person.email} {role.name}"
-          on.click={await Server.people.set_role(person.id, role)}
-        >
-          "Make {role.name}"
-        </button>
-      }
-      verb = if person.is_disabled { "Enable" } else { "Disable" }
-      <button
-        aria-label="{verb} {person.email}"
-        on.click={await Server.people.set_disabled(person.id, not person.is_disabled)}
-      >
-        {verb}
-      </button>
-      if person.is_invited {
-        <button
-          aria-label="Delete {person.email}"
-          on.click={await Server.people.withdraw(person.id)}
-        >
-          "Delete"
-        </button>
-      }
+view PersonMenu(person: Person, all_districts: List<District>) {
+  <menus.Menu class="ghost icon small" aria-label="Change {person.email}">
+    view label() { <Icon name={icons.ellipsis}/> }
+    for district in all_districts if person.district?.id != district.id {
+      <menus.MenuItem on.click={await Server.people.set_job(person.id, :engineer(district.id))}>
+        "Make engineer for {district.name}"
+      </menus.MenuItem>
     }
-  </li>
+    if person.role is not :manager {
+      <menus.MenuItem on.click={await Server.people.set_job(person.id, :manager)}>
+        "Make fleet manager"
+      </menus.MenuItem>
+    }
+    <menus.MenuItem on.click={await Server.people.set_disabled(person.id, not person.is_disabled)}>
+      if person.is_disabled { "Enable account" } else { "Disable account" }
+    </menus.MenuItem>
+    if person.is_invited {
+      <menus.MenuItem on.click={await Server.people.withdraw(person.id)}>
+        "Withdraw invitation"
+      </menus.MenuItem>
+    }
+  </menus.Menu>
+}
+
+view InviteDialog(all_districts: List<District>, on.close) {
+  var is_manager = false
+
+  <FormDialog title="Invite someone" on.close={on.close()}>
+    <form
+      on.submit={
+        await Server.people.invite(form)
+        toasts.show("The invitation is on its way.", kind: :success)
+        await on.close()
+      }
+    >
+      <Field label="Their name" name="name" required autocomplete="off" autofocus/>
+      <Field label="Their email" name="email" type="email" required autocomplete="off"/>
+      <label>
+        "Their job"
+        <select name="job" on.change={@is_manager = value == "manager"}>
+          <option value="engineer">"District engineer"</option>
+          <option value="manager">"Fleet manager"</option>
+        </select>
+      </label>
+      if @is_manager {
+        <p class="muted">"A manager can demote or disable any other manager, including you."</p>
+      } else {
+        <label>
+          "Their district"
+          <select name="job.engineer" required>
+            <option value="">
+              if all_districts.is_empty() { "Add a district first" } else { "Choose one" }
+            </option>
+            for district in all_districts { <option value={district.id}>{district.name}</option> }
+          </select>
+        </label>
+      }
+      <footer>
+        <button type="button" on.click={on.close()}>"Cancel"</button>
+        <button class="primary">"Send invitation"</button>
+      </footer>
+    </form>
+  </FormDialog>
 }
