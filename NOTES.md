@@ -42,7 +42,7 @@ History:
 ## Other rules
 - An outing is some whole days of travel out, at least one working day, and some whole days of travel back. Any day of the week can be one of those.
 - An outing lasts up to 60 days, and lies within one year, whose allowances it's charged to.
-- An outing has to leave after today when it's posted or moved.
+- An outing can't be posted or moved to leave in the past.
 - Going alone means the same working days and all of the outing's travel.
 - A district with no allowance for a year has none to spend.
 - A district that's over its allowance can still make any change that doesn't raise its charge.

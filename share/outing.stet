@@ -1,5 +1,6 @@
 // An outing, the days that districts have reserved in it, and what each is charged. Everyone who is
 // signed in may see all of this, so the server sends it to the page as it's saved.
+import json { Json }
 import time { Date }
 import ./half_days { HalfDays }
 import ./plan { Note, Plan }
@@ -18,6 +19,13 @@ pub data Outing { plan: Plan, bookings: List<Booking> = [], status: Status = :op
     are_apart(bookings),
     status is not :closed(shares)
       or (shares.size == bookings.size and shares.sum(share => Int(share)) == Int(plan.travel()))
+
+pub Outing is Json
+
+// What a manager goes by when they close or cancel an outing.
+pub data Terms { plan: Plan, bookings: List<Booking> }
+
+pub fn Outing.terms(self) -> Terms { Terms { plan: @plan, bookings: @bookings } }
 
 // No district is there twice, and no day is reserved twice.
 fn are_apart(bookings: [Booking]) -> Bool {

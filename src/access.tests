@@ -13,6 +13,7 @@ test "each route keeps users apart" with scenarios {
     :shared("/_calls/account/join"),
     :shared("/_calls/reset/*"),
     :shared("/_calls/districts/list"),
+    :shared("/_calls/outings/*"),
   ])
 }
 
@@ -40,7 +41,9 @@ fn set_up_users(name: Str) -> Customer {
   Customer {
     people: [user],
     staff: [copy manager],  // They may see every user's data.
-    staff_only: ["/_calls/people/*", "/_calls/districts/add", "/_calls/districts/rename"],
+    staff_only: [
+      "/_calls/people/*", "/_calls/districts/add", "/_calls/districts/rename", "/_calls/planning/*",
+    ],
     refused: [(signed_out, "/_calls/account/me")],
     leavers: [(leaver, manager.new_call(Server.people.set_disabled(leaver_id, true)))],
   }

@@ -1,6 +1,7 @@
 // Joining, signing in, and a user's own account.
 import calls
-import server/backend { Password, Session, User }
+import time
+import server/backend { Now, Password, Session, User }
 import ../share/joining { anyone_may_join }
 import ./access
 import ./account_mail
@@ -11,14 +12,15 @@ pub type UserName = state.UserName
 
 pub fn name_of(db: State, user_id: Str) -> Text { db.names.get(user_id) else "" }
 
-// A manager has no district.
-pub data Me { name: Text, is_manager: Bool, district: districts.District? }
+// A manager has no district. `today` is the date in the region, wherever the user is.
+pub data Me { name: Text, is_manager: Bool, district: districts.District?, today: time.Date }
 
-export query me(user: User, db: State) -> Me {
+export query me(user: User, db: State, now: Now) -> Me {
   Me {
     name: name_of(db, user.id),
     is_manager: access.is_manager(user),
     district: districts.of_engineer(db, user.id),
+    today: db.today(now),
   }
 }
 

@@ -22,3 +22,27 @@ pub fn manager_keeps_districts(before: State, after: State, tx: Tx) -> Bool {
 pub fn manager_places_engineers(before: State, after: State, tx: Tx) -> Bool {
   after.engineers.all_changes(before.engineers, (_, _, _) => is_by_manager(tx))
 }
+
+// ## Outings
+
+pub fn manager_runs_outings(before: State, after: State, tx: Tx) -> Bool {
+  after.outings.all_changes(before.outings, (_, was, now) => {
+    is_by_manager(tx) or (was?.plan == now?.plan and was?.status == now?.status)
+  })
+}
+
+pub fn decisions_are_final(before: State, after: State) -> Bool {
+  after.outings.all_changes(before.outings, (_, was, now) => {
+    now is not none and (was is none or was?.status == :open)
+  })
+}
+
+pub fn history_is_kept(before: State, after: State, tx: Tx) -> Bool {
+  is_recorded = after.outings.all_changes(before.outings, (id, _, _) => {
+    after.history.count_under(id) > before.history.count_under(id)
+  })
+
+  is_recorded and after.history.all_changes(before.history, (_, was, now) => {
+    was is none and now?.user_id == tx.user_id
+  })
+}

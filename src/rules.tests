@@ -1,7 +1,9 @@
 // These tests break each rule on purpose. The mutations never do, so nothing else would notice if a
 // rule were weakened or removed.
 import server/saved_state
-import ./state { District }
+import ../share/outing { Outing, april, booking, canyon_plan }
+import ../share/plan { Plan }
+import ./state { District, HistoryEntry }
 
 fn starting_state() -> State {
   var db = State {}
@@ -9,7 +11,29 @@ fn starting_state() -> State {
   db.districts.insert("coast", District { name: "Coast", number: 1 })
   db.engineers.insert("ann", "north")
   db.engineers.insert("bo", "coast")
+  db.outings.insert("open", open_outing())
+  db.outings.insert("closed", closed_outing())
+  db.history.insert(("open", "0"), entry_by("manager"))
   db
+}
+
+fn open_outing() -> Outing {
+  Outing { plan: canyon_plan(), bookings: [booking("north", [7, 8]), booking("coast", [9, 10])] }
+}
+
+fn closed_outing() -> Outing {
+  later = Plan { ..canyon_plan(), leaves: april(20), returns: april(30) }
+  Outing { plan: later, bookings: [booking("north", [22]), booking("coast", [23])] }.closed()
+}
+
+fn entry_by(user_id: Str) -> HistoryEntry {
+  HistoryEntry { at: Moment.epoch(), user_id, event: :posted }
+}
+
+// Saves an outing with a record of the change, so that the rule about history is met.
+fn save(edit db: State, user_id: Str, id: Str, outing: Outing) {
+  db.outings.put(id, outing)
+  db.history.insert((id, "1"), entry_by(user_id))
 }
 
 // Says whether this edit breaks a rule with these words in its name. Everyone but "manager" is an
@@ -47,4 +71,51 @@ test "only a manager says which district an engineer works for" {
   expect is_allowed("manager", db => db.engineers.put("ann", "coast"))
   expect breaks("which district", each("ann", "bo"), db => db.engineers.put("ann", "coast"))
   expect breaks("which district", "bo", db => db.engineers.remove("ann"))
+}
+
+test "only a manager posts, edits, closes or cancels an outing" {
+  (id, changed) = each(
+    (
+      "new",
+      Outing { plan: Plan { ..canyon_plan(), leaves: april(1), returns: april(4), days_out: 1 } },
+    ),
+    ("open", Outing { ..open_outing(), plan: Plan { ..canyon_plan(), area: "Elsewhere" } }),
+    ("open", open_outing().closed()),
+    ("open", Outing { ..open_outing(), status: :canceled }),
+  )
+  expect is_allowed("manager", db => save(edit db, "manager", id, changed))
+  expect breaks("only a manager posts", "ann", db => save(edit db, "ann", id, changed))
+}
+
+test "not even a manager can change a closed outing, or remove any" {
+  changed = each(
+    Outing { ..closed_outing(), status: :open },
+    Outing { ..closed_outing(), status: :canceled },
+    Outing { ..closed_outing(), status: :closed([0, 8]) },
+    Outing { ..closed_outing(), bookings: [booking("north", [22])], status: :closed([8]) },
+  )
+  expect breaks("never changes", "manager", db => save(edit db, "manager", "closed", changed))
+  expect breaks("no outing is removed", "manager", db => db.outings.remove("open"))
+}
+
+test "a change to an outing has to be recorded in its maker's name, for good" {
+  canceled = Outing { ..open_outing(), status: :canceled }
+  expect breaks("is recorded", "manager", db => db.outings.put("open", canceled))
+  expect breaks("is recorded", "manager", db => save(edit db, "ann", "open", canceled))
+  expect breaks("never altered", "manager", db => db.history.remove(("open", "0")))
+}
+
+test "the store won't give one of the truck's days to a second outing" {
+  from_the_18th = Plan {
+    ..canyon_plan(),
+    leaves: april(18),
+    returns: april(19),
+    days_out: 0,
+    days_back: 0,
+  }
+
+  var db = starting_state()
+  expect db.outings.has_conflict("new", Outing { plan: from_the_18th })
+  db.outings.put("open", Outing { ..open_outing(), status: :canceled })
+  expect not db.outings.has_conflict("new", Outing { plan: from_the_18th })
 }

@@ -1,9 +1,13 @@
 // What the server saves, and the rules that it follows. Rows are held in memory, and each change is
 // synced to a log on disk before the reply is sent.
+import time { Date }
+import tzdata
 import unicode
 import server/members
 import server/saved_state
 import server/store
+import ../share/outing { Outing }
+import ../share/plan { Plan }
 import ./roles { Role }
 import ./rules
 
@@ -25,14 +29,48 @@ pub DistrictIndexes is store.Indexes<Text, District> {
   }
 }
 
+pub data OutingIndexes { year: store.Index<Int>, truck_day: store.Index<Date> }
+
+pub OutingIndexes is store.Indexes<Text, Outing> {
+  fn add_keys(edit self, _id: Text, outing: Outing) {
+    @year.add(outing.plan.year())
+    if outing.status is :canceled { return }
+
+    // There's one truck, so the store refuses any change that gives a day to a second outing.
+    for day in outing.plan.dates() { @truck_day.add_unique(day) }
+  }
+}
+
+pub type Event = posted | edited(was: Plan, now: Plan) | canceled
+
+pub data HistoryEntry { at: Moment, user_id: Text, event: Event }
+
 pub type State {
+  // The region's, which decides when a day begins. It's saved from a setting at each start.
+  pub time_zone: Text = "UTC",
+
   // By user id. Show these to others, and not email addresses.
   pub names: store.Table<Text, UserName> = store.Table(),
   pub districts: store.Table<Text, District, store.InMemory, DistrictIndexes> = store.Table(),
   pub engineers: store.Table<Text, Text> = store.Table(),  // each one's district, by user id
+  pub outings: store.Table<Text, Outing, store.InMemory, OutingIndexes> = store.Table(),
+  pub history: store.Table<(Text, Text), HistoryEntry> = store.Table(),  // by outing, oldest first
 }
 
 pub State is store.Tables
+
+pub fn State.today(self, now: Moment) -> Date {
+  region = tzdata.load(@time_zone) else panic("main only saves a zone that exists")
+  region.to_local(now).date
+}
+
+pub fn State.outings_in(self, year: Int) -> List<(Text, Outing)> {
+  @outings.all_with_key(it => it.year, year).to_list()
+}
+
+pub fn State.record(edit self, edit tx: saved_state.Tx, outing_id: Str, event: Event) {
+  @history.insert((outing_id, tx.new_id()), HistoryEntry { at: tx.now, user_id: tx.user_id, event })
+}
 
 pub const database = saved_state.Database<State>.new()
 
@@ -54,7 +92,7 @@ pub State is saved_state.Stored {
   // is saved. Each `proved require` has `stet prove` show that no mutation breaks that rule.
   fn rules(before: State, after: State, edit tx: saved_state.Tx) {
     // A new table won't compile until it's listed here, as a reminder to give it a rule.
-    State { names: _, districts: _, engineers: _ } = after
+    State { time_zone: _, names: _, districts: _, engineers: _, outings: _, history: _ } = after
 
     tx.guard_rule("only a manager names someone else", rules.names_are_own(before, after, tx))
 
@@ -69,5 +107,23 @@ pub State is saved_state.Stored {
       rules.manager_places_engineers(before, after, tx),
     )
     proved require kept_engineers
+
+    kept_plans = tx.keeps_rule(
+      "only a manager posts, edits, closes or cancels an outing",
+      rules.manager_runs_outings(before, after, tx),
+    )
+    proved require kept_plans
+
+    kept_final = tx.keeps_rule(
+      "a closed or canceled outing never changes, and no outing is removed",
+      rules.decisions_are_final(before, after),
+    )
+    proved require kept_final
+
+    kept_history = tx.keeps_rule(
+      "each change to an outing is recorded, and the record is never altered",
+      rules.history_is_kept(before, after, tx),
+    )
+    proved require kept_history
   }
 }

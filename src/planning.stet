@@ -1,0 +1,57 @@
+// What a fleet manager does to an outing.
+import calls { Edit, Seen }
+import server/backend { Staff, Tx }
+import ../share/outing { Outing, Terms }
+import ../share/plan { Plan }
+import ./access
+import ./state { State }
+import ./wording
+
+export mutation post(_: Staff, edit db: State, edit tx: Tx, plan: Plan) -> Text {
+  id = tx.new_id()
+  check_not_past(db, tx.now, plan)
+  check_truck_is_free(db, id, plan)
+  db.outings.insert(id, Outing { plan })
+  db.record(edit tx, id, :posted)
+  id
+}
+
+export mutation revise(
+  _: Staff,
+  edit db: State,
+  edit tx: Tx,
+  id: Text,
+  change: Edit<Plan>,
+) -> Plan {
+  outing = access.open_outing(db, id)
+  plan = change.over(outing.plan)
+  if plan == outing.plan { return plan }
+
+  if plan.leaves != outing.plan.leaves { check_not_past(db, tx.now, plan) }
+  check_truck_is_free(db, id, plan)
+  db.outings.put(id, Outing { ..outing, plan })
+  db.record(edit tx, id, :edited(was: outing.plan, now: plan))
+  plan
+}
+
+// `seen` is the outing as the manager saw it, so they can't cancel days that they didn't know of.
+export mutation cancel(_: Staff, edit db: State, edit tx: Tx, id: Text, seen: Seen<Terms>) {
+  outing = access.open_outing(db, id)
+  seen.check_unchanged(outing.terms())
+  db.outings.put(id, Outing { ..outing, status: :canceled })
+  db.record(edit tx, id, :canceled)
+}
+
+fn check_not_past(db: State, now: Moment, plan: Plan) {
+  if plan.leaves < db.today(now) {
+    fail calls.invalid("That day has already passed.", field: "leaves")
+  }
+}
+
+fn check_truck_is_free(db: State, id: Str, plan: Plan) {
+  for (other_id, other) in db.outings_in(plan.year()) {
+    if other_id == id or other.status is :canceled or not other.plan.overlaps(plan) { continue }
+    (leaves, returns) = (wording.day(other.plan.leaves), wording.day(other.plan.returns))
+    fail calls.invalid("The truck is away at {other.plan.area} from {leaves} to {returns}.")
+  }
+}
