@@ -141,6 +141,10 @@ pub fn Outing.charge_to(self, district_id: Str) -> Charge? {
   }
 }
 
+pub fn Outing.cost_to(self, district_id: Str) -> HalfDays {
+  @charge_to(district_id).map(charge => charge.total()) else 0
+}
+
 // What a district that hasn't joined would be charged for this many days, if it joined now. Returns
 // none if there aren't that many free.
 pub fn Outing.quote(self, day_count: Int) -> Charge? {

@@ -1,9 +1,12 @@
+import calls { Edit }
 import server/access_test { Customer }
 import server/scenarios { anonymous }
 import server/two_worlds
 import ./account { joined, signed_in }
+import ./allowances
 import ./main { play }
 import ./people { in_new_district, invited }
+import ./region { set_up_region }
 
 // This fails if a user can see or change what's another's, or use what's only for managers. It
 // finds each export by itself. Whatever the app means to share is listed here.
@@ -32,6 +35,19 @@ test "only a manager can tell what someone's email address is" with scenarios {
   })
 }
 
+test "no district can tell what another's allowance is" with scenarios {
+  set_time_limit(5m)
+  two_worlds.run(play, worlds => {
+    region = set_up_region()
+    _ = worlds.secretly_either(
+      owner: region.manager,
+      outsiders: [region.carl, anonymous()],
+      () => region.manager.post_call(Server.allowances.set(region.north, 2027, Edit.of(20, 1))),
+      () => region.manager.post_call(Server.allowances.set(region.north, 2027, Edit.of(20, 99))),
+    )
+  })
+}
+
 // This is called for each of two users, on one server. If the test can't make an export work, it
 // prints a line to add here, and a release waits for that.
 fn set_up_users(name: Str) -> Customer {
@@ -43,6 +59,7 @@ fn set_up_users(name: Str) -> Customer {
     staff: [copy manager],  // They may see every user's data.
     staff_only: [
       "/_calls/people/*", "/_calls/districts/add", "/_calls/districts/rename", "/_calls/planning/*",
+      "/_calls/allowances/set",
     ],
     refused: [(signed_out, "/_calls/account/me")],
     leavers: [(leaver, manager.new_call(Server.people.set_disabled(leaver_id, true)))],

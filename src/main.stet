@@ -11,11 +11,16 @@ import server/compression
 import server/config
 import server/earlier_pages
 import server/http
+import server/private_rows
 import server/rules
 import server/saved_state
+import ./access
 import ./people
 import ./routes
 import ./state { database }
+
+// No query can show an allowance without asking `access.allowance`, which tests who wants it.
+claim never uses private_rows.read_as except [access.allowance]
 
 fn time_zone_setting() -> Text {
   known_zone = settings.parsed(

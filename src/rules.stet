@@ -46,3 +46,9 @@ pub fn history_is_kept(before: State, after: State, tx: Tx) -> Bool {
     was is none and now?.user_id == tx.user_id
   })
 }
+
+// ## Allowances
+
+pub fn manager_sets_allowances(before: State, after: State, tx: Tx) -> Bool {
+  after.allowances.all_changes(before.allowances, (_, _, _) => is_by_manager(tx))
+}

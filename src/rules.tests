@@ -1,6 +1,8 @@
 // These tests break each rule on purpose. The mutations never do, so nothing else would notice if a
 // rule were weakened or removed.
+import server/private_rows { Private }
 import server/saved_state
+import ../share/ledger { Allowance }
 import ../share/outing { Outing, april, booking, canyon_plan }
 import ../share/plan { Plan }
 import ./state { District, HistoryEntry }
@@ -24,6 +26,10 @@ fn open_outing() -> Outing {
 fn closed_outing() -> Outing {
   later = Plan { ..canyon_plan(), leaves: april(20), returns: april(30) }
   Outing { plan: later, bookings: [booking("north", [22]), booking("coast", [23])] }.closed()
+}
+
+fn set_allowance(edit db: State, district_id: Str, days: Allowance) {
+  db.allowances.put((district_id, 2027), Private(district_id, days))
 }
 
 fn entry_by(user_id: Str) -> HistoryEntry {
@@ -118,4 +124,9 @@ test "the store won't give one of the truck's days to a second outing" {
   expect db.outings.has_conflict("new", Outing { plan: from_the_18th })
   db.outings.put("open", Outing { ..open_outing(), status: :canceled })
   expect not db.outings.has_conflict("new", Outing { plan: from_the_18th })
+}
+
+test "only a manager sets an allowance" {
+  expect is_allowed("manager", db => set_allowance(edit db, "north", 99))
+  expect breaks("sets an allowance", "ann", db => set_allowance(edit db, "north", 99))
 }

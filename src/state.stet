@@ -4,8 +4,10 @@ import time { Date }
 import tzdata
 import unicode
 import server/members
+import server/private_rows { Private }
 import server/saved_state
 import server/store
+import ../share/ledger { Allowance }
 import ../share/outing { Outing }
 import ../share/plan { Plan }
 import ./roles { Role }
@@ -55,6 +57,9 @@ pub type State {
   pub engineers: store.Table<Text, Text> = store.Table(),  // each one's district, by user id
   pub outings: store.Table<Text, Outing, store.InMemory, OutingIndexes> = store.Table(),
   pub history: store.Table<(Text, Text), HistoryEntry> = store.Table(),  // by outing, oldest first
+
+  // By district and year. Each is owned by its district, and read through `access.allowance`.
+  pub allowances: store.Table<(Text, Int), Private<Allowance>> = store.Table(),
 }
 
 pub State is store.Tables
@@ -92,7 +97,15 @@ pub State is saved_state.Stored {
   // is saved. Each `proved require` has `stet prove` show that no mutation breaks that rule.
   fn rules(before: State, after: State, edit tx: saved_state.Tx) {
     // A new table won't compile until it's listed here, as a reminder to give it a rule.
-    State { time_zone: _, names: _, districts: _, engineers: _, outings: _, history: _ } = after
+    State {
+      time_zone: _,
+      names: _,
+      districts: _,
+      engineers: _,
+      outings: _,
+      history: _,
+      allowances: _,
+    } = after
 
     tx.guard_rule("only a manager names someone else", rules.names_are_own(before, after, tx))
 
@@ -107,6 +120,12 @@ pub State is saved_state.Stored {
       rules.manager_places_engineers(before, after, tx),
     )
     proved require kept_engineers
+
+    kept_allowances = tx.keeps_rule(
+      "only a manager sets an allowance",
+      rules.manager_sets_allowances(before, after, tx),
+    )
+    proved require kept_allowances
 
     kept_plans = tx.keeps_rule(
       "only a manager posts, edits, closes or cancels an outing",

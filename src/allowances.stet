@@ -1,0 +1,52 @@
+// Each district's yearly allowance, and what has been charged to it.
+import calls { Edit }
+import time { Year }
+import server/backend { Staff, User }
+import server/private_rows { Private }
+import ../share/half_days
+import ../share/ledger { Allowance, Balance }
+import ./access
+import ./districts { District }
+import ./state { State }
+
+pub data Standing { district: District, balance: Balance }
+
+// This is refused unless the user may see the district's allowance.
+pub fn standing_of(db: State, user: User, district_id: Str, year: Year) -> Standing {
+  allowance = access.allowance(db, user, district_id, year)
+  outings = db.outings_in(year).map(((_, outing)) => outing)
+  Standing {
+    district: districts.get(db, district_id),
+    balance: ledger.balance(district_id, allowance, outings),
+  }
+}
+
+export query standing(user: User, db: State, district_id: Text, year: Year) -> Standing {
+  standing_of(db, user, district_id, year)
+}
+
+// Gives every district to a manager, and only their own to an engineer.
+export query standings(user: User, db: State, year: Year) -> List<Standing> {
+  ids = db.districts.all().keys().filter(id => access.acts_for(db, user, id))
+  ids.map(id => standing_of(db, user, id, year))
+}
+
+export mutation set(
+  staff: Staff,
+  edit db: State,
+  district_id: Text,
+  year: Year,
+  change: Edit<Allowance>,
+) -> Allowance {
+  manager = User.of_staff(staff)
+  allowance = change.over(access.allowance(db, manager, district_id, year))
+  Standing { district, balance } = standing_of(db, manager, district_id, year)
+  if half_days.of_days(allowance) < balance.fixed {
+    fail calls.invalid(
+      "Closed outings have already charged {district.name} {balance.fixed.with_unit()} in {year}."
+    )
+  }
+
+  db.allowances.put((district_id, year), Private(district_id, allowance))
+  allowance
+}

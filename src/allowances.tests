@@ -1,0 +1,38 @@
+import server/scenarios { TestClient }
+import ./main { play }
+import ./region { set_up_region }
+
+fn allowances_shown_to(client: TestClient, year: Year) -> List<Text> {
+  standings = client.send(Server.allowances.standings(year))
+  standings.map(it => "{it.district.name} {it.balance.allowance}")
+}
+
+test "an allowance is for one district and one year" with scenarios {
+  play(() => {
+    region = set_up_region()
+    _ = region.manager.send(Server.allowances.set(region.coast, 2028, Edit.of(0, 7)))
+    expect allowances_shown_to(region.manager, 2027) == ["North 20", "Coast 10", "Hills 5"]
+    expect allowances_shown_to(region.manager, 2028) == ["North 0", "Coast 7", "Hills 0"]
+  })
+}
+
+test "an engineer sees only their own district's allowance, and can't set it" with scenarios {
+  play(() => {
+    region = set_up_region()
+    expect allowances_shown_to(region.carl, 2027) == ["Coast 10"]
+    expect region.carl.send(Server.allowances.standing(region.north, 2027)) fails e
+      and e.message == "Only a district's own engineers can see its allowance."
+    raising = Server.allowances.set(region.coast, 2027, Edit.of(10, 99))
+    expect region.carl.send(raising) fails e and e.kind is :forbidden
+  })
+}
+
+test "a manager whose screen is out of date doesn't undo a newer allowance" with scenarios {
+  play(() => {
+    region = set_up_region()
+    _ = region.manager.send(Server.allowances.set(region.north, 2027, Edit.of(20, 30)))
+    expect region.manager.send(Server.allowances.set(region.north, 2027, Edit.of(20, 21))) fails e
+      and e.code == "changed_elsewhere"
+    expect allowances_shown_to(region.nina, 2027) == ["North 30"]
+  })
+}
