@@ -3,7 +3,7 @@
 ## Open questions
 The brief is silent on these. Each says what the app does today.
 
-- **Is an allowance a hard limit?** Yes. But one district's withdrawal raises the others' travel, which can leave one of them over its allowance through no act of its own. The withdrawal goes through, that district and the manager are both shown the overrun, and the days can't be fixed until they fit.
+- **Is an allowance a hard limit?** Yes. But one district's change can raise the others' travel, as a withdrawal does, and so leave one of them over its allowance through no act of its own. The change goes through, that district and the manager are both shown the overrun, and the days can't be fixed until they fit.
 - **Who takes a leftover half day when remainders are equal?** The district that joined the outing later.
 - **Can a district withdraw once the truck has left, if the outing isn't closed yet?** No, since that would leave the others with its part. The manager can still correct its days.
 - **What if a closed outing is rained off?** Its charges stand, and it can't be reopened. The manager can raise the districts' allowances to make up for it.

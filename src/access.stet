@@ -4,7 +4,7 @@ import calls
 import server/backend { User }
 import server/private_rows
 import ../share/ledger { Allowance }
-import ../share/outing { Outing }
+import ../share/outing { Outing, Status }
 import ./roles { Role }
 import ./state { State }
 
@@ -35,13 +35,50 @@ pub fn outing(db: State, id: Str) -> Outing {
   db.outings.get(id) else fail calls.not_found("There's no such outing.")
 }
 
+table status_refusal(status: Status) -> Str? {
+  :open      => none
+  :closed(_) => "This outing has been closed, so its days and shares are fixed."
+  :canceled  => "This outing has been canceled."
+}
+
 // Returns the outing if it can still be changed.
 pub fn open_outing(db: State, id: Str) -> Outing {
   saved = outing(db, id)
-  match saved.status {
-    :open => saved
-    :closed(_) =>
-      fail calls.forbidden("This outing has been closed, so its days and shares are fixed.")
-    :canceled => fail calls.forbidden("This outing has been canceled.")
+  if status_refusal(saved.status) is some(reason) { fail calls.forbidden(reason) }
+  saved
+}
+
+// Returns why `user` may not change a district's days in this outing, or none if they may. The page
+// is told this too, so it offers only what the server would allow.
+pub fn booking_refusal(
+  db: State,
+  user: User,
+  now: Moment,
+  saved: Outing,
+  district_id: Str,
+) -> Text? {
+  // The rules would all hold if everyone were refused, so this says exactly who isn't.
+  claim (result is none)
+    == (saved.status is :open
+      and db.districts.row(district_id) is not none
+      and (user.role >= Role.manager.rank()
+        or (db.engineers.row(user.id) == district_id and db.today(now) < saved.plan.leaves)))
+
+  if status_refusal(saved.status) is some(reason) { return reason }
+  if not db.districts.has(district_id) { return "There's no such district." }
+  if not acts_for(db, user, district_id) { return "You can only change your own district's days." }
+  if not is_manager(user) and db.today(now) >= saved.plan.leaves {
+    return "The truck has left, so only the fleet manager can change these days."
   }
+
+  none
+}
+
+pub fn outing_to_book(db: State, user: User, now: Moment, id: Str, district_id: Str) -> Outing {
+  saved = outing(db, id)
+  if booking_refusal(db, user, now, saved, district_id) is some(reason) {
+    fail calls.forbidden(reason)
+  }
+
+  saved
 }

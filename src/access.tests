@@ -1,12 +1,16 @@
-import calls { Edit }
+import calls { Edit, Seen }
 import server/access_test { Customer }
-import server/scenarios { anonymous }
+import server/scenarios { TestClient, anonymous }
 import server/two_worlds
+import ../share/outing { Booking, april, canyon_plan }
+import ../share/plan { Plan }
 import ./account { joined, signed_in }
 import ./allowances
+import ./bookings { Request }
 import ./main { play }
 import ./people { in_new_district, invited }
-import ./region { set_up_region }
+import ./planning
+import ./region { add_district, set_up_region }
 
 // This fails if a user can see or change what's another's, or use what's only for managers. It
 // finds each export by itself. Whatever the app means to share is listed here.
@@ -17,6 +21,8 @@ test "each route keeps users apart" with scenarios {
     :shared("/_calls/reset/*"),
     :shared("/_calls/districts/list"),
     :shared("/_calls/outings/*"),
+    :shared("/_calls/bookings/desk"),
+    :shared_input("/_calls/bookings/*", "id"),  // Any district may join any outing.
   ])
 }
 
@@ -51,9 +57,17 @@ test "no district can tell what another's allowance is" with scenarios {
 // This is called for each of two users, on one server. If the test can't make an export work, it
 // prints a line to add here, and a release waits for that.
 fn set_up_users(name: Str) -> Customer {
-  (user, signed_out, manager) = (joined(name), joined("old-{name}"), signed_in("manager"))
+  manager = signed_in("manager")
+  district_id = add_district(manager, name, 50)
+  (user, signed_out) = (invited(name, :engineer(district_id)).0, joined("old-{name}"))
   expect signed_out.post("/_calls/sign_out", "").status() == 204
-  (leaver, leaver_id) = invited("left-{name}", :manager)
+  (leaver, leaver_id) = invited("left-{name}", :engineer(district_id))
+  reserve_and_withdraw(
+    manager,
+    user,
+    district_id,
+    if name == access_test.names[0] { 1 } else { 11 },
+  )
   Customer {
     people: [user],
     staff: [copy manager],  // They may see every user's data.
@@ -64,4 +78,19 @@ fn set_up_users(name: Str) -> Customer {
     refused: [(signed_out, "/_calls/account/me")],
     leavers: [(leaver, manager.new_call(Server.people.set_disabled(leaver_id, true)))],
   }
+}
+
+fn reserve_and_withdraw(
+  manager: TestClient,
+  engineer: TestClient,
+  district_id: Str,
+  first_day: Int,
+) {
+  plan = Plan { ..canyon_plan(), leaves: april(first_day), returns: april(first_day + 9) }
+  id = manager.send(Server.planning.post(plan))
+  booking = Booking { district_id, days: [april(first_day + 3)] }
+  change = Edit.of(Request { days: [], work: "" }, Request { days: booking.days, work: "" })
+  _ = engineer.send(Server.bookings.reserve(id, district_id, change))
+  engineer.send(Server.bookings.withdraw(id, Seen.of(booking)))
+  _ = engineer.send(Server.bookings.reserve(id, district_id, change))
 }

@@ -4,6 +4,7 @@ import server/backend { Staff, Tx }
 import ../share/outing { Outing, Terms }
 import ../share/plan { Plan }
 import ./access
+import ./districts
 import ./state { State }
 import ./wording
 
@@ -29,6 +30,7 @@ export mutation revise(
 
   if plan.leaves != outing.plan.leaves { check_not_past(db, tx.now, plan) }
   check_truck_is_free(db, id, plan)
+  check_suits_bookings(db, outing, plan)
   db.outings.put(id, Outing { ..outing, plan })
   db.record(edit tx, id, :edited(was: outing.plan, now: plan))
   plan
@@ -53,5 +55,21 @@ fn check_truck_is_free(db: State, id: Str, plan: Plan) {
     if other_id == id or other.status is :canceled or not other.plan.overlaps(plan) { continue }
     (leaves, returns) = (wording.day(other.plan.leaves), wording.day(other.plan.returns))
     fail calls.invalid("The truck is away at {other.plan.area} from {leaves} to {returns}.")
+  }
+}
+
+fn check_suits_bookings(db: State, outing: Outing, plan: Plan) {
+  if not outing.bookings.is_empty() and plan.travel() != outing.plan.travel() {
+    fail calls.invalid(
+      "Districts have joined on the promise of {outing.plan.travel().with_unit()} of travel, so that can't change."
+    )
+  }
+
+  for booking in outing.bookings {
+    lost = booking.days.first_where(day => not plan.is_working_day(day)) else continue
+    name = districts.get(db, booking.district_id).name
+    fail calls.invalid(
+      "{name} has reserved {wording.day(lost)}, so that has to stay a working day."
+    )
   }
 }

@@ -1,11 +1,14 @@
 // The region that most scenes start from.
-import calls { Edit }
-import server/scenarios { TestClient }
+import calls { Edit, Seen }
+import time
+import server/scenarios { TestClient, move_clock }
 import ../share/ledger { Allowance }
-import ../share/outing { canyon_plan }
+import ../share/outing { Outing, april, canyon_plan }
 import ./account { signed_in }
 import ./allowances
+import ./bookings { Request }
 import ./districts
+import ./outings
 import ./people { invited }
 import ./planning
 
@@ -43,4 +46,31 @@ pub fn add_district(manager: TestClient, name: Str, allowance: Allowance) -> Tex
   id = manager.send(Server.districts.add(name))
   _ = manager.send(Server.allowances.set(id, 2027, Edit.of(0, allowance)))
   id
+}
+
+// ## Steps in the outing to Salt Canyon, each as from a fresh screen
+
+pub fn Region.outing(self) -> Outing { @manager.send(Server.outings.get(@canyon)) }
+
+// Replaces a district's days with these days of April.
+pub fn Region.book(self, client: TestClient, district_id: Str, days: [Int]) {
+  was = client.send(Server.bookings.desk(@canyon, district_id)).request
+  now = Request { ..was, days: days.map(day => april(day)) }
+  _ = client.send(Server.bookings.reserve(@canyon, district_id, Edit.of(was, now)))
+}
+
+pub fn Region.give_up(self, client: TestClient, district_id: Str) {
+  outing = client.send(Server.outings.get(@canyon))
+  booking = outing.booking_of(district_id) else panic("it has no days there")
+  client.send(Server.bookings.withdraw(@canyon, Seen.of(booking)))
+}
+
+// Gives what's left of North's, Coast's and Hills' allowances.
+pub fn Region.days_left(self) -> List<Text> {
+  @manager.send(Server.allowances.standings(2027)).map(it => "{it.balance.left()}")
+}
+
+// Moves the clock on to this day. Sessions may end meanwhile.
+pub fn skip_to(day: time.Date) {
+  move_clock(24h * time.days_between(time.date(Clock.now()), day))
 }

@@ -4,6 +4,7 @@ import server/http
 import ./account
 import ./account_mail
 import ./allowances
+import ./bookings
 import ./districts
 import ./outings
 import ./people
@@ -22,6 +23,7 @@ pub fn config() -> http.Config {
 pub fn add(edit router: backend.Router) {
   account.add_routes(edit router)
   allowances.add_routes(edit router)
+  bookings.add_routes(edit router)
   districts.add_routes(edit router)
   outings.add_routes(edit router)
   people.add_routes(edit router)

@@ -1,6 +1,8 @@
 // The tests behind `State.rules` and `State.invariants`, which say in words what each one is for.
 // Each compares the State before a change with the State after it, and reads only what changed.
+import server/private_rows
 import server/saved_state { Tx }
+import ../share/half_days { HalfDays }
 import ./roles { Role }
 import ./state { State }
 
@@ -31,6 +33,22 @@ pub fn manager_runs_outings(before: State, after: State, tx: Tx) -> Bool {
   })
 }
 
+pub fn engineers_book_their_own(before: State, after: State, tx: Tx) -> Bool {
+  after.outings.all_changes(before.outings, (_, old_row, new_row) => {
+    if is_by_manager(tx) { return true }
+    (some(was), some(now), some(own)) =
+      (old_row, new_row, before.engineers.get(tx.user_id)) else return false
+    now.bookings_except(own) == was.bookings_except(own) and before.today(tx.now) < was.plan.leaves
+  })
+}
+
+pub fn travel_is_fixed(before: State, after: State) -> Bool {
+  after.outings.all_changes(before.outings, (_, old_row, new_row) => {
+    (some(was), some(now)) = (old_row, new_row) else return true
+    was.bookings.is_empty() or now.plan.travel() == was.plan.travel()
+  })
+}
+
 pub fn decisions_are_final(before: State, after: State) -> Bool {
   after.outings.all_changes(before.outings, (_, was, now) => {
     now is not none and (was is none or was?.status == :open)
@@ -51,4 +69,28 @@ pub fn history_is_kept(before: State, after: State, tx: Tx) -> Bool {
 
 pub fn manager_sets_allowances(before: State, after: State, tx: Tx) -> Bool {
   after.allowances.all_changes(before.allowances, (_, _, _) => is_by_manager(tx))
+}
+
+// Only a district whose own booking has changed is held to this. One district's withdrawal can
+// raise the others' charges, and it's still allowed.
+pub fn bookings_fit_allowances(before: State, after: State) -> Bool {
+  after.outings.all_changes(before.outings, (_, was, new_row) => {
+    now = new_row else return true
+    now.bookings.all(booking => {
+      if was is some(earlier) and earlier.bookings.has(booking) { return true }
+      (id, year) = (booking.district_id, now.plan.year())
+      charged(after, id, year) <= max(charged(before, id, year), allowed(after, id, year))
+    })
+  })
+}
+
+// The mutations go by share/ledger.stet. These add things up by themselves, so that one slip can't
+// get past both.
+fn charged(db: State, district_id: Str, year: Int) -> HalfDays {
+  db.outings_in(year).sum(((_, outing)) => outing.cost_to(district_id))
+}
+
+fn allowed(db: State, district_id: Str, year: Int) -> HalfDays {
+  stored = db.allowances.get((district_id, year)) else return 0
+  half_days.of_days(stored.read(private_rows.read_as(district_id)) else 0)
 }

@@ -15,6 +15,9 @@ fn starting_state() -> State {
   db.engineers.insert("bo", "coast")
   db.outings.insert("open", open_outing())
   db.outings.insert("closed", closed_outing())
+
+  // It has been charged 7 days: 4 in one outing and 3 in the other.
+  set_allowance(edit db, "north", 8)
   db.history.insert(("open", "0"), entry_by("manager"))
   db
 }
@@ -52,10 +55,10 @@ fn is_allowed(user_id: Str, make_edit: fn(edit State)) -> Bool {
   broken_by(user_id, make_edit) is none
 }
 
-fn broken_by(user_id: Str, make_edit: fn(edit State)) -> Text? {
+fn broken_by(user_id: Str, now: Moment = Moment.epoch(), make_edit: fn(edit State)) -> Text? {
   role = if user_id == "manager" { Role.manager } else { Role.engineer }
   before = starting_state()
-  var after = copy before, tx = saved_state.fake_tx(user_id, Moment.epoch(), role.rank())
+  var after = copy before, tx = saved_state.fake_tx(user_id, now, role.rank())
   make_edit(edit after)
   saved_state.run_rules(before, after, edit tx)
   tx.broken_rule.map(error => Text(error.text()))
@@ -129,4 +132,29 @@ test "the store won't give one of the truck's days to a second outing" {
 test "only a manager sets an allowance" {
   expect is_allowed("manager", db => set_allowance(edit db, "north", 99))
   expect breaks("sets an allowance", "ann", db => set_allowance(edit db, "north", 99))
+}
+
+test "an engineer changes only their own district's days, and only before the truck leaves" {
+  changed = each(open_outing().without("north"), open_outing().with_booking(booking("north", [12])))
+  expect is_allowed("ann", db => save(edit db, "ann", "open", changed))
+  stranger = each("bo", "nobody")
+  expect breaks("their own district's", stranger, db => save(edit db, stranger, "open", changed))
+  too_late = broken_by("ann", april(5).start_of_day(), db => save(edit db, "ann", "open", changed))
+  expect too_late is some(name) and name.contains("before the truck leaves")
+}
+
+test "an outing's travel doesn't change while anyone has days in it" {
+  farther = Outing { ..open_outing(), plan: Plan { ..canyon_plan(), days_back: 3 } }
+  expect breaks("travel doesn't change", "manager", db => save(edit db, "manager", "open", farther))
+}
+
+test "no district reserves its way past its allowance" {
+  // A third day brings North's share to 2½ days, and its year to 8½.
+  more = open_outing().with_booking(booking("north", [7, 8, 11]))
+  user_id = each("ann", "manager")
+  expect breaks("past its allowance", user_id, db => save(edit db, user_id, "open", more))
+  expect is_allowed("manager", db => {
+    set_allowance(edit db, "north", 9)
+    save(edit db, "manager", "open", more)
+  })
 }

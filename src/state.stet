@@ -43,7 +43,12 @@ pub OutingIndexes is store.Indexes<Text, Outing> {
   }
 }
 
-pub type Event = posted | edited(was: Plan, now: Plan) | canceled
+pub type Event =
+  | posted
+  | edited(was: Plan, now: Plan)
+  | reserved(district_id: Text, days: List<Date>)
+  | withdrew(district_id: Text)
+  | canceled
 
 pub data HistoryEntry { at: Moment, user_id: Text, event: Event }
 
@@ -74,6 +79,8 @@ pub fn State.outings_in(self, year: Int) -> List<(Text, Outing)> {
 }
 
 pub fn State.record(edit self, edit tx: saved_state.Tx, outing_id: Str, event: Event) {
+  claim @history.count_under(outing_id) == (old @history).count_under(outing_id) + 1
+
   @history.insert((outing_id, tx.new_id()), HistoryEntry { at: tx.now, user_id: tx.user_id, event })
 }
 
@@ -132,6 +139,23 @@ pub State is saved_state.Stored {
       rules.manager_runs_outings(before, after, tx),
     )
     proved require kept_plans
+
+    kept_bookings = tx.keeps_rule(
+      "an engineer changes only their own district's days, and only before the truck leaves",
+      rules.engineers_book_their_own(before, after, tx),
+    )
+    proved require kept_bookings
+
+    kept_travel = tx.keeps_rule(
+      "an outing's travel doesn't change while anyone has days in it",
+      rules.travel_is_fixed(before, after),
+    )
+    proved require kept_travel
+
+    tx.guard_rule(
+      "no district reserves its way past its allowance",
+      rules.bookings_fit_allowances(before, after),
+    )
 
     kept_final = tx.keeps_rule(
       "a closed or canceled outing never changes, and no outing is removed",

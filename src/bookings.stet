@@ -1,0 +1,88 @@
+// Reserving working days in an outing, and withdrawing from one.
+import calls { Edit, Seen }
+import time { Date }
+import server/backend { Now, Tx, User }
+import ../share/outing { Booking, Outing }
+import ../share/plan { Note }
+import ./access
+import ./allowances
+import ./districts
+import ./state { State }
+import ./wording
+
+// The days that a district wants, in any order. A district that hasn't joined has none.
+pub data Request { days: List<Date>, work: Note }
+
+fn request_in(outing: Outing, district_id: Str) -> Request {
+  booking = outing.booking_of(district_id) else return Request { days: [], work: "" }
+  Request { days: booking.days, work: booking.work }
+}
+
+// `refusal` says why the user can't change the request now, if they can't.
+pub data Desk { request: Request, refusal: Text? }
+
+export query desk(user: User, db: State, now: Now, id: Text, district_id: Text) -> Desk {
+  outing = access.outing(db, id)
+  Desk {
+    request: request_in(outing, district_id),
+    refusal: access.booking_refusal(db, user, now, outing, district_id),
+  }
+}
+
+// Replaces the district's days in the outing.
+export mutation reserve(
+  user: User,
+  edit db: State,
+  edit tx: Tx,
+  id: Text,
+  district_id: Text,
+  change: Edit<Request>,
+) -> Request {
+  outing = access.outing_to_book(db, user, tx.now, id, district_id)
+  request = change.over(request_in(outing, district_id))
+  booking = booking_for(db, outing, district_id, request)
+  changed = outing.with_booking(booking)
+  if changed != outing {
+    check_allowance(db, user, district_id, outing, changed)
+    db.outings.put(id, changed)
+    db.record(edit tx, id, :reserved(district_id, booking.days))
+  }
+
+  request_in(changed, district_id)
+}
+
+// `seen` is the booking as the user saw it, so they can't give up days that a colleague has added.
+export mutation withdraw(user: User, edit db: State, edit tx: Tx, id: Text, seen: Seen<Booking>) {
+  district_id = seen.value.district_id
+  outing = access.outing_to_book(db, user, tx.now, id, district_id)
+  booking = outing.booking_of(district_id) else return
+  seen.check_unchanged(booking)
+  db.outings.put(id, outing.without(district_id))
+  db.record(edit tx, id, :withdrew(district_id))
+}
+
+fn booking_for(db: State, outing: Outing, district_id: Str, request: Request) -> Booking {
+  for day in request.days {
+    if outing.is_free_for(district_id, day) { continue }
+    holder = outing.booking_on(day)
+      else fail calls.invalid("{wording.day(day)} isn't one of this outing's working days.")
+    fail calls.invalid(
+      "{districts.get(db, holder.district_id).name} already has {wording.day(day)}."
+    )
+  }
+
+  days = outing.plan.dates().filter(day => request.days.has(day))
+  if days.is_empty() { fail calls.invalid("Choose at least one day.") }
+  Booking { district_id, days, work: request.work }
+}
+
+fn check_allowance(db: State, user: User, district_id: Str, was: Outing, now: Outing) {
+  standing = allowances.standing_of(db, user, district_id, was.plan.year())
+  rise = now.cost_to(district_id) - was.cost_to(district_id)
+  if rise > 0 and rise > standing.balance.left() {
+    excess = rise - standing.balance.left()
+    fail calls.invalid(
+      "With its share of the travel, that would put {standing.district.name} {excess.with_unit()} over its allowance for {was.plan.year()}."
+    )
+  }
+}
