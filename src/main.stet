@@ -20,7 +20,11 @@ import ./routes
 import ./state { database }
 
 // No query can show an allowance without asking `access.allowance`, which tests who wants it.
-claim never uses private_rows.read_as except [access.allowance, state.State.rules]
+claim never uses private_rows.read_as except [
+  access.allowance,
+  state.State.rules,
+  state.State.invariants,
+]
 
 fn time_zone_setting() -> Text {
   known_zone = settings.parsed(

@@ -1,9 +1,10 @@
 // What a fleet manager does to an outing.
 import calls { Edit, Seen }
-import server/backend { Staff, Tx }
+import server/backend { Staff, Tx, User }
 import ../share/outing { Outing, Terms }
 import ../share/plan { Plan }
 import ./access
+import ./allowances
 import ./districts
 import ./state { State }
 import ./wording
@@ -36,7 +37,23 @@ export mutation revise(
   plan
 }
 
-// `seen` is the outing as the manager saw it, so they can't cancel days that they didn't know of.
+// `seen` is the outing as the manager saw it, so the shares that are fixed are those on their
+// screen.
+export mutation close(staff: Staff, edit db: State, edit tx: Tx, id: Text, seen: Seen<Terms>) {
+  outing = access.open_outing(db, id)
+  seen.check_unchanged(outing.terms())
+  if outing.bookings.is_empty() {
+    fail calls.invalid("Nobody has joined, so there's nobody to charge. You can cancel it instead.")
+  }
+
+  for booking in outing.bookings {
+    check_can_pay(db, User.of_staff(staff), outing, booking.district_id)
+  }
+
+  db.outings.put(id, outing.closed())
+  db.record(edit tx, id, :closed)
+}
+
 export mutation cancel(_: Staff, edit db: State, edit tx: Tx, id: Text, seen: Seen<Terms>) {
   outing = access.open_outing(db, id)
   seen.check_unchanged(outing.terms())
@@ -70,6 +87,18 @@ fn check_suits_bookings(db: State, outing: Outing, plan: Plan) {
     name = districts.get(db, booking.district_id).name
     fail calls.invalid(
       "{name} has reserved {wording.day(lost)}, so that has to stay a working day."
+    )
+  }
+}
+
+// A district's charge fitted when it reserved, but its share or its allowance may have changed
+// since.
+fn check_can_pay(db: State, manager: User, outing: Outing, district_id: Str) {
+  standing = allowances.standing_of(db, manager, district_id, outing.plan.year())
+  excess = standing.balance.fixed + outing.cost_to(district_id) - standing.balance.allowance
+  if excess > 0 {
+    fail calls.invalid(
+      "Closing would put {standing.district.name} {excess.with_unit()} over its allowance. Raise that, or take off some of its days."
     )
   }
 }

@@ -2,9 +2,12 @@ import tasks
 import server/scenarios { TestClient, kill, move_clock, start }
 import ../share/outing { april, canyon_plan, date }
 import ./account { joined, signed_in }
+import ./allowances
+import ./bookings
 import ./main { play }
 import ./outings
 import ./people
+import ./region { set_up_region }
 
 pub fn seen_by(client: TestClient, id: Str) -> Seen<Terms> {
   Seen.of(client.send(Server.outings.get(id)).terms())
@@ -86,5 +89,91 @@ test "a canceled outing can't be edited, and its history says who did what" with
     history = joined("ann").send(Server.outings.history(id))
     expect history.map(it => copy it.event) == [:canceled, :edited(was, now), :posted]
     expect history.all(it => it.by == "Fleet manager")
+  })
+}
+
+// ## Closing
+
+test "once an outing is closed, nobody can change it, even after a restart" with scenarios {
+  play(() => {
+    region = set_up_region()
+    region.book(region.nina, region.north, [7, 8, 9])
+    region.book(region.carl, region.coast, [10])
+    expect region.close(region.nina) fails e and e.kind is :forbidden
+    region.close(region.manager)
+    kill()
+    start([])
+
+    fixed = "This outing has been closed, so its days and shares are fixed."
+    for client in [copy region.nina, copy region.manager] {
+      expect region.give_up(client, region.north) fails e and e.message == fixed
+      expect region.book(client, region.north, [7]) fails e and e.message == fixed
+    }
+
+    expect region.book(region.hana, region.hills, [12]) fails e and e.message == fixed
+    canceling = Server.planning.cancel(region.canyon, seen_by(region.manager, region.canyon))
+    expect region.manager.send(canceling) fails e and e.message == fixed
+    expect region.outing().status == :closed([6, 2]) and region.days_left() == ["14", "8", "5"]
+  })
+}
+
+test "an outing isn't closed or canceled if it has changed since the manager saw it"
+    with scenarios {
+  play(() => {
+    region = set_up_region()
+    expect region.close(region.manager) fails e and e.message.contains("Nobody has joined")
+    region.book(region.nina, region.north, [7])
+    seen = seen_by(region.manager, region.canyon)
+    region.book(region.carl, region.coast, [8])
+    expect region.manager.send(Server.planning.close(region.canyon, seen)) fails e
+      and e.code == "changed_elsewhere"
+    expect region.manager.send(Server.planning.cancel(region.canyon, seen)) fails e
+      and e.code == "changed_elsewhere"
+  })
+}
+
+test "of a withdrawal and a closing at the same time, only one goes through" with scenarios {
+  play(() => {
+    region = set_up_region()
+    region.book(region.nina, region.north, [7, 8, 9])
+    region.book(region.carl, region.coast, [10])
+    closing = Server.planning.close(region.canyon, seen_by(region.manager, region.canyon))
+    withdrawing = Server.bookings.withdraw(region.canyon, Seen.of(region.outing().bookings[0]))
+    simulate(only: [], () => {
+      _ = tasks.all(
+        () => region.manager.post_call(closing),
+        () => region.nina.post_call(withdrawing),
+      )
+    })
+
+    outcome = (region.outing().status, region.days_left())
+    expect outcome == (:closed([6, 2]), ["14", "8", "5"]) or outcome == (:open, ["20", "5", "5"])
+  })
+}
+
+test "an outing isn't closed over a district's allowance, which can't then be cut" with scenarios {
+  play(() => {
+    region = set_up_region()
+    region.book(region.nina, region.north, [14, 15, 16])
+    region.book(region.hana, region.hills, [7, 8, 9])
+    region.give_up(region.nina, region.north)
+    expect region.close(region.manager) fails e
+      and e.message.contains("would put Hills 2 days over its allowance")
+
+    _ = region.manager.send(Server.allowances.set(region.hills, 2027, Edit.of(5, 7)))
+    region.close(region.manager)
+    expect region.manager.send(Server.allowances.set(region.hills, 2027, Edit.of(7, 6))) fails e
+      and e.message == "Closed outings have already charged Hills 7 days in 2027."
+  })
+}
+
+test "canceling an outing gives its days back" with scenarios {
+  play(() => {
+    region = set_up_region()
+    region.book(region.nina, region.north, [7, 8, 9])
+    region.manager.send(
+      Server.planning.cancel(region.canyon, seen_by(region.manager, region.canyon))
+    )
+    expect region.days_left() == ["20", "10", "5"]
   })
 }

@@ -65,6 +65,10 @@ pub fn Region.give_up(self, client: TestClient, district_id: Str) {
   client.send(Server.bookings.withdraw(@canyon, Seen.of(booking)))
 }
 
+pub fn Region.close(self, client: TestClient) {
+  client.send(Server.planning.close(@canyon, Seen.of(@outing().terms())))
+}
+
 // Gives what's left of North's, Coast's and Hills' allowances.
 pub fn Region.days_left(self) -> List<Text> {
   @manager.send(Server.allowances.standings(2027)).map(it => "{it.balance.left()}")

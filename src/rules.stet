@@ -49,6 +49,17 @@ pub fn travel_is_fixed(before: State, after: State) -> Bool {
   })
 }
 
+pub fn closing_changes_nothing_else(before: State, after: State) -> Bool {
+  after.outings.all_changes(before.outings, (_, old_row, new_row) => {
+    now = new_row else return true
+    :closed(shares) = now.status else return true
+    old_row is some(was)
+      and now.plan == was.plan
+      and now.bookings == was.bookings
+      and shares == was.shares()
+  })
+}
+
 pub fn decisions_are_final(before: State, after: State) -> Bool {
   after.outings.all_changes(before.outings, (_, was, now) => {
     now is not none and (was is none or was?.status == :open)
@@ -82,6 +93,24 @@ pub fn bookings_fit_allowances(before: State, after: State) -> Bool {
       charged(after, id, year) <= max(charged(before, id, year), allowed(after, id, year))
     })
   })
+}
+
+// This can be broken by closing an outing, or by lowering an allowance.
+pub fn fixed_charges_fit_allowances(before: State, after: State) -> Bool {
+  closings_fit = after.outings.all_changes(before.outings, (_, _, new_row) => {
+    now = new_row else return true
+    now.status is not :closed(_)
+      or now.bookings.all(it => covers_closed_outings(after, it.district_id, now.plan.year()))
+  })
+
+  closings_fit and after.allowances.all_changes(before.allowances, ((district_id, year), _, _) => {
+    covers_closed_outings(after, district_id, year)
+  })
+}
+
+fn covers_closed_outings(db: State, district_id: Str, year: Int) -> Bool {
+  closed = db.outings_in(year).filter(((_, outing)) => outing.status is :closed(_))
+  closed.sum(((_, outing)) => outing.cost_to(district_id)) <= allowed(db, district_id, year)
 }
 
 // The mutations go by share/ledger.stet. These add things up by themselves, so that one slip can't

@@ -18,6 +18,7 @@ fn starting_state() -> State {
 
   // It has been charged 7 days: 4 in one outing and 3 in the other.
   set_allowance(edit db, "north", 8)
+  set_allowance(edit db, "coast", 7)
   db.history.insert(("open", "0"), entry_by("manager"))
   db
 }
@@ -157,4 +158,24 @@ test "no district reserves its way past its allowance" {
     set_allowance(edit db, "north", 9)
     save(edit db, "manager", "open", more)
   })
+}
+
+test "closing an outing fixes its days and shares just as they stood" {
+  changed = each(
+    Outing { ..open_outing(), status: :closed([3, 5]) },
+    open_outing().without("coast").closed(),
+  )
+  expect breaks("just as they stood", "manager", db => save(edit db, "manager", "open", changed))
+}
+
+test "closed outings never charge a district more than its allowance" {
+  expect is_allowed("manager", db => set_allowance(edit db, "north", 3))
+  expect breaks("more than its allowance", "manager", db => set_allowance(edit db, "north", 2))
+  expect breaks("more than its allowance", "manager", db => db.allowances.remove(("north", 2027)))
+
+  var before = starting_state()
+  set_allowance(edit before, "north", 6)
+  var after = copy before
+  after.outings.put("open", open_outing().closed())
+  expect not fixed_charges_fit_allowances(before, after)
 }

@@ -48,6 +48,7 @@ pub type Event =
   | edited(was: Plan, now: Plan)
   | reserved(district_id: Text, days: List<Date>)
   | withdrew(district_id: Text)
+  | closed
   | canceled
 
 pub data HistoryEntry { at: Moment, user_id: Text, event: Event }
@@ -163,10 +164,24 @@ pub State is saved_state.Stored {
     )
     proved require kept_final
 
+    kept_shares = tx.keeps_rule(
+      "closing an outing fixes its days and shares just as they stood",
+      rules.closing_changes_nothing_else(before, after),
+    )
+    proved require kept_shares
+
     kept_history = tx.keeps_rule(
       "each change to an outing is recorded, and the record is never altered",
       rules.history_is_kept(before, after, tx),
     )
     proved require kept_history
+  }
+
+  // This runs after every change too, and on all of the rows when a new release first starts.
+  fn invariants(before: State, after: State, edit checks: saved_state.Checks) {
+    checks.guard_rule(
+      "closed outings never charge a district more than its allowance",
+      rules.fixed_charges_fit_allowances(before, after),
+    )
   }
 }
