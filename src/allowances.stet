@@ -1,7 +1,7 @@
 // Each district's yearly allowance, and what has been charged to it.
 import calls { Edit }
 import time { Year }
-import server/backend { Staff, User }
+import server/backend { Now, Staff, User }
 import server/private_rows { Private }
 import ../share/half_days
 import ../share/ledger { Allowance, Balance }
@@ -9,7 +9,7 @@ import ./access
 import ./districts { District }
 import ./state { State }
 
-pub data Standing { district: District, balance: Balance }
+pub data Standing { district: District, allowance: Allowance, balance: Balance }
 
 // This is refused unless the user may see the district's allowance.
 pub fn standing_of(db: State, user: User, district_id: Str, year: Year) -> Standing {
@@ -17,6 +17,7 @@ pub fn standing_of(db: State, user: User, district_id: Str, year: Year) -> Stand
   outings = db.outings_in(year).map(((_, outing)) => outing)
   Standing {
     district: districts.get(db, district_id),
+    allowance,
     balance: ledger.balance(district_id, allowance, outings),
   }
 }
@@ -25,10 +26,11 @@ export query standing(user: User, db: State, district_id: Text, year: Year) -> S
   standing_of(db, user, district_id, year)
 }
 
-// Gives every district to a manager, and only their own to an engineer.
-export query standings(user: User, db: State, year: Year) -> List<Standing> {
+// Gives every district to a manager, and only their own to an engineer. With no year, it's for this
+// one.
+export query standings(user: User, db: State, now: Now, year: Year?) -> List<Standing> {
   ids = db.districts.all().keys().filter(id => access.acts_for(db, user, id))
-  ids.map(id => standing_of(db, user, id, year))
+  ids.map(id => standing_of(db, user, id, year else db.today(now).year))
 }
 
 export mutation set(
@@ -38,9 +40,9 @@ export mutation set(
   year: Year,
   change: Edit<Allowance>,
 ) -> Allowance {
-  manager = User.of_staff(staff)
-  allowance = change.over(access.allowance(db, manager, district_id, year))
-  Standing { district, balance } = standing_of(db, manager, district_id, year)
+  Standing { district, allowance: saved, balance } =
+    standing_of(db, User.of_staff(staff), district_id, year)
+  allowance = change.over(saved)
   if half_days.of_days(allowance) < balance.fixed {
     fail calls.invalid(
       "Closed outings have already charged {district.name} {balance.fixed.with_unit()} in {year}."

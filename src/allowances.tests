@@ -1,6 +1,7 @@
-import server/scenarios { TestClient }
+import test_tabs { css }
+import server/scenarios { TestClient, becomes_true }
 import ./main { play }
-import ./region { set_up_region }
+import ./region { rows_of, set_up_region }
 
 fn allowances_shown_to(client: TestClient, year: Year) -> List<Text> {
   standings = client.send(Server.allowances.standings(year))
@@ -34,5 +35,35 @@ test "a manager whose screen is out of date doesn't undo a newer allowance" with
     expect region.manager.send(Server.allowances.set(region.north, 2027, Edit.of(20, 21))) fails e
       and e.code == "changed_elsewhere"
     expect allowances_shown_to(region.nina, 2027) == ["North 30"]
+  })
+}
+
+// ## Through the page
+
+test "a manager sees each district's year, and sets next year's allowance"
+    with scenarios, test_tabs {
+  play(() => {
+    region = set_up_region()
+    region.book(region.nina, region.north, [7, 8, 9, 10, 11])
+    region.book(region.carl, region.coast, [12, 13, 14])
+    tab = region.manager.open_tab("/")
+    expect rows_of(tab) == [
+      "Coast | 10 | 0 | 4½ | 5½ | 2½",
+      "Hills | 5 | 0 | 0 | 5 | 0",
+      "North | 20 | 0 | 7½ | 12½ | 1½",
+    ]
+    expect tab.texts(css(".stats dd")) == ["35", "0", "12", "4"]
+
+    region.close(region.manager)
+    expect becomes_true(5s, () => rows_of(tab)[2] == "North | 20 | 7½ | 0 | 12½ | 1½")
+    expect tab.attribute(css("tbody tr:last-child .meter"), "aria-label")
+      == "7½ days fixed and 0 days reserved, of 20 days"
+
+    tab.click("Next year")
+    tab.click("Set the allowance of North")
+    tab.type("Days in 2028", "25")
+    tab.click("Save")
+    expect rows_of(tab)[2] == "North | 25 | 0 | 0 | 25 | 0"
+    expect allowances_shown_to(region.nina, 2027) == ["North 20"]
   })
 }

@@ -7,12 +7,13 @@ test "a manager adds districts, but not two with the same name" with scenarios, 
   play(() => {
     tab = signed_in("manager").open_tab("/")
     for name in ["North", "Coast", " north"] {
-      tab.type("New district", name)
-      tab.click("Add district")
+      tab.click("Add a district")
+      tab.type("Name", name)
+      tab.click("Add")
     }
 
     expect tab.is_visible("There's already a district called North.")
-    expect tab.texts(css("main li")) == ["North", "Coast"]
+    expect tab.texts(css("tbody .district")) == ["Coast", "North"]
   })
 }
 

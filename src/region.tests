@@ -1,5 +1,6 @@
 // The region that most scenes start from.
 import calls { Edit, Seen }
+import test_tabs { BrowserTab, css }
 import time
 import server/scenarios { TestClient, move_clock }
 import ../share/ledger { Allowance }
@@ -77,4 +78,13 @@ pub fn Region.days_left(self) -> List<Text> {
 // Moves the clock on to this day. Sessions may end meanwhile.
 pub fn skip_to(day: time.Date) {
   move_clock(24h * time.days_between(time.date(Clock.now()), day))
+}
+
+// Gives each row of the screen's table, leaving out its cells that have buttons or no text.
+pub fn rows_of(tab: BrowserTab) -> List<Text> {
+  List.filled_by(tab.count(css("tbody tr")), i => {
+    tab.texts(css("tbody tr:nth-of-type({i + 1}) td:not(:has(button))"))
+      .filter(cell => not cell.is_empty())
+      .join(" | ")
+  })
 }

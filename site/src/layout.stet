@@ -39,7 +39,9 @@ pub view Shell(children: view()) in Layout {
     <header>
       <a class="brand" href="/"><Icon name={icons.truck}/>"Bridge Truck"</a>
       <nav>
-        <a href="/" aria-current={if_in_section("")}><Icon name={icons.map}/>"Districts"</a>
+        <a href="/" aria-current={if_in_section("")}>
+          <Icon name={icons.map}/>"Districts"
+        </a>
         if @me.is_manager {
           <a href="/people" aria-current={if_in_section("people")}>
             <Icon name={icons.users}/>"People"
@@ -73,4 +75,11 @@ pub view FormDialog(title: Str, on.close, children: view()) {
     <h2>{title}</h2>
     children()
   </dialog.AlertDialog>
+}
+
+pub view FormButtons(submit: Str, on.cancel) {
+  <footer>
+    <button type="button" on.click={on.cancel()}>"Cancel"</button>
+    <button class="primary">{submit}</button>
+  </footer>
 }

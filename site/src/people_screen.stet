@@ -7,7 +7,7 @@ import widgets/menus
 import widgets/toasts
 import ../../src/districts { District }
 import ../../src/people { Person }
-import ./layout { Field, FormDialog, Shell }
+import ./layout { Field, FormButtons, FormDialog, Shell }
 
 data Row { name: Text, email: Text, job: Text, status: Text, person: Person }
 Row is fields.Fields
@@ -131,10 +131,7 @@ view InviteDialog(all_districts: List<District>, on.close) {
           </select>
         </label>
       }
-      <footer>
-        <button type="button" on.click={on.close()}>"Cancel"</button>
-        <button class="primary">"Send invitation"</button>
-      </footer>
+      <FormButtons submit="Send invitation" on.cancel={on.close()}/>
     </form>
   </FormDialog>
 }

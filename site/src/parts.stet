@@ -1,0 +1,54 @@
+// Small things that several screens draw.
+import icons { Icon }
+import time { Year }
+import ../../share/half_days { HalfDays }
+import ../../share/ledger { Balance }
+import ../../src/districts { District }
+
+const color_count = 8  // as in style.css
+
+// Returns the class that gives an element the district's color.
+pub fn color_of(district: District) -> HtmlName { "color-{district.number % color_count}" }
+
+pub view DistrictName(district: District) {
+  <span class="district {color_of(district)}">{district.name}</span>
+}
+
+// A bar as long as the allowance, or as the charges if they're over it.
+pub view Meter(balance: Balance) {
+  live length = max(balance.allowance, balance.fixed + balance.reserved)
+
+  <div
+    class="meter"
+    class.over={balance.left() < 0}
+    role="img"
+    aria-label="{balance.fixed.with_unit()} fixed and {balance.reserved.with_unit()} reserved, of {balance.allowance.with_unit()}"
+  >
+    <span class="fixed" style.width="{percent(balance.fixed, @length)}%"></span>
+    <span class="reserved" style.width="{percent(balance.reserved, @length)}%"></span>
+  </div>
+}
+
+fn percent(part: HalfDays, whole: HalfDays) -> F64 {
+  if whole == 0 { 0.0 } else { 100.0 * F64(Int(part)) / F64(Int(whole)) }
+}
+
+pub view YearSwitch(year: Year, on.change: Year) {
+  <div class="row stepper">
+    <button
+      class="ghost icon"
+      aria-label="Previous year"
+      on.click={on.change(Year.of(year - 1) else return)}
+    >
+      <Icon name={icons.chevron_left}/>
+    </button>
+    <strong>{year}</strong>
+    <button
+      class="ghost icon"
+      aria-label="Next year"
+      on.click={on.change(Year.of(year + 1) else return)}
+    >
+      <Icon name={icons.chevron_right}/>
+    </button>
+  </div>
+}
