@@ -36,3 +36,40 @@ fieldset[name=code] { display: contents }
 .meter .fixed { background: var(--fill) }
 .meter .reserved { background: repeating-linear-gradient(135deg, var(--fill) 0 3px, color-mix(in srgb, var(--fill) 40%, var(--background)) 3px 6px) }
 .meter-cell { width: 24% }
+
+/* Days in weeks */
+.weeks { display: grid; grid-template-columns: repeat(7, minmax(0, 1fr)); gap: 1px; border: 1px solid var(--border); border-radius: var(--radius); overflow: hidden; background: var(--border); print-color-adjust: exact }
+.weekday { padding: .4rem .5rem; background: var(--card); color: var(--muted-foreground); font-size: .78rem; font-weight: 550 }
+.day { position: relative; display: flex; flex-direction: column; gap: .25rem; min-height: 4.4rem; padding: .3rem; background: var(--card) }
+.day.weekend { background: color-mix(in srgb, var(--muted) 55%, var(--card)) }
+.day.outside { background: var(--muted) }
+.day-number { align-self: start; padding-inline: .3rem; border-radius: 1rem; color: var(--muted-foreground); font-size: .8rem; font-variant-numeric: tabular-nums; white-space: nowrap }
+.day[aria-current] .day-number { background: var(--primary); color: var(--primary-foreground); font-weight: 600 }
+
+.day-chip { display: flex; flex: 1; align-items: center; justify-content: center; gap: .3rem; min-height: 1.9rem; padding-inline: .3rem; border-radius: 5px; font-size: .8rem; font-weight: 550 }
+.day-chip > span { overflow: hidden; text-overflow: ellipsis; white-space: nowrap }
+.day-chip svg { flex: none }
+.day-chip.work { background: color-mix(in srgb, var(--tone) 22%, var(--card)); box-shadow: inset 0 -3px var(--tone) }
+.day-chip.free { border: 1px dashed var(--input); color: var(--muted-foreground); font-weight: 400 }
+.day-chip.spare { color: var(--muted-foreground); font-weight: 400 }
+
+/* A travel day is a stretch of road. */
+.day-chip.travel { color: #fff; background: repeating-linear-gradient(90deg, #f5b82e 0 8px, transparent 8px 15px) 0 calc(100% - 3px) / 100% 2px no-repeat, #475262 }
+
+.month .day { min-height: 6.1rem }
+.outing-day { position: absolute; inset: 0; display: flex; padding: 3.45rem .3rem .3rem; color: inherit; text-decoration: none }
+.outing-day .day-chip { min-width: 0 }
+.outing-day:hover { background: color-mix(in srgb, var(--primary) 7%, transparent) }
+.outing-day:focus-visible { outline-offset: -2px }
+.band { position: absolute; z-index: 1; inset-block-start: 1.8rem; inset-inline-start: 3px; display: flex; align-items: center; gap: .3rem; height: 1.4rem; padding-inline: .45rem; border-radius: 5px; background: var(--primary); color: var(--primary-foreground); font-size: .78rem; font-weight: 600 }
+.band > span { overflow: hidden; text-overflow: ellipsis; white-space: nowrap }
+.band svg { flex: none }
+.band.closed { background: color-mix(in srgb, var(--primary) 18%, var(--card)); color: var(--foreground) }
+
+@media (width < 40rem) {
+  .day { padding: .15rem }
+  .outing-day { padding-inline: .15rem }
+  .day-chip { padding-inline: .1rem; font-size: .68rem }
+  .day-chip.travel > span { display: none }
+  .day-number { padding-inline: .15rem; font-size: .72rem }
+}

@@ -46,7 +46,7 @@ test "a manager sees each district's year, and sets next year's allowance"
     region = set_up_region()
     region.book(region.nina, region.north, [7, 8, 9, 10, 11])
     region.book(region.carl, region.coast, [12, 13, 14])
-    tab = region.manager.open_tab("/")
+    tab = region.manager.open_tab("/districts")
     expect rows_of(tab) == [
       "Coast | 10 | 0 | 4½ | 5½ | 2½",
       "Hills | 5 | 0 | 0 | 5 | 0",

@@ -5,7 +5,7 @@ import ./main { play }
 
 test "a manager adds districts, but not two with the same name" with scenarios, test_tabs {
   play(() => {
-    tab = signed_in("manager").open_tab("/")
+    tab = signed_in("manager").open_tab("/districts")
     for name in ["North", "Coast", " north"] {
       tab.click("Add a district")
       tab.type("Name", name)

@@ -1,5 +1,6 @@
 // The outings, as everyone who is signed in may read them.
-import server/backend { User }
+import time { Year, YearMonth }
+import server/backend { Now, User }
 import ../share/outing { Outing }
 import ./access
 import ./account
@@ -11,9 +12,23 @@ pub type Event = state.Event
 pub data HistoryEntry { key id: Text, at: Moment, by: Text, event: Event }
 
 // Gives them in the order that they leave, with those that were canceled.
-export query in_year(_: User, db: State, year: Int) -> List<Listed> {
+pub fn listed_in(db: State, year: Year) -> List<Listed> {
   listed = db.outings_in(year).map(((id, outing)) => Listed { id, outing })
   listed.sorted_by(it => it.outing.plan.leaves)
+}
+
+// With no year, it's for this one.
+export query in_year(_: User, db: State, now: Now, year: Year?) -> List<Listed> {
+  listed_in(db, year else db.today(now).year)
+}
+
+// Gives those that have the truck on any day of the month. With no month, it's for this one.
+export query in_month(_: User, db: State, now: Now, month: YearMonth?) -> List<Listed> {
+  wanted = month else db.today(now).year_month()
+  listed_in(db, wanted.year).filter(it => {
+    plan = it.outing.plan
+    it.outing.status is not :canceled and plan.leaves.month <= wanted.month <= plan.returns.month
+  })
 }
 
 export query get(_: User, db: State, id: Text) -> Outing { access.outing(db, id) }

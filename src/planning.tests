@@ -1,4 +1,5 @@
 import tasks
+import time
 import server/scenarios { TestClient, kill, move_clock, start }
 import ../share/outing { april, canyon_plan, date }
 import ./account { joined, signed_in }
@@ -17,7 +18,7 @@ fn plan_for(leaves: Str, returns: Str) -> Plan {
   Plan { area: "Pine Gap", leaves: date(leaves), returns: date(returns), days_out: 1, days_back: 1 }
 }
 
-fn areas_in(client: TestClient, year: Int) -> List<Text> {
+fn areas_in(client: TestClient, year: time.Year) -> List<Text> {
   client.send(Server.outings.in_year(year)).map(it => Text(it.outing.plan.area))
 }
 

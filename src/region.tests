@@ -1,17 +1,18 @@
 // The region that most scenes start from.
 import calls { Edit, Seen }
 import test_tabs { BrowserTab, css }
-import time
+import time { Date }
 import server/scenarios { TestClient, move_clock }
 import ../share/ledger { Allowance }
-import ../share/outing { Outing, april, canyon_plan }
+import ../share/outing { Outing, april, canyon_plan, date }
+import ../share/plan { Area, Plan, TravelDays }
 import ./account { signed_in }
 import ./allowances
 import ./bookings { Request }
 import ./districts
 import ./outings
 import ./people { invited }
-import ./planning
+import ./planning { seen_by }
 
 // Each engineer's name begins as their district's does. `canyon` is an outing that nobody has
 // joined.
@@ -49,6 +50,52 @@ pub fn add_district(manager: TestClient, name: Str, allowance: Allowance) -> Tex
   id
 }
 
+// Adds a spring's worth of outings. With the days in brackets for travel, they are:
+// - Eel River, March 1 to 7 (2), closed. North has 3 days and Coast 1.
+// - Fort Ross, March 9 to 12 (2), canceled. Coast had 1.
+// - Pine Gap, March 15 to 26 (3). North has 2 days and Hills 1.
+// - Salt Canyon, April 5 to 18 (4). North has 5 days and Coast 3.
+// - Lava Beds, April 27 to May 7 (5), which nobody has joined.
+pub fn set_up_season() -> Region {
+  region = set_up_region()
+  eel_river = region.post("Eel River", march(1), march(7), days_out: 1, days_back: 1)
+  region.enter(eel_river, region.north, [march(2), march(3), march(4)])
+  region.enter(eel_river, region.coast, [march(5)])
+  region.manager.send(Server.planning.close(eel_river, seen_by(region.manager, eel_river)))
+
+  fort_ross = region.post("Fort Ross", march(9), march(12), days_out: 1, days_back: 1)
+  region.enter(fort_ross, region.coast, [march(10)])
+  region.manager.send(Server.planning.cancel(fort_ross, seen_by(region.manager, fort_ross)))
+
+  pine_gap = region.post("Pine Gap", march(15), march(26), days_out: 1, days_back: 2)
+  region.enter(pine_gap, region.north, [march(16), march(17)])
+  region.enter(pine_gap, region.hills, [march(22)])
+
+  region.book(region.nina, region.north, [7, 8, 9, 10, 11])
+  region.book(region.carl, region.coast, [13, 14, 15])
+  _ = region.post("Lava Beds", april(27), date("2027-05-07"), days_out: 3, days_back: 2)
+  region
+}
+
+fn march(day: Int) -> Date { date("2027-03-{day.zero_pad(2)}") }
+
+fn Region.post(
+  self,
+  area: Area,
+  leaves: Date,
+  returns: Date,
+  days_out: TravelDays = 0,
+  days_back: TravelDays = 0,
+) -> Text {
+  @manager.send(Server.planning.post(Plan { area, leaves, returns, days_out, days_back }))
+}
+
+// The manager enters a district's first days in an outing.
+fn Region.enter(self, id: Str, district_id: Str, days: List<Date>) {
+  change = Edit.of(Request { days: [], work: "" }, Request { days, work: "" })
+  _ = @manager.send(Server.bookings.reserve(id, district_id, change))
+}
+
 // ## Steps in the outing to Salt Canyon, each as from a fresh screen
 
 pub fn Region.outing(self) -> Outing { @manager.send(Server.outings.get(@canyon)) }
@@ -76,7 +123,7 @@ pub fn Region.days_left(self) -> List<Text> {
 }
 
 // Moves the clock on to this day. Sessions may end meanwhile.
-pub fn skip_to(day: time.Date) {
+pub fn skip_to(day: Date) {
   move_clock(24h * time.days_between(time.date(Clock.now()), day))
 }
 

@@ -4,6 +4,7 @@ import calls { CallError }
 import site
 import ./layout { Entrance }
 import ./account_screen
+import ./calendar_screen
 import ./districts_screen
 import ./people_screen
 import ./reset_screens

@@ -29,7 +29,7 @@ const columns = [
   data_table.actions_column("Actions", width: 170),
 ]
 
-view DistrictsScreen(edit year: Year? = none) at "/" in Shell {
+view DistrictsScreen(edit year: Year? = none) at "/districts" in Shell {
   live me = await Server.account.me()
   live standings = await Server.allowances.standings(@year)
   live shown_year = @year else @me.today.year

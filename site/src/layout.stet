@@ -40,9 +40,12 @@ pub view Shell(children: view()) in Layout {
       <a class="brand" href="/"><Icon name={icons.truck}/>"Bridge Truck"</a>
       <nav>
         <a href="/" aria-current={if_in_section("")}>
-          <Icon name={icons.map}/>"Districts"
+          <Icon name={icons.calendar_days}/>"Calendar"
         </a>
         if @me.is_manager {
+          <a href="/districts" aria-current={if_in_section("districts")}>
+            <Icon name={icons.map}/>"Districts"
+          </a>
           <a href="/people" aria-current={if_in_section("people")}>
             <Icon name={icons.users}/>"People"
           </a>

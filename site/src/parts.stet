@@ -1,14 +1,31 @@
 // Small things that several screens draw.
 import icons { Icon }
-import time { Year }
+import locale
+import time { Date, Year }
 import ../../share/half_days { HalfDays }
 import ../../share/ledger { Balance }
+import ../../share/plan { Plan }
 import ../../src/districts { District }
 
 const color_count = 8  // as in style.css
 
 // Returns the class that gives an element the district's color.
 pub fn color_of(district: District) -> HtmlName { "color-{district.number % color_count}" }
+
+// A district that has just been added may reach the page in an outing before it does in the list.
+pub fn district_in(districts: [District], id: Str) -> District {
+  districts.first_where(it => it.id == id) else District { id, name: "A new district", number: 0 }
+}
+
+pub fn short_date(day: Date) -> Text { locale.date(day, :month_and_day) }
+
+pub fn date_range(plan: Plan) -> Text {
+  if plan.leaves == plan.returns {
+    short_date(plan.leaves)
+  } else {
+    "{short_date(plan.leaves)} – {short_date(plan.returns)}"
+  }
+}
 
 pub view DistrictName(district: District) {
   <span class="district {color_of(district)}">{district.name}</span>
