@@ -20,6 +20,8 @@ pub HalfDays is Shown {
   }
 }
 
+pub fn HalfDays.in_days(self) -> F64 { F64(Int(self)) / 2.0 }
+
 pub fn HalfDays.with_unit(self) -> Text {
   if 1 <= Int(self).abs() <= 2 { "{self} day" } else { "{self} days" }
 }

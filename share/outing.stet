@@ -37,6 +37,25 @@ fn are_apart(bookings: [Booking]) -> Bool {
   }
 }
 
+// What people are told of an outing's status. Until it's closed, that depends on the date.
+pub table Stage | label: Str {
+  open          | "Open"
+  under_way     | "Under way"
+  due_to_close  | "Due to close"
+  closed        | "Closed"
+  canceled      | "Canceled"
+}
+
+pub fn Outing.stage(self, today: Date) -> Stage {
+  match @status {
+    :open if today < @plan.leaves => :open
+    :open if today <= @plan.returns => :under_way
+    :open => :due_to_close
+    :closed(_) => :closed
+    :canceled => :canceled
+  }
+}
+
 // ## Days
 
 pub fn Outing.booking_of(self, district_id: Str) -> read Booking? {

@@ -66,3 +66,8 @@ test "outings overlap if they have even one day in common" {
   expect canyon_plan().overlaps(later) and later.overlaps(canyon_plan())
   expect not canyon_plan().overlaps(Plan { ..later, leaves: april(19) })
 }
+
+test "an outing that isn't closed is under way from the day it leaves to the day it returns" {
+  stages = [4, 5, 18, 19].map(day => shared_by_two().stage(april(day)))
+  expect stages == [:open, :under_way, :under_way, :due_to_close]
+}

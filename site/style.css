@@ -73,3 +73,22 @@ fieldset[name=code] { display: contents }
   .day-chip.travel > span { display: none }
   .day-number { padding-inline: .15rem; font-size: .72rem }
 }
+
+/* An outing's screen */
+.with-aside { display: grid; grid-template-columns: minmax(0, 1fr) 20rem; gap: 2rem; align-items: start }
+.roomy { --gap: 2rem }
+.roomy > * { --gap: .75rem }
+.small-print { font-size: .82rem }
+.outing-note { max-width: 48rem; white-space: pre-line; overflow-wrap: anywhere }
+.work-note { display: block; color: var(--muted-foreground); overflow-wrap: anywhere }
+h1 > .badge { font-family: var(--font-sans); letter-spacing: 0 }
+
+.travel-bar { display: flex; gap: 3px; print-color-adjust: exact }
+.travel-bar > span { flex: 1; height: 1.1rem; border-radius: 3px; background: var(--tone) }
+
+.history { display: grid; gap: .75rem; margin: 0; padding: 0; padding-inline-start: .9rem; border-inline-start: 2px solid var(--border); list-style: none }
+.history p { margin: 0; overflow-wrap: anywhere }
+
+@media (width < 60rem) {
+  .with-aside { grid-template-columns: minmax(0, 1fr) }
+}

@@ -1,9 +1,9 @@
 // What the screens show of the outings. region.tests describes the season that these start from.
 import test_tabs { BrowserTab, css }
-import server/scenarios
+import server/scenarios { becomes_true }
 import ./account { joined }
 import ./main { play }
-import ./region { set_up_season }
+import ./region { rows_of, set_up_region, set_up_season }
 
 // ## The calendar
 
@@ -42,5 +42,48 @@ test "the calendar works with no outings, and at the ends of time" with scenario
       tab.visit(address)
       expect tab.count(css(".day-number")) == 31 and tab.count(css(".band")) == 0
     }
+  })
+}
+
+// ## An outing's screen
+
+test "an outing shows each district's share, and how it was worked out" with scenarios, test_tabs {
+  play(() => {
+    region = set_up_season()
+    region.book(region.hana, region.hills, [16])
+    tab = region.manager.open_tab("/outings/{region.canyon}")
+    expect tab.is_visible("Apr 5 – Apr 18, 2027 · 4 days of travel")
+
+    // Of 8 half days, the exact parts are 4.44, 2.67 and 0.89, so two are left over.
+    expect rows_of(tab) == [
+      "North | 5 | 2.22 | 2 | 7 | 2",
+      "Coast | 3 | 1.33 | ↑ 1½ | 4½ | 2½",
+      "Hills | 1 | 0.44 | ↑ ½ | 1½ | 3½",
+    ]
+    expect [0, 1, 2].map(n => tab.count(css(".travel-bar .color-{n}"))) == [4, 3, 1]
+    expect tab.texts(css(".day-chip")).join(" ")
+      == "Travel Travel North North North North North Free Coast Coast Coast Hills Travel Travel"
+  })
+}
+
+test "an outing's screen follows what others do, and says who did it" with scenarios, test_tabs {
+  play(() => {
+    region = set_up_region()
+    tab = region.manager.open_tab("/outings/{region.canyon}")
+    expect rows_of(tab).is_empty() and tab.has_text(css("main"), "Nobody has joined.")
+    region.book(region.nina, region.north, [7, 8])
+    region.book(region.carl, region.coast, [9])
+    region.give_up(region.nina, region.north)
+    expect becomes_true(5s, () => rows_of(tab) == ["Coast | 1 | 4.00 | 4 | 5 | 0"])
+    expect tab.texts(css(".history p"))
+      == ["North withdrew", "Coast reserved Apr 9", "North reserved Apr 7 and Apr 8", "Posted"]
+    expect tab.texts(css(".history small")).map(it => Text(it.cut(',').0))
+      == ["nina", "carl", "nina", "Fleet manager"]
+  })
+}
+
+test "an address with no outing says so" with scenarios, test_tabs {
+  play(() => {
+    expect joined("ann").open_tab("/outings/nothing").is_visible("There's no such outing.")
   })
 }

@@ -6,6 +6,7 @@ import ./layout { Entrance }
 import ./account_screen
 import ./calendar_screen
 import ./districts_screen
+import ./outing_screen
 import ./people_screen
 import ./reset_screens
 import ./sign_in { SignInForm }

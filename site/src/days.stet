@@ -3,8 +3,9 @@ import icons { Icon }
 import locale
 import time { Date }
 import ../../share/outing { Outing }
+import ../../share/plan { Plan }
 import ../../src/districts { District }
-import ./parts { color_of, district_in }
+import ./parts { color_of, district_in, short_date }
 
 // What the truck is doing. A spare day is one that nobody reserved and nobody now can.
 pub type Use = travel | work(District) | free | spare
@@ -15,7 +16,7 @@ pub fn use_of(outing: Outing, day: Date, districts: [District], today: Date) -> 
     return :work(district_in(districts, booking.district_id))
   }
 
-  if outing.status is :open and today < outing.plan.leaves { :free } else { :spare }
+  if outing.stage(today) is :open { :free } else { :spare }
 }
 
 pub fn Use.label(self) -> Text {
@@ -54,4 +55,13 @@ pub view Weeks(first: Date, last: Date, today: Date, cell: view(Date), ...div) {
     }
     for _ in last.weekday()..7 { <div class="day outside"></div> }
   </div>
+}
+
+pub view OutingWeeks(plan: Plan, today: Date, content: view(Date)) {
+  <Weeks first={plan.leaves} last={plan.returns} today={today}>
+    view cell(day) {
+      <span class="day-number">{short_date(day)}</span>
+      content(day)
+    }
+  </Weeks>
 }

@@ -4,6 +4,7 @@ import locale
 import time { Date, Year }
 import ../../share/half_days { HalfDays }
 import ../../share/ledger { Balance }
+import ../../share/outing { Stage }
 import ../../share/plan { Plan }
 import ../../src/districts { District }
 
@@ -31,6 +32,17 @@ pub view DistrictName(district: District) {
   <span class="district {color_of(district)}">{district.name}</span>
 }
 
+pub view StageBadge(stage: Stage) {
+  <span
+    class="badge"
+    class.success={stage is :open}
+    class.primary={stage is :under_way}
+    class.warning={stage is :due_to_close}
+  >
+    {stage.label}
+  </span>
+}
+
 // A bar as long as the allowance, or as the charges if they're over it.
 pub view Meter(balance: Balance) {
   live length = max(balance.allowance, balance.fixed + balance.reserved)
@@ -47,7 +59,7 @@ pub view Meter(balance: Balance) {
 }
 
 fn percent(part: HalfDays, whole: HalfDays) -> F64 {
-  if whole == 0 { 0.0 } else { 100.0 * F64(Int(part)) / F64(Int(whole)) }
+  if whole == 0 { 0.0 } else { 100.0 * part.in_days() / whole.in_days() }
 }
 
 pub view YearSwitch(year: Year, on.change: Year) {

@@ -1,0 +1,48 @@
+// Who has done what in an outing, which is how a district finds out why its share has changed.
+import locale
+import widgets/relative_time { RelativeTime }
+import ../../share/plan { Plan }
+import ../../src/districts { District }
+import ../../src/outings { Event, HistoryEntry }
+import ./parts { date_range, district_in, short_date }
+
+pub view History(entries: List<HistoryEntry>, all_districts: List<District>) {
+  <section class="stack">
+    <h2>"History"</h2>
+    <ol class="history">
+      for entry in entries {
+        <li>
+          <p>{describe(entry.event, all_districts)}</p>
+          <small class="muted">"{entry.by}, " <RelativeTime at={entry.at} is_past={true}/></small>
+        </li>
+      }
+    </ol>
+  </section>
+}
+
+fn describe(event: Event, districts: [District]) -> Text {
+  match event {
+    :posted => "Posted"
+    :edited(was, now) => "Changed {locale.list(differences(was, now))}"
+    :reserved(id, days) =>
+      "{district_in(districts, id).name} reserved {locale.list(days.map(short_date))}"
+    :withdrew(id) => "{district_in(districts, id).name} withdrew"
+    :closed => "Closed, which fixed the shares"
+    :canceled => "Canceled"
+  }
+}
+
+fn differences(was: Plan, now: Plan) -> List<Text> {
+  var changes = List<Text>()
+  if now.area != was.area { changes.push("the area from {was.area} to {now.area}") }
+  if (now.leaves, now.returns) != (was.leaves, was.returns) {
+    changes.push("the dates from {date_range(was)} to {date_range(now)}")
+  }
+
+  if (now.days_out, now.days_back) != (was.days_out, was.days_back) {
+    changes.push("the travel to {now.days_out} out and {now.days_back} back")
+  }
+
+  if now.note != was.note { changes.push("the note") }
+  changes
+}
