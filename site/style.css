@@ -70,18 +70,29 @@ fieldset[name=code] { display: contents }
   .day { padding: .15rem }
   .outing-day { padding-inline: .15rem }
   .day-chip { padding-inline: .1rem; font-size: .68rem }
-  .day-chip.travel > span { display: none }
+  .day-chip:is(.travel, .choice) > span { display: none }
   .day-number { padding-inline: .15rem; font-size: .72rem }
 }
 
 /* An outing's screen */
-.with-aside { display: grid; grid-template-columns: minmax(0, 1fr) 20rem; gap: 2rem; align-items: start }
-.roomy { --gap: 2rem }
-.roomy > * { --gap: .75rem }
+.with-aside { display: grid; grid-template-columns: minmax(0, 1fr); gap: 2rem; align-items: start }
+.desk { max-width: none }
+.with-aside .stack { --gap: .75rem }
 .small-print { font-size: .82rem }
 .outing-note { max-width: 48rem; white-space: pre-line; overflow-wrap: anywhere }
 .work-note { display: block; color: var(--muted-foreground); overflow-wrap: anywhere }
 h1 > .badge { font-family: var(--font-sans); letter-spacing: 0 }
+
+.day-chip.choice { border: 1px dashed var(--input); font-weight: 400; cursor: pointer }
+.day-chip.choice:hover { border-color: var(--tone) }
+.day-chip.choice:has(:checked) { border: 1px solid var(--tone); background: color-mix(in srgb, var(--tone) 22%, var(--card)); font-weight: 550 }
+.day-chip.choice input { flex: none; margin: 0 }
+
+.charge-lines { display: grid; gap: .35rem; margin: 0 }
+.charge-lines > div { display: flex; justify-content: space-between; gap: 1rem }
+.charge-lines :is(dt, dd) { margin: 0; color: inherit; font: inherit }
+.charge-lines .total { padding-block-start: .35rem; border-block-start: 1px solid var(--border); font-weight: 650 }
+.saving { font-weight: 600 }
 
 .travel-bar { display: flex; gap: 3px; print-color-adjust: exact }
 .travel-bar > span { flex: 1; height: 1.1rem; border-radius: 3px; background: var(--tone) }
@@ -89,6 +100,7 @@ h1 > .badge { font-family: var(--font-sans); letter-spacing: 0 }
 .history { display: grid; gap: .75rem; margin: 0; padding: 0; padding-inline-start: .9rem; border-inline-start: 2px solid var(--border); list-style: none }
 .history p { margin: 0; overflow-wrap: anywhere }
 
-@media (width < 60rem) {
-  .with-aside { grid-template-columns: minmax(0, 1fr) }
+@media (width >= 60rem) {
+  .with-aside:has(> .desk, > aside) { grid-template: auto auto 1fr / minmax(0, 1fr) 20rem }
+  .with-aside > :is(.desk, aside) { grid-area: 1 / 2 / 4 }
 }

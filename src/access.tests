@@ -21,7 +21,6 @@ test "each route keeps users apart" with scenarios {
     :shared("/_calls/reset/*"),
     :shared("/_calls/districts/list"),
     :shared("/_calls/outings/*"),
-    :shared("/_calls/bookings/desk"),
     :shared_input("/_calls/bookings/*", "id"),  // Any district may join any outing.
   ])
 }

@@ -5,7 +5,7 @@ import server/backend { Now, Tx, User }
 import ../share/outing { Booking, Outing }
 import ../share/plan { Note }
 import ./access
-import ./allowances
+import ./allowances { Standing }
 import ./districts
 import ./state { State }
 import ./wording
@@ -13,17 +13,21 @@ import ./wording
 // The days that a district wants, in any order. A district that hasn't joined has none.
 pub data Request { days: List<Date>, work: Note }
 
-fn request_in(outing: Outing, district_id: Str) -> Request {
+pub fn request_in(outing: Outing, district_id: Str) -> Request {
   booking = outing.booking_of(district_id) else return Request { days: [], work: "" }
   Request { days: booking.days, work: booking.work }
 }
 
-// `refusal` says why the user can't change the request now, if they can't.
-pub data Desk { request: Request, refusal: Text? }
+// One district's side of an outing. `refusal` says why the user can't change its request now.
+pub data Desk { standing: Standing, request: Request, refusal: Text? }
 
-export query desk(user: User, db: State, now: Now, id: Text, district_id: Text) -> Desk {
+// An engineer gets their own district's, and a manager gets the one that they've chosen, if any.
+export query desk(user: User, db: State, now: Now, id: Text, chosen_district: Text) -> Desk? {
   outing = access.outing(db, id)
+  district_id = db.engineers.get(user.id) else chosen_district
+  if district_id.is_empty() { return none }
   Desk {
+    standing: allowances.standing_of(db, user, district_id, outing.plan.year()),
     request: request_in(outing, district_id),
     refusal: access.booking_refusal(db, user, now, outing, district_id),
   }

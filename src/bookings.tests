@@ -1,13 +1,14 @@
 // Salt Canyon has 4 days of travel. North is allowed 20 days, Coast 10 and Hills 5.
 import tasks
-import server/scenarios { anonymous, kill, start }
+import test_tabs { css }
+import server/scenarios { anonymous, becomes_true, kill, start, wait }
 import ../share/outing { april, canyon_plan }
 import ../share/plan { Plan }
 import ./account { signed_in }
 import ./main { play }
 import ./outings
 import ./planning
-import ./region { set_up_region, skip_to }
+import ./region { rows_of, set_up_region, skip_to }
 
 fn first_request(days: [Int]) -> Edit<Request> {
   Edit.of(Request { days: [], work: "" }, Request { days: days.map(day => april(day)), work: "" })
@@ -162,5 +163,107 @@ test "an edit can't change the travel that districts joined on, or take their da
     })))
 
     expect region.outing().free_days() == [april(8)]
+  })
+}
+
+// ## Through the page
+
+test "an engineer sees what joining saves, and is charged what they saw" with scenarios, test_tabs {
+  play(() => {
+    region = set_up_region()
+    region.book(region.nina, region.north, [7, 8, 9, 10, 11])
+    tab = region.carl.open_tab("/outings/{region.canyon}")
+    expect tab.count(css("input[type=checkbox]")) == 5
+    for day in ["Apr 15", "Apr 13", "Apr 14"] { tab.click(day) }
+    expect tab.texts(css(".quote dd")) == ["3 days", "1½ days", "4½ days", "7 days"]
+    expect tab.texts(css(".quote p"))
+      == ["Sharing saves 2½ days", "That leaves 5½ days of the allowance for 2027."]
+
+    tab.type("Bridges to inspect", "Dry Fork")
+    tab.click("Reserve")
+    expect rows_of(tab)[1] == "Coast Dry Fork | 3 | 1.50 | 1½ | 4½ | 2½"
+      and region.days_left()[1] == "5½"
+
+    // The days that are saved aren't counted against the allowance twice.
+    tab.click("Apr 13")
+    expect tab.is_visible("That leaves 7 days of the allowance for 2027.")
+    tab.click("Save changes")
+    expect region.days_left()[1] == "7"
+
+    tab.click("Withdraw")
+    tab.click("Withdraw it")
+    expect region.days_left()[1] == "10"
+      and not tab.is_checked("Apr 14")
+      and tab.is_visible("Reserve")
+  })
+}
+
+test "an engineer is warned of going over the allowance, and then refused"
+    with scenarios, test_tabs {
+  play(() => {
+    region = set_up_region()
+    tab = region.hana.open_tab("/outings/{region.canyon}")
+    tab.click("Reserve")
+    expect tab.is_visible("Choose at least one day.")
+    for day in ["Apr 7", "Apr 8"] { tab.click(day) }
+    expect tab.texts(css(".quote p")) == ["That's 1 day over the allowance for 2027."]
+    tab.click("Reserve")
+    expect tab.has_text(css("form"), "would put Hills 1 day over") and tab.is_checked("Apr 8")
+  })
+}
+
+test "a chosen day that another district takes can be dropped" with scenarios, test_tabs {
+  play(() => {
+    region = set_up_region()
+    tab = region.carl.open_tab("/outings/{region.canyon}")
+    for day in ["Apr 7", "Apr 8"] { tab.click(day) }
+    region.book(region.nina, region.north, [7])
+    expect becomes_true(5s, () => tab.is_visible("No longer free: Apr 7"))
+    tab.click("Reserve")
+    expect tab.is_visible("North already has April 7.")
+    tab.click("Drop")
+    tab.click("Reserve")
+    expect region.outing().bookings[1].days == [april(8)]
+  })
+}
+
+test "a reservation whose reply is lost is made once" with scenarios, test_tabs {
+  play(() => {
+    region = set_up_region()
+    tab = region.carl.open_tab("/outings/{region.canyon}")
+    tab.click("Apr 7")
+    tab.set_network(:lost_reply(1))
+    tab.click("Reserve")
+    wait(20s)
+    expect tab.texts(css(".history p")) == ["Coast reserved Apr 7", "Posted"]
+      and tab.count(css(".form-error")) == 0
+  })
+}
+
+test "closing takes the form from an engineer's screen" with scenarios, test_tabs {
+  play(() => {
+    region = set_up_region()
+    region.book(region.nina, region.north, [7, 8, 9])
+    region.book(region.carl, region.coast, [10])
+    tab = region.carl.open_tab("/outings/{region.canyon}")
+    region.close(region.manager)
+    expect becomes_true(5s, () => not tab.is_visible("Withdraw"))
+    expect tab.texts(css(".desk dd")) == ["1 day", "1 day", "2 days", "5 days"]
+    expect tab.is_visible("This outing has been closed, so its days and shares are fixed.")
+  })
+}
+
+test "a manager acts for one district and then another" with scenarios, test_tabs {
+  play(() => {
+    region = set_up_region()
+    tab = region.manager.open_tab("/outings/{region.canyon}")
+    for (name, day) in [("North", "Apr 7"), ("Hills", "Apr 9")] {
+      tab.click("Act for {name}")
+      tab.click(day)
+      tab.click("Reserve")
+      tab.click("Done")
+    }
+
+    expect rows_of(tab) == ["North | 1 | 2.00 | 2 | 3 | 2", "Hills | 1 | 2.00 | 2 | 3 | 2"]
   })
 }

@@ -71,12 +71,16 @@ test "an outing's screen follows what others do, and says who did it" with scena
     region = set_up_region()
     tab = region.manager.open_tab("/outings/{region.canyon}")
     expect rows_of(tab).is_empty() and tab.has_text(css("main"), "Nobody has joined.")
-    region.book(region.nina, region.north, [7, 8])
+    region.book(region.nina, region.north, [7, 8, 12])
     region.book(region.carl, region.coast, [9])
     region.give_up(region.nina, region.north)
     expect becomes_true(5s, () => rows_of(tab) == ["Coast | 1 | 4.00 | 4 | 5 | 0"])
-    expect tab.texts(css(".history p"))
-      == ["North withdrew", "Coast reserved Apr 9", "North reserved Apr 7 and Apr 8", "Posted"]
+    expect tab.texts(css(".history p")) == [
+      "North withdrew",
+      "Coast reserved Apr 9",
+      "North reserved Apr 7 – Apr 8 and Apr 12",
+      "Posted",
+    ]
     expect tab.texts(css(".history small")).map(it => Text(it.cut(',').0))
       == ["nina", "carl", "nina", "Fleet manager"]
   })

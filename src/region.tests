@@ -102,7 +102,7 @@ pub fn Region.outing(self) -> Outing { @manager.send(Server.outings.get(@canyon)
 
 // Replaces a district's days with these days of April.
 pub fn Region.book(self, client: TestClient, district_id: Str, days: [Int]) {
-  was = client.send(Server.bookings.desk(@canyon, district_id)).request
+  was = bookings.request_in(client.send(Server.outings.get(@canyon)), district_id)
   now = Request { ..was, days: days.map(day => april(day)) }
   _ = client.send(Server.bookings.reserve(@canyon, district_id, Edit.of(was, now)))
 }

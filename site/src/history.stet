@@ -4,7 +4,7 @@ import widgets/relative_time { RelativeTime }
 import ../../share/plan { Plan }
 import ../../src/districts { District }
 import ../../src/outings { Event, HistoryEntry }
-import ./parts { date_range, district_in, short_date }
+import ./parts { date_range, day_list, district_in }
 
 pub view History(entries: List<HistoryEntry>, all_districts: List<District>) {
   <section class="stack">
@@ -24,8 +24,7 @@ fn describe(event: Event, districts: [District]) -> Text {
   match event {
     :posted => "Posted"
     :edited(was, now) => "Changed {locale.list(differences(was, now))}"
-    :reserved(id, days) =>
-      "{district_in(districts, id).name} reserved {locale.list(days.map(short_date))}"
+    :reserved(id, days) => "{district_in(districts, id).name} reserved {day_list(days)}"
     :withdrew(id) => "{district_in(districts, id).name} withdrew"
     :closed => "Closed, which fixed the shares"
     :canceled => "Canceled"

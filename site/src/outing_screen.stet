@@ -1,18 +1,24 @@
 // One outing: its days, who pays for its travel, and its history.
+import ../../share/outing { Outing }
 import ../../src/account
-import ../../src/districts
+import ../../src/bookings { Desk }
+import ../../src/districts { District }
 import ../../src/outings
+import ./booking_form { BookingForm }
 import ./days { DayChip, OutingWeeks, use_of }
 import ./history { History }
 import ./layout { Shell }
-import ./parts { StageBadge, date_range }
+import ./parts { DistrictName, StageBadge, date_range }
+import ./quote { ChargeLines }
 import ./travel_shares { TravelShares }
 
-view OutingScreen(id: Text) at "/outings/{id}" in Shell {
+// `district` is the one that a manager has chosen to act for.
+view OutingScreen(id: Text, edit district: Text = "") at "/outings/{id}" in Shell {
   live me = await Server.account.me()
   live all_districts = await Server.districts.list()
   live outing = await Server.outings.get(id)
   live entries = await Server.outings.history(id)
+  live desk = await Server.bookings.desk(id, @district)
   live plan = @outing.plan
 
   <title>{@plan.area}</title>
@@ -23,21 +29,74 @@ view OutingScreen(id: Text) at "/outings/{id}" in Shell {
     </hgroup>
   </header>
   if not @plan.note.is_blank() { <p class="outing-note">{@plan.note}</p> }
+
   if @outing.status is :canceled {
     <p class="alert warning">"This outing was canceled. Nobody is charged for it."</p>
+    <History entries={@entries} all_districts={@all_districts}/>
+    return
   }
 
   <div class="with-aside">
-    <div class="stack roomy">
-      if @outing.status is not :canceled {
-        <OutingWeeks plan={@plan} today={@me.today}>
-          view content(day) {
-            <DayChip use={use_of(@outing, day, @all_districts, @me.today)}/>
+    if @desk is some(desk) and desk.refusal is none and @outing.status is :open {
+      <BookingForm
+        id={id}
+        outing={@outing}
+        desk={desk}
+        all_districts={@all_districts}
+        today={@me.today}
+      >
+        <div class="row">
+          <h2><DistrictName district={desk.standing.district}/></h2>
+          if @me.is_manager {
+            <button type="button" class="ghost small end" on.click={@district = ""}>"Done"</button>
           }
-        </OutingWeeks>
-        <TravelShares outing={@outing} all_districts={@all_districts}/>
+        </div>
+      </BookingForm>
+    } else {
+      <OutingWeeks plan={@plan} today={@me.today}>
+        view content(day) {
+          <DayChip use={use_of(@outing, day, @all_districts, @me.today)}/>
+        }
+      </OutingWeeks>
+      if @desk is some(desk) {
+        <LockedDesk outing={@outing} desk={desk}/>
+      } else if @me.is_manager and @outing.status is :open {
+        <DistrictChooser all_districts={@all_districts} on.choose={@district = value}/>
+      }
+    }
+    <TravelShares outing={@outing} all_districts={@all_districts}/>
+    <History entries={@entries} all_districts={@all_districts}/>
+  </div>
+}
+
+view LockedDesk(outing: Outing, desk: Desk) {
+  <div class="card stack desk">
+    <h2><DistrictName district={desk.standing.district}/></h2>
+    if outing.charge_to(desk.standing.district.id) is some(charge) {
+      <ChargeLines charge={charge} is_fixed={outing.status is :closed(_)}/>
+    } else {
+      <p>"It has no days in this outing."</p>
+    }
+    <p class="muted">{desk.refusal else ""}</p>
+  </div>
+}
+
+view DistrictChooser(all_districts: List<District>, on.choose: Text) {
+  <div class="card stack desk">
+    <h2>"Act for a district"</h2>
+    <p class="muted">
+      "You can reserve or correct any district's days until you close the outing."
+    </p>
+    <div class="row">
+      for district in all_districts {
+        <button
+          class="small"
+          aria-label="Act for {district.name}"
+          on.click={on.choose(district.id)}
+        >
+          <DistrictName district={district}/>
+        </button>
       }
     </div>
-    <aside><History entries={@entries} all_districts={@all_districts}/></aside>
   </div>
 }

@@ -20,12 +20,25 @@ pub fn district_in(districts: [District], id: Str) -> District {
 
 pub fn short_date(day: Date) -> Text { locale.date(day, :month_and_day) }
 
-pub fn date_range(plan: Plan) -> Text {
-  if plan.leaves == plan.returns {
-    short_date(plan.leaves)
-  } else {
-    "{short_date(plan.leaves)} – {short_date(plan.returns)}"
+fn span_of(first: Date, last: Date) -> Text {
+  if first == last { short_date(first) } else { "{short_date(first)} – {short_date(last)}" }
+}
+
+pub fn date_range(plan: Plan) -> Text { span_of(plan.leaves, plan.returns) }
+
+// Writes days that are in order, joining those that follow one another, as in "Apr 7 – Apr 9 and
+// Apr 12".
+pub fn day_list(days: [Date]) -> Text {
+  var runs = List<(Date, Date)>()
+  for day in days {
+    if runs.last() is some((_, last)) and time.days_between(last, day) == 1 {
+      runs[runs.size - 1].1 = day
+    } else {
+      runs.push((day, day))
+    }
   }
+
+  locale.list(runs.map(((first, last)) => span_of(first, last)))
 }
 
 pub view DistrictName(district: District) {

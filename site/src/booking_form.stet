@@ -1,0 +1,125 @@
+// Where a district picks its days, and sees what they'd cost before it commits to them.
+import calls
+import editing { Draft }
+import time { Date }
+import widgets/dialog
+import widgets/toasts
+import ../../share/outing { Booking, Outing }
+import ../../src/allowances { Standing }
+import ../../src/bookings { Desk }
+import ../../src/districts { District }
+import ./days { DayChip, OutingWeeks, use_of }
+import ./parts { color_of, day_list, short_date }
+import ./quote { ChargeLines }
+
+pub view BookingForm(
+  id: Text,
+  outing: Outing,
+  desk: Desk,
+  all_districts: List<District>,
+  today: Date,
+  children: view(),
+) {
+  live district = desk.standing.district
+  var draft = Draft.of(desk.request)
+  live ticked = @draft.days.value() else []
+
+  // A ticked day is lost if another district takes it, or the manager changes the dates.
+  live chosen = @ticked.filter(day => outing.is_free_for(@district.id, day)).sorted()
+  live lost = @ticked.filter(day => not @chosen.has(day)).sorted()
+
+  <OutingWeeks plan={outing.plan} today={today}>
+    view content(day) {
+      if outing.is_free_for(@district.id, day) {
+        <label class="day-chip choice {color_of(@district)}">
+          <input
+            type="checkbox"
+            form="booking"
+            aria-label={short_date(day)}
+            value={day}
+            checked={edit @draft.days}
+          />
+          <span>if @chosen.has(day) { {@district.name} } else { "Free" }</span>
+        </label>
+      } else {
+        <DayChip use={use_of(outing, day, all_districts, today)}/>
+      }
+    }
+  </OutingWeeks>
+
+  <form
+    id="booking"
+    class="card desk"
+    edits={edit @draft}
+    key={(id, @district.id)}
+    on.submit={
+      await Server.bookings.reserve(id, @district.id, form)
+      toasts.show("The days are reserved.", kind: :success)
+    }
+  >
+    children()
+    if not @lost.is_empty() {
+      <div class="alert warning">
+        <p>"No longer free: {day_list(@lost)}"</p>
+        <button type="button" class="small" on.click={@draft.days.set(@chosen)}>"Drop"</button>
+      </div>
+    }
+    <Quote outing={outing} standing={desk.standing} days={@chosen}/>
+    <label>"Bridges to inspect" <textarea rows="1" value={edit @draft.work}></textarea></label>
+    <div class="row">
+      if outing.booking_of(@district.id) is some(booking) {
+        <button class="primary">"Save changes"</button>
+        <WithdrawButton id={id} booking={booking} district={@district}/>
+      } else {
+        <button class="primary">"Reserve"</button>
+      }
+    </div>
+  </form>
+}
+
+view Quote(outing: Outing, standing: Standing, days: List<Date>) {
+  live district_id = standing.district.id
+
+  <div class="stack quote" aria-live="polite">
+    if days.is_empty() {
+      <p class="muted">"Tick the days that you need, to see what they cost."</p>
+    } else {
+      charge = outing.with_booking(Booking { district_id: @district_id, days })
+          .charge_to(@district_id)
+        else return
+      left = standing.balance.left() + outing.cost_to(@district_id) - charge.total()
+      <ChargeLines charge={charge} is_fixed={false}/>
+      if left < 0 {
+        <p class="danger">
+          "That's {(-left).with_unit()} over the allowance for {outing.plan.year()}."
+        </p>
+      } else {
+        <p class="muted">
+          "That leaves {left.with_unit()} of the allowance for {outing.plan.year()}."
+        </p>
+      }
+    }
+  </div>
+}
+
+view WithdrawButton(id: Text, booking: Booking, district: District) {
+  live decision = calls.deciding_on(booking)
+
+  <button
+    type="button"
+    class="ghost"
+    on.click={
+      detail = "Its days become free, and any other districts take over its share of the travel."
+      if await dialog.confirm(
+        "Withdraw {district.name} from this outing?",
+        detail,
+        accept: "Withdraw it",
+        is_destructive: true,
+      ) {
+        await Server.bookings.withdraw(id, @decision.seen)
+      }
+    }
+  >
+    "Withdraw"
+  </button>
+}
