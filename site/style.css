@@ -16,6 +16,7 @@ fieldset[name=code] { display: contents }
 .own-account { color: inherit; text-decoration: none; --gap: .5rem }
 .form-dialog { width: 32rem }
 .form-dialog > h2 { margin-block: 0 1rem }
+.field-pairs { display: grid; grid-template-columns: repeat(2, minmax(0, 1fr)); gap: 1rem; align-items: start }
 .stepper { --gap: .25rem; flex-wrap: nowrap }
 .cell-buttons { --gap: .25rem; flex-wrap: nowrap }
 

@@ -1,6 +1,7 @@
 import tasks
+import test_tabs { BrowserTab, css }
 import time
-import server/scenarios { TestClient, kill, move_clock, start }
+import server/scenarios { TestClient, kill, move_clock, start, wait }
 import ../share/outing { april, canyon_plan, date }
 import ./account { joined, signed_in }
 import ./allowances
@@ -176,5 +177,67 @@ test "canceling an outing gives its days back" with scenarios {
       Server.planning.cancel(region.canyon, seen_by(region.manager, region.canyon))
     )
     expect region.days_left() == ["20", "10", "5"]
+  })
+}
+
+// ## Through the page
+
+fn post_by_form(tab: BrowserTab, leaves: Str, returns: Str) {
+  tab.type("Area", "Pine Gap")
+  tab.type("Leaves", leaves)
+  tab.type("Returns", returns)
+  tab.type("Days to get there", "1")
+  tab.type("Days to get back", "2")
+  tab.click("Post")
+}
+
+test "a manager is told what's wrong with an outing, and then posts and edits it"
+    with scenarios, test_tabs {
+  play(() => {
+    tab = set_up_region().manager.open_tab("/")
+    tab.click("Post an outing")
+    for (leaves, returns, reason) in [
+      ("2027-05-10", "2027-05-09", "The truck can't return before it leaves."),
+      ("2027-05-10", "2027-05-12", "That leaves no working day after the travel."),
+      ("2027-05-01", "2027-06-30", "An outing can last up to 60 days."),
+      ("2027-12-28", "2028-01-05", "An outing has to end in the year that it begins."),
+      ("2027-02-10", "2027-02-15", "That day has already passed."),
+      ("2027-04-01", "2027-04-05", "The truck is away at Salt Canyon from April 5 to April 18."),
+    ] {
+      post_by_form(tab, leaves, returns)
+      expect tab.has_text(css("form"), reason)
+    }
+
+    post_by_form(tab, "2027-05-10", "2027-05-13")
+    expect tab.texts(css(".day-chip")) == ["Travel", "Free", "Travel", "Travel"]
+    tab.click("Edit")
+    tab.type("Returns", "2027-05-15")
+    expect tab.is_visible("Districts can work May 11 – May 13, and will share 3 days of travel.")
+    tab.click("Save")
+    expect tab.is_visible("Changed the dates from May 10 – May 13 to May 10 – May 15")
+    tab.click("Cancel outing")
+    tab.click("Cancel it")
+    expect tab.is_visible("This outing was canceled. Nobody is charged for it.")
+  })
+}
+
+test "closing is stopped once if a district joins while the manager is deciding"
+    with scenarios, test_tabs {
+  play(() => {
+    region = set_up_region()
+    region.book(region.nina, region.north, [7, 8, 9])
+    expect not region.nina.open_tab("/outings/{region.canyon}").is_visible("Close outing")
+    tab = region.manager.open_tab("/outings/{region.canyon}")
+    tab.click("Close outing")
+    expect tab.has_text(css("dialog"), "This charges North 7 days.")
+    region.book(region.carl, region.coast, [10])
+    wait(2s)
+    tab.click("Close it")
+    expect tab.has_text(css("body"), "has changed since") and region.outing().status is :open
+
+    tab.click("Close outing")
+    expect tab.has_text(css("dialog"), "This charges North 6 days and Coast 2 days.")
+    tab.click("Close it")
+    expect tab.is_visible("Closed") and not tab.is_visible("Edit")
   })
 }

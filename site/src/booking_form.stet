@@ -39,7 +39,9 @@ pub view BookingForm(
             value={day}
             checked={edit @draft.days}
           />
-          <span>if @chosen.has(day) { {@district.name} } else { "Free" }</span>
+          <span>
+            if @chosen.has(day) { {@district.name} } else { "Free" }
+          </span>
         </label>
       } else {
         <DayChip use={use_of(outing, day, all_districts, today)}/>

@@ -7,6 +7,7 @@ import ../../src/districts { District }
 import ../../src/outings { Listed }
 import ./days { DayChip, Weeks, use_of }
 import ./layout { Shell }
+import ./planning { PostButton }
 
 view CalendarScreen(edit month: YearMonth? = none) at "/" in Shell {
   live me = await Server.account.me()
@@ -31,6 +32,7 @@ view CalendarScreen(edit month: YearMonth? = none) at "/" in Shell {
         <Icon name={icons.chevron_right}/>
       </button>
     </div>
+    if @me.is_manager { <PostButton/> }
   </header>
   <Weeks class="month" first={@shown.first_day()} last={@shown.last_day()} today={@me.today}>
     view cell(day) {

@@ -9,6 +9,7 @@ import ./days { DayChip, OutingWeeks, use_of }
 import ./history { History }
 import ./layout { Shell }
 import ./parts { DistrictName, StageBadge, date_range }
+import ./planning { ManagerButtons }
 import ./quote { ChargeLines }
 import ./travel_shares { TravelShares }
 
@@ -27,6 +28,9 @@ view OutingScreen(id: Text, edit district: Text = "") at "/outings/{id}" in Shel
       <h1 class="row">{@plan.area} <StageBadge stage={@outing.stage(@me.today)}/></h1>
       <p>"{date_range(@plan)}, {@plan.year()} · {@plan.travel().with_unit()} of travel"</p>
     </hgroup>
+    if @me.is_manager and @outing.status is :open {
+      <ManagerButtons id={id} outing={@outing} all_districts={@all_districts}/>
+    }
   </header>
   if not @plan.note.is_blank() { <p class="outing-note">{@plan.note}</p> }
 
