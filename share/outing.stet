@@ -66,6 +66,8 @@ pub fn Outing.booking_on(self, day: Date) -> read Booking? {
   @bookings.first_where(booking => booking.days.has(day))
 }
 
+pub fn Outing.reserved_day_count(self) -> Int { @bookings.sum(booking => Int(booking.days.size)) }
+
 pub fn Outing.free_days(self) -> List<Date> {
   @plan.working_days().filter(day => @booking_on(day) is none)
 }

@@ -75,6 +75,15 @@ fieldset[name=code] { display: contents }
   .day-number { padding-inline: .15rem; font-size: .72rem }
 }
 
+/* Beside the calendar */
+.with-aside > aside { display: grid; gap: 1.5rem }
+.figure { font-size: 1.9rem; line-height: 1 }
+.wanted { display: flex; align-items: center; justify-content: space-between; gap: 1rem }
+.wanted input { width: 4.5rem }
+.outing-card { display: grid; gap: .2rem; padding: .75rem 1rem; color: inherit; text-decoration: none }
+.outing-card:hover { border-color: var(--primary) }
+.outing-card :is(h3, p) { margin: 0; overflow-wrap: anywhere }
+
 /* An outing's screen */
 .with-aside { display: grid; grid-template-columns: minmax(0, 1fr); gap: 2rem; align-items: start }
 .desk { max-width: none }

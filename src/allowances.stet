@@ -9,7 +9,7 @@ import ./access
 import ./districts { District }
 import ./state { State }
 
-pub data Standing { district: District, allowance: Allowance, balance: Balance }
+pub data Standing { district: District, year: Year, allowance: Allowance, balance: Balance }
 
 // This is refused unless the user may see the district's allowance.
 pub fn standing_of(db: State, user: User, district_id: Str, year: Year) -> Standing {
@@ -17,6 +17,7 @@ pub fn standing_of(db: State, user: User, district_id: Str, year: Year) -> Stand
   outings = db.outings_in(year).map(((_, outing)) => outing)
   Standing {
     district: districts.get(db, district_id),
+    year,
     allowance,
     balance: ledger.balance(district_id, allowance, outings),
   }
@@ -26,11 +27,26 @@ export query standing(user: User, db: State, district_id: Text, year: Year) -> S
   standing_of(db, user, district_id, year)
 }
 
-// Gives every district to a manager, and only their own to an engineer. With no year, it's for this
-// one.
-export query standings(user: User, db: State, now: Now, year: Year?) -> List<Standing> {
+// Gives every district to a manager, and only their own to an engineer.
+fn standings_for(db: State, user: User, year: Year) -> List<Standing> {
   ids = db.districts.all().keys().filter(id => access.acts_for(db, user, id))
-  ids.map(id => standing_of(db, user, id, year else db.today(now).year))
+  ids.map(id => standing_of(db, user, id, year))
+}
+
+// With no year, it's for this one.
+export query standings(user: User, db: State, now: Now, year: Year?) -> List<Standing> {
+  standings_for(db, user, year else db.today(now).year)
+}
+
+// Only an open outing can take a district over its allowance, so no other year needs a look.
+export query overruns(user: User, db: State) -> List<Standing> {
+  years = Set.of(db.outings.all_by(it => it.open_from).map(row => row.value().plan.year()))
+  var found = List<Standing>()
+  for year in years {
+    found.append(standings_for(db, user, year).filter(it => it.balance.left() < 0))
+  }
+
+  found
 }
 
 export mutation set(
@@ -40,7 +56,7 @@ export mutation set(
   year: Year,
   change: Edit<Allowance>,
 ) -> Allowance {
-  Standing { district, allowance: saved, balance } =
+  Standing { district, allowance: saved, balance, .. } =
     standing_of(db, User.of_staff(staff), district_id, year)
   allowance = change.over(saved)
   if half_days.of_days(allowance) < balance.fixed {

@@ -31,6 +31,11 @@ export query in_month(_: User, db: State, now: Now, month: YearMonth?) -> List<L
   })
 }
 
+// Gives those that are neither closed nor canceled, in the order that they leave.
+export query open(_: User, db: State) -> List<Listed> {
+  db.outings.all_by(it => it.open_from).map(row => Listed { id: row.key(), outing: row.value() })
+}
+
 export query get(_: User, db: State, id: Text) -> Outing { access.outing(db, id) }
 
 // Gives the newest first.

@@ -1,9 +1,10 @@
 // What the screens show of the outings. region.tests describes the season that these start from.
 import test_tabs { BrowserTab, css }
 import server/scenarios { becomes_true }
-import ./account { joined }
+import ../share/outing { april }
+import ./account { joined, signed_in }
 import ./main { play }
-import ./region { rows_of, set_up_region, set_up_season }
+import ./region { rows_of, set_up_region, set_up_season, skip_to }
 
 // ## The calendar
 
@@ -42,6 +43,52 @@ test "the calendar works with no outings, and at the ends of time" with scenario
       tab.visit(address)
       expect tab.count(css(".day-number")) == 31 and tab.count(css(".band")) == 0
     }
+  })
+}
+
+test "an engineer compares what each open outing would save" with scenarios, test_tabs {
+  play(() => {
+    tab = set_up_season().hana.open_tab("/")
+    expect tab.texts(css(".balance p")) == ["3 left of 5 days"]
+    expect tab.texts(css(".reservations p")) == ["Mar 22, costing 2 days for now"]
+    expect tab.texts(css(".offers h3")) == ["Salt Canyon", "Lava Beds"]
+    expect tab.texts(css(".offers p"))
+      == ["Saves 3 days. Costs 3, or 6 alone.", "Costs 7 days, the same as going alone."]
+    tab.type("Working days that you need", "1")
+    expect tab.texts(css(".offers p"))[0] == "Saves 3½ days. Costs 1½, or 5 alone."
+    tab.type("Working days that you need", "3")
+    expect tab.texts(css(".offers p"))[0] == "It doesn't have 3 free days."
+  })
+}
+
+test "an outing that has left isn't offered, and the manager is reminded to close it"
+    with scenarios, test_tabs {
+  play(() => {
+    _ = set_up_season()
+    skip_to(april(5))
+    expect signed_in("hana").open_tab("/").texts(css(".offers h3")) == ["Lava Beds"]
+    office = signed_in("manager").open_tab("/")
+    expect office.texts(css("aside h3")) == ["Pine Gap", "Salt Canyon", "Lava Beds"]
+    expect office.texts(css("aside .badge")) == ["Due to close", "Under way"]
+    expect office.texts(css("aside p"))[..2]
+      == ["3 of 9 working days reserved", "8 of 10 working days reserved"]
+  })
+}
+
+test "an overrun is shown to the district and the manager, and nobody else"
+    with scenarios, test_tabs {
+  play(() => {
+    region = set_up_region()
+    region.book(region.nina, region.north, [14, 15, 16])
+    region.book(region.hana, region.hills, [7, 8, 9])
+    expect region.hana.open_tab("/").count(css(".alert")) == 0
+    region.give_up(region.nina, region.north)
+    for client in [copy region.hana, copy region.manager] {
+      expect client.open_tab("/")
+        .has_text(css(".alert"), "Hills is 2 days over its allowance for 2027.")
+    }
+
+    expect region.nina.open_tab("/").count(css(".alert")) == 0
   })
 }
 

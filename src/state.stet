@@ -31,11 +31,16 @@ pub DistrictIndexes is store.Indexes<Text, District> {
   }
 }
 
-pub data OutingIndexes { year: store.Index<Int>, truck_day: store.Index<Date> }
+pub data OutingIndexes {
+  year: store.Index<Int>,
+  open_from: store.Index<Date>,
+  truck_day: store.Index<Date>,
+}
 
 pub OutingIndexes is store.Indexes<Text, Outing> {
   fn add_keys(edit self, _id: Text, outing: Outing) {
     @year.add(outing.plan.year())
+    if outing.status is :open { @open_from.add(outing.plan.leaves) }
     if outing.status is :canceled { return }
 
     // There's one truck, so the store refuses any change that gives a day to a second outing.

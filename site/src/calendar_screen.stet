@@ -3,8 +3,10 @@ import icons { Icon }
 import locale
 import time { Date, YearMonth }
 import ../../src/account
+import ../../src/allowances
 import ../../src/districts { District }
 import ../../src/outings { Listed }
+import ./calendar_aside { EngineerAside, ManagerAside, Overrun }
 import ./days { DayChip, Weeks, use_of }
 import ./layout { Shell }
 import ./planning { PostButton }
@@ -13,6 +15,9 @@ view CalendarScreen(edit month: YearMonth? = none) at "/" in Shell {
   live me = await Server.account.me()
   live all_districts = await Server.districts.list()
   live listed = await Server.outings.in_month(@month)
+  live open = await Server.outings.open()
+  live standings = await Server.allowances.standings(none)
+  live overruns = await Server.allowances.overruns()
   live shown = @month else @me.today.year_month()
   live heading = locale.date(@shown.first_day(), :month_and_year)
 
@@ -34,14 +39,32 @@ view CalendarScreen(edit month: YearMonth? = none) at "/" in Shell {
     </div>
     if @me.is_manager { <PostButton/> }
   </header>
-  <Weeks class="month" first={@shown.first_day()} last={@shown.last_day()} today={@me.today}>
-    view cell(day) {
-      <span class="day-number">{day.day}</span>
-      if @listed.first_where(it => it.outing.plan.includes(day)) is some(found) {
-        <OutingDay listed={found} day={day} all_districts={@all_districts} today={@me.today}/>
+  for standing in @overruns key (standing.district.id, standing.year) {
+    <Overrun standing={standing}/>
+  }
+
+  <div class="with-aside">
+    <Weeks class="month" first={@shown.first_day()} last={@shown.last_day()} today={@me.today}>
+      view cell(day) {
+        <span class="day-number">{day.day}</span>
+        if @listed.first_where(it => it.outing.plan.includes(day)) is some(found) {
+          <OutingDay listed={found} day={day} all_districts={@all_districts} today={@me.today}/>
+        }
       }
-    }
-  </Weeks>
+    </Weeks>
+    <aside>
+      if @me.is_manager {
+        <ManagerAside open={@open} all_districts={@all_districts} today={@me.today}/>
+      } else if @standings.first() is some(own) {
+        <EngineerAside
+          standing={own}
+          open={@open}
+          all_districts={@all_districts}
+          today={@me.today}
+        />
+      }
+    </aside>
+  </div>
 }
 
 view OutingDay(listed: Listed, day: Date, all_districts: List<District>, today: Date) {

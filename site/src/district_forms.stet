@@ -1,6 +1,5 @@
 // The dialogs in which a manager adds a district, renames one, or sets its allowance.
 import editing { Draft }
-import time { Year }
 import ../../src/allowances { Standing }
 import ../../src/districts { District }
 import ./layout { Field, FormButtons, FormDialog }
@@ -37,20 +36,26 @@ pub view RenameDialog(district: District, on.close) {
   </FormDialog>
 }
 
-pub view AllowanceDialog(standing: Standing, year: Year, on.close) {
+pub view AllowanceDialog(standing: Standing, on.close) {
   live balance = standing.balance
   var draft = Draft.of(standing.allowance)
 
   <FormDialog title="Allowance of {standing.district.name}" on.close={on.close()}>
     <form
       edits={edit @draft}
-      key={(standing.district.id, year)}
+      key={(standing.district.id, standing.year)}
       on.submit={
-        await Server.allowances.set(standing.district.id, year, form)
+        await Server.allowances.set(standing.district.id, standing.year, form)
         await on.close()
       }
     >
-      <Field label="Days in {year}" inputmode="numeric" value={edit @draft} required autofocus/>
+      <Field
+        label="Days in {standing.year}"
+        inputmode="numeric"
+        value={edit @draft}
+        required
+        autofocus
+      />
       <p class="muted">
         "It has {@balance.fixed.with_unit()} fixed, and {@balance.reserved.with_unit()} reserved in open outings."
       </p>

@@ -84,7 +84,7 @@ view DistrictsScreen(edit year: Year? = none) at "/districts" in Shell {
   if @editor == :new_district { <NewDistrictDialog on.close={@editor = none}/> }
   for standing in @standings key standing.district.id {
     if @editor == :allowance(standing.district.id) {
-      <AllowanceDialog standing={standing} year={@shown_year} on.close={@editor = none}/>
+      <AllowanceDialog standing={standing} on.close={@editor = none}/>
     } else if @editor == :name(standing.district.id) {
       <RenameDialog district={standing.district} on.close={@editor = none}/>
     }

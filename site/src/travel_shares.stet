@@ -11,7 +11,7 @@ data Row { district: District, work: Text, charge: Charge, exact_part: F64, has_
 Row is fields.Fields
 
 fn rows_for(outing: Outing, districts: [District]) -> List<Row> {
-  (travel, all_days) = (outing.plan.travel(), outing.bookings.sum(it => Int(it.days.size)))
+  (travel, all_days) = (outing.plan.travel(), outing.reserved_day_count())
   outing.bookings.filter_map(booking => {
     charge = try outing.charge_to(booking.district_id)
     Row {
