@@ -23,8 +23,9 @@ pub fn standing_of(db: State, user: User, district_id: Str, year: Year) -> Stand
   }
 }
 
-export query standing(user: User, db: State, district_id: Text, year: Year) -> Standing {
-  standing_of(db, user, district_id, year)
+// With no year, it's for this one.
+export query standing(user: User, db: State, now: Now, district_id: Text, year: Year?) -> Standing {
+  standing_of(db, user, district_id, year else db.today(now).year)
 }
 
 // Gives every district to a manager, and only their own to an engineer.

@@ -1,7 +1,7 @@
 import test_tabs { css }
 import server/scenarios { TestClient, becomes_true }
 import ./main { play }
-import ./region { rows_of, set_up_region }
+import ./region { rows_of, set_up_region, set_up_season }
 
 fn allowances_shown_to(client: TestClient, year: Year) -> List<Text> {
   standings = client.send(Server.allowances.standings(year))
@@ -65,5 +65,25 @@ test "a manager sees each district's year, and sets next year's allowance"
     tab.click("Save")
     expect rows_of(tab)[2] == "North | 25 | 0 | 0 | 25 | 0"
     expect allowances_shown_to(region.nina, 2027) == ["North 20"]
+  })
+}
+
+test "a district's statement lists what it's charged for, and adds up" with scenarios, test_tabs {
+  play(() => {
+    region = set_up_season()
+    tab = region.carl.open_tab("/")
+    tab.click("Allowance")
+    expect rows_of(tab) == [
+      "Eel River | Mar 5 | Closed | 1 | ½ | 1½ | 1½",
+      "Salt Canyon | Apr 13 – Apr 15 | Open | 3 | 1½ | 4½ | 2½",
+    ]
+    expect tab.texts(css(".stats dd")) == ["10", "1½", "4½", "4", "4"]
+    expect tab.attribute(css(".meter .fixed"), "style") is some(fixed) and fixed.contains("15")
+    expect tab.attribute(css(".meter .reserved"), "style") is some(open) and open.contains("45")
+
+    tab.click("Previous year")
+    expect tab.is_visible("It has no days in any outing of 2026.")
+    tab.visit("/districts/{region.north}")
+    expect tab.is_visible("Only a district's own engineers can see its allowance.")
   })
 }

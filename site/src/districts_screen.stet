@@ -67,7 +67,9 @@ view DistrictsScreen(edit year: Year? = none) at "/districts" in Shell {
   >
     view cell(row, field) {
       match field {
-        "district.name" => <DistrictName district={row.district}/>
+        "district.name" => <a href="/districts/{row.district.id}?year={@shown_year}">
+          <DistrictName district={row.district}/>
+        </a>
         "meter" => <Meter balance={row.balance}/>
         "balance.allowance" => "{row.balance.allowance}"
         "balance.fixed" => "{row.balance.fixed}"
@@ -80,6 +82,7 @@ view DistrictsScreen(edit year: Year? = none) at "/districts" in Shell {
       }
     }
   </data_table.Table>
+  if @table.page_count > 1 { <data_table.Footer table={@table}/> }
 
   if @editor == :new_district { <NewDistrictDialog on.close={@editor = none}/> }
   for standing in @standings key standing.district.id {

@@ -49,6 +49,10 @@ pub view Shell(children: view()) in Layout {
           <a href="/people" aria-current={if_in_section("people")}>
             <Icon name={icons.users}/>"People"
           </a>
+        } else if @me.district is some(district) {
+          <a href="/districts/{district.id}" aria-current={if_in_section("districts")}>
+            <Icon name={icons.gauge}/>"Allowance"
+          </a>
         }
       </nav>
       <div class="row">

@@ -49,6 +49,7 @@ pub view TravelShares(outing: Outing, all_districts: List<District>) {
       <data_table.Table table={@table} label="Shares">
         view cell(row, field) { <Cell row={row} field={field}/> }
       </data_table.Table>
+      if @table.page_count > 1 { <data_table.Footer table={@table}/> }
       <p class="muted small-print">
         "Each district's exact part, in proportion to its working days, is rounded down to a half day. "
         "The half days left over (↑) go to the largest remainders, and in a tie to the district that joined later. "
