@@ -29,6 +29,8 @@ fieldset[name=code] { display: contents }
 .color-5 { --tone: #14a0b5 }
 .color-6 { --tone: #8a9a1e }
 .color-7 { --tone: #a2703f }
+.road { --tone: #596576 }
+.unreserved { --tone: #f3d48a }
 .district { font-weight: 550 }
 .district::before { content: ""; display: inline-block; width: .65em; height: .65em; margin-inline-end: .5em; border-radius: 3px; background: var(--tone) }
 
@@ -74,6 +76,15 @@ fieldset[name=code] { display: contents }
   .day-chip:is(.travel, .choice) > span { display: none }
   .day-number { padding-inline: .15rem; font-size: .72rem }
 }
+
+/* The year at a glance */
+.year-chart { display: grid; grid-template-columns: 2.4rem repeat(31, minmax(0, 1fr)); gap: clamp(1px, .25vw, 3px); print-color-adjust: exact }
+.month-name { grid-column: 1; color: var(--muted-foreground); font-size: .78rem; line-height: 1.05rem; text-decoration: none }
+.month-name:hover { text-decoration: underline }
+.square { border-radius: 3px; background: var(--tone, color-mix(in srgb, var(--border) 45%, transparent)) }
+.square.weekend { background: var(--border) }
+.square.today { outline: 2px solid var(--foreground); outline-offset: 1px }
+.legend { --gap: .25rem 1rem; font-size: .82rem }
 
 /* Beside the calendar */
 .with-aside > aside { display: grid; gap: 1.5rem }

@@ -21,6 +21,7 @@ test "each route keeps users apart" with scenarios {
     :shared("/_calls/reset/*"),
     :shared("/_calls/districts/list"),
     :shared("/_calls/outings/*"),
+    :shared("/charges/*"),
     :shared_input("/_calls/bookings/*", "id"),  // Any district may join any outing.
   ])
 }

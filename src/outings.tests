@@ -92,6 +92,29 @@ test "an overrun is shown to the district and the manager, and nobody else"
   })
 }
 
+// ## The year
+
+test "the year lists every outing, and charts those that weren't canceled"
+    with scenarios, test_tabs {
+  play(() => {
+    tab = set_up_season().carl.open_tab("/outings")
+    expect rows_of(tab) == [
+      "Eel River | Mar 1 – Mar 7 | Closed | North and Coast | 4 | 2",
+      "Fort Ross | Mar 9 – Mar 12 | Canceled | Coast | 1 | 2",
+      "Pine Gap | Mar 15 – Mar 26 | Open | North and Hills | 3 | 3",
+      "Salt Canyon | Apr 5 – Apr 18 | Open | North and Coast | 8 | 4",
+      "Lava Beds | Apr 27 – May 7 | Open | Nobody has joined | 0 | 5",
+    ]
+    expect tab.count(css(".square")) == 365
+    expect [0, 1, 2].map(n => tab.count(css(".square.color-{n}"))) == [10, 4, 1]
+    expect (tab.count(css(".square.road")), tab.count(css(".square.unreserved"))) == (14, 15)
+
+    tab.click("Next year")
+    expect tab.count(css(".square")) == 366
+      and tab.is_visible("No outings have been posted for 2028.")
+  })
+}
+
 // ## An outing's screen
 
 test "an outing shows each district's share, and how it was worked out" with scenarios, test_tabs {

@@ -5,6 +5,7 @@ import ./account
 import ./account_mail
 import ./allowances
 import ./bookings
+import ./charges_sheet
 import ./districts
 import ./outings
 import ./people
@@ -24,6 +25,7 @@ pub fn add(edit router: backend.Router) {
   account.add_routes(edit router)
   allowances.add_routes(edit router)
   bookings.add_routes(edit router)
+  charges_sheet.add_route(edit router)
   districts.add_routes(edit router)
   outings.add_routes(edit router)
   people.add_routes(edit router)

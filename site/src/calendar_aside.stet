@@ -1,12 +1,11 @@
 // What's beside the calendar. An engineer compares the open outings there, and a manager sees which
 // are still to be closed.
-import locale
 import time { Date }
 import ../../share/outing { Outing }
 import ../../src/allowances { Standing }
 import ../../src/districts { District }
 import ../../src/outings { Listed }
-import ./parts { DistrictName, Meter, StageBadge, date_range, day_list, district_in }
+import ./parts { DistrictName, Meter, StageBadge, date_range, day_list, names_in }
 
 type DayCount = Int where 1 <= it <= 60
 
@@ -102,7 +101,6 @@ pub view ManagerAside(open: List<Listed>, all_districts: List<District>, today: 
 
 view OutingCard(listed: Listed, all_districts: List<District>, today: Date, children: view()) {
   live outing = listed.outing
-  live names = @outing.bookings.map(it => Text(district_in(all_districts, it.district_id).name))
 
   <a class="card outing-card" href="/outings/{listed.id}">
     <div class="row">
@@ -112,7 +110,7 @@ view OutingCard(listed: Listed, all_districts: List<District>, today: Date, chil
     <small class="muted">
       {date_range(@outing.plan)}
       if @outing.plan.year() != today.year { ", {@outing.plan.year()}" }
-      " · {if @names.is_empty() { "Nobody has joined" } else { locale.list(@names) }}"
+      " · {names_in(@outing, all_districts)}"
     </small>
     children()
   </a>

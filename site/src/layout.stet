@@ -4,6 +4,7 @@ import icons { Icon }
 import router
 import widgets/dialog
 import widgets/toasts
+import widgets/tooltips
 import ../../src/account
 import ./sign_in { SignInAgain }
 
@@ -16,6 +17,7 @@ pub view Layout(children: view()) {
   <div class.signed-out={Server.session_ended}>children()</div>
   <dialog.ConfirmDialog/>
   <toasts.ToastList/>
+  <tooltips.Tooltips/>
 
   // The last title wins, and the screen's may be private.
   if Server.session_ended { <title>"Sign in again"</title> }
@@ -41,6 +43,9 @@ pub view Shell(children: view()) in Layout {
       <nav>
         <a href="/" aria-current={if_in_section("")}>
           <Icon name={icons.calendar_days}/>"Calendar"
+        </a>
+        <a href="/outings" aria-current={if_in_section("outings")}>
+          <Icon name={icons.route}/>"Outings"
         </a>
         if @me.is_manager {
           <a href="/districts" aria-current={if_in_section("districts")}>

@@ -4,7 +4,7 @@ import locale
 import time { Date, Year }
 import ../../share/half_days { HalfDays }
 import ../../share/ledger { Balance }
-import ../../share/outing { Stage }
+import ../../share/outing { Outing, Stage }
 import ../../share/plan { Plan }
 import ../../src/districts { District }
 
@@ -16,6 +16,13 @@ pub fn color_of(district: District) -> HtmlName { "color-{district.number % colo
 // A district that has just been added may reach the page in an outing before it does in the list.
 pub fn district_in(districts: [District], id: Str) -> District {
   districts.first_where(it => it.id == id) else District { id, name: "A new district", number: 0 }
+}
+
+pub fn names_in(outing: Outing, districts: [District]) -> Text {
+  if outing.bookings.is_empty() { return "Nobody has joined" }
+  locale.list(
+    outing.bookings.map(booking => Text(district_in(districts, booking.district_id).name))
+  )
 }
 
 pub fn short_date(day: Date) -> Text { locale.date(day, :month_and_day) }
