@@ -49,3 +49,4 @@ History:
 - A district keeps its place in the order of joining when it changes its days, and loses it when it withdraws.
 - An outing that nobody has joined can't be closed, only canceled. A canceled outing charges nobody, frees its dates, and stays on record.
 - Districts can be renamed but not removed, and no two have the same name.
+- A district's engineers get mail when an outing that it has days in is closed or canceled, or when another district's change raises its charge.

@@ -7,6 +7,7 @@ import ../share/plan { Note }
 import ./access
 import ./allowances { Standing }
 import ./districts
+import ./notices
 import ./state { State }
 import ./wording
 
@@ -50,6 +51,7 @@ export mutation reserve(
     check_allowance(db, user, district_id, outing, changed)
     db.outings.put(id, changed)
     db.record(edit tx, id, :reserved(district_id, booking.days))
+    notices.queue(db, edit tx, id, outing, changed)
   }
 
   request_in(changed, district_id)
@@ -61,8 +63,10 @@ export mutation withdraw(user: User, edit db: State, edit tx: Tx, id: Text, seen
   outing = access.outing_to_book(db, user, tx.now, id, district_id)
   booking = outing.booking_of(district_id) else return
   seen.check_unchanged(booking)
-  db.outings.put(id, outing.without(district_id))
+  changed = outing.without(district_id)
+  db.outings.put(id, changed)
   db.record(edit tx, id, :withdrew(district_id))
+  notices.queue(db, edit tx, id, outing, changed)
 }
 
 fn booking_for(db: State, outing: Outing, district_id: Str, request: Request) -> Booking {

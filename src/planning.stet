@@ -6,6 +6,7 @@ import ../share/plan { Plan }
 import ./access
 import ./allowances
 import ./districts
+import ./notices
 import ./state { State }
 import ./wording
 
@@ -50,15 +51,19 @@ export mutation close(staff: Staff, edit db: State, edit tx: Tx, id: Text, seen:
     check_can_pay(db, User.of_staff(staff), outing, booking.district_id)
   }
 
-  db.outings.put(id, outing.closed())
+  closed = outing.closed()
+  db.outings.put(id, closed)
   db.record(edit tx, id, :closed)
+  notices.queue(db, edit tx, id, outing, closed)
 }
 
 export mutation cancel(_: Staff, edit db: State, edit tx: Tx, id: Text, seen: Seen<Terms>) {
   outing = access.open_outing(db, id)
   seen.check_unchanged(outing.terms())
-  db.outings.put(id, Outing { ..outing, status: :canceled })
+  canceled = Outing { ..outing, status: :canceled }
+  db.outings.put(id, canceled)
   db.record(edit tx, id, :canceled)
+  notices.queue(db, edit tx, id, outing, canceled)
 }
 
 fn check_not_past(db: State, now: Moment, plan: Plan) {

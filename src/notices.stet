@@ -1,0 +1,73 @@
+// Mail that tells a district's engineers when someone else has changed what an outing costs them.
+import json { Json }
+import smtp
+import server/backend { Tx }
+import server/jobs
+import server/mail
+import ../share/outing { Booking, Outing }
+import ./mail_settings { Mailer }
+import ./state { State, database }
+import ./wording
+
+data Notice { user_id: Text, outing_id: Text, subject: Text, text: Text }
+Notice is Json { is_saved = true }
+
+data Notices {}
+
+Notices is jobs.Queue {
+  name = "notices"
+  Value = Notice
+}
+
+// Call this in the change that turns `was` into `now`, so that a crash can't lose the mail.
+pub fn queue(db: State, edit tx: Tx, outing_id: Str, was: Outing, now: Outing) {
+  for engineer in db.engineers.all() {
+    booking = was.booking_of(engineer.value()) else continue
+    (subject, text) = news_for(booking, was, now) else continue
+    Notices {}.add(edit tx, outing_id, Notice { user_id: engineer.key(), outing_id, subject, text })
+  }
+}
+
+// Returns a subject and a text, or none if there's nothing that the district needs to hear.
+fn news_for(booking: Booking, was: Outing, now: Outing) -> (Text, Text)? {
+  title = "The outing to {now.plan.area} on {wording.day(now.plan.leaves)}"
+  (old_cost, cost) = (was.cost_to(booking.district_id), now.cost_to(booking.district_id))
+  match now.status {
+    :canceled =>
+      ("{title} is canceled", "Your district won't have the truck then, and isn't charged.")
+    :closed(_) =>
+      ("{title} is closed", "Your district's charge is fixed at {cost.with_unit()}, with travel.")
+    :open if cost > old_cost and now.bookings.has(booking) => (
+      "{title} now costs you more",
+      "Another district's days have changed, so your charge has gone from {old_cost} to {cost.with_unit()}.",
+    )
+    :open => none
+  }
+}
+
+// Sends the notices until the server stops. account_mail.stet logs what's wrong with the settings.
+pub fn send_all() {
+  (mailer, site_url) = (mail_settings.mailer(), mail_settings.site_url()) catch _ { return }
+  Notices {}.run_calls(database, :one_peer, job => send(mailer, site_url, job))
+}
+
+// If this fails, it's called again later.
+fn send(mailer: Mailer, site_url: Href, job: jobs.Job<Notice>) {
+  notice = job.value
+  member = database.members().get(notice.user_id) else return
+
+  // An address isn't known to be someone's until they've accepted their invitation.
+  if member.disabled or member.invited { return }
+  address = smtp.Address.parse_international(member.name) else return
+  link: Href = "{site_url}/outings/{notice.outing_id}"
+  message = smtp.Mail {
+    sender: smtp.Mailbox { name: "Bridge Truck", address: mailer.sender },
+    to: [smtp.Mailbox { name: "", address }],
+    subject: notice.subject,
+    text: "{notice.text}\n\n{link}\n",
+  }
+
+  with mail.Transport = mailer.relay {
+    jobs.require_sent(mail.try_send(job.idempotency_key, message))
+  }
+}

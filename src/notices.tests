@@ -1,0 +1,51 @@
+import server/scenarios { Checkpoint, checkpoint, kill, last_as_reply, set_peer, start, wait }
+import ./main { play }
+import ./people { invited }
+import ./planning { seen_by }
+import ./region { set_up_region }
+
+// Gives the first line of each mail to them.
+fn mail_to(name: Str, since: Checkpoint) -> List<Text> {
+  since.outgoing_calls("MAIL {name}@example.com").map(call => Text(call.body.lines()[0]))
+}
+
+test "districts hear when a withdrawal raises their charge, and when it's fixed" with scenarios {
+  play(() => {
+    region = set_up_region()
+    (_, leaver_id) = invited("cleo", :engineer(region.coast))
+    region.manager.send(Server.people.set_disabled(leaver_id, true))
+    since = checkpoint()
+    region.book(region.carl, region.coast, [10])
+    region.book(region.nina, region.north, [7, 8])
+    region.book(region.nina, region.north, [7, 8, 9])
+    region.give_up(region.nina, region.north)
+    wait(10s)
+    region.close(region.manager)
+    wait(10s)
+    expect mail_to("carl", since) == [
+      "Another district's days have changed, so your charge has gone from 2 to 5 days.",
+      "Your district's charge is fixed at 5 days, with travel.",
+    ]
+    expect mail_to(each("nina", "hana", "cleo"), since).is_empty()
+  })
+}
+
+test "news of a cancellation outlasts a mail outage and a crash" with scenarios {
+  play(() => {
+    region = set_up_region()
+    region.book(region.carl, region.coast, [10])
+    set_peer("smtp", :down)
+    region.manager.send(
+      Server.planning.cancel(region.canyon, seen_by(region.manager, region.canyon))
+    )
+    wait(5s)
+    kill()
+    set_peer("smtp", :ok)
+    since = checkpoint()
+    start([])
+    wait(2m)
+    expect mail_to("carl", since) == ["Your district won't have the truck then, and isn't charged."]
+    expect last_as_reply(since.outgoing_calls("MAIL carl"))
+      .contains("https://app.example/outings/{region.canyon}")
+  })
+}
