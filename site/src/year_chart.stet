@@ -16,15 +16,16 @@ pub view YearChart(year: Year, listed: List<Listed>, all_districts: List<Distric
       for day in month.first_day().through(month.last_day()) key day {
         if @on_the_road.first_where(it => it.outing.plan.includes(day)) is some(found) {
           use = use_of(found.outing, day, all_districts, today)
+          label = "{short_date(day)}, {found.outing.plan.area}: {use.label()}"
 
-          // The table below has the same links, for the keyboard and for screen readers.
+          // The Tab key skips these, since the table below has the same links.
           <a
             class="square {class_for(use)}"
             class.today={day == today}
             href="/outings/{found.id}"
-            data-tip="{short_date(day)}, {found.outing.plan.area}: {use.label()}"
+            data-tip={label}
             tabindex="-1"
-            aria-hidden="true"
+            aria-label={label}
           ></a>
         } else {
           <span class="square" class.weekend={day.weekday() > 5} class.today={day == today}></span>
