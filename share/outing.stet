@@ -79,6 +79,9 @@ pub fn Outing.is_free_for(self, district_id: Str, day: Date) -> Bool {
 }
 
 pub fn Outing.bookings_except(self, district_id: Str) -> List<Booking> {
+  // The rules and the code both call this, so only this claim would notice a mistake in it.
+  claim every booking in @bookings { result.has(booking) == (booking.district_id != district_id) }
+
   @bookings.filter(booking => booking.district_id != district_id)
 }
 
@@ -128,6 +131,10 @@ pub fn Charge.total_alone(self) -> HalfDays { @total() + @saved }
 // Gives each booking's share of the travel. While the outing is open, they're only estimates.
 pub fn Outing.shares(self) -> List<HalfDays> {
   claim result.size == @bookings.size
+  claim if @status is :closed(fixed) { result == fixed }
+  claim if @status is :open and not @bookings.is_empty() {
+    result == sharing.split(@plan.travel(), @bookings.map(booking => Int(booking.days.size)))
+  }
   claim if @status is not :canceled and not @bookings.is_empty() {
     result.sum(share => Int(share)) == Int(@plan.travel())
   }
