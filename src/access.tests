@@ -8,9 +8,9 @@ import ./account { joined, signed_in }
 import ./allowances
 import ./bookings { Request }
 import ./main { play }
-import ./people { in_new_district, invited }
+import ./people { Job, invited }
 import ./planning
-import ./region { add_district, set_up_region }
+import ./region { Region, add_district, set_up_region }
 
 // This fails if a user can see or change what's another's, or use what's only for managers. It
 // finds each export by itself. Whatever the app means to share is listed here.
@@ -31,13 +31,15 @@ test "each route keeps users apart" with scenarios {
 test "only a manager can tell what someone's email address is" with scenarios {
   set_time_limit(5m)
   two_worlds.run(play, worlds => {
-    (manager, bo, job) = (signed_in("manager"), joined("bo"), in_new_district("North"))
+    region = set_up_region()
+    (manager, job) = (region.manager, Job.engineer(region.north))
     _ = worlds.secretly_either(
       owner: manager,
-      outsiders: [bo, anonymous()],
+      outsiders: [region.carl, anonymous()],
       () => manager.post_call(Server.people.invite("Ann", "ann@example.com", job)),
       () => manager.post_call(Server.people.invite("Ann", "amy@example.com", job)),
     )
+    try_to_decide(region, region.carl)
   })
 }
 
@@ -51,7 +53,17 @@ test "no district can tell what another's allowance is" with scenarios {
       () => region.manager.post_call(Server.allowances.set(region.north, 2027, Edit.of(20, 1))),
       () => region.manager.post_call(Server.allowances.set(region.north, 2027, Edit.of(20, 99))),
     )
+    try_to_decide(region, region.carl)
   })
+}
+
+// two_worlds can't make up the arguments of these calls.
+fn try_to_decide(region: Region, outsider: TestClient) {
+  seen = Seen.of(region.outing().terms())
+  for client in [copy outsider, anonymous()] {
+    _ = client.post_call(Server.planning.close(region.canyon, seen))
+    _ = client.post_call(Server.planning.cancel(region.canyon, seen))
+  }
 }
 
 // This is called for each of two users, on one server. If the test can't make an export work, it
@@ -68,6 +80,7 @@ fn set_up_users(name: Str) -> Customer {
     district_id,
     if name == access_test.names[0] { 1 } else { 11 },
   )
+  _ = manager.send(Server.allowances.set(district_id, 2027, Edit.of(50, 1)))  // It's now overrun.
   Customer {
     people: [user],
     staff: [copy manager],  // They may see every user's data.
@@ -88,7 +101,7 @@ fn reserve_and_withdraw(
 ) {
   plan = Plan { ..canyon_plan(), leaves: april(first_day), returns: april(first_day + 9) }
   id = manager.send(Server.planning.post(plan))
-  booking = Booking { district_id, days: [april(first_day + 3)] }
+  booking = Booking { district_id, days: [april(first_day + 3), april(first_day + 4)] }
   change = Edit.of(Request { days: [], work: "" }, Request { days: booking.days, work: "" })
   _ = engineer.send(Server.bookings.reserve(id, district_id, change))
   engineer.send(Server.bookings.withdraw(id, Seen.of(booking)))
