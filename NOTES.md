@@ -14,7 +14,7 @@ The brief is silent on these. Each says what the app does today.
 Who may see and do what:
 - Nobody gets in without an invitation from a fleet manager, and a visitor sees nothing.
 - Everyone who is signed in sees the calendar, and each outing's days, shares and history.
-- Only a manager adds districts, sets allowances and says which district an engineer works for.
+- Only a manager adds districts, sets allowances, renames people and says which district an engineer works for.
 - Only a manager posts, edits, closes or cancels an outing.
 - An engineer reserves and withdraws days only for their own district, and only before the day that the truck leaves. A manager can do so for any district until the outing is closed.
 - A district's allowance is seen only by its own engineers and the managers.

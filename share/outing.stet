@@ -135,6 +135,7 @@ pub fn Outing.shares(self) -> List<HalfDays> {
   claim if @status is :open and not @bookings.is_empty() {
     result == sharing.split(@plan.travel(), @bookings.map(booking => Int(booking.days.size)))
   }
+
   claim if @status is not :canceled and not @bookings.is_empty() {
     result.sum(share => Int(share)) == Int(@plan.travel())
   }

@@ -3,10 +3,10 @@
 //
 // Nothing here sets a password or an address, since whoever can do that can sign in as anyone, and
 // read what's private to them. People choose their own passwords, by a link that's mailed to them.
+import calls { Edit }
 import server/backend { After, Staff, Tx }
 import server/members
 import server/password_reset
-import ./account
 import ./account { UserName }
 import ./account_mail
 import ./districts { District }
@@ -30,7 +30,7 @@ pub type Job = engineer(Text) | manager  // An engineer's has the id of their di
 
 pub data Person {
   key id: Text,
-  name: Text,
+  name: UserName,
   email: Text,
   role: Role,
   district: District?,
@@ -43,7 +43,7 @@ export query list(staff: Staff) -> List<Person> {
   db = database.state()
   database.members().list().items.map(member => Person {
     id: member.id,
-    name: account.name_of(db, member.id),
+    name: db.names.get(member.id) else "Unnamed",
     email: member.name,
     role: roles.with_rank(member.role),
     district: districts.of_engineer(db, member.id),
@@ -69,6 +69,13 @@ Invitation is backend.Change {
     give_job(staff, edit db, edit tx, member.id, @job)
     db.names.put(member.id, @name)
   }
+}
+
+// Engineers can't rename themselves, since an outing's history goes by these names.
+export mutation rename(_: Staff, edit db: State, id: Text, change: Edit<UserName>) -> UserName {
+  name = change.over(db.names.get(id) else fail calls.not_found("There's no such person."))
+  db.names.put(id, name)
+  name
 }
 
 export mutation set_job(staff: Staff, edit db: State, edit tx: Tx, id: Text, job: Job) {

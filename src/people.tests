@@ -81,3 +81,19 @@ test "a manager can disable another, even the first, but not themselves" with sc
     expect ann.send(Server.people.set_disabled(ann_id, true)) fails e and e.kind is :forbidden
   })
 }
+
+test "the first manager puts in their own name, but can't change their own job"
+    with scenarios, test_tabs {
+  play(() => {
+    (manager, job) = (signed_in("manager"), in_new_district("North"))
+    office = manager.open_tab("/people")
+    office.click("Change manager@example.com")
+    expect office.texts(css("[role=menuitem]")) == ["Rename"]
+    office.click("Rename")
+    office.type("Their name", "Marta Ruiz")
+    office.click("Save")
+    expect manager.send(Server.account.me()).name == "Marta Ruiz"
+    expect manager.send(Server.people.set_job(id_of(manager, "manager"), job)) fails e
+      and e.kind is :forbidden
+  })
+}

@@ -1,5 +1,6 @@
 // The managers' list of accounts. For anyone else the query is refused, and they get the error
 // page.
+import editing { Draft }
 import fields
 import icons { Icon }
 import extra/data_table { DataTable }
@@ -43,6 +44,7 @@ view PeopleScreen() at "/people" in Shell {
   live table =
     data_table.table(@everyone.map(row_for), row => row.person.id, @columns, default_sort: "name")
   var is_inviting = false
+  var renaming: Text? = none
 
   <title>"People"</title>
   <header>
@@ -62,9 +64,11 @@ view PeopleScreen() at "/people" in Shell {
         >
           {row.status}
         </span>
-        "actions" => if row.person.may_change {
-          <PersonMenu person={row.person} all_districts={@all_districts}/>
-        }
+        "actions" => <PersonMenu
+          person={row.person}
+          all_districts={@all_districts}
+          on.rename={@renaming = row.person.id}
+        />
         else => "{@table.cell_text(row, field)}"
       }
     }
@@ -72,30 +76,58 @@ view PeopleScreen() at "/people" in Shell {
   if @is_inviting {
     <InviteDialog all_districts={@all_districts} on.close={@is_inviting = false}/>
   }
+  if @everyone.first_where(it => it.id == @renaming) is some(person) {
+    <RenameDialog person={person} on.close={@renaming = none}/>
+  }
 }
 
-view PersonMenu(person: Person, all_districts: List<District>) {
+view PersonMenu(person: Person, all_districts: List<District>, on.rename) {
   <menus.Menu class="ghost icon small" aria-label="Change {person.email}">
     view label() { <Icon name={icons.ellipsis}/> }
-    for district in all_districts if person.district?.id != district.id {
-      <menus.MenuItem on.click={await Server.people.set_job(person.id, :engineer(district.id))}>
-        "Make engineer for {district.name}"
-      </menus.MenuItem>
-    }
-    if person.role is not :manager {
-      <menus.MenuItem on.click={await Server.people.set_job(person.id, :manager)}>
-        "Make fleet manager"
-      </menus.MenuItem>
-    }
-    <menus.MenuItem on.click={await Server.people.set_disabled(person.id, not person.is_disabled)}>
-      if person.is_disabled { "Enable account" } else { "Disable account" }
-    </menus.MenuItem>
-    if person.is_invited {
-      <menus.MenuItem on.click={await Server.people.withdraw(person.id)}>
-        "Withdraw invitation"
-      </menus.MenuItem>
+    <menus.MenuItem on.click={on.rename()}>"Rename"</menus.MenuItem>
+    if person.may_change {
+      <AccountItems person={person} all_districts={all_districts}/>
     }
   </menus.Menu>
+}
+
+view AccountItems(person: Person, all_districts: List<District>) {
+  for district in all_districts if person.district?.id != district.id {
+    <menus.MenuItem on.click={await Server.people.set_job(person.id, :engineer(district.id))}>
+      "Make engineer for {district.name}"
+    </menus.MenuItem>
+  }
+  if person.role is not :manager {
+    <menus.MenuItem on.click={await Server.people.set_job(person.id, :manager)}>
+      "Make fleet manager"
+    </menus.MenuItem>
+  }
+  <menus.MenuItem on.click={await Server.people.set_disabled(person.id, not person.is_disabled)}>
+    if person.is_disabled { "Enable account" } else { "Disable account" }
+  </menus.MenuItem>
+  if person.is_invited {
+    <menus.MenuItem on.click={await Server.people.withdraw(person.id)}>
+      "Withdraw invitation"
+    </menus.MenuItem>
+  }
+}
+
+view RenameDialog(person: Person, on.close) {
+  var draft = Draft.of(person.name)
+
+  <FormDialog title="Rename {person.name}" on.close={on.close()}>
+    <form
+      edits={edit @draft}
+      key={person.id}
+      on.submit={
+        await Server.people.rename(person.id, form)
+        await on.close()
+      }
+    >
+      <Field label="Their name" value={edit @draft} required autofocus/>
+      <FormButtons submit="Save" on.cancel={on.close()}/>
+    </form>
+  </FormDialog>
 }
 
 view InviteDialog(all_districts: List<District>, on.close) {
