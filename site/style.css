@@ -11,8 +11,7 @@
 .sign-in-again::backdrop { background: var(--background) }
 fieldset[name=code] { display: contents }
 
-.entrance { padding-block-start: 12vh }
-.wordmark { display: flex; justify-content: center; align-items: center; gap: .6rem; font-size: 1.35rem; font-weight: 650; color: var(--primary-text) }
+p.alert { max-width: none }
 .own-account { color: inherit; text-decoration: none; --gap: .5rem }
 .form-dialog { width: 32rem }
 .form-dialog > h2 { margin-block: 0 1rem }

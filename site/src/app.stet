@@ -2,10 +2,11 @@
 // import that file here.
 import calls { CallError }
 import site
-import ./layout { Entrance }
+import ./layout { Layout }
 import ./account_screen
 import ./calendar_screen
 import ./districts_screen
+import ./entrance { Entrance }
 import ./outing_screen
 import ./people_screen
 import ./reset_screens
@@ -18,12 +19,14 @@ const config = site.Config {}
 
 // This takes a screen's place if there's no such address, or if a query that the screen awaits is
 // refused.
-view ErrorPage(error: CallError) at else in Entrance {
-  // If a session has just ended, the layout is already offering a sign-in.
-  if error.kind is :signed_out and not Server.session_ended {
-    <SignInForm/>
-  } else {
-    <h1>{error.message}</h1>
-    <a href="/">"Go to the calendar"</a>
-  }
+view ErrorPage(error: CallError) at else in Layout {
+  <Entrance>
+    // If a session has just ended, the layout is already offering a sign-in.
+    if error.kind is :signed_out and not Server.session_ended {
+      <SignInForm/>
+    } else {
+      <h1>{error.message}</h1>
+      <a href="/">"Go to the calendar"</a>
+    }
+  </Entrance>
 }

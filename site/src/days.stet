@@ -33,7 +33,7 @@ pub view DayChip(use: Use) {
     :travel => <span class="day-chip travel">
       <Icon name={icons.truck}/><span>{use.label()}</span>
     </span>
-    :work(district) => <span class="day-chip work {color_of(district)}">
+    :work(district) => <span class="day-chip work {color_of(district)}" data-tip={district.name}>
       <span>{use.label()}</span>
     </span>
     :free => <span class="day-chip free"><span>{use.label()}</span></span>

@@ -23,14 +23,6 @@ pub view Layout(children: view()) {
   if Server.session_ended { <title>"Sign in again"</title> }
 }
 
-// Goes around the screens that a visitor can reach.
-pub view Entrance(children: view()) in Layout {
-  <main class="flow narrow entrance">
-    <p class="wordmark"><Icon name={icons.truck}/>"Days with the Bridge Truck"</p>
-    children()
-  </main>
-}
-
 // Goes around the screens that need an account.
 pub view Shell(children: view()) in Layout {
   live me = await Server.account.me()

@@ -29,7 +29,9 @@ view OutingScreen(id: Text, edit district: Text = "") at "/outings/{id}" in Shel
       <p>"{date_range(@plan)}, {@plan.year()} · {@plan.travel().with_unit()} of travel"</p>
     </hgroup>
     if @me.is_manager and @outing.status is :open {
-      <ManagerButtons id={id} outing={@outing} all_districts={@all_districts}/>
+      <div class="row">
+        <ManagerButtons id={id} outing={@outing} all_districts={@all_districts}/>
+      </div>
     }
   </header>
   if not @plan.note.is_blank() { <p class="outing-note">{@plan.note}</p> }
