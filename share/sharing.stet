@@ -76,14 +76,13 @@ fn give_leftovers(edit shares: List<HalfDays>, leftovers: Int, remainders: [Int]
 
   var unpaid: List<Int> = copy remainders
   for given in 0..leftovers {
-    invariant shares.size == remainders.size and unpaid.size == remainders.size
-    invariant shares.sum(share => Int(share)) == (old shares).sum(share => Int(share)) + given
     invariant unpaid.sum() == (leftovers - given) * whole
     invariant every i, share in shares {
       (share == (old shares)[i] and unpaid[i] == remainders[i])
         or (share == (old shares)[i] + 1 and unpaid[i] < 0 and remainders[i] > 0)
     }
 
+    // Everyone who has had a leftover ranks above everyone who hasn't.
     invariant every i in 0..unpaid.size {
       every j in 0..unpaid.size {
         if unpaid[i] < 0 <= unpaid[j] { (remainders[i], i) > (remainders[j], j) }
