@@ -63,7 +63,7 @@ p.alert { max-width: none }
 .outing-day .day-chip { min-width: 0 }
 .outing-day:hover { background: color-mix(in srgb, var(--primary) 7%, transparent) }
 .outing-day:focus-visible { outline-offset: -2px }
-.band { position: absolute; z-index: 1; inset-block-start: 1.8rem; inset-inline-start: 3px; display: flex; align-items: center; gap: .3rem; height: 1.4rem; padding-inline: .45rem; border-radius: 5px; background: var(--primary); color: var(--primary-foreground); font-size: .78rem; font-weight: 600 }
+.band { position: absolute; z-index: 1; inset-block-start: 1.8rem; inset-inline-start: 3px; display: flex; align-items: center; gap: .3rem; width: calc(var(--days) * (100% + 1px) - 7px); height: 1.4rem; padding-inline: .45rem; border-radius: 5px; background: var(--primary); color: var(--primary-foreground); font-size: .78rem; font-weight: 600 }
 .band > span { overflow: hidden; text-overflow: ellipsis; white-space: nowrap }
 .band svg { flex: none }
 .band.closed { background: color-mix(in srgb, var(--primary) 18%, var(--card)); color: var(--foreground) }

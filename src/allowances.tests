@@ -87,3 +87,15 @@ test "a district's statement lists what it's charged for, and adds up" with scen
     expect tab.is_visible("Only a district's own engineers can see its allowance.")
   })
 }
+
+test "the meter of a district that's over its allowance is as long as its charges"
+    with scenarios, test_tabs {
+  play(() => {
+    region = set_up_season()
+    _ = region.manager.send(Server.allowances.set(region.coast, 2027, Edit.of(10, 5)))
+    tab = region.carl.open_tab("/districts/{region.coast}")
+    expect tab.texts(css(".stats dd")) == ["5", "1½", "4½", "-1", "4"]
+    expect tab.attribute(css(".meter.over .reserved"), "style") is some(open)
+      and open.contains("75")
+  })
+}

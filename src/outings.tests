@@ -18,6 +18,7 @@ test "the calendar shows what the truck does on each day" with scenarios, test_t
       == "Travel North North North Coast Spare Travel "
         + "Travel North North Free Free Free Free Hills Free Free Travel Travel"
     expect tab.is_visible("Mar 22, Pine Gap: Hills")
+    expect tab.attribute(css(".band.closed"), "style") is some(width) and width.contains("7")
   })
 }
 
@@ -25,6 +26,10 @@ test "an outing that runs into the next month shows in both" with scenarios, tes
   play(() => {
     tab = set_up_season().carl.open_tab("/?month=2027-04")
     expect tab.texts(css(".band")) == ["Salt Canyon", "Salt Canyon", "Lava Beds"]
+
+    // Lava Beds' band covers April 27 to 30.
+    expect tab.attribute(css(".band", text: "Lava Beds"), "style") is some(width)
+      and width.contains("4")
     tab.click("Next month")
     expect tab.texts(css(".day-chip")).join(" ") == "Free Free Free Free Free Travel Travel"
 
@@ -141,14 +146,14 @@ test "an outing's screen follows what others do, and says who did it" with scena
     region = set_up_region()
     tab = region.manager.open_tab("/outings/{region.canyon}")
     expect rows_of(tab).is_empty() and tab.has_text(css("main"), "Nobody has joined.")
-    region.book(region.nina, region.north, [7, 8, 12])
+    region.book(region.nina, region.north, [7, 8, 10])
     region.book(region.carl, region.coast, [9])
     region.give_up(region.nina, region.north)
     expect becomes_true(5s, () => rows_of(tab) == ["Coast | 1 | 4.00 | 4 | 5 | 0"])
     expect tab.texts(css(".history p")) == [
       "North withdrew",
       "Coast reserved Apr 9",
-      "North reserved Apr 7 – Apr 8 and Apr 12",
+      "North reserved Apr 7 – Apr 8 and Apr 10",
       "Posted",
     ]
     expect tab.texts(css(".history small")).map(it => Text(it.cut(',').0))

@@ -169,6 +169,27 @@ test "an outing isn't closed over a district's allowance, which can't then be cu
   })
 }
 
+test "even a half day over an allowance stops a reservation, a closing or a cut" with scenarios {
+  play(() => {
+    region = set_up_region()
+    region.book(region.nina, region.north, [7, 8, 9, 10, 11])
+    region.book(region.carl, region.coast, [13, 14])
+    _ = region.manager.send(Server.allowances.set(region.coast, 2027, Edit.of(10, 4)))
+    expect region.book(region.carl, region.coast, [13, 14, 15]) fails e
+      and e.message.contains("Coast ½ day over")
+
+    _ = region.manager.send(Server.allowances.set(region.coast, 2027, Edit.of(4, 5)))
+    region.book(region.carl, region.coast, [13, 14, 15])  // That's 4½ days with its travel.
+    cutting = Server.allowances.set(region.coast, 2027, Edit.of(5, 4))
+    _ = region.manager.send(cutting)
+    expect region.close(region.manager) fails e and e.message.contains("Coast ½ day over")
+
+    _ = region.manager.send(Server.allowances.set(region.coast, 2027, Edit.of(4, 5)))
+    region.close(region.manager)
+    expect region.manager.send(cutting) fails e and e.message.contains("charged Coast 4½ days")
+  })
+}
+
 test "canceling an outing gives its days back" with scenarios {
   play(() => {
     region = set_up_region()

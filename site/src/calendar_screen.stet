@@ -87,7 +87,7 @@ view OutingDay(listed: Listed, day: Date, all_districts: List<District>, today: 
       <span
         class="band"
         class.closed={listed.outing.status is :closed(_)}
-        style.width="calc({@days_in_row} * (100% + 1px) - 7px)"
+        style.--days={@days_in_row}
       >
         if listed.outing.status is :closed(_) { <Icon name={icons.lock}/> }
         <span>{@plan.area}</span>
