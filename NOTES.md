@@ -23,7 +23,7 @@ Who may see and do what:
 The truck:
 - The truck is never on two outings on the same day.
 - No day is reserved twice, and no travel day is reserved for work.
-- An outing's travel days don't change while anyone has days in it.
+- An outing's total of travel days doesn't change while anyone has days in it.
 
 Travel:
 - An outing's travel is shared in whole half days that add up to it exactly.
