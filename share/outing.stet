@@ -37,6 +37,25 @@ fn are_apart(bookings: [Booking]) -> Bool {
   }
 }
 
+// What an Outing's `where` comes to, said without its helpers.
+pub proof fn each_day_has_one_use(outing: Outing, day: Date) {
+  spec dates = outing.plan.dates()
+  spec is_travel =
+    dates[..outing.plan.days_out].has(day) or dates[dates.size - outing.plan.days_back..].has(day)
+
+  // Nobody has a day when the truck is on the road, or isn't there at all.
+  claim every booking in outing.bookings {
+    if booking.days.has(day) { dates.has(day) and not is_travel }
+  }
+
+  // No two districts have the same day.
+  claim every i, one in outing.bookings {
+    every j, other in outing.bookings {
+      if one.days.has(day) and other.days.has(day) { i == j }
+    }
+  }
+}
+
 // What people are told of an outing's status. Until it's closed, that depends on the date.
 pub table Stage | label: Str {
   open          | "Open"
@@ -69,11 +88,17 @@ pub fn Outing.booking_on(self, day: Date) -> read Booking? {
 pub fn Outing.reserved_day_count(self) -> Int { @bookings.sum(booking => Int(booking.days.size)) }
 
 pub fn Outing.free_days(self) -> List<Date> {
+  claim every day: Date {
+    result.has(day) == (@plan.is_working_day(day) and not @bookings.any(it => it.days.has(day)))
+  }
+
   @plan.working_days().filter(day => @booking_on(day) is none)
 }
 
 // Whether the day is one that this district has, or could have.
 pub fn Outing.is_free_for(self, district_id: Str, day: Date) -> Bool {
+  claim result == (@free_days().has(day) or @booking_of(district_id)?.days.has(day) == true)
+
   @plan.is_working_day(day)
     and @bookings.all(booking => booking.district_id == district_id or not booking.days.has(day))
 }

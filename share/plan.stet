@@ -28,7 +28,13 @@ pub data Plan {
     "That leaves no working day after the travel."
 
 // The year whose allowances it's charged to.
-pub fn Plan.year(self) -> time.Year { @leaves.year }
+pub fn Plan.year(self) -> time.Year {
+  claim every day: Date {
+    if @leaves <= day <= @returns { day.year == result }
+  }
+
+  @leaves.year
+}
 
 pub fn Plan.travel(self) -> HalfDays {
   claim Int(result) == 2 * (@days_out + @days_back)
@@ -36,19 +42,41 @@ pub fn Plan.travel(self) -> HalfDays {
   half_days.of_days(@days_out + @days_back)
 }
 
-pub fn Plan.dates(self) -> List<Date> { @leaves.through(@returns) }
+// Every day that it has the truck, in order.
+pub fn Plan.dates(self) -> List<Date> {
+  claim every day: Date { result.has(day) == (@leaves <= day <= @returns) }
+  claim every i, day in result { time.days_between(@leaves, day) == i }
+
+  // There's a day to work on, besides the travel.
+  claim @days_out + @days_back < result.size <= 60
+
+  @leaves.through(@returns)
+}
 
 pub fn Plan.is_working_day(self, day: Date) -> Bool {
+  // An Outing's rule and the check of a request both call this, so only this claim would notice a
+  // mistake in it. The working days are what's left once the travel is cut from both ends.
+  spec dates = @dates()
+  claim result == dates[@days_out..dates.size - @days_back].has(day)
+
   time.days_between(@leaves, day) >= @days_out and time.days_between(day, @returns) >= @days_back
 }
 
-pub fn Plan.working_days(self) -> List<Date> { @dates().filter(day => @is_working_day(day)) }
+pub fn Plan.working_days(self) -> List<Date> {
+  claim every day: Date { result.has(day) == @is_working_day(day) }
+  claim every i in 1..result.size { result[i - 1] < result[i] }
+
+  @dates().filter(day => @is_working_day(day))
+}
 
 pub fn Plan.includes(self, day: Date) -> Bool { @leaves <= day <= @returns }
 
 pub fn Plan.overlaps(self, other: Plan) -> Bool {
-  claim every day: Date {
-    if @includes(day) and other.includes(day) { result }
+  claim result == any day: Date { @includes(day) and other.includes(day) }
+
+  spec later = if @leaves < other.leaves { other.leaves } else { @leaves }
+  prove if @leaves <= other.returns and other.leaves <= @returns {
+    @includes(later) and other.includes(later)
   }
 
   @leaves <= other.returns and other.leaves <= @returns
