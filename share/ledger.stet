@@ -12,10 +12,34 @@ pub fn Balance.left(self) -> HalfDays { @allowance - @fixed - @reserved }
 
 // `outings` are all of those in the allowance's year.
 pub fn balance(district_id: Str, allowance: Allowance, outings: [Outing]) -> Balance {
-  Balance {
-    allowance: half_days.of_days(allowance),
-    fixed: outings.filter(it => it.status is :closed(_)).sum(it => it.cost_to(district_id)),
-    reserved: outings.filter(it => it.status is :open).sum(it => it.cost_to(district_id)),
-    saved: outings.sum(it => it.charge_to(district_id)?.saved else 0),
+  claim Int(result.allowance) == 2 * allowance
+  claim Int(result.fixed)
+    == outings.sum(it => if it.status is :closed(_) { it.exact_cost(district_id) } else { 0 })
+
+  // What's left counts every outing, and none twice.
+  claim Int(result.left()) == 2 * allowance - outings.sum(it => it.exact_cost(district_id))
+
+  // What's saved is how much more the same days would have cost alone.
+  claim Int(result.saved)
+    == outings.sum(it => cost_alone(it, district_id) - it.exact_cost(district_id))
+
+  var totals = Balance { allowance: half_days.of_days(allowance), fixed: 0, reserved: 0, saved: 0 }
+  for outing in outings {
+    charge = outing.charge_to(district_id) else continue
+    if outing.status is :open {
+      totals.reserved += charge.total()
+    } else {
+      totals.fixed += charge.total()
+    }
+
+    totals.saved += charge.saved
   }
+
+  totals
+}
+
+spec fn cost_alone(outing: Outing, district_id: Str) -> Int {
+  booking = outing.booking_of(district_id) else return 0
+  if outing.status is :canceled { return 0 }
+  2 * (booking.days.size + outing.plan.days_out + outing.plan.days_back)
 }

@@ -149,6 +149,7 @@ pub fn Outing.closed(self) -> Outing {
 // What an outing costs one district. `saved` is the travel that it's spared by not going alone.
 pub data Charge { work: HalfDays, travel: HalfDays, saved: HalfDays }
 
+// The claims of `Outing.charge_to` and `Outing.cost_to` say what these two come to.
 pub fn Charge.total(self) -> HalfDays { @work + @travel }
 
 pub fn Charge.total_alone(self) -> HalfDays { @total() + @saved }
@@ -182,7 +183,14 @@ pub fn Outing.charge_to(self, district_id: Str) -> Charge? {
         and Int(charge.work) == 2 * booking.days.size
         and charge.travel == @shares()[i]
         and charge.saved == @plan.travel() - charge.travel
+        and Int(charge.total()) == 2 * booking.days.size + Int(@shares()[i])
+        and Int(charge.total_alone()) == 2 * (booking.days.size + @plan.days_out + @plan.days_back)
     }
+  }
+
+  // Joining never costs less than the work itself, or more than going alone.
+  claim if @status is :open and result is some(charge) {
+    charge.work <= charge.total() <= charge.total_alone()
   }
 
   if @status is :canceled { return none }
@@ -195,8 +203,34 @@ pub fn Outing.charge_to(self, district_id: Str) -> Charge? {
   }
 }
 
+// What the outing takes from a district's allowance. The rules and the mutations both go by this.
 pub fn Outing.cost_to(self, district_id: Str) -> HalfDays {
+  claim Int(result) == @exact_cost(district_id)
+
   @charge_to(district_id).map(charge => charge.total()) else 0
+}
+
+// The same in half days, as the brief has it: a district's working days and its share of travel.
+pub spec fn Outing.exact_cost(self, district_id: Str) -> Int {
+  if @status is :canceled { return 0 }
+  place = @bookings.find_where(it => it.district_id == district_id) else return 0
+  2 * @bookings[place].days.size + @exact_share(place)
+}
+
+spec fn Outing.exact_share(self, place: Int) -> Int {
+  if @status is :closed(shares) { return Int(shares.get(place) else 0) }
+  sharing.share_of(@plan.travel(), @bookings.map(booking => Int(booking.days.size)), place)
+}
+
+// Between them, the districts pay for the days that they work, and for the travel just once.
+pub proof fn travel_is_charged_once(outing: Outing) {
+  require outing.status is not :canceled and not outing.bookings.is_empty()
+  require outing.shares() returns _
+  claim outing.bookings.sum(booking => outing.exact_cost(booking.district_id))
+    == 2 * outing.bookings.sum(booking => Int(booking.days.size)) + Int(outing.plan.travel())
+
+  prove outing.bookings.map(it => outing.exact_cost(it.district_id) - 2 * it.days.size)
+    == outing.shares().map(share => Int(share))
 }
 
 // What a district that hasn't joined would be charged for this many days, if it joined now. Returns

@@ -23,6 +23,9 @@ pub fn split(travel: HalfDays, days: [Int]) -> List<HalfDays> {
     }
   }
 
+  // Those three leave just one answer.
+  claim every i, share in result { Int(share) == share_of(travel, days, i) }
+
   // Joining never costs more than going alone, and nobody is paid to come along.
   claim every share in result { 0 <= share <= travel }
 
@@ -53,6 +56,10 @@ pub fn split(travel: HalfDays, days: [Int]) -> List<HalfDays> {
   }
 
   give_leftovers(edit shares, leftovers, remainders, all_days)
+  prove every i, share in shares { Int(share) == share_of(travel, days, i) } by {
+    has_one_answer(travel, days, shares, i)
+  }
+
   shares
 }
 
@@ -108,11 +115,54 @@ fn last_of_largest(numbers: [Int]) -> Size {
   largest
 }
 
-// The claims are stated in these terms. They're never run.
+// ## The terms that the claims are stated in, which are never run
+
+// A district takes a leftover half day if there are more of those than districts ahead of it.
+pub spec fn share_of(travel: HalfDays, days: [Int], i: Int) -> Int {
+  opaque
+
+  if not (0 <= i < days.size and days.sum() > 0) { return 0 }
+  places = range_list(0, days.size)
+  leftovers = Int(travel) - places.sum(j => rounded_down(travel, days, j))
+  ahead = places.count(j => is_ahead(travel, days, j, i))
+  rounded_down(travel, days, i) + if ahead < leftovers { 1 } else { 0 }
+}
+
+spec fn is_ahead(travel: HalfDays, days: [Int], i: Int, j: Int) -> Bool {
+  (remainder(travel, days, i), i) > (remainder(travel, days, j), j)
+}
+
 spec fn rounded_down(travel: HalfDays, days: [Int], i: Int) -> Int {
   Int(travel) * days[i] / days.sum()
 }
 
 spec fn remainder(travel: HalfDays, days: [Int], i: Int) -> Int {
   Int(travel) * days[i] % days.sum()
+}
+
+proof fn has_one_answer(travel: HalfDays, days: [Int], shares: [HalfDays], place: Int) {
+  require shares.size == days.size and 0 <= place < days.size and days.sum() > 0
+  require shares.sum(share => Int(share)) == Int(travel)
+  require every i, share in shares { 0 <= Int(share) - rounded_down(travel, days, i) <= 1 }
+  require every i, share in shares {
+    every j, other in shares {
+      if Int(share) > rounded_down(travel, days, i)
+          and Int(other) == rounded_down(travel, days, j) {
+        is_ahead(travel, days, i, j)
+      }
+    }
+  }
+
+  claim Int(shares[place]) == share_of(travel, days, place)
+
+  places = range_list(0, days.size)
+  leftovers = Int(travel) - places.sum(j => rounded_down(travel, days, j))
+  prove places.sum(j => Int(shares[j])) == Int(travel)
+  prove places.sum(j => Int(shares[j]) - rounded_down(travel, days, j)) == leftovers
+  prove places.count(j => Int(shares[j]) > rounded_down(travel, days, j)) == leftovers
+  if Int(shares[place]) > rounded_down(travel, days, place) {
+    prove places.count(j => is_ahead(travel, days, j, place)) < leftovers
+  } else {
+    prove places.count(j => is_ahead(travel, days, j, place)) >= leftovers
+  }
 }
