@@ -117,6 +117,7 @@ pub fn Outing.with_booking(self, booking: Booking) -> Outing {
   require @status is :open and booking.days.all(day => @is_free_for(booking.district_id, day))
   claim result.plan == @plan and result.status is :open and result.bookings.has(booking)
   claim result.bookings_except(booking.district_id) == @bookings_except(booking.district_id)
+  claim if @booking_of(booking.district_id) is none { result.bookings == @bookings + [booking] }
 
   var bookings = copy @bookings
   match bookings.find_where(it => it.district_id == booking.district_id) {
@@ -237,9 +238,25 @@ pub proof fn travel_is_charged_once(outing: Outing) {
 // none if there aren't that many free.
 pub fn Outing.quote(self, day_count: Int) -> Charge? {
   require @status is :open and day_count > 0
+  claim (result is none) == (day_count > @free_days().size)
 
-  free = @free_days()
-  if day_count > free.size { return none }
-  newcomer = Booking { district_id: "newcomer", days: free[..day_count] }
-  @with_booking(newcomer).charge_to(newcomer.district_id)
+  if day_count > @free_days().size { return none }
+  var day_counts = @bookings.map(booking => Int(booking.days.size))
+  day_counts.push(day_count)
+  travel = sharing.split(@plan.travel(), day_counts)[@bookings.size]
+  Charge { work: half_days.of_days(day_count), travel, saved: @plan.travel() - travel }
+}
+
+// Whichever district joins, and whichever free days it picks, it's charged what it was quoted.
+pub proof fn quote_is_honored(outing: Outing, booking: Booking) {
+  require outing.status is :open and outing.booking_of(booking.district_id) is none
+  require every day in booking.days { outing.free_days().has(day) }
+  claim if outing.with_booking(booking) returns joined {
+    if joined.charge_to(booking.district_id) returns charge {
+      if outing.quote(booking.days.size) returns quoted { quoted is not none and quoted == charge }
+    }
+  }
+
+  // Its days are all different, so at least that many were free.
+  pigeonhole(booking.days, day => day, outing.free_days())
 }

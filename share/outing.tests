@@ -61,6 +61,31 @@ test "a quote is what a newcomer would be charged" {
   expect Outing { plan: canyon_plan() }.quote(3) == Charge { work: 6, travel: 8, saved: 0 }
 }
 
+test "a quote breaks a tie against the newcomer, whatever the other districts' ids are" {
+  outing = Outing {
+    plan: canyon_plan(),
+    bookings: [booking(each("north", "newcomer"), [7]), booking("coast", [8])],
+  }
+
+  expect outing.quote(1) == Charge { work: 2, travel: 3, saved: 5 }
+}
+
+type Holder = nobody | north | coast | hills
+
+// The proof says nothing of a call that panics, and this would find one.
+test "a quote is honored, whichever free days are picked" (holders: [Holder; 10]) {
+  var outing = Outing { plan: canyon_plan() }
+  for holder in [Holder.north, :coast, :hills] {
+    days = List.filled_by(10, i => 7 + i).filter(day => holders[day - 7] == holder)
+    if days.is_empty() { continue }
+    quoted = outing.quote(days.size)
+    outing = outing.with_booking(booking(holder.name, days))
+    expect quoted is not none and quoted == outing.charge_to(holder.name)
+  }
+
+  expect outing.quote(holders.count(it => it is :nobody) + 1) is none
+}
+
 test "outings overlap if they have even one day in common" {
   later = Plan { ..canyon_plan(), leaves: april(18), returns: april(30) }
   expect canyon_plan().overlaps(later) and later.overlaps(canyon_plan())
