@@ -28,8 +28,10 @@ The truck:
 Travel:
 - An outing's travel is shared in whole half days that add up to it exactly.
 - Each share is in proportion to the district's working days, rounded down, and the half days left over go to the largest remainders.
+- A district that joins goes last in the order of joining. It keeps its place when it changes its days, and loses it when it withdraws.
 - A district that works fewer days never pays more travel than one that works more.
 - Joining an outing never costs more than going alone.
+- A district that joins is charged what it was quoted for that many days, if the outing hasn't changed meanwhile.
 - Once an outing is closed, nothing in it changes. Its shares are fixed, and nobody can withdraw.
 
 Allowances:
@@ -46,7 +48,6 @@ History:
 - Going alone means the same working days and all of the outing's travel.
 - A district with no allowance for a year has none to spend.
 - A district that's over its allowance can still make any change that doesn't raise its charge.
-- A district keeps its place in the order of joining when it changes its days, and loses it when it withdraws.
 - An outing that nobody has joined can't be closed, only canceled. A canceled outing charges nobody, frees its dates, and stays on record.
 - Districts can be renamed but not removed, and no two have the same name.
 - A district's engineers get mail when an outing that it has days in is closed or canceled, or when another district's change raises its charge.

@@ -110,6 +110,23 @@ pub fn Outing.bookings_except(self, district_id: Str) -> List<Booking> {
   @bookings.filter(booking => booking.district_id != district_id)
 }
 
+// Whether the districts that were in `earlier` are still in the same order, with any others last.
+pub fn Outing.keeps_order_of(self, earlier: Outing) -> Bool {
+  claim if @bookings == earlier.bookings { result }
+
+  every i in 1..@bookings.size {
+    earlier.place_of(@bookings[i - 1].district_id) <= earlier.place_of(@bookings[i].district_id)
+  }
+}
+
+// A district that hasn't joined comes after all those that have.
+fn Outing.place_of(self, district_id: Str) -> Int {
+  claim every i, booking in @bookings { (result == i) == (booking.district_id == district_id) }
+  claim 0 <= result <= @bookings.size
+
+  @bookings.find_where(booking => booking.district_id == district_id) else @bookings.size
+}
+
 // ## Changes
 
 // A district that had days already keeps its place, and a new one goes last.
@@ -117,7 +134,7 @@ pub fn Outing.with_booking(self, booking: Booking) -> Outing {
   require @status is :open and booking.days.all(day => @is_free_for(booking.district_id, day))
   claim result.plan == @plan and result.status is :open and result.bookings.has(booking)
   claim result.bookings_except(booking.district_id) == @bookings_except(booking.district_id)
-  claim if @booking_of(booking.district_id) is none { result.bookings == @bookings + [booking] }
+  claim result.keeps_order_of(self)
 
   var bookings = copy @bookings
   match bookings.find_where(it => it.district_id == booking.district_id) {
@@ -132,6 +149,7 @@ pub fn Outing.without(self, district_id: Str) -> Outing {
   require @status is :open
   claim result.plan == @plan and result.status is :open and result.booking_of(district_id) is none
   claim result.bookings_except(district_id) == @bookings_except(district_id)
+  claim result.keeps_order_of(self)
 
   Outing { plan: @plan, bookings: @bookings_except(district_id) }
 }

@@ -42,6 +42,14 @@ pub fn engineers_book_their_own(before: State, after: State, tx: Tx) -> Bool {
   })
 }
 
+// The order decides who takes a half day in a tie, so this holds for managers too.
+pub fn joining_order_is_kept(before: State, after: State) -> Bool {
+  after.outings.all_changes(before.outings, (_, old_row, new_row) => {
+    (some(was), some(now)) = (old_row, new_row) else return true
+    now.keeps_order_of(was)
+  })
+}
+
 pub fn travel_is_fixed(before: State, after: State) -> Bool {
   after.outings.all_changes(before.outings, (_, old_row, new_row) => {
     (some(was), some(now)) = (old_row, new_row) else return true

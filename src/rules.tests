@@ -144,6 +144,26 @@ test "an engineer changes only their own district's days, and only before the tr
   expect too_late is some(name) and name.contains("before the truck leaves")
 }
 
+test "nobody moves a district's place in the order of joining" {
+  (north, coast) = (booking("north", [7, 8]), booking("coast", [9, 10]))
+  swapped = Outing { ..open_outing(), bookings: [coast, north] }
+  user_id = each("ann", "bo", "manager")
+  expect breaks("order of joining", user_id, db => save(edit db, user_id, "open", swapped))
+}
+
+fn add_hills(edit db: State, place: Int) {
+  var bookings = open_outing().bookings
+  bookings.insert(place, booking("hills", [11]))
+  set_allowance(edit db, "hills", 9)
+  save(edit db, "manager", "open", Outing { ..open_outing(), bookings })
+}
+
+test "a district that joins goes last" {
+  expect is_allowed("manager", db => add_hills(edit db, 2))
+  place = each(0, 1)
+  expect breaks("newcomer goes last", "manager", db => add_hills(edit db, place))
+}
+
 test "an outing's travel doesn't change while anyone has days in it" {
   farther = Outing { ..open_outing(), plan: Plan { ..canyon_plan(), days_back: 3 } }
   expect breaks("travel doesn't change", "manager", db => save(edit db, "manager", "open", farther))

@@ -152,6 +152,12 @@ pub State is saved_state.Stored {
     )
     proved require kept_bookings
 
+    kept_order = tx.keeps_rule(
+      "districts keep their order of joining, and a newcomer goes last",
+      rules.joining_order_is_kept(before, after),
+    )
+    proved require kept_order
+
     kept_travel = tx.keeps_rule(
       "an outing's travel doesn't change while anyone has days in it",
       rules.travel_is_fixed(before, after),
