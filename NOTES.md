@@ -39,7 +39,7 @@ Allowances:
 - What closed outings have charged a district in a year is never more than its allowance.
 
 History:
-- Every change to an outing is recorded with who made it, and the record is never altered.
+- Every change to an outing is recorded once, with what changed, who made it and when. The record is never altered.
 
 ## Other rules
 - An outing is some whole days of travel out, at least one working day, and some whole days of travel back. Any day of the week can be one of those.

@@ -3,8 +3,9 @@
 import server/private_rows
 import server/saved_state { Tx }
 import ../share/half_days { HalfDays }
+import ../share/outing { Outing }
 import ./roles { Role }
-import ./state { State }
+import ./state { Event, State }
 
 fn is_by_manager(tx: Tx) -> Bool { tx.role >= Role.manager.rank() }
 
@@ -74,6 +75,8 @@ pub fn decisions_are_final(before: State, after: State) -> Bool {
   })
 }
 
+// ## History
+
 pub fn history_is_kept(before: State, after: State, tx: Tx) -> Bool {
   is_recorded = after.outings.all_changes(before.outings, (id, _, _) => {
     after.history.count_under(id) > before.history.count_under(id)
@@ -82,6 +85,40 @@ pub fn history_is_kept(before: State, after: State, tx: Tx) -> Bool {
   is_recorded and after.history.all_changes(before.history, (_, was, now) => {
     was is none and now?.user_id == tx.user_id
   })
+}
+
+// Each new entry has to account for the whole change, and there can't be two for one.
+pub fn history_is_true(before: State, after: State, tx: Tx) -> Bool {
+  after.history.all_changes(before.history, ((id, _), _, new_row) => {
+    entry = new_row else return true
+    now = after.outings.get(id) else return false
+    entry.at == tx.now
+      and after.history.count_under(id) == before.history.count_under(id) + 1
+      and describes(entry.event, before.outings.get(id), now)
+  })
+}
+
+fn describes(event: Event, old_row: Outing?, now: Outing) -> Bool {
+  was = old_row else return event is :posted and now.status is :open and now.bookings.is_empty()
+  if now == was { return false }
+  match event {
+    :posted => false
+    :edited(from, to) => (from, to) == (was.plan, now.plan)
+      and now.bookings == was.bookings
+      and now.status == was.status
+    :reserved(district_id, days) =>
+      differ_only_for(district_id, was, now) and now.booking_of(district_id)?.days == days
+    :withdrew(district_id) =>
+      differ_only_for(district_id, was, now) and now.booking_of(district_id) is none
+    :closed => now.status is :closed(_) and now.plan == was.plan and now.bookings == was.bookings
+    :canceled => now.status is :canceled and now.plan == was.plan and now.bookings == was.bookings
+  }
+}
+
+fn differ_only_for(district_id: Str, was: Outing, now: Outing) -> Bool {
+  now.plan == was.plan
+    and now.status == was.status
+    and now.bookings_except(district_id) == was.bookings_except(district_id)
 }
 
 // ## Allowances

@@ -3,7 +3,7 @@
 import server/private_rows { Private }
 import server/saved_state
 import ../share/ledger { Allowance }
-import ../share/outing { Outing, april, booking, canyon_plan }
+import ../share/outing { april, booking, canyon_plan }
 import ../share/plan { Plan }
 import ./state { District, HistoryEntry }
 
@@ -19,7 +19,7 @@ fn starting_state() -> State {
   // It has been charged 7 days: 4 in one outing and 3 in the other.
   set_allowance(edit db, "north", 8)
   set_allowance(edit db, "coast", 7)
-  db.history.insert(("open", "0"), entry_by("manager"))
+  db.history.insert(("open", "0"), entry_by("manager", :posted))
   db
 }
 
@@ -36,14 +36,15 @@ fn set_allowance(edit db: State, district_id: Str, days: Allowance) {
   db.allowances.put((district_id, 2027), Private(district_id, days))
 }
 
-fn entry_by(user_id: Str) -> HistoryEntry {
-  HistoryEntry { at: Moment.epoch(), user_id, event: :posted }
+fn entry_by(user_id: Str, event: Event) -> HistoryEntry {
+  HistoryEntry { at: Moment.epoch(), user_id, event }
 }
 
-// Saves an outing with a record of the change, so that the rule about history is met.
-fn save(edit db: State, user_id: Str, id: Str, outing: Outing) {
+// Saves an outing with a record of the change. The rules about history come last, so a change that
+// breaks another rule needs no `event`.
+fn save(edit db: State, user_id: Str, id: Str, outing: Outing, event: Event = :posted) {
   db.outings.put(id, outing)
-  db.history.insert((id, "1"), entry_by(user_id))
+  db.history.insert((id, "1"), entry_by(user_id, event))
 }
 
 // Says whether this edit breaks a rule with these words in its name. Everyone but "manager" is an
@@ -83,18 +84,39 @@ test "only a manager says which district an engineer works for" {
   expect breaks("which district", "bo", db => db.engineers.remove("ann"))
 }
 
-test "only a manager posts, edits, closes or cancels an outing" {
-  (id, changed) = each(
+fn early_plan() -> Plan {
+  Plan { ..canyon_plan(), leaves: april(1), returns: april(4), days_out: 1 }
+}
+
+fn renamed_plan() -> Plan { Plan { ..canyon_plan(), area: "Elsewhere" } }
+
+// One change of each kind that only a manager may make, with the event that describes it.
+fn managers_changes() -> List<(Text, Outing, Event)> {
+  [
+    ("new", Outing { plan: early_plan() }, :posted),
     (
-      "new",
-      Outing { plan: Plan { ..canyon_plan(), leaves: april(1), returns: april(4), days_out: 1 } },
+      "open",
+      Outing { ..open_outing(), plan: renamed_plan() },
+      :edited(canyon_plan(), renamed_plan()),
     ),
-    ("open", Outing { ..open_outing(), plan: Plan { ..canyon_plan(), area: "Elsewhere" } }),
-    ("open", open_outing().closed()),
-    ("open", Outing { ..open_outing(), status: :canceled }),
-  )
-  expect is_allowed("manager", db => save(edit db, "manager", id, changed))
-  expect breaks("only a manager posts", "ann", db => save(edit db, "ann", id, changed))
+    ("open", open_outing().closed(), :closed),
+    ("open", Outing { ..open_outing(), status: :canceled }, :canceled),
+  ]
+}
+
+// The same for the changes that North's engineer may make.
+fn engineers_changes() -> List<(Text, Outing, Event)> {
+  [
+    ("open", open_outing().without("north"), :withdrew("north")),
+    ("open", open_outing().with_booking(booking("north", [12])), :reserved("north", [april(12)])),
+  ]
+}
+
+test "only a manager posts, edits, closes or cancels an outing" {
+  for (id, changed, event) in managers_changes() {
+    expect is_allowed("manager", db => save(edit db, "manager", id, changed, event))
+    expect breaks("only a manager posts", "ann", db => save(edit db, "ann", id, changed, event))
+  }
 }
 
 test "not even a manager can change a closed outing, or remove any" {
@@ -113,6 +135,69 @@ test "a change to an outing has to be recorded in its maker's name, for good" {
   expect breaks("is recorded", "manager", db => db.outings.put("open", canceled))
   expect breaks("is recorded", "manager", db => save(edit db, "ann", "open", canceled))
   expect breaks("never altered", "manager", db => db.history.remove(("open", "0")))
+}
+
+test "no kind of change can be recorded as another" {
+  changes = managers_changes() + engineers_changes()
+  for i, (id, changed, _) in changes {
+    for j, (_, _, event) in changes {
+      expect breaks(
+        "just what changed",
+        "manager",
+        db => save(edit db, "manager", id, changed, event),
+      ) == (i != j)
+    }
+  }
+}
+
+test "an entry can't name the wrong district, days or plan, or leave out part of a change" {
+  (one_day, renamed) = (open_outing().with_booking(booking("north", [12])), renamed_plan())
+  wrong: List<(Outing, Event)> = [
+    (open_outing().without("north"), :withdrew("coast")),
+    (open_outing().without("north"), :withdrew("hills")),
+    (open_outing().without("north").without("coast"), :withdrew("north")),
+    (one_day, :reserved("north", [april(11)])),
+    (one_day, :reserved("coast", [april(9), april(10)])),
+    (Outing { ..one_day, plan: renamed }, :reserved("north", [april(12)])),
+    (Outing { ..one_day, status: :canceled }, :reserved("north", [april(12)])),
+    (Outing { ..one_day, status: :canceled }, :canceled),
+    (Outing { ..one_day, plan: renamed }, :edited(canyon_plan(), renamed)),
+    (Outing { ..open_outing(), plan: renamed }, :edited(early_plan(), renamed)),
+    (Outing { ..open_outing(), plan: renamed }, :edited(canyon_plan(), early_plan())),
+    (Outing { ..open_outing(), plan: renamed, status: :canceled }, :edited(canyon_plan(), renamed)),
+    (Outing { ..open_outing(), plan: renamed, status: :canceled }, :canceled),
+    (open_outing(), :withdrew("hills")),
+  ]
+  for (changed, event) in wrong {
+    expect breaks(
+      "just what changed",
+      "manager",
+      db => save(edit db, "manager", "open", changed, event),
+    )
+  }
+
+  joined = Outing { plan: early_plan(), bookings: [booking("north", [2])] }
+  expect breaks("just what changed", "manager", db => {
+    set_allowance(edit db, "north", 99)
+    save(edit db, "manager", "new", joined, :posted)
+  })
+}
+
+test "an entry can't be backdated, doubled, or made for an outing that doesn't exist" {
+  (canceled, entry) =
+    (Outing { ..open_outing(), status: :canceled }, entry_by("manager", :canceled))
+  backdated = broken_by(
+    "manager",
+    Moment.epoch() + 1s,
+    db => save(edit db, "manager", "open", canceled, :canceled),
+  )
+  expect backdated is some(name) and name.contains("and when")
+  expect breaks("just what changed", "manager", db => {
+    save(edit db, "manager", "open", canceled, :canceled)
+    db.history.insert(("open", "2"), entry)
+  })
+
+  expect breaks("just what changed", "manager", db => db.history.insert(("none", "1"), entry))
 }
 
 test "the store won't give one of the truck's days to a second outing" {
@@ -136,8 +221,8 @@ test "only a manager sets an allowance" {
 }
 
 test "an engineer changes only their own district's days, and only before the truck leaves" {
-  changed = each(open_outing().without("north"), open_outing().with_booking(booking("north", [12])))
-  expect is_allowed("ann", db => save(edit db, "ann", "open", changed))
+  (_, changed, event) = copy engineers_changes()[each(0, 1)]
+  expect is_allowed("ann", db => save(edit db, "ann", "open", changed, event))
   stranger = each("bo", "nobody")
   expect breaks("their own district's", stranger, db => save(edit db, stranger, "open", changed))
   too_late = broken_by("ann", april(5).start_of_day(), db => save(edit db, "ann", "open", changed))
@@ -155,7 +240,9 @@ fn add_hills(edit db: State, place: Int) {
   var bookings = open_outing().bookings
   bookings.insert(place, booking("hills", [11]))
   set_allowance(edit db, "hills", 9)
-  save(edit db, "manager", "open", Outing { ..open_outing(), bookings })
+  save(edit db, "manager", "open", Outing { ..open_outing(), bookings }, :reserved("hills", [
+    april(11),
+  ]))
 }
 
 test "a district that joins goes last" {
@@ -176,7 +263,7 @@ test "no district reserves its way past its allowance" {
   expect breaks("past its allowance", user_id, db => save(edit db, user_id, "open", more))
   expect is_allowed("manager", db => {
     set_allowance(edit db, "north", 9)
-    save(edit db, "manager", "open", more)
+    save(edit db, "manager", "open", more, :reserved("north", [7, 8, 11].map(april)))
   })
 }
 

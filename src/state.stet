@@ -186,6 +186,12 @@ pub State is saved_state.Stored {
       rules.history_is_kept(before, after, tx),
     )
     proved require kept_history
+
+    kept_truth = tx.keeps_rule(
+      "an entry in an outing's history says just what changed, and when",
+      rules.history_is_true(before, after, tx),
+    )
+    proved require kept_truth
   }
 
   // This runs after every change too, and on all of the rows when a new release first starts.
