@@ -17,6 +17,7 @@ pub fn balance(district_id: Str, allowance: Allowance, outings: [Outing]) -> Bal
     == outings.sum(it => if it.status is :closed(_) { it.exact_cost(district_id) } else { 0 })
 
   // What's left counts every outing, and none twice.
+  claim Int(result.fixed) + Int(result.reserved) == outings.sum(it => it.exact_cost(district_id))
   claim Int(result.left()) == 2 * allowance - outings.sum(it => it.exact_cost(district_id))
 
   // What's saved is how much more the same days would have cost alone.

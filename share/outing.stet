@@ -231,6 +231,8 @@ pub fn Outing.cost_to(self, district_id: Str) -> HalfDays {
 
 // The same in half days, as the brief has it: a district's working days and its share of travel.
 pub spec fn Outing.exact_cost(self, district_id: Str) -> Int {
+  opaque
+
   if @status is :canceled { return 0 }
   place = @bookings.find_where(it => it.district_id == district_id) else return 0
   2 * @bookings[place].days.size + @exact_share(place)

@@ -5,6 +5,7 @@ import server/backend { User }
 import server/private_rows
 import ../share/ledger { Allowance }
 import ../share/outing { Outing, Status }
+import ./exact
 import ./roles { Role }
 import ./state { State }
 
@@ -19,6 +20,7 @@ pub fn acts_for(db: State, user: User, district_id: Str) -> Bool {
 // Apart from the rules, this is the only code that can look inside a saved allowance.
 pub fn allowance(db: State, user: User, district_id: Str, year: Int) -> Allowance {
   claim succeeds == (user.role >= Role.manager.rank() or db.engineers.row(user.id) == district_id)
+  claim if succeeds { 2 * result == exact.allowed(db, district_id, year) }
 
   if not acts_for(db, user, district_id) {
     fail calls.forbidden("Only a district's own engineers can see its allowance.")

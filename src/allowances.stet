@@ -7,14 +7,31 @@ import ../share/half_days
 import ../share/ledger { Allowance, Balance }
 import ./access
 import ./districts { District }
+import ./exact
 import ./state { State }
 
 pub data Standing { district: District, year: Year, allowance: Allowance, balance: Balance }
 
 // This is refused unless the user may see the district's allowance.
 pub fn standing_of(db: State, user: User, district_id: Str, year: Year) -> Standing {
+  claim if succeeds {
+    Int(result.balance.allowance) == exact.allowed(db, district_id, year)
+  }
+
+  claim if succeeds {
+    Int(result.balance.fixed) == exact.fixed(db, district_id, year)
+  }
+
+  claim if succeeds {
+    Int(result.balance.fixed) + Int(result.balance.reserved) == exact.charged(db, district_id, year)
+  }
+
   allowance = access.allowance(db, user, district_id, year)
   outings = db.outings_in(year).map(((_, outing)) => outing)
+  proof exact.year_has_all_charges(db, district_id, year)
+  prove outings.sum(it => it.exact_cost(district_id)) == exact.charged(db, district_id, year)
+  prove outings.sum(it => if it.status is :closed(_) { it.exact_cost(district_id) } else { 0 })
+    == exact.fixed(db, district_id, year)
   Standing {
     district: districts.get(db, district_id),
     year,

@@ -4,6 +4,7 @@ import server/private_rows
 import server/saved_state { Tx }
 import ../share/half_days { HalfDays }
 import ../share/outing { Outing }
+import ./exact
 import ./roles { Role }
 import ./state { Event, State }
 
@@ -154,17 +155,25 @@ pub fn fixed_charges_fit_allowances(before: State, after: State) -> Bool {
 }
 
 fn covers_closed_outings(db: State, district_id: Str, year: Int) -> Bool {
+  claim result == (exact.fixed(db, district_id, year) <= exact.allowed(db, district_id, year))
+
   closed = db.outings_in(year).filter(((_, outing)) => outing.status is :closed(_))
+  proof exact.year_has_all_charges(db, district_id, year)
+  prove closed.sum(row => row.1.exact_cost(district_id)) == exact.fixed(db, district_id, year)
   closed.sum(((_, outing)) => outing.cost_to(district_id)) <= allowed(db, district_id, year)
 }
 
 // The mutations go by share/ledger.stet. These add things up by themselves, so that one slip can't
 // get past both.
 fn charged(db: State, district_id: Str, year: Int) -> HalfDays {
+  claim Int(result) == exact.charged(db, district_id, year)
+
   db.outings_in(year).sum(((_, outing)) => outing.cost_to(district_id))
 }
 
 fn allowed(db: State, district_id: Str, year: Int) -> HalfDays {
+  claim Int(result) == exact.allowed(db, district_id, year)
+
   stored = db.allowances.get((district_id, year)) else return 0
   half_days.of_days(stored.read(private_rows.read_as(district_id)) else 0)
 }

@@ -39,6 +39,10 @@ pub data OutingIndexes {
 
 pub OutingIndexes is store.Indexes<Text, Outing> {
   fn add_keys(edit self, _id: Text, outing: Outing) {
+    claim every year: Int {
+      @year.has(year) == ((old @year).has(year) or year == outing.plan.year())
+    }
+
     @year.add(outing.plan.year())
     if outing.status is :open { @open_from.add(outing.plan.leaves) }
     if outing.status is :canceled { return }
@@ -81,7 +85,21 @@ pub fn State.today(self, now: Moment) -> Date {
 }
 
 pub fn State.outings_in(self, year: Int) -> List<(Text, Outing)> {
-  @outings.all_with_key(it => it.year, year).to_list()
+  claim identical(result, @outings.entries().filter(((_, outing)) => outing.plan.year() == year))
+
+  found = @outings.all_with_key(it => it.year, year).to_list()
+  spec wanted = @outings.entries().filter(((_, outing)) => outing.plan.year() == year)
+  prove every row in found { wanted.has(row) }
+  prove every row in wanted { found.has(row) } by {
+    prove @outings.row(row.0) == row.1 and row.1.plan.year() == year
+    prove found.map(it => it.0).has(row.0)
+  }
+
+  prove found.strictly_sorted((a, b) => a.0 < b.0)
+  prove @outings.entries().strictly_sorted((a, b) => a.0 < b.0)
+  prove wanted.strictly_sorted((a, b) => a.0 < b.0)
+  proof same_members_sorted(found, wanted, (a, b) => a.0 < b.0)
+  found
 }
 
 pub fn State.record(edit self, edit tx: saved_state.Tx, outing_id: Str, event: Event) {
