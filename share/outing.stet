@@ -159,6 +159,7 @@ pub fn Outing.closed(self) -> Outing {
   require @status is :open and not @bookings.is_empty()
   claim result.plan == @plan and result.bookings == @bookings
   claim result.status is :closed(shares) and shares == @shares()
+  claim every district_id: Text { result.exact_cost(district_id) == @exact_cost(district_id) }
 
   Outing { ..self, status: :closed(@shares()) }
 }

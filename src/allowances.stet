@@ -74,6 +74,9 @@ export mutation set(
   year: Year,
   change: Edit<Allowance>,
 ) -> Allowance {
+  claim if succeeds { exact.allowed(db, district_id, year) == 2 * result }
+  claim if succeeds { exact.fixed(db, district_id, year) <= 2 * result }
+
   Standing { district, allowance: saved, balance, .. } =
     standing_of(db, User.of_staff(staff), district_id, year)
   allowance = change.over(saved)

@@ -7,6 +7,7 @@ import ../share/plan { Note }
 import ./access
 import ./allowances { Standing }
 import ./districts
+import ./exact
 import ./notices
 import ./state { State }
 import ./wording
@@ -51,6 +52,14 @@ export mutation reserve(
     check_allowance(db, user, district_id, outing, changed)
     db.outings.put(id, changed)
     db.record(edit tx, id, :reserved(district_id, booking.days))
+    proof exact.totals_follow(old db, db, id, outing, changed)
+    spec year = changed.plan.year()
+    prove exact.charged(db, district_id, year)
+      <= max(exact.charged(old db, district_id, year), exact.allowed(db, district_id, year))
+    prove every other in changed.bookings {
+      outing.bookings.has(other) or other.district_id == district_id
+    }
+
     notices.queue(db, edit tx, id, outing, changed)
   }
 
@@ -85,6 +94,13 @@ fn booking_for(db: State, outing: Outing, district_id: Str, request: Request) ->
 }
 
 fn check_allowance(db: State, user: User, district_id: Str, was: Outing, now: Outing) {
+  spec year = was.plan.year()
+  spec increase = now.exact_cost(district_id) - was.exact_cost(district_id)
+  claim if succeeds {
+    increase <= 0
+      or exact.charged(db, district_id, year) + increase <= exact.allowed(db, district_id, year)
+  }
+
   standing = allowances.standing_of(db, user, district_id, was.plan.year())
   rise = now.cost_to(district_id) - was.cost_to(district_id)
   if rise > 0 and rise > standing.balance.left() {

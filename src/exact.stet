@@ -34,3 +34,23 @@ pub proof fn year_has_all_charges(db: State, district_id: Str, year: Int) {
   claim fixed(db, district_id, year)
     == rows.sum(row => if row.1.status is :closed(_) { row.1.exact_cost(district_id) } else { 0 })
 }
+
+// Saving one outing moves each total by as much as that outing's own charge.
+pub proof fn totals_follow(before: State, after: State, id: Text, was: Outing, now: Outing) {
+  require after.outings.differs_only_at(before.outings, id)
+  require identical(before.outings.row(id), some(was))
+    and identical(after.outings.row(id), some(now))
+  claim every district_id: Text {
+    every year: Int {
+      charged(after, district_id, year) - charged(before, district_id, year)
+        == charged_by(now, district_id, year) - charged_by(was, district_id, year)
+    }
+  }
+
+  claim every district_id: Text {
+    every year: Int {
+      fixed(after, district_id, year) - fixed(before, district_id, year)
+        == fixed_by(now, district_id, year) - fixed_by(was, district_id, year)
+    }
+  }
+}

@@ -6,6 +6,7 @@ import ../share/plan { Plan }
 import ./access
 import ./allowances
 import ./districts
+import ./exact
 import ./notices
 import ./state { State }
 import ./wording
@@ -47,13 +48,21 @@ export mutation close(staff: Staff, edit db: State, edit tx: Tx, id: Text, seen:
     fail calls.invalid("Nobody has joined, so there's nobody to charge. You can cancel it instead.")
   }
 
-  for booking in outing.bookings {
+  for done, booking in outing.bookings {
+    invariant every i in 0..done { can_pay(db, outing, outing.bookings[i].district_id) }
+
     check_can_pay(db, User.of_staff(staff), outing, booking.district_id)
   }
 
   closed = outing.closed()
   db.outings.put(id, closed)
   db.record(edit tx, id, :closed)
+  proof exact.totals_follow(old db, db, id, outing, closed)
+  spec year = closed.plan.year()
+  prove every booking in closed.bookings {
+    exact.fixed(db, booking.district_id, year) <= exact.allowed(db, booking.district_id, year)
+  }
+
   notices.queue(db, edit tx, id, outing, closed)
 }
 
@@ -99,6 +108,8 @@ fn check_suits_bookings(db: State, outing: Outing, plan: Plan) {
 // A district's charge fitted when it reserved, but its share or its allowance may have changed
 // since.
 fn check_can_pay(db: State, manager: User, outing: Outing, district_id: Str) {
+  claim if succeeds { can_pay(db, outing, district_id) }
+
   standing = allowances.standing_of(db, manager, district_id, outing.plan.year())
   excess = standing.balance.fixed + outing.cost_to(district_id) - standing.balance.allowance
   if excess > 0 {
@@ -106,4 +117,10 @@ fn check_can_pay(db: State, manager: User, outing: Outing, district_id: Str) {
       "Closing would put {standing.district.name} {excess.with_unit()} over its allowance. Raise that, or take off some of its days."
     )
   }
+}
+
+spec fn can_pay(db: State, outing: Outing, district_id: Str) -> Bool {
+  year = outing.plan.year()
+  exact.fixed(db, district_id, year) + outing.exact_cost(district_id)
+    <= exact.allowed(db, district_id, year)
 }

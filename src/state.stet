@@ -182,10 +182,11 @@ pub State is saved_state.Stored {
     )
     proved require kept_travel
 
-    tx.guard_rule(
+    kept_limit = tx.keeps_rule(
       "no district reserves its way past its allowance",
       rules.bookings_fit_allowances(before, after),
     )
+    proved require kept_limit
 
     kept_final = tx.keeps_rule(
       "a closed or canceled outing never changes, and no outing is removed",
@@ -214,9 +215,10 @@ pub State is saved_state.Stored {
 
   // This runs after every change too, and on all of the rows when a new release first starts.
   fn invariants(before: State, after: State, edit checks: saved_state.Checks) {
-    checks.guard_rule(
+    kept_fixed_limit = checks.keeps_rule(
       "closed outings never charge a district more than its allowance",
       rules.fixed_charges_fit_allowances(before, after),
     )
+    proved require kept_fixed_limit
   }
 }
