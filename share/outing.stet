@@ -134,6 +134,7 @@ pub fn Outing.with_booking(self, booking: Booking) -> Outing {
   require @status is :open and booking.days.all(day => @is_free_for(booking.district_id, day))
   claim result.plan == @plan and result.status is :open and result.bookings.has(booking)
   claim result.bookings_except(booking.district_id) == @bookings_except(booking.district_id)
+  claim every other in result.bookings { other == booking or @bookings.has(other) }
   claim result.keeps_order_of(self)
 
   var bookings = copy @bookings

@@ -52,14 +52,10 @@ export mutation reserve(
     check_allowance(db, user, district_id, outing, changed)
     db.outings.put(id, changed)
     db.record(edit tx, id, :reserved(district_id, booking.days))
-    proof exact.totals_follow(old db, db, id, outing, changed)
+    proof exact.totals_follow(old db, db, id)
     spec year = changed.plan.year()
     prove exact.charged(db, district_id, year)
       <= max(exact.charged(old db, district_id, year), exact.allowed(db, district_id, year))
-    prove every other in changed.bookings {
-      outing.bookings.has(other) or other.district_id == district_id
-    }
-
     notices.queue(db, edit tx, id, outing, changed)
   }
 
@@ -75,6 +71,7 @@ export mutation withdraw(user: User, edit db: State, edit tx: Tx, id: Text, seen
   changed = outing.without(district_id)
   db.outings.put(id, changed)
   db.record(edit tx, id, :withdrew(district_id))
+  proof exact.totals_follow(old db, db, id)
   notices.queue(db, edit tx, id, outing, changed)
 }
 

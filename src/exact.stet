@@ -9,7 +9,8 @@ pub spec fn charged(db: State, district_id: Str, year: Int) -> Int {
   db.outings.entries().sum(row => charged_by(row.1, district_id, year))
 }
 
-pub spec fn charged_by(outing: Outing, district_id: Str, year: Int) -> Int {
+spec fn charged_by(row: Outing?, district_id: Str, year: Int) -> Int {
+  outing = row else return 0
   if outing.plan.year() == year { outing.exact_cost(district_id) } else { 0 }
 }
 
@@ -18,13 +19,55 @@ pub spec fn fixed(db: State, district_id: Str, year: Int) -> Int {
   db.outings.entries().sum(row => fixed_by(row.1, district_id, year))
 }
 
-pub spec fn fixed_by(outing: Outing, district_id: Str, year: Int) -> Int {
-  if outing.status is :closed(_) { charged_by(outing, district_id, year) } else { 0 }
+spec fn fixed_by(row: Outing?, district_id: Str, year: Int) -> Int {
+  if row is some(outing) and outing.status is :closed(_) {
+    charged_by(row, district_id, year)
+  } else {
+    0
+  }
 }
 
 pub spec fn allowed(db: State, district_id: Str, year: Int) -> Int {
   stored = db.allowances.row((district_id, year)) else return 0
   2 * (stored.read(private_rows.read_as(district_id)) else 0)
+}
+
+// In no year have closed outings charged any district more than its allowance.
+pub spec fn all_fit(db: State) -> Bool {
+  every district_id: Text {
+    every year: Int {
+      fixed(db, district_id, year) <= allowed(db, district_id, year)
+    }
+  }
+}
+
+pub proof fn all_fit_at_first() { claim all_fit(State {}) }
+
+// A district can only be over in a year in which it has days in a closed outing.
+pub proof fn closed_outings_are_enough(db: State) {
+  spec are_covered = every id: Text {
+    if db.outings.row(id) is some(outing) { is_covered(db, outing) }
+  }
+
+  claim if are_covered { all_fit(db) }
+
+  if are_covered {
+    prove every district_id: Text {
+      every year: Int {
+        fixed(db, district_id, year) <= allowed(db, district_id, year)
+      }
+    }
+  }
+}
+
+pub spec fn is_covered(db: State, outing: Outing) -> Bool {
+  opaque
+
+  year = outing.plan.year()
+  outing.status is not :closed(_)
+    or outing.bookings.all(
+      it => fixed(db, it.district_id, year) <= allowed(db, it.district_id, year)
+    )
 }
 
 // The code only reads the year's own outings, and that's enough.
@@ -35,16 +78,19 @@ pub proof fn year_has_all_charges(db: State, district_id: Str, year: Int) {
     == rows.sum(row => if row.1.status is :closed(_) { row.1.exact_cost(district_id) } else { 0 })
 }
 
-// Saving one outing moves each total by as much as that outing's own charge.
-pub proof fn totals_follow(before: State, after: State, id: Text, was: Outing, now: Outing) {
-  require after.outings.differs_only_at(before.outings, id)
-  require identical(before.outings.row(id), some(was))
-    and identical(after.outings.row(id), some(now))
+// Saving one outing moves each total by as much as that outing's own charge has moved.
+pub proof fn totals_follow(before: State, after: State, id: Text) {
+  spec (was, now) = (before.outings.row(id), after.outings.row(id))
+
+  require after.outings.differs_only_at(before.outings, id) and now is not none
+
   claim every district_id: Text {
     every year: Int {
       charged(after, district_id, year) - charged(before, district_id, year)
         == charged_by(now, district_id, year) - charged_by(was, district_id, year)
     }
+  } by {
+    sum_follows(before, after, id, row => charged_by(row, district_id, year))
   }
 
   claim every district_id: Text {
@@ -52,5 +98,27 @@ pub proof fn totals_follow(before: State, after: State, id: Text, was: Outing, n
       fixed(after, district_id, year) - fixed(before, district_id, year)
         == fixed_by(now, district_id, year) - fixed_by(was, district_id, year)
     }
+  } by {
+    sum_follows(before, after, id, row => fixed_by(row, district_id, year))
+  }
+}
+
+proof fn sum_follows(before: State, after: State, id: Text, amount: fn(Outing?) -> Int) {
+  spec (was, now) = (before.outings.row(id), after.outings.row(id))
+  spec old_sum = before.outings.entries().sum(row => amount(row.1))
+  spec new_sum = after.outings.entries().sum(row => amount(row.1))
+
+  require after.outings.differs_only_at(before.outings, id) and now is not none
+  require amount(none) == 0
+
+  claim new_sum - old_sum == amount(now) - amount(was)
+
+  saved = now else return
+  if was is some(earlier) {
+    prove new_sum == old_sum + amount(saved) - amount(earlier)
+  } else {
+    place = after.outings.entries().find_where(row => row.0 == id) else return
+    prove identical(after.outings.entries().without(place), before.outings.entries())
+    prove new_sum == old_sum + amount(saved)
   }
 }

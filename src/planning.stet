@@ -17,6 +17,7 @@ export mutation post(_: Staff, edit db: State, edit tx: Tx, plan: Plan) -> Text 
   check_truck_is_free(db, id, plan)
   db.outings.insert(id, Outing { plan })
   db.record(edit tx, id, :posted)
+  proof exact.totals_follow(old db, db, id)
   id
 }
 
@@ -36,6 +37,7 @@ export mutation revise(
   check_suits_bookings(db, outing, plan)
   db.outings.put(id, Outing { ..outing, plan })
   db.record(edit tx, id, :edited(was: outing.plan, now: plan))
+  proof exact.totals_follow(old db, db, id)
   plan
 }
 
@@ -57,7 +59,7 @@ export mutation close(staff: Staff, edit db: State, edit tx: Tx, id: Text, seen:
   closed = outing.closed()
   db.outings.put(id, closed)
   db.record(edit tx, id, :closed)
-  proof exact.totals_follow(old db, db, id, outing, closed)
+  proof exact.totals_follow(old db, db, id)
   spec year = closed.plan.year()
   prove every booking in closed.bookings {
     exact.fixed(db, booking.district_id, year) <= exact.allowed(db, booking.district_id, year)
@@ -72,6 +74,7 @@ export mutation cancel(_: Staff, edit db: State, edit tx: Tx, id: Text, seen: Se
   canceled = Outing { ..outing, status: :canceled }
   db.outings.put(id, canceled)
   db.record(edit tx, id, :canceled)
+  proof exact.totals_follow(old db, db, id)
   notices.queue(db, edit tx, id, outing, canceled)
 }
 

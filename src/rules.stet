@@ -145,13 +145,26 @@ pub fn bookings_fit_allowances(before: State, after: State) -> Bool {
 pub fn fixed_charges_fit_allowances(before: State, after: State) -> Bool {
   closings_fit = after.outings.all_changes(before.outings, (_, _, new_row) => {
     now = new_row else return true
-    now.status is not :closed(_)
-      or now.bookings.all(it => covers_closed_outings(after, it.district_id, now.plan.year()))
+    is_covered(after, now)
   })
 
   closings_fit and after.allowances.all_changes(before.allowances, ((district_id, year), _, _) => {
     covers_closed_outings(after, district_id, year)
   })
+}
+
+pub fn all_fixed_charges_fit(db: State) -> Bool {
+  claim if result { exact.all_fit(db) }
+
+  proof exact.closed_outings_are_enough(db)
+  db.outings.all().values().all(outing => is_covered(db, outing))
+}
+
+fn is_covered(db: State, outing: Outing) -> Bool {
+  claim result == exact.is_covered(db, outing)
+
+  outing.status is not :closed(_)
+    or outing.bookings.all(it => covers_closed_outings(db, it.district_id, outing.plan.year()))
 }
 
 fn covers_closed_outings(db: State, district_id: Str, year: Int) -> Bool {

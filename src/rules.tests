@@ -286,3 +286,11 @@ test "closed outings never charge a district more than its allowance" {
   after.outings.put("open", open_outing().closed())
   expect not fixed_charges_fit_allowances(before, after)
 }
+
+test "a start finds a closed outing that an allowance doesn't cover" {
+  var db = starting_state()
+  set_allowance(edit db, "coast", 3)
+  expect all_fixed_charges_fit(db)
+  set_allowance(edit db, "coast", 2)
+  expect not all_fixed_charges_fit(db)
+}

@@ -10,6 +10,7 @@ import server/store
 import ../share/ledger { Allowance }
 import ../share/outing { Outing }
 import ../share/plan { Plan }
+import ./exact
 import ./roles { Role }
 import ./rules
 
@@ -220,5 +221,13 @@ pub State is saved_state.Stored {
       rules.fixed_charges_fit_allowances(before, after),
     )
     proved require kept_fixed_limit
+
+    // That rule only reads the rows that changed. So a start tests every row, and from then on the
+    // limit is proved for every district and year at once.
+    starts_well = before.outings.size() > 0 or rules.all_fixed_charges_fit(after)
+    checks.guard_rule("no saved outing has overdrawn an allowance", starts_well)
+    proved require if exact.all_fit(before) and starts_well and checks.have_passed() {
+      exact.all_fit(after)
+    }
   }
 }
