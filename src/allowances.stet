@@ -8,12 +8,14 @@ import ../share/ledger { Allowance, Balance }
 import ./access
 import ./districts { District }
 import ./exact
+import ./roles { Role }
 import ./state { State }
 
 pub data Standing { district: District, year: Year, allowance: Allowance, balance: Balance }
 
 // This is refused unless the user may see the district's allowance.
 pub fn standing_of(db: State, user: User, district_id: Str, year: Year) -> Standing {
+  claim succeeds == may_ask(db, user, district_id)
   claim if succeeds {
     Int(result.balance.allowance) == exact.allowed(db, district_id, year)
   }
@@ -38,6 +40,11 @@ pub fn standing_of(db: State, user: User, district_id: Str, year: Year) -> Stand
     allowance,
     balance: ledger.balance(district_id, allowance, outings),
   }
+}
+
+pub spec fn may_ask(db: State, user: User, district_id: Str) -> Bool {
+  db.districts.row(district_id) is not none
+    and (user.role >= Role.manager.rank() or db.engineers.row(user.id) == district_id)
 }
 
 // With no year, it's for this one.

@@ -76,6 +76,17 @@ export mutation withdraw(user: User, edit db: State, edit tx: Tx, id: Text, seen
 }
 
 fn booking_for(db: State, outing: Outing, district_id: Str, request: Request) -> Booking {
+  claim succeeds
+    == (not request.days.is_empty()
+      and request.days.all(day => outing.is_free_for(district_id, day)))
+  claim if succeeds {
+    result.district_id == district_id and result.work == request.work
+  }
+
+  claim if succeeds {
+    every day: Date { result.days.has(day) == request.days.has(day) }
+  }
+
   for day in request.days {
     if outing.is_free_for(district_id, day) { continue }
     holder = outing.booking_on(day)
@@ -93,10 +104,11 @@ fn booking_for(db: State, outing: Outing, district_id: Str, request: Request) ->
 fn check_allowance(db: State, user: User, district_id: Str, was: Outing, now: Outing) {
   spec year = was.plan.year()
   spec increase = now.exact_cost(district_id) - was.exact_cost(district_id)
-  claim if succeeds {
-    increase <= 0
-      or exact.charged(db, district_id, year) + increase <= exact.allowed(db, district_id, year)
-  }
+  spec fits = increase <= 0
+    or exact.charged(db, district_id, year) + increase <= exact.allowed(db, district_id, year)
+
+  // The limit would hold if everything were refused, so this also says that what fits is accepted.
+  claim succeeds == (allowances.may_ask(db, user, district_id) and fits)
 
   standing = allowances.standing_of(db, user, district_id, was.plan.year())
   rise = now.cost_to(district_id) - was.cost_to(district_id)

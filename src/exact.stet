@@ -1,8 +1,33 @@
-// A district's year in half days, worked out from every saved row. The proofs of the two limits on
-// allowances are stated in these terms, which are never run.
+// The terms in which the rules about all of the saved rows are proved. They use no index, and are
+// never run.
 import server/private_rows
 import ../share/outing { Outing }
+import ../share/plan { Plan }
 import ./state { State }
+
+// ## The truck
+
+// No outing but the one with this id has the truck on any of the plan's days.
+pub spec fn is_truck_free(db: State, id: Str, plan: Plan) -> Bool {
+  every other_id: Text {
+    if db.outings.row(other_id) is some(other) {
+      other_id == id
+        or other.status is :canceled
+        or other.plan.returns < plan.leaves
+        or plan.returns < other.plan.leaves
+    }
+  }
+}
+
+pub spec fn has_no_clash(db: State) -> Bool {
+  every id: Text {
+    if db.outings.row(id) is some(outing) {
+      outing.status is :canceled or is_truck_free(db, id, outing.plan)
+    }
+  }
+}
+
+// ## A district's year, in half days
 
 // What open and closed outings cost it.
 pub spec fn charged(db: State, district_id: Str, year: Int) -> Int {
@@ -41,7 +66,9 @@ pub spec fn all_fit(db: State) -> Bool {
   }
 }
 
-pub proof fn all_fit_at_first() { claim all_fit(State {}) }
+// ## Lemmas
+
+pub proof fn new_state_is_valid() { claim has_no_clash(State {}) and all_fit(State {}) }
 
 // A district can only be over in a year in which it has days in a closed outing.
 pub proof fn closed_outings_are_enough(db: State) {

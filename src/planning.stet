@@ -85,6 +85,8 @@ fn check_not_past(db: State, now: Moment, plan: Plan) {
 }
 
 fn check_truck_is_free(db: State, id: Str, plan: Plan) {
+  claim succeeds == exact.is_truck_free(db, id, plan)
+
   for (other_id, other) in db.outings_in(plan.year()) {
     if other_id == id or other.status is :canceled or not other.plan.overlaps(plan) { continue }
     (leaves, returns) = (wording.day(other.plan.leaves), wording.day(other.plan.returns))
@@ -111,7 +113,8 @@ fn check_suits_bookings(db: State, outing: Outing, plan: Plan) {
 // A district's charge fitted when it reserved, but its share or its allowance may have changed
 // since.
 fn check_can_pay(db: State, manager: User, outing: Outing, district_id: Str) {
-  claim if succeeds { can_pay(db, outing, district_id) }
+  claim succeeds
+    == (allowances.may_ask(db, manager, district_id) and can_pay(db, outing, district_id))
 
   standing = allowances.standing_of(db, manager, district_id, outing.plan.year())
   excess = standing.balance.fixed + outing.cost_to(district_id) - standing.balance.allowance

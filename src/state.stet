@@ -212,6 +212,11 @@ pub State is saved_state.Stored {
       rules.history_is_true(before, after, tx),
     )
     proved require kept_truth
+
+    // The index `truck_day` is this one's guard, both at each change and at a start.
+    if not tx.skips_proof {
+      proved require if exact.has_no_clash(before) { exact.has_no_clash(after) }
+    }
   }
 
   // This runs after every change too, and on all of the rows when a new release first starts.
