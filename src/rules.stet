@@ -12,8 +12,11 @@ fn is_by_manager(tx: Tx) -> Bool { tx.role >= Role.manager.rank() }
 
 // ## People and districts
 
-pub fn names_are_own(before: State, after: State, tx: Tx) -> Bool {
-  after.names.all_changes(before.names, (id, _, _) => id == tx.user_id or is_by_manager(tx))
+// A new account's first name is saved in its own name, as the first manager's is.
+pub fn manager_names_people(before: State, after: State, tx: Tx) -> Bool {
+  after.names.all_changes(before.names, (id, was, _) => {
+    is_by_manager(tx) or (id == tx.user_id and was is none)
+  })
 }
 
 pub fn manager_keeps_districts(before: State, after: State, tx: Tx) -> Bool {

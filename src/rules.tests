@@ -11,6 +11,7 @@ fn starting_state() -> State {
   var db = State {}
   db.districts.insert("north", District { name: "North", number: 0 })
   db.districts.insert("coast", District { name: "Coast", number: 1 })
+  db.names.insert("bo", "Bo")
   db.engineers.insert("ann", "north")
   db.engineers.insert("bo", "coast")
   db.outings.insert("open", open_outing())
@@ -69,6 +70,12 @@ fn broken_by(user_id: Str, now: Moment = Moment.epoch(), make_edit: fn(edit Stat
 test "only a manager names someone else" {
   expect is_allowed(each("ann", "manager"), db => db.names.put("ann", "Ann"))
   expect breaks("names someone else", "bo", db => db.names.put("ann", "Ann"))
+}
+
+test "engineers can't rename themselves, since the history goes by their names" {
+  expect is_allowed("manager", db => db.names.put("bo", "Robert"))
+  expect breaks("renames anyone", "bo", db => db.names.put("bo", "Ann"))
+  expect breaks("renames anyone", "bo", db => db.names.remove("bo"))
 }
 
 test "only a manager adds or renames a district, and nobody removes one" {

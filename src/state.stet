@@ -139,7 +139,11 @@ pub State is saved_state.Stored {
       allowances: _,
     } = after
 
-    tx.guard_rule("only a manager names someone else", rules.names_are_own(before, after, tx))
+    kept_names = tx.keeps_rule(
+      "only a manager renames anyone, or names someone else",
+      rules.manager_names_people(before, after, tx),
+    )
+    proved require kept_names
 
     kept_districts = tx.keeps_rule(
       "only a manager adds or renames a district, and none is removed",
