@@ -46,15 +46,29 @@ test "only a manager can tell what someone's email address is" with scenarios {
 test "no district can tell what another's allowance is" with scenarios {
   set_time_limit(5m)
   two_worlds.run(play, worlds => {
+    // North is then over its allowance in one world, and well within it in the other.
     region = set_up_region()
+    region.book(region.nina, region.north, [7, 8])
     _ = worlds.secretly_either(
       owner: region.manager,
       outsiders: [region.carl, anonymous()],
       () => region.manager.post_call(Server.allowances.set(region.north, 2027, Edit.of(20, 1))),
       () => region.manager.post_call(Server.allowances.set(region.north, 2027, Edit.of(20, 99))),
     )
+    try_to_raise_norths_charge(region)
     try_to_decide(region, region.carl)
   })
+}
+
+// Coast's engineer asks for more days in North's name, and then joins and leaves it with the
+// travel.
+fn try_to_raise_norths_charge(region: Region) {
+  (carl, id) = (region.carl, region.canyon)
+  held = bookings.request_in(region.outing(), region.north)
+  more = Edit.of(held, Request { ..held, days: held.days + [april(9)] })
+  _ = carl.post_call(Server.bookings.reserve(id, region.north, more))
+  region.book(carl, region.coast, [13, 14])
+  region.give_up(carl, region.coast)
 }
 
 // two_worlds can't make up the arguments of these calls.

@@ -54,8 +54,12 @@ export query standing(user: User, db: State, now: Now, district_id: Text, year: 
 
 // Gives every district to a manager, and only their own to an engineer.
 fn standings_for(db: State, user: User, year: Year) -> List<Standing> {
-  ids = db.districts.all().keys().filter(id => access.acts_for(db, user, id))
-  ids.map(id => standing_of(db, user, id, year))
+  if access.is_manager(user) {
+    return db.districts.all().keys().map(id => standing_of(db, user, id, year))
+  }
+
+  own = db.engineers.get(user.id) else return []
+  [standing_of(db, user, own, year)]
 }
 
 // With no year, it's for this one.
