@@ -1,165 +1,348 @@
-// Plays random steps against the real server and against a plain model of the brief, which shares
-// no code with it. They have to agree on which steps are refused, and on every district's charges.
-import calls { Edit, Seen }
+// A plain model of the brief and of NOTES.md, which shares no code with the server. model_run.tests
+// plays the same random steps against both.
 import random
-import server/scenarios
-import ../share/ledger { Allowance }
-import ../share/outing { april, booking, canyon_plan }
-import ../share/plan { Plan }
-import ./allowances
-import ./bookings { Request }
-import ./main { play }
-import ./outings
-import ./planning { seen_by }
-import ./region { Region, set_up_region }
 
-// Districts and outings are numbered from 0, days are those of April, and charges are in half days.
-data Entry { district: Int, days: List<Int> }
+// Districts and outings are numbered from 0, and charges are in half days. Days are counted from
+// December 18, 2027, so there are two years: 0 is 2027, and 1 is 2028.
+const new_years_day = 14
 
-data Trip {
-  travel: Int,
-  first_day: Int,
-  last_day: Int,
-  entries: List<Entry> = [],
-  is_closed: Bool = false,
-}
+pub data Route { leaves: Int, returns: Int, days_out: Int, days_back: Int }
+pub data Entry { district: Int, days: List<Int> }
+pub type Status = open | closed | canceled
 
-data Model { allowances: List<Int>, trips: List<Trip> }
+// Each engineer works for the district with their number.
+pub type Person = manager | engineer(Int)
 
-type Step =
+pub type Action =
+  | post(route: Route)
+  | revise(trip: Int, route: Route)
+  | close(trip: Int)
+  | cancel(trip: Int)
   | reserve(trip: Int, district: Int, days: List<Int>)
   | withdraw(trip: Int, district: Int)
-  | allow(district: Int, days: Int)
-  | close(trip: Int)
+  | allow(district: Int, year: Int, days: Int)
+  | sleep
+  | restart
 
-fn Trip.cost(self, district: Int) -> Int {
+pub data Step { by: Person, action: Action }
+
+// `history` has the steps that have changed it.
+pub data Trip {
+  route: Route,
+  entries: List<Entry> = [],
+  status: Status = :open,
+  history: List<Step> = [],
+}
+
+// Allowances are by year and then by district.
+pub data Model { allowances: List<List<Int>>, trips: List<Trip> = [], today: Int = 0 }
+
+// `words` are in the server's message.
+pub table Refusal | words: Str {
+  not_a_manager   | "don't have permission"
+  not_own         | "your own district's days"
+  has_left        | "The truck has left"
+  is_closed       | "has been closed"
+  is_canceled     | "has been canceled"
+  not_for_work    | "isn't one of this outing's working days"
+  day_taken       | "already has"
+  over_allowance  | "With its share of the travel"
+  in_the_past     | "already passed"
+  truck_away      | "The truck is away"
+  travel_promised | "on the promise of"
+  day_lost        | "has to stay a working day"
+  nobody_joined   | "Nobody has joined"
+  cannot_pay      | "Closing would put"
+  already_charged | "have already charged"
+}
+
+// ## Charges
+
+fn year_of(day: Int) -> Int {
+  if day < new_years_day { 0 } else { 1 }
+}
+
+fn Route.travel(self) -> Int { 2 * (@days_out + @days_back) }
+
+fn Route.works_on(self, day: Int) -> Bool { @leaves + @days_out <= day <= @returns - @days_back }
+
+pub fn Trip.cost(self, district: Int) -> Int {
+  if @status is :canceled { return 0 }
   place = @entries.find_where(it => it.district == district) else return 0
   counts = @entries.map(it => Int(it.days.size))
-  total = counts.sum()
-  leftovers = @travel - counts.sum(count => @travel * count / total)
+  (travel, total) = (@route.travel(), counts.sum())
+  leftovers = travel - counts.sum(count => travel * count / total)
   places = List.filled_by(counts.size, i => Int(i))
-  by_remainder = places.sorted_by(i => (@travel * counts[i] % total, i)).reversed()
+  by_remainder = places.sorted_by(i => (travel * counts[i] % total, i)).reversed()
   extra = if by_remainder[..leftovers].has(place) { 1 } else { 0 }
-  2 * counts[place] + @travel * counts[place] / total + extra
+  2 * counts[place] + travel * counts[place] / total + extra
 }
 
-fn Model.fixed(self, district: Int) -> Int {
-  @trips.filter(it => it.is_closed).sum(it => it.cost(district))
+fn Trip.alone(self, district: Int) -> Trip {
+  Trip { ..self, entries: @entries.filter(it => it.district == district) }
 }
 
-fn Model.charged(self, district: Int) -> Int { @trips.sum(it => it.cost(district)) }
+fn Model.trips_in(self, year: Int) -> List<Trip> {
+  @trips.filter(it => year_of(it.route.leaves) == year)
+}
 
-// Returns none if the step should be refused.
-fn Model.after(self, step: Step) -> Model? {
+pub fn Model.fixed(self, district: Int, year: Int) -> Int {
+  @trips_in(year).filter(it => it.status is :closed).sum(it => it.cost(district))
+}
+
+pub fn Model.left(self, district: Int, year: Int) -> Int {
+  2 * @allowances[year][district] - @trips_in(year).sum(it => it.cost(district))
+}
+
+pub fn Model.saved(self, district: Int, year: Int) -> Int {
+  @trips_in(year).sum(it => it.alone(district).cost(district) - it.cost(district))
+}
+
+// ## Steps
+
+pub fn Action.trip(self) -> Int? {
+  match self {
+    :revise(trip, _) | :close(trip) | :cancel(trip) | :reserve(trip, _, _) | :withdraw(trip, _) =>
+      trip
+    :post(_) | :allow(_, _, _) | :sleep | :restart => none
+  }
+}
+
+// What the step would lead to, if it were allowed.
+pub fn Model.after(self, step: Step) -> Model {
   var next = copy self
-  match step {
+  match step.action {
+    :post(route) => next.trips.push(Trip { route, history: [copy step] })
+    :revise(trip, route) => next.trips[trip].route = route
+    :close(trip) => next.trips[trip].status = :closed
+    :cancel(trip) => next.trips[trip].status = :canceled
     :reserve(trip, district, days) => {
       edit entries = next.trips[trip].entries
-      if @trips[trip].is_closed { return none }
-      if days.any(day => not (@trips[trip].first_day <= day <= @trips[trip].last_day)) {
-        return none
-      }
-
-      if entries.any(it => it.district != district and it.days.any(day => days.has(day))) {
-        return none
-      }
-
       match entries.find_where(it => it.district == district) {
         some(place) => entries[place].days = days
         none => entries.push(Entry { district, days })
       }
-
-      if next.charged(district) > max(@charged(district), 2 * @allowances[district]) { return none }
     }
-    :withdraw(trip, district) => {
-      if @trips[trip].is_closed { return none }
-      next.trips[trip].entries.retain(it => it.district != district)
-    }
-    :allow(district, days) => next.allowances[district] = days
-    :close(trip) => {
-      if @trips[trip].is_closed or @trips[trip].entries.is_empty() { return none }
-      next.trips[trip].is_closed = true
-    }
+    :withdraw(trip, district) => next.trips[trip].entries.retain(it => it.district != district)
+    :allow(district, year, days) => next.allowances[year][district] = days
+    :sleep => next.today += 1
+    :restart => {}
   }
 
-  if [0, 1, 2].any(it => next.fixed(it) > 2 * next.allowances[it]) { return none }
+  if step.action.trip() is some(trip) and next.trips[trip] != @trips[trip] {
+    next.trips[trip].history.push(step)
+  }
+
   next
 }
 
-fn random_step(edit rng: random.Rng, model: Model) -> Step {
-  (trip, district) = (Int(rng.below(2)), Int(rng.below(3)))
-  match rng.below(40) {
-    0 | 1 => :close(trip)
-    2..=7 => :allow(district, rng.below(14))
-    8..=15 => :withdraw(trip, district)
+// Gives every reason to refuse the step. The server may give any one of them.
+pub fn Model.refusals(self, step: Step) -> List<Refusal> {
+  Refusal.all.filter(reason => @is_refused_for(reason, step, @after(step)))
+}
+
+fn Model.is_refused_for(self, reason: Refusal, step: Step, next: Model) -> Bool {
+  match (reason, step.action) {
+    (:not_a_manager, :post(_) | :revise(_, _) | :close(_) | :cancel(_) | :allow(_, _, _)) =>
+      step.by != :manager
+    (:not_own, :reserve(_, district, _) | :withdraw(_, district)) =>
+      step.by != :manager and step.by != :engineer(district)
+    (:has_left, :reserve(trip, _, _) | :withdraw(trip, _)) =>
+      step.by != :manager and @today >= @trips[trip].route.leaves
+    (:is_closed, action) => action.trip() is some(trip) and @trips[trip].status is :closed
+    (:is_canceled, action) => action.trip() is some(trip) and @trips[trip].status is :canceled
+    (:not_for_work, :reserve(trip, _, days)) =>
+      not days.all(day => @trips[trip].route.works_on(day))
+    (:day_taken, :reserve(trip, district, days)) =>
+      @trips[trip].entries.any(it => it.district != district and it.days.any(day => days.has(day)))
+    (:over_allowance, :reserve(trip, district, _)) => {
+      year = year_of(@trips[trip].route.leaves)
+      next.left(district, year) < min(@left(district, year), 0)
+    }
+    (:in_the_past, :post(route)) => route.leaves < @today
+    (:in_the_past, :revise(trip, route)) =>
+      route.leaves < @today and route.leaves != @trips[trip].route.leaves
+    (:truck_away, :post(_) | :revise(_, _)) => next.has_clash()
+    (:travel_promised, :revise(trip, route)) =>
+      not @trips[trip].entries.is_empty() and route.travel() != @trips[trip].route.travel()
+    (:day_lost, :revise(trip, route)) =>
+      @trips[trip].entries.any(it => not it.days.all(day => route.works_on(day)))
+    (:nobody_joined, :close(trip)) => @trips[trip].entries.is_empty()
+    (:cannot_pay, :close(_)) | (:already_charged, :allow(_, _, _)) => next.is_overdrawn()
+    else => false
+  }
+}
+
+fn Model.has_clash(self) -> Bool {
+  var taken = Set<Int>()
+  for trip in @trips {
+    if trip.status is :canceled { continue }
+    for day in trip.route.leaves..=trip.route.returns {
+      if taken.has(day) { return true }
+      _ = taken.add(day)
+    }
+  }
+
+  false
+}
+
+fn Model.is_overdrawn(self) -> Bool {
+  [0, 1].any(year => [0, 1, 2].any(it => @fixed(it, year) > 2 * @allowances[year][it]))
+}
+
+// ## Random steps, most of which are nearly right
+
+pub fn starting_model() -> Model { Model { allowances: [[20, 10, 5], [0, 0, 0]] } }
+
+pub fn random_steps(seed: Int) -> List<Step> {
+  var rng = random.new(seed), model = starting_model(), steps = List<Step>()
+  for _ in 0..120 {
+    action = random_action(edit rng, model)
+    step = Step { by: random_person(edit rng, action), action }
+    if model.refusals(step).is_empty() { model = model.after(step) }
+    steps.push(step)
+  }
+
+  steps
+}
+
+fn random_person(edit rng: random.Rng, action: Action) -> Person {
+  match (action, rng.below(12)) {
+    (_, 0) => :engineer(rng.below(3))
+    (:reserve(_, district, _) | :withdraw(_, district), 4..=11) => :engineer(district)
+    else => :manager
+  }
+}
+
+fn random_action(edit rng: random.Rng, model: Model) -> Action {
+  open = List.filled_by(model.trips.size, i => Int(i)).filter(i => model.trips[i].status is :open)
+  if open.is_empty() { return :post(random_route(edit rng, model.today)) }
+  trip = if rng.below(5) == 0 {
+    Int(rng.below(model.trips.size))
+  } else {
+    open[rng.below(open.size)]
+  }
+
+  (route, district) = (model.trips[trip].route, Int(rng.below(3)))
+  match rng.below(60) {
+    0..=4 => :post(random_route(edit rng, model.today))
+    5..=8 => :revise(trip, nudged(edit rng, route))
+    9 => :revise(trip, random_route(edit rng, model.today))
+    10..=13 => :close(trip)
+    14 => :cancel(trip)
+    15..=17 => :allow(district, rng.below(2), rng.below(20))
+    18..=21 => {
+      // This is at the edge of what closed outings have charged.
+      year = Int(rng.below(2))
+      busiest = [0, 1, 2].max_by(it => model.fixed(it, year)) else panic("there are three")
+      half_days = model.fixed(busiest, year)
+      :allow(busiest, year, if half_days == 0 { 12 } else { half_days / 2 - 1 + rng.below(3) })
+    }
+    22..=29 => :sleep
+    30 => :restart
+    31 | 32 => :withdraw(trip, district)
+    33..=37 => :withdraw(trip, model.trips[trip].entries.first()?.district else district)
     else => {
-      first = model.trips[trip].first_day - 1 + rng.below(9)
+      working_days = route.returns - route.leaves + 1 - route.days_out - route.days_back
+      first = route.leaves + route.days_out - 1 + rng.below(working_days + 1)
       :reserve(trip, district, List.filled_by(1 + rng.below(3), i => first + i))
     }
   }
 }
 
-fn send(region: Region, outing_ids: [Text], model: Model, step: Step) {
-  district_ids = [copy region.north, copy region.coast, copy region.hills]
-  engineers = [copy region.nina, copy region.carl, copy region.hana]
-  match step {
-    :reserve(trip, district, days) => {
-      outing = region.manager.send(Server.outings.get(outing_ids[trip]))
-      change = Edit.of(bookings.request_in(outing, district_ids[district]), Request {
-        days: days.map(april),
-        work: "",
-      })
+// It lies within one year and has a working day, since no other can even be sent.
+fn random_route(edit rng: random.Rng, today: Int) -> Route {
+  loop {
+    leaves = today - 2 + rng.below(20)
+    route = Route {
+      leaves,
+      returns: leaves + 5 + rng.below(6),
+      days_out: rng.below(3),
+      days_back: rng.below(3),
+    }
 
-      _ = engineers[district].send(
-        Server.bookings.reserve(outing_ids[trip], district_ids[district], change)
-      )
-    }
-    :withdraw(trip, district) => {
-      days = model.trips[trip].entries.first_where(it => it.district == district)?.days else [7]
-      seen = Seen.of(booking(district_ids[district], days))
-      engineers[district].send(Server.bookings.withdraw(outing_ids[trip], seen))
-    }
-    :allow(district, days) => {
-      change = Edit.of(Allowance(model.allowances[district]), Allowance(days))
-      _ = region.manager.send(Server.allowances.set(district_ids[district], 2027, change))
-    }
-    :close(trip) => region.manager.send(
-      Server.planning.close(outing_ids[trip], seen_by(region.manager, outing_ids[trip]))
-    )
+    if route.can_be_sent() { return route }
   }
 }
 
-test "the server charges and refuses just as a plain model does" with scenarios {
-  set_time_limit(120s)
-  var rng = random.new(each(1, 2, 3, 4, 5, 6, 7, 8))
-  play(() => {
-    region = set_up_region()
-    later = Plan { ..canyon_plan(), leaves: april(19), returns: april(30), days_out: 1 }
-    outing_ids = [copy region.canyon, region.manager.send(Server.planning.post(later))]
-    var model = Model {
-      allowances: [20, 10, 5],
-      trips: [
-        Trip { travel: 8, first_day: 7, last_day: 16 },
-        Trip { travel: 6, first_day: 20, last_day: 28 },
-      ],
-    }
+fn nudged(edit rng: random.Rng, route: Route) -> Route {
+  by = rng.below(5) - 2
+  moved = match rng.below(4) {
+    0 => Route { ..route, leaves: route.leaves + by }
+    1 => Route { ..route, returns: route.returns + by }
+    2 => Route { ..route, days_out: route.days_back, days_back: route.days_out }
+    else => Route { ..route, days_back: rng.below(3) }
+  }
 
-    for _ in 0..50 {
-      step = random_step(edit rng, model)
-      match model.after(step) {
-        some(next) => {
-          send(region, outing_ids, model, step)
-          model = next
-        }
-        none =>
-          expect send(region, outing_ids, model, step) fails e and e.kind is :invalid | :forbidden
+  if moved.can_be_sent() { moved } else { route }
+}
+
+fn Route.can_be_sent(self) -> Bool {
+  year_of(@leaves) == year_of(@returns) and @returns - @leaves >= max(1, @days_out + @days_back)
+}
+
+pub const seeds = [1, 2, 3, 4, 5, 6, 7, 8, 9, 10, 11, 12]
+
+// Names what's notable about a step that's allowed.
+fn features_of(model: Model, step: Step) -> List<Text> {
+  next = model.after(step)
+  if next == model { return [] }
+  match step.action {
+    :post(route) => ["post in year {year_of(route.leaves)}"]
+    :revise(trip, _) => [
+      if model.trips[trip].entries.is_empty() { "edit" } else { "edit with days" },
+    ]
+    :close(trip) => ["close in year {year_of(model.trips[trip].route.leaves)}"]
+    :cancel(trip) if not model.trips[trip].entries.is_empty() => ["cancel with days"]
+    :reserve(trip, _, _) | :withdraw(trip, _) => {
+      (days_to_go, verb) = (
+        model.trips[trip].route.leaves - model.today,
+        if step.action is :withdraw(_, _) { "withdraw" } else { "reserve" },
+      )
+      if step.by == :manager and days_to_go <= 0 { return ["manager: {verb} after leaving"] }
+      if step.by != :manager and days_to_go == 1 { return ["engineer: {verb} on the eve"] }
+      []
+    }
+    :sleep if next.today == new_years_day => ["new year"]
+    else => []
+  }
+}
+
+// Otherwise a change to the odds could leave part of the model unused, and nobody would know.
+test "the fixed seeds reach every refusal by itself, and every kind of change" {
+  var alone = Set<Refusal>(), features = Set<Text>()
+  for seed in seeds {
+    var model = starting_model()
+    for step in random_steps(seed) {
+      reasons = model.refusals(step)
+      if reasons is [reason] { _ = alone.add(reason) }
+      if reasons == [Refusal.has_left]
+          and step.action.trip() is some(trip)
+          and model.trips[trip].route.leaves == model.today {
+        _ = features.add("refused on the day")
       }
 
-      for district, standing in region.manager.send(Server.allowances.standings(2027)) {
-        expect Int(standing.balance.fixed) == model.fixed(district)
-        expect Int(standing.balance.left())
-          == 2 * model.allowances[district] - model.charged(district)
-      }
+      if not reasons.is_empty() { continue }
+      for feature in features_of(model, step) { _ = features.add(feature) }
+      model = model.after(step)
     }
-  })
+  }
+
+  expect Refusal.all.filter(reason => not alone.has(reason)) == []
+  wanted: List<Text> = [
+    "post in year 0",
+    "post in year 1",
+    "close in year 0",
+    "close in year 1",
+    "edit",
+    "edit with days",
+    "cancel with days",
+    "manager: reserve after leaving",
+    "manager: withdraw after leaving",
+    "engineer: reserve on the eve",
+    "engineer: withdraw on the eve",
+    "refused on the day",
+    "new year",
+  ]
+  expect wanted.filter(feature => not features.has(feature)) == []
 }

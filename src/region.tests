@@ -127,6 +127,16 @@ pub fn skip_to(day: Date) {
   move_clock(24h * time.days_between(time.date(Clock.now()), day))
 }
 
+pub fn Region.signed_in_again(self) -> Region {
+  Region {
+    ..self,
+    manager: signed_in("manager"),
+    nina: signed_in("nina"),
+    carl: signed_in("carl"),
+    hana: signed_in("hana"),
+  }
+}
+
 // Gives each row of the screen's table, leaving out its cells that have buttons or no text.
 pub fn rows_of(tab: BrowserTab) -> List<Text> {
   List.filled_by(tab.count(css("tbody tr")), i => {

@@ -1,0 +1,173 @@
+// Plays random steps against the real server and against the model in model.tests. They have to
+// agree on which steps are refused and why, and on every outing, history, quote and balance.
+import calls { Edit, Seen }
+import time { Date }
+import server/scenarios { TestClient, kill, move_clock, start }
+import ../share/ledger { Allowance }
+import ../share/outing { Booking, Outing, date }
+import ../share/plan { Plan, TravelDays }
+import ./allowances
+import ./bookings { Request }
+import ./main { play }
+import ./model { Model, Person, Route, Step, Trip }
+import ./outings { Event }
+import ./planning
+import ./region { Region, set_up_region, skip_to }
+
+// The server's names for the model's people, districts and outings.
+data World { region: Region, outing_ids: List<Text> = [] }
+
+fn date_of(day: Int) -> Date { date("2027-12-18").plus_days(day) else panic("it's near") }
+
+fn plan_of(route: Route) -> Plan {
+  Plan {
+    area: "Pine Gap",
+    leaves: date_of(route.leaves),
+    returns: date_of(route.returns),
+    days_out: TravelDays(route.days_out),
+    days_back: TravelDays(route.days_back),
+  }
+}
+
+fn World.district_id(self, district: Int) -> Text {
+  copy [copy @region.north, copy @region.coast, copy @region.hills][district]
+}
+
+fn World.client(self, person: Person) -> TestClient {
+  :engineer(district) = person else return @region.manager
+  copy [copy @region.nina, copy @region.carl, copy @region.hana][district]
+}
+
+fn name_of(person: Person) -> Str {
+  :engineer(district) = person else return "Fleet manager"
+  ["nina", "carl", "hana"][district]
+}
+
+fn World.outing(self, trip: Int) -> Outing {
+  @region.nina.send(Server.outings.get(@outing_ids[trip]))
+}
+
+// Sends the step as from a fresh screen. `model` is how things stand before it.
+fn World.send(edit self, model: Model, step: Step) {
+  client = @client(step.by)
+  match step.action {
+    :post(route) => @outing_ids.push(client.send(Server.planning.post(plan_of(route))))
+    :revise(trip, route) => {
+      change = Edit.of(@outing(trip).plan, plan_of(route))
+      _ = client.send(Server.planning.revise(@outing_ids[trip], change))
+    }
+    :close(trip) =>
+      client.send(Server.planning.close(@outing_ids[trip], Seen.of(@outing(trip).terms())))
+    :cancel(trip) =>
+      client.send(Server.planning.cancel(@outing_ids[trip], Seen.of(@outing(trip).terms())))
+    :reserve(trip, district, days) => {
+      (outing, district_id) = (@outing(trip), @district_id(district))
+      request = Request { days: days.reversed().map(date_of), work: "" }
+      change = Edit.of(bookings.request_in(outing, district_id), request)
+      _ = client.send(Server.bookings.reserve(@outing_ids[trip], district_id, change))
+      if outing.booking_of(district_id) is none {
+        quoted = outing.quote(days.size).map(it => Int(it.total()))
+        expect quoted == model.after(step).trips[trip].cost(district)
+      }
+    }
+    :withdraw(trip, district) => {
+      days = model.trips[trip].entries.first_where(it => it.district == district)?.days else [0]
+      seen = Seen.of(Booking { district_id: @district_id(district), days: days.map(date_of) })
+      client.send(Server.bookings.withdraw(@outing_ids[trip], seen))
+    }
+    :allow(district, year, days) => {
+      change = Edit.of(Allowance(model.allowances[year][district]), Allowance(days))
+      _ = client.send(Server.allowances.set(@district_id(district), time.Year(2027 + year), change))
+    }
+    :sleep => move_clock(24h)
+    :restart => {
+      kill()
+      start([])
+    }
+  }
+}
+
+// Gives who did what, oldest first.
+fn World.history_of(self, trip: Trip) -> List<(Text, Event)> {
+  var entries = List<(Text, Event)>(), plan = plan_of(trip.route)
+  for step in trip.history {
+    event: Event = match step.action {
+      :post(route) => {
+        plan = plan_of(route)
+        :posted
+      }
+      :revise(_, route) => :edited(replace(edit plan, plan_of(route)), plan_of(route))
+      :close(_) => :closed
+      :cancel(_) => :canceled
+      :reserve(_, district, days) => :reserved(@district_id(district), days.map(date_of))
+      :withdraw(_, district) => :withdrew(@district_id(district))
+      :allow(_, _, _) | :sleep | :restart => panic("that changes no outing")
+    }
+
+    entries.push((Text(name_of(step.by)), event))
+  }
+
+  entries
+}
+
+fn World.expect_outing(self, model: Model, number: Int) {
+  (outing, trip) = (@outing(number), model.trips[number])
+  expect outing.plan == plan_of(trip.route)
+  expect outing.bookings == trip.entries.map(it => Booking {
+    district_id: @district_id(it.district),
+    days: it.days.map(date_of),
+  })
+
+  expect (outing.status is :open, outing.status is :canceled)
+    == (trip.status is :open, trip.status is :canceled)
+  history = @region.carl.send(Server.outings.history(@outing_ids[number])).reversed()
+  expect history.map(it => (copy it.by, copy it.event)) == @history_of(trip)
+}
+
+fn World.expect_balances(self, model: Model) {
+  for year in 0..2 {
+    standings = @region.manager.send(Server.allowances.standings(time.Year(2027 + year)))
+    expect standings.map(
+      it => (Int(it.balance.fixed), Int(it.balance.left()), Int(it.balance.saved))
+    ) == [0, 1, 2].map(it => (model.fixed(it, year), model.left(it, year), model.saved(it, year)))
+  }
+
+  overruns = @region.manager.send(Server.allowances.overruns())
+  expect overruns.size == [0, 1].sum(year => Int([0, 1, 2].count(it => model.left(it, year) < 0)))
+}
+
+fn play_against_model(seed: Int) {
+  play(() => {
+    // The outing to Salt Canyon is long past by then, and nobody has joined it.
+    var world = World { region: set_up_region() }, expected = model.starting_model()
+    skip_to(date_of(0))
+    world.region = world.region.signed_in_again()
+    for step in model.random_steps(seed) {
+      reasons = expected.refusals(step)
+      if reasons.is_empty() {
+        world.send(expected, step)
+        expected = expected.after(step)
+      } else {
+        expect world.send(expected, step) fails e
+          and e.kind is :invalid | :forbidden
+          and reasons.any(reason => e.message.contains(reason.words))
+      }
+
+      if step.action.trip() is some(trip) { world.expect_outing(expected, trip) }
+      world.expect_balances(expected)
+    }
+
+    for trip in 0..expected.trips.size { world.expect_outing(expected, trip) }
+  })
+}
+
+test "the server charges and refuses just as a plain model does" with scenarios {
+  set_time_limit(120s)
+  play_against_model(model.seeds[each(0..model.seeds.size)])
+}
+
+// `stet test --for 5m` keeps trying new seeds here.
+test "the server agrees with the model on other seeds" (seed: u32) with scenarios {
+  set_time_limit(120s)
+  play_against_model(seed)
+}
