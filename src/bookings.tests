@@ -1,7 +1,7 @@
 // Salt Canyon has 4 days of travel. North is allowed 20 days, Coast 10 and Hills 5.
 import tasks
 import test_tabs { css }
-import server/scenarios { anonymous, becomes_true, kill, start, wait }
+import server/scenarios { anonymous, becomes_true, kill, move_clock, start, wait }
 import ../share/outing { april, canyon_plan }
 import ../share/plan { Plan }
 import ./account { signed_in }
@@ -10,7 +10,7 @@ import ./outings
 import ./planning
 import ./region { rows_of, set_up_region, skip_to }
 
-fn first_request(days: [Int]) -> Edit<Request> {
+pub fn first_request(days: [Int]) -> Edit<Request> {
   Edit.of(Request { days: [], work: "" }, Request { days: days.map(day => april(day)), work: "" })
 }
 
@@ -96,6 +96,20 @@ test "from the day that the truck leaves, only a manager can change days" with s
     expect region.book(nina, region.north, [7]) fails e and e.message.contains("The truck has left")
     expect region.give_up(nina, region.north) fails e and e.message.contains("The truck has left")
     region.book(manager, region.north, [7])
+  })
+}
+
+test "the day that the truck leaves begins at midnight in the region" with scenarios {
+  play(() => {
+    region = set_up_region()
+    kill()
+    start(["TIME_ZONE=America/Denver"])
+    midnight = april(5).start_of_day() + 6h  // Denver is on summer time by then.
+    move_clock(midnight - 1m - Clock.now())
+    nina = signed_in("nina")
+    region.book(nina, region.north, [7])
+    move_clock(1m)
+    expect region.give_up(nina, region.north) fails e and e.message.contains("The truck has left")
   })
 }
 

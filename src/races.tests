@@ -1,0 +1,79 @@
+// Pairs of changes that are each fine alone, but would break a rule together.
+import calls { Edit, Seen }
+import tasks
+import server/scenarios { Reply, TestClient }
+import ../share/outing { april, canyon_plan }
+import ../share/plan { Plan }
+import ./account { signed_in }
+import ./allowances
+import ./bookings { first_request }
+import ./main { play }
+import ./outings
+import ./planning { seen_by }
+import ./region { add_district }
+
+// North is allowed 6 days, and a day at Salt Canyon costs 5 with its travel.
+fn set_up() -> (TestClient, Text, Text) {
+  manager = signed_in("manager")
+  north = add_district(manager, "North", 6)
+  canyon = manager.send(Server.planning.post(canyon_plan()))
+  (manager, north, canyon)
+}
+
+// Expects just one to be saved, and the other to be refused with these words.
+fn expect_one_winner(first: Reply, first_refusal: Str, second: Reply, second_refusal: Str) {
+  expect (first.status() < 300) != (second.status() < 300)
+  expect first.contains(first_refusal) or second.contains(second_refusal)
+}
+
+test "a district can't spend the same days in two outings at once" with scenarios {
+  play(() => {
+    (manager, north, canyon) = set_up()
+    later_plan = Plan { ..canyon_plan(), leaves: april(19), returns: april(30) }
+    later = manager.send(Server.planning.post(later_plan))
+    simulate(only: [], () => {
+      (first, second) = tasks.all(
+        () => manager.post_call(Server.bookings.reserve(canyon, north, first_request([7]))),
+        () => manager.post_call(Server.bookings.reserve(later, north, first_request([21]))),
+      )
+      expect_one_winner(first, "4 days over", second, "4 days over")
+    })
+
+    expect manager.send(Server.allowances.standing(north, 2027)).balance.left() == 2
+  })
+}
+
+test "of a closing and a cut in the allowance at the same time, one is refused" with scenarios {
+  play(() => {
+    (manager, north, canyon) = set_up()
+    _ = manager.send(Server.bookings.reserve(canyon, north, first_request([7])))
+    seen = seen_by(manager, canyon)
+    simulate(only: [], () => {
+      (closing, cutting) = tasks.all(
+        () => manager.post_call(Server.planning.close(canyon, seen)),
+        () => manager.post_call(Server.allowances.set(north, 2027, Edit.of(6, 4))),
+      )
+      expect_one_winner(closing, "Closing would put North", cutting, "already charged North")
+    })
+
+    balance = manager.send(Server.allowances.standing(north, 2027)).balance
+    expect [(10, 12), (0, 8)].has((Int(balance.fixed), Int(balance.allowance)))
+  })
+}
+
+test "a day can't be reserved just as it becomes a travel day" with scenarios {
+  play(() => {
+    (manager, north, canyon) = set_up()
+    moving = Edit.of(canyon_plan(), Plan { ..canyon_plan(), leaves: april(6) })
+    simulate(only: [], () => {
+      (reserving, editing) = tasks.all(
+        () => manager.post_call(Server.bookings.reserve(canyon, north, first_request([7]))),
+        () => manager.post_call(Server.planning.revise(canyon, moving)),
+      )
+      expect_one_winner(reserving, "working days", editing, "has to stay a working day")
+    })
+
+    outing = manager.send(Server.outings.get(canyon))
+    expect outing.bookings.is_empty() == (outing.plan.leaves == april(6))
+  })
+}
