@@ -7,7 +7,9 @@ import ../share/plan { Plan }
 import ./account { joined, signed_in }
 import ./allowances
 import ./bookings { Request }
+import ./districts
 import ./main { play }
+import ./outings
 import ./people { Job, invited }
 import ./planning
 import ./region { Region, add_district, set_up_region }
@@ -26,7 +28,22 @@ test "each route keeps users apart" with scenarios {
   ])
 }
 
-// The test above lets a `:shared` route send anything. This one plays a scene twice, changing only
+test "a visitor sees none of what's shared among those who are signed in" with scenarios {
+  play(() => {
+    (id, visitor) = (set_up_region().canyon, anonymous())
+    replies = [
+      visitor.post_call(Server.districts.list()),
+      visitor.post_call(Server.outings.in_year(2027)),
+      visitor.post_call(Server.outings.in_month(none)),
+      visitor.post_call(Server.outings.open()),
+      visitor.post_call(Server.outings.get(id)),
+      visitor.post_call(Server.outings.history(id)),
+    ]
+    expect replies.all(reply => reply.status() == 401)
+  })
+}
+
+// The first test lets a `:shared` route send anything. This one plays a scene twice, changing only
 // a secret, and fails if any route then sends an outsider something different.
 test "only a manager can tell what someone's email address is" with scenarios {
   set_time_limit(5m)

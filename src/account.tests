@@ -80,3 +80,10 @@ test "nobody joins without the code that was mailed to their address" with scena
     expect anonymous().send(Server.account.sign_in("bo@example.com", "a-password")) fails _
   })
 }
+
+// The other tests follow `anyone_may_join`, so they'd all pass if it were changed.
+test "nobody gets in without an invitation" with scenarios {
+  play(() => {
+    expect post_join("ann", none).contains("You need an invitation")
+  })
+}

@@ -30,6 +30,23 @@ test "districts hear when a withdrawal raises their charge, and when it's fixed"
   })
 }
 
+test "a district hears when another's fewer days raise its charge, but not of its own change"
+    with scenarios {
+  play(() => {
+    region = set_up_region()
+    region.book(region.nina, region.north, [7, 8, 9])
+    region.book(region.carl, region.coast, [10])
+    since = checkpoint()
+    region.book(region.nina, region.north, [7])
+    region.book(region.nina, region.north, [7, 8])
+    region.book(region.nina, region.north, [8, 9])
+    wait(10s)
+    expect mail_to("carl", since)
+      == ["Another district's days have changed, so your charge has gone from 2 to 3 days."]
+    expect mail_to("nina", since).is_empty()
+  })
+}
+
 test "news of a cancellation outlasts a mail outage and a crash" with scenarios {
   play(() => {
     region = set_up_region()
