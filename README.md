@@ -14,25 +14,38 @@ Open http://127.0.0.1:8081 and sign in as that first manager. Add districts, set
 To check a change, run `stet prove --thorough` and `stet test --thorough --scripts`.
 
 ## What's proved and what's tested
-**Proved, for every input or every mutation:**
-- An outing's shares of travel are whole half days that add up to it exactly. Each is the district's proportional part rounded down, and the leftovers go to the largest remainders, or in a tie to whoever is later in the outing's list. That the list is in the order of joining is only tested.
+A proof covers the calls that finish without a panic, and takes Stet's store and sign-in on trust.
+
+**Proved, for every outing:**
+- Its shares of travel are whole half days that add up to it exactly. Each is the district's proportional part rounded down, and the leftovers go to the largest remainders, or in a tie to whoever joined later.
+- It costs a district its working days and its share of the travel, and nothing if it's canceled.
 - When travel is divided, no share is more than going alone would cost, and a district that works fewer days never pays more travel than one that works more.
+- A district that joins is charged just what was quoted for that many days, whichever free days it picks, if the outing hasn't changed meanwhile. That the screens show that quote is only tested.
+- Its working days are those between its travel out and its travel back.
+
+**Proved, for every mutation.** Each is also checked on every change before it's saved.
+- No change to a district's own days raises its charges for the year past its allowance. Another district's change can, as NOTES.md explains.
+- Closed outings never charge a district more than its allowance for the year.
+- The truck is never on two outings on the same day.
 - Closing fixes the days and shares just as they stood, and a closed or canceled outing never changes.
 - An outing's total of travel days doesn't change while anyone has days in it.
-- Only a manager changes districts, allowances, an engineer's district, or an outing's plan or status.
+- The districts in an outing keep their order of joining, and a newcomer goes last.
+- Only a manager changes districts, allowances, an engineer's district, or an outing's plan or status, or renames anyone.
 - An engineer changes only their own district's days, and only before the day that the truck leaves. Working out today's date in the region is only tested.
-- Each change to an outing adds to its history in its maker's name, and the history is never altered. That an entry describes the change correctly is only tested.
-- A saved allowance is only read for a manager, for the district's own engineers, or by the rules that check each change. That no reply gives one away indirectly is only tested.
+- Each change to an outing adds one entry to its history, which says what changed, who did it and when. No entry is ever altered. That they're listed in order is only tested.
 
-**Checked on every change before it's saved, and tested, but not proved:**
-- No district reserves its way past its allowance, and closed outings never charge it more than that.
-- The truck is never on two outings at once, no day is reserved twice, and no travel day is reserved.
+**Proved, of what the server works out:**
+- A district's totals for the year count each of that year's saved outings once.
+- The checks of who may reserve, of free days, of the truck's dates, and of the allowance when reserving or closing refuse nothing that they should allow. That a mutation then saves what was asked for is only tested.
+- A saved allowance is only read for a manager, for the district's own engineers, or by the rules that check each change. Changing one makes no difference to the standings or the booking form that an outsider is sent, or to how those are refused. That no other reply gives one away is only tested.
 
-**Only tested:** a district's totals for the year, the quotes, the spreadsheet, mail, signing in, and everything that the screens show. The tests include a plain model of the rules, people acting at once, screens that are out of date, lost replies and restarts.
+**Checked whenever an outing is made or read, and tested:** no day is reserved twice, and no travel day is reserved. It's proved that an outing which passes that check keeps both rules.
+
+**Only tested:** that an outing doesn't leave in the past, that no two districts share a name, that only managers see email addresses, the list of overruns, the spreadsheet, mail, invitations and signing in, and everything that the screens show. The tests include people acting at once, screens that are out of date, lost replies and restarts. They also play random steps against a plain model of the rules, over two years and past the day that the truck leaves.
 
 ## The code
 - share/ has the sums that the server and the page both use. Start with sharing.stet and outing.stet.
-- src/ is the server. state.stet has the saved data and its rules, and access.stet says who may do what.
+- src/ is the server. state.stet has the saved data and its rules, and access.stet says who may do what. exact.stet and privacy.stet are only for the proofs.
 - site/ is the page, which starts in site/src/app.stet. Its tables, dialogs, menus, toasts, tooltips and icons are Stet's own. The calendar and the year's chart are drawn by hand, since their cells are days and not records for extra/data_table to sort or filter.
 
 ## Putting it online
