@@ -241,6 +241,28 @@ test "a chosen day that another district takes can be dropped" with scenarios, t
   })
 }
 
+test "a reservation is stopped if the travel changes before it arrives" with scenarios, test_tabs {
+  play(() => {
+    (region, plan) = (set_up_region(), canyon_plan())
+    tab = region.nina.open_tab("/outings/{region.canyon}")
+    tab.click("Apr 12")
+    expect tab.texts(css(".quote dd")) == ["1 day", "4 days", "5 days", "5 days"]
+    tab.set_network(:late_request(5s))
+    tab.click("Reserve")
+    farther = Edit.of(plan, Plan { ..plan, days_out: 6, days_back: 6 })
+    _ = region.manager.send(Server.planning.revise(region.canyon, farther))
+    tab.set_network(:ok)
+    wait(20s)
+    expect region.days_left()[0] == "20"
+    expect tab.has_text(css("form"), "travel has changed")
+
+    // The ticked day is kept, and is quoted afresh.
+    expect tab.texts(css(".quote dd")) == ["1 day", "12 days", "13 days", "13 days"]
+    tab.click("Reserve")
+    expect region.days_left()[0] == "7"
+  })
+}
+
 test "a reservation whose reply is lost is made once" with scenarios, test_tabs {
   play(() => {
     region = set_up_region()
