@@ -6,7 +6,7 @@ import ../share/outing { Booking, april, canyon_plan }
 import ../share/plan { Plan }
 import ./account { joined, signed_in }
 import ./allowances
-import ./bookings { Request }
+import ./bookings { Request, canyon_travel }
 import ./districts
 import ./main { play }
 import ./outings
@@ -83,7 +83,7 @@ fn try_to_raise_norths_charge(region: Region) {
   (carl, id) = (region.carl, region.canyon)
   held = bookings.request_in(region.outing(), region.north)
   more = Edit.of(held, Request { ..held, days: held.days + [april(9)] })
-  _ = carl.post_call(Server.bookings.reserve(id, region.north, more))
+  _ = carl.post_call(Server.bookings.reserve(id, region.north, canyon_travel(), more))
   region.book(carl, region.coast, [13, 14])
   region.give_up(carl, region.coast)
 }
@@ -134,7 +134,7 @@ fn reserve_and_withdraw(
   id = manager.send(Server.planning.post(plan))
   booking = Booking { district_id, days: [april(first_day + 3), april(first_day + 4)] }
   change = Edit.of(Request { days: [], work: "" }, Request { days: booking.days, work: "" })
-  _ = engineer.send(Server.bookings.reserve(id, district_id, change))
+  _ = engineer.send(Server.bookings.reserve(id, district_id, canyon_travel(), change))
   engineer.send(Server.bookings.withdraw(id, Seen.of(booking)))
-  _ = engineer.send(Server.bookings.reserve(id, district_id, change))
+  _ = engineer.send(Server.bookings.reserve(id, district_id, canyon_travel(), change))
 }

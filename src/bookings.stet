@@ -2,6 +2,7 @@
 import calls { Edit, Seen }
 import time { Date }
 import server/backend { Now, Tx, User }
+import ../share/half_days { HalfDays }
 import ../share/outing { Booking, Outing }
 import ../share/plan { Note }
 import ./access
@@ -35,15 +36,22 @@ export query desk(user: User, db: State, now: Now, id: Text, chosen_district: Te
   }
 }
 
-// Replaces the district's days in the outing.
+// Replaces the district's days in the outing. `travel` is the outing's as the user saw it, since a
+// manager can change that until someone has joined.
 export mutation reserve(
   user: User,
   edit db: State,
   edit tx: Tx,
   id: Text,
   district_id: Text,
+  travel: Seen<HalfDays>,
   change: Edit<Request>,
 ) -> Request {
+  // A district never signs up for more travel than it was shown.
+  claim if succeeds {
+    db.outings.row(id) is some(saved) and saved.plan.travel() <= travel.value
+  }
+
   outing = access.outing_to_book(db, user, tx.now, id, district_id)
   request = change.over(request_in(outing, district_id))
   booking = booking_for(db, outing, district_id, request)

@@ -14,6 +14,8 @@ pub fn first_request(days: [Int]) -> Edit<Request> {
   Edit.of(Request { days: [], work: "" }, Request { days: days.map(day => april(day)), work: "" })
 }
 
+pub fn canyon_travel() -> Seen<HalfDays> { Seen.of(canyon_plan().travel()) }
+
 test "travel is shared again as districts join and withdraw" with scenarios {
   play(() => {
     region = set_up_region()
@@ -81,7 +83,8 @@ test "only a district's own engineers and the managers can change its days" with
     expect region.give_up(region.carl, region.north) fails e and e.message == not_yours
     expect region.book(region.manager, "nowhere", [8]) fails e
       and e.message == "There's no such district."
-    reserving = Server.bookings.reserve(region.canyon, region.coast, first_request([8]))
+    reserving =
+      Server.bookings.reserve(region.canyon, region.coast, canyon_travel(), first_request([8]))
     expect anonymous().send(reserving) fails e and e.kind is :signed_out
   })
 }
@@ -119,7 +122,8 @@ test "an engineer whose screen is out of date doesn't undo a colleague's days" w
     region.book(region.nina, region.north, [7])
     seen = Seen.of(region.outing().bookings[0])
     region.book(region.manager, region.north, [7, 8])
-    reserving = Server.bookings.reserve(region.canyon, region.north, first_request([12]))
+    reserving =
+      Server.bookings.reserve(region.canyon, region.north, canyon_travel(), first_request([12]))
     expect region.nina.send(reserving) fails e and e.code == "changed_elsewhere"
     expect region.nina.send(Server.bookings.withdraw(region.canyon, seen)) fails e
       and e.code == "changed_elsewhere"
@@ -137,7 +141,9 @@ test "of three districts that want the same day at once, one gets it" with scena
     ]
     simulate(only: [], () => {
       replies = tasks.map(rivals, ((engineer, district_id)) => {
-        engineer.post_call(Server.bookings.reserve(region.canyon, district_id, first_request([7])))
+        engineer.post_call(
+          Server.bookings.reserve(region.canyon, district_id, canyon_travel(), first_request([7]))
+        )
       })
 
       expect replies.count(reply => reply.contains("already has April 7")) == 2
@@ -151,7 +157,8 @@ test "a reservation that's sent again after a crash is saved once" with scenario
   play(() => {
     region = set_up_region()
     same_call = region.nina.with_header("idempotency-key", "k1")
-    reserving = Server.bookings.reserve(region.canyon, region.north, first_request([7]))
+    reserving =
+      Server.bookings.reserve(region.canyon, region.north, canyon_travel(), first_request([7]))
     _ = same_call.send(reserving)
     kill()
     start([])

@@ -64,7 +64,8 @@ fn World.send(edit self, model: Model, step: Step) {
       (outing, district_id) = (@outing(trip), @district_id(district))
       request = Request { days: days.reversed().map(date_of), work: "" }
       change = Edit.of(bookings.request_in(outing, district_id), request)
-      _ = client.send(Server.bookings.reserve(@outing_ids[trip], district_id, change))
+      travel = Seen.of(outing.plan.travel())
+      _ = client.send(Server.bookings.reserve(@outing_ids[trip], district_id, travel, change))
       if outing.booking_of(district_id) is none {
         quoted = outing.quote(days.size).map(it => Int(it.total()))
         expect quoted == model.after(step).trips[trip].cost(district)

@@ -6,7 +6,7 @@ import ../share/outing { april, canyon_plan }
 import ../share/plan { Plan }
 import ./account { signed_in }
 import ./allowances
-import ./bookings { first_request }
+import ./bookings { canyon_travel, first_request }
 import ./main { play }
 import ./outings
 import ./planning { seen_by }
@@ -33,8 +33,12 @@ test "a district can't spend the same days in two outings at once" with scenario
     later = manager.send(Server.planning.post(later_plan))
     simulate(only: [], () => {
       (first, second) = tasks.all(
-        () => manager.post_call(Server.bookings.reserve(canyon, north, first_request([7]))),
-        () => manager.post_call(Server.bookings.reserve(later, north, first_request([21]))),
+        () => manager.post_call(
+          Server.bookings.reserve(canyon, north, canyon_travel(), first_request([7]))
+        ),
+        () => manager.post_call(
+          Server.bookings.reserve(later, north, canyon_travel(), first_request([21]))
+        ),
       )
       expect_one_winner(first, "4 days over", second, "4 days over")
     })
@@ -46,7 +50,7 @@ test "a district can't spend the same days in two outings at once" with scenario
 test "of a closing and a cut in the allowance at the same time, one is refused" with scenarios {
   play(() => {
     (manager, north, canyon) = set_up()
-    _ = manager.send(Server.bookings.reserve(canyon, north, first_request([7])))
+    _ = manager.send(Server.bookings.reserve(canyon, north, canyon_travel(), first_request([7])))
     seen = seen_by(manager, canyon)
     simulate(only: [], () => {
       (closing, cutting) = tasks.all(
@@ -67,7 +71,9 @@ test "a day can't be reserved just as it becomes a travel day" with scenarios {
     moving = Edit.of(canyon_plan(), Plan { ..canyon_plan(), leaves: april(6) })
     simulate(only: [], () => {
       (reserving, editing) = tasks.all(
-        () => manager.post_call(Server.bookings.reserve(canyon, north, first_request([7]))),
+        () => manager.post_call(
+          Server.bookings.reserve(canyon, north, canyon_travel(), first_request([7]))
+        ),
         () => manager.post_call(Server.planning.revise(canyon, moving)),
       )
       expect_one_winner(reserving, "working days", editing, "has to stay a working day")

@@ -93,7 +93,8 @@ fn Region.post(
 // The manager enters a district's first days in an outing.
 fn Region.enter(self, id: Str, district_id: Str, days: List<Date>) {
   change = Edit.of(Request { days: [], work: "" }, Request { days, work: "" })
-  _ = @manager.send(Server.bookings.reserve(id, district_id, change))
+  travel = Seen.of(@manager.send(Server.outings.get(id)).plan.travel())
+  _ = @manager.send(Server.bookings.reserve(id, district_id, travel, change))
 }
 
 // ## Steps in the outing to Salt Canyon, each as from a fresh screen
@@ -102,9 +103,10 @@ pub fn Region.outing(self) -> Outing { @manager.send(Server.outings.get(@canyon)
 
 // Replaces a district's days with these days of April.
 pub fn Region.book(self, client: TestClient, district_id: Str, days: [Int]) {
-  was = bookings.request_in(client.send(Server.outings.get(@canyon)), district_id)
+  outing = client.send(Server.outings.get(@canyon))
+  (was, travel) = (bookings.request_in(outing, district_id), Seen.of(outing.plan.travel()))
   now = Request { ..was, days: days.map(day => april(day)) }
-  _ = client.send(Server.bookings.reserve(@canyon, district_id, Edit.of(was, now)))
+  _ = client.send(Server.bookings.reserve(@canyon, district_id, travel, Edit.of(was, now)))
 }
 
 pub fn Region.give_up(self, client: TestClient, district_id: Str) {

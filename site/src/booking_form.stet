@@ -21,6 +21,7 @@ pub view BookingForm(
   children: view(),
 ) {
   live district = desk.standing.district
+  live travel = calls.deciding_on(outing.plan.travel())
   var draft = Draft.of(desk.request)
   live ticked = @draft.days.value() else []
 
@@ -55,7 +56,7 @@ pub view BookingForm(
     edits={edit @draft}
     key={(id, @district.id)}
     on.submit={
-      await Server.bookings.reserve(id, @district.id, form)
+      await Server.bookings.reserve(id, @district.id, @travel.seen, form)
       toasts.show("The days are reserved.", kind: :success)
     }
   >
