@@ -24,6 +24,7 @@ The truck:
 - The truck is never on two outings on the same day.
 - No day is reserved twice, and no travel day is reserved for work.
 - An outing's total of travel days doesn't change while anyone has days in it.
+- A district never signs up for more travel than it was shown. If the manager has changed that meanwhile, the reservation is stopped, and can be made again.
 
 Travel:
 - An outing's travel is shared in whole half days that add up to it exactly.

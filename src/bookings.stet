@@ -53,6 +53,10 @@ export mutation reserve(
   }
 
   outing = access.outing_to_book(db, user, tx.now, id, district_id)
+  travel.check_unchanged(
+    outing.plan.travel(),
+    message: "The outing's travel has changed. Check what your days cost now, and try again.",
+  )
   request = change.over(request_in(outing, district_id))
   booking = booking_for(db, outing, district_id, request)
   changed = outing.with_booking(booking)

@@ -270,6 +270,22 @@ test "a reservation is stopped if the travel changes before it arrives" with sce
   })
 }
 
+test "a reservation is stopped once if the travel changes while days are being picked"
+    with scenarios, test_tabs {
+  play(() => {
+    (region, plan) = (set_up_region(), canyon_plan())
+    tab = region.nina.open_tab("/outings/{region.canyon}")
+    tab.click("Apr 12")
+    farther = Edit.of(plan, Plan { ..plan, days_back: 3 })
+    _ = region.manager.send(Server.planning.revise(region.canyon, farther))
+    expect becomes_true(5s, () => tab.texts(css(".quote dd"))[1] == "5 days")
+    tab.click("Reserve")
+    expect tab.has_text(css("form"), "has changed") and region.days_left()[0] == "20"
+    tab.click("Reserve")
+    expect region.days_left()[0] == "14"
+  })
+}
+
 test "a reservation whose reply is lost is made once" with scenarios, test_tabs {
   play(() => {
     region = set_up_region()
