@@ -66,3 +66,21 @@ test "news of a cancellation outlasts a mail outage and a crash" with scenarios 
       .contains("https://app.example/outings/{region.canyon}")
   })
 }
+
+test "mail that was held up doesn't contradict the news that an outing is closed" with scenarios {
+  play(() => {
+    region = set_up_region()
+    region.book(region.carl, region.coast, [10])
+    region.book(region.nina, region.north, [7, 8, 9])
+    set_peer("smtp", :down)
+    region.give_up(region.nina, region.north)
+    wait(1h)
+    region.book(region.nina, region.north, [7, 8, 9])
+    region.close(region.manager)
+    wait(2s)
+    since = checkpoint()
+    set_peer("smtp", :ok)
+    wait(1h)
+    expect mail_to("carl", since) == ["Your district's charge is fixed at 2 days, with travel."]
+  })
+}
