@@ -2,7 +2,7 @@ import server/scenarios { Checkpoint, checkpoint, kill, last_as_reply, set_peer,
 import ./main { play }
 import ./people { invited }
 import ./planning { seen_by }
-import ./region { set_up_region }
+import ./region { Region, set_up_region }
 
 // Gives the first line of each mail to them.
 fn mail_to(name: Str, since: Checkpoint) -> List<Text> {
@@ -82,5 +82,75 @@ test "mail that was held up doesn't contradict the news that an outing is closed
     set_peer("smtp", :ok)
     wait(1h)
     expect mail_to("carl", since) == ["Your district's charge is fixed at 2 days, with travel."]
+  })
+}
+
+// Coast has one day, and each of North's changes moves its charge. With no days, North withdraws.
+type DayCount = Int where 0 <= it <= 4
+type Relay = working | slow | down
+data Turn { north_days: DayCount, relay: Relay, takes_an_hour: Bool }
+type Ending = left_open | closed | canceled
+
+// Plays the turns, and gives the mail that Coast would get if each came at once.
+fn play_turns(region: Region, turns: [Turn], ending: Ending) -> List<Text> {
+  var news = List<Text>(), charge = region.outing().cost_to(region.coast)
+  for turn in turns {
+    set_peer("smtp", match turn.relay {
+      :working => :ok
+      :slow => :slow(5s)
+      :down => :down
+    })
+
+    if turn.north_days > 0 {
+      region.book(region.nina, region.north, List.filled_by(turn.north_days, i => 7 + i))
+    } else if region.outing().booking_of(region.north) is not none {
+      region.give_up(region.nina, region.north)
+    }
+
+    was = replace(edit charge, region.outing().cost_to(region.coast))
+    if charge > was {
+      news.push(
+        "Another district's days have changed, so your charge has gone from {was} to {charge} days."
+      )
+    }
+
+    if turn.takes_an_hour { wait(1h) }
+  }
+
+  set_peer("smtp", :ok)
+  match ending {
+    :left_open => {}
+    :closed => {
+      region.close(region.manager)
+      news.push("Your district's charge is fixed at {charge} days, with travel.")
+    }
+    :canceled => {
+      seen = seen_by(region.manager, region.canyon)
+      region.manager.send(Server.planning.cancel(region.canyon, seen))
+      news.push("Your district won't have the truck then, and isn't charged.")
+    }
+  }
+
+  news
+}
+
+fn is_in_order(heard: [Text], news: [Text]) -> Bool {
+  first = heard.first() else return true
+  news.find(first) is some(place) and is_in_order(heard[1..], news[place + 1..])
+}
+
+test "however mail is held up, a district hears its news in order, and hears the latest" (
+  turns: [Turn; 6],
+  ending: Ending,
+) with scenarios {
+  set_time_limit(120s)
+  play(() => {
+    region = set_up_region()
+    region.book(region.carl, region.coast, [16])
+    since = checkpoint()
+    news = play_turns(region, turns, ending)
+    wait(1h)
+    heard = mail_to("carl", since)
+    expect heard.last() == news.last() and is_in_order(heard, news)
   })
 }
