@@ -24,7 +24,11 @@ pub fn queue(db: State, edit tx: Tx, outing_id: Str, was: Outing, now: Outing) {
   for engineer in db.engineers.all() {
     booking = was.booking_of(engineer.value()) else continue
     (subject, text) = news_for(booking, was, now) else continue
-    Notices {}.add(edit tx, outing_id, Notice { user_id: engineer.key(), outing_id, subject, text })
+
+    // Jobs are retried in any order, so older news that's still waiting could have the last word.
+    owner: Text = "{outing_id}/{engineer.key()}"
+    Notices {}.remove_for(edit tx, owner)
+    Notices {}.add(edit tx, owner, Notice { user_id: engineer.key(), outing_id, subject, text })
   }
 }
 
@@ -48,7 +52,10 @@ fn news_for(booking: Booking, was: Outing, now: Outing) -> (Text, Text)? {
 // Sends the notices until the server stops. account_mail.stet logs what's wrong with the settings.
 pub fn send_all() {
   (mailer, site_url) = (mail_settings.mailer(), mail_settings.site_url()) catch _ { return }
-  Notices {}.run_calls(database, :one_peer, job => send(mailer, site_url, job))
+
+  // News waits for any older mail that's on its way to the same person about the same outing.
+  options = jobs.Options { max_concurrent_per_owner: 1 }
+  Notices {}.run_calls(database, :one_peer, job => send(mailer, site_url, job), options)
 }
 
 // If this fails, it's called again later.

@@ -134,6 +134,13 @@ fn play_turns(region: Region, turns: [Turn], ending: Ending) -> List<Text> {
   news
 }
 
+// If the relay goes down before it confirms a mail, that's sent again. A mailbox shows it once.
+fn inbox_of(name: Str, since: Checkpoint) -> List<Text> {
+  calls = since.outgoing_calls("MAIL {name}@example.com")
+  expect calls.all(call => not call.header("Message-ID").is_empty())
+  Map.of(calls, call => (call.header("Message-ID"), Text(call.body.lines()[0]))).values()
+}
+
 fn is_in_order(heard: [Text], news: [Text]) -> Bool {
   first = heard.first() else return true
   news.find(first) is some(place) and is_in_order(heard[1..], news[place + 1..])
@@ -150,7 +157,7 @@ test "however mail is held up, a district hears its news in order, and hears the
     since = checkpoint()
     news = play_turns(region, turns, ending)
     wait(1h)
-    heard = mail_to("carl", since)
+    heard = inbox_of("carl", since)
     expect heard.last() == news.last() and is_in_order(heard, news)
   })
 }
