@@ -161,6 +161,20 @@ test "an outing's screen follows what others do, and says who did it" with scena
   })
 }
 
+test "the history shows a change to the bridges, and what they were" with scenarios, test_tabs {
+  play(() => {
+    region = set_up_region()
+    tab = region.carl.open_tab("/outings/{region.canyon}")
+    tab.click("Apr 7")
+    tab.type("Bridges to inspect", "Dry Fork")
+    tab.click("Reserve")
+    tab.type("Bridges to inspect", "Mill Creek")
+    tab.click("Save changes")
+    expect tab.texts(css(".history p"))
+      == ["Coast reserved Apr 7 for Mill Creek", "Coast reserved Apr 7 for Dry Fork", "Posted"]
+  })
+}
+
 test "an address with no outing says so" with scenarios, test_tabs {
   play(() => {
     expect joined("ann").open_tab("/outings/nothing").is_visible("There's no such outing.")
