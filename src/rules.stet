@@ -119,6 +119,14 @@ fn describes(event: Event, old_row: Outing?, now: Outing) -> Bool {
   }
 }
 
+// An entry leaves nothing out: it can't describe two changes that end with a different plan or
+// different bookings.
+pub proof fn entry_tells_all(event: Event, was: Outing, one: Outing, other: Outing) {
+  require describes(event, was, one) and describes(event, was, other)
+  claim one.plan == other.plan
+  claim every booking in one.bookings { other.bookings.has(booking) }
+}
+
 fn differ_only_for(district_id: Str, was: Outing, now: Outing) -> Bool {
   now.plan == was.plan
     and now.status == was.status
