@@ -63,7 +63,7 @@ export mutation reserve(
   if changed != outing {
     check_allowance(db, user, district_id, outing, changed)
     db.outings.put(id, changed)
-    db.record(edit tx, id, :reserved(district_id, booking.days))
+    db.record(edit tx, id, :booked(booking))
     proof exact.totals_follow(old db, db, id)
     spec year = changed.plan.year()
     prove exact.charged(db, district_id, year)

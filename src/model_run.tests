@@ -100,7 +100,8 @@ fn World.history_of(self, trip: Trip) -> List<(Text, Event)> {
       :revise(_, route) => :edited(replace(edit plan, plan_of(route)), plan_of(route))
       :close(_) => :closed
       :cancel(_) => :canceled
-      :reserve(_, district, days) => :reserved(@district_id(district), days.map(date_of))
+      :reserve(_, district, days) =>
+        :booked(Booking { district_id: @district_id(district), days: days.map(date_of) })
       :withdraw(_, district) => :withdrew(@district_id(district))
       :allow(_, _, _) | :sleep | :restart => panic("that changes no outing")
     }

@@ -106,12 +106,11 @@ fn describes(event: Event, old_row: Outing?, now: Outing) -> Bool {
   was = old_row else return event is :posted and now.status is :open and now.bookings.is_empty()
   if now == was { return false }
   match event {
-    :posted => false
+    :posted | :reserved(_, _) => false
     :edited(from, to) => (from, to) == (was.plan, now.plan)
       and now.bookings == was.bookings
       and now.status == was.status
-    :reserved(district_id, days) =>
-      differ_only_for(district_id, was, now) and now.booking_of(district_id)?.days == days
+    :booked(booking) => differ_only_for(booking.district_id, was, now) and now.bookings.has(booking)
     :withdrew(district_id) =>
       differ_only_for(district_id, was, now) and now.booking_of(district_id) is none
     :closed => now.status is :closed(_) and now.plan == was.plan and now.bookings == was.bookings

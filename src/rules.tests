@@ -3,7 +3,7 @@
 import server/private_rows { Private }
 import server/saved_state
 import ../share/ledger { Allowance }
-import ../share/outing { april, booking, canyon_plan }
+import ../share/outing { Booking, april, booking, canyon_plan }
 import ../share/plan { Plan }
 import ./state { District, HistoryEntry }
 
@@ -115,7 +115,7 @@ fn managers_changes() -> List<(Text, Outing, Event)> {
 fn engineers_changes() -> List<(Text, Outing, Event)> {
   [
     ("open", open_outing().without("north"), :withdrew("north")),
-    ("open", open_outing().with_booking(booking("north", [12])), :reserved("north", [april(12)])),
+    ("open", open_outing().with_booking(booking("north", [12])), :booked(booking("north", [12]))),
   ]
 }
 
@@ -157,16 +157,18 @@ test "no kind of change can be recorded as another" {
   }
 }
 
-test "an entry can't name the wrong district, days or plan, or leave out part of a change" {
+test "an entry can't name the wrong district, days, bridges or plan, or leave out part of a change" {
   (one_day, renamed) = (open_outing().with_booking(booking("north", [12])), renamed_plan())
   wrong: List<(Outing, Event)> = [
     (open_outing().without("north"), :withdrew("coast")),
     (open_outing().without("north"), :withdrew("hills")),
     (open_outing().without("north").without("coast"), :withdrew("north")),
-    (one_day, :reserved("north", [april(11)])),
-    (one_day, :reserved("coast", [april(9), april(10)])),
-    (Outing { ..one_day, plan: renamed }, :reserved("north", [april(12)])),
-    (Outing { ..one_day, status: :canceled }, :reserved("north", [april(12)])),
+    (one_day, :booked(booking("north", [11]))),
+    (one_day, :booked(Booking { ..booking("north", [12]), work: "Dry Fork" })),
+    (one_day, :reserved("north", [april(12)])),
+    (one_day, :booked(booking("coast", [9, 10]))),
+    (Outing { ..one_day, plan: renamed }, :booked(booking("north", [12]))),
+    (Outing { ..one_day, status: :canceled }, :booked(booking("north", [12]))),
     (Outing { ..one_day, status: :canceled }, :canceled),
     (Outing { ..one_day, plan: renamed }, :edited(canyon_plan(), renamed)),
     (Outing { ..open_outing(), plan: renamed }, :edited(early_plan(), renamed)),
@@ -247,9 +249,9 @@ fn add_hills(edit db: State, place: Int) {
   var bookings = open_outing().bookings
   bookings.insert(place, booking("hills", [11]))
   set_allowance(edit db, "hills", 9)
-  save(edit db, "manager", "open", Outing { ..open_outing(), bookings }, :reserved("hills", [
-    april(11),
-  ]))
+  save(edit db, "manager", "open", Outing { ..open_outing(), bookings }, :booked(booking("hills", [
+    11,
+  ])))
 }
 
 test "a district that joins goes last" {
@@ -270,7 +272,7 @@ test "no district reserves its way past its allowance" {
   expect breaks("past its allowance", user_id, db => save(edit db, user_id, "open", more))
   expect is_allowed("manager", db => {
     set_allowance(edit db, "north", 9)
-    save(edit db, "manager", "open", more, :reserved("north", [7, 8, 11].map(april)))
+    save(edit db, "manager", "open", more, :booked(booking("north", [7, 8, 11])))
   })
 }
 

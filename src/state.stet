@@ -8,7 +8,7 @@ import server/private_rows { Private }
 import server/saved_state
 import server/store
 import ../share/ledger { Allowance }
-import ../share/outing { Outing }
+import ../share/outing { Booking, Outing }
 import ../share/plan { Plan }
 import ./exact
 import ./roles { Role }
@@ -56,10 +56,11 @@ pub OutingIndexes is store.Indexes<Text, Outing> {
 pub type Event =
   | posted
   | edited(was: Plan, now: Plan)
-  | reserved(district_id: Text, days: List<Date>)
+  | booked(Booking)
   | withdrew(district_id: Text)
   | closed
   | canceled
+  | reserved(district_id: Text, days: List<Date>)  // Only in rows that earlier releases saved.
 
 pub data HistoryEntry { at: Moment, user_id: Text, event: Event }
 

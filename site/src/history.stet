@@ -1,6 +1,7 @@
 // Who has done what in an outing, which is how a district finds out why its share has changed.
 import locale
 import widgets/relative_time { RelativeTime }
+import ../../share/outing { Booking }
 import ../../share/plan { Plan }
 import ../../src/districts { District }
 import ../../src/outings { Event, HistoryEntry }
@@ -24,11 +25,17 @@ fn describe(event: Event, districts: [District]) -> Text {
   match event {
     :posted => "Posted"
     :edited(was, now) => "Changed {locale.list(differences(was, now))}"
-    :reserved(id, days) => "{district_in(districts, id).name} reserved {day_list(days)}"
+    :booked(booking) => describe_booking(booking, districts)
+    :reserved(id, days) => describe_booking(Booking { district_id: id, days }, districts)
     :withdrew(id) => "{district_in(districts, id).name} withdrew"
     :closed => "Closed, which fixed the shares"
     :canceled => "Canceled"
   }
+}
+
+fn describe_booking(booking: Booking, districts: [District]) -> Text {
+  purpose: Text = if booking.work.is_blank() { "" } else { " for {booking.work}" }
+  "{district_in(districts, booking.district_id).name} reserved {day_list(booking.days)}{purpose}"
 }
 
 fn differences(was: Plan, now: Plan) -> List<Text> {
