@@ -42,7 +42,7 @@ fn differences(was: Plan, now: Plan) -> List<Text> {
   var changes = List<Text>()
   if now.area != was.area { changes.push("the area from {was.area} to {now.area}") }
   if (now.leaves, now.returns) != (was.leaves, was.returns) {
-    changes.push("the dates from {date_range(was)} to {date_range(now)}")
+    changes.push("the dates from {dates_beside(was, now)} to {dates_beside(now, was)}")
   }
 
   if (now.days_out, now.days_back) != (was.days_out, was.days_back) {
@@ -51,4 +51,8 @@ fn differences(was: Plan, now: Plan) -> List<Text> {
 
   if now.note != was.note { changes.push("the note") }
   changes
+}
+
+fn dates_beside(plan: Plan, other: Plan) -> Text {
+  if plan.year() == other.year() { date_range(plan) } else { "{date_range(plan)}, {plan.year()}" }
 }
