@@ -175,6 +175,23 @@ test "the history shows a change to the bridges, and what they were" with scenar
   })
 }
 
+test "a long history is shown a page at a time" with scenarios, test_tabs {
+  play(() => {
+    region = set_up_region()
+    for turn in 0..100 { region.book(region.carl, region.coast, [7 + turn % 3]) }
+    tab = region.manager.open_tab("/outings/{region.canyon}")
+    expect tab.count(css(".history p")) == 50
+    expect tab.texts(css(".history p"))[0] == "Coast reserved Apr 7"
+    tab.click("Earlier changes")
+    expect tab.texts(css(".history p"))[0] == "Coast reserved Apr 8"
+    tab.click("Earlier changes")
+    expect tab.texts(css(".history p")) == ["Posted"] and not tab.is_visible("Earlier changes")
+    tab.click("Latest changes")
+    expect tab.texts(css(".history p"))[0] == "Coast reserved Apr 7"
+      and not tab.is_visible("Latest changes")
+  })
+}
+
 test "an address with no outing says so" with scenarios, test_tabs {
   play(() => {
     expect joined("ann").open_tab("/outings/nothing").is_visible("There's no such outing.")
