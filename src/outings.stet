@@ -40,6 +40,9 @@ export query get(_: User, db: State, id: Text) -> Outing { access.outing(db, id)
 
 // Gives the newest first.
 export query history(_: User, db: State, id: Text) -> List<HistoryEntry> {
+  // Any engineer can make a history as long as they like, and the outing's screen waits for this.
+  claim if succeeds { result.size <= 50 }
+
   db.history.all().under(id).reversed().map(row => {
     entry = row.value()
     HistoryEntry {
