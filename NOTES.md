@@ -50,5 +50,6 @@ History:
 - A district with no allowance for a year has none to spend.
 - A district that's over its allowance can still make any change that doesn't raise its charge.
 - An outing that nobody has joined can't be closed, only canceled. A canceled outing charges nobody, frees its dates, and stays on record.
+- An outing's history is shown 50 entries at a time, newest first.
 - Districts can be renamed but not removed, and no two have the same name.
 - A district's engineers get mail when an outing that it has days in is closed or canceled, or when another district's change raises its charge. If mail is held up, each engineer gets only the latest news of each outing.

@@ -10,7 +10,7 @@ import ./allowances
 import ./bookings { Request }
 import ./main { play }
 import ./model { Model, Person, Route, Step, Trip }
-import ./outings { Event }
+import ./outings { Event, HistoryEntry }
 import ./planning
 import ./region { Region, set_up_region, skip_to }
 
@@ -112,6 +112,12 @@ fn World.history_of(self, trip: Trip) -> List<(Text, Event)> {
   entries
 }
 
+fn World.saved_history(self, number: Int, before: Text? = none) -> List<HistoryEntry> {
+  page = @region.carl.send(Server.outings.history(@outing_ids[number], before))
+  oldest = page.last() else return []
+  page + @saved_history(number, oldest.id)
+}
+
 fn World.expect_outing(self, model: Model, number: Int) {
   (outing, trip) = (@outing(number), model.trips[number])
   expect outing.plan == plan_of(trip.route)
@@ -122,7 +128,7 @@ fn World.expect_outing(self, model: Model, number: Int) {
 
   expect (outing.status is :open, outing.status is :canceled)
     == (trip.status is :open, trip.status is :canceled)
-  history = @region.carl.send(Server.outings.history(@outing_ids[number])).reversed()
+  history = @saved_history(number).reversed()
   expect history.map(it => (copy it.by, copy it.event)) == @history_of(trip)
 }
 

@@ -38,12 +38,14 @@ export query open(_: User, db: State) -> List<Listed> {
 
 export query get(_: User, db: State, id: Text) -> Outing { access.outing(db, id) }
 
-// Gives the newest first.
-export query history(_: User, db: State, id: Text) -> List<HistoryEntry> {
+// Gives a page of entries, newest first. For the next page, `before` is the id of the last of them.
+export query history(_: User, db: State, id: Text, before: Text? = none) -> List<HistoryEntry> {
   // Any engineer can make a history as long as they like, and the outing's screen waits for this.
   claim if succeeds { result.size <= 50 }
 
-  db.history.all().under(id).reversed().map(row => {
+  var rows = db.history.all().under(id)
+  if before is some(entry_id) { rows = rows.before((id, entry_id)) }
+  rows.reversed().limit(50).map(row => {
     entry = row.value()
     HistoryEntry {
       id: row.key().1,

@@ -7,7 +7,7 @@ import ../../src/districts { District }
 import ../../src/outings { Event, HistoryEntry }
 import ./parts { date_range, day_list, district_in }
 
-pub view History(entries: List<HistoryEntry>, all_districts: List<District>) {
+pub view History(entries: List<HistoryEntry>, edit before: Text?, all_districts: List<District>) {
   <section class="stack">
     <h2>"History"</h2>
     <ol class="history">
@@ -18,6 +18,15 @@ pub view History(entries: List<HistoryEntry>, all_districts: List<District>) {
         </li>
       }
     </ol>
+    <div class="row">
+      // Every history begins with the outing being posted.
+      if entries.last() is some(oldest) and oldest.event is not :posted {
+        <button class="small" on.click={@before = oldest.id}>"Earlier changes"</button>
+      }
+      if @before is not none {
+        <button class="small" on.click={@before = none}>"Latest changes"</button>
+      }
+    </div>
   </section>
 }
 

@@ -13,12 +13,16 @@ import ./planning { ManagerButtons }
 import ./quote { ChargeLines }
 import ./travel_shares { TravelShares }
 
-// `district` is the one that a manager has chosen to act for.
-view OutingScreen(id: Text, edit district: Text = "") at "/outings/{id}" in Shell {
+// `district` is the one that a manager has chosen to act for, and `before` picks a page of history.
+view OutingScreen(
+  id: Text,
+  edit district: Text = "",
+  edit before: Text? = none,
+) at "/outings/{id}" in Shell {
   live me = await Server.account.me()
   live all_districts = await Server.districts.list()
   live outing = await Server.outings.get(id)
-  live entries = await Server.outings.history(id)
+  live entries = await Server.outings.history(id, @before)
   live desk = await Server.bookings.desk(id, @district)
   live plan = @outing.plan
 
@@ -38,7 +42,7 @@ view OutingScreen(id: Text, edit district: Text = "") at "/outings/{id}" in Shel
 
   if @outing.status is :canceled {
     <p class="alert warning">"This outing was canceled. Nobody is charged for it."</p>
-    <History entries={@entries} all_districts={@all_districts}/>
+    <History entries={@entries} before={edit @before} all_districts={@all_districts}/>
     return
   }
 
@@ -71,7 +75,7 @@ view OutingScreen(id: Text, edit district: Text = "") at "/outings/{id}" in Shel
       }
     }
     <TravelShares outing={@outing} all_districts={@all_districts}/>
-    <History entries={@entries} all_districts={@all_districts}/>
+    <History entries={@entries} before={edit @before} all_districts={@all_districts}/>
   </div>
 }
 
