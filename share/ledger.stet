@@ -39,7 +39,7 @@ pub fn balance(district_id: Str, allowance: Allowance, outings: [Outing]) -> Bal
   totals
 }
 
-spec fn cost_alone(outing: Outing, district_id: Str) -> Int {
+pub spec fn cost_alone(outing: Outing, district_id: Str) -> Int {
   booking = outing.booking_of(district_id) else return 0
   if outing.status is :canceled { return 0 }
   2 * (booking.days.size + outing.plan.days_out + outing.plan.days_back)

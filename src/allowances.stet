@@ -28,6 +28,10 @@ pub fn standing_of(db: State, user: User, district_id: Str, year: Year) -> Stand
     Int(result.balance.fixed) + Int(result.balance.reserved) == exact.charged(db, district_id, year)
   }
 
+  claim if succeeds {
+    Int(result.balance.saved) == exact.saved(db, district_id, year)
+  }
+
   allowance = access.allowance(db, user, district_id, year)
   outings = db.outings_in(year).map(((_, outing)) => outing)
   proof exact.year_has_all_charges(db, district_id, year)

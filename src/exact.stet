@@ -1,6 +1,7 @@
 // The terms in which the rules about all of the saved rows are proved. They use no index, and are
 // never run.
 import server/private_rows
+import ../share/ledger
 import ../share/outing { Outing }
 import ../share/plan { Plan }
 import ./state { State }
@@ -50,6 +51,12 @@ spec fn fixed_by(row: Outing?, district_id: Str, year: Int) -> Int {
   } else {
     0
   }
+}
+
+// How much more its days in open and closed outings would have cost it alone.
+pub spec fn saved(db: State, district_id: Str, year: Int) -> Int {
+  rows = db.outings.entries().filter(((_, outing)) => outing.plan.year() == year)
+  rows.sum(row => ledger.cost_alone(row.1, district_id) - row.1.exact_cost(district_id))
 }
 
 pub spec fn allowed(db: State, district_id: Str, year: Int) -> Int {
@@ -133,12 +140,12 @@ proof fn sum_follows(before: State, after: State, id: Text, amount: fn(Outing?) 
 
   claim new_sum - old_sum == amount(now) - amount(was)
 
-  saved = now else return
+  stored = now else return
   if was is some(earlier) {
-    prove new_sum == old_sum + amount(saved) - amount(earlier)
+    prove new_sum == old_sum + amount(stored) - amount(earlier)
   } else {
     place = after.outings.entries().find_where(row => row.0 == id) else return
     prove identical(after.outings.entries().without(place), before.outings.entries())
-    prove new_sum == old_sum + amount(saved)
+    prove new_sum == old_sum + amount(stored)
   }
 }
