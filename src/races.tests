@@ -9,6 +9,7 @@ import ./allowances
 import ./bookings { canyon_travel, first_request }
 import ./main { play }
 import ./outings
+import ./people { invited }
 import ./planning { seen_by }
 import ./region { add_district }
 
@@ -81,5 +82,22 @@ test "a day can't be reserved just as it becomes a travel day" with scenarios {
 
     outing = manager.send(Server.outings.get(canyon))
     expect outing.bookings.is_empty() == (outing.plan.leaves == april(6))
+  })
+}
+
+test "two managers can't remove each other at once, and leave nobody in charge" with scenarios {
+  play(() => {
+    first = signed_in("manager")
+    north = add_district(first, "North", 6)
+    first_id = copy first.send(Server.people.list())[0].id
+    (second, second_id) = invited("max", :manager)
+    simulate(only: [], () => {
+      _ = tasks.all(
+        () => first.post_call(Server.people.set_disabled(second_id, true)),
+        () => second.post_call(Server.people.set_job(first_id, :engineer(north))),
+      )
+    })
+
+    expect [first, second].count(it => it.post_call(Server.people.list()).status() == 200) == 1
   })
 }
