@@ -1,12 +1,15 @@
 # Notes
 
 ## Open questions
-The brief is silent on these. Each says what the app does today.
+The brief is silent on these. Each says what the app does today. The first five can hurt someone, so they need the owner's answer before a release.
 
-- **Is an allowance a hard limit?** Yes. But one district's change can raise the others' travel, as a withdrawal does, and so leave one of them over its allowance through no act of its own. The change goes through, that district and the manager are both shown the overrun, and the days can't be fixed until they fit.
+- **Is an allowance a hard limit?** Yes. But one district's change can raise the others' travel, as a withdrawal does, and so leave one of them over its allowance through no act of its own. The change goes through, that district and the manager are both shown the overrun, and the days can't be fixed until they fit. A withdrawal late on the eve of leaving gives the others no time to answer, so a district can end up working days that it can't pay for. The alternatives are to refuse such a withdrawal, or to stop withdrawals some days earlier.
+- **Should a district be told when a manager changes its plans?** It gets no mail. A manager can add or remove its days, cut its allowance below what it has reserved, or change the area and dates of an outing that it has joined, so long as its days stay working days. The alternative is to mail its engineers, or to fix the area once anyone has joined.
+- **Can a manager undo a trip that has begun?** Yes, until it's closed. Canceling it then charges nobody for days that were worked, and putting off the day that it leaves lets engineers withdraw again. The app doesn't know whether the truck really left. The alternative is to refuse both from that day.
+- **What if a closed outing is rained off?** Its charges stand, its dates stay taken, and it can't be reopened, even if it was closed before it left. The manager can raise the districts' allowances to make up for it. The alternative is to let a closed outing be canceled until it leaves.
+- **Is there a limit on how often an engineer can change their days?** No. Each change is kept for good and can send the other districts mail, so a script with an engineer's password could fill the server's memory, at some 5 MB a second, until a manager disables the account. The alternative is a limit on each account's calls.
 - **Who takes a leftover half day when remainders are equal?** The district that joined the outing later.
 - **Can a district withdraw once the truck has left, if the outing isn't closed yet?** No, since that would leave the others with its part. The manager can still correct its days.
-- **What if a closed outing is rained off?** Its charges stand, and it can't be reopened. The manager can raise the districts' allowances to make up for it.
 - **Is the year a calendar year?** Yes, and unused days don't carry over.
 - **May districts see each other's allowances?** No. They do see each other's days and shares in an outing.
 
@@ -51,5 +54,5 @@ History:
 - A district that's over its allowance can still make any change that doesn't raise its charge.
 - An outing that nobody has joined can't be closed, only canceled. A canceled outing charges nobody, frees its dates, and stays on record.
 - An outing's history is shown 50 entries at a time, newest first.
-- Districts can be renamed but not removed, and no two have the same name.
+- Districts can be renamed but not removed, and no two have the same name, ignoring case and any spaces at its ends.
 - A district's engineers get mail when an outing that it has days in is closed or canceled, or when another district's change raises its charge. If mail is held up, each engineer gets only the latest news of each outing.

@@ -32,16 +32,18 @@ A proof covers the calls that finish without a panic, and takes Stet's store and
 - The districts in an outing keep their order of joining, and a newcomer goes last.
 - Only a manager changes districts, allowances, an engineer's district, or an outing's plan or status, or renames anyone.
 - An engineer changes only their own district's days, and only before the day that the truck leaves. Working out today's date in the region is only tested.
-- Each change to an outing adds one entry to its history, which says what changed, who did it and when. No entry is ever altered. That they're listed in order is only tested.
+- Each change to an outing adds one entry to its history, which says who did it and when, and leaves out no change to the plan, the days or the bridges. No entry is ever altered. That they're all listed, in order, and how they're worded, is only tested.
 
 **Proved, of what the server works out:**
 - A district's totals for the year count each of that year's saved outings once.
+- A reservation is never accepted for more travel than the page says that it showed. That the page sends what it showed is only tested.
+- A reply of history has at most 50 entries.
 - The checks of who may reserve, of free days, of the truck's dates, and of the allowance when reserving or closing refuse nothing that they should allow. That a mutation then saves what was asked for is only tested.
 - A saved allowance is only read for a manager, for the district's own engineers, or by the rules that check each change. Changing one makes no difference to the standings or the booking form that an outsider is sent, or to how those are refused. That no other reply gives one away is only tested.
 
 **Checked whenever an outing is made or read, and tested:** no day is reserved twice, and no travel day is reserved. It's proved that an outing which passes that check keeps both rules.
 
-**Only tested:** that an outing doesn't leave in the past, that no two districts share a name, that only managers see email addresses, the list of overruns, the spreadsheet, mail, invitations and signing in, and everything that the screens show. The tests include people acting at once, screens that are out of date, lost replies and restarts. They also play random steps against a plain model of the rules, over two years and past the day that the truck leaves.
+**Only tested:** that an outing doesn't leave in the past, that no two districts share a name, that only managers see email addresses or make someone a manager, the list of overruns, the spreadsheet, mail, invitations and signing in, and everything that the screens show. The tests include people acting at once, screens that are out of date, lost replies, mail that's held up and restarts. They also play random steps against a plain model of the rules, over two years and past the day that the truck leaves.
 
 ## The code
 - share/ has the sums that the server and the page both use. Start with sharing.stet and outing.stet.
