@@ -7,7 +7,7 @@ The brief is silent on these. Each says what the app does today. The first five 
 - **Should a district be told when a manager changes its plans?** It gets no mail. A manager can add or remove its days, cut its allowance below what it has reserved, or change the area and dates of an outing that it has joined, so long as its days stay working days. The alternative is to mail its engineers, or to fix the area once anyone has joined.
 - **Can a manager undo a trip that has begun?** Yes, until it's closed. Canceling it then charges nobody for days that were worked, and putting off the day that it leaves lets engineers withdraw again. The app doesn't know whether the truck really left. The alternative is to refuse both from that day.
 - **What if a closed outing is rained off?** Its charges stand, its dates stay taken, and it can't be reopened, even if it was closed before it left. The manager can raise the districts' allowances to make up for it. The alternative is to let a closed outing be canceled until it leaves.
-- **Is there a limit on how often an engineer can change their days?** No. Each change is kept for good and can send the other districts mail, so a script with an engineer's password could fill the server's memory, at some 5 MB a second, until a manager disables the account. The alternative is a limit on each account's calls.
+- **Is there a limit on how often an engineer can change their days?** No. Each change is kept for good and can send the other districts mail, so a script with an engineer's password could fill the server's memory, at several MB a second, until a manager disables the account. The alternative is a limit on each account's calls.
 - **Who takes a leftover half day when remainders are equal?** The district that joined the outing later.
 - **Can a district withdraw once the truck has left, if the outing isn't closed yet?** No, since that would leave the others with its part. The manager can still correct its days.
 - **Is the year a calendar year?** Yes, and unused days don't carry over.
