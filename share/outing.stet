@@ -127,6 +127,17 @@ fn Outing.place_of(self, district_id: Str) -> Int {
   @bookings.find_where(booking => booking.district_id == district_id) else @bookings.size
 }
 
+// Returns why an open outing can't be canceled, or none if it can. Canceling would wipe the charges
+// for days that have been worked.
+pub fn Outing.cancel_refusal(self, today: Date) -> Text? {
+  claim (result is none) == every booking in @bookings {
+    every day in booking.days { today <= day }
+  }
+
+  if not @bookings.any(booking => booking.days.any(day => day < today)) { return none }
+  "This outing can't be canceled, since a reserved day has passed. Close it, or first take off the days that weren't worked."
+}
+
 // ## Changes
 
 // A district that had days already keeps its place, and a new one goes last.

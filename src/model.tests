@@ -52,6 +52,7 @@ pub table Refusal | words: Str {
   travel_promised | "on the promise of"
   day_lost        | "has to stay a working day"
   nobody_joined   | "Nobody has joined"
+  was_worked      | "a reserved day has passed"
   cannot_pay      | "Closing would put"
   already_charged | "have already charged"
 }
@@ -168,6 +169,7 @@ fn Model.is_refused_for(self, reason: Refusal, step: Step, next: Model) -> Bool 
     (:day_lost, :revise(trip, route)) =>
       @trips[trip].entries.any(it => not it.days.all(day => route.works_on(day)))
     (:nobody_joined, :close(trip)) => @trips[trip].entries.is_empty()
+    (:was_worked, :cancel(trip)) => @trips[trip].entries.any(it => it.days.any(day => day < @today))
     (:cannot_pay, :close(_)) | (:already_charged, :allow(_, _, _)) => next.is_overdrawn()
     else => false
   }
@@ -281,7 +283,8 @@ fn Route.can_be_sent(self) -> Bool {
   year_of(@leaves) == year_of(@returns) and @returns - @leaves >= max(1, @days_out + @days_back)
 }
 
-pub const seeds = [1, 2, 3, 4, 5, 6, 7, 8, 9, 10, 11, 12]
+// Few seeds try to cancel a trip that has been worked, as the last one does.
+pub const seeds = [1, 2, 3, 4, 5, 6, 7, 8, 9, 10, 11, 12, 124]
 
 // Names what's notable about a step that's allowed.
 fn features_of(model: Model, step: Step) -> List<Text> {
@@ -293,7 +296,13 @@ fn features_of(model: Model, step: Step) -> List<Text> {
       if model.trips[trip].entries.is_empty() { "edit" } else { "edit with days" },
     ]
     :close(trip) => ["close in year {year_of(model.trips[trip].route.leaves)}"]
-    :cancel(trip) if not model.trips[trip].entries.is_empty() => ["cancel with days"]
+    :cancel(trip) if not model.trips[trip].entries.is_empty() => [
+      if model.trips[trip].route.leaves < model.today {
+        "cancel after leaving"
+      } else {
+        "cancel with days"
+      },
+    ]
     :reserve(trip, _, _) | :withdraw(trip, _) => {
       (days_to_go, verb) = (
         model.trips[trip].route.leaves - model.today,
@@ -337,6 +346,7 @@ test "the fixed seeds reach every refusal by itself, and every kind of change" {
     "edit",
     "edit with days",
     "cancel with days",
+    "cancel after leaving",
     "manager: reserve after leaving",
     "manager: withdraw after leaving",
     "engineer: reserve on the eve",

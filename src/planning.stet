@@ -71,6 +71,7 @@ export mutation close(staff: Staff, edit db: State, edit tx: Tx, id: Text, seen:
 export mutation cancel(_: Staff, edit db: State, edit tx: Tx, id: Text, seen: Seen<Terms>) {
   outing = access.open_outing(db, id)
   seen.check_unchanged(outing.terms())
+  if outing.cancel_refusal(db.today(tx.now)) is some(reason) { fail calls.invalid(reason) }
   canceled = Outing { ..outing, status: :canceled }
   db.outings.put(id, canceled)
   db.record(edit tx, id, :canceled)

@@ -9,7 +9,7 @@ import ./bookings
 import ./main { play }
 import ./outings
 import ./people
-import ./region { set_up_region }
+import ./region { Region, set_up_region, set_up_shared_outing, skip_to }
 
 pub fn seen_by(client: TestClient, id: Str) -> Seen<Terms> {
   Seen.of(client.send(Server.outings.get(id)).terms())
@@ -201,6 +201,62 @@ test "canceling an outing gives its days back" with scenarios {
   })
 }
 
+// ## Canceling a trip that has begun
+
+const has_been_worked = "This outing can't be canceled, since a reserved day has passed. Close it, or first take off the days that weren't worked."
+
+test "an outing can be canceled until its first reserved day ends in the region" with scenarios {
+  play(() => {
+    var region = set_up_shared_outing()
+    kill()
+    start(["TIME_ZONE=America/Denver"])
+    midnight = april(8).start_of_day() + 6h  // Denver is on summer time by then.
+    move_clock(midnight - 1m - Clock.now())
+    region = region.signed_in_again()
+    if each(false, true) {
+      move_clock(1m)
+      expect region.cancel() fails e and e.message == has_been_worked
+    } else {
+      region.cancel()
+      expect region.outing().status is :canceled
+    }
+  })
+}
+
+test "an outing isn't canceled until the days that have passed are taken off" with scenarios {
+  play(() => {
+    var region = set_up_shared_outing()
+    skip_to(april(8))
+    region = region.signed_in_again()
+    reading_history = Server.outings.history(region.canyon)
+    (outing, history) = (region.outing(), region.manager.send(reading_history))
+    expect region.cancel() fails e and e.message == has_been_worked
+    expect region.outing() == outing and region.manager.send(reading_history) == history
+    expect region.days_left() == ["14", "8", "5"]
+
+    region.give_up(region.manager, region.north)
+    region.cancel()
+    expect region.days_left() == ["20", "10", "5"]
+  })
+}
+
+test "a day that has passed can't be entered just as the outing is canceled" with scenarios {
+  play(() => {
+    Region { canyon, north, .. } = set_up_region()
+    skip_to(april(8))
+    manager = signed_in("manager")
+    canceling = Server.planning.cancel(canyon, seen_by(manager, canyon))
+    entering =
+      Server.bookings.reserve(canyon, north, bookings.canyon_travel(), bookings.first_request([7]))
+    simulate(only: [], () => {
+      _ = tasks.all(() => manager.post_call(canceling), () => manager.post_call(entering))
+    })
+
+    outing = manager.send(Server.outings.get(canyon))
+    expect (outing.status is :canceled) == outing.bookings.is_empty()
+  })
+}
+
 // ## Through the page
 
 fn post_by_form(tab: BrowserTab, leaves: Str, returns: Str) {
@@ -260,5 +316,24 @@ test "closing is stopped once if a district joins while the manager is deciding"
     expect tab.has_text(css("dialog"), "This charges North 6 days and Coast 2 days.")
     tab.click("Close it")
     expect tab.is_visible("Closed") and not tab.is_visible("Edit")
+  })
+}
+
+test "the manager is told beforehand that a worked trip can't be canceled"
+    with scenarios, test_tabs {
+  play(() => {
+    address = "/outings/{set_up_shared_outing().canyon}"
+    skip_to(april(8))
+    expect not signed_in("nina").open_tab(address).is_visible(has_been_worked)
+    tab = signed_in("manager").open_tab(address)
+    expect tab.is_visible(has_been_worked) and tab.is_disabled("Cancel outing")
+
+    tab.click("Act for North")
+    tab.click("Withdraw")
+    tab.click("Withdraw it")
+    expect not tab.is_visible(has_been_worked)
+    tab.click("Cancel outing")
+    tab.click("Cancel it")
+    expect tab.is_visible("This outing was canceled. Nobody is charged for it.")
   })
 }

@@ -50,6 +50,14 @@ pub fn add_district(manager: TestClient, name: Str, allowance: Allowance) -> Tex
   id
 }
 
+// North has April 7 to 9 at Salt Canyon, for a charge of 6 days, and Coast has April 13, for 2.
+pub fn set_up_shared_outing() -> Region {
+  region = set_up_region()
+  region.book(region.nina, region.north, [7, 8, 9])
+  region.book(region.carl, region.coast, [13])
+  region
+}
+
 // Adds a spring's worth of outings. With the days in brackets for travel, they are:
 // - Eel River, March 1 to 7 (2), closed. North has 3 days and Coast 1.
 // - Fort Ross, March 9 to 12 (2), canceled. Coast had 1.
@@ -117,6 +125,10 @@ pub fn Region.give_up(self, client: TestClient, district_id: Str) {
 
 pub fn Region.close(self, client: TestClient) {
   client.send(Server.planning.close(@canyon, Seen.of(@outing().terms())))
+}
+
+pub fn Region.cancel(self) {
+  @manager.send(Server.planning.cancel(@canyon, Seen.of(@outing().terms())))
 }
 
 // Gives what's left of North's, Coast's and Hills' allowances.

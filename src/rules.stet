@@ -73,6 +73,15 @@ pub fn closing_changes_nothing_else(before: State, after: State) -> Bool {
   })
 }
 
+pub fn worked_trips_are_kept(before: State, after: State, tx: Tx) -> Bool {
+  after.outings.all_changes(before.outings, (_, old_row, new_row) => {
+    (some(was), some(now)) = (old_row, new_row) else return true
+    if now.status is not :canceled { return true }
+    today = before.today(tx.now)
+    was.bookings.all(booking => booking.days.all(day => day >= today))
+  })
+}
+
 pub fn decisions_are_final(before: State, after: State) -> Bool {
   after.outings.all_changes(before.outings, (_, was, now) => {
     now is not none and (was is none or was?.status == :open)

@@ -284,6 +284,23 @@ test "closing an outing fixes its days and shares just as they stood" {
   expect breaks("just as they stood", "manager", db => save(edit db, "manager", "open", changed))
 }
 
+test "an outing is never canceled once a reserved day has passed" {
+  (canceled, midnight) = (Outing { ..open_outing(), status: :canceled }, april(8).start_of_day())
+  expect broken_by("manager", midnight - 1s, db => {
+    db.outings.put("open", canceled)
+    db.history.insert(("open", "1"), HistoryEntry {
+      at: midnight - 1s,
+      user_id: "manager",
+      event: :canceled,
+    })
+  }) is none
+
+  // Taking off the days in the same change is no way round it.
+  changed = each(canceled, Outing { ..canceled, bookings: [] })
+  too_late = broken_by("manager", midnight, db => save(edit db, "manager", "open", changed))
+  expect too_late is some(name) and name.contains("a reserved day in the past")
+}
+
 test "closed outings never charge a district more than its allowance" {
   expect is_allowed("manager", db => set_allowance(edit db, "north", 3))
   expect breaks("more than its allowance", "manager", db => set_allowance(edit db, "north", 2))

@@ -206,6 +206,12 @@ pub State is saved_state.Stored {
     )
     proved require kept_shares
 
+    kept_worked = tx.keeps_rule(
+      "an outing is never canceled while it has a reserved day in the past",
+      rules.worked_trips_are_kept(before, after, tx),
+    )
+    proved require kept_worked
+
     kept_history = tx.keeps_rule(
       "each change to an outing is recorded, and the record is never altered",
       rules.history_is_kept(before, after, tx),

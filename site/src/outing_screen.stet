@@ -25,6 +25,7 @@ view OutingScreen(
   live entries = await Server.outings.history(id, @before)
   live desk = await Server.bookings.desk(id, @district)
   live plan = @outing.plan
+  live may_decide = @me.is_manager and @outing.status is :open
 
   <title>{@plan.area}</title>
   <header>
@@ -32,12 +33,15 @@ view OutingScreen(
       <h1 class="row">{@plan.area} <StageBadge stage={@outing.stage(@me.today)}/></h1>
       <p>"{date_range(@plan)}, {@plan.year()} · {@plan.travel().with_unit()} of travel"</p>
     </hgroup>
-    if @me.is_manager and @outing.status is :open {
+    if @may_decide {
       <div class="row">
-        <ManagerButtons id={id} outing={@outing} all_districts={@all_districts}/>
+        <ManagerButtons id={id} outing={@outing} all_districts={@all_districts} today={@me.today}/>
       </div>
     }
   </header>
+  if @may_decide and @outing.cancel_refusal(@me.today) is some(reason) {
+    <p class="alert">{reason}</p>
+  }
   if not @plan.note.is_blank() { <p class="outing-note">{@plan.note}</p> }
 
   if @outing.status is :canceled {
@@ -70,7 +74,7 @@ view OutingScreen(
       </OutingWeeks>
       if @desk is some(desk) {
         <LockedDesk outing={@outing} desk={desk}/>
-      } else if @me.is_manager and @outing.status is :open {
+      } else if @may_decide {
         <DistrictChooser all_districts={@all_districts} on.choose={@district = value}/>
       }
     }

@@ -4,6 +4,7 @@ import editing { Draft }
 import icons { Icon }
 import locale
 import router
+import time { Date }
 import widgets/dialog
 import ../../share/outing { Outing }
 import ../../share/plan { Plan }
@@ -78,13 +79,14 @@ view PlanFields(edit plan: Draft<Plan>) {
 
 // Close and Cancel pass the outing as it was shown. If a district has changed it since, Stet says
 // so, and the manager can look again.
-pub view ManagerButtons(id: Text, outing: Outing, all_districts: List<District>) {
+pub view ManagerButtons(id: Text, outing: Outing, all_districts: List<District>, today: Date) {
   live decision = calls.deciding_on(outing.terms())
   var is_editing = false
 
   <button class="ghost" on.click={@is_editing = true}>"Edit"</button>
   <button
     class="ghost"
+    disabled={outing.cancel_refusal(today) is not none}
     on.click={
       detail = "Nobody will be charged for it, and its dates become free. This can't be undone."
       if await dialog.confirm(
