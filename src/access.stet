@@ -9,6 +9,8 @@ import ./exact
 import ./roles { Role }
 import ./state { State }
 
+const max_daily_changes = 100
+
 pub fn is_manager(user: User) -> Bool { roles.with_rank(user.role) is :manager }
 
 // ## Districts
@@ -83,4 +85,13 @@ pub fn outing_to_book(db: State, user: User, now: Moment, id: Str, district_id: 
   }
 
   saved
+}
+
+// Call this once it's known that a save changes something, since one that doesn't is always free.
+pub fn check_daily_limit(db: State, user: User, now: Moment) {
+  if not is_manager(user) and db.changes_today(user.id, now) >= max_daily_changes {
+    fail calls.forbidden(
+      "You've made {max_daily_changes} changes today, which is the limit. Try again tomorrow, or ask the fleet manager."
+    )
+  }
 }

@@ -61,6 +61,7 @@ export mutation reserve(
   booking = booking_for(db, outing, district_id, request)
   changed = outing.with_booking(booking)
   if changed != outing {
+    access.check_daily_limit(db, user, tx.now)
     check_allowance(db, user, district_id, outing, changed)
     db.outings.put(id, changed)
     db.record(edit tx, id, :booked(booking))
@@ -80,6 +81,7 @@ export mutation withdraw(user: User, edit db: State, edit tx: Tx, id: Text, seen
   outing = access.outing_to_book(db, user, tx.now, id, district_id)
   booking = outing.booking_of(district_id) else return
   seen.check_unchanged(booking)
+  access.check_daily_limit(db, user, tx.now)
   changed = outing.without(district_id)
   db.outings.put(id, changed)
   db.record(edit tx, id, :withdrew(district_id))

@@ -34,14 +34,20 @@ pub data Trip {
   history: List<Step> = [],
 }
 
-// Allowances are by year and then by district.
-pub data Model { allowances: List<List<Int>>, trips: List<Trip> = [], today: Int = 0 }
+// Allowances are by year and then by district. `authors` has who made each of today's changes.
+pub data Model {
+  allowances: List<List<Int>>,
+  trips: List<Trip> = [],
+  today: Int = 0,
+  authors: List<Person> = [],
+}
 
 // `words` are in the server's message.
 pub table Refusal | words: Str {
   not_a_manager   | "don't have permission"
   not_own         | "your own district's days"
   has_left        | "The truck has left"
+  too_many        | "Try again tomorrow"
   is_closed       | "has been closed"
   is_canceled     | "has been canceled"
   not_for_work    | "isn't one of this outing's working days"
@@ -126,12 +132,16 @@ pub fn Model.after(self, step: Step) -> Model {
     }
     :withdraw(trip, district) => next.trips[trip].entries.retain(it => it.district != district)
     :allow(district, year, days) => next.allowances[year][district] = days
-    :sleep => next.today += 1
+    :sleep => {
+      next.today += 1
+      next.authors.clear()
+    }
     :restart => {}
   }
 
   if step.action.trip() is some(trip) and next.trips[trip] != @trips[trip] {
     next.trips[trip].history.push(step)
+    next.authors.push(step.by)
   }
 
   next
@@ -150,6 +160,8 @@ fn Model.is_refused_for(self, reason: Refusal, step: Step, next: Model) -> Bool 
       step.by != :manager and step.by != :engineer(district)
     (:has_left, :reserve(trip, _, _) | :withdraw(trip, _)) =>
       step.by != :manager and @today >= @trips[trip].route.leaves
+    (:too_many, :reserve(_, _, _) | :withdraw(_, _)) =>
+      step.by != :manager and next.authors.count(it => it == step.by) > 100
     (:is_closed, action) => action.trip() is some(trip) and @trips[trip].status is :closed
     (:is_canceled, action) => action.trip() is some(trip) and @trips[trip].status is :canceled
     (:not_for_work, :reserve(trip, _, days)) =>
@@ -284,7 +296,32 @@ fn Route.can_be_sent(self) -> Bool {
 }
 
 // Few seeds try to cancel a trip that has been worked, as the last one does.
-pub const seeds = [1, 2, 3, 4, 5, 6, 7, 8, 9, 10, 11, 12, 124]
+const seeds = [1, 2, 3, 4, 5, 6, 7, 8, 9, 10, 11, 12, 124]
+
+// No random run is long enough to reach an engineer's limit, so in this one North's hogs the day.
+fn flood() -> List<Step> {
+  var rng = random.new(0)
+  var steps = [3, 8].map(leaves => Step {
+    by: :manager,
+    action: :post(Route { leaves, returns: leaves + 4, days_out: 1, days_back: 1 }),
+  })
+
+  for turn in 0..300 {
+    (trip, district) = (Int(rng.below(2)), if rng.below(10) == 0 { 1 } else { 0 })
+    action: Action = match (turn, rng.below(5)) {
+      (100 | 270, _) => :restart
+      (285, _) => :sleep
+      (_, 0) => :withdraw(trip, district)
+      else => :reserve(trip, district, [4 + 5 * trip + rng.below(3)])
+    }
+
+    steps.push(Step { by: if rng.below(10) == 0 { :manager } else { :engineer(district) }, action })
+  }
+
+  steps
+}
+
+pub fn fixed_runs() -> List<List<Step>> { seeds.map(random_steps) + [flood()] }
 
 // Names what's notable about a step that's allowed.
 fn features_of(model: Model, step: Step) -> List<Text> {
@@ -320,9 +357,9 @@ fn features_of(model: Model, step: Step) -> List<Text> {
 // Otherwise a change to the odds could leave part of the model unused, and nobody would know.
 test "the fixed seeds reach every refusal by itself, and every kind of change" {
   var alone = Set<Refusal>(), features = Set<Text>()
-  for seed in seeds {
+  for steps in fixed_runs() {
     var model = starting_model()
-    for step in random_steps(seed) {
+    for step in steps {
       reasons = model.refusals(step)
       if reasons is [reason] { _ = alone.add(reason) }
       if reasons == [Refusal.has_left]

@@ -144,13 +144,13 @@ fn World.expect_balances(self, model: Model) {
   expect overruns.size == [0, 1].sum(year => Int([0, 1, 2].count(it => model.left(it, year) < 0)))
 }
 
-fn play_against_model(seed: Int) {
+fn play_against_model(steps: [Step]) {
   play(() => {
     // The outing to Salt Canyon is long past by then, and nobody has joined it.
     var world = World { region: set_up_region() }, expected = model.starting_model()
     skip_to(date_of(0))
     world.region = world.region.signed_in_again()
-    for step in model.random_steps(seed) {
+    for step in steps {
       reasons = expected.refusals(step)
       if reasons.is_empty() {
         world.send(expected, step)
@@ -171,11 +171,12 @@ fn play_against_model(seed: Int) {
 
 test "the server charges and refuses just as a plain model does" with scenarios {
   set_time_limit(120s)
-  play_against_model(model.seeds[each(0..model.seeds.size)])
+  runs = model.fixed_runs()
+  play_against_model(runs[each(0..runs.size)])
 }
 
 // `stet test --for 5m` keeps trying new seeds here.
 test "the server agrees with the model on other seeds" (seed: u32) with scenarios {
   set_time_limit(120s)
-  play_against_model(seed)
+  play_against_model(model.random_steps(seed))
 }

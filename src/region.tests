@@ -85,7 +85,7 @@ pub fn set_up_season() -> Region {
   region
 }
 
-fn march(day: Int) -> Date { date("2027-03-{day.zero_pad(2)}") }
+pub fn march(day: Int) -> Date { date("2027-03-{day.zero_pad(2)}") }
 
 fn Region.post(
   self,

@@ -111,6 +111,13 @@ pub fn history_is_true(before: State, after: State, tx: Tx) -> Bool {
   })
 }
 
+// The two rules above make the entries that this counts the same as the changes.
+pub fn engineers_keep_to_daily_limit(before: State, after: State, tx: Tx) -> Bool {
+  after.history.all_changes(before.history, (_, _, _) => {
+    is_by_manager(tx) or after.changes_today(tx.user_id, tx.now) <= 100
+  })
+}
+
 fn describes(event: Event, old_row: Outing?, now: Outing) -> Bool {
   was = old_row else return event is :posted and now.status is :open and now.bookings.is_empty()
   if now == was { return false }

@@ -209,6 +209,25 @@ test "an entry can't be backdated, doubled, or made for an outing that doesn't e
   expect breaks("just what changed", "manager", db => db.history.insert(("none", "1"), entry))
 }
 
+test "no engineer makes a 101st change in a day, though a manager may" {
+  (user_id, role) = each(("ann", Role.engineer), ("manager", Role.manager))
+  (earlier_changes, now) = (each(99, 100), Moment.epoch() + each(23h, 24h))
+  var before = starting_state()
+  for i in 0..earlier_changes {
+    before.history.insert(("closed", "{i}"), entry_by(user_id, :posted))
+  }
+
+  var after = copy before, tx = saved_state.fake_tx(user_id, now, role.rank())
+  after.outings.put("open", open_outing().without("north"))
+  after.record(edit tx, "open", :withdrew("north"))
+  saved_state.run_rules(before, after, edit tx)
+  if role is :engineer and earlier_changes == 100 and now < Moment.epoch() + 24h {
+    expect tx.broken_rule is some(error) and error.text().contains("more than 100 changes")
+  } else {
+    expect tx.broken_rule is none
+  }
+}
+
 test "the store won't give one of the truck's days to a second outing" {
   from_the_18th = Plan {
     ..canyon_plan(),

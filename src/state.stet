@@ -3,6 +3,7 @@
 import time { Date }
 import tzdata
 import unicode
+import zone { Zone }
 import server/members
 import server/private_rows { Private }
 import server/saved_state
@@ -64,6 +65,14 @@ pub type Event =
 
 pub data HistoryEntry { at: Moment, user_id: Text, event: Event }
 
+pub data HistoryIndexes { author: store.Index<(Text, Moment)> }
+
+pub HistoryIndexes is store.Indexes<(Text, Text), HistoryEntry> {
+  fn add_keys(edit self, _key: (Text, Text), entry: HistoryEntry) {
+    @author.add((entry.user_id, entry.at))
+  }
+}
+
 pub type State {
   // The region's, which decides when a day begins. It's saved from a setting at each start.
   pub time_zone: Text = "UTC",
@@ -73,7 +82,10 @@ pub type State {
   pub districts: store.Table<Text, District, store.InMemory, DistrictIndexes> = store.Table(),
   pub engineers: store.Table<Text, Text> = store.Table(),  // each one's district, by user id
   pub outings: store.Table<Text, Outing, store.InMemory, OutingIndexes> = store.Table(),
-  pub history: store.Table<(Text, Text), HistoryEntry> = store.Table(),  // by outing, oldest first
+
+  // By outing, oldest first.
+  pub history: store.Table<(Text, Text), HistoryEntry, store.InMemory, HistoryIndexes> =
+    store.Table(),
 
   // By district and year. Each is owned by its district, and read through `access.allowance`.
   pub allowances: store.Table<(Text, Int), Private<Allowance>> = store.Table(),
@@ -81,9 +93,23 @@ pub type State {
 
 pub State is store.Tables
 
-pub fn State.today(self, now: Moment) -> Date {
-  region = tzdata.load(@time_zone) else panic("main only saves a zone that exists")
-  region.to_local(now).date
+fn State.region(self) -> Zone {
+  tzdata.load(@time_zone) else panic("main only saves a zone that exists")
+}
+
+pub fn State.today(self, now: Moment) -> Date { @region().to_local(now).date }
+
+// Gives the first moments of today and of tomorrow, which aren't always 24 hours apart.
+pub fn State.bounds_of_today(self, now: Moment) -> (Moment, Moment) {
+  (region, today) = (@region(), @today(now))
+  tomorrow = today.plus_days(1) else panic("it isn't the last day of 9999")
+  (region.start_of_day(today), region.start_of_day(tomorrow))
+}
+
+// The history has one entry for each change to an outing, so there's no other count to keep.
+pub fn State.changes_today(self, user_id: Text, now: Moment) -> Int {
+  (start, end) = @bounds_of_today(now)
+  @history.all_by(it => it.author).from((user_id, start)).before((user_id, end)).count()
 }
 
 pub fn State.outings_in(self, year: Int) -> List<(Text, Outing)> {
@@ -223,6 +249,12 @@ pub State is saved_state.Stored {
       rules.history_is_true(before, after, tx),
     )
     proved require kept_truth
+
+    kept_daily_limit = tx.keeps_rule(
+      "no engineer makes more than 100 changes in a day",
+      rules.engineers_keep_to_daily_limit(before, after, tx),
+    )
+    proved require kept_daily_limit
 
     // The index `truck_day` is this one's guard, both at each change and at a start.
     if not tx.skips_proof {

@@ -1,0 +1,148 @@
+// An engineer may make 100 changes in one day of the region.
+import calls { Edit, Seen }
+import tasks
+import test_tabs { css }
+import server/scenarios { kill, move_clock, start, wait, checkpoint }
+import ../share/outing { april, canyon_plan }
+import ../share/plan { Plan }
+import ./account { signed_in }
+import ./bookings { Request, canyon_travel, first_request }
+import ./main { play }
+import ./outings
+import ./people { invited }
+import ./planning
+import ./region { Region, march, set_up_region, set_up_shared_outing, skip_to }
+
+const at_the_limit =
+  "You've made 100 changes today, which is the limit. Try again tomorrow, or ask the fleet manager."
+
+// Nina moves North's one day between April 10 and 11, this many times.
+fn make_changes(region: Region, count: Int) {
+  for turn in 0..count { region.book(region.nina, region.north, [10 + turn % 2]) }
+}
+
+test "an engineer's 101st change is refused until the next day, and nobody else's is"
+    with scenarios {
+  play(() => {
+    var region = set_up_shared_outing()
+    skip_to(march(2))
+    region = region.signed_in_again()
+    colleague = invited("noor", :engineer(region.north)).0
+    make_changes(region, 98)
+    expect region.book(region.nina, region.north, [13]) fails e
+      and e.message == "Coast already has April 13."
+    region.book(region.nina, region.north, [11])  // This changes nothing.
+    region.book(region.nina, region.north, [7, 8])
+    region.book(region.nina, region.north, [7, 8, 9])
+    wait(10s)
+
+    // Each of these would raise Coast's charge, and so send it mail.
+    reading_history = Server.outings.history(region.canyon)
+    (outing, history, since) = (region.outing(), region.carl.send(reading_history), checkpoint())
+    for _ in 0..2 {
+      nina = signed_in("nina")
+      expect region.book(nina, region.north, [7]) fails e and e.message == at_the_limit
+      expect region.give_up(nina, region.north) fails e and e.message == at_the_limit
+      region.book(nina, region.north, [7, 8, 9])  // A save that changes nothing isn't refused.
+      wait(10s)
+      kill()
+      start([])
+    }
+
+    expect region.outing() == outing and region.carl.send(reading_history) == history
+    expect since.outgoing_calls("MAIL").is_empty()
+
+    region.book(colleague, region.north, [14])
+    region.book(region.manager, region.north, [15])
+    skip_to(march(3))
+    region.book(signed_in("nina"), region.north, [16])
+  })
+}
+
+test "reserving, changing bridges and withdrawing each count, over all outings" with scenarios {
+  play(() => {
+    region = set_up_region()
+    later_plan = Plan { ..canyon_plan(), leaves: april(19), returns: april(30) }
+    later = region.manager.send(Server.planning.post(later_plan))
+    make_changes(region, 97)
+    region.give_up(region.nina, region.north)
+    joining = Server.bookings.reserve(later, region.north, canyon_travel(), first_request([21]))
+    joined = region.nina.send(joining)
+    naming = Edit.of(joined, Request { ..joined, work: "Dry Fork" })
+    named = region.nina.send(Server.bookings.reserve(later, region.north, canyon_travel(), naming))
+
+    renaming = Server.bookings.reserve(later, region.north, canyon_travel(), Edit.of(named, joined))
+    expect region.nina.send(renaming) fails e and e.message == at_the_limit
+    expect region.book(region.nina, region.north, [7]) fails e and e.message == at_the_limit
+  })
+}
+
+test "a manager has no limit" with scenarios {
+  play(() => {
+    region = set_up_region()
+    make_changes(Region { ..region, nina: region.manager }, 101)
+    region.give_up(region.manager, region.north)
+  })
+}
+
+test "the count runs from midnight to midnight in the region, even when its clocks change"
+    with scenarios {
+  play(() => {
+    var region = set_up_region()
+    kill()
+    start(["TIME_ZONE=America/Denver"])
+    midnight = march(14).start_of_day() + 7h  // Summer time begins, so this day has 23 hours.
+    move_clock(midnight - 1m - Clock.now())
+    region = region.signed_in_again()
+    region.book(region.nina, region.north, [7])
+    move_clock(1m)
+    make_changes(region, 100)
+    move_clock(midnight + 23h - 1m - Clock.now())
+    nina = signed_in("nina")
+    expect region.book(nina, region.north, [7]) fails e and e.message == at_the_limit
+    move_clock(1m)
+    region.book(nina, region.north, [7])
+  })
+}
+
+test "of two changes at once that would each be the 100th, one is refused" with scenarios {
+  play(() => {
+    region = set_up_region()
+    later_plan = Plan { ..canyon_plan(), leaves: april(19), returns: april(30) }
+    later = region.manager.send(Server.planning.post(later_plan))
+    make_changes(region, 99)
+    joining = Server.bookings.reserve(later, region.north, canyon_travel(), first_request([21]))
+    withdrawing = Server.bookings.withdraw(region.canyon, Seen.of(region.outing().bookings[0]))
+    simulate(only: [], () => {
+      (one, other) =
+        tasks.all(() => region.nina.post_call(joining), () => region.nina.post_call(withdrawing))
+      expect (one.status() < 300) != (other.status() < 300)
+      expect one.contains("Try again tomorrow") or other.contains("Try again tomorrow")
+    })
+  })
+}
+
+test "the screen says why a 101st change is refused, and a resent change counts once"
+    with scenarios, test_tabs {
+  play(() => {
+    region = set_up_region()
+    make_changes(region, 98)
+    tab = region.nina.open_tab("/outings/{region.canyon}")
+    tab.set_network(:lost_reply(1))
+    for day in ["Apr 7", "Apr 8"] {
+      tab.click(day)
+      tab.click("Save changes")
+      wait(20s)
+    }
+
+    expect tab.count(css(".form-error")) == 0
+    tab.click("Withdraw")
+    tab.click("Withdraw it")
+    expect tab.has_text(css("body"), at_the_limit)
+    tab.reload()
+    tab.click("Apr 9")
+    tab.click("Save changes")
+    expect tab.has_text(css("form"), at_the_limit)
+    expect region.outing().bookings[0].days == [april(7), april(8), april(11)]
+  })
+}
