@@ -5,6 +5,7 @@ import server/backend { Tx }
 import server/jobs
 import server/mail
 import ../share/outing { Booking, Outing }
+import ./districts { District }
 import ./mail_settings { Mailer }
 import ./state { State, database }
 import ./wording
@@ -23,7 +24,10 @@ Notices is jobs.Queue {
 pub fn queue(db: State, edit tx: Tx, outing_id: Str, was: Outing, now: Outing) {
   for engineer in db.engineers.all() {
     booking = was.booking_of(engineer.value()) else continue
-    (subject, text) = news_for(booking, was, now) else continue
+    (subject, news) = news_for(booking, was, now) else continue
+
+    // This may be the only mail about the outing that arrives, so it has to be enough by itself.
+    text = "{news}\n\n{summary_for(districts.get(db, booking.district_id), now)}"
 
     // Jobs are retried in any order, so older news that's still waiting could have the last word.
     owner: Text = "{outing_id}/{engineer.key()}"
@@ -37,8 +41,10 @@ fn news_for(booking: Booking, was: Outing, now: Outing) -> (Text, Text)? {
   title = "The outing to {now.plan.area} on {wording.day(now.plan.leaves)}"
   (old_cost, cost) = (was.cost_to(booking.district_id), now.cost_to(booking.district_id))
   match now.status {
-    :canceled =>
-      ("{title} is canceled", "Your district won't have the truck then, and isn't charged.")
+    :canceled => (
+      "{title} is canceled",
+      "The outing is canceled, so your district won't have the truck on {wording.days(booking.days)}.",
+    )
     :closed(_) =>
       ("{title} is closed", "Your district's charge is fixed at {cost.with_unit()}, with travel.")
     :open if cost > old_cost and now.bookings.has(booking) => (
@@ -47,6 +53,16 @@ fn news_for(booking: Booking, was: Outing, now: Outing) -> (Text, Text)? {
     )
     :open => none
   }
+}
+
+fn summary_for(district: District, outing: Outing) -> Text {
+  heading = "{outing.plan.area}, {wording.span(outing.plan.leaves, outing.plan.returns)}"
+  if outing.booking_of(district.id) is some(booking) and outing.status is not :canceled {
+    (days, cost) = (wording.days(booking.days), outing.cost_to(district.id).with_unit())
+    return "{heading}\n{district.name} has {days}, for a charge of {cost} with travel."
+  }
+
+  "{heading}\n{district.name} has no days there, and isn't charged."
 }
 
 // Sends the notices until the server stops. account_mail.stet logs what's wrong with the settings.

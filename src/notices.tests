@@ -2,11 +2,50 @@ import server/scenarios { Checkpoint, checkpoint, kill, last_as_reply, set_peer,
 import ./main { play }
 import ./people { invited }
 import ./planning { seen_by }
-import ./region { Region, set_up_region }
+import ./region { Region, set_up_region, set_up_shared_outing }
 
 // Gives the first line of each mail to them.
 fn mail_to(name: Str, since: Checkpoint) -> List<Text> {
   since.outgoing_calls("MAIL {name}@example.com").map(call => Text(call.body.lines()[0]))
+}
+
+// Gives each mail's subject and lines, apart from blank ones and the link.
+fn whole_mail_to(name: Str, since: Checkpoint) -> List<List<Text>> {
+  since.outgoing_calls("MAIL {name}@example.com").map(call => {
+    lines = call.body.lines().filter(it => not it.is_blank() and not it.starts_with("https://"))
+    [call.header("subject")] + lines.map(line => Text(line))
+  })
+}
+
+test "the mail on a rise, a closing or a canceling says how the district stands" with scenarios {
+  play(() => {
+    region = set_up_shared_outing()
+    since = checkpoint()
+    region.give_up(region.nina, region.north)
+    wait(10s)
+    is_canceled = each(false, true)
+    if is_canceled { region.cancel() } else { region.close(region.manager) }
+    wait(10s)
+    rise: List<Text> = [
+      "The outing to Salt Canyon on April 5 now costs you more",
+      "Another district's days have changed, so your charge has gone from 2 to 5 days.",
+      "Salt Canyon, April 5 to 18, 2027",
+      "Coast has April 13, for a charge of 5 days with travel.",
+    ]
+    closing: List<Text> = [
+      "The outing to Salt Canyon on April 5 is closed",
+      "Your district's charge is fixed at 5 days, with travel.",
+      "Salt Canyon, April 5 to 18, 2027",
+      "Coast has April 13, for a charge of 5 days with travel.",
+    ]
+    canceling: List<Text> = [
+      "The outing to Salt Canyon on April 5 is canceled",
+      "The outing is canceled, so your district won't have the truck on April 13.",
+      "Salt Canyon, April 5 to 18, 2027",
+      "Coast has no days there, and isn't charged.",
+    ]
+    expect whole_mail_to("carl", since) == [rise, if is_canceled { canceling } else { closing }]
+  })
 }
 
 test "districts hear when a withdrawal raises their charge, and when it's fixed" with scenarios {
@@ -61,7 +100,8 @@ test "news of a cancellation outlasts a mail outage and a crash" with scenarios 
     since = checkpoint()
     start([])
     wait(2m)
-    expect mail_to("carl", since) == ["Your district won't have the truck then, and isn't charged."]
+    expect mail_to("carl", since)
+      == ["The outing is canceled, so your district won't have the truck on April 10."]
     expect last_as_reply(since.outgoing_calls("MAIL carl"))
       .contains("https://app.example/outings/{region.canyon}")
   })
@@ -127,7 +167,7 @@ fn play_turns(region: Region, turns: [Turn], ending: Ending) -> List<Text> {
     :canceled => {
       seen = seen_by(region.manager, region.canyon)
       region.manager.send(Server.planning.cancel(region.canyon, seen))
-      news.push("Your district won't have the truck then, and isn't charged.")
+      news.push("The outing is canceled, so your district won't have the truck on April 16.")
     }
   }
 
