@@ -81,6 +81,10 @@ pub fn Outing.booking_of(self, district_id: Str) -> read Booking? {
   @bookings.first_where(booking => booking.district_id == district_id)
 }
 
+pub fn Outing.days_of(self, district_id: Str) -> List<Date> {
+  @booking_of(district_id)?.days else []
+}
+
 pub fn Outing.booking_on(self, day: Date) -> read Booking? {
   @bookings.first_where(booking => booking.days.has(day))
 }

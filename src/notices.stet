@@ -1,10 +1,13 @@
-// Mail that tells a district's engineers when someone else has changed what an outing costs them.
+// Mail that tells a district's engineers when someone else has changed their plans or their charge.
 import json { Json }
 import smtp
-import server/backend { Tx }
+import time { Date }
+import server/backend { Tx, User }
 import server/jobs
 import server/mail
-import ../share/outing { Booking, Outing }
+import ../share/outing { Outing }
+import ../share/plan { Plan }
+import ./access
 import ./districts { District }
 import ./mail_settings { Mailer }
 import ./state { State, database }
@@ -20,14 +23,17 @@ Notices is jobs.Queue {
   Value = Notice
 }
 
-// Call this in the change that turns `was` into `now`, so that a crash can't lose the mail.
-pub fn queue(db: State, edit tx: Tx, outing_id: Str, was: Outing, now: Outing) {
+// Call this in the change by which `user` turns `was` into `now`, so that a crash can't lose the
+// mail.
+pub fn queue(db: State, edit tx: Tx, user: User, outing_id: Str, was: Outing, now: Outing) {
   for engineer in db.engineers.all() {
-    booking = was.booking_of(engineer.value()) else continue
-    (subject, news) = news_for(booking, was, now) else continue
+    news = news_for(engineer.value(), was, now, access.is_manager(user)) else continue
+    district = districts.get(db, engineer.value())
+    (outcome, what_happened) = words_for(news, district.id, was, now)
+    subject = "The outing to {now.plan.area} on {wording.day(now.plan.leaves)} {outcome}"
 
     // This may be the only mail about the outing that arrives, so it has to be enough by itself.
-    text = "{news}\n\n{summary_for(districts.get(db, booking.district_id), now)}"
+    text = "{what_happened}\n\n{summary_for(district, now)}"
 
     // Jobs are retried in any order, so older news that's still waiting could have the last word.
     owner: Text = "{outing_id}/{engineer.key()}"
@@ -36,33 +42,66 @@ pub fn queue(db: State, edit tx: Tx, outing_id: Str, was: Outing, now: Outing) {
   }
 }
 
-// Returns a subject and a text, or none if there's nothing that the district needs to hear.
-fn news_for(booking: Booking, was: Outing, now: Outing) -> (Text, Text)? {
-  title = "The outing to {now.plan.area} on {wording.day(now.plan.leaves)}"
-  (old_cost, cost) = (was.cost_to(booking.district_id), now.cost_to(booking.district_id))
+type News = days_entered | days_changed | days_taken_off | moved | rise | closed | canceled
+
+// Returns none if there's nothing that the district needs to hear.
+fn news_for(district_id: Str, was: Outing, now: Outing, is_by_manager: Bool) -> News? {
+  (old_days, days) = (was.days_of(district_id), now.days_of(district_id))
+  if days != old_days {
+    if not is_by_manager { return none }  // It was the district's own change.
+    if old_days.is_empty() { return :days_entered }
+    return if days.is_empty() { :days_taken_off } else { :days_changed }
+  }
+
+  if days.is_empty() { return none }
   match now.status {
-    :canceled => (
-      "{title} is canceled",
-      "The outing is canceled, so your district won't have the truck on {wording.days(booking.days)}.",
-    )
-    :closed(_) =>
-      ("{title} is closed", "Your district's charge is fixed at {cost.with_unit()}, with travel.")
-    :open if cost > old_cost and now.bookings.has(booking) => (
-      "{title} now costs you more",
-      "Another district's days have changed, so your charge has gone from {old_cost} to {cost.with_unit()}.",
-    )
+    :canceled => :canceled
+    :closed(_) => :closed
+    :open if place_and_dates(now.plan) != place_and_dates(was.plan) => :moved
+    :open if now.cost_to(district_id) > was.cost_to(district_id) => :rise
     :open => none
   }
 }
 
+fn place_and_dates(plan: Plan) -> (Text, Date, Date) { (plan.area, plan.leaves, plan.returns) }
+
+// Returns the end of the subject, and the first line.
+fn words_for(news: News, district_id: Str, was: Outing, now: Outing) -> (Text, Text) {
+  (old_cost, cost) = (was.cost_to(district_id), now.cost_to(district_id))
+  match news {
+    :days_entered =>
+      ("now has days for you", "The fleet manager has entered days for your district.")
+    :days_changed =>
+      ("has other days for you", "The fleet manager has changed your district's days.")
+    :days_taken_off =>
+      ("no longer has days for you", "The fleet manager has taken off your district's days.")
+    :moved => (
+      "has changed",
+      "The fleet manager has changed the outing. It used to be {heading_of(was.plan)}.",
+    )
+    :rise => (
+      "now costs you more",
+      "Another district's days have changed, so your charge has gone from {old_cost} to {cost.with_unit()}.",
+    )
+    :closed => ("is closed", "Your district's charge is fixed at {cost.with_unit()}, with travel.")
+    :canceled => (
+      "is canceled",
+      "The outing is canceled, so your district won't have the truck on {wording.days(was.days_of(district_id))}.",
+    )
+  }
+}
+
+fn heading_of(plan: Plan) -> Text { "{plan.area}, {wording.span(plan.leaves, plan.returns)}" }
+
 fn summary_for(district: District, outing: Outing) -> Text {
-  heading = "{outing.plan.area}, {wording.span(outing.plan.leaves, outing.plan.returns)}"
-  if outing.booking_of(district.id) is some(booking) and outing.status is not :canceled {
-    (days, cost) = (wording.days(booking.days), outing.cost_to(district.id).with_unit())
-    return "{heading}\n{district.name} has {days}, for a charge of {cost} with travel."
+  (days, cost) = (outing.days_of(district.id), outing.cost_to(district.id))
+  standing = if days.is_empty() or outing.status is :canceled {
+    "no days there, and isn't charged"
+  } else {
+    "{wording.days(days)}, for a charge of {cost.with_unit()} with travel"
   }
 
-  "{heading}\n{district.name} has no days there, and isn't charged."
+  "{heading_of(outing.plan)}\n{district.name} has {standing}."
 }
 
 // Sends the notices until the server stops. account_mail.stet logs what's wrong with the settings.

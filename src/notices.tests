@@ -1,4 +1,7 @@
+import calls { Edit }
 import server/scenarios { Checkpoint, checkpoint, kill, last_as_reply, set_peer, start, wait }
+import ../share/outing { april, canyon_plan }
+import ./bookings { Request, canyon_travel }
 import ./main { play }
 import ./people { invited }
 import ./planning { seen_by }
@@ -124,6 +127,141 @@ test "mail that was held up doesn't contradict the news that an outing is closed
     expect mail_to("carl", since) == ["Your district's charge is fixed at 2 days, with travel."]
   })
 }
+
+// ## A manager's changes
+
+const north_was_moved: List<Text> = [
+  "The outing to Salt Canyon on April 5 has other days for you",
+  "The fleet manager has changed your district's days.",
+  "Salt Canyon, April 5 to 18, 2027",
+  "North has April 14, 15 and 16, for a charge of 6 days with travel.",
+]
+
+test "each of a district's engineers hears when a manager moves its days, but not when it does"
+    with scenarios {
+  play(() => {
+    region = set_up_shared_outing()
+    _ = invited("noor", :engineer(region.north))
+    (since, is_by_manager) = (checkpoint(), each(true, false))
+    region.book(if is_by_manager { region.manager } else { region.nina }, region.north, [
+      14, 15, 16,
+    ])
+    wait(10s)
+    if is_by_manager {
+      for name in ["nina", "noor"] { expect whole_mail_to(name, since) == [north_was_moved] }
+    }
+
+    expect since.outgoing_calls("MAIL").size == if is_by_manager { 2 } else { 0 }
+  })
+}
+
+test "a district hears when a manager takes off its days, or enters some" with scenarios {
+  play(() => {
+    region = set_up_shared_outing()
+    since = checkpoint()
+    region.give_up(region.manager, region.north)
+    wait(10s)
+    region.book(region.manager, region.hills, [16])
+    wait(10s)
+    expect whole_mail_to("nina", since) == [
+      [
+        "The outing to Salt Canyon on April 5 no longer has days for you",
+        "The fleet manager has taken off your district's days.",
+        "Salt Canyon, April 5 to 18, 2027",
+        "North has no days there, and isn't charged.",
+      ],
+    ]
+    expect whole_mail_to("carl", since).map(mail => copy mail[3])
+      == ["Coast has April 13, for a charge of 5 days with travel."]
+    expect whole_mail_to("hana", since) == [
+      [
+        "The outing to Salt Canyon on April 5 now has days for you",
+        "The fleet manager has entered days for your district.",
+        "Salt Canyon, April 5 to 18, 2027",
+        "Hills has April 16, for a charge of 3 days with travel.",
+      ],
+    ]
+  })
+}
+
+test "districts hear of a new area or dates, but not of a note or bridges" with scenarios {
+  play(() => {
+    region = set_up_shared_outing()
+    since = checkpoint()
+    noted = Plan { ..canyon_plan(), note: "Bring water." }
+    region.revise(noted)
+    held = bookings.request_in(region.outing(), region.north)
+    naming = Edit.of(held, Request { ..held, work: "Dry Fork" })
+    _ = region.manager.send(
+      Server.bookings.reserve(region.canyon, region.north, canyon_travel(), naming)
+    )
+    wait(10s)
+    expect since.outgoing_calls("MAIL").is_empty()
+
+    region.revise(Plan { ..noted, area: "Lava Beds", returns: april(19) })
+    wait(10s)
+    news: List<Text> = [
+      "The outing to Lava Beds on April 5 has changed",
+      "The fleet manager has changed the outing. It used to be Salt Canyon, April 5 to 18, 2027.",
+      "Lava Beds, April 5 to 19, 2027",
+    ]
+    expect whole_mail_to("nina", since)
+      == [news + ["North has April 7, 8 and 9, for a charge of 6 days with travel."]]
+    expect whole_mail_to("carl", since)
+      == [news + ["Coast has April 13, for a charge of 2 days with travel."]]
+    expect mail_to("hana", since).is_empty()
+  })
+}
+
+test "a new area, day of leaving or day of returning is each news by itself" with scenarios {
+  play(() => {
+    (region, plan) = (set_up_shared_outing(), canyon_plan())
+    (changed, heading) = each(
+      (Plan { ..plan, area: "Lava Beds" }, "Lava Beds, April 5 to 18, 2027"),
+      (Plan { ..plan, leaves: april(4) }, "Salt Canyon, April 4 to 18, 2027"),
+      (Plan { ..plan, returns: april(17) }, "Salt Canyon, April 5 to 17, 2027"),
+    )
+    since = checkpoint()
+    region.revise(changed)
+    wait(10s)
+    expect whole_mail_to("carl", since).map(mail => copy mail[2]) == [Text(heading)]
+  })
+}
+
+test "news that replaces a manager's move still gives the new days, after a restart"
+    with scenarios {
+  play(() => {
+    region = set_up_shared_outing()
+    set_peer("smtp", :down)
+    since = checkpoint()
+    region.book(region.manager, region.north, [14, 15, 16])
+    region.give_up(region.carl, region.coast)
+    wait(5s)
+    kill()
+    start([])
+    set_peer("smtp", :ok)
+    wait(2m)
+    expect whole_mail_to("nina", since).map(mail => copy mail[3])
+      == ["North has April 14, 15 and 16, for a charge of 7 days with travel."]
+  })
+}
+
+test "a change that isn't news to a district leaves its waiting mail alone" with scenarios {
+  play(() => {
+    region = set_up_shared_outing()
+    set_peer("smtp", :down)
+    since = checkpoint()
+    region.book(region.manager, region.north, [14, 15, 16])
+    region.give_up(region.nina, region.north)
+    region.cancel()
+    wait(5s)
+    set_peer("smtp", :ok)
+    wait(2m)
+    expect whole_mail_to("nina", since) == [north_was_moved]
+  })
+}
+
+// ## Mail that's held up at random
 
 // Coast has one day, and each of North's changes moves its charge. With no days, North withdraws.
 type DayCount = Int where 0 <= it <= 4

@@ -22,7 +22,7 @@ export mutation post(_: Staff, edit db: State, edit tx: Tx, plan: Plan) -> Text 
 }
 
 export mutation revise(
-  _: Staff,
+  staff: Staff,
   edit db: State,
   edit tx: Tx,
   id: Text,
@@ -35,9 +35,11 @@ export mutation revise(
   if plan.leaves != outing.plan.leaves { check_not_past(db, tx.now, plan) }
   check_truck_is_free(db, id, plan)
   check_suits_bookings(db, outing, plan)
-  db.outings.put(id, Outing { ..outing, plan })
+  revised = Outing { ..outing, plan }
+  db.outings.put(id, revised)
   db.record(edit tx, id, :edited(was: outing.plan, now: plan))
   proof exact.totals_follow(old db, db, id)
+  notices.queue(db, edit tx, User.of_staff(staff), id, outing, revised)
   plan
 }
 
@@ -65,10 +67,10 @@ export mutation close(staff: Staff, edit db: State, edit tx: Tx, id: Text, seen:
     exact.fixed(db, booking.district_id, year) <= exact.allowed(db, booking.district_id, year)
   }
 
-  notices.queue(db, edit tx, id, outing, closed)
+  notices.queue(db, edit tx, User.of_staff(staff), id, outing, closed)
 }
 
-export mutation cancel(_: Staff, edit db: State, edit tx: Tx, id: Text, seen: Seen<Terms>) {
+export mutation cancel(staff: Staff, edit db: State, edit tx: Tx, id: Text, seen: Seen<Terms>) {
   outing = access.open_outing(db, id)
   seen.check_unchanged(outing.terms())
   if outing.cancel_refusal(db.today(tx.now)) is some(reason) { fail calls.invalid(reason) }
@@ -76,7 +78,7 @@ export mutation cancel(_: Staff, edit db: State, edit tx: Tx, id: Text, seen: Se
   db.outings.put(id, canceled)
   db.record(edit tx, id, :canceled)
   proof exact.totals_follow(old db, db, id)
-  notices.queue(db, edit tx, id, outing, canceled)
+  notices.queue(db, edit tx, User.of_staff(staff), id, outing, canceled)
 }
 
 fn check_not_past(db: State, now: Moment, plan: Plan) {

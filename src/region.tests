@@ -127,6 +127,10 @@ pub fn Region.close(self, client: TestClient) {
   client.send(Server.planning.close(@canyon, Seen.of(@outing().terms())))
 }
 
+pub fn Region.revise(self, plan: Plan) {
+  _ = @manager.send(Server.planning.revise(@canyon, Edit.of(@outing().plan, plan)))
+}
+
 pub fn Region.cancel(self) {
   @manager.send(Server.planning.cancel(@canyon, Seen.of(@outing().terms())))
 }
