@@ -108,8 +108,9 @@ fn summary_for(district: District, outing: Outing) -> Text {
 pub fn send_all() {
   (mailer, site_url) = (mail_settings.mailer(), mail_settings.site_url()) catch _ { return }
 
-  // News waits for any older mail that's on its way to the same person about the same outing.
-  options = jobs.Options { max_concurrent_per_owner: 1 }
+  // News waits for any older mail that's on its way to the same person about the same outing. It's
+  // never given up, since an outage can be long, and a relay may refuse mail only for a while.
+  options = jobs.Options { max_concurrent_per_owner: 1, give_up: :not_ever }
   Notices {}.run_calls(database, :one_peer, job => send(mailer, site_url, job), options)
 }
 

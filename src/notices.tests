@@ -261,6 +261,31 @@ test "a change that isn't news to a district leaves its waiting mail alone" with
   })
 }
 
+test "a district hears of a manager's change after mail has failed for weeks" with scenarios {
+  play(() => {
+    region = set_up_shared_outing()
+    set_peer("smtp", each(:down, :status(550)))
+    region.book(region.manager, region.north, [14, 15, 16])
+    wait(24h * 14)
+    since = checkpoint()
+    set_peer("smtp", :ok)
+    wait(1h)
+    expect whole_mail_to("nina", since) == [north_was_moved]
+  })
+}
+
+test "a district hears of a new area whose name a mail's subject can't hold" with scenarios {
+  play(() => {
+    region = set_up_shared_outing()
+    since = checkpoint()
+    odd = each("\t", "\n", "\r", "\u{0}", "\u{7f}")
+    region.revise(Plan { ..canyon_plan(), area: "Cañón{odd}Rojo" })
+    wait(10s)
+    expect whole_mail_to("nina", since).map(mail => copy mail[0])
+      == ["The outing to Cañón Rojo on April 5 has changed"]
+  })
+}
+
 // ## Mail that's held up at random
 
 // Coast has one day, and each of North's changes moves its charge. With no days, North withdraws.
