@@ -15,8 +15,12 @@ pub fn is_manager(user: User) -> Bool { roles.with_rank(user.role) is :manager }
 
 // ## Districts
 
+pub fn works_for(db: State, user_id: Str, district_id: Str) -> Bool {
+  db.engineers.get(user_id) == district_id
+}
+
 pub fn acts_for(db: State, user: User, district_id: Str) -> Bool {
-  is_manager(user) or db.engineers.get(user.id) == district_id
+  is_manager(user) or works_for(db, user.id, district_id)
 }
 
 // Apart from the rules, this is the only code that can look inside a saved allowance.

@@ -1,13 +1,14 @@
 // Each district's yearly allowance, and what has been charged to it.
 import calls { Edit }
 import time { Year }
-import server/backend { Now, Staff, User }
+import server/backend { Now, Staff, Tx, User }
 import server/private_rows { Private }
 import ../share/half_days
 import ../share/ledger { Allowance, Balance }
 import ./access
 import ./districts { District }
 import ./exact
+import ./notices
 import ./roles { Role }
 import ./state { State }
 
@@ -85,6 +86,7 @@ export query overruns(user: User, db: State) -> List<Standing> {
 export mutation set(
   staff: Staff,
   edit db: State,
+  edit tx: Tx,
   district_id: Text,
   year: Year,
   change: Edit<Allowance>,
@@ -102,5 +104,10 @@ export mutation set(
   }
 
   db.allowances.put((district_id, year), Private(district_id, allowance))
+  new_balance = Balance { ..balance, allowance: half_days.of_days(allowance) }
+  if allowance < saved and new_balance.left() < 0 {
+    notices.queue_cut(db, edit tx, district, year, new_balance)
+  }
+
   allowance
 }

@@ -1,10 +1,12 @@
-// Mail that tells a district's engineers when someone else has changed their plans or their charge.
+// Mail that tells a district's engineers when someone else has changed their plans, their
+// charge or their allowance.
 import json { Json }
 import smtp
 import time { Date }
 import server/backend { Tx, User }
 import server/jobs
 import server/mail
+import ../share/ledger { Balance }
 import ../share/outing { Outing }
 import ../share/plan { Plan }
 import ./access
@@ -12,6 +14,8 @@ import ./districts { District }
 import ./mail_settings { Mailer }
 import ./state { State, database }
 import ./wording
+
+// ## An outing
 
 data Notice { user_id: Text, outing_id: Text, subject: Text, text: Text }
 Notice is Json { is_saved = true }
@@ -104,33 +108,86 @@ fn summary_for(district: District, outing: Outing) -> Text {
   "{heading_of(outing.plan)}\n{district.name} has {standing}."
 }
 
-// Sends the notices until the server stops. account_mail.stet logs what's wrong with the settings.
-pub fn send_all() {
-  (mailer, site_url) = (mail_settings.mailer(), mail_settings.site_url()) catch _ { return }
+// ## An allowance
 
-  // News waits for any older mail that's on its way to the same person about the same outing. It's
-  // never given up, since an outage can be long, and a relay may refuse mail only for a while.
-  options = jobs.Options { max_concurrent_per_owner: 1, give_up: :not_ever }
-  Notices {}.run_calls(database, :one_peer, job => send(mailer, site_url, job), options)
+// These have a queue of their own, so that news of an outing never replaces one.
+data Cut { user_id: Text, district_id: Text, year: Int, subject: Text, text: Text }
+Cut is Json { is_saved = true }
+
+data Cuts {}
+
+Cuts is jobs.Queue {
+  name = "allowance_cuts"
+  Value = Cut
+}
+
+// Call this in the change that lowers an allowance below the year's charges. `balance` is the new
+// one.
+pub fn queue_cut(db: State, edit tx: Tx, district: District, year: Int, balance: Balance) {
+  subject = "{district.name} is over its allowance for {year}"
+  (charges, excess) = (balance.fixed + balance.reserved, -balance.left())
+  text = "The fleet manager has lowered {district.name}'s allowance for {year} to {balance.allowance.with_unit()}. "
+    + "Its charges come to {charges.with_unit()}, in open and closed outings, so it's {excess.with_unit()} over."
+  for engineer in db.engineers.all() {
+    if engineer.value() != district.id { continue }
+    owner: Text = "{district.id}/{year}/{engineer.key()}"
+    Cuts {}.remove_for(edit tx, owner)
+    Cuts {}.add(edit tx, owner, Cut {
+      user_id: engineer.key(),
+      district_id: district.id,
+      year,
+      subject,
+      text,
+    })
+  }
+}
+
+// ## Sending
+
+// News waits for any older mail that's on its way to the same person about the same thing. It's
+// never given up, since an outage can be long, and a relay may refuse mail only for a while.
+const options = jobs.Options { max_concurrent_per_owner: 1, give_up: :not_ever }
+
+// These two run until the server stops. account_mail.stet logs what's wrong with the settings.
+pub fn send_outing_news() {
+  (mailer, site_url) = (mail_settings.mailer(), mail_settings.site_url()) catch _ { return }
+  Notices {}.run_calls(database, :one_peer, job => {
+    Notice { user_id, outing_id, subject, text } = job.value
+    send(mailer, job.idempotency_key, user_id, subject, text, "{site_url}/outings/{outing_id}")
+  }, options)
+}
+
+pub fn send_cuts() {
+  (mailer, site_url) = (mail_settings.mailer(), mail_settings.site_url()) catch _ { return }
+  Cuts {}.run_calls(database, :one_peer, job => {
+    Cut { user_id, district_id, year, subject, text } = job.value
+
+    // An allowance is private, and they may have left the district while this was waiting.
+    if not access.works_for(database.state(), user_id, district_id) { return }
+    send(
+      mailer,
+      job.idempotency_key,
+      user_id,
+      subject,
+      text,
+      "{site_url}/districts/{district_id}?year={year}",
+    )
+  }, options)
 }
 
 // If this fails, it's called again later.
-fn send(mailer: Mailer, site_url: Href, job: jobs.Job<Notice>) {
-  notice = job.value
-  member = database.members().get(notice.user_id) else return
+fn send(mailer: Mailer, key: Str, user_id: Str, subject: Str, text: Str, link: Href) {
+  member = database.members().get(user_id) else return
 
   // An address isn't known to be someone's until they've accepted their invitation.
   if member.disabled or member.invited { return }
   address = smtp.Address.parse_international(member.name) else return
-  link: Href = "{site_url}/outings/{notice.outing_id}"
   message = smtp.Mail {
     sender: smtp.Mailbox { name: "Bridge Truck", address: mailer.sender },
     to: [smtp.Mailbox { name: "", address }],
-    subject: notice.subject,
-    text: "{notice.text}\n\n{link}\n",
+    subject,
+    text: "{text}\n\n{link}\n",
   }
 
-  with mail.Transport = mailer.relay {
-    jobs.require_sent(mail.try_send(job.idempotency_key, message))
-  }
+  with mail.Transport = mailer.relay { jobs.require_sent(mail.try_send(key, message)) }
 }

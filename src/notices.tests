@@ -1,11 +1,12 @@
 import calls { Edit }
 import server/scenarios { Checkpoint, checkpoint, kill, last_as_reply, set_peer, start, wait }
-import ../share/outing { april, canyon_plan }
+import ../share/ledger { Allowance }
+import ../share/outing { april, canyon_plan, date }
 import ./bookings { Request, canyon_travel }
 import ./main { play }
 import ./people { invited }
 import ./planning { seen_by }
-import ./region { Region, set_up_region, set_up_shared_outing }
+import ./region { Region, set_up_region, set_up_season, set_up_shared_outing }
 
 // Gives the first line of each mail to them.
 fn mail_to(name: Str, since: Checkpoint) -> List<Text> {
@@ -283,6 +284,92 @@ test "a district hears of a new area whose name a mail's subject can't hold" wit
     wait(10s)
     expect whole_mail_to("nina", since).map(mail => copy mail[0])
       == ["The outing to Cañón Rojo on April 5 has changed"]
+  })
+}
+
+// ## An allowance that's lowered
+
+const north_is_a_day_over: List<Text> = [
+  "North is over its allowance for 2027",
+  "The fleet manager has lowered North's allowance for 2027 to 5 days. Its charges come to 6 days, in open and closed outings, so it's 1 day over.",
+]
+
+test "a district hears of a cut below its charges, whatever news of an outing follows"
+    with scenarios {
+  play(() => {
+    region = set_up_shared_outing()
+    since = checkpoint()
+    region.allow(region.north, 6)
+    wait(10s)
+    expect since.outgoing_calls("MAIL").is_empty()
+
+    set_peer("smtp", :down)
+    region.allow(region.north, 5)
+    region.book(region.manager, region.north, [14, 15, 16])
+    wait(each(5s, 24h * 14))
+    kill()
+    start([])
+    set_peer("smtp", :ok)
+    wait(1h)
+    expect whole_mail_to("nina", since).sorted() == [north_is_a_day_over, north_was_moved]
+    expect since.outgoing_calls("MAIL").size == 2
+    expect since.outgoing_calls("MAIL nina@example.com")
+      .any(call => call.body.contains("https://app.example/districts/{region.north}?year=2027"))
+  })
+}
+
+test "a cut counts open and closed outings together, and only a cut sends mail" with scenarios {
+  play(() => {
+    region = set_up_season()
+    region.book(region.carl, region.coast, [13, 14, 15, 16])
+    wait(10s)
+    since = checkpoint()
+    for days in [Allowance(3), 3, 4] {
+      region.allow(region.coast, days)
+      wait(10s)
+    }
+
+    expect mail_to("carl", since) == [
+      "The fleet manager has lowered Coast's allowance for 2027 to 3 days. Its charges come to 7½ days, in open and closed outings, so it's 4½ days over.",
+    ]
+  })
+}
+
+test "a cut replaces only a waiting one for the same year" with scenarios {
+  play(() => {
+    region = set_up_shared_outing()
+    region.allow(region.north, 9, year: 2028)
+    next_year = region.post("Pine Gap", date("2028-01-10"), date("2028-01-11"))
+    region.enter(next_year, region.north, [date("2028-01-10")])
+    wait(10s)
+    since = checkpoint()
+    set_peer("smtp", :down)
+    region.allow(region.north, 5)
+    region.allow(region.north, 0, year: 2028)
+    region.allow(region.north, 4)
+    wait(5s)
+    set_peer("smtp", :ok)
+    wait(2m)
+    expect mail_to("nina", since).sorted() == [
+      "The fleet manager has lowered North's allowance for 2027 to 4 days. Its charges come to 6 days, in open and closed outings, so it's 2 days over.",
+      "The fleet manager has lowered North's allowance for 2028 to 0 days. Its charges come to 1 day, in open and closed outings, so it's 1 day over.",
+    ]
+  })
+}
+
+test "an engineer who has left a district isn't sent its allowance" with scenarios {
+  play(() => {
+    region = set_up_shared_outing()
+    (_, mover_id) = invited("noor", :engineer(region.north))
+    since = checkpoint()
+    set_peer("smtp", :down)
+    region.allow(region.north, 5)
+    region.manager.send(Server.people.set_job(mover_id, :engineer(region.coast)))
+    wait(5s)
+    set_peer("smtp", :ok)
+    wait(1h)
+    expect whole_mail_to("nina", since) == [north_is_a_day_over]
+    expect since.places_reached("North's allowance") == [:mail("nina@example.com")]
   })
 }
 

@@ -87,7 +87,7 @@ pub fn set_up_season() -> Region {
 
 pub fn march(day: Int) -> Date { date("2027-03-{day.zero_pad(2)}") }
 
-fn Region.post(
+pub fn Region.post(
   self,
   area: Area,
   leaves: Date,
@@ -99,7 +99,7 @@ fn Region.post(
 }
 
 // The manager enters a district's first days in an outing.
-fn Region.enter(self, id: Str, district_id: Str, days: List<Date>) {
+pub fn Region.enter(self, id: Str, district_id: Str, days: List<Date>) {
   change = Edit.of(Request { days: [], work: "" }, Request { days, work: "" })
   travel = Seen.of(@manager.send(Server.outings.get(id)).plan.travel())
   _ = @manager.send(Server.bookings.reserve(id, district_id, travel, change))
@@ -125,6 +125,11 @@ pub fn Region.give_up(self, client: TestClient, district_id: Str) {
 
 pub fn Region.close(self, client: TestClient) {
   client.send(Server.planning.close(@canyon, Seen.of(@outing().terms())))
+}
+
+pub fn Region.allow(self, district_id: Str, days: Allowance, year: time.Year = 2027) {
+  was = @manager.send(Server.allowances.standing(district_id, year)).allowance
+  _ = @manager.send(Server.allowances.set(district_id, year, Edit.of(was, days)))
 }
 
 pub fn Region.revise(self, plan: Plan) {
