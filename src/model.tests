@@ -204,6 +204,38 @@ fn Model.is_overdrawn(self) -> Bool {
   [0, 1].any(year => [0, 1, 2].any(it => @fixed(it, year) > 2 * @allowances[year][it]))
 }
 
+// ## Mail
+
+// What a district's engineer is told. Charges are in half days, and an allowance in days.
+pub type Mail =
+  | standing(route: Route, days: List<Int>, charge: Int)
+  | overrun(year: Int, allowance: Int, charges: Int)
+
+// Gives the mail that an allowed step sends to a district, if any.
+pub fn Model.mail(self, step: Step, district: Int) -> Mail? {
+  next = @after(step)
+  if step.action is :allow(whose, year, days) {
+    charges = @trips_in(year).sum(it => it.cost(district))
+    is_told = whose == district and days < @allowances[year][district] and 2 * days < charges
+    return if is_told { :overrun(year, days, charges) } else { none }
+  }
+
+  trip = try step.action.trip()
+  (was, now) = (@trips[trip], next.trips[trip])
+  days = now.entries.first_where(it => it.district == district)?.days else []
+  is_told = match step.action {
+    :reserve(_, whose, _) | :withdraw(_, whose) if whose == district =>
+      step.by == :manager and now != was
+    :revise(_, route) => not days.is_empty()
+      and (route.leaves != was.route.leaves or route.returns != was.route.returns)
+    :close(_) | :cancel(_) => not days.is_empty()
+    else => now.cost(district) > was.cost(district)
+  }
+
+  if not is_told { return none }
+  :standing(now.route, if now.status is :canceled { [] } else { days }, now.cost(district))
+}
+
 // ## Random steps, most of which are nearly right
 
 pub fn starting_model() -> Model { Model { allowances: [[20, 10, 5], [0, 0, 0]] } }
@@ -370,6 +402,10 @@ test "the fixed seeds reach every refusal by itself, and every kind of change" {
 
       if not reasons.is_empty() { continue }
       for feature in features_of(model, step) { _ = features.add(feature) }
+      if [0, 1, 2].any(it => model.mail(step, it) is some(:overrun(_, _, _))) {
+        _ = features.add("cut below charges")
+      }
+
       model = model.after(step)
     }
   }
@@ -390,6 +426,7 @@ test "the fixed seeds reach every refusal by itself, and every kind of change" {
     "engineer: withdraw on the eve",
     "refused on the day",
     "new year",
+    "cut below charges",
   ]
   expect wanted.filter(feature => not features.has(feature)) == []
 }

@@ -1,18 +1,20 @@
 // Plays random steps against the real server and against the model in model.tests. They have to
-// agree on which steps are refused and why, and on every outing, history, quote and balance.
+// agree on which steps are refused and why, and on every outing, history, quote, balance and mail.
 import calls { Edit, Seen }
 import time { Date }
-import server/scenarios { TestClient, kill, move_clock, start }
+import server/scenarios { Checkpoint, TestClient, checkpoint, kill, move_clock, start, wait }
+import ../share/half_days { HalfDays }
 import ../share/ledger { Allowance }
 import ../share/outing { Booking, Outing, date }
 import ../share/plan { Plan, TravelDays }
 import ./allowances
 import ./bookings { Request }
 import ./main { play }
-import ./model { Model, Person, Route, Step, Trip }
+import ./model { Mail, Model, Person, Route, Step, Trip }
 import ./outings { Event, HistoryEntry }
 import ./planning
 import ./region { Region, set_up_region, skip_to }
+import ./wording
 
 // The server's names for the model's people, districts and outings.
 data World { region: Region, outing_ids: List<Text> = [] }
@@ -144,6 +146,35 @@ fn World.expect_balances(self, model: Model) {
   expect overruns.size == [0, 1].sum(year => Int([0, 1, 2].count(it => model.left(it, year) < 0)))
 }
 
+fn phrases_in(mail: Mail) -> List<Text> {
+  match mail {
+    :standing(route, days, charge) => [
+      "\nPine Gap, {wording.span(date_of(route.leaves), date_of(route.returns))}",
+      if days.is_empty() {
+        "has no days there"
+      } else {
+        "has {wording.days(days.map(date_of))}, for a charge of {HalfDays(charge)} day"
+      },
+    ]
+    :overrun(year, allowance, charges) => [
+      "for {2027 + year} to {allowance} day",
+      "come to {HalfDays(charges)} day",
+      "it's {HalfDays(charges - 2 * allowance)} day",
+    ]
+  }
+}
+
+// `due` has each district's mail, if it should get one.
+fn expect_mail(since: Checkpoint, due: [Mail?]) {
+  wait(1s)
+  expect since.outgoing_calls("MAIL").size == due.count(it => it is not none)
+  for district, wanted in due {
+    mail = wanted else continue
+    sent = since.outgoing_calls("MAIL {name_of(:engineer(district))}@example.com")
+    expect sent is [only] and phrases_in(mail).all(phrase => only.body.contains(phrase))
+  }
+}
+
 fn play_against_model(steps: [Step]) {
   play(() => {
     // The outing to Salt Canyon is long past by then, and nobody has joined it.
@@ -151,14 +182,16 @@ fn play_against_model(steps: [Step]) {
     skip_to(date_of(0))
     world.region = world.region.signed_in_again()
     for step in steps {
-      reasons = expected.refusals(step)
+      (reasons, since) = (expected.refusals(step), checkpoint())
       if reasons.is_empty() {
         world.send(expected, step)
+        expect_mail(since, [0, 1, 2].map(district => expected.mail(step, district)))
         expected = expected.after(step)
       } else {
         expect world.send(expected, step) fails e
           and e.kind is :invalid | :forbidden
           and reasons.any(reason => e.message.contains(reason.words))
+        expect_mail(since, [])
       }
 
       if step.action.trip() is some(trip) { world.expect_outing(expected, trip) }
