@@ -93,6 +93,8 @@ pub fn outing_to_book(db: State, user: User, now: Moment, id: Str, district_id: 
 
 // Call this once it's known that a save changes something, since one that doesn't is always free.
 pub fn check_daily_limit(db: State, user: User, now: Moment) {
+  claim succeeds == (user.role >= Role.manager.rank() or db.changes_today(user.id, now) < 100)
+
   if not is_manager(user) and db.changes_today(user.id, now) >= max_daily_changes {
     fail calls.forbidden(
       "You've made {max_daily_changes} changes today, which is the limit. Try again tomorrow, or ask the fleet manager."

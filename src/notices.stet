@@ -50,6 +50,19 @@ type News = days_entered | days_changed | days_taken_off | moved | rise | closed
 
 // Returns none if there's nothing that the district needs to hear.
 fn news_for(district_id: Str, was: Outing, now: Outing, is_by_manager: Bool) -> News? {
+  spec had = was.booking_of(district_id)
+  spec has = now.booking_of(district_id)
+  spec is_moved = now.plan.area != was.plan.area
+    or now.plan.leaves != was.plan.leaves
+    or now.plan.returns != was.plan.returns
+  spec is_dearer = now.exact_cost(district_id) > was.exact_cost(district_id)
+
+  // A district hears of each change to its days that it didn't make, and never of one that it did.
+  claim if has?.days != had?.days { (result is not none) == is_by_manager }
+  claim if has?.days == had?.days {
+    (result is not none) == (has is not none and (is_moved or is_dearer or now.status is not :open))
+  }
+
   (old_days, days) = (was.days_of(district_id), now.days_of(district_id))
   if days != old_days {
     if not is_by_manager { return none }  // It was the district's own change.

@@ -114,7 +114,9 @@ pub fn history_is_true(before: State, after: State, tx: Tx) -> Bool {
 // The two rules above make the entries that this counts the same as the changes.
 pub fn engineers_keep_to_daily_limit(before: State, after: State, tx: Tx) -> Bool {
   after.history.all_changes(before.history, (_, _, _) => {
-    is_by_manager(tx) or after.changes_today(tx.user_id, tx.now) <= 100
+    is_by_manager(tx)
+      or (before.changes_today(tx.user_id, tx.now) < 100
+        and after.history.size() == before.history.size() + 1)
   })
 }
 

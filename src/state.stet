@@ -69,6 +69,10 @@ pub data HistoryIndexes { author: store.Index<(Text, Moment)> }
 
 pub HistoryIndexes is store.Indexes<(Text, Text), HistoryEntry> {
   fn add_keys(edit self, _key: (Text, Text), entry: HistoryEntry) {
+    claim every key: (Text, Moment) {
+      @author.has(key) == ((old @author).has(key) or key == (entry.user_id, entry.at))
+    }
+
     @author.add((entry.user_id, entry.at))
   }
 }
@@ -99,17 +103,26 @@ fn State.region(self) -> Zone {
 
 pub fn State.today(self, now: Moment) -> Date { @region().to_local(now).date }
 
-// Gives the first moments of today and of tomorrow, which aren't always 24 hours apart.
-pub fn State.bounds_of_today(self, now: Moment) -> (Moment, Moment) {
-  (region, today) = (@region(), @today(now))
-  tomorrow = today.plus_days(1) else panic("it isn't the last day of 9999")
-  (region.start_of_day(today), region.start_of_day(tomorrow))
-}
-
 // The history has one entry for each change to an outing, so there's no other count to keep.
 pub fn State.changes_today(self, user_id: Text, now: Moment) -> Int {
-  (start, end) = @bounds_of_today(now)
-  @history.all_by(it => it.author).from((user_id, start)).before((user_id, end)).count()
+  (region, today) = (@region(), @today(now))
+  tomorrow = today.plus_days(1) else panic("it isn't the last day of 9999")
+  @changes_between(user_id, region.start_of_day(today), region.start_of_day(tomorrow)).size
+}
+
+// Gives the keys of the user's entries in the history, from `start` until just before `end`.
+fn State.changes_between(self, user_id: Text, start: Moment, end: Moment) -> List<(Text, Text)> {
+  claim every key: (Text, Text) {
+    if @history.row(key) is some(entry) and entry.user_id == user_id and start <= entry.at < end {
+      result.has(key)
+    }
+  }
+
+  claim every key in result {
+    @history.row(key) is some(entry) and entry.user_id == user_id and start <= entry.at < end
+  }
+
+  @history.all_by(it => it.author).from((user_id, start)).before((user_id, end)).keys()
 }
 
 pub fn State.outings_in(self, year: Int) -> List<(Text, Outing)> {
