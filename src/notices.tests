@@ -275,6 +275,24 @@ test "a district hears of a manager's change after mail has failed for weeks" wi
   })
 }
 
+test "whatever fails, a district is told of a manager's change if and only if it's saved"
+    with scenarios {
+  set_time_limit(120s)
+  play(() => {
+    region = set_up_shared_outing()
+    since = checkpoint()
+    moving = Edit.of(canyon_plan(), Plan { ..canyon_plan(), returns: april(19) })
+    simulate(() => {
+      _ = region.manager.post_call(Server.planning.revise(region.canyon, moving))
+      wait(5s)
+    })
+
+    wait(1h)
+    is_saved = region.outing().plan.returns == april(19)
+    expect inbox_of("nina", since).size == if is_saved { 1 } else { 0 }
+  })
+}
+
 test "a district hears of a new area whose name a mail's subject can't hold" with scenarios {
   play(() => {
     region = set_up_shared_outing()
