@@ -52,9 +52,11 @@ Mail:
 - To be rid of an outing that has a reserved day in the past, the manager closes it, or first takes off the days that weren't worked. Its screen says so.
 - The day of leaving can be put off even after it has come, so long as no reserved day has passed. Engineers can then change their days again.
 - A closed outing that's rained off keeps its charges and its dates.
-- Reserving, changing days or bridges, and withdrawing each count as one of an engineer's 100 changes. A refused attempt doesn't, and nor does a save that changes nothing. Signing in again or a restart doesn't reset the count.
+- Reserving, changing days or bridges, and withdrawing each count as one of an engineer's 100 changes. A refused attempt doesn't, and nor does a save that changes nothing. Signing in again or a restart doesn't reset the count. It's taken from the history, so a manager who becomes an engineer keeps what they've already done that day.
 - An outing's history is shown 50 entries at a time, newest first.
 - Districts can be renamed but not removed, and no two have the same name, ignoring case and any spaces at its ends.
 - A district's engineers get mail about an outing when a manager enters, changes or takes off its days. If it has days there, they also get mail when the area or the day of leaving or returning changes, when the outing is closed or canceled, and when a change to another district's days raises its charge. Nothing else about an outing sends mail, and a district's own change sends it none.
 - Each mail about an outing says what happened, and gives the area, the dates, and the district's days and charge just after it, or says that it has none. If mail is held up, each engineer gets only the latest news of each outing.
-- A district's engineers get mail when a manager lowers its allowance to less than its charges for the year, open and closed together. It gives the year, the allowance, the charges and the excess. News of an outing never replaces it.
+- A district's engineers get mail when a manager lowers its allowance to less than its charges for the year, open and closed together. It gives the year, the allowance, the charges and the excess. News of an outing never replaces it, but a later such mail for the same year does. It isn't sent to someone who has left the district while it was waiting.
+- Mail that's waiting isn't changed or taken back by anything that sends no mail, such as the district's own change or a raised allowance. It's tried until the relay takes it, however long that is.
+- Someone whose account is disabled, or who hasn't accepted their invitation, gets none of this mail.

@@ -2,7 +2,7 @@
 
 A region's calendar for its one bridge inspection truck. The fleet manager gives each district a yearly allowance of days, and posts outings to distant areas. District engineers reserve working days in an outing, and see beforehand what joining saves over going alone. The travel is shared among them in half days, in proportion to their working days, and is fixed when the manager closes the outing.
 
-NOTES.md has the rules, and the questions that the brief left open.
+Districts get mail when a manager changes their plans. NOTES.md has the rules.
 
 ## Starting it
 This needs Node 22.15 or later.
@@ -28,22 +28,25 @@ A proof covers the calls that finish without a panic, and takes Stet's store and
 - Closed outings never charge a district more than its allowance for the year.
 - The truck is never on two outings on the same day.
 - Closing fixes the days and shares just as they stood, and a closed or canceled outing never changes.
+- An outing is never canceled while it has a reserved day that's earlier than today.
 - An outing's total of travel days doesn't change while anyone has days in it.
 - The districts in an outing keep their order of joining, and a newcomer goes last.
 - Only a manager changes districts, allowances, an engineer's district, or an outing's plan or status, or renames anyone.
 - An engineer changes only their own district's days, and only before the day that the truck leaves. Working out today's date in the region is only tested.
+- An engineer's change is never saved once the history has 100 of theirs from that day. The search of the history is proved to find all of their entries between two moments, and nobody else's. That those moments are the region's midnights, and that it finds none twice, is only tested.
 - Each change to an outing adds one entry to its history, which says who did it and when, and leaves out no change to the plan, the days or the bridges. No entry is ever altered. That they're all listed, in order, and how they're worded, is only tested.
 
 **Proved, of what the server works out:**
 - A district's totals for the year count each of that year's saved outings once.
 - A reservation is never accepted for more travel than the page says that it showed. That the page sends what it showed is only tested.
 - A reply of history has at most 50 entries.
-- The checks of who may reserve, of free days, of the truck's dates, and of the allowance when reserving or closing refuse nothing that they should allow. That a mutation then saves what was asked for is only tested.
-- A saved allowance is only read for a manager, for the district's own engineers, or by the rules that check each change. Changing one makes no difference to the standings or the booking form that an outsider is sent, or to how those are refused. That no other reply gives one away is only tested.
+- A district is due mail about an outing in just the cases that NOTES.md lists. That each mutation then queues it, what it says, and that it arrives, are only tested.
+- The checks of who may reserve, of free days, of the truck's dates, of days that have passed when canceling, of an engineer's count of changes, and of the allowance when reserving or closing refuse nothing that they should allow. That a mutation then saves what was asked for is only tested.
+- A saved allowance is only read for a manager, for the district's own engineers, or by the rules that check each change. Changing one makes no difference to the standings or the booking form that an outsider is sent, or to how those are refused. That no other reply, and no mail, gives one away is only tested.
 
 **Checked whenever an outing is made or read, and tested:** no day is reserved twice, and no travel day is reserved. It's proved that an outing which passes that check keeps both rules.
 
-**Only tested:** that an outing doesn't leave in the past, that no two districts share a name, that only managers see email addresses or make someone a manager, the list of overruns, the spreadsheet, mail, invitations and signing in, and everything that the screens show. The tests include people acting at once, screens that are out of date, lost replies, mail that's held up and restarts. They also play random steps against a plain model of the rules, over two years and past the day that the truck leaves.
+**Only tested:** that an outing doesn't leave in the past, that no two districts share a name, that only managers see email addresses or make someone a manager, the list of overruns, the spreadsheet, the mail about a lowered allowance, which saves count toward an engineer's limit, invitations and signing in, and everything that the screens show. The tests include people acting at once, screens that are out of date, lost replies, mail that's held up for weeks, and restarts. They also play random steps against a plain model of the rules and the mail, over two years and past the day that the truck leaves.
 
 ## The code
 - share/ has the sums that the server and the page both use. Start with sharing.stet and outing.stet.
@@ -59,4 +62,4 @@ For a hosting service, run `stet release --verify --target x86_64-linux-gnu` and
 - DATA is the folder that it saves in, which has to be on a disk that lasts. After the first start, set DATA_THERE=1, so that it won't start empty if that disk is missing. Back it up with `out/backup --from FOLDER --to NEW_FOLDER`, and never with cp.
 - ADMIN_EMAIL and ADMIN_PASSWORD add a fleet manager. Use an address that's yours, since its mail can reset the password. If no manager can sign in, a new address adds another. Any manager can demote or disable the others.
 - SMTP is the mail relay's HOST:PORT, and SMTP_LOGIN is user:password@HOST if it needs a login. MAIL_FROM is the sender's address, and SITE_URL is where a mail's links lead.
-- TIME_ZONE is the region's, such as America/Denver, and is UTC by default. It decides when the day that the truck leaves begins.
+- TIME_ZONE is the region's, such as America/Denver, and is UTC by default. It decides when a day begins, for the truck's leaving, for canceling, and for an engineer's 100 changes.
