@@ -33,12 +33,13 @@ A proof covers the calls that finish without a panic, and takes Stet's store and
 - The districts in an outing keep their order of joining, and a newcomer goes last.
 - Only a manager changes districts, allowances, an engineer's district, or an outing's plan or status, or renames anyone.
 - An engineer changes only their own district's days, and only before the day that the truck leaves. Working out today's date in the region is only tested.
-- An engineer's change is never saved once the history has 100 of theirs from that day. The search of the history is proved to find all of their entries between two moments, and nobody else's. That those moments are the region's midnights, and that it finds none twice, is only tested.
+- An engineer's change is never saved once 100 of theirs have been counted that day. That the count is right, from midnight to midnight in the region, is only tested.
 - Each change to an outing adds one entry to its history, which says who did it and when, and leaves out no change to the plan, the days or the bridges. No entry is ever altered. That they're all listed, in order, and how they're worded, is only tested.
 
 **Proved, of what the server works out:**
 - A district's totals for the year count each of that year's saved outings once.
 - A reservation is never accepted for more travel than the page says that it showed. That the page sends what it showed is only tested.
+- The search behind an engineer's count finds all of their entries in the history between two moments, and no others.
 - A reply of history has at most 50 entries.
 - A district is due mail about an outing in just the cases that NOTES.md lists. That each mutation then queues it, what it says, and that it arrives, are only tested.
 - The checks of who may reserve, of free days, of the truck's dates, of days that have passed when canceling, of an engineer's count of changes, and of the allowance when reserving or closing refuse nothing that they should allow. That a mutation then saves what was asked for is only tested.

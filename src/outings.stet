@@ -40,7 +40,7 @@ export query get(_: User, db: State, id: Text) -> Outing { access.outing(db, id)
 
 // Gives a page of entries, newest first. For the next page, `before` is the id of the last of them.
 export query history(_: User, db: State, id: Text, before: Text? = none) -> List<HistoryEntry> {
-  // Any engineer can make a history as long as they like, and the outing's screen waits for this.
+  // Each engineer can add to a history every day, and the outing's screen waits for this.
   claim if succeeds { result.size <= 50 }
 
   var rows = db.history.all().under(id)
