@@ -1,10 +1,10 @@
 // What the screens show of the outings. region.tests describes the season that these start from.
 import test_tabs { BrowserTab, css }
 import server/scenarios { becomes_true }
-import ../share/outing { april }
+import ../share/outing { april, date }
 import ./account { joined, signed_in }
 import ./main { play }
-import ./region { rows_of, set_up_region, set_up_season, skip_to }
+import ./region { rows_of, set_up_region, set_up_season, set_up_shared_outing, skip_to }
 
 // ## The calendar
 
@@ -63,6 +63,29 @@ test "an engineer compares what each open outing would save" with scenarios, tes
     expect tab.texts(css(".offers p"))[0] == "Saves 3½ days. Costs 1½, or 5 alone."
     tab.type("Working days that you need", "3")
     expect tab.texts(css(".offers p"))[0] == "It doesn't have 3 free days."
+  })
+}
+
+test "an offer says when the district can't afford it, by the outing's own year"
+    with scenarios, test_tabs {
+  play(() => {
+    region = set_up_region()
+    _ = region.post("Pine Gap", date("2028-01-10"), date("2028-01-20"))
+    region.allow(region.hills, 1, year: 2028)
+    tab = region.hana.open_tab("/")
+    expect tab.texts(css(".offers .danger")) == [
+      "Hills can't afford it. That's 1 day over its allowance for 2027.",
+      "Hills can't afford it. That's 1 day over its allowance for 2028.",
+    ]
+
+    // Each then costs just what Hills has left: 5 days at Salt Canyon, and 1 at Pine Gap.
+    tab.type("Working days that you need", "1")
+    expect tab.count(css(".offers .danger")) == 0
+    region.allow(region.hills, 0, year: 2028)
+    expect becomes_true(5s, () => {
+      tab.texts(css(".offers .danger"))
+        == ["Hills can't afford it. That's 1 day over its allowance for 2028."]
+    })
   })
 }
 
@@ -138,6 +161,17 @@ test "an outing shows each district's share, and how it was worked out" with sce
     expect [0, 1, 2].map(n => tab.count(css(".travel-bar .color-{n}"))) == [4, 3, 1]
     expect tab.texts(css(".day-chip")).join(" ")
       == "Travel Travel North North North North North Free Coast Coast Coast Hills Travel Travel"
+  })
+}
+
+test "the mark for a leftover half day is only explained if a share has one"
+    with scenarios, test_tabs {
+  play(() => {
+    region = set_up_shared_outing()
+    tab = region.manager.open_tab("/outings/{region.canyon}")
+    expect not tab.has_text(css("main"), "↑")
+    region.book(region.hana, region.hills, [16])
+    expect becomes_true(5s, () => tab.has_text(css(".small-print"), "left over (↑) go to"))
   })
 }
 

@@ -44,7 +44,7 @@ pub view EngineerAside(
     }
     for listed in @others {
       <OutingCard listed={listed} all_districts={all_districts} today={today}>
-        <Offer outing={listed.outing} wanted={@wanted}/>
+        <Offer outing={listed.outing} district_id={standing.district.id} wanted={@wanted}/>
       </OutingCard>
     }
   </section>
@@ -64,14 +64,24 @@ pub view EngineerAside(
   }
 }
 
-view Offer(outing: Outing, wanted: DayCount) {
-  match outing.quote(wanted) {
+view Offer(outing: Outing, district_id: Text, wanted: DayCount) {
+  live quoted = outing.quote(wanted)
+
+  // The outing may be charged to another year than the one that the calendar shows a balance for.
+  live standing = Server.allowances.standing(district_id, outing.plan.year())
+
+  match @quoted {
     none => <p class="muted">"It doesn't have {Int(wanted).with_noun("free day", "free days")}."</p>
     some(charge) if charge.saved > 0 => <p>
       <strong class="success">"Saves {charge.saved.with_unit()}. "</strong>
       "Costs {charge.total()}, or {charge.total_alone()} alone."
     </p>
     some(charge) => <p>"Costs {charge.total().with_unit()}, the same as going alone."</p>
+  }
+  if (@quoted, @standing) is (some(charge), some(own)) and charge.total() > own.balance.left() {
+    <small class="danger">
+      "{own.district.name} can't afford it. That's {(charge.total() - own.balance.left()).with_unit()} over its allowance for {own.year}."
+    </small>
   }
 }
 

@@ -52,7 +52,9 @@ pub view TravelShares(outing: Outing, all_districts: List<District>) {
       if @table.page_count > 1 { <data_table.Footer table={@table}/> }
       <p class="muted small-print">
         "Each district's exact part, in proportion to its working days, is rounded down to a half day. "
-        "The half days left over (↑) go to the largest remainders, and in a tie to the district that joined later. "
+        if @rows.any(row => row.has_leftover) {
+          "The half days left over (↑) go to the largest remainders, and in a tie to the district that joined later. "
+        }
         if outing.status is :open {
           "Shares can change until the outing is closed."
         } else {
