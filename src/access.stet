@@ -45,11 +45,11 @@ pub fn outing(db: State, id: Str) -> Outing {
 
 table status_refusal(status: Status) -> Str? {
   :open      => none
-  :closed(_) => "This outing has been closed, so its days and shares are fixed."
+  :closed(_) => "This outing has been closed, so its plan and shares are fixed, and nobody can join or withdraw."
   :canceled  => "This outing has been canceled."
 }
 
-// Returns the outing if it can still be changed.
+// Returns the outing if its plan can still be changed.
 pub fn open_outing(db: State, id: Str) -> Outing {
   saved = outing(db, id)
   if status_refusal(saved.status) is some(reason) { fail calls.forbidden(reason) }
@@ -86,6 +86,19 @@ pub fn outing_to_book(db: State, user: User, now: Moment, id: Str, district_id: 
   saved = outing(db, id)
   if booking_refusal(db, user, now, saved, district_id) is some(reason) {
     fail calls.forbidden(reason)
+  }
+
+  saved
+}
+
+pub fn outing_to_amend(db: State, user: User, id: Str) -> Outing {
+  saved = outing(db, id)
+  if saved.status is not :closed(_) {
+    fail calls.forbidden(status_refusal(saved.status) else "This outing hasn't been closed.")
+  }
+
+  if not is_manager(user) {
+    fail calls.forbidden("Only the fleet manager can do that in a closed outing.")
   }
 
   saved

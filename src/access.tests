@@ -24,6 +24,7 @@ test "each route keeps users apart" with scenarios {
     :shared("/_calls/districts/list"),
     :shared("/_calls/outings/*"),
     :shared("/charges/*"),
+    :shared_input("/_calls/amendments/*", "id"),
     :shared_input("/_calls/bookings/*", "id"),  // Any district may join any outing.
   ])
 }

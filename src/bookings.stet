@@ -102,17 +102,20 @@ fn booking_for(db: State, outing: Outing, district_id: Str, request: Request) ->
   }
 
   for day in request.days {
-    if outing.is_free_for(district_id, day) { continue }
-    holder = outing.booking_on(day)
-      else fail calls.invalid("{wording.day(day)} isn't one of this outing's working days.")
-    fail calls.invalid(
-      "{districts.get(db, holder.district_id).name} already has {wording.day(day)}."
-    )
+    if not outing.is_free_for(district_id, day) {
+      fail calls.invalid(why_not_free(db, outing, day))
+    }
   }
 
   days = outing.plan.dates().filter(day => request.days.has(day))
   if days.is_empty() { fail calls.invalid("Choose at least one day.") }
   Booking { district_id, days, work: request.work }
+}
+
+pub fn why_not_free(db: State, outing: Outing, day: Date) -> Text {
+  holder =
+    outing.booking_on(day) else return "{wording.day(day)} isn't one of this outing's working days."
+  "{districts.get(db, holder.district_id).name} already has {wording.day(day)}."
 }
 
 fn check_allowance(db: State, user: User, district_id: Str, was: Outing, now: Outing) {

@@ -308,7 +308,9 @@ test "closing takes the form from an engineer's screen" with scenarios, test_tab
     region.close(region.manager)
     expect becomes_true(5s, () => not tab.is_visible("Withdraw"))
     expect tab.texts(css(".desk dd")) == ["1 day", "1 day", "2 days", "5 days"]
-    expect tab.is_visible("This outing has been closed, so its days and shares are fixed.")
+    expect tab.is_visible(
+      "This outing has been closed, so its plan and shares are fixed, and nobody can join or withdraw."
+    )
   })
 }
 

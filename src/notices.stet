@@ -60,7 +60,8 @@ fn news_for(district_id: Str, was: Outing, now: Outing, is_by_manager: Bool) -> 
   // A district hears of each change to its days that it didn't make, and never of one that it did.
   claim if has?.days != had?.days { (result is not none) == is_by_manager }
   claim if has?.days == had?.days {
-    (result is not none) == (has is not none and (is_moved or is_dearer or now.status is not :open))
+    (result is not none)
+      == (has is not none and (is_moved or is_dearer or now.status != was.status))
   }
 
   (old_days, days) = (was.days_of(district_id), now.days_of(district_id))
@@ -73,7 +74,7 @@ fn news_for(district_id: Str, was: Outing, now: Outing, is_by_manager: Bool) -> 
   if days.is_empty() { return none }
   match now.status {
     :canceled => :canceled
-    :closed(_) => :closed
+    :closed(_) => if was.status is :open { :closed } else { none }
     :open if place_and_dates(now.plan) != place_and_dates(was.plan) => :moved
     :open if now.cost_to(district_id) > was.cost_to(district_id) => :rise
     :open => none

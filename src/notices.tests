@@ -14,7 +14,7 @@ fn mail_to(name: Str, since: Checkpoint) -> List<Text> {
 }
 
 // Gives each mail's subject and lines, apart from blank ones and the link.
-fn whole_mail_to(name: Str, since: Checkpoint) -> List<List<Text>> {
+pub fn whole_mail_to(name: Str, since: Checkpoint) -> List<List<Text>> {
   since.outgoing_calls("MAIL {name}@example.com").map(call => {
     lines = call.body.lines().filter(it => not it.is_blank() and not it.starts_with("https://"))
     [call.header("subject")] + lines.map(line => Text(line))

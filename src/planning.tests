@@ -96,7 +96,8 @@ test "a canceled outing can't be edited, and its history says who did what" with
 
 // ## Closing
 
-test "once an outing is closed, nobody can change it, even after a restart" with scenarios {
+test "once an outing is closed, nobody can reserve or withdraw, even after a restart"
+    with scenarios {
   play(() => {
     region = set_up_region()
     region.book(region.nina, region.north, [7, 8, 9])
@@ -106,7 +107,7 @@ test "once an outing is closed, nobody can change it, even after a restart" with
     kill()
     start([])
 
-    fixed = "This outing has been closed, so its days and shares are fixed."
+    fixed = "This outing has been closed, so its plan and shares are fixed, and nobody can join or withdraw."
     for client in [copy region.nina, copy region.manager] {
       expect region.give_up(client, region.north) fails e and e.message == fixed
       expect region.book(client, region.north, [7]) fails e and e.message == fixed

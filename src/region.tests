@@ -2,12 +2,14 @@
 import calls { Edit, Seen }
 import test_tabs { BrowserTab, css }
 import time { Date }
-import server/scenarios { TestClient, move_clock }
+import server/scenarios { TestClient, move_clock, wait }
+import ../share/amendment { Amendment }
 import ../share/ledger { Allowance }
 import ../share/outing { Outing, april, canyon_plan, date }
 import ../share/plan { Area, Plan, TravelDays }
 import ./account { signed_in }
 import ./allowances
+import ./amendments
 import ./bookings { Request }
 import ./districts
 import ./outings
@@ -55,6 +57,14 @@ pub fn set_up_shared_outing() -> Region {
   region = set_up_region()
   region.book(region.nina, region.north, [7, 8, 9])
   region.book(region.carl, region.coast, [13])
+  region
+}
+
+// The same, once the manager has closed it and the mail about that has gone.
+pub fn set_up_closed_outing() -> Region {
+  region = set_up_shared_outing()
+  region.close(region.manager)
+  wait(10s)
   region
 }
 
@@ -127,6 +137,10 @@ pub fn Region.close(self, client: TestClient) {
   client.send(Server.planning.close(@canyon, Seen.of(@outing().terms())))
 }
 
+pub fn Region.amend(self, client: TestClient, district_id: Str, amendment: Amendment) {
+  client.send(Server.amendments.make(@canyon, district_id, amendment))
+}
+
 pub fn Region.allow(self, district_id: Str, days: Allowance, year: time.Year = 2027) {
   was = @manager.send(Server.allowances.standing(district_id, year)).allowance
   _ = @manager.send(Server.allowances.set(district_id, year, Edit.of(was, days)))
@@ -158,6 +172,12 @@ pub fn Region.signed_in_again(self) -> Region {
     carl: signed_in("carl"),
     hana: signed_in("hana"),
   }
+}
+
+// Moves the clock on to this day, and signs everyone in again.
+pub fn Region.on(self, day: Date) -> Region {
+  skip_to(day)
+  @signed_in_again()
 }
 
 // Gives each row of the screen's table, leaving out its cells that have buttons or no text.

@@ -4,6 +4,7 @@ import server/http
 import ./account
 import ./account_mail
 import ./allowances
+import ./amendments
 import ./bookings
 import ./charges_sheet
 import ./districts
@@ -25,6 +26,7 @@ pub fn config() -> http.Config {
 pub fn add(edit router: backend.Router) {
   account.add_routes(edit router)
   allowances.add_routes(edit router)
+  amendments.add_routes(edit router)
   bookings.add_routes(edit router)
   charges_sheet.add_route(edit router)
   districts.add_routes(edit router)

@@ -43,7 +43,9 @@ pub fn engineers_book_their_own(before: State, after: State, tx: Tx) -> Bool {
     if is_by_manager(tx) { return true }
     (some(was), some(now), some(own)) =
       (old_row, new_row, before.engineers.get(tx.user_id)) else return false
-    now.bookings_except(own) == was.bookings_except(own) and before.today(tx.now) < was.plan.leaves
+    now.bookings_except(own) == was.bookings_except(own)
+      and was.status is :open
+      and before.today(tx.now) < was.plan.leaves
   })
 }
 
@@ -66,10 +68,25 @@ pub fn closing_changes_nothing_else(before: State, after: State) -> Bool {
   after.outings.all_changes(before.outings, (_, old_row, new_row) => {
     now = new_row else return true
     :closed(shares) = now.status else return true
+    if old_row?.status is some(:closed(_)) { return true }
     old_row is some(was)
       and now.plan == was.plan
       and now.bookings == was.bookings
       and shares == was.shares()
+  })
+}
+
+pub fn closed_terms_are_kept(before: State, after: State) -> Bool {
+  after.outings.all_changes(before.outings, (_, old_row, new_row) => {
+    (some(was), some(now)) = (old_row, new_row) else return true
+    if was.status is not :closed(_) { return true }
+    now.plan == was.plan
+      and now.status == was.status
+      and now.bookings.size == was.bookings.size
+      and every i, has in now.bookings {
+        has.district_id == was.bookings[i].district_id
+          and has.days.size == was.bookings[i].days.size
+      }
   })
 }
 
@@ -84,7 +101,9 @@ pub fn worked_trips_are_kept(before: State, after: State, tx: Tx) -> Bool {
 
 pub fn decisions_are_final(before: State, after: State) -> Bool {
   after.outings.all_changes(before.outings, (_, was, now) => {
-    now is not none and (was is none or was?.status == :open)
+    now is not none
+      and was?.status != :canceled
+      and (now?.status != :open or was?.status is not some(:closed(_)))
   })
 }
 
@@ -128,11 +147,18 @@ fn describes(event: Event, old_row: Outing?, now: Outing) -> Bool {
     :edited(from, to) => (from, to) == (was.plan, now.plan)
       and now.bookings == was.bookings
       and now.status == was.status
-    :booked(booking) => differ_only_for(booking.district_id, was, now) and now.bookings.has(booking)
+    :booked(booking) => was.status is :open
+      and differ_only_for(booking.district_id, was, now)
+      and now.bookings.has(booking)
     :withdrew(district_id) =>
       differ_only_for(district_id, was, now) and now.booking_of(district_id) is none
     :closed => now.status is :closed(_) and now.plan == was.plan and now.bookings == was.bookings
     :canceled => now.status is :canceled and now.plan == was.plan and now.bookings == was.bookings
+    :amended(district_id, amendment) => was.status is :closed(_)
+      and differ_only_for(district_id, was, now)
+      and was.booking_of(district_id) is some(had)
+      and amendment.applied_to(had) is some(has)
+      and now.bookings.has(has)
   }
 }
 

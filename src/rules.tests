@@ -2,6 +2,7 @@
 // rule were weakened or removed.
 import server/private_rows { Private }
 import server/saved_state
+import ../share/amendment { Amendment }
 import ../share/ledger { Allowance }
 import ../share/outing { Booking, april, booking, canyon_plan }
 import ../share/plan { Plan }
@@ -126,15 +127,57 @@ test "only a manager posts, edits, closes or cancels an outing" {
   }
 }
 
-test "not even a manager can change a closed outing, or remove any" {
+test "not even a manager can reopen an outing, change a canceled one, or remove any" {
+  reopened = Outing { ..closed_outing(), status: :open }
+  expect breaks("is reopened", "manager", db => save(edit db, "manager", "closed", reopened))
+  expect breaks("or removed", "manager", db => db.outings.remove("open"))
+
+  var before = starting_state()
+  before.outings.put("open", Outing { ..open_outing(), status: :canceled })
+  var after = copy before
+  after.outings.put("open", each(open_outing(), Outing { plan: canyon_plan(), status: :canceled }))
+  expect not decisions_are_final(before, after)
+}
+
+test "not even a manager can change a closed outing's plan, districts, shares or count of days" {
+  (closed, coast) = (closed_outing(), booking("coast", [23]))
   changed = each(
-    Outing { ..closed_outing(), status: :open },
-    Outing { ..closed_outing(), status: :canceled },
-    Outing { ..closed_outing(), status: :closed([0, 8]) },
-    Outing { ..closed_outing(), bookings: [booking("north", [22])], status: :closed([8]) },
+    Outing { ..closed, status: :canceled },
+    Outing { ..closed, plan: Plan { ..closed.plan, area: "Elsewhere" } },
+    Outing { ..closed, status: :closed([0, 8]) },
+    Outing { ..closed, bookings: [booking("north", [22])], status: :closed([8]) },
+    Outing { ..closed, bookings: [booking("north", [22, 24]), coast] },
+    Outing { ..closed, bookings: [booking("north", [22]), booking("hills", [23])] },
   )
-  expect breaks("never changes", "manager", db => save(edit db, "manager", "closed", changed))
-  expect breaks("no outing is removed", "manager", db => db.outings.remove("open"))
+  expect breaks("keeps its plan", "manager", db => {
+    set_allowance(edit db, "north", 99)
+    set_allowance(edit db, "hills", 99)
+    save(edit db, "manager", "closed", changed)
+  })
+}
+
+// Makes the amendment for North in the closed outing.
+fn amend(edit db: State, user_id: Str, amendment: Amendment) {
+  changed = amendment.applied_in(closed_outing(), "north")
+  save(edit db, user_id, "closed", changed, :amended("north", amendment))
+}
+
+test "only a manager moves a day of a closed outing, and the entry names the right days" {
+  move = Amendment.moved(april(22), april(24))
+  expect is_allowed("manager", db => amend(edit db, "manager", move))
+  expect breaks("an engineer", "ann", db => amend(edit db, "ann", move))
+  wrong = each(
+    Event.amended("north", :moved(april(22), april(25))),
+    :amended("north", :moved(april(25), april(24))),
+    :amended("coast", move),
+    :booked(booking("north", [24])),
+  )
+  changed = move.applied_in(closed_outing(), "north")
+  expect breaks(
+    "just what changed",
+    "manager",
+    db => save(edit db, "manager", "closed", changed, wrong),
+  )
 }
 
 test "a change to an outing has to be recorded in its maker's name, for good" {

@@ -8,6 +8,7 @@ import server/members
 import server/private_rows { Private }
 import server/saved_state
 import server/store
+import ../share/amendment { Amendment }
 import ../share/ledger { Allowance }
 import ../share/outing { Booking, Outing }
 import ../share/plan { Plan }
@@ -61,6 +62,7 @@ pub type Event =
   | withdrew(district_id: Text)
   | closed
   | canceled
+  | amended(district_id: Text, amendment: Amendment)
   | reserved(district_id: Text, days: List<Date>)  // Only in rows that earlier releases saved.
 
 pub data HistoryEntry { at: Moment, user_id: Text, event: Event }
@@ -234,7 +236,7 @@ pub State is saved_state.Stored {
     proved require kept_limit
 
     kept_final = tx.keeps_rule(
-      "a closed or canceled outing never changes, and no outing is removed",
+      "a canceled outing never changes, and no outing is reopened or removed",
       rules.decisions_are_final(before, after),
     )
     proved require kept_final
@@ -244,6 +246,12 @@ pub State is saved_state.Stored {
       rules.closing_changes_nothing_else(before, after),
     )
     proved require kept_shares
+
+    kept_terms = tx.keeps_rule(
+      "a closed outing keeps its plan, its districts, their shares and their days at closing",
+      rules.closed_terms_are_kept(before, after),
+    )
+    proved require kept_terms
 
     kept_worked = tx.keeps_rule(
       "an outing is never canceled while it has a reserved day in the past",

@@ -1,11 +1,12 @@
 // Who has done what in an outing, which is how a district finds out why its share has changed.
 import locale
 import widgets/relative_time { RelativeTime }
+import ../../share/amendment { Amendment }
 import ../../share/outing { Booking }
 import ../../share/plan { Plan }
 import ../../src/districts { District }
 import ../../src/outings { Event, HistoryEntry }
-import ./parts { date_range, day_list, district_in }
+import ./parts { date_range, day_list, district_in, short_date }
 
 pub view History(entries: List<HistoryEntry>, edit before: Text?, all_districts: List<District>) {
   <section class="stack">
@@ -39,6 +40,13 @@ fn describe(event: Event, districts: [District]) -> Text {
     :withdrew(id) => "{district_in(districts, id).name} withdrew"
     :closed => "Closed, which fixed the shares"
     :canceled => "Canceled"
+    :amended(id, amendment) => describe_amendment(district_in(districts, id).name, amendment)
+  }
+}
+
+fn describe_amendment(name: Str, amendment: Amendment) -> Text {
+  match amendment {
+    :moved(from, to) => "Moved {name} from {short_date(from)} to {short_date(to)}"
   }
 }
 

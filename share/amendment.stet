@@ -1,0 +1,32 @@
+// What can still be done to a district's days once an outing is closed.
+import time { Date }
+import ./outing { Booking, Outing }
+
+pub type Amendment = moved(from: Date, to: Date)
+
+// Returns none if it doesn't suit the booking.
+pub fn Amendment.applied_to(self, booking: Booking) -> Booking? {
+  match self {
+    :moved(from, to) if booking.days.has(from) and not booking.days.has(to) => Booking {
+      ..booking,
+      days: with_day(without_day(booking.days, from), to),
+    }
+    else => none
+  }
+}
+
+// Any day that the district gains has to be one that it could have.
+pub fn Amendment.applied_in(self, outing: Outing, district_id: Str) -> Outing {
+  require outing.status is :closed(_)
+
+  var bookings = copy outing.bookings
+  place = bookings.find_where(it => it.district_id == district_id) else panic("it has a share")
+  bookings[place] = @applied_to(bookings[place]) else panic("it was checked")
+  Outing { ..outing, bookings }
+}
+
+fn with_day(days: [Date], day: Date) -> List<Date> {
+  days.filter(it => it < day) + [day] + days.filter(it => it > day)
+}
+
+fn without_day(days: [Date], day: Date) -> List<Date> { days.filter(it => it != day) }

@@ -1,0 +1,54 @@
+// Changing a district's days in an outing that's closed.
+import calls
+import time { Date }
+import server/backend { Tx, User }
+import ../share/amendment { Amendment }
+import ../share/outing { Booking, Outing }
+import ./access
+import ./bookings
+import ./districts
+import ./exact
+import ./notices
+import ./state { State }
+import ./wording
+
+// An amendment names its district and its days, so one from a screen that's out of date either does
+// what was meant or is refused.
+export mutation make(
+  user: User,
+  edit db: State,
+  edit tx: Tx,
+  id: Text,
+  district_id: Text,
+  amendment: Amendment,
+) {
+  outing = access.outing_to_amend(db, user, id)
+  check_suits(db, outing, district_id, amendment)
+  changed = amendment.applied_in(outing, district_id)
+  db.outings.put(id, changed)
+  db.record(edit tx, id, :amended(district_id, amendment))
+  proof exact.totals_follow(old db, db, id)
+  notices.queue(db, edit tx, user, id, outing, changed)
+}
+
+fn check_suits(db: State, outing: Outing, district_id: Str, amendment: Amendment) {
+  name = districts.get(db, district_id).name
+  booking = outing.booking_of(district_id)
+    else fail calls.invalid("{name} wasn't in this outing when it was closed.")
+  match amendment {
+    :moved(from, to) => {
+      check_held(name, booking, from)
+      check_spare(db, outing, to)
+    }
+  }
+}
+
+fn check_held(name: Str, booking: Booking, day: Date) {
+  if not booking.days.has(day) {
+    fail calls.invalid("{name} doesn't have {wording.day(day)}.")
+  }
+}
+
+fn check_spare(db: State, outing: Outing, day: Date) {
+  if not outing.free_days().has(day) { fail calls.invalid(bookings.why_not_free(db, outing, day)) }
+}
