@@ -1,8 +1,8 @@
 // What can still be done to a district's days once an outing is closed.
 import time { Date }
-import ./outing { Booking, Outing }
+import ./outing { Booking, Loss, Outing }
 
-pub type Amendment = moved(from: Date, to: Date)
+pub type Amendment = moved(from: Date, to: Date) | lost(Loss)
 
 // Returns none if it doesn't suit the booking.
 pub fn Amendment.applied_to(self, booking: Booking) -> Booking? {
@@ -10,6 +10,12 @@ pub fn Amendment.applied_to(self, booking: Booking) -> Booking? {
     :moved(from, to) if booking.days.has(from) and not booking.days.has(to) => Booking {
       ..booking,
       days: with_day(without_day(booking.days, from), to),
+    }
+    :lost(loss) if booking.days.has(loss.day) and not booking.has_lost(loss.day) => Booking {
+      ..booking,
+      days: without_day(booking.days, loss.day),
+      losses: booking.losses + [copy loss],
+      shortfall: booking.shortfall + 1,
     }
     else => none
   }

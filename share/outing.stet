@@ -6,9 +6,32 @@ import ./half_days { HalfDays }
 import ./plan { Note, Plan }
 import ./sharing
 
-// One district's days in an outing. `work` says which bridges they're for.
-pub data Booking { district_id: Text, days: List<Date>, work: Note = "" }
-  where not days.is_empty(), every i in 1..days.size { days[i - 1] < days[i] }
+pub type Reason = Text
+  where not it.is_blank() and it.char_count() <= 200, "Give a reason, in up to 200 characters."
+
+// A day that stands marked lost, whether or not it has been made up.
+pub data Loss { day: Date, reason: Reason }
+
+// The days that one district holds in an outing. `work` says which bridges they're for, and
+// `shortfall` is how many fewer they are than at closing.
+pub data Booking {
+  district_id: Text,
+  days: List<Date>,
+  work: Note = "",
+  losses: List<Loss> = [],
+  shortfall: Int = 0,
+}
+  where not days.is_empty() or shortfall > 0,
+    every i in 1..days.size { days[i - 1] < days[i] },
+    0 <= shortfall <= losses.size,
+    every i, one in losses {
+      every j, other in losses { i == j or one.day != other.day }
+    }
+
+// The count that its share of the travel goes by. Until the outing is closed, it's the days held.
+pub fn Booking.days_at_closing(self) -> Int { @days.size + @shortfall }
+
+pub fn Booking.has_lost(self, day: Date) -> Bool { @losses.any(loss => loss.day == day) }
 
 // Closing saves each booking's share of the travel, so that nothing is ever worked out again.
 pub type Status = open | closed(shares: List<HalfDays>) | canceled
@@ -17,6 +40,9 @@ pub type Status = open | closed(shares: List<HalfDays>) | canceled
 pub data Outing { plan: Plan, bookings: List<Booking> = [], status: Status = :open }
   where bookings.all(booking => booking.days.all(day => plan.is_working_day(day))),
     are_apart(bookings),
+    bookings.all(it => it.losses.all(loss => plan.is_working_day(loss.day))),
+    lost_days_are_unused(bookings),
+    status is not :open or bookings.all(booking => booking.losses.is_empty()),
     status is not :closed(shares)
       or (shares.size == bookings.size and shares.sum(share => Int(share)) == Int(plan.travel()))
 
@@ -37,6 +63,17 @@ fn are_apart(bookings: [Booking]) -> Bool {
   }
 }
 
+// Nobody holds a lost day, and no two districts have lost the same one.
+fn lost_days_are_unused(bookings: [Booking]) -> Bool {
+  every i, one in bookings {
+    one.losses.all(loss => {
+      every j, other in bookings {
+        not other.days.has(loss.day) and (i == j or not other.has_lost(loss.day))
+      }
+    })
+  }
+}
+
 // What an Outing's `where` comes to, said without its helpers.
 pub proof fn each_day_has_one_use(outing: Outing, day: Date) {
   spec dates = outing.plan.dates()
@@ -52,6 +89,15 @@ pub proof fn each_day_has_one_use(outing: Outing, day: Date) {
   claim every i, one in outing.bookings {
     every j, other in outing.bookings {
       if one.days.has(day) and other.days.has(day) { i == j }
+    }
+  }
+
+  // Nobody has a day that's lost.
+  claim every one in outing.bookings {
+    every other in outing.bookings {
+      if one.days.has(day) {
+        every loss in other.losses { loss.day != day }
+      }
     }
   }
 }
@@ -89,14 +135,21 @@ pub fn Outing.booking_on(self, day: Date) -> read Booking? {
   @bookings.first_where(booking => booking.days.has(day))
 }
 
+pub fn Outing.booking_that_lost(self, day: Date) -> read Booking? {
+  @bookings.first_where(booking => booking.has_lost(day))
+}
+
 pub fn Outing.reserved_day_count(self) -> Int { @bookings.sum(booking => Int(booking.days.size)) }
 
+// Once the outing is closed, these are its spare days.
 pub fn Outing.free_days(self) -> List<Date> {
   claim every day: Date {
-    result.has(day) == (@plan.is_working_day(day) and not @bookings.any(it => it.days.has(day)))
+    result.has(day)
+      == (@plan.is_working_day(day)
+        and not @bookings.any(it => it.days.has(day) or it.losses.any(loss => loss.day == day)))
   }
 
-  @plan.working_days().filter(day => @booking_on(day) is none)
+  @plan.working_days().filter(day => @booking_on(day) is none and @booking_that_lost(day) is none)
 }
 
 // Whether the day is one that this district has, or could have.
@@ -104,6 +157,7 @@ pub fn Outing.is_free_for(self, district_id: Str, day: Date) -> Bool {
   claim result == (@free_days().has(day) or @booking_of(district_id)?.days.has(day) == true)
 
   @plan.is_working_day(day)
+    and @booking_that_lost(day) is none
     and @bookings.all(booking => booking.district_id == district_id or not booking.days.has(day))
 }
 
@@ -210,7 +264,7 @@ pub fn Outing.shares(self) -> List<HalfDays> {
   }
 }
 
-// Returns none if the district has no days in the outing, or it has been canceled.
+// Returns none if the district isn't in the outing, or it has been canceled.
 pub fn Outing.charge_to(self, district_id: Str) -> Charge? {
   claim (result is none) == (@status is :canceled or @booking_of(district_id) is none)
   claim if result is some(charge) {

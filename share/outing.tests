@@ -96,3 +96,25 @@ test "an outing that isn't closed is under way from the day it leaves to the day
   stages = [4, 5, 18, 19].map(day => shared_by_two().stage(april(day)))
   expect stages == [:open, :under_way, :under_way, :due_to_close]
 }
+
+test "an outing can't be read with a lost day that's held, lost twice, for travel, or while open" {
+  var outing = shared_by_two().closed()
+  outing.bookings[0] = Booking {
+    ..booking("north", [7, 8, 9, 10]),
+    losses: [Loss { day: april(11), reason: "Wind" }],
+    shortfall: 1,
+  }
+
+  outing.bookings[1].losses.push(Loss { day: april(12), reason: "Wind" })
+  saved = json.encode(outing)
+  expect json.try_decode<Outing>(saved) == outing
+  (right, wrong) = each(
+    ("2027-04-11", "2027-04-10"),
+    ("2027-04-11", "2027-04-13"),
+    ("2027-04-11", "2027-04-12"),
+    ("2027-04-11", "2027-04-17"),
+    (`"shortfall":1`, `"shortfall":2`),
+    (`{"closed":[5,3]}`, `"open"`),
+  )
+  expect saved.contains(right) and json.try_decode<Outing>(saved.replace(right, wrong)) is none
+}

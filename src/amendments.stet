@@ -23,7 +23,7 @@ export mutation make(
   amendment: Amendment,
 ) {
   outing = access.outing_to_amend(db, user, id)
-  check_suits(db, outing, district_id, amendment)
+  check_suits(db, db.today(tx.now), outing, district_id, amendment)
   changed = amendment.applied_in(outing, district_id)
   db.outings.put(id, changed)
   db.record(edit tx, id, :amended(district_id, amendment))
@@ -31,7 +31,7 @@ export mutation make(
   notices.queue(db, edit tx, user, id, outing, changed)
 }
 
-fn check_suits(db: State, outing: Outing, district_id: Str, amendment: Amendment) {
+fn check_suits(db: State, today: Date, outing: Outing, district_id: Str, amendment: Amendment) {
   name = districts.get(db, district_id).name
   booking = outing.booking_of(district_id)
     else fail calls.invalid("{name} wasn't in this outing when it was closed.")
@@ -39,6 +39,12 @@ fn check_suits(db: State, outing: Outing, district_id: Str, amendment: Amendment
     :moved(from, to) => {
       check_held(name, booking, from)
       check_spare(db, outing, to)
+    }
+    :lost(loss) => {
+      check_held(name, booking, loss.day)
+      if loss.day > today {
+        fail calls.invalid("{wording.day(loss.day)} hasn't come yet, so it can't be marked lost.")
+      }
     }
   }
 }

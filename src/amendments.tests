@@ -1,12 +1,33 @@
 // Salt Canyon is closed. North has April 7 to 9 for a charge of 6 days, and Coast April 13 for 2.
-import server/scenarios { checkpoint, wait }
-import ../share/outing { april }
+import json
+import test_tabs
+import server/scenarios { checkpoint, kill, move_clock, start, wait }
+import ../share/outing { Loss, Reason, april }
 import ./main { play }
 import ./notices { whole_mail_to }
 import ./outings { Event }
-import ./region { Region, set_up_closed_outing, set_up_shared_outing }
+import ./region { Region, rows_of, set_up_closed_outing, set_up_shared_outing }
+import ./allowances
 
 pub fn moved(from: Int, to: Int) -> Amendment { :moved(april(from), april(to)) }
+
+pub fn lost(day: Int, reason: Reason = "High wind") -> Amendment {
+  :lost(Loss { day: april(day), reason })
+}
+
+// It's April 8, and the manager has marked that day lost.
+pub fn set_up_lost_day() -> Region {
+  region = set_up_closed_outing().on(april(8))
+  region.amend(region.manager, region.north, lost(8))
+  wait(10s)
+  region
+}
+
+// Gives each row of the spreadsheet: the district, Work, Travel share, Charged, Saved and Lost.
+pub fn sheet_of(region: Region) -> List<Text> {
+  rows = region.manager.get("/charges/2027").body.lines()
+  rows.filter_map(row => Text(try row.strip_prefix("Salt Canyon,2027-04-05,2027-04-18,Fixed,")))
+}
 
 // Gives the days of April that a district holds.
 fn held_by(region: Region, district_id: Str) -> List<Int> {
@@ -85,5 +106,97 @@ test "an outing that's open or canceled can't be amended" with scenarios {
     region.cancel()
     expect region.amend(region.manager, region.north, moved(9, 14)) fails e
       and e.message == "This outing has been canceled."
+  })
+}
+
+// ## Marking a day lost
+
+test "a lost day comes off its district's charge, and no share or saving changes" with scenarios {
+  play(() => {
+    region = set_up_closed_outing().on(april(8))
+    since = checkpoint()
+    region.amend(region.manager, region.north, lost(8))
+    wait(10s)
+    expect held_by(region, region.north) == [7, 9] and region.days_left() == ["15", "8", "5"]
+    expect region.nina.send(Server.allowances.standing(region.north, 2027)).balance.saved == 2
+    expect sheet_of(region) == ["North,2.0,3.0,5.0,1.0,1.0", "Coast,1.0,1.0,2.0,3.0,0.0"]
+    expect events_since_closing(region) == [:amended(region.north, lost(8))]
+    expect since.outgoing_calls("MAIL").size == 1
+    expect whole_mail_to("nina", since) == [
+      [
+        "The outing to Salt Canyon on April 5 has a lost day",
+        "The fleet manager has marked April 8 as lost, so it isn't charged: High wind",
+        "Salt Canyon, April 5 to 18, 2027",
+        "North has April 7 and 9, for a charge of 5 days with travel.",
+      ],
+    ]
+  })
+}
+
+test "only a manager marks a day lost, once it has come, and nobody can then use it"
+    with scenarios {
+  play(() => {
+    region = set_up_lost_day()
+    outing = region.outing()
+    for (district_id, amendment, reason) in [
+      (copy region.north, lost(9), "April 9 hasn't come yet, so it can't be marked lost."),
+      (copy region.north, lost(8), "North doesn't have April 8."),
+      (copy region.coast, lost(7), "Coast doesn't have April 7."),
+      (copy region.coast, moved(13, 8), "April 8 was lost, so nobody can use it."),
+      (copy region.north, moved(9, 8), "April 8 was lost, so nobody can use it."),
+    ] {
+      expect region.amend(region.manager, district_id, amendment) fails e and e.message == reason
+    }
+
+    expect region.amend(region.nina, region.north, lost(7)) fails e and e.message == managers_only
+    expect region.outing() == outing
+  })
+}
+
+test "a reason isn't blank, and has up to 200 characters" with scenarios {
+  play(() => {
+    region = set_up_lost_day()
+    for (reason, status) in [
+      ("", 400),
+      (" \n", 400),
+      ("é".repeat(201), 400),
+      ("é".repeat(200), 200),
+    ] {
+      var call =
+        region.manager.new_call(Server.amendments.make(region.canyon, region.north, lost(7)))
+      call.body = call.body.replace(`"High wind"`, json.encode(Text(reason)))
+      expect call.send().status() == status
+    }
+
+    expect held_by(region, region.north) == [9]
+  })
+}
+
+test "a day can be marked lost from midnight in the region" with scenarios {
+  play(() => {
+    var region = set_up_closed_outing()
+    kill()
+    start(["TIME_ZONE=America/Denver"])
+    midnight = april(8).start_of_day() + 6h  // Denver is on summer time by then.
+    move_clock(midnight - 1m - Clock.now())
+    region = region.signed_in_again()
+    expect region.amend(region.manager, region.north, lost(8)) fails e
+      and e.message.contains("hasn't come yet")
+    move_clock(1m)
+    region.amend(region.manager, region.north, lost(8))
+  })
+}
+
+test "a district that loses all its days is told what it still pays" with scenarios, test_tabs {
+  play(() => {
+    region = set_up_closed_outing().on(april(13))
+    since = checkpoint()
+    region.amend(region.manager, region.coast, lost(13, each("High wind", "Wind\r\n.\r\n\u{0}")))
+    wait(10s)
+    expect sheet_of(region) == ["North,3.0,3.0,6.0,1.0,0.0", "Coast,0.0,1.0,1.0,3.0,1.0"]
+    expect whole_mail_to("carl", since).map(mail => copy mail[mail.size - 1])
+      == ["Coast has no days there, and pays 1 day of travel."]
+    expect rows_of(region.carl.open_tab("/districts/{region.coast}"))
+      == ["Salt Canyon | None | Closed | 0 | 1 | 1 | 3"]
   })
 }

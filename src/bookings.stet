@@ -113,6 +113,10 @@ fn booking_for(db: State, outing: Outing, district_id: Str, request: Request) ->
 }
 
 pub fn why_not_free(db: State, outing: Outing, day: Date) -> Text {
+  if outing.booking_that_lost(day) is not none {
+    return "{wording.day(day)} was lost, so nobody can use it."
+  }
+
   holder =
     outing.booking_on(day) else return "{wording.day(day)} isn't one of this outing's working days."
   "{districts.get(db, holder.district_id).name} already has {wording.day(day)}."

@@ -6,6 +6,7 @@ import server/backend { Request }
 import server/http { SignedIn }
 import server/sheets
 import server/verbs { Verbs }
+import ../share/half_days
 import ./outings
 import ./state { State, database }
 
@@ -19,6 +20,7 @@ fn sheet_for(db: State, year: Year) -> csv.Writer {
   var sheet = csv.Writer.for_people(',', [:words, :general, :general, :words, :words])
   sheet.write_row([
     "Area", "Leaves", "Returns", "Status", "District", "Work", "Travel share", "Charged", "Saved",
+    "Lost",
   ])
   for listed in outings.listed_in(db, year) {
     (outing, plan) = (listed.outing, listed.outing.plan)
@@ -27,7 +29,8 @@ fn sheet_for(db: State, year: Year) -> csv.Writer {
       charge = outing.charge_to(booking.district_id) else continue
       district = db.districts.get(booking.district_id) else panic("no district is removed")
       var row: List<Text> = [plan.area, "{plan.leaves}", "{plan.returns}", status, district.name]
-      for figure in [charge.work, charge.travel, charge.total(), charge.saved] {
+      lost = half_days.of_days(booking.losses.size)
+      for figure in [charge.work, charge.travel, charge.total(), charge.saved, lost] {
         row.push(figure.in_days().to_fixed(1))
       }
 

@@ -7,7 +7,7 @@ import server/backend { Tx, User }
 import server/jobs
 import server/mail
 import ../share/ledger { Balance }
-import ../share/outing { Outing }
+import ../share/outing { Loss, Outing }
 import ../share/plan { Plan }
 import ./access
 import ./districts { District }
@@ -46,7 +46,15 @@ pub fn queue(db: State, edit tx: Tx, user: User, outing_id: Str, was: Outing, no
   }
 }
 
-type News = days_entered | days_changed | days_taken_off | moved | rise | closed | canceled
+type News =
+  | days_entered
+  | days_changed
+  | days_taken_off
+  | day_lost(Loss)
+  | moved
+  | rise
+  | closed
+  | canceled
 
 // Returns none if there's nothing that the district needs to hear.
 fn news_for(district_id: Str, was: Outing, now: Outing, is_by_manager: Bool) -> News? {
@@ -67,11 +75,12 @@ fn news_for(district_id: Str, was: Outing, now: Outing, is_by_manager: Bool) -> 
   (old_days, days) = (was.days_of(district_id), now.days_of(district_id))
   if days != old_days {
     if not is_by_manager { return none }  // It was the district's own change.
+    if new_loss(district_id, was, now) is some(loss) { return :day_lost(loss) }
     if old_days.is_empty() { return :days_entered }
     return if days.is_empty() { :days_taken_off } else { :days_changed }
   }
 
-  if days.is_empty() { return none }
+  if now.booking_of(district_id) is none { return none }
   match now.status {
     :canceled => :canceled
     :closed(_) => if was.status is :open { :closed } else { none }
@@ -79,6 +88,11 @@ fn news_for(district_id: Str, was: Outing, now: Outing, is_by_manager: Bool) -> 
     :open if now.cost_to(district_id) > was.cost_to(district_id) => :rise
     :open => none
   }
+}
+
+fn new_loss(district_id: Str, was: Outing, now: Outing) -> Loss? {
+  booking = try now.booking_of(district_id)
+  booking.losses.first_where(loss => was.booking_that_lost(loss.day) is none)
 }
 
 fn place_and_dates(plan: Plan) -> (Text, Date, Date) { (plan.area, plan.leaves, plan.returns) }
@@ -93,6 +107,10 @@ fn words_for(news: News, district_id: Str, was: Outing, now: Outing) -> (Text, T
       ("has other days for you", "The fleet manager has changed your district's days.")
     :days_taken_off =>
       ("no longer has days for you", "The fleet manager has taken off your district's days.")
+    :day_lost(loss) => (
+      "has a lost day",
+      "The fleet manager has marked {wording.day(loss.day)} as lost, so it isn't charged: {loss.reason}",
+    )
     :moved => (
       "has changed",
       "The fleet manager has changed the outing. It used to be {heading_of(was.plan)}.",
@@ -113,8 +131,10 @@ fn heading_of(plan: Plan) -> Text { "{plan.area}, {wording.span(plan.leaves, pla
 
 fn summary_for(district: District, outing: Outing) -> Text {
   (days, cost) = (outing.days_of(district.id), outing.cost_to(district.id))
-  standing = if days.is_empty() or outing.status is :canceled {
+  standing = if cost == 0 {
     "no days there, and isn't charged"
+  } else if days.is_empty() {
+    "no days there, and pays {cost.with_unit()} of travel"
   } else {
     "{wording.days(days)}, for a charge of {cost.with_unit()} with travel"
   }

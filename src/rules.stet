@@ -85,8 +85,17 @@ pub fn closed_terms_are_kept(before: State, after: State) -> Bool {
       and now.bookings.size == was.bookings.size
       and every i, has in now.bookings {
         has.district_id == was.bookings[i].district_id
-          and has.days.size == was.bookings[i].days.size
+          and has.days_at_closing() == was.bookings[i].days_at_closing()
       }
+  })
+}
+
+pub fn lost_days_have_come(before: State, after: State, tx: Tx) -> Bool {
+  after.outings.all_changes(before.outings, (_, was, new_row) => {
+    now = new_row else return true
+    now.bookings.all(booking => booking.losses.all(loss => {
+      was?.booking_that_lost(loss.day) is not none or loss.day <= before.today(tx.now)
+    }))
   })
 }
 

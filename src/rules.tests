@@ -4,7 +4,7 @@ import server/private_rows { Private }
 import server/saved_state
 import ../share/amendment { Amendment }
 import ../share/ledger { Allowance }
-import ../share/outing { Booking, april, booking, canyon_plan }
+import ../share/outing { Booking, Loss, april, booking, canyon_plan }
 import ../share/plan { Plan }
 import ./state { District, HistoryEntry }
 
@@ -178,6 +178,25 @@ test "only a manager moves a day of a closed outing, and the entry names the rig
     "manager",
     db => save(edit db, "manager", "closed", changed, wrong),
   )
+}
+
+test "a day is only marked lost once it has come" {
+  now = april(22).start_of_day() - each(0s, 1s)
+  loss = Amendment.lost(Loss { day: april(22), reason: "High wind" })
+  broken = broken_by("manager", now, db => {
+    db.outings.put("closed", loss.applied_in(closed_outing(), "north"))
+    db.history.insert(("closed", "1"), HistoryEntry {
+      at: now,
+      user_id: "manager",
+      event: :amended("north", loss),
+    })
+  })
+
+  if now == april(22).start_of_day() {
+    expect broken is none
+  } else {
+    expect broken is some(name) and name.contains("before it has come")
+  }
 }
 
 test "a change to an outing has to be recorded in its maker's name, for good" {

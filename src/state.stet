@@ -253,6 +253,12 @@ pub State is saved_state.Stored {
     )
     proved require kept_terms
 
+    kept_losses = tx.keeps_rule(
+      "no day is marked lost before it has come",
+      rules.lost_days_have_come(before, after, tx),
+    )
+    proved require kept_losses
+
     kept_worked = tx.keeps_rule(
       "an outing is never canceled while it has a reserved day in the past",
       rules.worked_trips_are_kept(before, after, tx),

@@ -47,6 +47,7 @@ fn describe(event: Event, districts: [District]) -> Text {
 fn describe_amendment(name: Str, amendment: Amendment) -> Text {
   match amendment {
     :moved(from, to) => "Moved {name} from {short_date(from)} to {short_date(to)}"
+    :lost(loss) => "{name} lost {short_date(loss.day)}: {loss.reason}"
   }
 }
 

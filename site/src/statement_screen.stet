@@ -28,8 +28,8 @@ fn row_for(listed: Listed, district_id: Str, today: Date) -> Row? {
   Row {
     id: listed.id,
     area: outing.plan.area,
-    first_day: booking.days[0],
-    days: day_list(booking.days),
+    first_day: booking.days.first() else outing.plan.leaves,
+    days: if booking.days.is_empty() { "None" } else { day_list(booking.days) },
     stage: outing.stage(today),
     charge,
     total: charge.total(),
