@@ -2,7 +2,7 @@
 import time { Date }
 import ./outing { Booking, Loss, Outing }
 
-pub type Amendment = moved(from: Date, to: Date) | lost(Loss)
+pub type Amendment = moved(from: Date, to: Date) | lost(Loss) | made_up(Date) | put_back(Date)
 
 // Returns none if it doesn't suit the booking.
 pub fn Amendment.applied_to(self, booking: Booking) -> Booking? {
@@ -16,6 +16,17 @@ pub fn Amendment.applied_to(self, booking: Booking) -> Booking? {
       days: without_day(booking.days, loss.day),
       losses: booking.losses + [copy loss],
       shortfall: booking.shortfall + 1,
+    }
+    :made_up(day) if booking.shortfall > 0 and not booking.days.has(day) => Booking {
+      ..booking,
+      days: with_day(booking.days, day),
+      shortfall: booking.shortfall - 1,
+    }
+    :put_back(day) if booking.shortfall > 0 and booking.has_lost(day) => Booking {
+      ..booking,
+      days: with_day(booking.days, day),
+      losses: booking.losses.filter(loss => loss.day != day),
+      shortfall: booking.shortfall - 1,
     }
     else => none
   }

@@ -3,6 +3,7 @@
 import calls
 import server/backend { User }
 import server/private_rows
+import ../share/amendment { Amendment }
 import ../share/ledger { Allowance }
 import ../share/outing { Outing, Status }
 import ./exact
@@ -10,6 +11,7 @@ import ./roles { Role }
 import ./state { State }
 
 const max_daily_changes = 100
+const not_own = "You can only change your own district's days."
 
 pub fn is_manager(user: User) -> Bool { roles.with_rank(user.role) is :manager }
 
@@ -74,7 +76,7 @@ pub fn booking_refusal(
 
   if status_refusal(saved.status) is some(reason) { return reason }
   if not db.districts.has(district_id) { return "There's no such district." }
-  if not acts_for(db, user, district_id) { return "You can only change your own district's days." }
+  if not acts_for(db, user, district_id) { return not_own }
   if not is_manager(user) and db.today(now) >= saved.plan.leaves {
     return "The truck has left, so only the fleet manager can change these days."
   }
@@ -91,14 +93,40 @@ pub fn outing_to_book(db: State, user: User, now: Moment, id: Str, district_id: 
   saved
 }
 
-pub fn outing_to_amend(db: State, user: User, id: Str) -> Outing {
-  saved = outing(db, id)
+// Returns why `user` may not make this amendment for a district, or none if they may.
+pub fn amendment_refusal(
+  db: State,
+  user: User,
+  now: Moment,
+  saved: Outing,
+  district_id: Str,
+  amendment: Amendment,
+) -> Text? {
   if saved.status is not :closed(_) {
-    fail calls.forbidden(status_refusal(saved.status) else "This outing hasn't been closed.")
+    return status_refusal(saved.status) else "This outing hasn't been closed."
   }
 
-  if not is_manager(user) {
-    fail calls.forbidden("Only the fleet manager can do that in a closed outing.")
+  if is_manager(user) { return none }
+  if not works_for(db, user.id, district_id) { return not_own }
+  :made_up(day) = amendment else return "Only the fleet manager can do that in a closed outing."
+  if day < db.today(now) {
+    return "That day has passed, so only the fleet manager can give it."
+  }
+
+  none
+}
+
+pub fn outing_to_amend(
+  db: State,
+  user: User,
+  now: Moment,
+  id: Str,
+  district_id: Str,
+  amendment: Amendment,
+) -> Outing {
+  saved = outing(db, id)
+  if amendment_refusal(db, user, now, saved, district_id, amendment) is some(reason) {
+    fail calls.forbidden(reason)
   }
 
   saved

@@ -1,17 +1,19 @@
 import calls { Edit, Seen }
+import time
 import server/access_test { Customer }
-import server/scenarios { TestClient, anonymous }
+import server/scenarios { TestClient, anonymous, move_clock }
 import server/two_worlds
-import ../share/outing { Booking, april, canyon_plan }
+import ../share/outing { Booking, Loss, april, canyon_plan }
 import ../share/plan { Plan }
 import ./account { joined, signed_in }
 import ./allowances
+import ./amendments
 import ./bookings { Request, canyon_travel }
 import ./districts
 import ./main { play }
 import ./outings
 import ./people { Job, invited }
-import ./planning
+import ./planning { seen_by }
 import ./region { Region, add_district, set_up_region }
 
 // This fails if a user can see or change what's another's, or use what's only for managers. It
@@ -112,6 +114,7 @@ fn set_up_users(name: Str) -> Customer {
     district_id,
     if name == access_test.names[0] { 1 } else { 11 },
   )
+  lose_and_make_up(manager, user, district_id)
   _ = manager.send(Server.allowances.set(district_id, 2027, Edit.of(50, 1)))  // It's now overrun.
   Customer {
     people: [user],
@@ -138,4 +141,18 @@ fn reserve_and_withdraw(
   _ = engineer.send(Server.bookings.reserve(id, district_id, canyon_travel(), change))
   engineer.send(Server.bookings.withdraw(id, Seen.of(booking)))
   _ = engineer.send(Server.bookings.reserve(id, district_id, canyon_travel(), change))
+}
+
+// The outing begins today. This then waits for it to end, so that the next user's can too.
+fn lose_and_make_up(manager: TestClient, engineer: TestClient, district_id: Str) {
+  today = time.date(Clock.now())
+  tomorrow = today.plus_days(1) else panic("it's near")
+  plan = Plan { area: "Pine Gap", leaves: today, returns: tomorrow, days_out: 0, days_back: 0 }
+  id = manager.send(Server.planning.post(plan))
+  change = Edit.of(Request { days: [], work: "" }, Request { days: [today], work: "" })
+  _ = manager.send(Server.bookings.reserve(id, district_id, Seen.of(plan.travel()), change))
+  manager.send(Server.planning.close(id, seen_by(manager, id)))
+  manager.send(Server.amendments.make(id, district_id, :lost(Loss { day: today, reason: "Wind" })))
+  engineer.send(Server.amendments.make(id, district_id, :made_up(tomorrow)))
+  move_clock(48h)
 }

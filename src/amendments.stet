@@ -22,9 +22,11 @@ export mutation make(
   district_id: Text,
   amendment: Amendment,
 ) {
-  outing = access.outing_to_amend(db, user, id)
+  outing = access.outing_to_amend(db, user, tx.now, id, district_id, amendment)
   check_suits(db, db.today(tx.now), outing, district_id, amendment)
   changed = amendment.applied_in(outing, district_id)
+  access.check_daily_limit(db, user, tx.now)
+  bookings.check_allowance(db, user, district_id, outing, changed)
   db.outings.put(id, changed)
   db.record(edit tx, id, :amended(district_id, amendment))
   proof exact.totals_follow(old db, db, id)
@@ -46,12 +48,26 @@ fn check_suits(db: State, today: Date, outing: Outing, district_id: Str, amendme
         fail calls.invalid("{wording.day(loss.day)} hasn't come yet, so it can't be marked lost.")
       }
     }
+    :made_up(day) => {
+      check_short(name, booking)
+      check_spare(db, outing, day)
+    }
+    :put_back(day) => {
+      if not booking.has_lost(day) { fail calls.invalid("{name} hasn't lost {wording.day(day)}.") }
+      check_short(name, booking)
+    }
   }
 }
 
 fn check_held(name: Str, booking: Booking, day: Date) {
   if not booking.days.has(day) {
     fail calls.invalid("{name} doesn't have {wording.day(day)}.")
+  }
+}
+
+fn check_short(name: Str, booking: Booking) {
+  if booking.shortfall == 0 {
+    fail calls.invalid("{name} has as many days as it had at closing, so it can't have another.")
   }
 }
 

@@ -2,7 +2,7 @@
 import json
 import test_tabs
 import server/scenarios { checkpoint, kill, move_clock, start, wait }
-import ../share/outing { Loss, Reason, april }
+import ../share/outing { Loss, Reason, april, date }
 import ./main { play }
 import ./notices { whole_mail_to }
 import ./outings { Event }
@@ -14,6 +14,10 @@ pub fn moved(from: Int, to: Int) -> Amendment { :moved(april(from), april(to)) }
 pub fn lost(day: Int, reason: Reason = "High wind") -> Amendment {
   :lost(Loss { day: april(day), reason })
 }
+
+pub fn made_up(day: Int) -> Amendment { :made_up(april(day)) }
+
+pub fn put_back(day: Int) -> Amendment { :put_back(april(day)) }
 
 // It's April 8, and the manager has marked that day lost.
 pub fn set_up_lost_day() -> Region {
@@ -198,5 +202,147 @@ test "a district that loses all its days is told what it still pays" with scenar
       == ["Coast has no days there, and pays 1 day of travel."]
     expect rows_of(region.carl.open_tab("/districts/{region.coast}"))
       == ["Salt Canyon | None | Closed | 0 | 1 | 1 | 3"]
+  })
+}
+
+// ## Making a day up, and putting one back
+
+const north_is_whole = "North has as many days as it had at closing, so it can't have another."
+
+// This goes on from April 8 being marked lost.
+pub fn make_up_and_lose_again(earlier: Region) {
+  var region = earlier.on(april(11))
+  (north, since) = (copy region.north, checkpoint())
+  expect region.amend(region.nina, north, made_up(10)) fails e
+    and e.message == "That day has passed, so only the fleet manager can give it."
+  region.amend(region.nina, north, made_up(12))
+  wait(10s)
+  expect sheet_of(region) == ["North,3.0,3.0,6.0,1.0,1.0", "Coast,1.0,1.0,2.0,3.0,0.0"]
+  expect since.outgoing_calls("MAIL").is_empty()
+
+  for (engineer, district_id, reason) in [
+    (copy region.nina, copy north, Text(north_is_whole)),
+    (copy region.carl, copy region.coast, north_is_whole.replace("North", "Coast")),
+    (copy region.hana, copy region.hills, Text("Hills wasn't in this outing when it was closed.")),
+  ] {
+    for client in [copy engineer, copy region.manager] {
+      expect region.amend(client, district_id, made_up(14)) fails e and e.message == reason
+    }
+  }
+
+  expect region.amend(region.manager, north, put_back(8)) fails e and e.message == north_is_whole
+
+  region = region.on(april(12))
+  region.amend(region.manager, north, lost(12))
+  expect sheet_of(region) == ["North,2.0,3.0,5.0,1.0,2.0", "Coast,1.0,1.0,2.0,3.0,0.0"]
+  expect region.outing().booking_of(north)?.shortfall == 1
+  expect events_since_closing(region)
+    == [lost(8), made_up(12), lost(12)].map(it => Event.amended(north, it))
+}
+
+test "a district makes up days until it has as many as at closing, and can lose those too"
+    with scenarios {
+  play(() => make_up_and_lose_again(set_up_lost_day()))
+}
+
+test "an engineer takes only a spare day from today on, and only for their own district"
+    with scenarios {
+  play(() => {
+    region = set_up_lost_day()
+    for (amendment, reason) in [
+      (made_up(8), "April 8 was lost, so nobody can use it."),
+      (made_up(9), "North already has April 9."),
+      (made_up(13), "Coast already has April 13."),
+      (made_up(17), "April 17 isn't one of this outing's working days."),
+      (put_back(8), managers_only),
+    ] {
+      expect region.amend(region.nina, region.north, amendment) fails e and e.message == reason
+    }
+
+    expect region.amend(region.carl, region.north, made_up(14)) fails e
+      and e.message == "You can only change your own district's days."
+    region.amend(region.on(april(14)).nina, region.north, made_up(14))
+  })
+}
+
+test "a manager can give a district a day that has passed, and it's told" with scenarios {
+  play(() => {
+    region = set_up_lost_day().on(april(20))
+    since = checkpoint()
+    region.amend(region.manager, region.north, made_up(10))
+    wait(10s)
+    expect since.outgoing_calls("MAIL").size == 1
+    expect whole_mail_to("nina", since) == [
+      [
+        "The outing to Salt Canyon on April 5 has another day for you",
+        "The fleet manager has given your district April 10, to make up a lost day.",
+        "Salt Canyon, April 5 to 18, 2027",
+        "North has April 7, 9 and 10, for a charge of 6 days with travel.",
+      ],
+    ]
+  })
+}
+
+test "a day that's put back is charged again, and the history keeps both entries" with scenarios {
+  play(() => {
+    region = set_up_closed_outing().on(april(13))
+    region.amend(region.manager, region.coast, lost(13))
+    wait(10s)
+    since = checkpoint()
+    expect region.amend(region.manager, region.north, put_back(13)) fails e
+      and e.message == "North hasn't lost April 13."
+    region.amend(region.manager, region.coast, put_back(13))
+    wait(10s)
+    expect sheet_of(region) == ["North,3.0,3.0,6.0,1.0,0.0", "Coast,1.0,1.0,2.0,3.0,0.0"]
+    expect events_since_closing(region)
+      == [:amended(region.coast, lost(13)), :amended(region.coast, put_back(13))]
+    expect since.outgoing_calls("MAIL").size == 1
+    expect whole_mail_to("carl", since).map(mail => copy mail[1])
+      == ["The fleet manager has put back April 13, which had been marked lost."]
+  })
+}
+
+test "a day only comes back if it fits the allowance, counting open outings" with scenarios {
+  play(() => {
+    region = set_up_lost_day()
+    region.allow(region.north, 8)
+    in_may = Region {
+      ..region,
+      canyon: region.post(
+        "Pine Gap",
+        date("2027-05-03"),
+        date("2027-05-07"),
+        days_out: 1,
+        days_back: 1,
+      ),
+    }
+
+    region.enter(in_may.canyon, region.north, [date("2027-05-05")])
+    for (client, amendment) in [
+      (copy region.nina, made_up(14)),
+      (copy region.manager, made_up(14)),
+      (copy region.manager, put_back(8)),
+    ] {
+      expect region.amend(client, region.north, amendment) fails e
+        and e.message == "That would put North 1 day over its allowance for 2027."
+    }
+
+    region.amend(region.manager, region.north, moved(9, 15))
+    in_may.give_up(region.nina, region.north)
+    region.amend(region.nina, region.north, made_up(14))
+    expect held_by(region, region.north) == [7, 14, 15] and region.days_left()[0] == "2"
+  })
+}
+
+test "a district that's over its allowance can still have a day moved or marked lost"
+    with scenarios {
+  play(() => {
+    region = set_up_closed_outing().on(april(8))
+    in_may = region.post("Pine Gap", date("2027-05-03"), date("2027-05-07"), days_out: 2)
+    region.enter(in_may, region.north, [date("2027-05-05")])
+    region.allow(region.north, 6)
+    region.amend(region.manager, region.north, moved(9, 15))
+    region.amend(region.manager, region.north, lost(8))
+    expect region.days_left()[0] == "-2"
   })
 }

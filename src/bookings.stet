@@ -122,7 +122,7 @@ pub fn why_not_free(db: State, outing: Outing, day: Date) -> Text {
   "{districts.get(db, holder.district_id).name} already has {wording.day(day)}."
 }
 
-fn check_allowance(db: State, user: User, district_id: Str, was: Outing, now: Outing) {
+pub fn check_allowance(db: State, user: User, district_id: Str, was: Outing, now: Outing) {
   spec year = was.plan.year()
   spec increase = now.exact_cost(district_id) - was.exact_cost(district_id)
   spec fits = increase <= 0
@@ -135,8 +135,9 @@ fn check_allowance(db: State, user: User, district_id: Str, was: Outing, now: Ou
   rise = now.cost_to(district_id) - was.cost_to(district_id)
   if rise > 0 and rise > standing.balance.left() {
     excess = rise - standing.balance.left()
+    that = if was.status is :open { "With its share of the travel, that" } else { "That" }
     fail calls.invalid(
-      "With its share of the travel, that would put {standing.district.name} {excess.with_unit()} over its allowance for {was.plan.year()}."
+      "{that} would put {standing.district.name} {excess.with_unit()} over its allowance for {was.plan.year()}."
     )
   }
 }

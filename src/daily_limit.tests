@@ -6,6 +6,7 @@ import server/scenarios { kill, move_clock, start, wait, checkpoint }
 import ../share/outing { april, canyon_plan }
 import ../share/plan { Plan }
 import ./account { signed_in }
+import ./amendments { lost, made_up, set_up_lost_day }
 import ./bookings { Request, canyon_travel, first_request }
 import ./main { play }
 import ./outings
@@ -56,6 +57,20 @@ test "an engineer's 101st change is refused until the next day, and nobody else'
     region.book(region.manager, region.north, [15])
     skip_to(march(3))
     region.book(signed_in("nina"), region.north, [16])
+  })
+}
+
+test "each day that an engineer makes up counts as one of their changes" with scenarios {
+  play(() => {
+    region = set_up_lost_day()
+    region.amend(region.manager, region.north, lost(7))
+    later = Region { ..region, canyon: region.post("Pine Gap", april(20), april(22)) }
+    for turn in 0..99 { later.book(region.nina, region.north, [20 + turn % 2]) }
+    region.amend(region.nina, region.north, made_up(14))
+    expect region.amend(region.nina, region.north, made_up(15)) fails e
+      and e.message == at_the_limit
+    expect later.give_up(region.nina, region.north) fails e and e.message == at_the_limit
+    region.amend(region.on(april(9)).nina, region.north, made_up(15))
   })
 }
 

@@ -51,6 +51,7 @@ type News =
   | days_changed
   | days_taken_off
   | day_lost(Loss)
+  | day_regained(Date)
   | moved
   | rise
   | closed
@@ -76,6 +77,7 @@ fn news_for(district_id: Str, was: Outing, now: Outing, is_by_manager: Bool) -> 
   if days != old_days {
     if not is_by_manager { return none }  // It was the district's own change.
     if new_loss(district_id, was, now) is some(loss) { return :day_lost(loss) }
+    if regained_day(district_id, was, now) is some(day) { return :day_regained(day) }
     if old_days.is_empty() { return :days_entered }
     return if days.is_empty() { :days_taken_off } else { :days_changed }
   }
@@ -95,6 +97,12 @@ fn new_loss(district_id: Str, was: Outing, now: Outing) -> Loss? {
   booking.losses.first_where(loss => was.booking_that_lost(loss.day) is none)
 }
 
+fn regained_day(district_id: Str, was: Outing, now: Outing) -> Date? {
+  (had, has) = (try was.booking_of(district_id), try now.booking_of(district_id))
+  if has.shortfall >= had.shortfall { return none }
+  has.days.first_where(day => not had.days.has(day))
+}
+
 fn place_and_dates(plan: Plan) -> (Text, Date, Date) { (plan.area, plan.leaves, plan.returns) }
 
 // Returns the end of the subject, and the first line.
@@ -110,6 +118,14 @@ fn words_for(news: News, district_id: Str, was: Outing, now: Outing) -> (Text, T
     :day_lost(loss) => (
       "has a lost day",
       "The fleet manager has marked {wording.day(loss.day)} as lost, so it isn't charged: {loss.reason}",
+    )
+    :day_regained(day) => (
+      "has another day for you",
+      if was.booking_that_lost(day) is none {
+        "The fleet manager has given your district {wording.day(day)}, to make up a lost day."
+      } else {
+        "The fleet manager has put back {wording.day(day)}, which had been marked lost."
+      },
     )
     :moved => (
       "has changed",

@@ -6,12 +6,13 @@ import ../share/outing { april, canyon_plan }
 import ../share/plan { Plan }
 import ./account { signed_in }
 import ./allowances
+import ./amendments { lost, made_up, set_up_lost_day }
 import ./bookings { canyon_travel, first_request }
 import ./main { play }
 import ./outings
 import ./people { invited }
 import ./planning { seen_by }
-import ./region { add_district }
+import ./region { add_district, set_up_closed_outing }
 
 // North is allowed 6 days, and a day at Salt Canyon costs 5 with its travel.
 fn set_up() -> (TestClient, Text, Text) {
@@ -82,6 +83,49 @@ test "a day can't be reserved just as it becomes a travel day" with scenarios {
 
     outing = manager.send(Server.outings.get(canyon))
     expect outing.bookings.is_empty() == (outing.plan.leaves == april(6))
+  })
+}
+
+test "of two who ask at once for the same spare day, or for one day to make up, just one gets it"
+    with scenarios {
+  play(() => {
+    region = set_up_closed_outing().on(april(13))
+    region.amend(region.manager, region.north, lost(8))
+    region.amend(region.manager, region.coast, lost(13))
+    (rival, rivals_district, days, refusal) = if each(true, false) {
+      (copy region.carl, copy region.coast, (14, 14), "already has April 14")
+    } else {
+      (invited("noor", :engineer(region.north)).0, copy region.north, (15, 16), "as many days as")
+    }
+
+    simulate(only: [], () => {
+      (first, second) = tasks.all(
+        () => region.nina.post_call(
+          Server.amendments.make(region.canyon, region.north, made_up(days.0))
+        ),
+        () => rival.post_call(
+          Server.amendments.make(region.canyon, rivals_district, made_up(days.1))
+        ),
+      )
+      expect_one_winner(first, refusal, second, refusal)
+    })
+
+    expect region.outing().reserved_day_count() == 3
+  })
+}
+
+test "of a make-up and a cut in the allowance at the same time, one is refused" with scenarios {
+  play(() => {
+    region = set_up_lost_day()
+    simulate(only: [], () => {
+      (making_up, cutting) = tasks.all(
+        () => region.nina.post_call(
+          Server.amendments.make(region.canyon, region.north, made_up(14))
+        ),
+        () => region.manager.post_call(Server.allowances.set(region.north, 2027, Edit.of(20, 5))),
+      )
+      expect_one_winner(making_up, "1 day over", cutting, "already charged North")
+    })
   })
 }
 

@@ -43,9 +43,14 @@ pub fn engineers_book_their_own(before: State, after: State, tx: Tx) -> Bool {
     if is_by_manager(tx) { return true }
     (some(was), some(now), some(own)) =
       (old_row, new_row, before.engineers.get(tx.user_id)) else return false
-    now.bookings_except(own) == was.bookings_except(own)
-      and was.status is :open
-      and before.today(tx.now) < was.plan.leaves
+    if now.bookings_except(own) != was.bookings_except(own) { return false }
+    today = before.today(tx.now)
+    if was.status is :open { return today < was.plan.leaves }
+    (some(had), some(has)) = (was.booking_of(own), now.booking_of(own)) else return false
+    has.losses == had.losses
+      and has.shortfall == had.shortfall - 1
+      and had.days.all(day => has.days.has(day))
+      and has.days.all(day => had.days.has(day) or day >= today)
   })
 }
 

@@ -180,23 +180,63 @@ test "only a manager moves a day of a closed outing, and the entry names the rig
   )
 }
 
-test "a day is only marked lost once it has come" {
-  now = april(22).start_of_day() - each(0s, 1s)
-  loss = Amendment.lost(Loss { day: april(22), reason: "High wind" })
-  broken = broken_by("manager", now, db => {
-    db.outings.put("closed", loss.applied_in(closed_outing(), "north"))
-    db.history.insert(("closed", "1"), HistoryEntry {
-      at: now,
-      user_id: "manager",
-      event: :amended("north", loss),
-    })
-  })
+fn north_loses(day: Int) -> Amendment { :lost(Loss { day: april(day), reason: "High wind" }) }
 
-  if now == april(22).start_of_day() {
-    expect broken is none
-  } else {
-    expect broken is some(name) and name.contains("before it has come")
-  }
+// Gives the name of the rule that's broken if the closed outing goes from `was` to `now` at noon on
+// this day of April, or "none".
+fn broken_on(
+  day: Int,
+  user_id: Str,
+  was: Outing,
+  now: Outing,
+  event: Event,
+  allowance: Allowance = 8,
+) -> Text {
+  role = if user_id == "manager" { Role.manager } else { Role.engineer }
+  var before = starting_state()
+  before.outings.put("closed", was)
+  set_allowance(edit before, "north", allowance)
+  var after = copy before
+  var tx = saved_state.fake_tx(user_id, april(day).start_of_day() + 12h, role.rank())
+  after.outings.put("closed", now)
+  after.record(edit tx, "closed", event)
+  saved_state.run_rules(before, after, edit tx)
+  tx.broken_rule.map(error => Text(error.text())) else "none"
+}
+
+fn broken_by_amending(
+  day: Int,
+  user_id: Str,
+  was: Outing,
+  amendment: Amendment,
+  allowance: Allowance = 8,
+) -> Text {
+  now = amendment.applied_in(was, "north")
+  broken_on(day, user_id, was, now, :amended("north", amendment), allowance)
+}
+
+test "only a manager marks a day lost, and only once it has come" {
+  expect broken_by_amending(22, "manager", closed_outing(), north_loses(22)) == "none"
+  expect broken_by_amending(21, "manager", closed_outing(), north_loses(22)).contains("has come")
+  expect broken_by_amending(22, "ann", closed_outing(), north_loses(22)).contains("an engineer")
+}
+
+test "in a closed outing, an engineer only makes up a day of their own, from today on" {
+  short = north_loses(22).applied_in(closed_outing(), "north")
+  expect broken_by_amending(24, "ann", short, :made_up(april(24))) == "none"
+  expect broken_by_amending(25, "manager", short, :made_up(april(24))) == "none"
+  expect broken_by_amending(22, "manager", short, :put_back(april(22))) == "none"
+  expect broken_by_amending(25, "ann", short, :made_up(april(24))).contains("an engineer")
+  expect broken_by_amending(24, "bo", short, :made_up(april(24))).contains("an engineer")
+  expect broken_by_amending(22, "ann", short, :put_back(april(22))).contains("an engineer")
+}
+
+test "no district gets a day back by going over its allowance" {
+  short = north_loses(22).applied_in(closed_outing(), "north")
+  amendment = each(Amendment.made_up(april(24)), :put_back(april(22)))
+  expect broken_by_amending(24, "manager", short, amendment, allowance: 7) == "none"
+  expect broken_by_amending(24, "manager", short, amendment, allowance: 6)
+    .contains("past its allowance")
 }
 
 test "a change to an outing has to be recorded in its maker's name, for good" {

@@ -212,7 +212,7 @@ pub State is saved_state.Stored {
     proved require kept_plans
 
     kept_bookings = tx.keeps_rule(
-      "an engineer changes only their own district's days, and only before the truck leaves",
+      "an engineer changes only their own district's days, before the truck leaves or to make one up",
       rules.engineers_book_their_own(before, after, tx),
     )
     proved require kept_bookings

@@ -48,6 +48,8 @@ fn describe_amendment(name: Str, amendment: Amendment) -> Text {
   match amendment {
     :moved(from, to) => "Moved {name} from {short_date(from)} to {short_date(to)}"
     :lost(loss) => "{name} lost {short_date(loss.day)}: {loss.reason}"
+    :made_up(day) => "{name} took {short_date(day)} to make up a day"
+    :put_back(day) => "Put back {short_date(day)} for {name}"
   }
 }
 
