@@ -49,9 +49,11 @@ pub data Outing { plan: Plan, bookings: List<Booking> = [], status: Status = :op
 pub Outing is Json
 
 // What a manager goes by when they close or cancel an outing.
-pub data Terms { plan: Plan, bookings: List<Booking> }
+pub data Terms { plan: Plan, bookings: List<Booking>, is_closed: Bool = false }
 
-pub fn Outing.terms(self) -> Terms { Terms { plan: @plan, bookings: @bookings } }
+pub fn Outing.terms(self) -> Terms {
+  Terms { plan: @plan, bookings: @bookings, is_closed: @status is :closed(_) }
+}
 
 // No district is there twice, and no day is reserved twice.
 fn are_apart(bookings: [Booking]) -> Bool {
@@ -139,6 +141,14 @@ pub fn Outing.booking_that_lost(self, day: Date) -> read Booking? {
   @bookings.first_where(booking => booking.has_lost(day))
 }
 
+pub fn Outing.reserved_days(self) -> List<Date> {
+  claim every day: Date {
+    result.has(day) == @bookings.any(booking => booking.days.has(day))
+  }
+
+  @plan.working_days().filter(day => @booking_on(day) is not none)
+}
+
 pub fn Outing.reserved_day_count(self) -> Int { @bookings.sum(booking => Int(booking.days.size)) }
 
 // Once the outing is closed, these are its spare days.
@@ -185,11 +195,19 @@ fn Outing.place_of(self, district_id: Str) -> Int {
   @bookings.find_where(booking => booking.district_id == district_id) else @bookings.size
 }
 
-// Returns why an open outing can't be canceled, or none if it can. Canceling would wipe the charges
-// for days that have been worked.
+// Returns why an open or closed outing can't be canceled, or none if it can. Canceling would wipe
+// the charges for days that have been worked, or for travel that has been driven.
 pub fn Outing.cancel_refusal(self, today: Date) -> Text? {
-  claim (result is none) == every booking in @bookings {
+  spec none_has_passed = every booking in @bookings {
     every day in booking.days { today <= day }
+  }
+
+  claim if @status is :open { (result is none) == none_has_passed }
+  claim if @status is :closed(_) { (result is none) == (today <= @plan.leaves) }
+  claim if result is none { none_has_passed }
+
+  if @status is :closed(_) and today > @plan.leaves {
+    return "This outing can't be canceled, since the truck has left. Mark days lost instead."
   }
 
   if not @bookings.any(booking => booking.days.any(day => day < today)) { return none }

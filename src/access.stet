@@ -58,6 +58,11 @@ pub fn open_outing(db: State, id: Str) -> Outing {
   saved
 }
 
+pub fn outing_to_cancel(db: State, id: Str) -> Outing {
+  saved = outing(db, id)
+  if saved.status is :closed(_) { saved } else { open_outing(db, id) }
+}
+
 // Returns why `user` may not change a district's days in this outing, or none if they may. The page
 // is told this too, so it offers only what the server would allow.
 pub fn booking_refusal(

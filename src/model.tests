@@ -59,6 +59,7 @@ pub table Refusal | words: Str {
   day_lost        | "has to stay a working day"
   nobody_joined   | "Nobody has joined"
   was_worked      | "a reserved day has passed"
+  was_driven      | "Mark days lost instead"
   cannot_pay      | "Closing would put"
   already_charged | "have already charged"
 }
@@ -162,6 +163,7 @@ fn Model.is_refused_for(self, reason: Refusal, step: Step, next: Model) -> Bool 
       step.by != :manager and @today >= @trips[trip].route.leaves
     (:too_many, :reserve(_, _, _) | :withdraw(_, _)) =>
       step.by != :manager and next.authors.count(it => it == step.by) > 100
+    (:is_closed, :cancel(_)) => false
     (:is_closed, action) => action.trip() is some(trip) and @trips[trip].status is :closed
     (:is_canceled, action) => action.trip() is some(trip) and @trips[trip].status is :canceled
     (:not_for_work, :reserve(trip, _, days)) =>
@@ -182,6 +184,8 @@ fn Model.is_refused_for(self, reason: Refusal, step: Step, next: Model) -> Bool 
       @trips[trip].entries.any(it => not it.days.all(day => route.works_on(day)))
     (:nobody_joined, :close(trip)) => @trips[trip].entries.is_empty()
     (:was_worked, :cancel(trip)) => @trips[trip].entries.any(it => it.days.any(day => day < @today))
+    (:was_driven, :cancel(trip)) =>
+      @trips[trip].status is :closed and @today > @trips[trip].route.leaves
     (:cannot_pay, :close(_)) | (:already_charged, :allow(_, _, _)) => next.is_overdrawn()
     else => false
   }

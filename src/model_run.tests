@@ -101,6 +101,8 @@ fn World.history_of(self, trip: Trip) -> List<(Text, Event)> {
       }
       :revise(_, route) => :edited(replace(edit plan, plan_of(route)), plan_of(route))
       :close(_) => :closed
+      :cancel(_) if trip.history.any(it => it.action is :close(_)) =>
+        :called_off(trip.entries.flat_map(it => it.days.map(date_of)).sorted())
       :cancel(_) => :canceled
       :reserve(_, district, days) =>
         :booked(Booking { district_id: @district_id(district), days: days.map(date_of) })

@@ -136,6 +136,8 @@ fn words_for(news: News, district_id: Str, was: Outing, now: Outing) -> (Text, T
       "Another district's days have changed, so your charge has gone from {old_cost} to {cost.with_unit()}.",
     )
     :closed => ("is closed", "Your district's charge is fixed at {cost.with_unit()}, with travel.")
+    :canceled if was.days_of(district_id).is_empty() =>
+      ("is canceled", "The outing is canceled, so your district won't pay its share of the travel.")
     :canceled => (
       "is canceled",
       "The outing is canceled, so your district won't have the truck on {wording.days(was.days_of(district_id))}.",

@@ -8,7 +8,7 @@ import ./allowances
 import ./districts
 import ./exact
 import ./notices
-import ./state { State }
+import ./state { Event, State }
 import ./wording
 
 export mutation post(_: Staff, edit db: State, edit tx: Tx, plan: Plan) -> Text {
@@ -71,12 +71,18 @@ export mutation close(staff: Staff, edit db: State, edit tx: Tx, id: Text, seen:
 }
 
 export mutation cancel(staff: Staff, edit db: State, edit tx: Tx, id: Text, seen: Seen<Terms>) {
-  outing = access.open_outing(db, id)
+  outing = access.outing_to_cancel(db, id)
   seen.check_unchanged(outing.terms())
   if outing.cancel_refusal(db.today(tx.now)) is some(reason) { fail calls.invalid(reason) }
   canceled = Outing { ..outing, status: :canceled }
   db.outings.put(id, canceled)
-  db.record(edit tx, id, :canceled)
+  event: Event = if outing.status is :open {
+    :canceled
+  } else {
+    :called_off(outing.reserved_days())
+  }
+
+  db.record(edit tx, id, event)
   proof exact.totals_follow(old db, db, id)
   notices.queue(db, edit tx, User.of_staff(staff), id, outing, canceled)
 }

@@ -1,15 +1,17 @@
 import tasks
 import test_tabs { BrowserTab, css }
 import time
-import server/scenarios { TestClient, kill, move_clock, start, wait }
+import server/scenarios { TestClient, checkpoint, kill, move_clock, start, wait }
 import ../share/outing { april, canyon_plan, date }
 import ./account { joined, signed_in }
 import ./allowances
+import ./amendments { lost, moved }
 import ./bookings
 import ./main { play }
+import ./notices { whole_mail_to }
 import ./outings
 import ./people
-import ./region { Region, set_up_region, set_up_shared_outing, skip_to }
+import ./region { Region, set_up_closed_outing, set_up_region, set_up_shared_outing, skip_to }
 
 pub fn seen_by(client: TestClient, id: Str) -> Seen<Terms> {
   Seen.of(client.send(Server.outings.get(id)).terms())
@@ -114,8 +116,9 @@ test "once an outing is closed, nobody can reserve or withdraw, even after a res
     }
 
     expect region.book(region.hana, region.hills, [12]) fails e and e.message == fixed
-    canceling = Server.planning.cancel(region.canyon, seen_by(region.manager, region.canyon))
-    expect region.manager.send(canceling) fails e and e.message == fixed
+    expect region.revise(Plan { ..canyon_plan(), returns: april(19) }) fails e
+      and e.message == fixed
+    expect region.close(region.manager) fails e and e.message == fixed
     expect region.outing().status == :closed([6, 2]) and region.days_left() == ["14", "8", "5"]
   })
 }
@@ -258,6 +261,92 @@ test "a day that has passed can't be entered just as the outing is canceled" wit
   })
 }
 
+// ## Calling off a closed outing
+
+const has_left = "This outing can't be canceled, since the truck has left. Mark days lost instead."
+
+test "a closed outing that's canceled charges nobody, frees its dates and never changes"
+    with scenarios {
+  play(() => {
+    region = set_up_closed_outing().on(april(5))
+    since = checkpoint()
+    expect region.nina.send(
+      Server.planning.cancel(region.canyon, seen_by(region.nina, region.canyon))
+    ) fails e and e.kind is :forbidden
+    region.cancel()
+    wait(10s)
+    expect region.days_left() == ["20", "10", "5"] and since.outgoing_calls("MAIL").size == 2
+    expect whole_mail_to("nina", since) == [
+      [
+        "The outing to Salt Canyon on April 5 is canceled",
+        "The outing is canceled, so your district won't have the truck on April 7, 8 and 9.",
+        "Salt Canyon, April 5 to 18, 2027",
+        "North has no days there, and isn't charged.",
+      ],
+    ]
+    expect whole_mail_to("carl", since).map(mail => copy mail[3])
+      == ["Coast has no days there, and isn't charged."]
+
+    _ = region.manager.send(Server.planning.post(canyon_plan()))
+    expect region.cancel() fails e and e.message == "This outing has been canceled."
+    expect region.amend(region.manager, region.north, moved(9, 14)) fails e
+      and e.message == "This outing has been canceled."
+  })
+}
+
+test "a closed outing can be canceled until the day of leaving ends in the region" with scenarios {
+  play(() => {
+    var region = set_up_closed_outing()
+    kill()
+    start(["TIME_ZONE=America/Denver"])
+    midnight = april(6).start_of_day() + 6h  // Denver is on summer time by then.
+    move_clock(midnight - 1m - Clock.now())
+    region = region.signed_in_again()
+    if each(false, true) {
+      move_clock(1m)
+      expect region.cancel() fails e and e.message == has_left
+      expect region.days_left() == ["14", "8", "5"]
+    } else {
+      region.cancel()
+      expect region.outing().status is :canceled
+    }
+  })
+}
+
+test "a district with a share but no days is told of the canceling too" with scenarios, test_tabs {
+  play(() => {
+    var region = set_up_region()
+    region.canyon = region.post("Pine Gap", april(20), april(22), days_back: 1)
+    region.book(region.carl, region.coast, [20])
+    region.close(region.manager)
+    region = region.on(april(20))
+    region.amend(region.manager, region.coast, lost(20))
+    wait(10s)
+    since = checkpoint()
+    region.cancel()
+    wait(10s)
+    expect whole_mail_to("carl", since) == [
+      [
+        "The outing to Pine Gap on April 20 is canceled",
+        "The outing is canceled, so your district won't pay its share of the travel.",
+        "Pine Gap, April 20 to 22, 2027",
+        "Coast has no days there, and isn't charged.",
+      ],
+    ]
+    expect region.carl.open_tab("/outings/{region.canyon}").texts(css(".history p"))[..2]
+      == ["Canceled after closing", "Coast lost Apr 20: High wind"]
+  })
+}
+
+test "an outing isn't canceled by a manager who hasn't seen that it's closed" with scenarios {
+  play(() => {
+    region = set_up_shared_outing()
+    canceling = Server.planning.cancel(region.canyon, seen_by(region.manager, region.canyon))
+    region.close(region.manager)
+    expect region.manager.send(canceling) fails e and e.code == "changed_elsewhere"
+  })
+}
+
 // ## Through the page
 
 fn post_by_form(tab: BrowserTab, leaves: Str, returns: Str) {
@@ -336,5 +425,25 @@ test "the manager is told beforehand that a worked trip can't be canceled"
     tab.click("Cancel outing")
     tab.click("Cancel it")
     expect tab.is_visible("This outing was canceled. Nobody is charged for it.")
+  })
+}
+
+test "a manager calls off a closed outing, or is told beforehand that it's too late"
+    with scenarios, test_tabs {
+  play(() => {
+    day = each(5, 6)
+    region = set_up_closed_outing().on(april(day))
+    address = "/outings/{region.canyon}"
+    expect not region.nina.open_tab(address).is_visible(each("Cancel outing", has_left))
+    tab = region.manager.open_tab(address)
+    expect not tab.is_visible("Edit") and not tab.is_visible("Close outing")
+    expect tab.is_visible(has_left) == (day == 6) and tab.is_disabled("Cancel outing") == (day == 6)
+    if day == 6 { return }
+
+    tab.click("Cancel outing")
+    tab.click("Cancel it")
+    expect tab.is_visible("This outing was canceled. Nobody is charged for it.")
+    expect tab.texts(css(".history p"))[0]
+      == "Canceled after closing, which gave up Apr 7 – Apr 9 and Apr 13"
   })
 }

@@ -86,7 +86,7 @@ pub fn closed_terms_are_kept(before: State, after: State) -> Bool {
     (some(was), some(now)) = (old_row, new_row) else return true
     if was.status is not :closed(_) { return true }
     now.plan == was.plan
-      and now.status == was.status
+      and (now.status == was.status or now.status is :canceled)
       and now.bookings.size == was.bookings.size
       and every i, has in now.bookings {
         has.district_id == was.bookings[i].district_id
@@ -110,6 +110,14 @@ pub fn worked_trips_are_kept(before: State, after: State, tx: Tx) -> Bool {
     if now.status is not :canceled { return true }
     today = before.today(tx.now)
     was.bookings.all(booking => booking.days.all(day => day >= today))
+  })
+}
+
+pub fn closed_trips_are_kept(before: State, after: State, tx: Tx) -> Bool {
+  after.outings.all_changes(before.outings, (_, old_row, new_row) => {
+    (some(was), some(now)) = (old_row, new_row) else return true
+    if was.status is not :closed(_) or now.status is not :canceled { return true }
+    before.today(tx.now) <= was.plan.leaves
   })
 }
 
@@ -167,7 +175,10 @@ fn describes(event: Event, old_row: Outing?, now: Outing) -> Bool {
     :withdrew(district_id) =>
       differ_only_for(district_id, was, now) and now.booking_of(district_id) is none
     :closed => now.status is :closed(_) and now.plan == was.plan and now.bookings == was.bookings
-    :canceled => now.status is :canceled and now.plan == was.plan and now.bookings == was.bookings
+    :canceled => was.status is :open and now == Outing { ..was, status: :canceled }
+    :called_off(days) => was.status is :closed(_)
+      and now == Outing { ..was, status: :canceled }
+      and days == was.reserved_days()
     :amended(district_id, amendment) => was.status is :closed(_)
       and differ_only_for(district_id, was, now)
       and was.booking_of(district_id) is some(had)

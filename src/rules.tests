@@ -142,7 +142,6 @@ test "not even a manager can reopen an outing, change a canceled one, or remove 
 test "not even a manager can change a closed outing's plan, districts, shares or count of days" {
   (closed, coast) = (closed_outing(), booking("coast", [23]))
   changed = each(
-    Outing { ..closed, status: :canceled },
     Outing { ..closed, plan: Plan { ..closed.plan, area: "Elsewhere" } },
     Outing { ..closed, status: :closed([0, 8]) },
     Outing { ..closed, bookings: [booking("north", [22])], status: :closed([8]) },
@@ -229,6 +228,15 @@ test "in a closed outing, an engineer only makes up a day of their own, from tod
   expect broken_by_amending(25, "ann", short, :made_up(april(24))).contains("an engineer")
   expect broken_by_amending(24, "bo", short, :made_up(april(24))).contains("an engineer")
   expect broken_by_amending(22, "ann", short, :put_back(april(22))).contains("an engineer")
+}
+
+test "a closed outing is only canceled until the truck has left, and its entry has the days" {
+  (closed, canceled) = (closed_outing(), Outing { ..closed_outing(), status: :canceled })
+  event = Event.called_off([april(22), april(23)])
+  expect broken_on(20, "manager", closed, canceled, event) == "none"
+  expect broken_on(21, "manager", closed, canceled, event).contains("after the day that the truck")
+  wrong = each(Event.canceled, :called_off([april(22)]))
+  expect broken_on(20, "manager", closed, canceled, wrong).contains("just what changed")
 }
 
 test "no district gets a day back by going over its allowance" {

@@ -63,6 +63,7 @@ pub type Event =
   | closed
   | canceled
   | amended(district_id: Text, amendment: Amendment)
+  | called_off(days: List<Date>)  // It was canceled after closing, with these days held.
   | reserved(district_id: Text, days: List<Date>)  // Only in rows that earlier releases saved.
 
 pub data HistoryEntry { at: Moment, user_id: Text, event: Event }
@@ -248,7 +249,7 @@ pub State is saved_state.Stored {
     proved require kept_shares
 
     kept_terms = tx.keeps_rule(
-      "a closed outing keeps its plan, its districts, their shares and their days at closing",
+      "a closed outing keeps its plan, districts and days at closing, and its shares unless canceled",
       rules.closed_terms_are_kept(before, after),
     )
     proved require kept_terms
@@ -264,6 +265,12 @@ pub State is saved_state.Stored {
       rules.worked_trips_are_kept(before, after, tx),
     )
     proved require kept_worked
+
+    kept_trips = tx.keeps_rule(
+      "a closed outing is never canceled after the day that the truck leaves",
+      rules.closed_trips_are_kept(before, after, tx),
+    )
+    proved require kept_trips
 
     kept_history = tx.keeps_rule(
       "each change to an outing is recorded, and the record is never altered",

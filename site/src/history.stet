@@ -40,6 +40,8 @@ fn describe(event: Event, districts: [District]) -> Text {
     :withdrew(id) => "{district_in(districts, id).name} withdrew"
     :closed => "Closed, which fixed the shares"
     :canceled => "Canceled"
+    :called_off(days) if days.is_empty() => "Canceled after closing"
+    :called_off(days) => "Canceled after closing, which gave up {day_list(days)}"
     :amended(id, amendment) => describe_amendment(district_in(districts, id).name, amendment)
   }
 }

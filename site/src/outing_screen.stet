@@ -25,7 +25,7 @@ view OutingScreen(
   live entries = await Server.outings.history(id, @before)
   live desk = await Server.bookings.desk(id, @district)
   live plan = @outing.plan
-  live may_decide = @me.is_manager and @outing.status is :open
+  live may_decide = @me.is_manager and @outing.status is not :canceled
 
   <title>{@plan.area}</title>
   <header>
@@ -74,7 +74,7 @@ view OutingScreen(
       </OutingWeeks>
       if @desk is some(desk) {
         <LockedDesk outing={@outing} desk={desk}/>
-      } else if @may_decide {
+      } else if @may_decide and @outing.status is :open {
         <DistrictChooser all_districts={@all_districts} on.choose={@district = value}/>
       }
     }

@@ -83,7 +83,9 @@ pub view ManagerButtons(id: Text, outing: Outing, all_districts: List<District>,
   live decision = calls.deciding_on(outing.terms())
   var is_editing = false
 
-  <button class="ghost" on.click={@is_editing = true}>"Edit"</button>
+  if outing.status is :open {
+    <button class="ghost" on.click={@is_editing = true}>"Edit"</button>
+  }
   <button
     class="ghost"
     disabled={outing.cancel_refusal(today) is not none}
@@ -102,7 +104,7 @@ pub view ManagerButtons(id: Text, outing: Outing, all_districts: List<District>,
   >
     "Cancel outing"
   </button>
-  if not outing.bookings.is_empty() {
+  if outing.status is :open and not outing.bookings.is_empty() {
     <button
       class="primary"
       on.click={
@@ -119,7 +121,7 @@ pub view ManagerButtons(id: Text, outing: Outing, all_districts: List<District>,
       <Icon name={icons.lock}/>"Close outing"
     </button>
   }
-  if @is_editing {
+  if @is_editing and outing.status is :open {
     <EditDialog id={id} plan={outing.plan} on.close={@is_editing = false}/>
   }
 }
