@@ -30,6 +30,7 @@ p.alert { max-width: none }
 .color-7 { --tone: #a2703f }
 .road { --tone: #596576 }
 .unreserved { --tone: #f3d48a }
+:is(.square, .district).lost { --tone: repeating-linear-gradient(135deg, var(--muted-foreground) 0 2px, transparent 2px 4px) }
 .district { font-weight: 550 }
 .district::before { content: ""; display: inline-block; width: .65em; height: .65em; margin-inline-end: .5em; border-radius: 3px; background: var(--tone) }
 
@@ -52,6 +53,9 @@ p.alert { max-width: none }
 .day-chip > span { overflow: hidden; text-overflow: ellipsis; white-space: nowrap }
 .day-chip svg { flex: none }
 .day-chip.work { background: color-mix(in srgb, var(--tone) 22%, var(--card)); box-shadow: inset 0 -3px var(--tone) }
+.day-chip.lost { flex-direction: column; gap: 0; line-height: 1.15; background: repeating-linear-gradient(135deg, color-mix(in srgb, var(--tone) 18%, var(--card)) 0 4px, var(--card) 4px 8px) }
+.day-chip.lost > span { max-width: 100% }
+.day-chip.lost > span + span { font-weight: 400 }
 .day-chip.free { border: 1px dashed var(--input); color: var(--muted-foreground); font-weight: 400 }
 .day-chip.spare { color: var(--muted-foreground); font-weight: 400 }
 
@@ -116,6 +120,9 @@ h1 > .badge { font-family: var(--font-sans); letter-spacing: 0 }
 
 .travel-bar { display: flex; gap: 3px; print-color-adjust: exact }
 .travel-bar > span { flex: 1; height: 1.1rem; border-radius: 3px; background: var(--tone) }
+
+.lost-days p { margin: 0 }
+.lost-days :is(p, small) { overflow-wrap: anywhere }
 
 .history { display: grid; gap: .75rem; margin: 0; padding: 0; padding-inline-start: .9rem; border-inline-start: 2px solid var(--border); list-style: none }
 .history p { margin: 0; overflow-wrap: anywhere }

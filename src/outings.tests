@@ -3,8 +3,11 @@ import test_tabs { BrowserTab, css }
 import server/scenarios { becomes_true }
 import ../share/outing { april, date }
 import ./account { joined, signed_in }
+import ./amendments { lost, made_up, moved, put_back, set_up_lost_day }
 import ./main { play }
-import ./region { rows_of, set_up_region, set_up_season, set_up_shared_outing, skip_to }
+import ./region {
+  rows_of, set_up_closed_outing, set_up_region, set_up_season, set_up_shared_outing, skip_to,
+}
 
 // ## The calendar
 
@@ -206,6 +209,59 @@ test "the history shows a change to the bridges, and what they were" with scenar
     tab.click("Save changes")
     expect tab.texts(css(".history p"))
       == ["Coast reserved Apr 7 for Mill Creek", "Coast reserved Apr 7 for Dry Fork", "Posted"]
+  })
+}
+
+test "a lost day shows as lost with its district, and the outing's screen says why"
+    with scenarios, test_tabs {
+  play(() => {
+    region = set_up_lost_day()
+    tab = region.hana.open_tab("/")
+    days = ["North", "Lost North", "North", "Spare", "Spare", "Spare", "Coast"].map(it => Text(it))
+    expect tab.texts(css(".day-chip"))[2..9] == days
+    tab.click("Apr 8, Salt Canyon: Lost by North")
+    expect tab.texts(css(".day-chip"))[2..9] == days
+    expect tab.texts(css(".lost-days p, .lost-days small")) == ["North, Apr 8", "High wind"]
+    tab.click("Outings")
+    expect tab.count(css(".square.lost")) == 1 and tab.count(css(".square.color-0")) == 2
+    expect rows_of(tab) == ["Salt Canyon | Apr 5 – Apr 18 | Closed | North and Coast | 3 | 4"]
+  })
+}
+
+test "the table explains the shares by the days at closing, whatever has been lost"
+    with scenarios, test_tabs {
+  play(() => {
+    region = set_up_closed_outing().on(april(13))
+    region.amend(region.manager, region.coast, lost(13))
+    tab = region.carl.open_tab("/outings/{region.canyon}")
+    expect tab.texts(css("th"))[1..4] == ["Work", "Days at closing", "Exact part"]
+    expect rows_of(tab) == ["North | 3 | 3 | 3.00 | 3 | 6 | 1", "Coast | 0 | 1 | 1.00 | 1 | 1 | 3"]
+    expect tab.has_text(css(".small-print"), "in proportion to its days at closing")
+    expect not tab.has_text(css("main"), "↑")
+
+    region.amend(region.manager, region.coast, put_back(13))
+    expect becomes_true(5s, () => {
+      rows_of(tab) == ["North | 3 | 3.00 | 3 | 6 | 1", "Coast | 1 | 1.00 | 1 | 2 | 3"]
+    })
+
+    expect not tab.is_visible("Lost days")
+  })
+}
+
+test "the history gives the days and any reason of each amendment" with scenarios, test_tabs {
+  play(() => {
+    region = set_up_lost_day()
+    region.amend(region.manager, region.north, put_back(8))
+    region.amend(region.manager, region.north, lost(7, "Flooded road"))
+    region.amend(region.nina, region.north, made_up(12))
+    region.amend(region.manager, region.coast, moved(13, 14))
+    expect region.hana.open_tab("/outings/{region.canyon}").texts(css(".history p"))[..5] == [
+      "Moved Coast from Apr 13 to Apr 14",
+      "North took Apr 12 to make up a day",
+      "North lost Apr 7: Flooded road",
+      "Put back Apr 8 for North",
+      "North lost Apr 8: High wind",
+    ]
   })
 }
 

@@ -7,13 +7,17 @@ import ../../share/plan { Plan }
 import ../../src/districts { District }
 import ./parts { color_of, district_in, short_date }
 
-// What the truck is doing. A spare day is one that nobody reserved and nobody now can.
-pub type Use = travel | work(District) | free | spare
+// What the truck is doing. A spare day is one that nobody holds, once it's too late to join.
+pub type Use = travel | work(District) | lost(District) | free | spare
 
 pub fn use_of(outing: Outing, day: Date, districts: [District], today: Date) -> Use {
   if not outing.plan.is_working_day(day) { return :travel }
   if outing.booking_on(day) is some(booking) {
     return :work(district_in(districts, booking.district_id))
+  }
+
+  if outing.booking_that_lost(day) is some(booking) {
+    return :lost(district_in(districts, booking.district_id))
   }
 
   if outing.stage(today) is :open { :free } else { :spare }
@@ -23,6 +27,7 @@ pub fn Use.label(self) -> Text {
   match self {
     :travel => "Travel"
     :work(district) => district.name
+    :lost(district) => "Lost by {district.name}"
     :free => "Free"
     :spare => "Spare"
   }
@@ -35,6 +40,9 @@ pub view DayChip(use: Use) {
     </span>
     :work(district) => <span class="day-chip work {color_of(district)}" data-tip={district.name}>
       <span>{use.label()}</span>
+    </span>
+    :lost(district) => <span class="day-chip lost {color_of(district)}" data-tip={use.label()}>
+      <span>"Lost "</span><span>{district.name}</span>
     </span>
     :free => <span class="day-chip free"><span>{use.label()}</span></span>
     :spare => <span class="day-chip spare"><span>{use.label()}</span></span>

@@ -8,6 +8,7 @@ import ./booking_form { BookingForm }
 import ./days { DayChip, OutingWeeks, use_of }
 import ./history { History }
 import ./layout { Shell }
+import ./lost_days { LostDays }
 import ./parts { DistrictName, StageBadge, date_range }
 import ./planning { ManagerButtons }
 import ./quote { ChargeLines }
@@ -78,6 +79,7 @@ view OutingScreen(
         <DistrictChooser all_districts={@all_districts} on.choose={@district = value}/>
       }
     }
+    <LostDays outing={@outing} all_districts={@all_districts}/>
     <TravelShares outing={@outing} all_districts={@all_districts}/>
     <History entries={@entries} before={edit @before} all_districts={@all_districts}/>
   </div>

@@ -7,19 +7,20 @@ import ../../src/districts { District }
 import ./parts { DistrictName, color_of, district_in }
 
 // `exact_part` is in days. `has_leftover` says that the share is that rounded up to a half day.
-data Row { district: District, work: Text, charge: Charge, exact_part: F64, has_leftover: Bool }
+data Row { district: District, work: Text, days_at_closing: Int, charge: Charge, exact_part: F64, has_leftover: Bool }
 Row is fields.Fields
 
 fn rows_for(outing: Outing, districts: [District]) -> List<Row> {
-  (travel, all_days) = (outing.plan.travel(), outing.reserved_day_count())
+  (travel, all_days) = (outing.plan.travel(), outing.bookings.sum(it => it.days_at_closing()))
   outing.bookings.filter_map(booking => {
     charge = try outing.charge_to(booking.district_id)
     Row {
       district: district_in(districts, booking.district_id),
       work: booking.work,
+      days_at_closing: booking.days_at_closing(),
       charge,
-      exact_part: travel.in_days() * F64(booking.days.size) / F64(all_days),
-      has_leftover: charge.travel * all_days > travel * booking.days.size,
+      exact_part: travel.in_days() * F64(booking.days_at_closing()) / F64(all_days),
+      has_leftover: charge.travel * all_days > travel * booking.days_at_closing(),
     }
   })
 }
@@ -28,6 +29,7 @@ fn rows_for(outing: Outing, districts: [District]) -> List<Row> {
 const columns = [
   data_table.column("district.name", "District", sortable: false, cell_class: "wrap"),
   data_table.column("charge.work", "Work", sortable: false, numeric: true),
+  data_table.column("days_at_closing", "Days at closing", sortable: false),
   data_table.column("exact_part", "Exact part", sortable: false),
   data_table.column("charge.travel", "Travel share", sortable: false, numeric: true),
   data_table.column("total", "Charged", numeric: true, has_data: false),
@@ -36,7 +38,9 @@ const columns = [
 
 pub view TravelShares(outing: Outing, all_districts: List<District>) {
   live rows = rows_for(outing, all_districts)
-  live table = data_table.table(@rows, row => row.district.id, columns)
+  live is_short = outing.bookings.any(booking => booking.shortfall > 0)
+  live shown_columns = columns.filter(it => @is_short or it.field != "days_at_closing")
+  live table = data_table.table(@rows, row => row.district.id, @shown_columns)
 
   <section class="stack">
     <h2>"Who pays for the {outing.plan.travel().with_unit()} of travel"</h2>
@@ -51,7 +55,8 @@ pub view TravelShares(outing: Outing, all_districts: List<District>) {
       </data_table.Table>
       if @table.page_count > 1 { <data_table.Footer table={@table}/> }
       <p class="muted small-print">
-        "Each district's exact part, in proportion to its working days, is rounded down to a half day. "
+        basis = if @is_short { "its days at closing" } else { "its working days" }
+        "Each district's exact part, in proportion to {basis}, is rounded down to a half day. "
         if @rows.any(row => row.has_leftover) {
           "The half days left over (↑) go to the largest remainders, and in a tie to the district that joined later. "
         }
@@ -81,6 +86,7 @@ view Cell(row: Row, field: Text) {
       if not row.work.is_blank() { <small class="work-note">{row.work}</small> }
     }
     "charge.work" => "{row.charge.work}"
+    "days_at_closing" => "{row.days_at_closing}"
     "exact_part" => <span class="muted">{locale.number(row.exact_part, decimals: 2)}</span>
     "charge.travel" => if row.has_leftover {
       "↑ {row.charge.travel}"

@@ -36,6 +36,9 @@ pub view YearChart(year: Year, listed: List<Listed>, all_districts: List<Distric
   <div class="row legend">
     <span class="district road">"Travel"</span>
     <span class="district unreserved">"Not reserved"</span>
+    if @on_the_road.any(it => it.outing.bookings.any(booking => not booking.losses.is_empty())) {
+      <span class="district lost">"Lost"</span>
+    }
     for district in all_districts { <DistrictName district={district}/> }
   </div>
 }
@@ -44,6 +47,7 @@ fn class_for(use: Use) -> HtmlName {
   match use {
     :travel => "road"
     :work(district) => color_of(district)
+    :lost(_) => "lost"
     :free | :spare => "unreserved"
   }
 }
