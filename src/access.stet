@@ -1,6 +1,7 @@
 // Who may see and do what. Queries and mutations ask these functions, and don't test the user
 // themselves. The exports that are only for fleet managers take `Staff`, which tests that.
 import calls
+import time { Date }
 import server/backend { User }
 import server/private_rows
 import ../share/amendment { Amendment }
@@ -119,6 +120,18 @@ pub fn amendment_refusal(
   }
 
   none
+}
+
+pub fn make_up_days(
+  db: State,
+  user: User,
+  now: Moment,
+  saved: Outing,
+  district_id: Str,
+) -> List<Date> {
+  if saved.status is not :closed(_) { return [] }
+  saved.free_days()
+    .filter(day => amendment_refusal(db, user, now, saved, district_id, :made_up(day)) is none)
 }
 
 pub fn outing_to_amend(

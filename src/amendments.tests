@@ -1,7 +1,7 @@
 // Salt Canyon is closed. North has April 7 to 9 for a charge of 6 days, and Coast April 13 for 2.
 import json
-import test_tabs
-import server/scenarios { checkpoint, kill, move_clock, start, wait }
+import test_tabs { BrowserTab, css }
+import server/scenarios { becomes_true, checkpoint, kill, move_clock, start, wait }
 import ../share/outing { Loss, Reason, april, date }
 import ./main { play }
 import ./notices { whole_mail_to }
@@ -344,5 +344,108 @@ test "a district that's over its allowance can still have a day moved or marked 
     region.amend(region.manager, region.north, moved(9, 15))
     region.amend(region.manager, region.north, lost(8))
     expect region.days_left()[0] == "-2"
+  })
+}
+
+// ## Through the page
+
+fn days_offered(tab: BrowserTab, field: Str) -> Text {
+  tab.texts(css("select[name={field}] option"))[1..].join(", ")
+}
+
+test "a manager moves a day, marks one lost, puts it back and makes one up"
+    with scenarios, test_tabs {
+  play(() => {
+    region = set_up_closed_outing().on(april(8))
+    tab = region.manager.open_tab("/outings/{region.canyon}")
+    expect not tab.is_visible("Act for Hills")
+    tab.click("Act for Coast")
+    expect tab.is_disabled("Mark a day lost") and not tab.is_visible("Make up a day")
+    tab.click("Done")
+    tab.click("Act for North")
+    tab.click("Move a day")
+    expect days_offered(tab, "to") == "Apr 10, Apr 11, Apr 12, Apr 14, Apr 15, Apr 16"
+    tab.type("From", "Apr 7")
+    tab.type("To", "Apr 14")
+    tab.click("Move it")
+
+    tab.click("Mark a day lost")
+    expect days_offered(tab, "day") == "Apr 8"
+    tab.type("Day", "Apr 8")
+    tab.type("Reason", "a".repeat(201))
+    tab.click("Mark it lost")
+    expect tab.has_text(css("dialog"), "Give a reason, in up to 200 characters.")
+    tab.type("Reason", "High wind")
+    tab.click("Mark it lost")
+    expect tab.texts(css(".desk dd")) == ["2 days", "3 days", "5 days", "6 days"]
+
+    tab.click("Put a day back")
+    tab.type("Lost day", "Apr 8")
+    tab.click("Put it back")
+    tab.click("Mark a day lost")
+    expect tab.value("Reason") == ""
+    tab.type("Day", "Apr 8")
+    tab.type("Reason", "Ice")
+    tab.click("Mark it lost")
+    tab.click("Make up a day")
+    tab.type("Spare day", "Apr 7")
+    tab.click("Take it")
+    expect tab.is_disabled("Put a day back") and tab.is_visible("It has no days to make up.")
+    expect events_since_closing(region)
+      == [moved(7, 14), lost(8), put_back(8), lost(8, "Ice"), made_up(7)].map(
+        it => Event.amended(region.north, it)
+      )
+  })
+}
+
+test "an engineer sees how many days they can make up, and takes them" with scenarios, test_tabs {
+  play(() => {
+    region = set_up_lost_day().on(april(11))
+    region.amend(region.manager, region.north, lost(9))
+    address = "/outings/{region.canyon}"
+    expect region.carl.open_tab(address).texts(css(".make-up p")) == ["It has no days to make up."]
+    tab = region.nina.open_tab(address)
+    expect tab.texts(css(".desk button")) == ["Make up a day"]
+    expect tab.texts(css(".make-up p")) == ["It can still make up 2 days."]
+    tab.click("Make up a day")
+    expect days_offered(tab, "day") == "Apr 11, Apr 12, Apr 14, Apr 15, Apr 16"
+    tab.type("Spare day", "Apr 12")
+    tab.set_network(each(:ok, :lost_reply(1)))
+    tab.click("Take it")
+    wait(20s)
+    expect tab.texts(css(".make-up p")) == ["It can still make up 1 day."]
+    expect held_by(region, region.north) == [7, 12] and tab.count(css("dialog")) == 0
+  })
+}
+
+test "an engineer is told if the allowance or the spare days have run out"
+    with scenarios, test_tabs {
+  play(() => {
+    region = set_up_lost_day()
+    address = "/outings/{region.canyon}"
+    (engineer, reason) = if each(true, false) {
+      region.allow(region.north, 5)
+      (copy region.nina, "One more would put it 1 day over its allowance for 2027.")
+    } else {
+      (region.on(april(17)).nina, "No spare day is left to take.")
+    }
+
+    tab = engineer.open_tab(address)
+    expect tab.texts(css(".make-up p")) == ["It can still make up 1 day.", Text(reason)]
+    expect tab.is_disabled("Make up a day")
+  })
+}
+
+test "if the chosen day is taken meanwhile, no other is taken in its place"
+    with scenarios, test_tabs {
+  play(() => {
+    region = set_up_lost_day()
+    tab = region.nina.open_tab("/outings/{region.canyon}")
+    tab.click("Make up a day")
+    tab.type("Spare day", "Apr 14")
+    region.amend(region.manager, region.coast, moved(13, 14))
+    expect becomes_true(5s, () => not days_offered(tab, "day").contains("Apr 14"))
+    tab.click("Take it")
+    expect held_by(region, region.north) == [7, 9] and tab.count(css("dialog")) == 1
   })
 }

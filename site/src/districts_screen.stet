@@ -47,7 +47,7 @@ view DistrictsScreen(edit year: Year? = none) at "/districts" in Shell {
   <header>
     <hgroup>
       <h1>"Districts"</h1>
-      <p>"All figures are in days. Closed outings are fixed, and open ones may still change."</p>
+      <p>"All figures are in days. Shares of travel can change until an outing is closed."</p>
     </hgroup>
     <YearSwitch year={@shown_year} on.change={@year = value}/>
     if @me.is_manager {

@@ -4,6 +4,7 @@ import ../../src/account
 import ../../src/bookings { Desk }
 import ../../src/districts { District }
 import ../../src/outings
+import ./amending { Amending }
 import ./booking_form { BookingForm }
 import ./days { DayChip, OutingWeeks, use_of }
 import ./history { History }
@@ -60,12 +61,7 @@ view OutingScreen(
         all_districts={@all_districts}
         today={@me.today}
       >
-        <div class="row">
-          <h2><DistrictName district={desk.standing.district}/></h2>
-          if @me.is_manager {
-            <button type="button" class="ghost small end" on.click={@district = ""}>"Done"</button>
-          }
-        </div>
+        <DeskHeading desk={desk} is_manager={@me.is_manager} on.done={@district = ""}/>
       </BookingForm>
     } else {
       <OutingWeeks plan={@plan} today={@me.today}>
@@ -74,9 +70,29 @@ view OutingScreen(
         }
       </OutingWeeks>
       if @desk is some(desk) {
-        <LockedDesk outing={@outing} desk={desk}/>
-      } else if @may_decide and @outing.status is :open {
-        <DistrictChooser all_districts={@all_districts} on.choose={@district = value}/>
+        <div class="card stack desk">
+          <DeskHeading desk={desk} is_manager={@me.is_manager} on.done={@district = ""}/>
+          <DeskCharge outing={@outing} desk={desk}/>
+          if @outing.status is :closed(_)
+              and @outing.booking_of(desk.standing.district.id) is some(booking) {
+            <Amending
+              key={booking.district_id}
+              id={id}
+              outing={@outing}
+              booking={booking}
+              desk={desk}
+              is_manager={@me.is_manager}
+              today={@me.today}
+            />
+          }
+          <p class="muted">{desk.refusal else ""}</p>
+        </div>
+      } else if @may_decide {
+        <DistrictChooser
+          outing={@outing}
+          all_districts={@all_districts}
+          on.choose={@district = value}
+        />
       }
     }
     <LostDays outing={@outing} all_districts={@all_districts}/>
@@ -85,26 +101,36 @@ view OutingScreen(
   </div>
 }
 
-view LockedDesk(outing: Outing, desk: Desk) {
-  <div class="card stack desk">
+view DeskHeading(desk: Desk, is_manager: Bool, on.done) {
+  <div class="row">
     <h2><DistrictName district={desk.standing.district}/></h2>
-    if outing.charge_to(desk.standing.district.id) is some(charge) {
-      <ChargeLines charge={charge} is_fixed={outing.status is :closed(_)}/>
-    } else {
-      <p>"It has no days in this outing."</p>
+    if is_manager {
+      <button type="button" class="ghost small end" on.click={on.done()}>"Done"</button>
     }
-    <p class="muted">{desk.refusal else ""}</p>
   </div>
 }
 
-view DistrictChooser(all_districts: List<District>, on.choose: Text) {
+view DeskCharge(outing: Outing, desk: Desk) {
+  if outing.charge_to(desk.standing.district.id) is some(charge) {
+    <ChargeLines charge={charge} is_fixed={outing.status is :closed(_)}/>
+  } else {
+    <p>"It has no days in this outing."</p>
+  }
+}
+
+view DistrictChooser(outing: Outing, all_districts: List<District>, on.choose: Text) {
   <div class="card stack desk">
     <h2>"Act for a district"</h2>
     <p class="muted">
-      "You can reserve or correct any district's days until you close the outing."
+      if outing.status is :open {
+        "You can reserve or correct any district's days until you close the outing."
+      } else {
+        "You can still move a district's days, mark them lost, make them up and put them back."
+      }
     </p>
     <div class="row">
-      for district in all_districts {
+      for district in all_districts
+          if outing.status is :open or outing.booking_of(district.id) is not none {
         <button
           class="small"
           aria-label="Act for {district.name}"

@@ -58,7 +58,7 @@ view StatementScreen(id: Text, edit year: Year? = none) at "/districts/{id}" in 
   <header>
     <hgroup>
       <h1>{@standing.district.name}</h1>
-      <p>"All figures are in days. Closed outings are fixed, and open ones may still change."</p>
+      <p>"All figures are in days. Shares of travel can change until an outing is closed."</p>
     </hgroup>
     <YearSwitch year={@standing.year} on.change={@year = value}/>
   </header>

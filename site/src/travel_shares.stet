@@ -7,7 +7,15 @@ import ../../src/districts { District }
 import ./parts { DistrictName, color_of, district_in }
 
 // `exact_part` is in days. `has_leftover` says that the share is that rounded up to a half day.
-data Row { district: District, work: Text, days_at_closing: Int, charge: Charge, exact_part: F64, has_leftover: Bool }
+data Row {
+  district: District,
+  work: Text,
+  days_at_closing: Int,
+  charge: Charge,
+  exact_part: F64,
+  has_leftover: Bool,
+}
+
 Row is fields.Fields
 
 fn rows_for(outing: Outing, districts: [District]) -> List<Row> {
