@@ -13,6 +13,9 @@ pub type Status = open | closed | canceled
 // Each engineer works for the district with their number.
 pub type Person = manager | engineer(Int)
 
+// What can be done to a district's days after closing.
+pub type Fix = move(from: Int, to: Int) | lose(Int) | make_up(Int) | put_back(Int)
+
 pub type Action =
   | post(route: Route)
   | revise(trip: Int, route: Route)
@@ -20,17 +23,20 @@ pub type Action =
   | cancel(trip: Int)
   | reserve(trip: Int, district: Int, days: List<Int>)
   | withdraw(trip: Int, district: Int)
+  | fix(trip: Int, district: Int, fix: Fix)
   | allow(district: Int, year: Int, days: Int)
   | sleep
   | restart
 
 pub data Step { by: Person, action: Action }
 
-// `history` has the steps that have changed it.
+// `history` has the steps that have changed it, and `lost` has pairs of a district and a day.
 pub data Trip {
   route: Route,
   entries: List<Entry> = [],
   status: Status = :open,
+  at_closing: List<Entry> = [],
+  lost: List<(Int, Int)> = [],
   history: List<Step> = [],
 }
 
@@ -43,25 +49,35 @@ pub data Model {
 }
 
 // `words` are in the server's message.
-pub table Refusal | words: Str {
-  not_a_manager   | "don't have permission"
-  not_own         | "your own district's days"
-  has_left        | "The truck has left"
-  too_many        | "Try again tomorrow"
-  is_closed       | "has been closed"
-  is_canceled     | "has been canceled"
-  not_for_work    | "isn't one of this outing's working days"
-  day_taken       | "already has"
-  over_allowance  | "With its share of the travel"
-  in_the_past     | "already passed"
-  truck_away      | "The truck is away"
-  travel_promised | "on the promise of"
-  day_lost        | "has to stay a working day"
-  nobody_joined   | "Nobody has joined"
-  was_worked      | "a reserved day has passed"
-  was_driven      | "Mark days lost instead"
-  cannot_pay      | "Closing would put"
-  already_charged | "have already charged"
+pub table Refusal   | words: Str {
+  not_a_manager     | "don't have permission"
+  not_own           | "your own district's days"
+  has_left          | "The truck has left"
+  too_many          | "Try again tomorrow"
+  is_closed         | "has been closed"
+  is_canceled       | "has been canceled"
+  not_for_work      | "isn't one of this outing's working days"
+  day_taken         | "already has"
+  over_allowance    | "With its share of the travel"
+  in_the_past       | "already passed"
+  truck_away        | "The truck is away"
+  travel_promised   | "on the promise of"
+  day_lost          | "has to stay a working day"
+  nobody_joined     | "Nobody has joined"
+  was_worked        | "a reserved day has passed"
+  was_driven        | "Mark days lost instead"
+  cannot_pay        | "Closing would put"
+  already_charged   | "have already charged"
+  is_open           | "hasn't been closed"
+  not_for_engineers | "Only the fleet manager can do that"
+  day_has_passed    | "That day has passed"
+  no_share          | "wasn't in this outing"
+  not_held          | "doesn't have"
+  not_yet           | "hasn't come yet"
+  not_lost          | "hasn't lost"
+  unusable          | "nobody can use it"
+  has_them_all      | "as many days as it had"
+  no_day_left       | "That would put"
 }
 
 // ## Charges
@@ -76,18 +92,33 @@ fn Route.works_on(self, day: Int) -> Bool { @leaves + @days_out <= day <= @retur
 
 pub fn Trip.cost(self, district: Int) -> Int {
   if @status is :canceled { return 0 }
-  place = @entries.find_where(it => it.district == district) else return 0
-  counts = @entries.map(it => Int(it.days.size))
+  sharers = if @status is :closed { copy @at_closing } else { copy @entries }
+  place = sharers.find_where(it => it.district == district) else return 0
+  counts = sharers.map(it => Int(it.days.size))
   (travel, total) = (@route.travel(), counts.sum())
   leftovers = travel - counts.sum(count => travel * count / total)
   places = List.filled_by(counts.size, i => Int(i))
   by_remainder = places.sorted_by(i => (travel * counts[i] % total, i)).reversed()
   extra = if by_remainder[..leftovers].has(place) { 1 } else { 0 }
-  2 * counts[place] + travel * counts[place] / total + extra
+  2 * days_in(@entries, district).size + travel * counts[place] / total + extra
 }
 
 fn Trip.alone(self, district: Int) -> Trip {
-  Trip { ..self, entries: @entries.filter(it => it.district == district) }
+  Trip {
+    ..self,
+    entries: @entries.filter(it => it.district == district),
+    at_closing: @at_closing.filter(it => it.district == district),
+  }
+}
+
+fn days_in(entries: [Entry], district: Int) -> List<Int> {
+  entries.first_where(it => it.district == district)?.days else []
+}
+
+// How many days the district can still make up.
+pub fn Trip.owed(self, district: Int) -> Int {
+  if @at_closing.is_empty() { return 0 }
+  days_in(@at_closing, district).size - days_in(@entries, district).size
 }
 
 fn Model.trips_in(self, year: Int) -> List<Trip> {
@@ -110,8 +141,12 @@ pub fn Model.saved(self, district: Int, year: Int) -> Int {
 
 pub fn Action.trip(self) -> Int? {
   match self {
-    :revise(trip, _) | :close(trip) | :cancel(trip) | :reserve(trip, _, _) | :withdraw(trip, _) =>
-      trip
+    :revise(trip, _)
+      | :close(trip)
+      | :cancel(trip)
+      | :reserve(trip, _, _)
+      | :withdraw(trip, _)
+      | :fix(trip, _, _) => trip
     :post(_) | :allow(_, _, _) | :sleep | :restart => none
   }
 }
@@ -122,7 +157,11 @@ pub fn Model.after(self, step: Step) -> Model {
   match step.action {
     :post(route) => next.trips.push(Trip { route, history: [copy step] })
     :revise(trip, route) => next.trips[trip].route = route
-    :close(trip) => next.trips[trip].status = :closed
+    :close(trip) => {
+      next.trips[trip].status = :closed
+      if @trips[trip].status is :open { next.trips[trip].at_closing = @trips[trip].entries }
+    }
+    :fix(trip, district, fix) => next.trips[trip].apply(district, fix)
     :cancel(trip) => next.trips[trip].status = :canceled
     :reserve(trip, district, days) => {
       edit entries = next.trips[trip].entries
@@ -148,29 +187,43 @@ pub fn Model.after(self, step: Step) -> Model {
   next
 }
 
+fn Trip.apply(edit self, district: Int, fix: Fix) {
+  for edit entry in @entries {
+    if entry.district != district { continue }
+    if fix is :move(day, _) | :lose(day) { entry.days.retain(it => it != day) }
+    if fix is :move(_, day) | :make_up(day) | :put_back(day) { entry.days.push(day) }
+    entry.days.sort()
+  }
+
+  if fix is :lose(day) { @lost.push((district, day)) }
+  if fix is :put_back(day) { @lost.retain(it => it != (district, day)) }
+}
+
 // Gives every reason to refuse the step. The server may give any one of them.
 pub fn Model.refusals(self, step: Step) -> List<Refusal> {
-  Refusal.all.filter(reason => @is_refused_for(reason, step, @after(step)))
+  next = @after(step)
+  Refusal.all.filter(reason => @is_refused_for(reason, step, next))
 }
 
 fn Model.is_refused_for(self, reason: Refusal, step: Step, next: Model) -> Bool {
   match (reason, step.action) {
     (:not_a_manager, :post(_) | :revise(_, _) | :close(_) | :cancel(_) | :allow(_, _, _)) =>
       step.by != :manager
-    (:not_own, :reserve(_, district, _) | :withdraw(_, district)) =>
+    (:not_own, :reserve(_, district, _) | :withdraw(_, district) | :fix(_, district, _)) =>
       step.by != :manager and step.by != :engineer(district)
     (:has_left, :reserve(trip, _, _) | :withdraw(trip, _)) =>
       step.by != :manager and @today >= @trips[trip].route.leaves
-    (:too_many, :reserve(_, _, _) | :withdraw(_, _)) =>
+    (:too_many, :reserve(_, _, _) | :withdraw(_, _) | :fix(_, _, _)) =>
       step.by != :manager and next.authors.count(it => it == step.by) > 100
-    (:is_closed, :cancel(_)) => false
+    (:is_closed, :cancel(_) | :fix(_, _, _)) => false
     (:is_closed, action) => action.trip() is some(trip) and @trips[trip].status is :closed
     (:is_canceled, action) => action.trip() is some(trip) and @trips[trip].status is :canceled
     (:not_for_work, :reserve(trip, _, days)) =>
       not days.all(day => @trips[trip].route.works_on(day))
     (:day_taken, :reserve(trip, district, days)) =>
       @trips[trip].entries.any(it => it.district != district and it.days.any(day => days.has(day)))
-    (:over_allowance, :reserve(trip, district, _)) => {
+    (:over_allowance, :reserve(trip, district, _))
+        | (:no_day_left, :fix(trip, district, :make_up(_) | :put_back(_))) => {
       year = year_of(@trips[trip].route.leaves)
       next.left(district, year) < min(@left(district, year), 0)
     }
@@ -187,6 +240,25 @@ fn Model.is_refused_for(self, reason: Refusal, step: Step, next: Model) -> Bool 
     (:was_driven, :cancel(trip)) =>
       @trips[trip].status is :closed and @today > @trips[trip].route.leaves
     (:cannot_pay, :close(_)) | (:already_charged, :allow(_, _, _)) => next.is_overdrawn()
+    (_, :fix(trip, district, fix)) => @trips[trip].refuses(reason, step.by, district, fix, @today)
+    else => false
+  }
+}
+
+fn Trip.refuses(self, reason: Refusal, by: Person, district: Int, fix: Fix, today: Int) -> Bool {
+  has_share = @entries.any(it => it.district == district)
+  match (reason, fix) {
+    (:is_open, _) => @status is :open
+    (:no_share, _) => not has_share
+    (:not_for_engineers, :move(_, _) | :lose(_) | :put_back(_)) => by != :manager
+    (:day_has_passed, :make_up(day)) => by != :manager and day < today
+    (:not_held, :move(day, _) | :lose(day)) => not days_in(@entries, district).has(day)
+    (:not_yet, :lose(day)) => day > today
+    (:not_lost, :put_back(day)) => not @lost.has((district, day))
+    (:not_for_work, :move(_, day) | :make_up(day)) => not @route.works_on(day)
+    (:day_taken, :move(_, day) | :make_up(day)) => @entries.any(it => it.days.has(day))
+    (:unusable, :move(_, day) | :make_up(day)) => @lost.any(it => it.1 == day)
+    (:has_them_all, :make_up(_) | :put_back(_)) => has_share and @owed(district) == 0
     else => false
   }
 }
@@ -232,7 +304,8 @@ pub fn Model.mail(self, step: Step, district: Int) -> Mail? {
       step.by == :manager and now != was
     :revise(_, route) => not days.is_empty()
       and (route.leaves != was.route.leaves or route.returns != was.route.returns)
-    :close(_) | :cancel(_) => not days.is_empty()
+    :close(_) | :cancel(_) => now.entries.any(it => it.district == district)
+    :fix(_, whose, _) => whose == district and step.by == :manager
     else => now.cost(district) > was.cost(district)
   }
 
@@ -244,10 +317,12 @@ pub fn Model.mail(self, step: Step, district: Int) -> Mail? {
 
 pub fn starting_model() -> Model { Model { allowances: [[20, 10, 5], [0, 0, 0]] } }
 
-pub fn random_steps(seed: Int) -> List<Step> {
+// With `has_fixes`, about half of the steps are for outings that are closed, once there are any.
+pub fn random_steps(seed: Int, has_fixes: Bool) -> List<Step> {
   var rng = random.new(seed), model = starting_model(), steps = List<Step>()
-  for _ in 0..120 {
-    action = random_action(edit rng, model)
+  for _ in 0..(if has_fixes { 160 } else { 120 }) {
+    is_fix = has_fixes and model.trips.any(it => it.status is :closed) and rng.below(5) < 3
+    action = if is_fix { random_fix(edit rng, model) } else { random_action(edit rng, model) }
     step = Step { by: random_person(edit rng, action), action }
     if model.refusals(step).is_empty() { model = model.after(step) }
     steps.push(step)
@@ -260,6 +335,7 @@ fn random_person(edit rng: random.Rng, action: Action) -> Person {
   match (action, rng.below(12)) {
     (_, 0) => :engineer(rng.below(3))
     (:reserve(_, district, _) | :withdraw(_, district), 4..=11) => :engineer(district)
+    (:fix(_, district, :make_up(_)), 4..=11) => :engineer(district)
     else => :manager
   }
 }
@@ -300,6 +376,26 @@ fn random_action(edit rng: random.Rng, model: Model) -> Action {
   }
 }
 
+fn random_fix(edit rng: random.Rng, model: Model) -> Action {
+  closed =
+    List.filled_by(model.trips.size, i => Int(i)).filter(i => model.trips[i].status is :closed)
+  number = if rng.below(15) == 0 { Int(rng.below(model.trips.size)) } else { closed[0] }
+  trip = model.trips[number]
+  entry = trip.entries.get(rng.below(trip.entries.size + 1)) else trip.entries.first()
+  district = if rng.below(15) == 0 { Int(rng.below(3)) } else { entry?.district else 0 }
+  any_day = trip.route.leaves + rng.below(trip.route.returns - trip.route.leaves + 1)
+  held = entry?.days.get(rng.below(2)) else any_day
+  year = year_of(trip.route.leaves)
+  match rng.below(20) {
+    0..=3 => :sleep
+    4 => :allow(district, year, (model.fixed(district, year) + 1) / 2 + rng.below(2) * 10)
+    5..=7 => :fix(number, district, :move(held, any_day))
+    8..=11 => :fix(number, district, :lose(held))
+    12..=16 => :fix(number, district, :make_up(any_day))
+    else => :fix(number, district, :put_back(trip.lost.get(rng.below(2))?.1 else any_day))
+  }
+}
+
 // It lies within one year and has a working day, since no other can even be sent.
 fn random_route(edit rng: random.Rng, today: Int) -> Route {
   loop {
@@ -334,6 +430,9 @@ fn Route.can_be_sent(self) -> Bool {
 // Few seeds try to cancel a trip that has been worked, as the last one does.
 const seeds = [1, 2, 3, 4, 5, 6, 7, 8, 9, 10, 11, 12, 124]
 
+// Between them, these reach each refusal and each change that can follow a closing.
+const seeds_with_fixes = [4, 37, 45, 48, 55, 59]
+
 // No random run is long enough to reach an engineer's limit, so in this one North's hogs the day.
 fn flood() -> List<Step> {
   var rng = random.new(0)
@@ -357,7 +456,11 @@ fn flood() -> List<Step> {
   steps
 }
 
-pub fn fixed_runs() -> List<List<Step>> { seeds.map(random_steps) + [flood()] }
+pub fn fixed_runs() -> List<List<Step>> {
+  seeds.map(seed => random_steps(seed, false))
+    + seeds_with_fixes.map(seed => random_steps(seed, true))
+    + [flood()]
+}
 
 // Names what's notable about a step that's allowed.
 fn features_of(model: Model, step: Step) -> List<Text> {
@@ -369,6 +472,15 @@ fn features_of(model: Model, step: Step) -> List<Text> {
       if model.trips[trip].entries.is_empty() { "edit" } else { "edit with days" },
     ]
     :close(trip) => ["close in year {year_of(model.trips[trip].route.leaves)}"]
+    :fix(trip, district, :lose(_)) if days_in(next.trips[trip].entries, district).is_empty() => [
+      "lose every day",
+    ]
+    :fix(_, _, :lose(_)) => ["lose a day"]
+    :fix(_, _, :move(_, _)) => ["move a day"]
+    :fix(_, _, :put_back(_)) => ["put back"]
+    :fix(_, _, :make_up(_)) if step.by != :manager => ["engineer: make up"]
+    :fix(_, _, :make_up(day)) if day < model.today => ["manager: make up in the past"]
+    :cancel(trip) if model.trips[trip].status is :closed => ["cancel after closing"]
     :cancel(trip) if not model.trips[trip].entries.is_empty() => [
       if model.trips[trip].route.leaves < model.today {
         "cancel after leaving"
@@ -431,6 +543,13 @@ test "the fixed seeds reach every refusal by itself, and every kind of change" {
     "refused on the day",
     "new year",
     "cut below charges",
+    "move a day",
+    "lose a day",
+    "lose every day",
+    "engineer: make up",
+    "manager: make up in the past",
+    "put back",
+    "cancel after closing",
   ]
   expect wanted.filter(feature => not features.has(feature)) == []
 }

@@ -3,14 +3,16 @@
 import calls { Edit, Seen }
 import time { Date }
 import server/scenarios { Checkpoint, TestClient, checkpoint, kill, move_clock, start, wait }
+import ../share/amendment { Amendment }
 import ../share/half_days { HalfDays }
 import ../share/ledger { Allowance }
-import ../share/outing { Booking, Outing, date }
+import ../share/outing { Booking, Loss, Outing, date }
 import ../share/plan { Plan, TravelDays }
 import ./allowances
+import ./amendments
 import ./bookings { Request }
 import ./main { play }
-import ./model { Mail, Model, Person, Route, Step, Trip }
+import ./model { Fix, Mail, Model, Person, Route, Step, Trip }
 import ./outings { Event, HistoryEntry }
 import ./planning
 import ./region { Region, set_up_region, skip_to }
@@ -28,6 +30,17 @@ fn plan_of(route: Route) -> Plan {
     returns: date_of(route.returns),
     days_out: TravelDays(route.days_out),
     days_back: TravelDays(route.days_back),
+  }
+}
+
+fn loss_of(day: Int) -> Loss { Loss { day: date_of(day), reason: "Wind on day {day}" } }
+
+fn amendment_of(fix: Fix) -> Amendment {
+  match fix {
+    :move(from, to) => :moved(date_of(from), date_of(to))
+    :lose(day) => :lost(loss_of(day))
+    :make_up(day) => :made_up(date_of(day))
+    :put_back(day) => :put_back(date_of(day))
   }
 }
 
@@ -74,15 +87,22 @@ fn World.send(edit self, model: Model, step: Step) {
       }
     }
     :withdraw(trip, district) => {
-      days = model.trips[trip].entries.first_where(it => it.district == district)?.days else [0]
-      seen = Seen.of(Booking { district_id: @district_id(district), days: days.map(date_of) })
+      days = model.trips[trip].entries.first_where(it => it.district == district)?.days else []
+      some_days = if days.is_empty() { [date_of(0)] } else { days.map(date_of) }
+      seen = Seen.of(Booking { district_id: @district_id(district), days: some_days })
       client.send(Server.bookings.withdraw(@outing_ids[trip], seen))
     }
+    :fix(trip, district, fix) => client.send(
+      Server.amendments.make(@outing_ids[trip], @district_id(district), amendment_of(fix))
+    )
     :allow(district, year, days) => {
       change = Edit.of(Allowance(model.allowances[year][district]), Allowance(days))
       _ = client.send(Server.allowances.set(@district_id(district), time.Year(2027 + year), change))
     }
-    :sleep => move_clock(24h)
+    :sleep => {
+      move_clock(24h)
+      if model.today % 20 == 19 { @region = @region.signed_in_again() }  // before sessions end
+    }
     :restart => {
       kill()
       start([])
@@ -107,6 +127,7 @@ fn World.history_of(self, trip: Trip) -> List<(Text, Event)> {
       :reserve(_, district, days) =>
         :booked(Booking { district_id: @district_id(district), days: days.map(date_of) })
       :withdraw(_, district) => :withdrew(@district_id(district))
+      :fix(_, district, fix) => :amended(@district_id(district), amendment_of(fix))
       :allow(_, _, _) | :sleep | :restart => panic("that changes no outing")
     }
 
@@ -128,6 +149,8 @@ fn World.expect_outing(self, model: Model, number: Int) {
   expect outing.bookings == trip.entries.map(it => Booking {
     district_id: @district_id(it.district),
     days: it.days.map(date_of),
+    losses: trip.lost.filter(lost => lost.0 == it.district).map(lost => loss_of(lost.1)),
+    shortfall: trip.owed(it.district),
   })
 
   expect (outing.status is :open, outing.status is :canceled)
@@ -152,8 +175,10 @@ fn phrases_in(mail: Mail) -> List<Text> {
   match mail {
     :standing(route, days, charge) => [
       "\nPine Gap, {wording.span(date_of(route.leaves), date_of(route.returns))}",
-      if days.is_empty() {
-        "has no days there"
+      if days.is_empty() and charge == 0 {
+        "has no days there, and isn't charged"
+      } else if days.is_empty() {
+        "has no days there, and pays {HalfDays(charge)} day"
       } else {
         "has {wording.days(days.map(date_of))}, for a charge of {HalfDays(charge)} day"
       },
@@ -211,7 +236,7 @@ test "the server charges and refuses just as a plain model does" with scenarios 
 }
 
 // `stet test --for 5m` keeps trying new seeds here.
-test "the server agrees with the model on other seeds" (seed: u32) with scenarios {
+test "the server agrees with the model on other seeds" (seed: u32, has_fixes: Bool) with scenarios {
   set_time_limit(120s)
-  play_against_model(model.random_steps(seed))
+  play_against_model(model.random_steps(seed, has_fixes))
 }
