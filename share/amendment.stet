@@ -6,6 +6,31 @@ pub type Amendment = moved(from: Date, to: Date) | lost(Loss) | made_up(Date) | 
 
 // Returns none if it doesn't suit the booking.
 pub fn Amendment.applied_to(self, booking: Booking) -> Booking? {
+  // The rules and the mutation both call this, so only these claims would notice a mistake in it.
+  claim if result is some(has) {
+    has.district_id == booking.district_id
+      and has.work == booking.work
+      and has.days.size == booking.days.size + @change_in_days()
+      and has.days_at_closing() == booking.days_at_closing()
+  }
+
+  claim if result is some(has) {
+    every day: Date {
+      has.days.has(day) == (@gives(day) or (booking.days.has(day) and not @takes(day)))
+    }
+  }
+
+  claim if result is some(has) {
+    every loss: Loss {
+      has.losses.has(loss)
+        == (self == :lost(loss) or (booking.losses.has(loss) and self != :put_back(loss.day)))
+    }
+  }
+
+  claim if result is some(has) and self is :moved(_, _) | :made_up(_) {
+    has.losses == booking.losses
+  }
+
   match self {
     :moved(from, to) if booking.days.has(from) and not booking.days.has(to) => Booking {
       ..booking,
@@ -22,12 +47,13 @@ pub fn Amendment.applied_to(self, booking: Booking) -> Booking? {
       days: with_day(booking.days, day),
       shortfall: booking.shortfall - 1,
     }
-    :put_back(day) if booking.shortfall > 0 and booking.has_lost(day) => Booking {
-      ..booking,
-      days: with_day(booking.days, day),
-      losses: booking.losses.filter(loss => loss.day != day),
-      shortfall: booking.shortfall - 1,
-    }
+    :put_back(day)
+      if booking.shortfall > 0 and booking.has_lost(day) and not booking.days.has(day) => Booking {
+        ..booking,
+        days: with_day(booking.days, day),
+        losses: booking.losses.filter(loss => loss.day != day),
+        shortfall: booking.shortfall - 1,
+      }
     else => none
   }
 }
@@ -35,6 +61,28 @@ pub fn Amendment.applied_to(self, booking: Booking) -> Booking? {
 // Any day that the district gains has to be one that it could have.
 pub fn Amendment.applied_in(self, outing: Outing, district_id: Str) -> Outing {
   require outing.status is :closed(_)
+  claim result.plan == outing.plan and result.status == outing.status
+  claim result.bookings_except(district_id) == outing.bookings_except(district_id)
+  claim outing.booking_of(district_id) is some(had)
+    and @applied_to(had) is some(has)
+    and result.booking_of(district_id) == has
+    and every booking in result.bookings { booking == has or outing.bookings.has(booking) }
+
+  claim every booking in result.bookings {
+    booking.district_id == district_id or outing.bookings.has(booking)
+  }
+
+  claim every booking in result.bookings {
+    every loss in booking.losses {
+      self == :lost(loss) or outing.booking_that_lost(loss.day) is not none
+    }
+  }
+
+  // A day costs one day and no travel, and no other district's charge moves.
+  claim every id: Text {
+    result.exact_cost(id) - outing.exact_cost(id)
+      == if id == district_id { 2 * @change_in_days() } else { 0 }
+  }
 
   var bookings = copy outing.bookings
   place = bookings.find_where(it => it.district_id == district_id) else panic("it has a share")
@@ -43,7 +91,38 @@ pub fn Amendment.applied_in(self, outing: Outing, district_id: Str) -> Outing {
 }
 
 fn with_day(days: [Date], day: Date) -> List<Date> {
-  days.filter(it => it < day) + [day] + days.filter(it => it > day)
+  claim result.size == days.size + 1
+  claim every other: Date { result.has(other) == (other == day or days.has(other)) }
+
+  var more: List<Date> = copy days
+  more.insert(days.count(it => it < day), day)
+  more
 }
 
-fn without_day(days: [Date], day: Date) -> List<Date> { days.filter(it => it != day) }
+fn without_day(days: [Date], day: Date) -> List<Date> {
+  require days.has(day) and every i in 1..days.size { days[i - 1] < days[i] }
+  claim result.size == days.size - 1
+  claim every other: Date { result.has(other) == (other != day and days.has(other)) }
+
+  var fewer: List<Date> = copy days
+  _ = fewer.remove(days.find(day) else panic("it's there"))
+  fewer
+}
+
+// ## The terms that the claims are stated in, which are never run
+
+spec fn Amendment.gives(self, day: Date) -> Bool {
+  self is :moved(_, given) | :made_up(given) | :put_back(given) and given == day
+}
+
+spec fn Amendment.takes(self, day: Date) -> Bool {
+  (self is :moved(from, _) and from == day) or (self is :lost(loss) and loss.day == day)
+}
+
+spec fn Amendment.change_in_days(self) -> Int {
+  match self {
+    :moved(_, _) => 0
+    :lost(_) => -1
+    :made_up(_) | :put_back(_) => 1
+  }
+}

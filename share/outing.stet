@@ -68,11 +68,9 @@ fn are_apart(bookings: [Booking]) -> Bool {
 // Nobody holds a lost day, and no two districts have lost the same one.
 fn lost_days_are_unused(bookings: [Booking]) -> Bool {
   every i, one in bookings {
-    one.losses.all(loss => {
-      every j, other in bookings {
-        not other.days.has(loss.day) and (i == j or not other.has_lost(loss.day))
-      }
-    })
+    every j, other in bookings {
+      not one.losses.any(loss => other.days.has(loss.day) or (i != j and other.has_lost(loss.day)))
+    }
   }
 }
 
@@ -166,6 +164,7 @@ pub fn Outing.free_days(self) -> List<Date> {
 pub fn Outing.is_free_for(self, district_id: Str, day: Date) -> Bool {
   claim result == (@free_days().has(day) or @booking_of(district_id)?.days.has(day) == true)
 
+  proof each_day_has_one_use(self, day)
   @plan.is_working_day(day)
     and @booking_that_lost(day) is none
     and @bookings.all(booking => booking.district_id == district_id or not booking.days.has(day))
@@ -252,6 +251,18 @@ pub fn Outing.closed(self) -> Outing {
   Outing { ..self, status: :closed(@shares()) }
 }
 
+pub fn Outing.canceled(self) -> Outing {
+  // Closing never saves a share below zero, so canceling can't raise what a district has been
+  // charged.
+  require @status is not :closed(shares) or shares.all(share => share >= 0)
+  claim result.plan == @plan and result.bookings == @bookings and result.status is :canceled
+  claim if @status is :closed(_) {
+    every district_id: Text { result.exact_cost(district_id) <= @exact_cost(district_id) }
+  }
+
+  Outing { ..self, status: :canceled }
+}
+
 // ## Charges
 
 // What an outing costs one district. `saved` is the travel that it's spared by not going alone.
@@ -330,6 +341,10 @@ pub spec fn Outing.exact_cost(self, district_id: Str) -> Int {
 spec fn Outing.exact_share(self, place: Int) -> Int {
   if @status is :closed(shares) { return Int(shares.get(place) else 0) }
   sharing.share_of(@plan.travel(), @bookings.map(booking => Int(booking.days.size)), place)
+}
+
+pub proof fn open_cost_is_not_negative(outing: Outing, district_id: Str) {
+  claim if outing.status is :open { outing.exact_cost(district_id) >= 0 }
 }
 
 // Between them, the districts pay for the days that they work, and for the travel just once.

@@ -121,6 +121,8 @@ fn last_of_largest(numbers: [Int]) -> Size {
 pub spec fn share_of(travel: HalfDays, days: [Int], i: Int) -> Int {
   opaque
 
+  claim if travel >= 0 and days.all(count => count >= 0) { result >= 0 }
+
   if not (0 <= i < days.size and days.sum() > 0) { return 0 }
   places = range_list(0, days.size)
   leftovers = Int(travel) - places.sum(j => rounded_down(travel, days, j))

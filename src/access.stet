@@ -108,6 +108,13 @@ pub fn amendment_refusal(
   district_id: Str,
   amendment: Amendment,
 ) -> Text? {
+  claim (result is none)
+    == (saved.status is :closed(_)
+      and (user.role >= Role.manager.rank()
+        or (db.engineers.row(user.id) == district_id
+          and amendment is :made_up(day)
+          and db.today(now) <= day)))
+
   if saved.status is not :closed(_) {
     return status_refusal(saved.status) else "This outing hasn't been closed."
   }

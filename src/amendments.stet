@@ -22,6 +22,13 @@ export mutation make(
   district_id: Text,
   amendment: Amendment,
 ) {
+  // No district gets a day back by going over its allowance.
+  claim if succeeds and amendment is :made_up(_) | :put_back(_) {
+    db.outings.row(id) is some(saved)
+      and exact.charged(db, district_id, saved.plan.year())
+        <= exact.allowed(db, district_id, saved.plan.year())
+  }
+
   outing = access.outing_to_amend(db, user, tx.now, id, district_id, amendment)
   check_suits(db, db.today(tx.now), outing, district_id, amendment)
   changed = amendment.applied_in(outing, district_id)
@@ -30,10 +37,39 @@ export mutation make(
   db.outings.put(id, changed)
   db.record(edit tx, id, :amended(district_id, amendment))
   proof exact.totals_follow(old db, db, id)
+  spec year = changed.plan.year()
+  proof exact.fixed_is_part_of_charged(db, district_id, year)
+  prove exact.charged(db, district_id, year)
+    <= max(exact.charged(old db, district_id, year), exact.allowed(db, district_id, year))
+  prove every booking in changed.bookings {
+    outing.bookings.has(booking) or booking.district_id == district_id
+  }
+
+  prove if amendment is :made_up(day) {
+    outing.booking_of(district_id) is some(had)
+      and changed.booking_of(district_id) is some(has)
+      and has.losses == had.losses
+      and has.shortfall == had.shortfall - 1
+      and had.days.all(it => has.days.has(it))
+      and has.days.all(it => had.days.has(it) or it == day)
+  }
+
   notices.queue(db, edit tx, user, id, outing, changed)
 }
 
 fn check_suits(db: State, today: Date, outing: Outing, district_id: Str, amendment: Amendment) {
+  // The rules would all hold if everything were refused, so this says exactly what isn't.
+  claim succeeds
+    == (db.districts.row(district_id) is not none
+      and outing.booking_of(district_id) is some(had)
+      and match amendment {
+        :moved(from, to) => had.days.has(from) and outing.free_days().has(to)
+        :lost(loss) => had.days.has(loss.day) and loss.day <= today
+        :made_up(day) => had.days.size < had.days_at_closing() and outing.free_days().has(day)
+        :put_back(day) =>
+          had.days.size < had.days_at_closing() and had.losses.any(it => it.day == day)
+      })
+
   name = districts.get(db, district_id).name
   booking = outing.booking_of(district_id)
     else fail calls.invalid("{name} wasn't in this outing when it was closed.")

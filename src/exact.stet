@@ -105,6 +105,18 @@ pub proof fn year_has_all_charges(db: State, district_id: Str, year: Int) {
     == rows.sum(row => if row.1.status is :closed(_) { row.1.exact_cost(district_id) } else { 0 })
 }
 
+// An open outing never pays a district, so a total that fits an allowance has a fixed part that
+// does.
+pub proof fn fixed_is_part_of_charged(db: State, district_id: Str, year: Int) {
+  claim fixed(db, district_id, year) <= charged(db, district_id, year)
+
+  prove every row in db.outings.entries() {
+    fixed_by(row.1, district_id, year) <= charged_by(row.1, district_id, year)
+  } by {
+    outing.open_cost_is_not_negative(row.1, district_id)
+  }
+}
+
 // Saving one outing moves each total by as much as that outing's own charge has moved.
 pub proof fn totals_follow(before: State, after: State, id: Text) {
   spec (was, now) = (before.outings.row(id), after.outings.row(id))

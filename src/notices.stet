@@ -74,7 +74,7 @@ fn news_for(district_id: Str, was: Outing, now: Outing, is_by_manager: Bool) -> 
   }
 
   (old_days, days) = (was.days_of(district_id), now.days_of(district_id))
-  if days != old_days {
+  if now.booking_of(district_id)?.days != was.booking_of(district_id)?.days {
     if not is_by_manager { return none }  // It was the district's own change.
     if new_loss(district_id, was, now) is some(loss) { return :day_lost(loss) }
     if regained_day(district_id, was, now) is some(day) { return :day_regained(day) }
@@ -83,13 +83,12 @@ fn news_for(district_id: Str, was: Outing, now: Outing, is_by_manager: Bool) -> 
   }
 
   if now.booking_of(district_id) is none { return none }
-  match now.status {
-    :canceled => :canceled
-    :closed(_) => if was.status is :open { :closed } else { none }
-    :open if place_and_dates(now.plan) != place_and_dates(was.plan) => :moved
-    :open if now.cost_to(district_id) > was.cost_to(district_id) => :rise
-    :open => none
+  if now.status != was.status {
+    return if now.status is :canceled { :canceled } else { :closed }
   }
+
+  if place_and_dates(now.plan) != place_and_dates(was.plan) { return :moved }
+  if now.cost_to(district_id) > was.cost_to(district_id) { :rise } else { none }
 }
 
 fn new_loss(district_id: Str, was: Outing, now: Outing) -> Loss? {

@@ -74,7 +74,7 @@ export mutation cancel(staff: Staff, edit db: State, edit tx: Tx, id: Text, seen
   outing = access.outing_to_cancel(db, id)
   seen.check_unchanged(outing.terms())
   if outing.cancel_refusal(db.today(tx.now)) is some(reason) { fail calls.invalid(reason) }
-  canceled = Outing { ..outing, status: :canceled }
+  canceled = outing.canceled()
   db.outings.put(id, canceled)
   event: Event = if outing.status is :open {
     :canceled
@@ -84,6 +84,12 @@ export mutation cancel(staff: Staff, edit db: State, edit tx: Tx, id: Text, seen
 
   db.record(edit tx, id, event)
   proof exact.totals_follow(old db, db, id)
+  prove every district_id: Text {
+    every year: Int {
+      exact.fixed(db, district_id, year) <= exact.fixed(old db, district_id, year)
+    }
+  }
+
   notices.queue(db, edit tx, User.of_staff(staff), id, outing, canceled)
 }
 

@@ -84,20 +84,32 @@ pub fn closing_changes_nothing_else(before: State, after: State) -> Bool {
 pub fn closed_terms_are_kept(before: State, after: State) -> Bool {
   after.outings.all_changes(before.outings, (_, old_row, new_row) => {
     (some(was), some(now)) = (old_row, new_row) else return true
-    if was.status is not :closed(_) { return true }
-    now.plan == was.plan
-      and (now.status == was.status or now.status is :canceled)
-      and now.bookings.size == was.bookings.size
-      and every i, has in now.bookings {
-        has.district_id == was.bookings[i].district_id
-          and has.days_at_closing() == was.bookings[i].days_at_closing()
-      }
+    was.status is not :closed(_) or keeps_terms(was, now)
   })
+}
+
+fn keeps_terms(was: Outing, now: Outing) -> Bool {
+  now.plan == was.plan
+    and (now.status == was.status or now.status is :canceled)
+    and now.bookings.size == was.bookings.size
+    and every i, has in now.bookings {
+      has.district_id == was.bookings[i].district_id
+        and has.days_at_closing() == was.bookings[i].days_at_closing()
+    }
+}
+
+// What that rule is for: however its days change, a closed outing never charges a district more
+// than it did at closing.
+pub proof fn closing_caps_each_charge(closed: Outing, later: Outing, district_id: Text) {
+  require closed.status is :closed(_) and closed.bookings.all(booking => booking.shortfall == 0)
+  require keeps_terms(closed, later) and later.status is :closed(_)
+  claim later.exact_cost(district_id) <= closed.exact_cost(district_id)
 }
 
 pub fn lost_days_have_come(before: State, after: State, tx: Tx) -> Bool {
   after.outings.all_changes(before.outings, (_, was, new_row) => {
     now = new_row else return true
+    if was?.bookings == now.bookings { return true }
     now.bookings.all(booking => booking.losses.all(loss => {
       was?.booking_that_lost(loss.day) is not none or loss.day <= before.today(tx.now)
     }))
@@ -220,10 +232,19 @@ pub fn bookings_fit_allowances(before: State, after: State) -> Bool {
   })
 }
 
-// This can be broken by closing an outing, or by lowering an allowance.
+// This can be broken by closing an outing, by giving a day back in one, or by lowering an
+// allowance.
 pub fn fixed_charges_fit_allowances(before: State, after: State) -> Bool {
-  closings_fit = after.outings.all_changes(before.outings, (_, _, new_row) => {
+  closings_fit = after.outings.all_changes(before.outings, (_, old_row, new_row) => {
     now = new_row else return true
+    if old_row is some(was) and was.status is :closed(_) and now.status is :closed(_) {
+      // A closed outing keeps its year, so only a charge that has risen needs a look.
+      return now.bookings.all(it => {
+        now.cost_to(it.district_id) <= was.cost_to(it.district_id)
+          or covers_closed_outings(after, it.district_id, now.plan.year())
+      })
+    }
+
     is_covered(after, now)
   })
 
