@@ -358,11 +358,16 @@ fn random_action(edit rng: random.Rng, model: Model) -> Action {
     14 => :cancel(trip)
     15..=17 => :allow(district, rng.below(2), rng.below(20))
     18..=21 => {
-      // This is at the edge of what closed outings have charged.
+      // This is at the edge of what closed outings have charged. That can be just ½ day, and no
+      // allowance below 0 can be sent.
       year = Int(rng.below(2))
       busiest = [0, 1, 2].max_by(it => model.fixed(it, year)) else panic("there are three")
       half_days = model.fixed(busiest, year)
-      :allow(busiest, year, if half_days == 0 { 12 } else { half_days / 2 - 1 + rng.below(3) })
+      :allow(
+        busiest,
+        year,
+        if half_days == 0 { 12 } else { max(0, half_days / 2 - 1 + rng.below(3)) },
+      )
     }
     22..=29 => :sleep
     30 => :restart

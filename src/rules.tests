@@ -442,6 +442,17 @@ test "closed outings never charge a district more than its allowance" {
   expect not fixed_charges_fit_allowances(before, after)
 }
 
+test "a day that's given back in a closed outing can't overdraw an allowance either" {
+  short = north_loses(22).applied_in(closed_outing(), "north")
+  allowance = each(Allowance(2), 3)
+  var before = starting_state()
+  before.outings.put("closed", short)
+  set_allowance(edit before, "north", allowance)
+  var after = copy before
+  after.outings.put("closed", closed_outing())
+  expect fixed_charges_fit_allowances(before, after) == (allowance == 3)
+}
+
 test "a start finds a closed outing that an allowance doesn't cover" {
   var db = starting_state()
   set_allowance(edit db, "coast", 3)
