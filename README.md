@@ -1,6 +1,6 @@
 # Days with the Bridge Truck
 
-A region's calendar for its one bridge inspection truck. The fleet manager gives each district a yearly allowance of days, and posts outings to distant areas. District engineers reserve working days in an outing, and see beforehand what joining saves over going alone. The travel is shared among them in half days, in proportion to their working days, and is fixed when the manager closes the outing.
+A region's calendar for its one bridge inspection truck. The fleet manager gives each district a yearly allowance of days, and posts outings to distant areas. District engineers reserve working days in an outing, and see beforehand what joining saves over going alone. The travel is shared among them in half days, in proportion to their working days, and is fixed when the manager closes the outing. After that, days can still be moved, marked lost and made up, and the outing can be called off until the truck has left.
 
 Districts get mail when a manager changes their plans. NOTES.md has the rules.
 
@@ -18,23 +18,26 @@ A proof covers the calls that finish without a panic, and takes Stet's store and
 
 **Proved, for every outing:**
 - Its shares of travel are whole half days that add up to it exactly. Each is the district's proportional part rounded down, and the leftovers go to the largest remainders, or in a tie to whoever joined later.
-- It costs a district its working days and its share of the travel, and nothing if it's canceled.
+- It costs a district the days that it holds and its share of the travel, and nothing if it's canceled.
 - When travel is divided, no share is more than going alone would cost, and a district that works fewer days never pays more travel than one that works more.
 - A district that joins is charged just what was quoted for that many days, whichever free days it picks, if the outing hasn't changed meanwhile. That the screens show that quote is only tested.
 - Its working days are those between its travel out and its travel back.
+- Once it's closed, a move changes no charge. A lost day takes one day off its district's charge, a day that's made up or put back adds one, and no other district's charge moves.
 
 **Proved, for every mutation.** Each is also checked on every change before it's saved.
-- No change to a district's own days raises its charges for the year past its allowance. Another district's change can, as NOTES.md explains.
+- No change to a district's own days, including a day that's made up or put back, raises its charges for the year past its allowance. Another district's change can, as NOTES.md explains.
 - Closed outings never charge a district more than its allowance for the year.
 - The truck is never on two outings on the same day.
-- Closing fixes the days and shares just as they stood, and a closed or canceled outing never changes.
-- An outing is never canceled while it has a reserved day that's earlier than today.
+- Closing fixes the shares just as they stood. Unless the outing is canceled, they never change, and nor do its plan or its districts. No district then holds more days, or is charged more, than at closing.
+- No outing is reopened, and a canceled one never changes.
+- No day is marked lost before it has come.
+- An outing is never canceled while it has a reserved day that's earlier than today, or if it's closed and the day of leaving has passed.
 - An outing's total of travel days doesn't change while anyone has days in it.
 - The districts in an outing keep their order of joining, and a newcomer goes last.
 - Only a manager changes districts, allowances, an engineer's district, or an outing's plan or status, or renames anyone.
-- An engineer changes only their own district's days, and only before the day that the truck leaves. Working out today's date in the region is only tested.
+- An engineer changes only their own district's days. In an open outing that's only before the day that the truck leaves, and in a closed one it's only to make up a day, today or later. Working out today's date in the region is only tested.
 - An engineer's change is never saved once 100 of theirs have been counted that day. That the count is right, from midnight to midnight in the region, is only tested.
-- Each change to an outing adds one entry to its history, which says who did it and when, and leaves out no change to the plan, the days or the bridges. No entry is ever altered. That they're all listed, in order, and how they're worded, is only tested.
+- Each change to an outing adds one entry to its history, which says who did it and when, and leaves out no change to the plan, the days, the lost days and their reasons, or the bridges. No entry is ever altered. That they're all listed, in order, and how they're worded, is only tested.
 
 **Proved, of what the server works out:**
 - A district's totals for the year count each of that year's saved outings once.
@@ -42,25 +45,25 @@ A proof covers the calls that finish without a panic, and takes Stet's store and
 - The search behind an engineer's count finds all of their entries in the history between two moments, and no others.
 - A reply of history has at most 50 entries.
 - A district is due mail about an outing in just the cases that NOTES.md lists. That each mutation then queues it, what it says, and that it arrives, are only tested.
-- The checks of who may reserve, of free days, of the truck's dates, of days that have passed when canceling, of an engineer's count of changes, and of the allowance when reserving or closing refuse nothing that they should allow. That a mutation then saves what was asked for is only tested.
+- The checks of who may reserve, of free days, of the truck's dates, of days that have passed when canceling, of who may move, mark, make up or put back a day and which, of an engineer's count of changes, and of the allowance when reserving, closing or getting a day back refuse nothing that they should allow. That a mutation then saves what was asked for is only tested.
 - A saved allowance is only read for a manager, for the district's own engineers, or by the rules that check each change. Changing one makes no difference to the standings or the booking form that an outsider is sent, or to how those are refused. That no other reply, and no mail, gives one away is only tested.
 
-**Checked whenever an outing is made or read, and tested:** no day is reserved twice, and no travel day is reserved. It's proved that an outing which passes that check keeps both rules.
+**Checked whenever an outing is made or read, and tested:** no day is held twice, nobody holds a lost day, and no travel day is reserved. It's proved that an outing which passes that check keeps all three rules.
 
-**Only tested:** that an outing doesn't leave in the past, that no two districts share a name, that only managers see email addresses or make someone a manager, the list of overruns, the spreadsheet, the mail about a lowered allowance, which saves count toward an engineer's limit, invitations and signing in, and everything that the screens show. The tests include people acting at once, screens that are out of date, lost replies, mail that's held up for weeks, and restarts. They also play random steps against a plain model of the rules and the mail, over two years and past the day that the truck leaves.
+**Only tested:** that an outing doesn't leave in the past, that no two districts share a name, that only managers see email addresses or make someone a manager, the limits on a lost day's reason, the list of overruns, the spreadsheet, the mail about a lowered allowance, which saves count toward an engineer's limit, invitations and signing in, and everything that the screens show. The tests include people acting at once, screens that are out of date, lost replies, mail that's held up for weeks, restarts, and data that the release before lost days saved. They also play random steps against a plain model of the rules and the mail, over two years, past the day that the truck leaves, and after closing.
 
 ## The code
-- share/ has the sums that the server and the page both use. Start with sharing.stet and outing.stet.
+- share/ has the sums that the server and the page both use. Start with sharing.stet and outing.stet. amendment.stet has what can be done to a closed outing's days.
 - src/ is the server. state.stet has the saved data and its rules, and access.stet says who may do what. exact.stet and privacy.stet are only for the proofs.
 - site/ is the page, which starts in site/src/app.stet. Its tables, dialogs, menus, toasts, tooltips and icons are Stet's own. The calendar and the year's chart are drawn by hand, since their cells are days and not records for extra/data_table to sort or filter.
 
 ## Putting it online
 Stet's pages are experimental, and `stet doc KNOWN.pages` lists their known bugs.
 
-For a hosting service, run `stet release --verify --target x86_64-linux-gnu` and then `stet deploy docker`, which adds a Dockerfile and out/backup. Ship everything in out/, and give it these settings. `stet doc DEPLOY BACKUPS` has the rest.
+For a hosting service, run `stet release --verify --target x86_64-linux-gnu` and then `stet deploy docker`, which adds a Dockerfile and out/backup. Ship everything in out/, and give it these settings. `stet doc DEPLOY BACKUPS` has the rest. Take a backup before upgrading to lost days, since an earlier release won't start once a closed outing has been changed.
 - HOST=0.0.0.0 serves other machines, and PORT is 8080 by default. HOSTS lists the names that people call it by, separated by commas, such as notes.example.com or a router's nas.lan or nas.fritz.box. The server refuses any other, apart from an address or a local name such as localhost.
 - STET_BEHIND_PROXY=https says that a proxy in front of it handles TLS. With no proxy, as on a local network, set it to `none`. Passwords and cookies then travel unencrypted.
 - DATA is the folder that it saves in, which has to be on a disk that lasts. After the first start, set DATA_THERE=1, so that it won't start empty if that disk is missing. Back it up with `out/backup --from FOLDER --to NEW_FOLDER`, and never with cp.
 - ADMIN_EMAIL and ADMIN_PASSWORD add a fleet manager. Use an address that's yours, since its mail can reset the password. If no manager can sign in, a new address adds another. Any manager can demote or disable the others.
 - SMTP is the mail relay's HOST:PORT, and SMTP_LOGIN is user:password@HOST if it needs a login. MAIL_FROM is the sender's address, and SITE_URL is where a mail's links lead.
-- TIME_ZONE is the region's, such as America/Denver, and is UTC by default. It decides when a day begins, for the truck's leaving, for canceling, and for an engineer's 100 changes.
+- TIME_ZONE is the region's, such as America/Denver, and is UTC by default. It decides when a day begins, for the truck's leaving, for canceling, for lost and make-up days, and for an engineer's 100 changes.
