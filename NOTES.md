@@ -1,7 +1,7 @@
 # Notes
 
 ## Open questions
-None.
+- Should an engineer's spreadsheet show other districts' allowances? The ticket for the year's report makes no exception, but engineers have the same button, and an allowance is private to its district. For now it stays private, so only a manager's download is the whole report.
 
 ## Rules that must always hold
 Who may see and do what:
@@ -12,7 +12,7 @@ Who may see and do what:
 - An engineer reserves and withdraws days only for their own district, and only before the day that the truck leaves. A manager can do so for any district until the outing is closed.
 - In a closed outing, all that an engineer can do is make up a day for their own district, today or later, even after the truck has left.
 - No engineer makes more than 100 changes in one day of the region, over all outings together. Managers have no limit.
-- A district's allowance is seen only by its own engineers and the managers, in mail as well.
+- A district's allowance is seen only by its own engineers and the managers, in mail and the spreadsheet as well.
 - Only managers see people's email addresses.
 
 The truck:
@@ -39,6 +39,10 @@ Allowances:
 - No district gets a day back by going over its allowance, whether the day is made up or put back.
 - What closed outings have charged a district in a year is never more than its allowance.
 
+The spreadsheet:
+- A figure under Allowance or Left is always the one that the district's own screen gives for that year.
+- A district's figures under Charged add up to just its charges for the year.
+
 History:
 - Every change to an outing is recorded once, with what changed, who made it and when. The record is never altered.
 
@@ -60,14 +64,18 @@ Mail:
 - Marking a day lost takes a reason, not blank and of up to 200 characters, which everyone can read. The district's charge falls by one day. Its share of travel and its saving stay, even if it loses all its days.
 - A district that holds fewer days than at closing can make them up, one spare day at a time, each for one day and no travel. A manager can give it any spare day, or put back one of its lost days, under the same limits. A day that has been made up stays marked lost.
 - The number of days that a district is told it can make up is how many fewer it holds than at closing. It's told separately if its allowance or the spare days have run out.
-- A closed outing that's rained off can be canceled up to and including the day that the truck leaves. After that it keeps its dates and its shares, and its screen says to mark days lost instead.
+- A closed outing that's rained off can be canceled up to and including the day that the truck leaves. After that it keeps its dates and its shares, and through the day of returning its screen tells the manager to mark days lost instead. From the next day, the screen has neither that notice nor the button for canceling.
 - Charges, balances and the spreadsheet's Work count the days held now. The spreadsheet's Lost counts the days that stand marked lost, made up or not. The table of shares adds the days at closing when any district holds fewer.
+- The spreadsheet's Allowance is the district's for the year, and Left is that less all of the year's charges, open and closed. Both are the same on each of its rows, and have one decimal. Left is a negative number if the district is over.
+- A district with an allowance above 0 and no other row in the spreadsheet gets one at the end, with no outing, and 0.0 from Work to Lost. These rows are in the order that the districts were added.
+- In an engineer's spreadsheet, other districts' Allowance and Left are empty. Those districts get no row at the end either, since it would show that they have an allowance.
 - An offer on the calendar says when it costs more than the district has left in the outing's own year.
 - Reserving, changing days or bridges, withdrawing and making up a day each count as one of an engineer's 100 changes. A refused attempt doesn't, and nor does a save that changes nothing. Signing in again or a restart doesn't reset the count. It's taken from the history, so a manager who becomes an engineer keeps what they've already done that day.
 - An outing's history is shown 50 entries at a time, newest first.
 - Districts can be renamed but not removed, and no two have the same name, ignoring case and any spaces at its ends.
 - A district's engineers get mail about an outing when a manager enters, changes or takes off its days, which includes moving one, marking one lost, making one up and putting one back. If it has days or a share there, they also get mail when the area or the day of leaving or returning changes, when the outing is closed or canceled, and when a change to another district's days raises its charge. Nothing else about an outing sends mail, and a district's own change sends it none.
 - Each mail about an outing says what happened, and gives the area, the dates, and the district's days and charge just after it, or says that it has none and what it still pays. If mail is held up, each engineer gets only the latest news of each outing.
+- The mail on closing says that the district's share of travel is fixed, and the most that its charge will be.
 - A district's engineers get mail when a manager lowers its allowance to less than its charges for the year, open and closed together. It gives the year, the allowance, the charges and the excess. News of an outing never replaces it, but a later such mail for the same year does. It isn't sent to someone who has left the district while it was waiting.
 - Mail that's waiting isn't changed or taken back by anything that sends no mail, such as the district's own change or a raised allowance. It's tried until the relay takes it, however long that is.
 - Someone whose account is disabled, or who hasn't accepted their invitation, gets none of this mail.
