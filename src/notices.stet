@@ -134,7 +134,10 @@ fn words_for(news: News, district_id: Str, was: Outing, now: Outing) -> (Text, T
       "now costs you more",
       "Another district's days have changed, so your charge has gone from {old_cost} to {cost.with_unit()}.",
     )
-    :closed => ("is closed", "Your district's charge is fixed at {cost.with_unit()}, with travel.")
+    :closed => (
+      "is closed",
+      "Your district's share of travel is fixed, and its charge will be at most {cost.with_unit()}.",
+    )
     :canceled if was.days_of(district_id).is_empty() =>
       ("is canceled", "The outing is canceled, so your district won't pay its share of the travel.")
     :canceled => (

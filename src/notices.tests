@@ -38,7 +38,7 @@ test "the mail on a rise, a closing or a canceling says how the district stands"
     ]
     closing: List<Text> = [
       "The outing to Salt Canyon on April 5 is closed",
-      "Your district's charge is fixed at 5 days, with travel.",
+      "Your district's share of travel is fixed, and its charge will be at most 5 days.",
       "Salt Canyon, April 5 to 18, 2027",
       "Coast has April 13, for a charge of 5 days with travel.",
     ]
@@ -52,7 +52,7 @@ test "the mail on a rise, a closing or a canceling says how the district stands"
   })
 }
 
-test "districts hear when a withdrawal raises their charge, and when it's fixed" with scenarios {
+test "districts hear when a withdrawal raises their charge, and of the closing" with scenarios {
   play(() => {
     region = set_up_region()
     (_, leaver_id) = invited("cleo", :engineer(region.coast))
@@ -67,7 +67,7 @@ test "districts hear when a withdrawal raises their charge, and when it's fixed"
     wait(10s)
     expect mail_to("carl", since) == [
       "Another district's days have changed, so your charge has gone from 2 to 5 days.",
-      "Your district's charge is fixed at 5 days, with travel.",
+      "Your district's share of travel is fixed, and its charge will be at most 5 days.",
     ]
     expect mail_to(each("nina", "hana", "cleo"), since).is_empty()
   })
@@ -125,7 +125,8 @@ test "mail that was held up doesn't contradict the news that an outing is closed
     since = checkpoint()
     set_peer("smtp", :ok)
     wait(1h)
-    expect mail_to("carl", since) == ["Your district's charge is fixed at 2 days, with travel."]
+    expect mail_to("carl", since)
+      == ["Your district's share of travel is fixed, and its charge will be at most 2 days."]
   })
 }
 
@@ -430,7 +431,9 @@ fn play_turns(region: Region, turns: [Turn], ending: Ending) -> List<Text> {
     :left_open => {}
     :closed => {
       region.close(region.manager)
-      news.push("Your district's charge is fixed at {charge} days, with travel.")
+      news.push(
+        "Your district's share of travel is fixed, and its charge will be at most {charge} days."
+      )
     }
     :canceled => {
       seen = seen_by(region.manager, region.canyon)

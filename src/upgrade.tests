@@ -37,6 +37,8 @@ test "an outing that the last release closed is the same, and can lose and make 
     expect saved.days_left() == ["14", "8", "5"]
     expect saved.hana.send(Server.outings.history(saved.canyon)).map(it => copy it.event)
       == [:closed, :booked(coast), :booked(north), :posted]
+
+    // Mail that was waiting keeps the words that it was written in.
     wait(10m)
     expect whole_mail_to("carl", since).map(mail => copy mail[1])
       == ["Your district's charge is fixed at 2 days, with travel."]
