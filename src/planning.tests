@@ -447,3 +447,34 @@ test "a manager calls off a closed outing, or is told beforehand that it's too l
       == "Canceled after closing, which gave up Apr 7 – Apr 9 and Apr 13"
   })
 }
+
+test "a closed outing's screen says why it can't be canceled only until the truck is back"
+    with scenarios, test_tabs {
+  play(() => {
+    day = each(6, 18, 19)
+    region = set_up_closed_outing().on(april(day))
+    tab = region.manager.open_tab("/outings/{region.canyon}")
+    expect tab.is_visible(has_left) == (day <= 18)
+      and tab.is_visible("Cancel outing") == (day <= 18)
+    if day <= 18 { expect tab.is_disabled("Cancel outing") }
+    expect region.cancel() fails e and e.message == has_left
+
+    if day < 9 { return }
+    tab.click("Act for North")
+    tab.click("Mark a day lost")
+    tab.type("Day", "Apr 9")
+    tab.type("Reason", "High wind")
+    tab.click("Mark it lost")
+    expect region.days_left() == ["15", "8", "5"]
+  })
+}
+
+test "an outing that's still open after the truck is back keeps its notice and its buttons"
+    with scenarios, test_tabs {
+  play(() => {
+    region = set_up_shared_outing().on(april(19))
+    tab = region.manager.open_tab("/outings/{region.canyon}")
+    expect tab.is_visible(has_been_worked) and tab.is_disabled("Cancel outing")
+    expect tab.is_visible("Edit") and tab.is_visible("Close outing")
+  })
+}

@@ -29,19 +29,22 @@ view OutingScreen(
   live plan = @outing.plan
   live may_decide = @me.is_manager and @outing.status is not :canceled
 
+  // Once the truck is back from a closed outing, canceling it isn't worth a mention.
+  live is_over = @outing.status is :closed(_) and @me.today > @plan.returns
+
   <title>{@plan.area}</title>
   <header>
     <hgroup>
       <h1 class="row">{@plan.area} <StageBadge stage={@outing.stage(@me.today)}/></h1>
       <p>"{date_range(@plan)}, {@plan.year()} · {@plan.travel().with_unit()} of travel"</p>
     </hgroup>
-    if @may_decide {
+    if @may_decide and not @is_over {
       <div class="row">
         <ManagerButtons id={id} outing={@outing} all_districts={@all_districts} today={@me.today}/>
       </div>
     }
   </header>
-  if @may_decide and @outing.cancel_refusal(@me.today) is some(reason) {
+  if @may_decide and not @is_over and @outing.cancel_refusal(@me.today) is some(reason) {
     <p class="alert">{reason}</p>
   }
   if not @plan.note.is_blank() { <p class="outing-note">{@plan.note}</p> }
