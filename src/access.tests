@@ -75,7 +75,24 @@ test "no district can tell what another's allowance is" with scenarios {
       () => region.manager.post_call(Server.allowances.set(region.north, 2027, Edit.of(20, 1))),
       () => region.manager.post_call(Server.allowances.set(region.north, 2027, Edit.of(20, 99))),
     )
+    worlds.also_get(["/charges/2027"])
     try_to_raise_norths_charge(region)
+    try_to_decide(region, region.carl)
+  })
+}
+
+// A manager's spreadsheet has a row for Hills in just one of the worlds.
+test "no district can tell whether another has an allowance at all" with scenarios {
+  set_time_limit(5m)
+  two_worlds.run(play, worlds => {
+    region = set_up_region()
+    _ = worlds.secretly_either(
+      owner: region.manager,
+      outsiders: [region.carl, anonymous()],
+      () => region.manager.post_call(Server.allowances.set(region.hills, 2027, Edit.of(5, 0))),
+      () => region.manager.post_call(Server.allowances.set(region.hills, 2027, Edit.of(5, 9))),
+    )
+    worlds.also_get(["/charges/2027"])
     try_to_decide(region, region.carl)
   })
 }

@@ -58,7 +58,7 @@ export query standing(user: User, db: State, now: Now, district_id: Text, year: 
 }
 
 // Gives every district to a manager, and only their own to an engineer.
-fn standings_for(db: State, user: User, year: Year) -> List<Standing> {
+pub fn standings_for(db: State, user: User, year: Year) -> List<Standing> {
   if access.is_manager(user) {
     return db.districts.all().keys().map(id => standing_of(db, user, id, year))
   }

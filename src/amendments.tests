@@ -27,7 +27,8 @@ pub fn set_up_lost_day() -> Region {
   region
 }
 
-// Gives each row of the spreadsheet: the district, Work, Travel share, Charged, Saved and Lost.
+// Gives the outing's rows of the spreadsheet: the district, Work, Travel share, Charged, Saved,
+// Lost, Allowance and Left.
 pub fn sheet_of(region: Region) -> List<Text> {
   rows = region.manager.get("/charges/2027").body.lines()
   rows.filter_map(row => Text(try row.strip_prefix("Salt Canyon,2027-04-05,2027-04-18,Fixed,")))
@@ -123,7 +124,8 @@ test "a lost day comes off its district's charge, and no share or saving changes
     wait(10s)
     expect held_by(region, region.north) == [7, 9] and region.days_left() == ["15", "8", "5"]
     expect region.nina.send(Server.allowances.standing(region.north, 2027)).balance.saved == 2
-    expect sheet_of(region) == ["North,2.0,3.0,5.0,1.0,1.0", "Coast,1.0,1.0,2.0,3.0,0.0"]
+    expect sheet_of(region)
+      == ["North,2.0,3.0,5.0,1.0,1.0,20.0,15.0", "Coast,1.0,1.0,2.0,3.0,0.0,10.0,8.0"]
     expect events_since_closing(region) == [:amended(region.north, lost(8))]
     expect since.outgoing_calls("MAIL").size == 1
     expect whole_mail_to("nina", since) == [
@@ -197,7 +199,8 @@ test "a district that loses all its days is told what it still pays" with scenar
     since = checkpoint()
     region.amend(region.manager, region.coast, lost(13, each("High wind", "Wind\r\n.\r\n\u{0}")))
     wait(10s)
-    expect sheet_of(region) == ["North,3.0,3.0,6.0,1.0,0.0", "Coast,0.0,1.0,1.0,3.0,1.0"]
+    expect sheet_of(region)
+      == ["North,3.0,3.0,6.0,1.0,0.0,20.0,14.0", "Coast,0.0,1.0,1.0,3.0,1.0,10.0,9.0"]
     expect whole_mail_to("carl", since).map(mail => copy mail[mail.size - 1])
       == ["Coast has no days there, and pays 1 day of travel."]
     expect rows_of(region.carl.open_tab("/districts/{region.coast}"))
@@ -217,7 +220,8 @@ pub fn make_up_and_lose_again(earlier: Region) {
     and e.message == "That day has passed, so only the fleet manager can give it."
   region.amend(region.nina, north, made_up(12))
   wait(10s)
-  expect sheet_of(region) == ["North,3.0,3.0,6.0,1.0,1.0", "Coast,1.0,1.0,2.0,3.0,0.0"]
+  expect sheet_of(region)
+    == ["North,3.0,3.0,6.0,1.0,1.0,20.0,14.0", "Coast,1.0,1.0,2.0,3.0,0.0,10.0,8.0"]
   expect since.outgoing_calls("MAIL").is_empty()
 
   for (engineer, district_id, reason) in [
@@ -234,7 +238,8 @@ pub fn make_up_and_lose_again(earlier: Region) {
 
   region = region.on(april(12))
   region.amend(region.manager, north, lost(12))
-  expect sheet_of(region) == ["North,2.0,3.0,5.0,1.0,2.0", "Coast,1.0,1.0,2.0,3.0,0.0"]
+  expect sheet_of(region)
+    == ["North,2.0,3.0,5.0,1.0,2.0,20.0,15.0", "Coast,1.0,1.0,2.0,3.0,0.0,10.0,8.0"]
   expect region.outing().booking_of(north)?.shortfall == 1
   expect events_since_closing(region)
     == [lost(8), made_up(12), lost(12)].map(it => Event.amended(north, it))
@@ -293,7 +298,8 @@ test "a day that's put back is charged again, and the history keeps both entries
       and e.message == "North hasn't lost April 13."
     region.amend(region.manager, region.coast, put_back(13))
     wait(10s)
-    expect sheet_of(region) == ["North,3.0,3.0,6.0,1.0,0.0", "Coast,1.0,1.0,2.0,3.0,0.0"]
+    expect sheet_of(region)
+      == ["North,3.0,3.0,6.0,1.0,0.0,20.0,14.0", "Coast,1.0,1.0,2.0,3.0,0.0,10.0,8.0"]
     expect events_since_closing(region)
       == [:amended(region.coast, lost(13)), :amended(region.coast, put_back(13))]
     expect since.outgoing_calls("MAIL").size == 1

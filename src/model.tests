@@ -137,6 +137,37 @@ pub fn Model.saved(self, district: Int, year: Int) -> Int {
   @trips_in(year).sum(it => it.alone(district).cost(district) - it.cost(district))
 }
 
+// ## The spreadsheet
+
+// `standing` is the allowance and what's left of it. The figures are all in half days.
+pub data Line { leaves: Int?, district: Int, charged: Int, standing: (Int, Int)? }
+
+pub fn Model.sheet(self, reader: Person, year: Int) -> List<Line> {
+  var lines = List<Line>()
+  for trip in @trips_in(year).sorted_by(it => it.route.leaves) {
+    if trip.status is :canceled { continue }
+    for entry in trip.entries { lines.push(@line(reader, year, trip, entry.district)) }
+  }
+
+  for district in 0..3 {
+    line = @line(reader, year, none, district)
+    has_line = lines.any(it => it.district == district)
+    if not has_line and line.standing is some((allowance, _)) and allowance > 0 { lines.push(line) }
+  }
+
+  lines
+}
+
+fn Model.line(self, reader: Person, year: Int, trip: Trip?, district: Int) -> Line {
+  may_see = reader == :manager or reader == :engineer(district)
+  Line {
+    leaves: trip?.route.leaves,
+    district,
+    charged: trip?.cost(district) else 0,
+    standing: if may_see { (2 * @allowances[year][district], @left(district, year)) } else { none },
+  }
+}
+
 // ## Steps
 
 pub fn Action.trip(self) -> Int? {

@@ -1,5 +1,6 @@
 // Plays random steps against the real server and against the model in model.tests. They have to
-// agree on which steps are refused and why, and on every outing, history, quote, balance and mail.
+// agree on which steps are refused and why, and on every outing, history, quote, balance,
+// spreadsheet and mail.
 import calls { Edit, Seen }
 import time { Date }
 import server/scenarios { Checkpoint, TestClient, checkpoint, kill, move_clock, start, wait }
@@ -11,6 +12,7 @@ import ../share/plan { Plan, TravelDays }
 import ./allowances
 import ./amendments
 import ./bookings { Request }
+import ./charges_sheet { download }
 import ./main { play }
 import ./model { Fix, Mail, Model, Person, Route, Step, Trip }
 import ./outings { Event, HistoryEntry }
@@ -171,6 +173,27 @@ fn World.expect_balances(self, model: Model) {
   expect overruns.size == [0, 1].sum(year => Int([0, 1, 2].count(it => model.left(it, year) < 0)))
 }
 
+fn figure_of(halves: Int) -> Text {
+  "{if halves < 0 { "-" } else { "" }}{halves.abs() / 2}.{halves.abs() % 2 * 5}"
+}
+
+// Compares Leaves, District, Charged, Allowance and Left.
+fn World.expect_sheets(self, model: Model, reader: Person) {
+  for year in 0..2 {
+    found = download(@client(reader), year: 2027 + year).map(row => {
+      cells = row.split(',').list()
+      [1, 4, 7, 10, 11].map(column => Text(cells[column])).join(",")
+    })
+
+    expect found == model.sheet(reader, year).map(line => {
+      leaves = line.leaves.map(day => Text("{date_of(day)}")) else ""
+      name = ["North", "Coast", "Hills"][line.district]
+      standing = line.standing.map(it => Text("{figure_of(it.0)},{figure_of(it.1)}")) else ","
+      Text("{leaves},{name},{figure_of(line.charged)},{standing}")
+    })
+  }
+}
+
 fn phrases_in(mail: Mail) -> List<Text> {
   match mail {
     :standing(route, days, charge) => [
@@ -223,6 +246,7 @@ fn play_against_model(steps: [Step]) {
 
       if step.action.trip() is some(trip) { world.expect_outing(expected, trip) }
       world.expect_balances(expected)
+      world.expect_sheets(expected, step.by)
     }
 
     for trip in 0..expected.trips.size { world.expect_outing(expected, trip) }

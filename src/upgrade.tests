@@ -48,7 +48,8 @@ test "an outing that the last release closed is the same, and can lose and make 
     wait(10s)
     kill()
     start([])
-    expect sheet_of(region) == ["North,2.0,3.0,5.0,1.0,1.0", "Coast,1.0,1.0,2.0,3.0,0.0"]
+    expect sheet_of(region)
+      == ["North,2.0,3.0,5.0,1.0,1.0,20.0,15.0", "Coast,1.0,1.0,2.0,3.0,0.0,10.0,8.0"]
     make_up_and_lose_again(region)
   })
 }
