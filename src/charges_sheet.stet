@@ -17,7 +17,7 @@ pub fn add_route(edit router: backend.Router) {
   router.read("GET /charges/:year", (user: User, request: Request, year: Year) => {
     database.read(request, db => {
       sheet = sheet_for(db, user, year).into_bytes()
-      http.bytes(200, sheets.content_type, sheet).as_attachment("charges-{year}.csv")
+      http.user_file_download(sheets.content_type, "charges-{year}.csv", sheet)
     })
   })
 }

@@ -140,10 +140,12 @@ test "no name runs as a formula or splits its row, and Left is still a plain num
   })
 }
 
-test "the download is a file that Excel reads as UTF-8" with scenarios {
+test "the download is a private file that Excel reads as UTF-8" with scenarios {
   play(() => {
     reply = set_up_region().manager.get("/charges/2027")
     expect reply.body.starts_with("\u{feff}Area,") and reply.body.ends_with(",5.0,5.0\r\n")
+    expect reply.header("cache-control") == "private, no-store"
+    expect reply.header("content-security-policy") == "sandbox; default-src 'none'"
     expect reply.header("content-type") == "text/csv; charset=utf-8"
     expect reply.header("content-disposition")
       == `attachment; filename="charges-2027.csv"; filename*=UTF-8''charges-2027.csv`
