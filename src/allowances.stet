@@ -52,6 +52,12 @@ pub spec fn may_ask(db: State, user: User, district_id: Str) -> Bool {
     and (user.role >= Role.manager.rank() or db.engineers.row(user.id) == district_id)
 }
 
+// It has the district's allowance for the year, and all of its charges.
+pub spec fn is_exact(balance: Balance, db: State, district_id: Str, year: Int) -> Bool {
+  Int(balance.allowance) == exact.allowed(db, district_id, year)
+    and Int(balance.fixed) + Int(balance.reserved) == exact.charged(db, district_id, year)
+}
+
 // With no year, it's for this one.
 export query standing(user: User, db: State, now: Now, district_id: Text, year: Year?) -> Standing {
   standing_of(db, user, district_id, year else db.today(now).year)
@@ -59,6 +65,20 @@ export query standing(user: User, db: State, now: Now, district_id: Text, year: 
 
 // Gives every district to a manager, and only their own to an engineer.
 pub fn standings_for(db: State, user: User, year: Year) -> List<Standing> {
+  claim if succeeds {
+    every standing in result {
+      may_ask(db, user, standing.district.id)
+        and 2 * standing.allowance == exact.allowed(db, standing.district.id, year)
+        and is_exact(standing.balance, db, standing.district.id, year)
+    }
+  }
+
+  claim if succeeds {
+    every id: Text {
+      if may_ask(db, user, id) { result.any(standing => standing.district.id == id) }
+    }
+  }
+
   if access.is_manager(user) {
     return db.districts.all().keys().map(id => standing_of(db, user, id, year))
   }

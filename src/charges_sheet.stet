@@ -10,8 +10,9 @@ import ../share/half_days { HalfDays }
 import ../share/ledger { Balance }
 import ../share/outing { Charge, Outing }
 import ./allowances { Standing }
-import ./outings
-import ./state { State, database }
+import ./exact
+import ./outings { Listed }
+import ./state { District, State, database }
 
 pub fn add_route(edit router: backend.Router) {
   router.read("GET /charges/:year", (user: User, request: Request, year: Year) => {
@@ -21,6 +22,12 @@ pub fn add_route(edit router: backend.Router) {
     })
   })
 }
+
+pub fn sheet_for(db: State, user: User, year: Year) -> Text {
+  text_of(rows_for(db, user, year), db.districts.all().to_list())
+}
+
+// ## The rows
 
 // `outing` has the cells from Area to Status. `balance` is none if the reader may not see it.
 data Row {
@@ -32,42 +39,135 @@ data Row {
 }
 
 fn rows_for(db: State, user: User, year: Year) -> List<Row> {
+  // `standing_of` claims the same of the balance on a district's own screen.
+  claim every row in result {
+    if row.balance is some(balance) { allowances.is_exact(balance, db, row.district_id, year) }
+  }
+
+  claim every row in result {
+    (row.balance is not none) == allowances.may_ask(db, user, row.district_id)
+  }
+
+  // No charge is left out or counted twice, whoever is reading.
+  claim every id: Text { charged_in(result, id) == exact.charged(db, id, year) }
+
+  // No district with an allowance is forgotten.
+  claim every id: Text {
+    if allowances.may_ask(db, user, id) and exact.allowed(db, id, year) > 0 {
+      result.any(row => row.district_id == id)
+    }
+  }
+
   standings = allowances.standings_for(db, user, year) catch _ {
     panic("it only asks for districts that exist, and that the user may see")
   }
 
-  var rows = outings.listed_in(db, year).flat_map(it => rows_in(it.outing, standings))
-  for standing in standings {
-    if standing.allowance > 0 and not rows.any(row => row.district_id == standing.district.id) {
-      rows.push(Row { district_id: standing.district.id, balance: standing.balance })
+  listed = outings.listed_in(db, year)
+  prove every id: Text {
+    listed.sum(it => it.outing.exact_cost(id)) == exact.charged(db, id, year)
+  } by {
+    exact.year_has_all_charges(db, id, year)
+  }
+
+  rows_of(listed, standings)
+}
+
+// This isn't given the saved data, so it can't show an allowance that the reader wasn't sent.
+fn rows_of(listed: [Listed], standings: [Standing]) -> List<Row> {
+  claim every row in result { row.balance == balance_in(standings, row.district_id) }
+  claim every id: Text {
+    charged_in(result, id) == listed.sum(it => it.outing.exact_cost(id))
+  }
+
+  claim every standing in standings {
+    standing.allowance == 0 or result.any(row => row.district_id == standing.district.id)
+  }
+
+  var rows = List<Row>()
+  for i, one in listed {
+    invariant every row in rows { row.balance == balance_in(standings, row.district_id) }
+    invariant every id: Text {
+      charged_in(rows, id) == listed[..i].sum(it => it.outing.exact_cost(id))
+    }
+
+    rows.append(rows_in(one.outing, standings))
+  }
+
+  for i, standing in standings {
+    invariant every row in rows { row.balance == balance_in(standings, row.district_id) }
+    invariant every id: Text {
+      charged_in(rows, id) == listed.sum(it => it.outing.exact_cost(id))
+    }
+
+    invariant every done in standings[..i] {
+      done.allowance == 0 or rows.any(row => row.district_id == done.district.id)
+    }
+
+    district_id = standing.district.id
+    if standing.allowance > 0 and not rows.any(row => row.district_id == district_id) {
+      rows.push(Row { district_id, balance: balance_in(standings, district_id) })
     }
   }
 
   rows
 }
 
-fn rows_in(outing: Outing, standings: [Standing]) -> List<Row> {
-  plan = outing.plan
-  status = if outing.status is :open { "Reserved" } else { "Fixed" }
-  outing.bookings.filter_map(booking => Row {
-    district_id: booking.district_id,
-    balance: standings.first_where(it => it.district.id == booking.district_id)?.balance,
-    outing: [plan.area, "{plan.leaves}", "{plan.returns}", status],
-    charge: try outing.charge_to(booking.district_id),
-    lost: half_days.of_days(booking.losses.size),
+spec fn charged_in(rows: [Row], district_id: Str) -> Int {
+  rows.sum(row => if row.district_id == district_id {
+    Int(row.charge.work) + Int(row.charge.travel)
+  } else {
+    0
   })
 }
+
+fn rows_in(outing: Outing, standings: [Standing]) -> List<Row> {
+  claim every row in result { row.balance == balance_in(standings, row.district_id) }
+  claim every id: Text { charged_in(result, id) == outing.exact_cost(id) }
+
+  plan = outing.plan
+  status = if outing.status is :open { "Reserved" } else { "Fixed" }
+  var rows = List<Row>()
+  for i, booking in outing.bookings {
+    invariant every row in rows { row.balance == balance_in(standings, row.district_id) }
+    invariant every id: Text {
+      charged_in(rows, id)
+        == if outing.bookings[..i].any(it => it.district_id == id) {
+          outing.exact_cost(id)
+        } else {
+          0
+        }
+    }
+
+    charge = outing.charge_to(booking.district_id) else continue
+    rows.push(Row {
+      district_id: booking.district_id,
+      balance: balance_in(standings, booking.district_id),
+      outing: [plan.area, "{plan.leaves}", "{plan.returns}", status],
+      charge,
+      lost: half_days.of_days(booking.losses.size),
+    })
+  }
+
+  rows
+}
+
+fn balance_in(standings: [Standing], district_id: Str) -> Balance? {
+  standings.first_where(it => it.district.id == district_id)?.balance
+}
+
+// ## The text
 
 const headings: List<Text> = [
   "Area", "Leaves", "Returns", "Status", "District", "Work", "Travel share", "Charged", "Saved",
   "Lost", "Allowance",
 ]
 
-fn sheet_for(db: State, user: User, year: Year) -> Text {
+fn text_of(rows: [Row], districts: [(Text, District)]) -> Text {
   var sheet = "\u{feff}"  // Without this mark, Excel garbles letters that aren't ASCII.
   sheet.add(line_of(headings, "Left"))
-  for row in rows_for(db, user, year) {
-    district = db.districts.get(row.district_id) else panic("no district is removed")
+  for row in rows {
+    (_, district) =
+      districts.first_where(it => it.0 == row.district_id) else panic("no district is removed")
     var cells = row.outing + [Text(district.name)]
     charge = row.charge
     for figure in [charge.work, charge.travel, charge.total(), charge.saved, row.lost] {

@@ -1,11 +1,13 @@
-// Proves that changing an allowance makes no difference to what three queries give an outsider, or
-// to how they refuse. Nothing calls this code. access.tests covers `overruns` and the mutations.
+// Proves that changing an allowance makes no difference to what three queries and the spreadsheet
+// give an outsider, or to how they refuse. Nothing calls this code. access.tests covers `overruns`
+// and the mutations.
 import time { Year }
 import server/backend { Now, User }
 import server/private_rows { Private }
 import ../share/ledger { Allowance }
 import ./allowances
 import ./bookings
+import ./charges_sheet
 import ./roles { Role }
 import ./state { State }
 
@@ -78,4 +80,15 @@ pub fn desk_keeps_secret(
   change(edit db, secret)
   after = outcome(() => bookings.desk(user, db, now, id, district_id))
   proof_only(identical(before, after))
+}
+
+pub fn sheet_keeps_secret(edit db: State, user: User, secret: Secret, year: Year) -> ProofOnly<Bool>
+    fails nothing {
+  claim result
+
+  if may_know(db, user, secret) { return proof_only(true) }
+  before = charges_sheet.sheet_for(db, user, year)
+  change(edit db, secret)
+  after = charges_sheet.sheet_for(db, user, year)
+  proof_only(before == after)
 }
