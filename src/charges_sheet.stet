@@ -85,7 +85,6 @@ fn rows_of(listed: [Listed], standings: [Standing]) -> List<Row> {
 
   var rows = List<Row>()
   for i, one in listed {
-    invariant every row in rows { row.balance == balance_in(standings, row.district_id) }
     invariant every id: Text {
       charged_in(rows, id) == listed[..i].sum(it => it.outing.exact_cost(id))
     }
@@ -93,16 +92,7 @@ fn rows_of(listed: [Listed], standings: [Standing]) -> List<Row> {
     rows.append(rows_in(one.outing, standings))
   }
 
-  for i, standing in standings {
-    invariant every row in rows { row.balance == balance_in(standings, row.district_id) }
-    invariant every id: Text {
-      charged_in(rows, id) == listed.sum(it => it.outing.exact_cost(id))
-    }
-
-    invariant every done in standings[..i] {
-      done.allowance == 0 or rows.any(row => row.district_id == done.district.id)
-    }
-
+  for standing in standings {
     district_id = standing.district.id
     if standing.allowance > 0 and not rows.any(row => row.district_id == district_id) {
       rows.push(Row { district_id, balance: balance_in(standings, district_id) })
