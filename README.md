@@ -2,7 +2,7 @@
 
 A region's calendar for its one bridge inspection truck. The fleet manager gives each district a yearly allowance of days, and posts outings to distant areas. District engineers reserve working days in an outing, and see beforehand what joining saves over going alone. The travel is shared among them in half days, in proportion to their working days, and is fixed when the manager closes the outing. After that, days can still be moved, marked lost and made up, and the outing can be called off until the truck has left.
 
-Districts get mail when a manager changes their plans. NOTES.md has the rules.
+Districts get mail when a manager changes their plans. Each year's charges can be downloaded as a spreadsheet, with what each district was allowed and has left. An engineer's copy gives those two figures only for their own district. NOTES.md has the rules.
 
 ## Starting it
 This needs Node 22.15 or later.
@@ -41,16 +41,17 @@ A proof covers the calls that finish without a panic, and takes Stet's store and
 
 **Proved, of what the server works out:**
 - A district's totals for the year count each of that year's saved outings once.
+- In the rows that the spreadsheet is written from, a district's charges add up to just its charges for the year. Its allowance and what it has left are the ones that its own screen is sent. They're there for a manager and its own engineers, who always get a row for it if the allowance is above 0, and for nobody else. Writing the figures into their columns, the order of the rows, and that there are no extra empty ones, are only tested.
 - A reservation is never accepted for more travel than the page says that it showed. That the page sends what it showed is only tested.
 - The search behind an engineer's count finds all of their entries in the history between two moments, and no others.
 - A reply of history has at most 50 entries.
 - A district is due mail about an outing in just the cases that NOTES.md lists. That each mutation then queues it, what it says, and that it arrives, are only tested.
 - The checks of who may reserve, of free days, of the truck's dates, of days that have passed when canceling, of who may move, mark, make up or put back a day and which, of an engineer's count of changes, and of the allowance when reserving, closing or getting a day back refuse nothing that they should allow. That a mutation then saves what was asked for is only tested.
-- A saved allowance is only read for a manager, for the district's own engineers, or by the rules that check each change. Changing one makes no difference to the standings or the booking form that an outsider is sent, or to how those are refused. That no other reply, and no mail, gives one away is only tested.
+- A saved allowance is only read for a manager, for the district's own engineers, or by the rules that check each change. Changing one makes no difference to the standings, the booking form or the spreadsheet that an outsider is sent, or to how those are refused. That no other reply, and no mail, gives one away is only tested.
 
 **Checked whenever an outing is made or read, and tested:** no day is held twice, nobody holds a lost day, and no travel day is reserved. It's proved that an outing which passes that check keeps all three rules.
 
-**Only tested:** that an outing doesn't leave in the past, that no two districts share a name, that only managers see email addresses or make someone a manager, the limits on a lost day's reason, the list of overruns, the spreadsheet, the mail about a lowered allowance, which saves count toward an engineer's limit, invitations and signing in, and everything that the screens show. The tests include people acting at once, screens that are out of date, lost replies, mail that's held up for weeks, restarts, and data that the release before lost days saved. They also play random steps against a plain model of the rules and the mail, over two years, past the day that the truck leaves, and after closing.
+**Only tested:** that an outing doesn't leave in the past, that no two districts share a name, that only managers see email addresses or make someone a manager, the limits on a lost day's reason, the list of overruns, the spreadsheet's other columns, the mail about a lowered allowance, which saves count toward an engineer's limit, invitations and signing in, and everything that the screens show. The tests include people acting at once, screens that are out of date, lost replies, mail that's held up for weeks, restarts, and data that the release before lost days saved. They also play random steps against a plain model of the rules, the spreadsheet and the mail, over two years, past the day that the truck leaves, and after closing.
 
 ## The code
 - share/ has the sums that the server and the page both use. Start with sharing.stet and outing.stet. amendment.stet has what can be done to a closed outing's days.
