@@ -14,17 +14,17 @@ Open http://127.0.0.1:8081 and sign in as that first manager. Add districts, set
 To check a change, run `stet prove --thorough` and `stet test --thorough --scripts`.
 
 ## What's proved and what's tested
-A proof covers the calls that finish without a panic, and takes Stet's store and sign-in on trust.
+A proof covers the calls that finish without a panic, and takes Stet's store and sign-in on trust. Two things that many rules lean on are only tested: working out today's date in the region, and all that the screens show and send.
 
 **Proved, for every outing:**
-- Its shares of travel are whole half days that add up to it exactly. Each is the district's proportional part rounded down, and the leftovers go to the largest remainders, or in a tie to whoever joined later.
+- Its shares of travel are whole half days that add up to it exactly. Each is in proportion to the district's working days, rounded down, and the leftovers go to the largest remainders, or in a tie to whoever joined later.
 - It costs a district the days that it holds and its share of the travel, and nothing if it's canceled.
 - When travel is divided, no share is more than going alone would cost, and a district that works fewer days never pays more travel than one that works more.
-- A district that joins is charged just what was quoted for that many days, whichever free days it picks, if the outing hasn't changed meanwhile. That the screens show that quote is only tested.
+- A district that joins is charged just what was quoted for that many days, whichever free days it picks, if the outing hasn't changed meanwhile.
 - Its working days are those between its travel out and its travel back.
 - Once it's closed, a move changes no charge. A lost day takes one day off its district's charge, a day that's made up or put back adds one, and no other district's charge moves.
 
-**Proved, for every mutation.** Each is also checked on every change before it's saved.
+**Proved, for every change that the server saves.** Each is also checked before it's saved.
 - No change to a district's own days, including a day that's made up or put back, raises its charges for the year past its allowance. Another district's change can, as NOTES.md explains.
 - Closed outings never charge a district more than its allowance for the year.
 - The truck is never on two outings on the same day.
@@ -35,23 +35,29 @@ A proof covers the calls that finish without a panic, and takes Stet's store and
 - An outing's total of travel days doesn't change while anyone has days in it.
 - The districts in an outing keep their order of joining, and a newcomer goes last.
 - Only a manager changes districts, allowances, an engineer's district, or an outing's plan or status, or renames anyone.
-- An engineer changes only their own district's days. In an open outing that's only before the day that the truck leaves, and in a closed one it's only to make up a day, today or later. Working out today's date in the region is only tested.
-- An engineer's change is never saved once 100 of theirs have been counted that day. That the count is right, from midnight to midnight in the region, is only tested.
+- An engineer changes only their own district's days. In an open outing that's only before the day that the truck leaves, and in a closed one it's only to make up a day, today or later.
+- An engineer's change is never saved once 100 of theirs have been counted that day. That the count is right is only tested.
 - Each change to an outing adds one entry to its history, which says who did it and when, and leaves out no change to the plan, the days, the lost days and their reasons, or the bridges. No entry is ever altered. That they're all listed, in order, and how they're worded, is only tested.
 
 **Proved, of what the server works out:**
 - A district's totals for the year count each of that year's saved outings once.
-- In the rows that the spreadsheet is written from, a district's charges add up to just its charges for the year. Its allowance and what it has left are the ones that its own screen is sent. They're there for a manager and its own engineers, who always get a row for it if the allowance is above 0, and for nobody else. Writing the figures into their columns, the order of the rows, and that there are no extra empty ones, are only tested.
-- A reservation is never accepted for more travel than the page says that it showed. That the page sends what it showed is only tested.
-- The search behind an engineer's count finds all of their entries in the history between two moments, and no others.
-- A reply of history has at most 50 entries.
-- A district is due mail about an outing in just the cases that NOTES.md lists. That each mutation then queues it, what it says, and that it arrives, are only tested.
-- The checks of who may reserve, of free days, of the truck's dates, of days that have passed when canceling, of who may move, mark, make up or put back a day and which, of an engineer's count of changes, and of the allowance when reserving, closing or getting a day back refuse nothing that they should allow. That a mutation then saves what was asked for is only tested.
-- A saved allowance is only read for a manager, for the district's own engineers, or by the rules that check each change. Changing one makes no difference to the standings, the booking form or the spreadsheet that an outsider is sent, or to how those are refused. That no other reply, and no mail, gives one away is only tested.
+- These hold of the spreadsheet's rows. Writing them into the file, in the right columns and order and with no extra rows, is only tested.
+  - A district's charges add up to just its charges for the year.
+  - Its Allowance and Left are the ones that its own screen is sent, and only managers and its own engineers get them.
+  - If its allowance is above 0, those people always get a row for it.
+- A reservation is refused if the outing's total travel is more than the page showed. That doesn't hold a district to its quoted share, which can rise if another district changes its days, even just before Reserve is pressed.
+- An outing's history comes at most 50 entries at a time.
+- A district is due mail about an outing in just the cases that NOTES.md lists. That the mail is then queued, what it says, and that it arrives, are only tested.
+- These checks refuse nothing that they should allow. That what was asked for is then saved is only tested.
+  - Who may reserve, and whether the days and the truck are free.
+  - Who may move a day, mark one lost, make one up or put one back, and which days.
+  - Whether a reservation, a closing or a day given back fits the allowance.
+  - Whether it's too late to cancel, and whether an engineer has reached 100 changes.
+- An allowance is only looked up for a manager or for the district's own engineers. Changing it makes no difference to the balances, booking form or spreadsheet that anyone else is sent, or to how those are refused. That no other reply, and no mail, gives one away is only tested.
 
 **Checked whenever an outing is made or read, and tested:** no day is held twice, nobody holds a lost day, and no travel day is reserved. It's proved that an outing which passes that check keeps all three rules.
 
-**Only tested:** that an outing doesn't leave in the past, that no two districts share a name, that only managers see email addresses or make someone a manager, the limits on a lost day's reason, the list of overruns, the spreadsheet's other columns, the mail about a lowered allowance, which saves count toward an engineer's limit, invitations and signing in, and everything that the screens show. The tests include people acting at once, screens that are out of date, lost replies, mail that's held up for weeks, restarts, and data that the release before lost days saved. They also play random steps against a plain model of the rules, the spreadsheet and the mail, over two years, past the day that the truck leaves, and after closing.
+**Only tested:** that an outing doesn't leave in the past, that no two districts share a name, that only managers see email addresses or make someone a manager, the limits on a lost day's reason, the list of overruns, the spreadsheet's other columns, the mail about a lowered allowance, which saves count toward an engineer's limit, and invitations and signing in. The tests include people acting at once, screens that are out of date, lost replies, mail that's held up for weeks, restarts, and data that the release before lost days saved. They also play random steps against a plain model of the rules, the spreadsheet and the mail, over two years, past the day that the truck leaves, and after closing.
 
 ## The code
 - share/ has the sums that the server and the page both use. Start with sharing.stet and outing.stet. amendment.stet has what can be done to a closed outing's days.
