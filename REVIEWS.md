@@ -26,3 +26,37 @@ I saw each of these. The rules allow them or are silent, but they could hurt som
 6. **A disabled manager's invitations still work.** One invites a new manager and is then disabled. The link still gives a manager's account, so whoever disables a manager should also check People for invitations.
 7. **Mail that's held up can be untrue when it arrives.** With mail down, the manager moves North's days, cuts its allowance to 1 and restores it, and North withdraws. North is then told that it has those days, and that it's 3½ days over.
 8. **An engineer's spreadsheet isn't the whole report,** and doesn't say so. Other districts' Allowance and Left are empty, and Hills, with no outing, has no row. This is NOTES.md's open question.
+
+## 2027-01-09, a second review, of commit 2538d2e
+I found two more bugs on the booking form, both close to the one above, which is still there. I found none in the server.
+
+Unless a case says otherwise, it starts from `set_up_shared_outing`, where North has April 7 to 9 and Coast has April 13. I saw both bugs in scenes and in Chromium against the built server.
+
+### What I tried
+- **The page:** changing a tick back, withdrawing mid-edit, Back and reload with unsaved ticks, a slow or dead line, confirmations left open for half an hour, and a session that ends mid-form. I also tried five browser languages, and long names on a phone and a tablet.
+- **People:** inviting an address that has an account, an expired invitation, a manager demoted and an engineer moved with screens open, and ADMIN_EMAIL set to an engineer's address, an invited one and a new one.
+- **Mail:** up to 60 messages stuck behind five kinds of refusal, which held up good mail for 27 seconds at most. Mail that was queued under missing or wrong settings arrived once they were mended.
+- **The data folder:** through a link, with a second server on it, and with its journal halved, emptied, altered or removed. The second server and the damaged journals were refused at the start.
+- **Size:** 60 districts over ten years, with 366 outings in one year and 58 districts in one outing. No query that I timed took a tenth of a second. An outing on the last day of 9999 worked too.
+- I couldn't try `out/backup`, which this copy of the toolchain can't write, or a spreadsheet program.
+
+### Bug 1: once a day is unticked and ticked again, the form stops showing the district's real days
+- **Input:** Nina opens the outing, unticks April 7 and ticks it again, so her form looks just as it did. The manager then moves North to April 14 and 15.
+- **Right answer:** her screen shows North on April 14 and 15, charged 4½ days, since she has changed nothing. It does that if the day that she ticks again is April 9.
+- **What it did:** April 7 to 9 stay "North", April 14 and 15 are "Free", and her card says "Charged 6 days", while the table of shares says 4½. There's no warning, and it's the same an hour later. If she then types a bridge and saves, she gets the misplaced question of the first review's bug, and Keep mine and Save changes undo the manager's move. April 8 does the same as April 7.
+
+### Bug 2: after a withdrawal with an unsaved tick, the days still look held
+- **Input:** Nina ticks April 10, thinks better of it, and presses Withdraw and then Withdraw it. Nobody else does anything.
+- **Right answer:** April 7 to 9 show as free and no charge is shown, as they do after a reload. The confirmation has just said "Its days become free".
+- **What it did:** North is withdrawn, but April 7 to 10 stay ticked and labeled "North", and the card says "Charged 7 days". If she presses Reserve to take them again, it's refused with "this has changed since you opened it", and April 16 asks her to choose between Keep mine and Use theirs, though the only change was her own.
+
+### For the owner to decide
+These go on from the eight above, and I saw each of them.
+
+9. **A day that was never reserved can look reserved, even after a reload.** Hana ticks April 11, doesn't press Reserve, and reloads. The day still reads "Hills" and her card says "Charged 2 days". Nothing says that it's unsaved, though the table of shares leaves Hills out.
+10. **On a slow line, an allowance can go to the wrong year.** With replies taking 5 seconds, the manager presses Next year on Districts, and at once sets North's allowance to 30. The screen says 2028, over 2027's figures and a loading bar, and it's 2027's allowance that becomes 30. Only the field's label, "Days in 2027", gives that away. Likewise, with the line down, Next month shows an April with no outing, beside a notice that the page isn't up to date.
+11. **A district can be charged more because another one joins.** An outing has 1 day of travel. Coast has 2 working days and pays no travel, and North has 6 and pays it all. Hills joins for 1 day and pays none, and Coast's share rises to ½. With an allowance of 2, Coast is now over, and the outing can't be closed. Largest remainders do this, but the screens offer "more company on an outing" as a cure for being over.
+12. **A reservation isn't stopped when the outing's area changes.** In an outing that nobody has joined, Nina ticks April 10, and the manager changes Salt Canyon to Pine Gap. Her Reserve goes through for Pine Gap, without the second look that a change of travel gets.
+13. **An engineer who has changed district can get the old one's mail.** With mail down, the manager changes North's days and then moves Ned to Coast. He's later told that "your district's days" have changed, with North's days. Mail about an allowance is dropped in that case.
+14. **A new ADMIN_EMAIL always adds a manager,** and not only when none can sign in, as README.md suggests. The old account keeps its powers. Both are named "Fleet manager", so the history can't tell them apart until one is renamed.
+15. **An expired invitation looks like a live one.** Eight days on, People still says "Invited", and that engineer gets none of the district's mail. Inviting the same address again mends it.
