@@ -1,7 +1,7 @@
 # Notes
 
 ## Open questions
-- Should an engineer's spreadsheet show other districts' allowances? The ticket for the year's report makes no exception, but engineers have the same button, and an allowance is private to its district. For now it stays private, so only a manager's download is the whole report.
+There are none.
 
 ## Rules that must always hold
 Who may see and do what:
