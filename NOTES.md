@@ -23,6 +23,9 @@ The truck:
 - An outing's total of travel days doesn't change while anyone has days in it.
 - A district never signs up for more travel than it was shown. If the manager has changed that meanwhile, the reservation is stopped, and can be made again.
 
+The booking form:
+- It never shows a day as a district's when it isn't, or as free when it's held.
+
 Travel:
 - An outing's travel is shared in whole half days that add up to it exactly.
 - Each share is in proportion to the district's working days, rounded down, and the half days left over go to the largest remainders. In a tie, the district that joined later takes the half day.
@@ -69,6 +72,7 @@ Mail:
 - The spreadsheet's Allowance is the district's for the year, and Left is that less all of the year's charges, open and closed. Both are the same on each of its rows, and have one decimal. Left is a negative number if the district is over.
 - A district with an allowance above 0 and no other row in the spreadsheet gets one at the end, with no outing, and 0.0 from Work to Lost. These rows are in the order that the districts were added.
 - In an engineer's spreadsheet, other districts' Allowance and Left are empty. Those districts get no row at the end either, since it would show that they have an allowance.
+- On the booking form, a held day has its district's name, a ticked day that isn't held reads "Not yet reserved", and a held day that's unticked has the name and "Giving up". While the ticks differ from the held days, the card says that they aren't saved, which days they'd reserve and give up, and what the charge would be.
 - An offer on the calendar says when it costs more than the district has left in the outing's own year.
 - Reserving, changing days or bridges, withdrawing and making up a day each count as one of an engineer's 100 changes. A refused attempt doesn't, and nor does a save that changes nothing. Signing in again or a restart doesn't reset the count. It's taken from the history, so a manager who becomes an engineer keeps what they've already done that day.
 - An outing's history is shown 50 entries at a time, newest first.

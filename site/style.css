@@ -76,7 +76,7 @@ p.alert { max-width: none }
   .day { padding: .15rem }
   .outing-day { padding-inline: .15rem }
   .day-chip { padding-inline: .1rem; font-size: .68rem }
-  .day-chip:is(.travel, .choice) > span { display: none }
+  .day-chip.travel > span { display: none }
   .day-number { padding-inline: .15rem; font-size: .72rem }
 }
 
@@ -107,10 +107,23 @@ p.alert { max-width: none }
 .work-note { display: block; color: var(--muted-foreground); overflow-wrap: anywhere }
 h1 > .badge { font-family: var(--font-sans); letter-spacing: 0 }
 
-.day-chip.choice { border: 1px dashed var(--input); font-weight: 400; cursor: pointer }
+/* Only a held day has the district's color and its bar. One that a save would change has a heavy dashed edge. */
+.day-chip.choice { min-height: 2.6rem; line-height: 1.15; cursor: pointer }
 .day-chip.choice:hover { border-color: var(--tone) }
-.day-chip.choice:has(:checked) { border: 1px solid var(--tone); background: color-mix(in srgb, var(--tone) 22%, var(--card)); font-weight: 550 }
+.day-chip.choice:is(.held, .to_give_up) { border: 1px solid transparent; background: color-mix(in srgb, var(--tone) 22%, var(--card)); box-shadow: inset 0 -3px var(--tone) }
+.day-chip.choice:is(.to_reserve, .to_give_up) { border: 2px dashed var(--foreground) }
 .day-chip.choice input { flex: none; margin: 0 }
+.day-chip.choice > span { max-width: 100% }
+.day-chip.choice > span > * { display: block; overflow: hidden; text-overflow: ellipsis }
+.day-chip.choice em { font-weight: 400; white-space: normal }
+.unsaved { display: grid; gap: .25rem }
+.unsaved p { margin: 0; overflow-wrap: anywhere }
+.desk > [role=status]:empty { display: none }
+
+@media (width < 76rem) {
+  .day-chip.choice { flex-direction: column; gap: .15rem; min-height: 3.9rem; padding-inline: 0; text-align: center }
+  .day-chip.choice em { font-size: .88em }
+}
 
 .charge-lines { display: grid; gap: .35rem; margin: 0 }
 .charge-lines > div { display: flex; justify-content: space-between; gap: 1rem }

@@ -15,6 +15,10 @@ pub fn squares(tab: BrowserTab, days: [Int]) -> List<Text> {
   days.map(day => copy all[day - 5])
 }
 
+pub fn ticked_days(tab: BrowserTab) -> List<Int> {
+  tab.texts(css(".day:has(:checked) .day-number")).filter_map(it => it[4..].to_int())
+}
+
 // Gives what the card says of ticks that aren't saved.
 pub fn unsaved(tab: BrowserTab) -> List<Text> { tab.texts(css(".desk .unsaved p")) }
 
@@ -51,5 +55,18 @@ test "an unticked day is shown as held until it's given up" with scenarios, test
     tab.click("Apr 9")
     expect squares(tab, [8, 9, 10]) == ["North", "North", "Free"]
     expect unsaved(tab) == [] and charge(tab) == "Charged 6 days"
+  })
+}
+
+test "the marks on the days can be read whole at any width" with scenarios, test_tabs {
+  play(() => {
+    region = set_up_shared_outing()
+    tab = open_canyon(region, region.nina)
+    for day in ["Apr 9", "Apr 10"] { tab.click(day) }
+    for width in [390, 640, 960, 1280] {
+      tab.resize(width, 800)
+      expect tab.texts(css(".choice em")) == ["Giving up", "Not yet reserved"]
+      expect not tab.overflows_horizontally(css(".choice, .choice em, html"))
+    }
   })
 }

@@ -4,7 +4,7 @@ import random
 import test_tabs { BrowserTab }
 import server/scenarios
 import ../share/outing { Outing, april, booking }
-import ./booking_form { charge, open_canyon, squares, unsaved }
+import ./booking_form { charge, open_canyon, squares, ticked_days, unsaved }
 import ./main { play }
 import ./region { Region, set_up_shared_outing }
 
@@ -25,10 +25,6 @@ fn days_of(outing: Outing, district_id: Str) -> List<Int> {
   outing.days_of(district_id).map(date => Int(date.day))
 }
 
-fn ticked_on(tab: BrowserTab, others: [Int]) -> List<Int> {
-  working_days.filter(day => not others.has(day) and tab.is_checked("Apr {day}"))
-}
-
 table square(is_held: Bool, is_ticked: Bool) -> Str {
   true  | true  => "North"
   true  | false => "North Giving up"
@@ -39,7 +35,7 @@ table square(is_held: Bool, is_ticked: Bool) -> Str {
 fn expect_truth(tab: BrowserTab, region: Region) {
   outing = region.outing()
   (held, others) = (days_of(outing, region.north), days_of(outing, region.coast))
-  ticked = ticked_on(tab, others)
+  ticked = ticked_days(tab)
   expect squares(tab, working_days) == working_days.map(day => {
     Text(if others.has(day) { "Coast" } else { square(held.has(day), ticked.has(day)) })
   })

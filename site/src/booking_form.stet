@@ -11,6 +11,7 @@ import ../../src/districts { District }
 import ./days { DayChip, OutingWeeks, use_of }
 import ./parts { color_of, day_list, short_date }
 import ./quote { ChargeLines }
+import ./ticks { Mark, Ticks }
 
 pub view BookingForm(
   id: Text,
@@ -23,27 +24,12 @@ pub view BookingForm(
   live district = desk.standing.district
   live travel = calls.deciding_on(outing.plan.travel())
   var draft = Draft.of(desk.request)
-  live ticked = @draft.days.value() else []
-
-  // A ticked day is lost if another district takes it, or the manager changes the dates.
-  live chosen = @ticked.filter(day => outing.is_free_for(@district.id, day)).sorted()
-  live lost = @ticked.filter(day => not @chosen.has(day)).sorted()
+  live ticks = Ticks.of(outing, @district.id, @draft.days.value() else [])
 
   <OutingWeeks plan={outing.plan} today={today}>
     view content(day) {
       if outing.is_free_for(@district.id, day) {
-        <label class="day-chip choice {color_of(@district)}">
-          <input
-            type="checkbox"
-            form="booking"
-            aria-label={short_date(day)}
-            value={day}
-            checked={edit @draft.days}
-          />
-          <span>
-            if @chosen.has(day) { {@district.name} } else { "Free" }
-          </span>
-        </label>
+        <DayBox day={day} mark={@ticks.mark(day)} district={@district} ticked={edit @draft.days}/>
       } else {
         <DayChip use={use_of(outing, day, all_districts, today)}/>
       }
@@ -61,13 +47,16 @@ pub view BookingForm(
     }
   >
     children()
-    if not @lost.is_empty() {
+    if not @ticks.lost.is_empty() {
       <div class="alert warning">
-        <p>"No longer free: {day_list(@lost)}"</p>
-        <button type="button" class="small" on.click={@draft.days.set(@chosen)}>"Drop"</button>
+        <p>"No longer free: {day_list(@ticks.lost)}"</p>
+        <button type="button" class="small" on.click={@draft.days.set(@ticks.chosen)}>"Drop"</button>
       </div>
     }
-    <Quote outing={outing} standing={desk.standing} days={@chosen}/>
+    <div role="status">
+      if not @ticks.are_saved() { <UnsavedTicks ticks={@ticks}/> }
+    </div>
+    <Quote outing={outing} standing={desk.standing} ticks={@ticks}/>
     <label>"Bridges to inspect" <textarea rows="1" value={edit @draft.work}></textarea></label>
     <div class="row">
       if outing.booking_of(@district.id) is some(booking) {
@@ -80,18 +69,55 @@ pub view BookingForm(
   </form>
 }
 
-view Quote(outing: Outing, standing: Standing, days: List<Date>) {
+view DayBox(day: Date, mark: Mark, district: District, edit ticked: Draft<List<Date>>) {
+  <label class="day-chip choice {mark.name} {color_of(district)}">
+    <input
+      type="checkbox"
+      form="booking"
+      aria-label={short_date(day)}
+      aria-describedby="mark-{day}"
+      value={day}
+      checked={edit @ticked}
+    />
+    <span id="mark-{day}">
+      match mark {
+        :free => "Free"
+        :held => <span>{district.name}</span>
+        :to_reserve => <em>"Not yet reserved"</em>
+        :to_give_up => {
+          <span>"{district.name} "</span>
+          <em>"Giving up"</em>
+        }
+      }
+    </span>
+  </label>
+}
+
+view UnsavedTicks(ticks: Ticks) {
+  <div class="alert warning unsaved">
+    <p><strong>"Your ticks aren't saved."</strong></p>
+    if not ticks.to_reserve().is_empty() {
+      <p>"They would reserve {day_list(ticks.to_reserve())}."</p>
+    }
+    if not ticks.to_give_up().is_empty() {
+      <p>"They would give up {day_list(ticks.to_give_up())}."</p>
+    }
+  </div>
+}
+
+view Quote(outing: Outing, standing: Standing, ticks: Ticks) {
   live district_id = standing.district.id
+  live days = ticks.chosen
 
   <div class="stack quote" aria-live="polite">
-    if days.is_empty() {
+    if @days.is_empty() {
       <p class="muted">"Tick the days that you need, to see what they cost."</p>
     } else {
-      charge = outing.with_booking(Booking { district_id: @district_id, days })
+      charge = outing.with_booking(Booking { district_id: @district_id, days: @days })
           .charge_to(@district_id)
         else return
       left = standing.balance.left() + outing.cost_to(@district_id) - charge.total()
-      <ChargeLines charge={charge} is_fixed={false}/>
+      <ChargeLines charge={charge} is_fixed={false} is_saved={ticks.are_saved()}/>
       if left < 0 {
         <p class="danger">
           "That's {(-left).with_unit()} over the allowance for {outing.plan.year()}."

@@ -2,7 +2,7 @@
 import icons { Icon }
 import ../../share/outing { Charge }
 
-pub view ChargeLines(charge: Charge, is_fixed: Bool) {
+pub view ChargeLines(charge: Charge, is_fixed: Bool, is_saved: Bool = true) {
   <dl class="charge-lines">
     <div><dt>"Work"</dt><dd>{charge.work.with_unit()}</dd></div>
     <div>
@@ -11,7 +11,12 @@ pub view ChargeLines(charge: Charge, is_fixed: Bool) {
       </dt>
       <dd>{charge.travel.with_unit()}</dd>
     </div>
-    <div class="total"><dt>"Charged"</dt><dd>{charge.total().with_unit()}</dd></div>
+    <div class="total">
+      <dt>
+        if is_saved { "Charged" } else { "Would be charged" }
+      </dt>
+      <dd>{charge.total().with_unit()}</dd>
+    </div>
     <div class="muted"><dt>"Going alone"</dt><dd>{charge.total_alone().with_unit()}</dd></div>
   </dl>
   if charge.saved > 0 {
