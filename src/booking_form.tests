@@ -1,8 +1,10 @@
 // What the booking form says is held, and what is only ticked. North has April 7 to 9 at Salt
 // Canyon, and Coast has April 13.
-import test_tabs { BrowserTab, css }
-import server/scenarios { TestClient }
+import test_tabs { BrowserTab, browser_only, css }
+import server/scenarios { TestClient, wait }
+import ../share/outing { Booking, booking }
 import ./main { play }
+import ./people { invited }
 import ./region { Region, rows_of, set_up_shared_outing }
 
 pub fn open_canyon(region: Region, client: TestClient) -> BrowserTab {
@@ -58,15 +60,79 @@ test "an unticked day is shown as held until it's given up" with scenarios, test
   })
 }
 
-test "the marks on the days can be read whole at any width" with scenarios, test_tabs {
+// Changes North's days, and waits for every screen to hear of it.
+pub fn give_north(region: Region, client: TestClient, days: [Int]) {
+  region.book(client, region.north, days)
+  wait(5s)
+}
+
+test "if the held days change under unsaved ticks, nothing is saved until one or the other is chosen"
+    with scenarios, test_tabs {
+  play(() => {
+    region = set_up_shared_outing()
+    other = if each(true, false) {
+      copy region.manager
+    } else {
+      invited("ned", :engineer(region.north)).0
+    }
+
+    tab = open_canyon(region, region.nina)
+    tab.click("Apr 10")
+    give_north(region, other, [7, 8, 9, 11])
+    expect unsaved(tab) == [
+      "North's days have changed. It now holds Apr 7 – Apr 9 and Apr 11.",
+      "Your ticks aren't saved.",
+      "They would reserve Apr 10.",
+      "They would give up Apr 11.",
+      "Choose between the two before you save.",
+    ]
+    expect squares(tab, [10, 11, 16]) == ["Not yet reserved", "North Giving up", "Free"]
+    expect tab.is_disabled("Save changes")
+    tab.press_in("Apr 10", "enter")
+    expect region.outing().bookings[0] == booking(region.north, [7, 8, 9, 11])
+
+    if each(true, false) {
+      tab.click("Take the held days")
+      expect ticked_days(tab) == [7, 8, 9, 11] and unsaved(tab) == []
+    } else {
+      tab.click("Keep my ticks")
+      expect unsaved(tab).has("They would give up Apr 11.")
+      tab.click("Save changes")
+      expect region.outing().bookings[0] == booking(region.north, [7, 8, 9, 10])
+      expect unsaved(tab) == [] and charge(tab) == "Charged 7 days"
+    }
+  })
+}
+
+test "ticks that match the held days follow them, and the bridges stay as typed"
+    with scenarios, test_tabs {
   play(() => {
     region = set_up_shared_outing()
     tab = open_canyon(region, region.nina)
-    for day in ["Apr 9", "Apr 10"] { tab.click(day) }
+    for _ in 0..2 { tab.click("Apr 7") }
+    tab.type("Bridges to inspect", "Dry Fork")
+    give_north(region, region.manager, [14, 15])
+    expect squares(tab, [7, 8, 9, 14, 15]) == ["Free", "Free", "Free", "North", "North"]
+    expect unsaved(tab) == [] and charge(tab) == "Charged 4½ days"
+    tab.click("Save changes")
+    expect region.outing().bookings[0]
+      == Booking { ..booking(region.north, [14, 15]), work: "Dry Fork" }
+  })
+}
+
+// `stet test --browser` runs this.
+test "the marks and the question can be read whole at any width" with scenarios, test_tabs {
+  browser_only()
+  play(() => {
+    region = set_up_shared_outing()
+    tab = open_canyon(region, region.nina)
+    tab.click("Apr 10")
+    give_north(region, region.manager, [7, 8, 9, 11])
     for width in [390, 640, 960, 1280] {
       tab.resize(width, 800)
-      expect tab.texts(css(".choice em")) == ["Giving up", "Not yet reserved"]
-      expect not tab.overflows_horizontally(css(".choice, .choice em, html"))
+      expect tab.texts(css(".choice em")) == ["Not yet reserved", "Giving up"]
+      expect tab.texts(css(".unsaved button")) == ["Keep my ticks", "Take the held days"]
+      expect not tab.overflows_horizontally(css(".choice, .choice em, .unsaved, .unsaved *, html"))
     }
   })
 }
