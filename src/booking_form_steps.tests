@@ -1,28 +1,70 @@
-// Plays random steps at North's booking form. After each one, all that the form says about the days
-// is compared with what the server has saved.
+// Plays random steps at North's booking form, while the manager changes North's and Coast's days.
+// After each one, all that the form says is compared with the saved days and with a plain model.
 import random
 import test_tabs { BrowserTab }
-import server/scenarios
-import ../share/outing { Outing, april, booking }
+import server/scenarios { wait }
+import ../share/outing { Outing, booking }
 import ./booking_form { charge, open_canyon, squares, ticked_days, unsaved }
 import ./main { play }
 import ./region { Region, set_up_shared_outing }
 
 const working_days: List<Int> = [7, 8, 9, 10, 11, 12, 13, 14, 15, 16]
 
-type Step = tick(Int) | save | reload
+// Steps keep to these, so that they often undo each other.
+const few_days: List<Int> = [7, 8, 9, 10]
 
-// The days are few, so that steps often undo each other.
-fn random_step(edit rng: random.Rng) -> Step {
-  match rng.below(8) {
-    0 => :save
-    1 => :reload
-    else => :tick(8 + rng.below(4))
-  }
+// ## The model
+
+type Step =
+  | tick(Int)
+  | save
+  | reload
+  | keep_mine
+  | take_theirs
+  | drop_lost
+  | give_north(List<Int>)
+  | give_coast(List<Int>)
+
+// `ticked` includes any days that Coast has since taken.
+data Model { north: List<Int>, coast: List<Int>, ticked: List<Int>, is_asked: Bool = false }
+
+fn Model.shown(self) -> List<Int> {
+  working_days.filter(day => @ticked.has(day) and not @coast.has(day))
 }
 
-fn days_of(outing: Outing, district_id: Str) -> List<Int> {
-  outing.days_of(district_id).map(date => Int(date.day))
+fn Model.lost(self) -> List<Int> { @ticked.filter(day => @coast.has(day)) }
+
+fn Model.apply(edit self, step: Step) {
+  match step {
+    :tick(day) if @ticked.has(day) => @ticked.retain(it => it != day)
+    :tick(day) => @ticked.push(day)
+    :save => if @lost().is_empty() and not @ticked.is_empty() { @north = @shown() }
+    :reload => {}
+    :keep_mine => @is_asked = false
+    :take_theirs => @ticked = @north
+    :drop_lost => @ticked = @shown()
+    :give_north(days) => {
+      if @shown() == @north { @ticked = days + @lost() } else if days != @north { @is_asked = true }
+
+      @north = days
+    }
+    :give_coast(days) => @coast = days
+  }
+
+  if @shown() == @north { @is_asked = false }
+}
+
+fn random_step(edit rng: random.Rng, model: Model) -> Step {
+  open_days = few_days.filter(day => not model.coast.has(day))
+  match rng.below(12) {
+    0 | 1 | 2 if model.is_asked => if rng.below(2) == 0 { :keep_mine } else { :take_theirs }
+    0 if not model.lost().is_empty() => :drop_lost
+    0 | 1 => :save
+    3 => :reload
+    4 | 5 | 6 => :give_north(open_days.filter(_ => rng.below(3) > 0))
+    7 => :give_coast([9, 10].filter(day => not model.north.has(day) and rng.below(3) > 0) + [13])
+    else => :tick(open_days[rng.below(open_days.size)])
+  }
 }
 
 table square(is_held: Bool, is_ticked: Bool) -> Str {
@@ -32,15 +74,45 @@ table square(is_held: Bool, is_ticked: Bool) -> Str {
   false | false => "Free"
 }
 
-fn expect_truth(tab: BrowserTab, region: Region) {
+// ## The real form
+
+fn days_of(outing: Outing, district_id: Str) -> List<Int> {
+  outing.days_of(district_id).map(date => Int(date.day))
+}
+
+fn take_step(tab: BrowserTab, region: Region, step: Step) {
+  had = days_of(region.outing(), region.north)
+  match step {
+    :tick(day) => tab.click("Apr {day}")
+    :save => {
+      marks = squares(tab, had)
+      tab.click(if had.is_empty() { "Reserve" } else { "Save changes" })
+      has = days_of(region.outing(), region.north)
+      for i, day in had { expect has.has(day) or marks[i] == "North Giving up" }
+    }
+    :reload => tab.reload()
+    :keep_mine => tab.click("Keep my ticks")
+    :take_theirs => tab.click("Take the held days")
+    :drop_lost => tab.click("Drop")
+    :give_north([]) => if not had.is_empty() { region.give_up(region.manager, region.north) }
+    :give_north(days) => region.book(region.manager, region.north, days)
+    :give_coast(days) => region.book(region.manager, region.coast, days)
+  }
+
+  if step is :give_north(_) | :give_coast(_) { wait(5s) }
+}
+
+fn expect_truth(tab: BrowserTab, region: Region, model: Model) {
   outing = region.outing()
-  (held, others) = (days_of(outing, region.north), days_of(outing, region.coast))
-  ticked = ticked_days(tab)
+  (held, ticked) = (days_of(outing, region.north), ticked_days(tab))
+  expect (held, ticked) == (model.north, model.shown())
   expect squares(tab, working_days) == working_days.map(day => {
-    Text(if others.has(day) { "Coast" } else { square(held.has(day), ticked.has(day)) })
+    Text(if model.coast.has(day) { "Coast" } else { square(held.has(day), ticked.has(day)) })
   })
 
   expect unsaved(tab).has("Your ticks aren't saved.") == (ticked != held)
+  expect tab.is_visible("Keep my ticks") == model.is_asked
+  expect tab.is_disabled(if held.is_empty() { "Reserve" } else { "Save changes" }) == model.is_asked
   if ticked.is_empty() {
     expect charge(tab) == ""
   } else {
@@ -54,15 +126,18 @@ fn play_steps(seed: Int) {
   play(() => {
     region = set_up_shared_outing()
     tab = open_canyon(region, region.nina)
-    var rng = random.new(seed)
+    var rng = random.new(seed), model = Model { north: [7, 8, 9], coast: [13], ticked: [7, 8, 9] }
     for _ in 0..40 {
-      match random_step(edit rng) {
-        :tick(day) => tab.click("Apr {day}")
-        :save => tab.click("Save changes")
-        :reload => tab.reload()
+      step = random_step(edit rng, model)
+      take_step(tab, region, step)
+      model.apply(step)
+
+      // A reload may forget the ticks.
+      if step is :reload and ticked_days(tab) == model.north and not tab.is_visible("Drop") {
+        model.apply(:take_theirs)
       }
 
-      expect_truth(tab, region)
+      expect_truth(tab, region, model)
     }
   })
 }
