@@ -25,6 +25,7 @@ The truck:
 
 The booking form:
 - It never shows a day as a district's when it isn't, or as free when it's held.
+- A save never gives up a day unless the form showed that it would.
 
 Travel:
 - An outing's travel is shared in whole half days that add up to it exactly.
@@ -73,6 +74,9 @@ Mail:
 - A district with an allowance above 0 and no other row in the spreadsheet gets one at the end, with no outing, and 0.0 from Work to Lost. These rows are in the order that the districts were added.
 - In an engineer's spreadsheet, other districts' Allowance and Left are empty. Those districts get no row at the end either, since it would show that they have an allowance.
 - On the booking form, a held day has its district's name, a ticked day that isn't held reads "Not yet reserved", and a held day that's unticked has the name and "Giving up". While the ticks differ from the held days, the card says that they aren't saved, which days they'd reserve and give up, and what the charge would be.
+- Ticks that match the held days follow any change to them, and what's typed under bridges stays. A tick on a day that's no longer free doesn't count against a match.
+- If the held days change while the ticks differ from them, the card names the days now held, and nothing can be saved until the user keeps their ticks or takes those days, or the two come to match. Keeping the ticks doesn't save them.
+- After a reload or Back, the ticks start from the days then held. An unsaved tick or untick may be put back on top, marked as unsaved.
 - An offer on the calendar says when it costs more than the district has left in the outing's own year.
 - Reserving, changing days or bridges, withdrawing and making up a day each count as one of an engineer's 100 changes. A refused attempt doesn't, and nor does a save that changes nothing. Signing in again or a restart doesn't reset the count. It's taken from the history, so a manager who becomes an engineer keeps what they've already done that day.
 - An outing's history is shown 50 entries at a time, newest first.

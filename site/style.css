@@ -118,7 +118,7 @@ h1 > .badge { font-family: var(--font-sans); letter-spacing: 0 }
 .day-chip.choice em { font-weight: 400; white-space: normal }
 .unsaved { display: grid; gap: .25rem }
 .unsaved p { margin: 0; overflow-wrap: anywhere }
-.desk > [role=status]:empty { display: none }
+.unsaved .row { margin-block-start: .35rem }
 
 @media (width < 76rem) {
   .day-chip.choice { flex-direction: column; gap: .15rem; min-height: 3.9rem; padding-inline: 0; text-align: center }

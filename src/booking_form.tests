@@ -120,6 +120,59 @@ test "ticks that match the held days follow them, and the bridges stay as typed"
   })
 }
 
+test "a save that's on its way doesn't give up a day that the form hadn't shown"
+    with scenarios, test_tabs {
+  play(() => {
+    region = set_up_shared_outing()
+    tab = open_canyon(region, region.nina)
+    tab.click("Apr 10")
+    tab.set_network(:late_request(5s))
+    tab.click("Save changes")
+    region.book(region.manager, region.north, [7, 8, 9, 11])
+    tab.set_network(:ok)
+    wait(20s)
+    expect region.outing().bookings[0] == booking(region.north, [7, 8, 9, 11])
+    expect unsaved(tab).has("They would give up Apr 11.")
+    tab.click("Keep my ticks")
+    tab.click("Save changes")
+    expect region.outing().bookings[0] == booking(region.north, [7, 8, 9, 10])
+  })
+}
+
+test "two people who change the bridges at once are still asked which to keep"
+    with scenarios, test_tabs {
+  play(() => {
+    region = set_up_shared_outing()
+    (tab, office) = (open_canyon(region, region.nina), open_canyon(region, region.manager))
+    tab.click("Apr 10")
+    tab.type("Bridges to inspect", "Dry Fork")
+    office.click("Act for North")
+    office.type("Bridges to inspect", "Mill Creek")
+    office.click("Save changes")
+    wait(5s)
+    tab.click("Save changes")
+    expect region.outing().bookings[0].work == "Mill Creek"
+    tab.click("Keep mine")
+    tab.click("Save changes")
+    expect region.outing().bookings[0]
+      == Booking { ..booking(region.north, [7, 8, 9, 10]), work: "Dry Fork" }
+  })
+}
+
+test "an engineer who is moved to another district doesn't take their ticks along"
+    with scenarios, test_tabs {
+  play(() => {
+    region = set_up_shared_outing()
+    (ned, ned_id) = invited("ned", :engineer(region.north))
+    tab = open_canyon(region, ned)
+    tab.click("Apr 10")
+    _ = region.manager.post_call(Server.people.set_job(ned_id, :engineer(region.coast)))
+    wait(5s)
+    expect squares(tab, [9, 10, 13]) == ["North", "Free", "Coast"]
+    expect ticked_days(tab) == [13] and unsaved(tab) == []
+  })
+}
+
 // `stet test --browser` runs this.
 test "the marks and the question can be read whole at any width" with scenarios, test_tabs {
   browser_only()

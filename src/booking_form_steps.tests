@@ -54,6 +54,15 @@ fn Model.apply(edit self, step: Step) {
   if @shown() == @north { @is_asked = false }
 }
 
+// A reload may keep or forget each unsaved tick, but makes none up.
+fn Model.reload(edit self, ticked: List<Int>) {
+  for day in working_days {
+    expect ticked.has(day) == @ticked.has(day) or ticked.has(day) == @north.has(day)
+  }
+
+  self = Model { north: @north, coast: @coast, ticked }
+}
+
 fn random_step(edit rng: random.Rng, model: Model) -> Step {
   open_days = few_days.filter(day => not model.coast.has(day))
   match rng.below(12) {
@@ -131,12 +140,7 @@ fn play_steps(seed: Int) {
       step = random_step(edit rng, model)
       take_step(tab, region, step)
       model.apply(step)
-
-      // A reload may forget the ticks.
-      if step is :reload and ticked_days(tab) == model.north and not tab.is_visible("Drop") {
-        model.apply(:take_theirs)
-      }
-
+      if step is :reload { model.reload(ticked_days(tab)) }
       expect_truth(tab, region, model)
     }
   })

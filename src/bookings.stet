@@ -21,9 +21,9 @@ pub fn request_in(outing: Outing, district_id: Str) -> Request {
   Request { days: booking.days, work: booking.work }
 }
 
-// One district's side of an outing. `refusal` says why the user can't change its request now, and
+// One district's side of an outing. `refusal` says why the user can't change its days now, and
 // `make_up_days` are the spare days that they may pick from if it has a day to make up.
-pub data Desk { standing: Standing, request: Request, refusal: Text?, make_up_days: List<Date> }
+pub data Desk { standing: Standing, refusal: Text?, make_up_days: List<Date> }
 
 // An engineer gets their own district's, and a manager gets the one that they've chosen, if any.
 export query desk(user: User, db: State, now: Now, id: Text, chosen_district: Text) -> Desk? {
@@ -32,7 +32,6 @@ export query desk(user: User, db: State, now: Now, id: Text, chosen_district: Te
   if district_id.is_empty() { return none }
   Desk {
     standing: allowances.standing_of(db, user, district_id, outing.plan.year()),
-    request: request_in(outing, district_id),
     refusal: access.booking_refusal(db, user, now, outing, district_id),
     make_up_days: access.make_up_days(db, user, now, outing, district_id),
   }

@@ -1,18 +1,21 @@
 // Where a district picks its days, and sees what they'd cost before it commits to them.
-import calls
+import calls { Edit }
 import editing { Draft }
+import form_state
 import time { Date }
 import widgets/dialog
 import widgets/toasts
 import ../../share/outing { Booking, Outing }
+import ../../share/plan { Note }
 import ../../src/allowances { Standing }
-import ../../src/bookings { Desk }
+import ../../src/bookings { Desk, Request }
 import ../../src/districts { District }
 import ./days { DayChip, OutingWeeks, use_of }
 import ./parts { color_of, day_list, short_date }
 import ./quote { ChargeLines }
 import ./ticks { Mark, Ticks }
 
+// Give it the district's id as its key, so that one district's ticks are never another's.
 pub view BookingForm(
   id: Text,
   outing: Outing,
@@ -23,13 +26,36 @@ pub view BookingForm(
 ) {
   live district = desk.standing.district
   live travel = calls.deciding_on(outing.plan.travel())
-  var draft = Draft.of(desk.request)
-  live ticks = Ticks.of(outing, @district.id, @draft.days.value() else [])
+  live saved_work: Note = outing.booking_of(@district.id)?.work else ""
+  var work = Draft.of(@saved_work)
+
+  // The form doesn't say that it `edits` the days. It would then take another order for a change,
+  // and ask about a clash inside one day's square. So `Ticks.next` follows them instead.
+  var ticked = Draft.of(outing.days_of(@district.id))
+  var shown = Ticks.matching(outing.days_of(@district.id))
+  live ticks = @shown.next(outing, @district.id, @ticked.value() else [])
+
+  fn show(next: Ticks) {
+    @shown = next
+    @ticked.set(next.days())
+  }
+
+  task follow_ticks {
+    restart on @ticks
+    show(@ticks)
+  }
+
+  // The server refuses this unless the district still holds just the days that were shown.
+  fn save(change: Edit<Note>) {
+    was = Request { days: @ticks.held, work: @saved_work }
+    now = Request { days: @ticks.days(), work: form_state.typed(change) }
+    _ = await Server.bookings.reserve(id, @district.id, @travel.seen, Edit.of(was, now))
+  }
 
   <OutingWeeks plan={outing.plan} today={today}>
     view content(day) {
       if outing.is_free_for(@district.id, day) {
-        <DayBox day={day} mark={@ticks.mark(day)} district={@district} ticked={edit @draft.days}/>
+        <DayBox day={day} mark={@ticks.mark(day)} district={@district} ticked={edit @ticked}/>
       } else {
         <DayChip use={use_of(outing, day, all_districts, today)}/>
       }
@@ -39,10 +65,13 @@ pub view BookingForm(
   <form
     id="booking"
     class="card desk"
-    edits={edit @draft}
+    edits={edit @work}
     key={(id, @district.id)}
     on.submit={
-      await Server.bookings.reserve(id, @district.id, @travel.seen, form)
+      if @ticks.must_choose { return }
+      await save(form)
+      form.reset()
+      show(Ticks.matching(@ticks.held))
       toasts.show("The days are reserved.", kind: :success)
     }
   >
@@ -50,20 +79,20 @@ pub view BookingForm(
     if not @ticks.lost.is_empty() {
       <div class="alert warning">
         <p>"No longer free: {day_list(@ticks.lost)}"</p>
-        <button type="button" class="small" on.click={@draft.days.set(@ticks.chosen)}>"Drop"</button>
+        <button type="button" class="small" on.click={@ticked.set(@ticks.chosen)}>"Drop"</button>
       </div>
     }
-    <div role="status">
-      if not @ticks.are_saved() { <UnsavedTicks ticks={@ticks}/> }
+    <div class="stack" aria-live="polite" tabindex="-1">
+      if not @ticks.are_saved() { <UnsavedTicks ticks={@ticks} district={@district} on.choose={show(value)}/> }
+      <Quote outing={outing} standing={desk.standing} ticks={@ticks}/>
     </div>
-    <Quote outing={outing} standing={desk.standing} ticks={@ticks}/>
-    <label>"Bridges to inspect" <textarea rows="1" value={edit @draft.work}></textarea></label>
+    <label>"Bridges to inspect" <textarea rows="1" value={edit @work}></textarea></label>
     <div class="row">
       if outing.booking_of(@district.id) is some(booking) {
-        <button class="primary">"Save changes"</button>
+        <button class="primary" disabled={@ticks.must_choose}>"Save changes"</button>
         <WithdrawButton id={id} booking={booking} district={@district}/>
       } else {
-        <button class="primary">"Reserve"</button>
+        <button class="primary" disabled={@ticks.must_choose}>"Reserve"</button>
       }
     </div>
   </form>
@@ -93,14 +122,29 @@ view DayBox(day: Date, mark: Mark, district: District, edit ticked: Draft<List<D
   </label>
 }
 
-view UnsavedTicks(ticks: Ticks) {
+view UnsavedTicks(ticks: Ticks, district: District, on.choose: Ticks) {
   <div class="alert warning unsaved">
+    if ticks.must_choose {
+      held = if ticks.held.is_empty() { "no days" } else { day_list(ticks.held) }
+      <p><strong>"{district.name}'s days have changed. It now holds {held}."</strong></p>
+    }
     <p><strong>"Your ticks aren't saved."</strong></p>
     if not ticks.to_reserve().is_empty() {
       <p>"They would reserve {day_list(ticks.to_reserve())}."</p>
     }
     if not ticks.to_give_up().is_empty() {
       <p>"They would give up {day_list(ticks.to_give_up())}."</p>
+    }
+    if ticks.must_choose {
+      <p>"Choose between the two before you save."</p>
+      <div class="row">
+        <button type="button" class="small" on.click={on.choose(Ticks { ..ticks, must_choose: false })}>
+          "Keep my ticks"
+        </button>
+        <button type="button" class="small" on.click={on.choose(Ticks.matching(ticks.held))}>
+          "Take the held days"
+        </button>
+      </div>
     }
   </div>
 }
@@ -109,7 +153,7 @@ view Quote(outing: Outing, standing: Standing, ticks: Ticks) {
   live district_id = standing.district.id
   live days = ticks.chosen
 
-  <div class="stack quote" aria-live="polite">
+  <div class="stack quote">
     if @days.is_empty() {
       <p class="muted">"Tick the days that you need, to see what they cost."</p>
     } else {

@@ -58,6 +58,7 @@ view OutingScreen(
   <div class="with-aside">
     if @desk is some(desk) and desk.refusal is none and @outing.status is :open {
       <BookingForm
+        key={desk.standing.district.id}
         id={id}
         outing={@outing}
         desk={desk}

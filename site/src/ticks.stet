@@ -3,17 +3,33 @@ import time { Date }
 import ../../share/outing { Outing }
 
 // Each list is in order. A ticked day is `chosen`, unless it's `lost` because another district has
-// taken it or the manager has changed the dates.
-pub data Ticks { held: List<Date>, chosen: List<Date>, lost: List<Date> }
+// taken it or the manager has changed the dates. `must_choose` says that the held days changed
+// under ticks that weren't saved, and that the user hasn't yet said which they want.
+pub data Ticks {
+  held: List<Date>,
+  chosen: List<Date>,
+  lost: List<Date> = [],
+  must_choose: Bool = false,
+}
 
-pub fn Ticks.of(outing: Outing, district_id: Str, ticked: [Date]) -> Ticks {
-  chosen = outing.plan.dates().filter(day => ticked.has(day) and outing.is_free_for(district_id, day))
+pub fn Ticks.matching(held: [Date]) -> Ticks { Ticks { held, chosen: held } }
+
+// Goes from what the form last showed to what it shows of this outing, with these boxes ticked.
+pub fn Ticks.next(self, outing: Outing, district_id: Str, ticked: [Date]) -> Ticks {
+  held = outing.days_of(district_id)
+  has_changed = held != @held
+  wanted: List<Date> = if has_changed and @are_saved() { held + @lost } else { copy ticked }
+  chosen =
+    outing.plan.dates().filter(day => wanted.has(day) and outing.is_free_for(district_id, day))
   Ticks {
-    held: outing.days_of(district_id),
-    lost: ticked.filter(day => not chosen.has(day)).sorted(),
+    lost: wanted.filter(day => not chosen.has(day)).sorted(),
+    must_choose: chosen != held and (@must_choose or (has_changed and not @are_saved())),
+    held,
     chosen,
   }
 }
+
+pub fn Ticks.days(self) -> List<Date> { @chosen + @lost }
 
 pub type Mark = free | held | to_reserve | to_give_up
 
