@@ -173,6 +173,29 @@ test "an engineer who is moved to another district doesn't take their ticks alon
   })
 }
 
+test "withdrawing leaves the form empty and ready to use" with scenarios, test_tabs {
+  play(() => {
+    region = set_up_shared_outing()
+    is_manager = each(false, true)
+    tab = open_canyon(region, if is_manager { region.manager } else { region.nina })
+    if is_manager { tab.click("Act for North") }
+    tab.click("Apr 10")
+    tab.type("Bridges to inspect", "Dry Fork")
+    tab.click("Withdraw")
+    tab.click("Withdraw it")
+    if each(false, true) { tab.reload() }
+    expect squares(tab, [7, 8, 9, 10]) == ["Free", "Free", "Free", "Free"]
+    expect ticked_days(tab) == [] and unsaved(tab) == [] and charge(tab) == ""
+    expect tab.value("Bridges to inspect") == "" and tab.texts(css("#notices")) == []
+    expect rows_of(tab) == ["Coast | 1 | 4.00 | 4 | 5 | 0"]
+
+    for day in ["Apr 7", "Apr 8", "Apr 9"] { tab.click(day) }
+    tab.click("Reserve")
+    expect charge(tab) == "Charged 6 days"
+    expect region.outing().bookings[1] == booking(region.north, [7, 8, 9])
+  })
+}
+
 // `stet test --browser` runs this.
 test "the marks and the question can be read whole at any width" with scenarios, test_tabs {
   browser_only()
