@@ -18,6 +18,7 @@ const few_days: List<Int> = [7, 8, 9, 10]
 type Step =
   | tick(Int)
   | save
+  | withdraw
   | reload
   | keep_mine
   | take_theirs
@@ -39,6 +40,7 @@ fn Model.apply(edit self, step: Step) {
     :tick(day) if @ticked.has(day) => @ticked.retain(it => it != day)
     :tick(day) => @ticked.push(day)
     :save => if @lost().is_empty() and not @ticked.is_empty() { @north = @shown() }
+    :withdraw => self = Model { north: [], coast: @coast, ticked: [] }
     :reload => {}
     :keep_mine => @is_asked = false
     :take_theirs => @ticked = @north
@@ -65,13 +67,14 @@ fn Model.reload(edit self, ticked: List<Int>) {
 
 fn random_step(edit rng: random.Rng, model: Model) -> Step {
   open_days = few_days.filter(day => not model.coast.has(day))
-  match rng.below(12) {
+  match rng.below(13) {
     0 | 1 | 2 if model.is_asked => if rng.below(2) == 0 { :keep_mine } else { :take_theirs }
     0 if not model.lost().is_empty() => :drop_lost
     0 | 1 => :save
     3 => :reload
     4 | 5 | 6 => :give_north(open_days.filter(_ => rng.below(3) > 0))
     7 => :give_coast([9, 10].filter(day => not model.north.has(day) and rng.below(3) > 0) + [13])
+    8 if not model.north.is_empty() => :withdraw
     else => :tick(open_days[rng.below(open_days.size)])
   }
 }
@@ -89,6 +92,11 @@ fn days_of(outing: Outing, district_id: Str) -> List<Int> {
   outing.days_of(district_id).map(date => Int(date.day))
 }
 
+fn withdraw(tab: BrowserTab) {
+  tab.click("Withdraw")
+  tab.click("Withdraw it")
+}
+
 fn take_step(tab: BrowserTab, region: Region, step: Step) {
   had = days_of(region.outing(), region.north)
   match step {
@@ -98,6 +106,12 @@ fn take_step(tab: BrowserTab, region: Region, step: Step) {
       tab.click(if had.is_empty() { "Reserve" } else { "Save changes" })
       has = days_of(region.outing(), region.north)
       for i, day in had { expect has.has(day) or marks[i] == "North Giving up" }
+    }
+    :withdraw => {
+      withdraw(tab)
+
+      // The first press is stopped if the manager has changed the days since the form was opened.
+      if tab.is_visible("Withdraw") { withdraw(tab) }
     }
     :reload => tab.reload()
     :keep_mine => tab.click("Keep my ticks")
