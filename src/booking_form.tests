@@ -179,6 +179,8 @@ test "withdrawing leaves the form empty and ready to use" with scenarios, test_t
     is_manager = each(false, true)
     tab = open_canyon(region, if is_manager { region.manager } else { region.nina })
     if is_manager { tab.click("Act for North") }
+    tab.type("Bridges to inspect", "Mill Creek")
+    if each(false, true) { tab.click("Save changes") }
     tab.click("Apr 10")
     tab.type("Bridges to inspect", "Dry Fork")
     tab.click("Withdraw")
@@ -193,6 +195,28 @@ test "withdrawing leaves the form empty and ready to use" with scenarios, test_t
     tab.click("Reserve")
     expect charge(tab) == "Charged 6 days"
     expect region.outing().bookings[1] == booking(region.north, [7, 8, 9])
+  })
+}
+
+test "a save or a withdrawal whose reply is lost leaves nothing unsaved, and asks nothing"
+    with scenarios, test_tabs {
+  play(() => {
+    region = set_up_shared_outing()
+    tab = open_canyon(region, region.nina)
+    tab.click("Apr 10")
+    tab.set_network(:lost_reply(1))
+    tab.click("Save changes")
+    give_north(region, region.manager, [14, 15])
+    wait(20s)
+    expect ticked_days(tab) == [14, 15] and unsaved(tab) == []
+
+    tab.reload()
+    tab.click("Apr 10")
+    tab.set_network(:lost_reply(1))
+    tab.click("Withdraw")
+    tab.click("Withdraw it")
+    wait(20s)
+    expect ticked_days(tab) == [] and unsaved(tab) == [] and tab.is_enabled("Reserve")
   })
 }
 

@@ -71,9 +71,9 @@ pub view BookingForm(
       if @ticks.must_choose { return }
       await save(form)
       form.reset()
-      show(Ticks.matching(@ticks.held))
       toasts.show("The days are reserved.", kind: :success)
     }
+    on.reset={show(Ticks.matching(@ticks.held))}
   >
     children()
     if not @ticks.lost.is_empty() {
@@ -83,7 +83,9 @@ pub view BookingForm(
       </div>
     }
     <div class="stack" aria-live="polite" tabindex="-1">
-      if not @ticks.are_saved() { <UnsavedTicks ticks={@ticks} district={@district} on.choose={show(value)}/> }
+      if not @ticks.are_saved() {
+        <UnsavedTicks ticks={@ticks} district={@district} on.choose={show(value)}/>
+      }
       <Quote outing={outing} standing={desk.standing} ticks={@ticks}/>
     </div>
     <label>"Bridges to inspect" <textarea rows="1" value={edit @work}></textarea></label>
@@ -138,7 +140,11 @@ view UnsavedTicks(ticks: Ticks, district: District, on.choose: Ticks) {
     if ticks.must_choose {
       <p>"Choose between the two before you save."</p>
       <div class="row">
-        <button type="button" class="small" on.click={on.choose(Ticks { ..ticks, must_choose: false })}>
+        <button
+          type="button"
+          class="small"
+          on.click={on.choose(Ticks { ..ticks, must_choose: false })}
+        >
           "Keep my ticks"
         </button>
         <button type="button" class="small" on.click={on.choose(Ticks.matching(ticks.held))}>
@@ -190,6 +196,7 @@ view WithdrawButton(id: Text, booking: Booking, district: District) {
         is_destructive: true,
       ) {
         await Server.bookings.withdraw(id, @decision.seen)
+        form.reset()
       }
     }
   >
