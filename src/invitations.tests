@@ -1,4 +1,5 @@
 // An invitation lasts only as long as its sender is a manager who can sign in.
+import random
 import test_tabs { css }
 import server/scenarios { TestClient, anonymous, checkpoint, kill, start, wait }
 import ./account { mailed_code, signed_in }
@@ -58,5 +59,83 @@ test "disabling or demoting a manager withdraws the invitations that are still t
     expect signed_in("di").send(Server.account.me()).district?.name == "North"
     expect accepts(ed) and accepts(send_invitation(first, "bo", :manager))
     expect signed_in("bo").send(Server.account.me()).is_manager
+  })
+}
+
+// ## Random steps, against a plain model
+
+// `sender` is whoever last invited them, until they accept.
+data Account { is_manager: Bool, sender: Text? = none, is_disabled: Bool = false }
+
+type Step = invite(is_manager: Bool) | set_job(is_manager: Bool) | disable | enable | accept
+
+fn is_in_charge(account: Account?) -> Bool {
+  account is some(it) and it.is_manager and it.sender is none and not it.is_disabled
+}
+
+fn random_step(edit rng: random.Rng, account: Account?) -> Step {
+  known = account else return :invite(rng.below(4) > 0)
+  if known.is_disabled { return :enable }
+  match (rng.below(6), known.sender) {
+    (0, _) => :disable
+    (1 | 2, some(_)) => :accept
+    (3 | 4, some(_)) => :invite(rng.below(4) > 0)
+    else => :set_job(rng.below(3) > 0)
+  }
+}
+
+fn apply(edit accounts: Map<Text, Account>, by: Str, name: Str, step: Step) {
+  edit account = accounts.get_or_insert(name, Account { is_manager: false })
+  match step {
+    :invite(is_manager) => account = Account { is_manager, sender: Text(by) }
+    :set_job(is_manager) => account.is_manager = is_manager
+    :disable => account.is_disabled = true
+    :enable => account.is_disabled = false
+    :accept => account.sender = none
+  }
+
+  before = copy accounts
+  accounts.retain((_, it) => it.sender is not some(sender) or is_in_charge(before.get(sender)))
+}
+
+test "whoever invites, disables or demotes whom, an invitation lasts just as long as its sender" (
+  seed: u32,
+) with scenarios {
+  set_time_limit(120s)
+  play(() => {
+    (first, north) = (signed_in("manager"), in_new_district("North"))
+    var rng = random.new(seed), accounts = Map<Text, Account>(), codes = Map<Text, Text>()
+    accounts["manager"] = Account { is_manager: true }
+    for name in ["ann", "bo"] {
+      _ = invited(name, :manager)
+      accounts[name] = Account { is_manager: true }
+    }
+
+    for _ in 0..40 {
+      name = ["ann", "bo", "cy", "di", "ed"][rng.below(5)]
+      managers = accounts.keys().filter(it => it != name and is_in_charge(accounts.get(it)))
+      by = copy managers[max(rng.below(managers.size), rng.below(managers.size))]
+      (client, step) = (signed_in(by), random_step(edit rng, accounts.get(name)))
+      id = first.send(Server.people.list()).first_where(it => it.name == name)?.id else ""
+      match step {
+        :invite(is_manager) =>
+          codes[name] = send_invitation(client, name, if is_manager { :manager } else { north })
+        :set_job(is_manager) =>
+          _ = client.send(Server.people.set_job(id, if is_manager { :manager } else { north }))
+        :disable | :enable => _ = client.send(Server.people.set_disabled(id, step is :disable))
+        :accept => expect accepts(codes[name])
+      }
+
+      apply(edit accounts, by, name, step)
+      listed = first.send(Server.people.list())
+      expect listed.map(it => (copy it.email, it.role is :manager, it.is_invited, it.is_disabled))
+        == accounts.map(
+          (who, it) => ("{who}@example.com", it.is_manager, it.sender is not none, it.is_disabled)
+        )
+    }
+
+    for name, code in codes {
+      if not accounts.has(name) { expect not accepts(code) }
+    }
   })
 }
