@@ -6,6 +6,7 @@ There are none.
 ## Rules that must always hold
 Who may see and do what:
 - Nobody gets in without an invitation from a fleet manager, and a visitor sees nothing.
+- No invitation can be accepted once its sender is disabled or demoted, unless it was last sent before senders were saved.
 - Everyone who is signed in sees the calendar, and each outing's days, shares and history.
 - Only a manager adds districts, sets allowances, renames people and says which district an engineer works for.
 - Only a manager posts, edits, closes or cancels an outing. In a closed one, only a manager moves a day, marks one lost or puts one back.
@@ -82,6 +83,7 @@ Mail:
 - Reserving, changing days or bridges, withdrawing and making up a day each count as one of an engineer's 100 changes. A refused attempt doesn't, and nor does a save that changes nothing. Signing in again or a restart doesn't reset the count. It's taken from the history, so a manager who becomes an engineer keeps what they've already done that day.
 - An outing's history is shown 50 entries at a time, newest first.
 - Districts can be renamed but not removed, and no two have the same name, ignoring case and any spaces at its ends.
+- An invitation belongs to the manager who sent it last, even if another has since changed its job. Disabling a manager or making them an engineer withdraws all of theirs that haven't been accepted, and the screen lists those people. Enabling or promoting the manager brings none back, but the people can be invited afresh.
 - A district's engineers get mail about an outing when a manager enters, changes or takes off its days, which includes moving one, marking one lost, making one up and putting one back. If it has days or a share there, they also get mail when the area or the day of leaving or returning changes, when the outing is closed or canceled, and when a change to another district's days raises its charge. Nothing else about an outing sends mail, and a district's own change sends it none.
 - Each mail about an outing says what happened, and gives the area, the dates, and the district's days and charge just after it, or says that it has none and what it still pays. If mail is held up, each engineer gets only the latest news of each outing.
 - The mail on closing says that the district's share of travel is fixed, and the most that its charge will be.

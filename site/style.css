@@ -15,6 +15,7 @@ p.alert { max-width: none }
 .own-account { color: inherit; text-decoration: none; --gap: .5rem }
 .form-dialog { width: 32rem }
 .form-dialog > h2 { margin-block: 0 1rem }
+.uninvited { overflow-wrap: anywhere }
 .field-pairs { display: grid; grid-template-columns: repeat(2, minmax(0, 1fr)); gap: 1rem; align-items: start }
 .stepper { --gap: .25rem; flex-wrap: nowrap }
 .cell-buttons { --gap: .25rem; flex-wrap: nowrap }

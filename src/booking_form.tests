@@ -166,7 +166,7 @@ test "an engineer who is moved to another district doesn't take their ticks alon
     (ned, ned_id) = invited("ned", :engineer(region.north))
     tab = open_canyon(region, ned)
     tab.click("Apr 10")
-    _ = region.manager.post_call(Server.people.set_job(ned_id, :engineer(region.coast)))
+    _ = region.manager.send(Server.people.set_job(ned_id, :engineer(region.coast)))
     wait(5s)
     expect squares(tab, [9, 10, 13]) == ["North", "Free", "Coast"]
     expect ticked_days(tab) == [13] and unsaved(tab) == []

@@ -1,5 +1,6 @@
 // An invitation lasts only as long as its sender is a manager who can sign in.
 import random
+import tasks
 import test_tabs { css }
 import server/scenarios { TestClient, anonymous, checkpoint, kill, start, wait }
 import ./account { mailed_code, signed_in }
@@ -62,10 +63,65 @@ test "disabling or demoting a manager withdraws the invitations that are still t
   })
 }
 
+test "the manager is told whose they were even if the reply is lost, or the sender's row goes"
+    with scenarios, test_tabs {
+  play(() => {
+    (north, ann) = (in_new_district("North"), invited("ann", :manager).0)
+    _ = send_invitation(ann, "cy", north)
+    office = signed_in("manager").open_tab("/people")
+    office.type(css("input[type=search]"), "Fleet manager")
+    wait(1s)
+    office.set_network(each(:ok, :lost_reply(1)))
+    office.click("Change ann@example.com")
+    office.click("Make engineer for North")
+    wait(20s)
+    expect office.texts(css("dialog li")) == ["cy (cy@example.com)"]
+    office.click("OK")
+    expect not office.is_visible("ann@example.com")
+  })
+}
+
+test "an invitation that's sent just as its sender is disabled or demoted doesn't stay"
+    with scenarios {
+  play(() => {
+    (first, north) = (signed_in("manager"), in_new_district("North"))
+    (ann, ann_id) = invited("ann", :manager)
+    removal = each(Server.people.set_disabled(ann_id, true), Server.people.set_job(ann_id, north))
+    simulate(only: [], () => {
+      (inviting, removing) = tasks.all(
+        () => ann.post_call(Server.people.invite("bo", "bo@example.com", :manager)),
+        () => first.post_call(removal),
+      )
+      expect inviting.status() < 500 and removing.status() == 200
+      expect removing.contains("bo@example.com") == (inviting.status() == 200)
+    })
+
+    expect names_listed(first) == ["Fleet manager", "ann"]
+  })
+}
+
+test "an invitation that's accepted just as its sender is disabled is kept or withdrawn, not both"
+    with scenarios {
+  play(() => {
+    (first, (ann, ann_id)) = (signed_in("manager"), invited("ann", :manager))
+    code = send_invitation(ann, "bo", :manager)
+    simulate(only: [], () => {
+      (is_in, withdrawn) =
+        tasks.all(() => accepts(code), () => first.send(Server.people.set_disabled(ann_id, true)))
+      expect withdrawn.is_empty() == is_in and names_listed(first).has("bo") == is_in
+    })
+  })
+}
+
 // ## Random steps, against a plain model
 
-// `sender` is whoever last invited them, until they accept.
-data Account { is_manager: Bool, sender: Text? = none, is_disabled: Bool = false }
+// `sender` is whoever last invited them, until they accept. Disabling them ends their own link.
+data Account {
+  is_manager: Bool,
+  sender: Text? = none,
+  has_link: Bool = false,
+  is_disabled: Bool = false,
+}
 
 type Step = invite(is_manager: Bool) | set_job(is_manager: Bool) | disable | enable | accept
 
@@ -87,11 +143,11 @@ fn random_step(edit rng: random.Rng, account: Account?) -> Step {
 fn apply(edit accounts: Map<Text, Account>, by: Str, name: Str, step: Step) {
   edit account = accounts.get_or_insert(name, Account { is_manager: false })
   match step {
-    :invite(is_manager) => account = Account { is_manager, sender: Text(by) }
+    :invite(is_manager) => account = Account { is_manager, sender: Text(by), has_link: true }
     :set_job(is_manager) => account.is_manager = is_manager
-    :disable => account.is_disabled = true
+    :disable => account = Account { ..account, has_link: false, is_disabled: true }
     :enable => account.is_disabled = false
-    :accept => account.sender = none
+    :accept => if account.has_link { account = Account { is_manager: account.is_manager } }
   }
 
   before = copy accounts
@@ -123,7 +179,7 @@ test "whoever invites, disables or demotes whom, an invitation lasts just as lon
         :set_job(is_manager) =>
           _ = client.send(Server.people.set_job(id, if is_manager { :manager } else { north }))
         :disable | :enable => _ = client.send(Server.people.set_disabled(id, step is :disable))
-        :accept => expect accepts(codes[name])
+        :accept => expect accepts(codes[name]) == accounts[name].has_link
       }
 
       apply(edit accounts, by, name, step)
@@ -135,7 +191,7 @@ test "whoever invites, disables or demotes whom, an invitation lasts just as lon
     }
 
     for name, code in codes {
-      if not accounts.has(name) { expect not accepts(code) }
+      expect accepts(code) == (accounts.get(name)?.has_link else false)
     }
   })
 }

@@ -56,7 +56,7 @@ test "districts hear when a withdrawal raises their charge, and of the closing" 
   play(() => {
     region = set_up_region()
     (_, leaver_id) = invited("cleo", :engineer(region.coast))
-    region.manager.send(Server.people.set_disabled(leaver_id, true))
+    _ = region.manager.send(Server.people.set_disabled(leaver_id, true))
     since = checkpoint()
     region.book(region.carl, region.coast, [10])
     region.book(region.nina, region.north, [7, 8])
@@ -383,7 +383,7 @@ test "an engineer who has left a district isn't sent its allowance" with scenari
     since = checkpoint()
     set_peer("smtp", :down)
     region.allow(region.north, 5)
-    region.manager.send(Server.people.set_job(mover_id, :engineer(region.coast)))
+    _ = region.manager.send(Server.people.set_job(mover_id, :engineer(region.coast)))
     wait(5s)
     set_peer("smtp", :ok)
     wait(1h)

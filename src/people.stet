@@ -68,6 +68,7 @@ Invitation is backend.Change {
     member = password_reset.invite(edit tx, @email, members.as_staff(staff), database)
     give_job(staff, edit db, edit tx, member.id, @job)
     db.names.put(member.id, @name)
+    db.inviters.put(member.id, staff.id)
   }
 }
 
@@ -78,8 +79,18 @@ export mutation rename(_: Staff, edit db: State, id: Text, change: Edit<UserName
   name
 }
 
-export mutation set_job(staff: Staff, edit db: State, edit tx: Tx, id: Text, job: Job) {
+// Someone whose invitation has been withdrawn along with its sender's powers.
+pub data Uninvited { name: Text, key email: Text }
+
+export mutation set_job(
+  staff: Staff,
+  edit db: State,
+  edit tx: Tx,
+  id: Text,
+  job: Job,
+) -> List<Uninvited> {
   give_job(staff, edit db, edit tx, id, job)
+  if job is :manager { [] } else { withdraw_sent_by(staff, edit db, edit tx, id) }
 }
 
 fn give_job(staff: Staff, edit db: State, edit tx: Tx, id: Str, job: Job) {
@@ -93,22 +104,41 @@ fn give_job(staff: Staff, edit db: State, edit tx: Tx, id: Str, job: Job) {
 
 // Removes someone who hasn't accepted, which ends their link and frees their address.
 export mutation withdraw(staff: Staff, edit db: State, edit tx: Tx, id: Text) {
+  withdraw_invitation(staff, edit db, edit tx, id)
+}
+
+fn withdraw_invitation(staff: Staff, edit db: State, edit tx: Tx, id: Str) {
   members.withdraw_invitation(edit tx, id, members.as_staff(staff), database)
   db.names.remove(id)
   db.engineers.remove(id)
+  db.inviters.remove(id)
+}
+
+fn withdraw_sent_by(staff: Staff, edit db: State, edit tx: Tx, sender_id: Str) -> List<Uninvited> {
+  var withdrawn = List<Uninvited>()
+  for (id, inviter_id) in db.inviters.all().to_list() {
+    if inviter_id != sender_id { continue }
+    member = tx.members.get(id) else panic("its row goes when they do")
+    withdrawn.push(Uninvited { name: account.name_of(db, id), email: member.name })
+    withdraw_invitation(staff, edit db, edit tx, id)
+  }
+
+  withdrawn
 }
 
 // For someone who has left. They're signed out and can't sign in, and their rows stay.
 export mutation set_disabled(
   staff: Staff,
-  edit _db: State,
+  edit db: State,
   edit tx: Tx,
   id: Text,
   is_disabled: Bool,
-) {
+) -> List<Uninvited> {
   if is_disabled {
     members.disable(edit tx, id, members.as_staff(staff), database)
+    withdraw_sent_by(staff, edit db, edit tx, id)
   } else {
     members.enable(edit tx, id, members.as_staff(staff), database)
+    []
   }
 }

@@ -19,6 +19,15 @@ pub fn manager_names_people(before: State, after: State, tx: Tx) -> Bool {
   })
 }
 
+// This reads every row, since a change to a sender's account changes none of them.
+pub fn inviters_are_managers(after: State, tx: Tx) -> Bool {
+  after.inviters.all().values().all(id => {
+    tx.members.get(id) is some(sender)
+      and sender.role >= Role.manager.rank()
+      and not sender.disabled
+  })
+}
+
 pub fn manager_keeps_districts(before: State, after: State, tx: Tx) -> Bool {
   after.districts.all_changes(
     before.districts,

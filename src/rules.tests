@@ -79,6 +79,10 @@ test "engineers can't rename themselves, since the history goes by their names" 
   expect breaks("renames anyone", "bo", db => db.names.remove("bo"))
 }
 
+test "an invitation can't wait in the name of someone who isn't a manager" {
+  expect breaks("its sender is disabled", "manager", db => db.inviters.put("cy", "ann"))
+}
+
 test "only a manager adds or renames a district, and nobody removes one" {
   (id, district) = (each("north", "new"), District { name: "Hills", number: 0 })
   expect is_allowed("manager", db => db.districts.put(id, district))

@@ -86,6 +86,10 @@ pub type State {
 
   // By user id. Show these to others, and not email addresses.
   pub names: store.Table<Text, UserName> = store.Table(),
+
+  // Who last sent each invitation that hasn't been accepted, by the invited person's id. Those from
+  // before senders were saved have no row.
+  pub inviters: store.Table<Text, Text> = store.Table(),
   pub districts: store.Table<Text, District, store.InMemory, DistrictIndexes> = store.Table(),
   pub engineers: store.Table<Text, Text> = store.Table(),  // each one's district, by user id
   pub outings: store.Table<Text, Outing, store.InMemory, OutingIndexes> = store.Table(),
@@ -175,6 +179,7 @@ pub State is saved_state.Stored {
     State {
       time_zone: _,
       names: _,
+      inviters: _,
       districts: _,
       engineers: _,
       outings: _,
@@ -187,6 +192,12 @@ pub State is saved_state.Stored {
       rules.manager_names_people(before, after, tx),
     )
     proved require kept_names
+
+    // A proof can't follow changes to the accounts, so this one is only checked.
+    tx.guard_rule(
+      "no invitation is left waiting once its sender is disabled or demoted",
+      rules.inviters_are_managers(after, tx),
+    )
 
     kept_districts = tx.keeps_rule(
       "only a manager adds or renames a district, and none is removed",

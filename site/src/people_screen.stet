@@ -7,7 +7,7 @@ import extra/data_table { DataTable }
 import widgets/menus
 import widgets/toasts
 import ../../src/districts { District }
-import ../../src/people { Person }
+import ../../src/people { Job, Person, Uninvited }
 import ./layout { Field, FormButtons, FormDialog, Shell }
 
 data Row { name: Text, email: Text, job: Text, status: Text, person: Person }
@@ -45,6 +45,7 @@ view PeopleScreen() at "/people" in Shell {
     data_table.table(@everyone.map(row_for), row => row.person.id, @columns, default_sort: "name")
   var is_inviting = false
   var renaming: Text? = none
+  var uninvited: List<Uninvited> = []
 
   <title>"People"</title>
   <header>
@@ -68,6 +69,7 @@ view PeopleScreen() at "/people" in Shell {
           person={row.person}
           all_districts={@all_districts}
           on.rename={@renaming = row.person.id}
+          on.withdraw={@uninvited += value}
         />
         else => "{@table.cell_text(row, field)}"
       }
@@ -79,30 +81,43 @@ view PeopleScreen() at "/people" in Shell {
   if @everyone.first_where(it => it.id == @renaming) is some(person) {
     <RenameDialog person={person} on.close={@renaming = none}/>
   }
+  if not @uninvited.is_empty() {
+    <UninvitedDialog people={@uninvited} on.close={@uninvited = []}/>
+  }
 }
 
-view PersonMenu(person: Person, all_districts: List<District>, on.rename) {
+view PersonMenu(person: Person, all_districts: List<District>, on.rename, on.withdraw: List<Uninvited>) {
   <menus.Menu class="ghost icon small" aria-label="Change {person.email}">
     view label() { <Icon name={icons.ellipsis}/> }
     <menus.MenuItem on.click={on.rename()}>"Rename"</menus.MenuItem>
     if person.may_change {
-      <AccountItems person={person} all_districts={all_districts}/>
+      <AccountItems person={person} all_districts={all_districts} on.withdraw={await on.withdraw(value)}/>
     }
   </menus.Menu>
 }
 
-view AccountItems(person: Person, all_districts: List<District>) {
+view AccountItems(person: Person, all_districts: List<District>, on.withdraw: List<Uninvited>) {
+  fn set_job(job: Job) {
+    uninvited = await Server.people.set_job(person.id, job)
+    await on.withdraw(uninvited)
+  }
+
+  fn set_disabled(is_disabled: Bool) {
+    uninvited = await Server.people.set_disabled(person.id, is_disabled)
+    await on.withdraw(uninvited)
+  }
+
   for district in all_districts if person.district?.id != district.id {
-    <menus.MenuItem on.click={await Server.people.set_job(person.id, :engineer(district.id))}>
+    <menus.MenuItem on.click={await set_job(:engineer(district.id))}>
       "Make engineer for {district.name}"
     </menus.MenuItem>
   }
   if person.role is not :manager {
-    <menus.MenuItem on.click={await Server.people.set_job(person.id, :manager)}>
+    <menus.MenuItem on.click={await set_job(:manager)}>
       "Make fleet manager"
     </menus.MenuItem>
   }
-  <menus.MenuItem on.click={await Server.people.set_disabled(person.id, not person.is_disabled)}>
+  <menus.MenuItem on.click={await set_disabled(not person.is_disabled)}>
     if person.is_disabled { "Enable account" } else { "Disable account" }
   </menus.MenuItem>
   if person.is_invited {
@@ -110,6 +125,16 @@ view AccountItems(person: Person, all_districts: List<District>) {
       "Withdraw invitation"
     </menus.MenuItem>
   }
+}
+
+view UninvitedDialog(people: List<Uninvited>, on.close) {
+  <FormDialog title="Their invitations were withdrawn" on.close={on.close()}>
+    <p>"These people hadn't accepted, and their links no longer work. You can invite them again."</p>
+    <ul class="uninvited">
+      for person in people { <li>"{person.name} ({person.email})"</li> }
+    </ul>
+    <footer><button class="primary" on.click={on.close()}>"OK"</button></footer>
+  </FormDialog>
 }
 
 view RenameDialog(person: Person, on.close) {
