@@ -19,7 +19,7 @@ pub fn in_new_district(name: Str) -> Job {
   :engineer(signed_in("manager").send(Server.districts.add(name)))
 }
 
-fn id_of(manager: TestClient, name: Str) -> Text {
+pub fn id_of(manager: TestClient, name: Str) -> Text {
   everyone = manager.send(Server.people.list())
   copy (everyone.first_where(it => it.email == "{name}@example.com") else panic("not listed")).id
 }

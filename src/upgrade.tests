@@ -1,16 +1,23 @@
-// The release before lost days wrote this journal in a scene. It ran `set_up_shared_outing`, closed
-// the outing while mail was down, and was killed.
-import server/scenarios { checkpoint, kill, start, wait }
+// Earlier releases wrote these journals in scenes.
+import server/scenarios { checkpoint, kill, move_clock, start, wait }
 import ../share/outing { Outing, april, booking, canyon_plan }
 import ./account { signed_in }
 import ./amendments { lost, make_up_and_lose_again, sheet_of }
 import ./districts
+import ./invitations { accepts, send_invitation }
 import ./main { play_from }
 import ./notices { whole_mail_to }
 import ./outings
+import ./people { id_of }
 import ./region { Region }
 
-const journal: [u8] = embed "../test/before_lost_days.journal"
+// It ran `set_up_shared_outing`, closed the outing while mail was down, and was killed.
+const before_lost_days: [u8] = embed "../test/before_lost_days.journal"
+
+// It has the same days in an open outing, with North named "North Fork" and Coast "North  Fork".
+// Ann is a manager, and has invited Bo as another, with this code.
+const before_inviters: [u8] = embed "../test/before_inviters.journal"
+const bos_code = "db6e1ccd68608367530eaa20840db92n"
 
 fn saved_region() -> Region {
   manager = signed_in("manager")
@@ -29,7 +36,7 @@ fn saved_region() -> Region {
 
 test "an outing that the last release closed is the same, and can lose and make up days"
     with scenarios {
-  play_from([("data/state.1", journal)], () => {
+  play_from([("data/state.1", before_lost_days)], () => {
     (since, saved) = (checkpoint(), saved_region())
     (north, coast) = (booking(saved.north, [7, 8, 9]), booking(saved.coast, [13]))
     expect saved.outing()
@@ -51,5 +58,23 @@ test "an outing that the last release closed is the same, and can lose and make 
     expect sheet_of(region)
       == ["North,2.0,3.0,5.0,1.0,1.0,20.0,15.0", "Coast,1.0,1.0,2.0,3.0,0.0,10.0,8.0"]
     make_up_and_lose_again(region)
+  })
+}
+
+// Every scene numbers its calls alike, so this waits until the journal's have been forgotten.
+fn play_from_before_inviters(scene: fn()) {
+  play_from([("data/state.1", before_inviters)], () => {
+    move_clock(48h)
+    scene()
+  })
+}
+
+test "an invitation from before senders were saved outlasts its sender, unless it's sent again"
+    with scenarios {
+  play_from_before_inviters(() => {
+    (manager, is_sent_again) = (signed_in("manager"), each(false, true))
+    code = if is_sent_again { send_invitation(signed_in("ann"), "bo", :manager) } else { bos_code }
+    withdrawn = manager.send(Server.people.set_disabled(id_of(manager, "ann"), true))
+    expect withdrawn.is_empty() != is_sent_again and accepts(code) != is_sent_again
   })
 }
