@@ -29,3 +29,22 @@ test "a district can be renamed, but not to another's name or by an engineer" wi
     expect ann.send(Server.districts.list()).map(it => Text(it.name)) == ["North", "Coast"]
   })
 }
+
+test "a name that reads the same as another district's is taken" with scenarios {
+  play(() => {
+    manager = signed_in("manager")
+    fork = manager.send(Server.districts.add("North Fork"))
+    coast = manager.send(Server.districts.add("Coast"))
+    taken = "There's already a district called North Fork."
+    for name in ["north  fork", "North\tFork", "North\u{a0}Fork", "North \u{200b}Fork"] {
+      expect manager.send(Server.districts.add(name)) fails e and e.message == taken
+      expect manager.send(Server.districts.rename(coast, Edit.of("Coast", name))) fails e
+        and e.message == taken
+    }
+
+    _ = manager.send(Server.districts.add("NorthFork"))
+    _ = manager.send(Server.districts.rename(fork, Edit.of("North Fork", "NORTH FORK")))
+    expect manager.send(Server.districts.list()).map(it => Text(it.name))
+      == ["NORTH FORK", "Coast", "NorthFork"]
+  })
+}

@@ -1,4 +1,5 @@
 // Earlier releases wrote these journals in scenes.
+import calls { Edit }
 import server/scenarios { checkpoint, kill, move_clock, start, wait }
 import ../share/outing { Outing, april, booking, canyon_plan }
 import ./account { signed_in }
@@ -76,5 +77,22 @@ test "an invitation from before senders were saved outlasts its sender, unless i
     code = if is_sent_again { send_invitation(signed_in("ann"), "bo", :manager) } else { bos_code }
     withdrawn = manager.send(Server.people.set_disabled(id_of(manager, "ann"), true))
     expect withdrawn.is_empty() != is_sent_again and accepts(code) != is_sent_again
+  })
+}
+
+test "two saved districts whose names read the same go on working, and either can be renamed"
+    with scenarios {
+  play_from_before_inviters(() => {
+    region = saved_region()
+    region.book(region.nina, region.north, [7, 8])
+    region.book(region.carl, region.coast, [13, 14])
+    (id, name) = each((copy region.north, "North Fork"), (copy region.coast, "North  Fork"))
+    _ = region.manager.send(Server.districts.rename(id, Edit.of(name, name)))
+    _ = region.manager.send(Server.districts.rename(id, Edit.of(name, "South Fork")))
+    expect region.days_left() == ["16", "6", "5"]
+    expect region.outing().bookings
+      == [booking(region.north, [7, 8]), booking(region.coast, [13, 14])]
+    expect region.manager.send(Server.districts.rename(id, Edit.of("South Fork", name))) fails e
+      and e.message.contains("already a district")
   })
 }
