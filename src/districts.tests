@@ -1,4 +1,6 @@
+import random
 import test_tabs { css }
+import unicode
 import server/scenarios
 import ./account { joined, signed_in }
 import ./main { play }
@@ -46,5 +48,52 @@ test "a name that reads the same as another district's is taken" with scenarios 
     _ = manager.send(Server.districts.rename(fork, Edit.of("North Fork", "NORTH FORK")))
     expect manager.send(Server.districts.list()).map(it => Text(it.name))
       == ["NORTH FORK", "Coast", "NorthFork"]
+  })
+}
+
+// No two of these read the same.
+const readings: List<Text> = [
+  "north fork", "northfork", "north f ork", "north-fork", "río seco", "rio seco",
+]
+
+const spaces: List<Text> = [" ", "\t", "\u{a0}", "\u{2007}", "\u{202f}"]
+const zero_widths: List<Text> = ["\u{200b}", "\u{2060}", "\u{feff}"]
+
+// Gives one of the many ways to type a name that reads like this.
+fn some_spelling(edit rng: random.Rng, reading: Str) -> DistrictName {
+  var name = ""
+  for char in " {reading} ".chars {
+    if char == ' ' {
+      for _ in 0..=rng.below(2) { name.add(spaces[rng.below(spaces.size)]) }
+    } else {
+      name.push_char(if rng.below(2) == 0 { char } else { unicode.upper_char(char) })
+    }
+
+    if rng.below(8) == 0 { name.add(zero_widths[rng.below(zero_widths.size)]) }
+  }
+
+  name
+}
+
+test "however a name is typed, it's refused just if another district's reads the same" (seed: u32)
+    with scenarios {
+  play(() => {
+    manager = signed_in("manager")
+    var rng = random.new(seed), taken = List<Text>()
+    for _ in 0..20 {
+      (reading, place) = (copy readings[rng.below(readings.size)], rng.below(taken.size + 1))
+      name = some_spelling(edit rng, reading)
+      reply = match manager.send(Server.districts.list()).get(place) {
+        some(it) => manager.post_call(Server.districts.rename(it.id, Edit.of(it.name, name)))
+        none => manager.post_call(Server.districts.add(name))
+      }
+
+      if taken.find(reading) is some(holder) and holder != place {
+        expect reply.contains("There's already a district called")
+      } else {
+        expect reply.status() == 200
+        if place < taken.size { taken[place] = reading } else { taken.push(reading) }
+      }
+    }
   })
 }
