@@ -82,7 +82,7 @@ Mail:
 - An offer on the calendar says when it costs more than the district has left in the outing's own year.
 - Reserving, changing days or bridges, withdrawing and making up a day each count as one of an engineer's 100 changes. A refused attempt doesn't, and nor does a save that changes nothing. Signing in again or a restart doesn't reset the count. It's taken from the history, so a manager who becomes an engineer keeps what they've already done that day.
 - An outing's history is shown 50 entries at a time, newest first.
-- Districts can be renamed but not removed, and no two have the same name, ignoring case and any spaces at its ends.
+- Districts can be renamed but not removed, and none can be given a name that reads the same as another's. Names are compared without case, zero-width spaces or spaces at their ends, and with any run of white space, such as tabs and no-break spaces, as one space. Two such names that an earlier release saved go on working, and either can be renamed to one that's free.
 - An invitation belongs to the manager who sent it last, even if another has since changed its job. Disabling a manager or making them an engineer withdraws all of theirs that haven't been accepted, and the screen lists those people. Enabling or promoting the manager brings none back, but the people can be invited afresh.
 - A district's engineers get mail about an outing when a manager enters, changes or takes off its days, which includes moving one, marking one lost, making one up and putting one back. If it has days or a share there, they also get mail when the area or the day of leaving or returning changes, when the outing is closed or canceled, and when a change to another district's days raises its charge. Nothing else about an outing sends mail, and a district's own change sends it none.
 - Each mail about an outing says what happened, and gives the area, the dates, and the district's days and charge just after it, or says that it has none and what it still pays. If mail is held up, each engineer gets only the latest news of each outing.

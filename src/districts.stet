@@ -1,8 +1,7 @@
 // The districts that share the truck.
 import calls { Edit }
-import unicode
 import server/backend { Staff, Tx, User }
-import ./state { State }
+import ./state { State, reading_of }
 
 pub type DistrictName = state.DistrictName
 
@@ -35,14 +34,17 @@ export mutation rename(
 ) -> DistrictName {
   district = get(db, id)
   name = change.over(district.name)
-  check_name_is_free(db, id, name)
+  if name != district.name { check_name_is_free(db, id, name) }
   db.districts.put(id, state.District { name, number: district.number })
   name
 }
 
 fn check_name_is_free(db: State, id: Str, name: Str) {
-  (holder_id, holder) = db.districts.find(it => it.name, unicode.name_key(name)) else return
-  if holder_id != id {
-    fail calls.invalid("There's already a district called {holder.name}.", field: "name")
+  for (holder_id, holder) in db.districts
+      .all_with_key(it => it.reading, reading_of(name))
+      .to_list() {
+    if holder_id != id {
+      fail calls.invalid("There's already a district called {holder.name}.", field: "name")
+    }
   }
 }

@@ -6,7 +6,7 @@ import ../share/half_days { HalfDays }
 import ../share/outing { Outing }
 import ./exact
 import ./roles { Role }
-import ./state { Event, State }
+import ./state { Event, State, reading_of }
 
 fn is_by_manager(tx: Tx) -> Bool { tx.role >= Role.manager.rank() }
 
@@ -33,6 +33,17 @@ pub fn manager_keeps_districts(before: State, after: State, tx: Tx) -> Bool {
     before.districts,
     (_, _, now) => is_by_manager(tx) and now is not none,
   )
+}
+
+pub fn new_names_read_differently(before: State, after: State) -> Bool {
+  after.districts.all_changes(before.districts, (id, was, new_row) => {
+    now = new_row else return true
+    was?.name == now.name
+      or after.districts
+        .all_with_key(it => it.reading, reading_of(now.name))
+        .keys()
+        .all(it => it == id)
+  })
 }
 
 pub fn manager_places_engineers(before: State, after: State, tx: Tx) -> Bool {

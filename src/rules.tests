@@ -90,6 +90,11 @@ test "only a manager adds or renames a district, and nobody removes one" {
   expect breaks("none is removed", "manager", db => db.districts.remove("north"))
 }
 
+test "not even a manager can give a district a name that reads as another's does" {
+  (id, district) = (each("north", "new"), District { name: " COAST\u{200b}", number: 0 })
+  expect breaks("reads the same", "manager", db => db.districts.put(id, district))
+}
+
 test "only a manager says which district an engineer works for" {
   expect is_allowed("manager", db => db.engineers.put("ann", "coast"))
   expect breaks("which district", each("ann", "bo"), db => db.engineers.put("ann", "coast"))

@@ -26,11 +26,21 @@ pub type DistrictName = Text
 // `number` counts the districts in the order that they were added, and picks each one's color.
 pub data District { name: DistrictName, number: Int }
 
-pub data DistrictIndexes { name: store.Index<Text> }
+const zero_width_spaces: List<Text> = ["\u{200b}", "\u{2060}", "\u{feff}"]
+
+// Names that differ only in case, in zero-width spaces or in how their words are spaced read the same.
+pub fn reading_of(name: Str) -> Text {
+  var visible = Text(name)
+  for space in zero_width_spaces { visible = visible.replace(space, "") }
+  unicode.name_key(unicode.words(visible).join(" "))
+}
+
+// It isn't unique, since earlier releases could save two names that read the same.
+pub data DistrictIndexes { reading: store.Index<Text> }
 
 pub DistrictIndexes is store.Indexes<Text, District> {
   fn add_keys(edit self, _id: Text, district: District) {
-    @name.add_unique(unicode.name_key(district.name))
+    @reading.add(reading_of(district.name))
   }
 }
 
@@ -204,6 +214,12 @@ pub State is saved_state.Stored {
       rules.manager_keeps_districts(before, after, tx),
     )
     proved require kept_districts
+
+    kept_readings = tx.keeps_rule(
+      "no district is given a name that reads the same as another's",
+      rules.new_names_read_differently(before, after),
+    )
+    proved require kept_readings
 
     kept_engineers = tx.keeps_rule(
       "only a manager says which district an engineer works for",
