@@ -28,7 +28,8 @@ pub data District { name: DistrictName, number: Int }
 
 const zero_width_spaces: List<Text> = ["\u{200b}", "\u{2060}", "\u{feff}"]
 
-// Names that differ only in case, in zero-width spaces or in how their words are spaced read the same.
+// Names that differ only in case, in zero-width spaces or in how their words are spaced read the
+// same.
 pub fn reading_of(name: Str) -> Text {
   var visible = Text(name)
   for space in zero_width_spaces { visible = visible.replace(space, "") }
@@ -39,9 +40,7 @@ pub fn reading_of(name: Str) -> Text {
 pub data DistrictIndexes { reading: store.Index<Text> }
 
 pub DistrictIndexes is store.Indexes<Text, District> {
-  fn add_keys(edit self, _id: Text, district: District) {
-    @reading.add(reading_of(district.name))
-  }
+  fn add_keys(edit self, _id: Text, district: District) { @reading.add(reading_of(district.name)) }
 }
 
 pub data OutingIndexes {

@@ -86,12 +86,21 @@ view PeopleScreen() at "/people" in Shell {
   }
 }
 
-view PersonMenu(person: Person, all_districts: List<District>, on.rename, on.withdraw: List<Uninvited>) {
+view PersonMenu(
+  person: Person,
+  all_districts: List<District>,
+  on.rename,
+  on.withdraw: List<Uninvited>,
+) {
   <menus.Menu class="ghost icon small" aria-label="Change {person.email}">
     view label() { <Icon name={icons.ellipsis}/> }
     <menus.MenuItem on.click={on.rename()}>"Rename"</menus.MenuItem>
     if person.may_change {
-      <AccountItems person={person} all_districts={all_districts} on.withdraw={await on.withdraw(value)}/>
+      <AccountItems
+        person={person}
+        all_districts={all_districts}
+        on.withdraw={await on.withdraw(value)}
+      />
     }
   </menus.Menu>
 }
@@ -113,9 +122,7 @@ view AccountItems(person: Person, all_districts: List<District>, on.withdraw: Li
     </menus.MenuItem>
   }
   if person.role is not :manager {
-    <menus.MenuItem on.click={await set_job(:manager)}>
-      "Make fleet manager"
-    </menus.MenuItem>
+    <menus.MenuItem on.click={await set_job(:manager)}>"Make fleet manager"</menus.MenuItem>
   }
   <menus.MenuItem on.click={await set_disabled(not person.is_disabled)}>
     if person.is_disabled { "Enable account" } else { "Disable account" }
@@ -129,7 +136,9 @@ view AccountItems(person: Person, all_districts: List<District>, on.withdraw: Li
 
 view UninvitedDialog(people: List<Uninvited>, on.close) {
   <FormDialog title="Their invitations were withdrawn" on.close={on.close()}>
-    <p>"These people hadn't accepted, and their links no longer work. You can invite them again."</p>
+    <p>
+      "These people hadn't accepted, and their links no longer work. You can invite them again."
+    </p>
     <ul class="uninvited">
       for person in people { <li>"{person.name} ({person.email})"</li> }
     </ul>

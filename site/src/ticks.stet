@@ -16,6 +16,29 @@ pub fn Ticks.matching(held: [Date]) -> Ticks { Ticks { held, chosen: held } }
 
 // Goes from what the form last showed to what it shows of this outing, with these boxes ticked.
 pub fn Ticks.next(self, outing: Outing, district_id: Str, ticked: [Date]) -> Ticks {
+  spec was_saved = @chosen == @held
+  claim result.held == outing.days_of(district_id)
+
+  // Ticks that matched the held days follow them, and nothing is asked.
+  claim if was_saved and result.held != @held and not @must_choose {
+    not result.must_choose and every day: Date {
+      if not @lost.has(day) { result.chosen.has(day) == result.held.has(day) }
+    }
+  }
+
+  // Any others stay as they are.
+  claim if not was_saved or result.held == @held {
+    every day: Date { result.days().has(day) == ticked.has(day) }
+  }
+
+  // The harm: a day that has just been given to the district is never up for giving up unasked.
+  claim every day in result.held {
+    @held.has(day) or result.chosen.has(day) or result.must_choose
+  }
+
+  // Only the user, or a match, ends the question.
+  claim if @must_choose { result.must_choose or result.chosen == result.held }
+
   held = outing.days_of(district_id)
   has_changed = held != @held
   wanted: List<Date> = if has_changed and @are_saved() { held + @lost } else { copy ticked }
@@ -34,6 +57,13 @@ pub fn Ticks.days(self) -> List<Date> { @chosen + @lost }
 pub type Mark = free | held | to_reserve | to_give_up
 
 pub fn Ticks.mark(self, day: Date) -> Mark {
+  claim (result is :held | :to_give_up) == @held.has(day)
+
+  // `days` is what a save asks for.
+  claim if @held.has(day) and not @days().has(day) {
+    result is :to_give_up and @to_give_up().has(day) and not @are_saved()
+  }
+
   match (@held.has(day), @chosen.has(day)) {
     (false, false) => :free
     (true, true) => :held
