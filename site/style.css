@@ -15,7 +15,7 @@ p.alert { max-width: none }
 .own-account { color: inherit; text-decoration: none; --gap: .5rem }
 .form-dialog { width: 32rem }
 .form-dialog > h2 { margin-block: 0 1rem }
-.uninvited { overflow-wrap: anywhere }
+.uninvited { max-height: 50dvh; overflow: auto; overflow-wrap: anywhere }
 .field-pairs { display: grid; grid-template-columns: repeat(2, minmax(0, 1fr)); gap: 1rem; align-items: start }
 .stepper { --gap: .25rem; flex-wrap: nowrap }
 .cell-buttons { --gap: .25rem; flex-wrap: nowrap }
@@ -112,7 +112,7 @@ h1 > .badge { font-family: var(--font-sans); letter-spacing: 0 }
 .day-chip.choice { min-height: 2.6rem; line-height: 1.15; cursor: pointer }
 .day-chip.choice:hover { border-color: var(--tone) }
 .day-chip.choice:is(.held, .to_give_up) { border: 1px solid transparent; background: color-mix(in srgb, var(--tone) 22%, var(--card)); box-shadow: inset 0 -3px var(--tone) }
-.day-chip.choice:is(.to_reserve, .to_give_up) { border: 2px dashed var(--foreground) }
+.day-chip.choice:is(.to_reserve, .to_give_up) { border: 0; outline: 2px dashed var(--foreground); outline-offset: -1px }
 .day-chip.choice input { flex: none; margin: 0 }
 .day-chip.choice > span { max-width: 100% }
 .day-chip.choice > span > * { display: block; overflow: hidden; text-overflow: ellipsis }

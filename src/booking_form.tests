@@ -84,7 +84,7 @@ test "if the held days change under unsaved ticks, nothing is saved until one or
       "Your ticks aren't saved.",
       "They would reserve Apr 10.",
       "They would give up Apr 11.",
-      "Choose between the two before you save.",
+      "Nothing can be saved until you choose:",
     ]
     expect squares(tab, [10, 11, 16]) == ["Not yet reserved", "North Giving up", "Free"]
     expect tab.is_disabled("Save changes")
@@ -228,7 +228,7 @@ test "the marks and the question can be read whole at any width" with scenarios,
     tab = open_canyon(region, region.nina)
     tab.click("Apr 10")
     give_north(region, region.manager, [7, 8, 9, 11])
-    for width in [390, 640, 960, 1280] {
+    for width in [360, 390, 640, 960, 1280] {
       tab.resize(width, 800)
       expect tab.texts(css(".choice em")) == ["Not yet reserved", "Giving up"]
       expect tab.texts(css(".unsaved button")) == ["Keep my ticks", "Take the held days"]

@@ -138,7 +138,7 @@ view UnsavedTicks(ticks: Ticks, district: District, on.choose: Ticks) {
       <p>"They would give up {day_list(ticks.to_give_up())}."</p>
     }
     if ticks.must_choose {
-      <p>"Choose between the two before you save."</p>
+      <p>"Nothing can be saved until you choose:"</p>
       <div class="row">
         <button
           type="button"
