@@ -4,6 +4,10 @@ A region's calendar for its one bridge inspection truck. The fleet manager gives
 
 Districts get mail when a manager changes their plans. Each year's charges can be downloaded as a spreadsheet, with what each district was allowed and has left. An engineer's copy gives those two figures only for their own district. NOTES.md has the rules.
 
+Disabling a manager, or making them an engineer, withdraws the invitations that they sent and that haven't been accepted. Invitations from before that feature stay as they are, since their senders weren't saved. To end one, withdraw it under People, or send it again to make it yours.
+
+A district can't be given a name that differs from another's only in case or spacing. Letters that only look alike, such as a Latin and a Cyrillic "o", aren't caught.
+
 ## Starting it
 This needs Node 22.15 or later.
 
@@ -11,7 +15,7 @@ This needs Node 22.15 or later.
 
 Open http://127.0.0.1:8081 and sign in as that first manager. Add districts, set their allowances, invite their engineers and post an outing. With no mail settings, invitations are printed in the terminal. The server also starts with no settings at all, but then nobody can sign in.
 
-To check a change, run `stet prove --thorough` and `stet test --thorough --scripts`.
+To check a change, run `stet prove --thorough` and `stet test --thorough --scripts`. If you change how the booking form looks, also run `stet test --browser src/booking_form.tests`, which needs Chromium.
 
 ## What's proved and what's tested
 A proof covers the calls that finish without a panic, and takes Stet's store and sign-in on trust. Two things that many rules lean on are only tested: working out today's date in the region, and all that the screens show and send.
@@ -33,6 +37,7 @@ A proof covers the calls that finish without a panic, and takes Stet's store and
 - No day is marked lost before it has come.
 - An outing is never canceled while it has a reserved day that's earlier than today, or if it's closed and the day of leaving has passed.
 - An outing's total of travel days doesn't change while anyone has days in it.
+- No district is given a name that compares as equal to another's. Which names do is only tested.
 - The districts in an outing keep their order of joining, and a newcomer goes last.
 - Only a manager changes districts, allowances, an engineer's district, or an outing's plan or status, or renames anyone.
 - An engineer changes only their own district's days. In an open outing that's only before the day that the truck leaves, and in a closed one it's only to make up a day, today or later.
@@ -55,19 +60,26 @@ A proof covers the calls that finish without a panic, and takes Stet's store and
   - Whether it's too late to cancel, and whether an engineer has reached 100 changes.
 - An allowance is only looked up for a manager or for the district's own engineers. Changing it makes no difference to the balances, booking form or spreadsheet that anyone else is sent, or to how those are refused. That no other reply, and no mail, gives one away is only tested.
 
+**Proved, of what the booking form works out from the outing that it last heard of.** That it's drawn, kept between changes and sent that way is only tested.
+- A day is marked as held just when the district holds it, and any held day that a save would leave out is marked and listed as being given up.
+- Ticks that match the held days follow a change to them, and any others stay as they are.
+- A day that the district has just been given is either ticked, or the user is asked to choose. Until they do, the question stays unless the ticks come to match.
+
+**Checked at every change, and tested:** no invitation is left waiting once the sender that's saved for it is disabled or demoted. That the right sender is saved, and that a withdrawn link fails, are only tested.
+
 **Checked whenever an outing is made or read, and tested:** no day is held twice, nobody holds a lost day, and no travel day is reserved. It's proved that an outing which passes that check keeps all three rules.
 
-**Only tested:** that an outing doesn't leave in the past, that no two districts share a name, that only managers see email addresses or make someone a manager, the limits on a lost day's reason, the list of overruns, the spreadsheet's other columns, the mail about a lowered allowance, which saves count toward an engineer's limit, and invitations and signing in. The tests include people acting at once, screens that are out of date, lost replies, mail that's held up for weeks, restarts, and data that the release before lost days saved. They also play random steps against a plain model of the rules, the spreadsheet and the mail, over two years, past the day that the truck leaves, and after closing.
+**Only tested:** that an outing doesn't leave in the past, that only managers see email addresses or make someone a manager, the limits on a lost day's reason, the list of overruns, the spreadsheet's other columns, the mail about a lowered allowance, which saves count toward an engineer's limit, and invitations and signing in. The tests include people acting at once, screens that are out of date, lost replies, mail that's held up for weeks, restarts, and data that two earlier releases saved. They also play random steps against a plain model of the rules, the spreadsheet and the mail, over two years, past the day that the truck leaves, and after closing. Other random steps try the booking form, invitations and districts' names.
 
 ## The code
 - share/ has the sums that the server and the page both use. Start with sharing.stet and outing.stet. amendment.stet has what can be done to a closed outing's days.
 - src/ is the server. state.stet has the saved data and its rules, and access.stet says who may do what. exact.stet and privacy.stet are only for the proofs.
-- site/ is the page, which starts in site/src/app.stet. Its tables, dialogs, menus, toasts, tooltips and icons are Stet's own. The calendar and the year's chart are drawn by hand, since their cells are days and not records for extra/data_table to sort or filter.
+- site/ is the page, which starts in site/src/app.stet. ticks.stet has the booking form's rules, which take the place of a form's own `edits` for the days. The page's tables, dialogs, menus, toasts, tooltips and icons are Stet's own. The calendar and the year's chart are drawn by hand, since their cells are days and not records for extra/data_table to sort or filter.
 
 ## Putting it online
 Stet's pages are experimental, and `stet doc KNOWN.pages` lists their known bugs.
 
-For a hosting service, run `stet release --verify --target x86_64-linux-gnu` and then `stet deploy docker`, which adds a Dockerfile and out/backup. Ship everything in out/, and give it these settings. `stet doc DEPLOY BACKUPS` has the rest. Take a backup before upgrading to lost days, since an earlier release won't start once a closed outing has been changed.
+For a hosting service, run `stet release --verify --target x86_64-linux-gnu` and then `stet deploy docker`, which adds a Dockerfile and out/backup. Ship everything in out/, and give it these settings. `stet doc DEPLOY BACKUPS` has the rest. Take a backup before upgrading, since an earlier release won't start on data that it can't hold, such as a lost day or an invitation's sender.
 - HOST=0.0.0.0 serves other machines, and PORT is 8080 by default. HOSTS lists the names that people call it by, separated by commas, such as notes.example.com or a router's nas.lan or nas.fritz.box. The server refuses any other, apart from an address or a local name such as localhost.
 - STET_BEHIND_PROXY=https says that a proxy in front of it handles TLS. With no proxy, as on a local network, set it to `none`. Passwords and cookies then travel unencrypted.
 - DATA is the folder that it saves in, which has to be on a disk that lasts. After the first start, set DATA_THERE=1, so that it won't start empty if that disk is missing. Back it up with `out/backup --from FOLDER --to NEW_FOLDER`, and never with cp.
