@@ -78,7 +78,7 @@ Mail:
 - Ticks that match the held days follow any change to them, and what's typed under bridges stays. A tick on a day that's no longer free doesn't count against a match.
 - If the held days change while the ticks differ from them, the card names the days now held, and nothing can be saved until the user keeps their ticks or takes those days, or the two come to match. Keeping the ticks doesn't save them.
 - Withdrawing empties the form that it was done from, including the bridges. To any other open form it's a change of the held days.
-- After a reload or Back, the ticks start from the days then held. An unsaved tick or untick may be put back on top, marked as unsaved.
+- After a reload or Back, the ticks start from the days then held. An unsaved tick or untick may be put back, marked as unsaved, but only while the district holds the same days as when it was made.
 - An offer on the calendar says when it costs more than the district has left in the outing's own year.
 - Reserving, changing days or bridges, withdrawing and making up a day each count as one of an engineer's 100 changes. A refused attempt doesn't, and nor does a save that changes nothing. Signing in again or a restart doesn't reset the count. It's taken from the history, so a manager who becomes an engineer keeps what they've already done that day.
 - An outing's history is shown 50 entries at a time, newest first.

@@ -120,6 +120,21 @@ test "ticks that match the held days follow them, and the bridges stay as typed"
   })
 }
 
+test "a tick that has come to match the held days doesn't come back after a reload or Back"
+    with scenarios, test_tabs {
+  play(() => {
+    region = set_up_shared_outing()
+    tab = open_canyon(region, region.nina)
+    for day in ["Apr 9", "Apr 10"] { tab.click(day) }
+    is_away = each(false, true)
+    if is_away { tab.click("Calendar") }
+    give_north(region, region.manager, [7, 8, 10])
+    if is_away { tab.back() } else { tab.reload() }
+    give_north(region, region.manager, [9, 14])
+    expect ticked_days(tab) == [9, 14] and unsaved(tab) == []
+  })
+}
+
 test "a save that's on its way doesn't give up a day that the form hadn't shown"
     with scenarios, test_tabs {
   play(() => {

@@ -55,7 +55,15 @@ pub view BookingForm(
   <OutingWeeks plan={outing.plan} today={today}>
     view content(day) {
       if outing.is_free_for(@district.id, day) {
-        <DayBox day={day} mark={@ticks.mark(day)} district={@district} ticked={edit @ticked}/>
+        // With this key, a reload or Back never puts a tick back onto other days than it was made
+        // for.
+        <DayBox
+          key={@ticks.held}
+          day={day}
+          mark={@ticks.mark(day)}
+          district={@district}
+          ticked={edit @ticked}
+        />
       } else {
         <DayChip use={use_of(outing, day, all_districts, today)}/>
       }
