@@ -139,7 +139,7 @@ view UninvitedDialog(people: List<Uninvited>, on.close) {
     <p>
       "These people hadn't accepted, and their links no longer work. You can invite them again."
     </p>
-    <ul class="uninvited">
+    <ul class="uninvited" tabindex="0" autofocus>
       for person in people { <li>"{person.name} ({person.email})"</li> }
     </ul>
     <footer><button class="primary" on.click={on.close()}>"OK"</button></footer>
