@@ -38,6 +38,7 @@ pub fn Ticks.next(self, outing: Outing, district_id: Str, ticked: [Date]) -> Tic
 
   // Only the user, or a match, ends the question.
   claim if @must_choose { result.must_choose or result.chosen == result.held }
+  claim if result.chosen == result.held { not result.must_choose }
 
   held = outing.days_of(district_id)
   has_changed = held != @held
