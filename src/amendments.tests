@@ -308,6 +308,41 @@ test "a day that's put back is charged again, and the history keeps both entries
   })
 }
 
+test "a move, a day put back and a day made up are each told as what they are" with scenarios {
+  play(() => {
+    region = set_up_lost_day()
+    region.amend(region.manager, region.north, lost(7))
+    wait(10s)
+    since = checkpoint()
+    for amendment in [moved(9, 14), put_back(7), made_up(15)] {
+      region.amend(region.manager, region.north, amendment)
+      wait(10s)
+    }
+
+    expect since.outgoing_calls("MAIL").size == 3
+    expect whole_mail_to("nina", since) == [
+      [
+        "The outing to Salt Canyon on April 5 has other days for you",
+        "The fleet manager has changed your district's days.",
+        "Salt Canyon, April 5 to 18, 2027",
+        "North has April 14, for a charge of 4 days with travel.",
+      ],
+      [
+        "The outing to Salt Canyon on April 5 has another day for you",
+        "The fleet manager has put back April 7, which had been marked lost.",
+        "Salt Canyon, April 5 to 18, 2027",
+        "North has April 7 and 14, for a charge of 5 days with travel.",
+      ],
+      [
+        "The outing to Salt Canyon on April 5 has another day for you",
+        "The fleet manager has given your district April 15, to make up a lost day.",
+        "Salt Canyon, April 5 to 18, 2027",
+        "North has April 7, 14 and 15, for a charge of 6 days with travel.",
+      ],
+    ]
+  })
+}
+
 test "a day only comes back if it fits the allowance, counting open outings" with scenarios {
   play(() => {
     region = set_up_lost_day()

@@ -2,7 +2,8 @@
 // Canyon, and Coast has April 13.
 import test_tabs { BrowserTab, browser_only, css }
 import server/scenarios { TestClient, wait }
-import ../share/outing { Booking, booking }
+import ../share/outing { Booking, april, booking, canyon_plan }
+import ../share/plan { Plan }
 import ./main { play }
 import ./people { invited }
 import ./region { Region, rows_of, set_up_shared_outing }
@@ -232,6 +233,44 @@ test "a save or a withdrawal whose reply is lost leaves nothing unsaved, and ask
     tab.click("Withdraw it")
     wait(20s)
     expect ticked_days(tab) == [] and unsaved(tab) == [] and tab.is_enabled("Reserve")
+  })
+}
+
+test "a tick on a day that has become a travel day has to be dropped" with scenarios, test_tabs {
+  play(() => {
+    region = set_up_shared_outing()
+    tab = open_canyon(region, region.hana)
+    for day in ["Apr 15", "Apr 16"] { tab.click(day) }
+    region.revise(Plan { ..canyon_plan(), returns: april(17) })
+    wait(5s)
+    expect tab.is_visible("No longer free: Apr 16")
+    expect unsaved(tab) == ["Your ticks aren't saved.", "They would reserve Apr 15."]
+    expect charge(tab) == "Would be charged 2 days"
+    tab.click("Reserve")
+    expect tab.is_visible("April 16 isn't one of this outing's working days.")
+
+    tab.click("Drop")
+    tab.click("Reserve")
+    expect region.outing().bookings[2] == booking(region.hills, [15])
+    expect [region.north, region.coast, region.hills].map(id => "{region.outing().cost_to(id)}")
+      == ["5½", "1½", "2"]
+  })
+}
+
+test "the form comes back if the manager puts off leaving after that day has come"
+    with scenarios, test_tabs {
+  play(() => {
+    region = set_up_shared_outing().on(april(5))
+    tab = open_canyon(region, region.nina)
+    expect tab.is_visible("The truck has left, so only the fleet manager can change these days.")
+    expect tab.texts(css(".desk dt"))
+      == ["Work", "Share of travel, for now", "Charged", "Going alone"]
+    region.revise(Plan { ..canyon_plan(), leaves: april(6), days_out: 1, days_back: 3 })
+    wait(5s)
+    tab.click("Apr 9")
+    tab.click("Save changes")
+    expect region.outing().bookings[0] == booking(region.north, [7, 8])
+    expect region.days_left() == ["15½", "7½", "5"]
   })
 }
 

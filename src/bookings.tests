@@ -307,6 +307,7 @@ test "closing takes the form from an engineer's screen" with scenarios, test_tab
     tab = region.carl.open_tab("/outings/{region.canyon}")
     region.close(region.manager)
     expect becomes_true(5s, () => not tab.is_visible("Withdraw"))
+    expect tab.texts(css(".desk dt")) == ["Work", "Share of travel", "Charged", "Going alone"]
     expect tab.texts(css(".desk dd")) == ["1 day", "1 day", "2 days", "5 days"]
     expect tab.is_visible(
       "This outing has been closed, so its plan and shares are fixed, and nobody can join or withdraw."

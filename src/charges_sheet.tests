@@ -140,6 +140,25 @@ test "no name runs as a formula or splits its row, and Left is still a plain num
   })
 }
 
+test "odd names are marked and quoted, and what's left never is" with scenarios {
+  play(() => {
+    region = set_up_region()
+    for i, name in ["007", "=1+1", "A, \"B\""] {
+      (district_id, day) = (add_district(region.manager, name, 1), april(20 + i))
+      region.enter(region.post(name, day, day), district_id, [day])
+      region.allow(district_id, 0)
+    }
+
+    expect download(region.manager)[..3] == [
+      `"'007","2027-04-20","2027-04-20","Reserved","'007","1.0","0.0","1.0","0.0","0.0","0.0",-1.0`,
+      `"'=1+1","2027-04-21","2027-04-21","Reserved","'=1+1","1.0","0.0","1.0","0.0","0.0","0.0",-1.0`,
+      `"A, ""B""",2027-04-22,2027-04-22,Reserved,"A, ""B""",1.0,0.0,1.0,0.0,0.0,0.0,-1.0`,
+    ]
+    expect download(region.carl)[0]
+      == `"'007","2027-04-20","2027-04-20","Reserved","'007","1.0","0.0","1.0","0.0","0.0","",`
+  })
+}
+
 test "the download is a private file that Excel reads as UTF-8" with scenarios {
   play(() => {
     reply = set_up_region().manager.get("/charges/2027")

@@ -100,6 +100,27 @@ test "a manager has no limit" with scenarios {
   })
 }
 
+test "a manager who is made an engineer keeps the day's count" with scenarios {
+  play(() => {
+    region = set_up_shared_outing()
+    (ann, ann_id) = invited("ann", :manager)
+    for turn in 0..99 { region.book(ann, region.north, [10 + turn % 2]) }
+    _ = region.manager.send(Server.people.set_job(ann_id, :engineer(region.north)))
+    region.book(ann, region.north, [7])
+    expect region.book(ann, region.north, [8]) fails e and e.message == at_the_limit
+    region.book(region.nina, region.north, [8])
+  })
+}
+
+test "a 101st change that's also over the allowance is refused for the limit" with scenarios {
+  play(() => {
+    region = set_up_region()
+    make_changes(region, 100)
+    region.allow(region.north, 5)
+    expect region.book(region.nina, region.north, [7, 8]) fails e and e.message == at_the_limit
+  })
+}
+
 test "the count runs from midnight to midnight in the region, even when its clocks change"
     with scenarios {
   play(() => {

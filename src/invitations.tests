@@ -6,6 +6,7 @@ import server/scenarios { TestClient, anonymous, checkpoint, kill, start, wait }
 import ./account { mailed_code, signed_in }
 import ./main { play }
 import ./people { Job, in_new_district, invited }
+import ./region { march, rows_of, set_up_shared_outing, skip_to }
 import ./reset
 
 // Returns the code in their link.
@@ -110,6 +111,43 @@ test "an invitation that's accepted just as its sender is disabled is kept or wi
         tasks.all(() => accepts(code), () => first.send(Server.people.set_disabled(ann_id, true)))
       expect withdrawn.is_empty() == is_in and names_listed(first).has("bo") == is_in
     })
+  })
+}
+
+// ## Invitations that aren't accepted
+
+test "someone who hasn't accepted gets no news, and their invitation can be withdrawn and sent afresh"
+    with scenarios, test_tabs {
+  play(() => {
+    region = set_up_shared_outing()
+    code = send_invitation(region.manager, "ned", :engineer(region.north))
+    since = checkpoint()
+    region.book(region.manager, region.north, [14, 15, 16])
+    wait(10s)
+    expect since.outgoing_calls("MAIL nina@example.com").size == 1
+    expect since.outgoing_calls("MAIL").size == 1
+
+    office = region.manager.open_tab("/people")
+    office.click("Change ned@example.com")
+    office.click("Withdraw invitation")
+    expect not office.is_visible("ned@example.com") and office.count(css("dialog")) == 0
+    expect not accepts(code)
+    expect accepts(send_invitation(region.manager, "ned", :engineer(region.north)))
+  })
+}
+
+test "an invitation that has expired is still listed, and can be sent again"
+    with scenarios, test_tabs {
+  play(() => {
+    north = in_new_district("North")
+    code = send_invitation(signed_in("manager"), "ned", north)
+    skip_to(march(9))
+    expect anonymous().send(Server.reset.set_password(code, "a-password")) fails e
+      and e.message == "This link has been used or has expired."
+    manager = signed_in("manager")
+    expect rows_of(manager.open_tab("/people"))[1]
+      == "ned | ned@example.com | Engineer, North | Invited"
+    expect accepts(send_invitation(manager, "ned", north))
   })
 }
 

@@ -1,5 +1,5 @@
 import test_tabs { css, open_tab }
-import server/scenarios { TestClient, anonymous, checkpoint }
+import server/scenarios { TestClient, anonymous, checkpoint, start }
 import ./account { mailed_code, signed_in }
 import ./main { play }
 import ./people
@@ -95,5 +95,17 @@ test "the first manager puts in their own name, but can't change their own job"
     expect manager.send(Server.account.me()).name == "Marta Ruiz"
     expect manager.send(Server.people.set_job(id_of(manager, "manager"), job)) fails e
       and e.kind is :forbidden
+  })
+}
+
+test "a new ADMIN_EMAIL adds one more manager, even while the first can sign in" with scenarios {
+  play(() => {
+    for _ in 0..2 { start(["ADMIN_EMAIL=second@example.com"]) }
+    for name in ["manager", "second"] {
+      manager = signed_in(name)
+      expect manager.send(Server.people.list()).map(it => (Text(it.name), it.role))
+        == [("Fleet manager", :manager), ("Fleet manager", :manager)]
+      _ = manager.send(Server.districts.add(name))
+    }
   })
 }

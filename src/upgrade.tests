@@ -20,6 +20,10 @@ const before_lost_days: [u8] = embed "../test/before_lost_days.journal"
 const before_inviters: [u8] = embed "../test/before_inviters.journal"
 const bos_code = "db6e1ccd68608367530eaa20840db92n"
 
+// It ran `set_up_shared_outing`. With mail down, the manager moved North to April 14 to 16 and
+// lowered its allowance to 5, and the server was stopped.
+const with_waiting_mail: [u8] = embed "../test/with_waiting_mail.journal"
+
 fn saved_region() -> Region {
   manager = signed_in("manager")
   ids = manager.send(Server.districts.list()).map(it => copy it.id)
@@ -59,6 +63,23 @@ test "an outing that the last release closed is the same, and can lose and make 
     expect sheet_of(region)
       == ["North,2.0,3.0,5.0,1.0,1.0,20.0,15.0", "Coast,1.0,1.0,2.0,3.0,0.0,10.0,8.0"]
     make_up_and_lose_again(region)
+  })
+}
+
+test "both kinds of mail that an earlier release left waiting are sent once, with their links"
+    with scenarios {
+  play_from([("data/state.1", with_waiting_mail)], () => {
+    (since, region) = (checkpoint(), saved_region())
+    wait(1h)
+    expect since.outgoing_calls("MAIL").size == 2
+    mails = since.outgoing_calls("MAIL nina@example.com").sorted_by(it => it.header("subject"))
+    expect mails.map(it => it.header("subject")) == [
+      "North is over its allowance for 2027",
+      "The outing to Salt Canyon on April 5 has other days for you",
+    ]
+    expect mails[0].contains("so it's 1 day over.")
+    expect mails[0].contains("https://app.example/districts/{region.north}?year=2027")
+    expect mails[1].contains("https://app.example/outings/{region.canyon}")
   })
 }
 
