@@ -1,4 +1,4 @@
-import ./outing { booking, canyon_plan }
+import ./samples { booking, canyon_plan }
 
 test "a balance keeps closed and open outings apart, and leaves out canceled ones" {
   shared = Outing {

@@ -1,17 +1,4 @@
-// These helpers are for the server's tests too.
-pub fn date(text: Str) -> Date { Date.parse(text) else panic("that isn't a date") }
-
-// The tests' outings are in April 2027. Scenes start a month before.
-pub fn april(day: Int) -> Date { Date.of(2027, 4, day) else panic("that isn't in April") }
-
-// It has 2 days out, 10 working days from the 7th to the 16th, and 2 days back.
-pub fn canyon_plan() -> Plan {
-  Plan { area: "Salt Canyon", leaves: april(5), returns: april(18), days_out: 2, days_back: 2 }
-}
-
-pub fn booking(district_id: Str, days: [Int]) -> Booking {
-  Booking { district_id, days: days.map(day => april(day)) }
-}
+import ./samples { april, booking, canyon_plan }
 
 fn shared_by_two() -> Outing {
   Outing {

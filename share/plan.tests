@@ -1,5 +1,6 @@
 import json
-import ./outing { Outing, date }
+import ./outing { Outing }
+import ./samples { date }
 
 fn plan_for(leaves: Str, returns: Str, days_out: TravelDays, days_back: TravelDays) -> Plan {
   Plan { area: "Pine Gap", leaves: date(leaves), returns: date(returns), days_out, days_back }

@@ -3,18 +3,19 @@ import time
 import server/access_test { Customer }
 import server/scenarios { TestClient, anonymous, move_clock }
 import server/two_worlds
-import ../share/outing { Booking, Loss, april, canyon_plan }
+import ../share/outing { Booking, Loss }
 import ../share/plan { Plan }
-import ./account { joined, signed_in }
+import ../share/samples { april, canyon_plan }
 import ./allowances
 import ./amendments
-import ./bookings { Request, canyon_travel }
+import ./bookings { Request }
 import ./districts
+import ./helpers/accounts { invited, lone_engineer, signed_in }
+import ./helpers/region { Region, add_district, canyon_travel, seen_by, set_up_region }
 import ./main { play }
 import ./outings
-import ./people { Job, invited }
-import ./planning { seen_by }
-import ./region { Region, add_district, set_up_region }
+import ./people { Job }
+import ./planning
 
 // This fails if a user can see or change what's another's, or use what's only for managers. It
 // finds each export by itself. Whatever the app means to share is listed here.
@@ -122,7 +123,7 @@ fn try_to_decide(region: Region, outsider: TestClient) {
 fn set_up_users(name: Str) -> Customer {
   manager = signed_in("manager")
   district_id = add_district(manager, name, 50)
-  (user, signed_out) = (invited(name, :engineer(district_id)).0, joined("old-{name}"))
+  (user, signed_out) = (invited(name, :engineer(district_id)).0, lone_engineer("old-{name}"))
   expect signed_out.post("/_calls/sign_out", "").status() == 204
   (leaver, leaver_id) = invited("left-{name}", :engineer(district_id))
   reserve_and_withdraw(

@@ -1,7 +1,8 @@
 import test_tabs { css }
 import server/scenarios { TestClient, becomes_true }
+import ./helpers/region { set_up_region, set_up_season }
+import ./helpers/screens { rows_of }
 import ./main { play }
-import ./region { rows_of, set_up_region, set_up_season }
 
 fn allowances_shown_to(client: TestClient, year: Year) -> List<Text> {
   standings = client.send(Server.allowances.standings(year))

@@ -2,37 +2,13 @@
 import json
 import test_tabs { BrowserTab, css }
 import server/scenarios { becomes_true, checkpoint, kill, move_clock, start, wait }
-import ../share/outing { Loss, Reason, april, date }
-import ./main { play }
-import ./notices { whole_mail_to }
-import ./outings { Event }
-import ./region { Region, rows_of, set_up_closed_outing, set_up_shared_outing }
+import ../share/samples { april, date, lost, made_up, moved, put_back }
 import ./allowances
-
-pub fn moved(from: Int, to: Int) -> Amendment { :moved(april(from), april(to)) }
-
-pub fn lost(day: Int, reason: Reason = "High wind") -> Amendment {
-  :lost(Loss { day: april(day), reason })
-}
-
-pub fn made_up(day: Int) -> Amendment { :made_up(april(day)) }
-
-pub fn put_back(day: Int) -> Amendment { :put_back(april(day)) }
-
-// It's April 8, and the manager has marked that day lost.
-pub fn set_up_lost_day() -> Region {
-  region = set_up_closed_outing().on(april(8))
-  region.amend(region.manager, region.north, lost(8))
-  wait(10s)
-  region
-}
-
-// Gives the outing's rows of the spreadsheet: the district, Work, Travel share, Charged, Saved,
-// Lost, Allowance and Left.
-pub fn sheet_of(region: Region) -> List<Text> {
-  rows = region.manager.get("/charges/2027").body.lines()
-  rows.filter_map(row => Text(try row.strip_prefix("Salt Canyon,2027-04-05,2027-04-18,Fixed,")))
-}
+import ./helpers/mailboxes { whole_mail_to }
+import ./helpers/region { Region, set_up_closed_outing, set_up_lost_day, set_up_shared_outing }
+import ./helpers/screens { rows_of, sheet_of }
+import ./main { play }
+import ./outings { Event }
 
 // Gives the days of April that a district holds.
 fn held_by(region: Region, district_id: Str) -> List<Int> {
@@ -212,7 +188,7 @@ test "a district that loses all its days is told what it still pays" with scenar
 
 const north_is_whole = "North has as many days as it had at closing, so it can't have another."
 
-// This goes on from April 8 being marked lost.
+// This goes on from April 8 being marked lost. upgrade.tests plays it on saved data too.
 pub fn make_up_and_lose_again(earlier: Region) {
   var region = earlier.on(april(11))
   (north, since) = (copy region.north, checkpoint())

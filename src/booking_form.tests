@@ -1,31 +1,15 @@
 // What the booking form says is held, and what is only ticked. North has April 7 to 9 at Salt
 // Canyon, and Coast has April 13.
-import test_tabs { BrowserTab, browser_only, css }
+import test_tabs { browser_only, css }
 import server/scenarios { TestClient, wait }
-import ../share/outing { Booking, april, booking, canyon_plan }
+import ../share/outing { Booking }
 import ../share/plan { Plan }
+import ../share/samples { april, booking, canyon_plan }
+import ./helpers/accounts { invited }
+import ./helpers/region { Region, open_canyon, set_up_shared_outing }
+import ./helpers/screens { charge, rows_of, squares, ticked_days, unsaved }
 import ./main { play }
-import ./people { invited }
-import ./region { Region, rows_of, set_up_shared_outing }
-
-pub fn open_canyon(region: Region, client: TestClient) -> BrowserTab {
-  client.open_tab("/outings/{region.canyon}")
-}
-
-// Gives what these days of April read.
-pub fn squares(tab: BrowserTab, days: [Int]) -> List<Text> {
-  all = tab.texts(css(".day-chip"))
-  days.map(day => copy all[day - 5])
-}
-
-pub fn ticked_days(tab: BrowserTab) -> List<Int> {
-  tab.texts(css(".day:has(:checked) .day-number")).filter_map(it => it[4..].to_int())
-}
-
-// Gives what the card says of ticks that aren't saved.
-pub fn unsaved(tab: BrowserTab) -> List<Text> { tab.texts(css(".desk .unsaved p")) }
-
-pub fn charge(tab: BrowserTab) -> Text { tab.texts(css(".desk .total > *")).join(" ") }
+import ./people
 
 test "a ticked day isn't shown as held until it's reserved, even after a reload"
     with scenarios, test_tabs {
@@ -62,7 +46,7 @@ test "an unticked day is shown as held until it's given up" with scenarios, test
 }
 
 // Changes North's days, and waits for every screen to hear of it.
-pub fn give_north(region: Region, client: TestClient, days: [Int]) {
+fn give_north(region: Region, client: TestClient, days: [Int]) {
   region.book(client, region.north, days)
   wait(5s)
 }

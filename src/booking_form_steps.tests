@@ -3,10 +3,11 @@
 import random
 import test_tabs { BrowserTab }
 import server/scenarios { wait }
-import ../share/outing { Outing, booking }
-import ./booking_form { charge, open_canyon, squares, ticked_days, unsaved }
+import ../share/outing { Outing }
+import ../share/samples { booking }
+import ./helpers/region { Region, open_canyon, set_up_shared_outing }
+import ./helpers/screens { charge, squares, ticked_days, unsaved }
 import ./main { play }
-import ./region { Region, set_up_shared_outing }
 
 const working_days: List<Int> = [7, 8, 9, 10, 11, 12, 13, 14, 15, 16]
 

@@ -2,19 +2,14 @@
 import tasks
 import test_tabs { css }
 import server/scenarios { anonymous, becomes_true, kill, move_clock, start, wait }
-import ../share/outing { april, canyon_plan }
 import ../share/plan { Plan }
-import ./account { signed_in }
+import ../share/samples { april, canyon_plan }
+import ./helpers/accounts { signed_in }
+import ./helpers/region { canyon_travel, first_request, set_up_region, skip_to }
+import ./helpers/screens { rows_of }
 import ./main { play }
 import ./outings
 import ./planning
-import ./region { rows_of, set_up_region, skip_to }
-
-pub fn first_request(days: [Int]) -> Edit<Request> {
-  Edit.of(Request { days: [], work: "" }, Request { days: days.map(day => april(day)), work: "" })
-}
-
-pub fn canyon_travel() -> Seen<HalfDays> { Seen.of(canyon_plan().travel()) }
 
 test "travel is shared again as districts join and withdraw" with scenarios {
   play(() => {

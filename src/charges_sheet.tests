@@ -1,18 +1,10 @@
 import csv
 import server/scenarios { TestClient, anonymous, checkpoint, wait }
-import ../share/outing { april, date }
-import ./amendments { lost }
+import ../share/samples { april, date, lost }
+import ./helpers/mailboxes { whole_mail_to }
+import ./helpers/region { add_district, set_up_region, set_up_season, set_up_shared_outing }
+import ./helpers/screens { download }
 import ./main { play }
-import ./notices { whole_mail_to }
-import ./region { add_district, set_up_region, set_up_season, set_up_shared_outing }
-
-// Gives the rows under the headings.
-pub fn download(client: TestClient, year: Int = 2027) -> List<Text> {
-  lines = client.get("/charges/{year}").body.lines()
-  expect lines[0]
-    == "Area,Leaves,Returns,Status,District,Work,Travel share,Charged,Saved,Lost,Allowance,Left"
-  lines[1..].map(line => Text(line))
-}
 
 fn cells_of(client: TestClient) -> List<List<Text>> {
   csv.rows(client.get("/charges/2027").body, ',')

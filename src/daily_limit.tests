@@ -2,17 +2,19 @@
 import calls { Edit, Seen }
 import tasks
 import test_tabs { css }
-import server/scenarios { kill, move_clock, start, wait, checkpoint }
-import ../share/outing { april, canyon_plan }
+import server/scenarios { checkpoint, kill, move_clock, start, wait }
 import ../share/plan { Plan }
-import ./account { signed_in }
-import ./amendments { lost, made_up, set_up_lost_day }
-import ./bookings { Request, canyon_travel, first_request }
+import ../share/samples { april, canyon_plan, lost, made_up, march }
+import ./bookings { Request }
+import ./helpers/accounts { invited, signed_in }
+import ./helpers/region {
+  Region, canyon_travel, first_request, set_up_lost_day, set_up_region, set_up_shared_outing,
+  skip_to,
+}
 import ./main { play }
 import ./outings
-import ./people { invited }
+import ./people
 import ./planning
-import ./region { Region, march, set_up_region, set_up_shared_outing, skip_to }
 
 const at_the_limit =
   "You've made 100 changes today, which is the limit. Try again tomorrow, or ask the fleet manager."

@@ -2,7 +2,7 @@ import random
 import test_tabs { css }
 import unicode
 import server/scenarios
-import ./account { joined, signed_in }
+import ./helpers/accounts { lone_engineer, signed_in }
 import ./main { play }
 
 test "a manager adds districts, but not two with the same name" with scenarios, test_tabs {
@@ -21,7 +21,7 @@ test "a manager adds districts, but not two with the same name" with scenarios, 
 
 test "a district can be renamed, but not to another's name or by an engineer" with scenarios {
   play(() => {
-    (manager, ann) = (signed_in("manager"), joined("north"))
+    (manager, ann) = (signed_in("manager"), lone_engineer("north"))
     north = copy manager.send(Server.districts.list())[0].id
     _ = manager.send(Server.districts.add("Coast"))
     _ = manager.send(Server.districts.rename(north, Edit.of("north", "North")))

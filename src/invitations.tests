@@ -3,24 +3,16 @@ import random
 import tasks
 import test_tabs { css }
 import server/scenarios { TestClient, anonymous, checkpoint, kill, start, wait }
-import ./account { mailed_code, signed_in }
+import ../share/samples { march }
+import ./account
+import ./helpers/accounts { accepts, in_new_district, invited, send_invitation, signed_in }
+import ./helpers/region { set_up_shared_outing, skip_to }
+import ./helpers/screens { rows_of }
 import ./main { play }
-import ./people { Job, in_new_district, invited }
-import ./region { march, rows_of, set_up_shared_outing, skip_to }
+import ./people
 import ./reset
 
-// Returns the code in their link.
-pub fn send_invitation(sender: TestClient, name: Str, job: Job) -> Text {
-  since = checkpoint()
-  sender.send(Server.people.invite(name, "{name}@example.com", job))
-  mailed_code(name, since)
-}
-
-pub fn accepts(code: Str) -> Bool {
-  anonymous().post_call(Server.reset.set_password(code, "a-password")).status() < 300
-}
-
-pub fn names_listed(manager: TestClient) -> List<Text> {
+fn names_listed(manager: TestClient) -> List<Text> {
   manager.send(Server.people.list()).map(it => Text(it.name))
 }
 

@@ -7,17 +7,18 @@ import server/scenarios { Checkpoint, TestClient, checkpoint, kill, move_clock, 
 import ../share/amendment { Amendment }
 import ../share/half_days { HalfDays }
 import ../share/ledger { Allowance }
-import ../share/outing { Booking, Loss, Outing, date }
+import ../share/outing { Booking, Loss, Outing }
 import ../share/plan { Plan, TravelDays }
+import ../share/samples { date }
 import ./allowances
 import ./amendments
 import ./bookings { Request }
-import ./charges_sheet { download }
+import ./helpers/region { Region, set_up_region, skip_to }
+import ./helpers/screens { download }
 import ./main { play }
 import ./model { Fix, Mail, Model, Person, Route, Step, Trip }
 import ./outings { Event, HistoryEntry }
 import ./planning
-import ./region { Region, set_up_region, skip_to }
 import ./wording
 
 // The server's names for the model's people, districts and outings.

@@ -1,25 +1,16 @@
 import calls { Edit }
-import server/scenarios { Checkpoint, checkpoint, kill, last_as_reply, set_peer, start, wait }
+import server/scenarios { checkpoint, kill, last_as_reply, set_peer, start, wait }
 import ../share/ledger { Allowance }
-import ../share/outing { april, canyon_plan, date }
-import ./bookings { Request, canyon_travel }
+import ../share/samples { april, canyon_plan, date }
+import ./bookings { Request }
+import ./helpers/accounts { invited }
+import ./helpers/mailboxes { inbox_of, mail_to, whole_mail_to }
+import ./helpers/region {
+  Region, canyon_travel, seen_by, set_up_region, set_up_season, set_up_shared_outing,
+}
 import ./main { play }
-import ./people { invited }
-import ./planning { seen_by }
-import ./region { Region, set_up_region, set_up_season, set_up_shared_outing }
-
-// Gives the first line of each mail to them.
-fn mail_to(name: Str, since: Checkpoint) -> List<Text> {
-  since.outgoing_calls("MAIL {name}@example.com").map(call => Text(call.body.lines()[0]))
-}
-
-// Gives each mail's subject and lines, apart from blank ones and the link.
-pub fn whole_mail_to(name: Str, since: Checkpoint) -> List<List<Text>> {
-  since.outgoing_calls("MAIL {name}@example.com").map(call => {
-    lines = call.body.lines().filter(it => not it.is_blank() and not it.starts_with("https://"))
-    [call.header("subject")] + lines.map(line => Text(line))
-  })
-}
+import ./people
+import ./planning
 
 test "the mail on a rise, a closing or a canceling says how the district stands" with scenarios {
   play(() => {
@@ -443,13 +434,6 @@ fn play_turns(region: Region, turns: [Turn], ending: Ending) -> List<Text> {
   }
 
   news
-}
-
-// If the relay goes down before it confirms a mail, that's sent again. A mailbox shows it once.
-fn inbox_of(name: Str, since: Checkpoint) -> List<Text> {
-  calls = since.outgoing_calls("MAIL {name}@example.com")
-  expect calls.all(call => not call.header("Message-ID").is_empty())
-  Map.of(calls, call => (call.header("Message-ID"), Text(call.body.lines()[0]))).values()
 }
 
 fn is_in_order(heard: [Text], news: [Text]) -> Bool {

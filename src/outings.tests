@@ -1,13 +1,14 @@
-// What the screens show of the outings. region.tests describes the season that these start from.
-import test_tabs { BrowserTab, css }
+// What the screens show of the outings. Most of these start from `set_up_season`.
+import test_tabs { css }
 import server/scenarios { becomes_true }
-import ../share/outing { april, date }
-import ./account { joined, signed_in }
-import ./amendments { lost, made_up, moved, put_back, set_up_lost_day }
-import ./main { play }
-import ./region {
-  rows_of, set_up_closed_outing, set_up_region, set_up_season, set_up_shared_outing, skip_to,
+import ../share/samples { april, date, lost, made_up, moved, put_back }
+import ./helpers/accounts { lone_engineer, signed_in }
+import ./helpers/region {
+  set_up_closed_outing, set_up_lost_day, set_up_region, set_up_season, set_up_shared_outing,
+  skip_to,
 }
+import ./helpers/screens { rows_of }
+import ./main { play }
 
 // ## The calendar
 
@@ -46,7 +47,7 @@ test "an outing that runs into the next month shows in both" with scenarios, tes
 
 test "the calendar works with no outings, and at the ends of time" with scenarios, test_tabs {
   play(() => {
-    tab = joined("ann").open_tab("/")
+    tab = lone_engineer("ann").open_tab("/")
     for address in ["/", "/?month=0000-01", "/?month=9999-12"] {
       tab.visit(address)
       expect tab.count(css(".day-number")) == 31 and tab.count(css(".band")) == 0
@@ -284,6 +285,6 @@ test "a long history is shown a page at a time" with scenarios, test_tabs {
 
 test "an address with no outing says so" with scenarios, test_tabs {
   play(() => {
-    expect joined("ann").open_tab("/outings/nothing").is_visible("There's no such outing.")
+    expect lone_engineer("ann").open_tab("/outings/nothing").is_visible("There's no such outing.")
   })
 }

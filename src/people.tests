@@ -1,28 +1,12 @@
 import test_tabs { css, open_tab }
-import server/scenarios { TestClient, anonymous, checkpoint, start }
-import ./account { mailed_code, signed_in }
+import server/scenarios { anonymous, checkpoint, start }
+import ./account
+import ./districts
+import ./helpers/accounts { id_of, in_new_district, invited, signed_in }
+import ./helpers/mailboxes { mailed_code }
 import ./main { play }
 import ./people
 import ./reset
-import ./districts
-
-// Returns someone whom the manager has invited, and their account's id.
-pub fn invited(name: Str, job: Job) -> (TestClient, Text) {
-  (manager, since) = (signed_in("manager"), checkpoint())
-  manager.send(Server.people.invite(name, "{name}@example.com", job))
-  anonymous().send(Server.reset.set_password(mailed_code(name, since), "a-password"))
-  (signed_in(name), id_of(manager, name))
-}
-
-// Returns the job of an engineer in a district that this adds.
-pub fn in_new_district(name: Str) -> Job {
-  :engineer(signed_in("manager").send(Server.districts.add(name)))
-}
-
-pub fn id_of(manager: TestClient, name: Str) -> Text {
-  everyone = manager.send(Server.people.list())
-  copy (everyone.first_where(it => it.email == "{name}@example.com") else panic("not listed")).id
-}
 
 test "a manager invites another, demotes them, and disables them" with scenarios, test_tabs {
   play(() => {

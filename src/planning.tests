@@ -2,20 +2,17 @@ import tasks
 import test_tabs { BrowserTab, css }
 import time
 import server/scenarios { TestClient, checkpoint, kill, move_clock, start, wait }
-import ../share/outing { april, canyon_plan, date }
-import ./account { joined, signed_in }
+import ../share/samples { april, canyon_plan, date, lost, moved }
 import ./allowances
-import ./amendments { lost, moved }
 import ./bookings
-import ./main { play }
-import ./notices { whole_mail_to }
-import ./outings
-import ./people
-import ./region { Region, set_up_closed_outing, set_up_region, set_up_shared_outing, skip_to }
-
-pub fn seen_by(client: TestClient, id: Str) -> Seen<Terms> {
-  Seen.of(client.send(Server.outings.get(id)).terms())
+import ./helpers/accounts { invited, lone_engineer, signed_in }
+import ./helpers/mailboxes { whole_mail_to }
+import ./helpers/region {
+  Region, canyon_travel, first_request, seen_by, set_up_closed_outing, set_up_region,
+  set_up_shared_outing, skip_to,
 }
+import ./main { play }
+import ./outings
 
 fn plan_for(leaves: Str, returns: Str) -> Plan {
   Plan { area: "Pine Gap", leaves: date(leaves), returns: date(returns), days_out: 1, days_back: 1 }
@@ -27,7 +24,7 @@ fn areas_in(client: TestClient, year: time.Year) -> List<Text> {
 
 test "a year's outings are listed in the order that they leave" with scenarios {
   play(() => {
-    (manager, ann) = (signed_in("manager"), joined("ann"))
+    (manager, ann) = (signed_in("manager"), lone_engineer("ann"))
     _ = manager.send(Server.planning.post(canyon_plan()))
     _ = manager.send(Server.planning.post(plan_for("2027-03-10", "2027-03-14")))
     expect areas_in(ann, 2027) == ["Pine Gap", "Salt Canyon"] and areas_in(ann, 2028).is_empty()
@@ -53,7 +50,7 @@ test "the truck can't be in two places, until one outing is canceled" with scena
 
 test "of two managers who post the same dates at once, one is refused" with scenarios {
   play(() => {
-    managers = [signed_in("manager"), people.invited("max", :manager).0]
+    managers = [signed_in("manager"), invited("max", :manager).0]
     simulate(only: [], () => {
       replies = tasks.map(managers, it => it.post_call(Server.planning.post(canyon_plan())))
       expect replies.count(reply => reply.contains("The truck is away")) == 1
@@ -90,7 +87,7 @@ test "a canceled outing can't be edited, and its history says who did what" with
     expect manager.send(Server.planning.revise(id, Edit.of(now, was))) fails e
       and e.message == "This outing has been canceled."
 
-    history = joined("ann").send(Server.outings.history(id))
+    history = lone_engineer("ann").send(Server.outings.history(id))
     expect history.map(it => copy it.event) == [:canceled, :edited(was, now), :posted]
     expect history.all(it => it.by == "Fleet manager")
   })
@@ -250,8 +247,7 @@ test "a day that has passed can't be entered just as the outing is canceled" wit
     skip_to(april(8))
     manager = signed_in("manager")
     canceling = Server.planning.cancel(canyon, seen_by(manager, canyon))
-    entering =
-      Server.bookings.reserve(canyon, north, bookings.canyon_travel(), bookings.first_request([7]))
+    entering = Server.bookings.reserve(canyon, north, canyon_travel(), first_request([7]))
     simulate(only: [], () => {
       _ = tasks.all(() => manager.post_call(canceling), () => manager.post_call(entering))
     })

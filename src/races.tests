@@ -1,18 +1,20 @@
 // Pairs of changes that are each fine alone, but would break a rule together.
-import calls { Edit, Seen }
+import calls { Edit }
 import tasks
 import server/scenarios { Reply, TestClient }
-import ../share/outing { april, canyon_plan }
 import ../share/plan { Plan }
-import ./account { signed_in }
+import ../share/samples { april, canyon_plan, lost, made_up }
 import ./allowances
-import ./amendments { lost, made_up, set_up_lost_day }
-import ./bookings { canyon_travel, first_request }
+import ./amendments
+import ./bookings
+import ./helpers/accounts { invited, signed_in }
+import ./helpers/region {
+  add_district, canyon_travel, first_request, seen_by, set_up_closed_outing, set_up_lost_day,
+}
 import ./main { play }
 import ./outings
-import ./people { invited }
-import ./planning { seen_by }
-import ./region { add_district, set_up_closed_outing }
+import ./people
+import ./planning
 
 // North is allowed 6 days, and a day at Salt Canyon costs 5 with its travel.
 fn set_up() -> (TestClient, Text, Text) {

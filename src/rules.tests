@@ -4,8 +4,9 @@ import server/private_rows { Private }
 import server/saved_state
 import ../share/amendment { Amendment }
 import ../share/ledger { Allowance }
-import ../share/outing { Booking, Loss, april, booking, canyon_plan }
+import ../share/outing { Booking, Loss }
 import ../share/plan { Plan }
+import ../share/samples { april, booking, canyon_plan }
 import ./state { District, HistoryEntry }
 
 fn starting_state() -> State {

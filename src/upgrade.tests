@@ -1,16 +1,17 @@
 // Earlier releases wrote these journals in scenes.
 import calls { Edit }
 import server/scenarios { checkpoint, kill, move_clock, start, wait }
-import ../share/outing { Outing, april, booking, canyon_plan }
-import ./account { signed_in }
-import ./amendments { lost, make_up_and_lose_again, sheet_of }
+import ../share/outing { Outing }
+import ../share/samples { april, booking, canyon_plan, lost }
+import ./amendments { make_up_and_lose_again }
 import ./districts
-import ./invitations { accepts, send_invitation }
+import ./helpers/accounts { accepts, id_of, send_invitation, signed_in }
+import ./helpers/mailboxes { whole_mail_to }
+import ./helpers/region { Region }
+import ./helpers/screens { sheet_of }
 import ./main { play_from }
-import ./notices { whole_mail_to }
 import ./outings
-import ./people { id_of }
-import ./region { Region }
+import ./people
 
 // It ran `set_up_shared_outing`, closed the outing while mail was down, and was killed.
 const before_lost_days: [u8] = embed "../test/before_lost_days.journal"

@@ -1,4 +1,4 @@
-import ../share/outing { april, date }
+import ../share/samples { april, date }
 
 test "a span names each month once, and a single day once" {
   expect span(april(5), april(18)) == "April 5 to 18, 2027"

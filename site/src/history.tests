@@ -1,5 +1,5 @@
 import messages
-import ../../share/outing { april, canyon_plan, date }
+import ../../share/samples { april, canyon_plan, date }
 
 with Intl = messages.English {}
 

@@ -1,20 +1,21 @@
 // The region that most scenes start from.
 import calls { Edit, Seen }
-import test_tabs { BrowserTab, css }
+import test_tabs { BrowserTab }
 import time { Date }
 import server/scenarios { TestClient, move_clock, wait }
-import ../share/amendment { Amendment }
-import ../share/ledger { Allowance }
-import ../share/outing { Outing, april, canyon_plan, date }
-import ../share/plan { Area, Plan, TravelDays }
-import ./account { signed_in }
-import ./allowances
-import ./amendments
-import ./bookings { Request }
-import ./districts
-import ./outings
-import ./people { invited }
-import ./planning { seen_by }
+import ../../share/amendment { Amendment }
+import ../../share/half_days { HalfDays }
+import ../../share/ledger { Allowance }
+import ../../share/outing { Outing, Terms }
+import ../../share/plan { Area, Plan, TravelDays }
+import ../../share/samples { april, canyon_plan, date, lost, march }
+import ../allowances
+import ../amendments
+import ../bookings { Request }
+import ../districts
+import ../outings
+import ../planning
+import ./accounts { invited, signed_in }
 
 // Each engineer's name begins as their district's does. `canyon` is an outing that nobody has
 // joined.
@@ -68,6 +69,14 @@ pub fn set_up_closed_outing() -> Region {
   region
 }
 
+// It's April 8, and the manager has marked that day lost.
+pub fn set_up_lost_day() -> Region {
+  region = set_up_closed_outing().on(april(8))
+  region.amend(region.manager, region.north, lost(8))
+  wait(10s)
+  region
+}
+
 // Adds a spring's worth of outings. With the days in brackets for travel, they are:
 // - Eel River, March 1 to 7 (2), closed. North has 3 days and Coast 1.
 // - Fort Ross, March 9 to 12 (2), canceled. Coast had 1.
@@ -95,8 +104,6 @@ pub fn set_up_season() -> Region {
   region
 }
 
-pub fn march(day: Int) -> Date { date("2027-03-{day.zero_pad(2)}") }
-
 pub fn Region.post(
   self,
   area: Area,
@@ -118,6 +125,10 @@ pub fn Region.enter(self, id: Str, district_id: Str, days: List<Date>) {
 // ## Steps in the outing to Salt Canyon, each as from a fresh screen
 
 pub fn Region.outing(self) -> Outing { @manager.send(Server.outings.get(@canyon)) }
+
+pub fn open_canyon(region: Region, client: TestClient) -> BrowserTab {
+  client.open_tab("/outings/{region.canyon}")
+}
 
 // Replaces a district's days with these days of April.
 pub fn Region.book(self, client: TestClient, district_id: Str, days: [Int]) {
@@ -159,6 +170,20 @@ pub fn Region.days_left(self) -> List<Text> {
   @manager.send(Server.allowances.standings(2027)).map(it => "{it.balance.left()}")
 }
 
+// ## Arguments for calls that a test makes itself
+
+pub fn seen_by(client: TestClient, id: Str) -> Seen<Terms> {
+  Seen.of(client.send(Server.outings.get(id)).terms())
+}
+
+pub fn first_request(days: [Int]) -> Edit<Request> {
+  Edit.of(Request { days: [], work: "" }, Request { days: days.map(day => april(day)), work: "" })
+}
+
+pub fn canyon_travel() -> Seen<HalfDays> { Seen.of(canyon_plan().travel()) }
+
+// ## The clock
+
 // Moves the clock on to this day. Sessions may end meanwhile.
 pub fn skip_to(day: Date) {
   move_clock(24h * time.days_between(time.date(Clock.now()), day))
@@ -178,13 +203,4 @@ pub fn Region.signed_in_again(self) -> Region {
 pub fn Region.on(self, day: Date) -> Region {
   skip_to(day)
   @signed_in_again()
-}
-
-// Gives each row of the screen's table, leaving out its cells that have buttons or no text.
-pub fn rows_of(tab: BrowserTab) -> List<Text> {
-  List.filled_by(tab.count(css("tbody tr")), i => {
-    tab.texts(css("tbody tr:nth-of-type({i + 1}) td:not(:has(button))"))
-      .filter(cell => not cell.is_empty())
-      .join(" | ")
-  })
 }
