@@ -1,10 +1,6 @@
 import json
 import ./outing { Outing }
-import ./samples { date }
-
-fn plan_for(leaves: Str, returns: Str, days_out: TravelDays, days_back: TravelDays) -> Plan {
-  Plan { area: "Pine Gap", leaves: date(leaves), returns: date(returns), days_out, days_back }
-}
+import ./samples { date, plan_for }
 
 // Whether the server would accept it from a page, or read it back from the disk.
 fn is_accepted(leaves: Str, returns: Str, days_out: Int, days_back: Int) -> Bool {
@@ -14,14 +10,15 @@ fn is_accepted(leaves: Str, returns: Str, days_out: Int, days_back: Int) -> Bool
 }
 
 test "travel out and back can differ, and a leap day counts as any other" {
-  plan = plan_for("2028-02-27", "2028-03-03", 1, 3)
+  plan = plan_for("2028-02-27", "2028-03-03", days_out: 1, days_back: 3)
   expect plan.working_days() == [date("2028-02-28"), date("2028-02-29")]
   expect Plan { ..plan, days_out: 3, days_back: 1 }.working_days()
     == [date("2028-03-01"), date("2028-03-02")]
 }
 
 test "an outing with no travel can be a single day" {
-  expect plan_for("2027-12-31", "2027-12-31", 0, 0).working_days() == [date("2027-12-31")]
+  expect plan_for("2027-12-31", "2027-12-31", days_out: 0, days_back: 0).working_days()
+    == [date("2027-12-31")]
 }
 
 test is_accepted {

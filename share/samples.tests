@@ -2,7 +2,7 @@
 import time { Date }
 import ./amendment { Amendment }
 import ./outing { Booking, Loss, Reason }
-import ./plan { Plan }
+import ./plan { Plan, TravelDays }
 
 pub fn date(text: Str) -> Date { Date.parse(text) else panic("that isn't a date") }
 
@@ -14,6 +14,15 @@ pub fn april(day: Int) -> Date { Date.of(2027, 4, day) else panic("that isn't in
 // It has 2 days out, 10 working days from the 7th to the 16th, and 2 days back.
 pub fn canyon_plan() -> Plan {
   Plan { area: "Salt Canyon", leaves: april(5), returns: april(18), days_out: 2, days_back: 2 }
+}
+
+pub fn plan_for(
+  leaves: Str,
+  returns: Str,
+  days_out: TravelDays = 1,
+  days_back: TravelDays = 1,
+) -> Plan {
+  Plan { area: "Pine Gap", leaves: date(leaves), returns: date(returns), days_out, days_back }
 }
 
 pub fn booking(district_id: Str, days: [Int]) -> Booking {

@@ -6,14 +6,9 @@ import ../share/samples { april, date, lost, made_up, moved, put_back }
 import ./allowances
 import ./helpers/mailboxes { whole_mail_to }
 import ./helpers/region { Region, set_up_closed_outing, set_up_lost_day, set_up_shared_outing }
-import ./helpers/screens { rows_of, sheet_of }
+import ./helpers/screens { download, idle_hills, rows_of, salt_canyon }
 import ./main { play }
 import ./outings { Event }
-
-// Gives the days of April that a district holds.
-fn held_by(region: Region, district_id: Str) -> List<Int> {
-  region.outing().days_of(district_id).map(day => Int(day.day))
-}
 
 // Gives what has happened since the closing, oldest first.
 fn events_since_closing(region: Region) -> List<Event> {
@@ -31,7 +26,7 @@ test "a manager moves a day for no charge, and only its district is told" with s
     since = checkpoint()
     region.amend(region.manager, region.north, moved(9, 14))
     wait(10s)
-    expect held_by(region, region.north) == [7, 8, 14] and region.days_left() == ["14", "8", "5"]
+    expect region.held_by(region.north) == [7, 8, 14] and region.days_left() == ["14", "8", "5"]
     expect region.outing().free_days().has(april(9))
     expect events_since_closing(region) == [:amended(region.north, moved(9, 14))]
     expect since.outgoing_calls("MAIL").size == 1
@@ -75,7 +70,7 @@ test "a day that has passed can be moved, and a day can be moved into the past" 
     region = set_up_closed_outing().on(april(12))
     region.amend(region.manager, region.north, moved(7, 16))
     region.amend(region.manager, region.coast, moved(13, 7))
-    expect held_by(region, region.north) == [8, 9, 16] and held_by(region, region.coast) == [7]
+    expect region.held_by(region.north) == [8, 9, 16] and region.held_by(region.coast) == [7]
   })
 }
 
@@ -98,10 +93,13 @@ test "a lost day comes off its district's charge, and no share or saving changes
     since = checkpoint()
     region.amend(region.manager, region.north, lost(8))
     wait(10s)
-    expect held_by(region, region.north) == [7, 9] and region.days_left() == ["15", "8", "5"]
+    expect region.held_by(region.north) == [7, 9] and region.days_left() == ["15", "8", "5"]
     expect region.nina.send(Server.allowances.standing(region.north, 2027)).balance.saved == 2
-    expect sheet_of(region)
-      == ["North,2.0,3.0,5.0,1.0,1.0,20.0,15.0", "Coast,1.0,1.0,2.0,3.0,0.0,10.0,8.0"]
+    expect download(region.manager) == [
+      "{salt_canyon},Fixed,North,2.0,3.0,5.0,1.0,1.0,20.0,15.0",
+      "{salt_canyon},Fixed,Coast,1.0,1.0,2.0,3.0,0.0,10.0,8.0",
+      idle_hills,
+    ]
     expect events_since_closing(region) == [:amended(region.north, lost(8))]
     expect since.outgoing_calls("MAIL").size == 1
     expect whole_mail_to("nina", since) == [
@@ -150,7 +148,7 @@ test "a reason isn't blank, and has up to 200 characters" with scenarios {
       expect call.send().status() == status
     }
 
-    expect held_by(region, region.north) == [9]
+    expect region.held_by(region.north) == [9]
   })
 }
 
@@ -175,8 +173,11 @@ test "a district that loses all its days is told what it still pays" with scenar
     since = checkpoint()
     region.amend(region.manager, region.coast, lost(13, each("High wind", "Wind\r\n.\r\n\u{0}")))
     wait(10s)
-    expect sheet_of(region)
-      == ["North,3.0,3.0,6.0,1.0,0.0,20.0,14.0", "Coast,0.0,1.0,1.0,3.0,1.0,10.0,9.0"]
+    expect download(region.manager) == [
+      "{salt_canyon},Fixed,North,3.0,3.0,6.0,1.0,0.0,20.0,14.0",
+      "{salt_canyon},Fixed,Coast,0.0,1.0,1.0,3.0,1.0,10.0,9.0",
+      idle_hills,
+    ]
     expect whole_mail_to("carl", since).map(mail => copy mail[mail.size - 1])
       == ["Coast has no days there, and pays 1 day of travel."]
     expect rows_of(region.carl.open_tab("/districts/{region.coast}"))
@@ -196,8 +197,11 @@ pub fn make_up_and_lose_again(earlier: Region) {
     and e.message == "That day has passed, so only the fleet manager can give it."
   region.amend(region.nina, north, made_up(12))
   wait(10s)
-  expect sheet_of(region)
-    == ["North,3.0,3.0,6.0,1.0,1.0,20.0,14.0", "Coast,1.0,1.0,2.0,3.0,0.0,10.0,8.0"]
+  expect download(region.manager) == [
+    "{salt_canyon},Fixed,North,3.0,3.0,6.0,1.0,1.0,20.0,14.0",
+    "{salt_canyon},Fixed,Coast,1.0,1.0,2.0,3.0,0.0,10.0,8.0",
+    idle_hills,
+  ]
   expect since.outgoing_calls("MAIL").is_empty()
 
   for (engineer, district_id, reason) in [
@@ -214,8 +218,11 @@ pub fn make_up_and_lose_again(earlier: Region) {
 
   region = region.on(april(12))
   region.amend(region.manager, north, lost(12))
-  expect sheet_of(region)
-    == ["North,2.0,3.0,5.0,1.0,2.0,20.0,15.0", "Coast,1.0,1.0,2.0,3.0,0.0,10.0,8.0"]
+  expect download(region.manager) == [
+    "{salt_canyon},Fixed,North,2.0,3.0,5.0,1.0,2.0,20.0,15.0",
+    "{salt_canyon},Fixed,Coast,1.0,1.0,2.0,3.0,0.0,10.0,8.0",
+    idle_hills,
+  ]
   expect region.outing().booking_of(north)?.shortfall == 1
   expect events_since_closing(region)
     == [lost(8), made_up(12), lost(12)].map(it => Event.amended(north, it))
@@ -274,8 +281,11 @@ test "a day that's put back is charged again, and the history keeps both entries
       and e.message == "North hasn't lost April 13."
     region.amend(region.manager, region.coast, put_back(13))
     wait(10s)
-    expect sheet_of(region)
-      == ["North,3.0,3.0,6.0,1.0,0.0,20.0,14.0", "Coast,1.0,1.0,2.0,3.0,0.0,10.0,8.0"]
+    expect download(region.manager) == [
+      "{salt_canyon},Fixed,North,3.0,3.0,6.0,1.0,0.0,20.0,14.0",
+      "{salt_canyon},Fixed,Coast,1.0,1.0,2.0,3.0,0.0,10.0,8.0",
+      idle_hills,
+    ]
     expect events_since_closing(region)
       == [:amended(region.coast, lost(13)), :amended(region.coast, put_back(13))]
     expect since.outgoing_calls("MAIL").size == 1
@@ -347,7 +357,7 @@ test "a day only comes back if it fits the allowance, counting open outings" wit
     region.amend(region.manager, region.north, moved(9, 15))
     in_may.give_up(region.nina, region.north)
     region.amend(region.nina, region.north, made_up(14))
-    expect held_by(region, region.north) == [7, 14, 15] and region.days_left()[0] == "2"
+    expect region.held_by(region.north) == [7, 14, 15] and region.days_left()[0] == "2"
   })
 }
 
@@ -431,7 +441,7 @@ test "an engineer sees how many days they can make up, and takes them" with scen
     tab.click("Take it")
     wait(20s)
     expect tab.texts(css(".make-up p")) == ["It can still make up 1 day."]
-    expect held_by(region, region.north) == [7, 12] and tab.count(css("dialog")) == 0
+    expect region.held_by(region.north) == [7, 12] and tab.count(css("dialog")) == 0
   })
 }
 
@@ -463,6 +473,6 @@ test "if the chosen day is taken meanwhile, no other is taken in its place"
     region.amend(region.manager, region.coast, moved(13, 14))
     expect becomes_true(5s, () => not days_offered(tab, "day").contains("Apr 14"))
     tab.click("Take it")
-    expect held_by(region, region.north) == [7, 9] and tab.count(css("dialog")) == 1
+    expect region.held_by(region.north) == [7, 9] and tab.count(css("dialog")) == 1
   })
 }

@@ -3,8 +3,7 @@
 import random
 import test_tabs { BrowserTab }
 import server/scenarios { wait }
-import ../share/outing { Outing }
-import ../share/samples { booking }
+import ../share/samples { booking, lost }
 import ./helpers/region { Region, open_canyon, set_up_shared_outing }
 import ./helpers/screens { charge, squares, ticked_days, unsaved }
 import ./main { play }
@@ -89,23 +88,19 @@ table square(is_held: Bool, is_ticked: Bool) -> Str {
 
 // ## The real form
 
-fn days_of(outing: Outing, district_id: Str) -> List<Int> {
-  outing.days_of(district_id).map(date => Int(date.day))
-}
-
 fn withdraw(tab: BrowserTab) {
   tab.click("Withdraw")
   tab.click("Withdraw it")
 }
 
 fn take_step(tab: BrowserTab, region: Region, step: Step) {
-  had = days_of(region.outing(), region.north)
+  had = region.held_by(region.north)
   match step {
     :tick(day) => tab.click("Apr {day}")
     :save => {
       marks = squares(tab, had)
       tab.click(if had.is_empty() { "Reserve" } else { "Save changes" })
-      has = days_of(region.outing(), region.north)
+      has = region.held_by(region.north)
       for i, day in had { expect has.has(day) or marks[i] == "North Giving up" }
     }
     :withdraw => {
@@ -127,8 +122,7 @@ fn take_step(tab: BrowserTab, region: Region, step: Step) {
 }
 
 fn expect_truth(tab: BrowserTab, region: Region, model: Model) {
-  outing = region.outing()
-  (held, ticked) = (days_of(outing, region.north), ticked_days(tab))
+  (held, ticked) = (region.held_by(region.north), ticked_days(tab))
   expect (held, ticked) == (model.north, model.shown())
   expect squares(tab, working_days) == working_days.map(day => {
     Text(if model.coast.has(day) { "Coast" } else { square(held.has(day), ticked.has(day)) })
@@ -140,7 +134,7 @@ fn expect_truth(tab: BrowserTab, region: Region, model: Model) {
   if ticked.is_empty() {
     expect charge(tab) == ""
   } else {
-    cost = outing.with_booking(booking(region.north, ticked)).cost_to(region.north)
+    cost = region.outing().with_booking(booking(region.north, ticked)).cost_to(region.north)
     words = if ticked == held { "Charged" } else { "Would be charged" }
     expect charge(tab) == "{words} {cost.with_unit()}"
   }

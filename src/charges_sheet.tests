@@ -3,19 +3,17 @@ import server/scenarios { TestClient, anonymous, checkpoint, wait }
 import ../share/samples { april, date, lost }
 import ./helpers/mailboxes { whole_mail_to }
 import ./helpers/region { add_district, set_up_region, set_up_season, set_up_shared_outing }
-import ./helpers/screens { download }
+import ./helpers/screens { download, idle_hills, salt_canyon }
 import ./main { play }
 
 fn cells_of(client: TestClient) -> List<List<Text>> {
   csv.rows(client.get("/charges/2027").body, ',')
 }
 
-const salt_canyon = "Salt Canyon,2027-04-05,2027-04-18"
-
 const shared_outing_rows: List<Text> = [
   "{salt_canyon},Reserved,North,3.0,3.0,6.0,1.0,0.0,20.0,14.0",
   "{salt_canyon},Reserved,Coast,1.0,1.0,2.0,3.0,0.0,10.0,8.0",
-  ",,,,Hills,0.0,0.0,0.0,0.0,0.0,5.0,5.0",
+  idle_hills,
 ]
 
 test "the sheet has a row for each district in each outing that wasn't canceled" with scenarios {
@@ -87,7 +85,7 @@ test "a lost day lowers the charge that the mail on closing gave, and adds to wh
     expect download(region.manager) == [
       "{salt_canyon},Fixed,North,2.0,3.0,5.0,1.0,1.0,20.0,15.0",
       "{salt_canyon},Fixed,Coast,1.0,1.0,2.0,3.0,0.0,10.0,8.0",
-      ",,,,Hills,0.0,0.0,0.0,0.0,0.0,5.0,5.0",
+      idle_hills,
     ]
   })
 }
@@ -99,7 +97,7 @@ test "rows with no outing are in the order that the districts were added" with s
     expect download(region.manager) == [
       ",,,,North,0.0,0.0,0.0,0.0,0.0,20.0,20.0",
       ",,,,Coast,0.0,0.0,0.0,0.0,0.0,10.0,10.0",
-      ",,,,Hills,0.0,0.0,0.0,0.0,0.0,5.0,5.0",
+      idle_hills,
     ]
   })
 }
@@ -179,7 +177,6 @@ test "an engineer's sheet has every charge, but no other district's allowance" w
     north: Text = "{salt_canyon},Reserved,North,3.0,3.0,6.0,1.0,0.0"
     coast: Text = "{salt_canyon},Reserved,Coast,1.0,1.0,2.0,3.0,0.0"
     expect download(region.carl) == ["{north},,", "{coast},10.0,8.0"]
-    expect download(region.hana)
-      == ["{north},,", "{coast},,", ",,,,Hills,0.0,0.0,0.0,0.0,0.0,5.0,5.0"]
+    expect download(region.hana) == ["{north},,", "{coast},,", idle_hills]
   })
 }

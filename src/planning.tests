@@ -2,7 +2,7 @@ import tasks
 import test_tabs { BrowserTab, css }
 import time
 import server/scenarios { TestClient, checkpoint, kill, move_clock, start, wait }
-import ../share/samples { april, canyon_plan, date, lost, moved }
+import ../share/samples { april, canyon_plan, lost, moved, plan_for }
 import ./allowances
 import ./bookings
 import ./helpers/accounts { invited, lone_engineer, signed_in }
@@ -13,10 +13,6 @@ import ./helpers/region {
 }
 import ./main { play }
 import ./outings
-
-fn plan_for(leaves: Str, returns: Str) -> Plan {
-  Plan { area: "Pine Gap", leaves: date(leaves), returns: date(returns), days_out: 1, days_back: 1 }
-}
 
 fn areas_in(client: TestClient, year: time.Year) -> List<Text> {
   client.send(Server.outings.in_year(year)).map(it => Text(it.outing.plan.area))

@@ -4,9 +4,9 @@ import server/private_rows { Private }
 import server/saved_state
 import ../share/amendment { Amendment }
 import ../share/ledger { Allowance }
-import ../share/outing { Booking, Loss }
+import ../share/outing { Booking }
 import ../share/plan { Plan }
-import ../share/samples { april, booking, canyon_plan }
+import ../share/samples { april, booking, canyon_plan, lost }
 import ./state { District, HistoryEntry }
 
 fn starting_state() -> State {
@@ -39,34 +39,45 @@ fn set_allowance(edit db: State, district_id: Str, days: Allowance) {
   db.allowances.put((district_id, 2027), Private(district_id, days))
 }
 
-fn entry_by(user_id: Str, event: Event) -> HistoryEntry {
-  HistoryEntry { at: Moment.epoch(), user_id, event }
+fn entry_by(user_id: Str, event: Event, at: Moment = Moment.epoch()) -> HistoryEntry {
+  HistoryEntry { at, user_id, event }
 }
 
 // Saves an outing with a record of the change. The rules about history come last, so a change that
 // breaks another rule needs no `event`.
-fn save(edit db: State, user_id: Str, id: Str, outing: Outing, event: Event = :posted) {
+fn save(
+  edit db: State,
+  user_id: Str,
+  id: Str,
+  outing: Outing,
+  event: Event = :posted,
+  at: Moment = Moment.epoch(),
+) {
   db.outings.put(id, outing)
-  db.history.insert((id, "1"), entry_by(user_id, event))
+  db.history.insert((id, "1"), entry_by(user_id, event, at))
 }
 
-// Says whether this edit breaks a rule with these words in its name. Everyone but "manager" is an
+// Gives the name of the rule that this edit breaks, or "nothing". Everyone but "manager" is an
 // engineer.
-fn breaks(words: Str, user_id: Str, make_edit: fn(edit State)) -> Bool {
-  broken_by(user_id, make_edit) is some(name) and name.contains(words)
-}
-
-fn is_allowed(user_id: Str, make_edit: fn(edit State)) -> Bool {
-  broken_by(user_id, make_edit) is none
-}
-
-fn broken_by(user_id: Str, now: Moment = Moment.epoch(), make_edit: fn(edit State)) -> Text? {
+fn broken_by(
+  user_id: Str,
+  now: Moment = Moment.epoch(),
+  before: State = starting_state(),
+  make_edit: fn(edit State),
+) -> Text {
   role = if user_id == "manager" { Role.manager } else { Role.engineer }
-  before = starting_state()
   var after = copy before, tx = saved_state.fake_tx(user_id, now, role.rank())
   make_edit(edit after)
   saved_state.run_rules(before, after, edit tx)
-  tx.broken_rule.map(error => Text(error.text()))
+  tx.broken_rule.map(error => Text(error.text())) else "nothing"
+}
+
+fn breaks(words: Str, user_id: Str, make_edit: fn(edit State)) -> Bool {
+  broken_by(user_id, make_edit).contains(words)
+}
+
+fn is_allowed(user_id: Str, make_edit: fn(edit State)) -> Bool {
+  broken_by(user_id, make_edit) == "nothing"
 }
 
 test "only a manager names someone else" {
@@ -189,30 +200,9 @@ test "only a manager moves a day of a closed outing, and the entry names the rig
   )
 }
 
-fn north_loses(day: Int) -> Amendment { :lost(Loss { day: april(day), reason: "High wind" }) }
+fn noon_on(day: Int) -> Moment { april(day).start_of_day() + 12h }
 
-// Gives the name of the rule that's broken if the closed outing goes from `was` to `now` at noon on
-// this day of April, or "none".
-fn broken_on(
-  day: Int,
-  user_id: Str,
-  was: Outing,
-  now: Outing,
-  event: Event,
-  allowance: Allowance = 8,
-) -> Text {
-  role = if user_id == "manager" { Role.manager } else { Role.engineer }
-  var before = starting_state()
-  before.outings.put("closed", was)
-  set_allowance(edit before, "north", allowance)
-  var after = copy before
-  var tx = saved_state.fake_tx(user_id, april(day).start_of_day() + 12h, role.rank())
-  after.outings.put("closed", now)
-  after.record(edit tx, "closed", event)
-  saved_state.run_rules(before, after, edit tx)
-  tx.broken_rule.map(error => Text(error.text())) else "none"
-}
-
+// Makes the amendment for North on this day of April, when the closed outing is as in `was`.
 fn broken_by_amending(
   day: Int,
   user_id: Str,
@@ -220,39 +210,48 @@ fn broken_by_amending(
   amendment: Amendment,
   allowance: Allowance = 8,
 ) -> Text {
-  now = amendment.applied_in(was, "north")
-  broken_on(day, user_id, was, now, :amended("north", amendment), allowance)
+  var before = starting_state()
+  before.outings.put("closed", was)
+  set_allowance(edit before, "north", allowance)
+  (changed, now) = (amendment.applied_in(was, "north"), noon_on(day))
+  broken_by(user_id, now, before, db => {
+    save(edit db, user_id, "closed", changed, :amended("north", amendment), now)
+  })
 }
 
 test "only a manager marks a day lost, and only once it has come" {
-  expect broken_by_amending(22, "manager", closed_outing(), north_loses(22)) == "none"
-  expect broken_by_amending(21, "manager", closed_outing(), north_loses(22)).contains("has come")
-  expect broken_by_amending(22, "ann", closed_outing(), north_loses(22)).contains("an engineer")
+  expect broken_by_amending(22, "manager", closed_outing(), lost(22)) == "nothing"
+  expect broken_by_amending(21, "manager", closed_outing(), lost(22)).contains("has come")
+  expect broken_by_amending(22, "ann", closed_outing(), lost(22)).contains("an engineer")
 }
 
 test "in a closed outing, an engineer only makes up a day of their own, from today on" {
-  short = north_loses(22).applied_in(closed_outing(), "north")
-  expect broken_by_amending(24, "ann", short, :made_up(april(24))) == "none"
-  expect broken_by_amending(25, "manager", short, :made_up(april(24))) == "none"
-  expect broken_by_amending(22, "manager", short, :put_back(april(22))) == "none"
+  short = lost(22).applied_in(closed_outing(), "north")
+  expect broken_by_amending(24, "ann", short, :made_up(april(24))) == "nothing"
+  expect broken_by_amending(25, "manager", short, :made_up(april(24))) == "nothing"
+  expect broken_by_amending(22, "manager", short, :put_back(april(22))) == "nothing"
   expect broken_by_amending(25, "ann", short, :made_up(april(24))).contains("an engineer")
   expect broken_by_amending(24, "bo", short, :made_up(april(24))).contains("an engineer")
   expect broken_by_amending(22, "ann", short, :put_back(april(22))).contains("an engineer")
 }
 
+fn broken_by_calling_off(day: Int, event: Event) -> Text {
+  (canceled, now) = (Outing { ..closed_outing(), status: :canceled }, noon_on(day))
+  broken_by("manager", now, db => save(edit db, "manager", "closed", canceled, event, now))
+}
+
 test "a closed outing is only canceled until the truck has left, and its entry has the days" {
-  (closed, canceled) = (closed_outing(), Outing { ..closed_outing(), status: :canceled })
   event = Event.called_off([april(22), april(23)])
-  expect broken_on(20, "manager", closed, canceled, event) == "none"
-  expect broken_on(21, "manager", closed, canceled, event).contains("after the day that the truck")
+  expect broken_by_calling_off(20, event) == "nothing"
+  expect broken_by_calling_off(21, event).contains("after the day that the truck")
   wrong = each(Event.canceled, :called_off([april(22)]))
-  expect broken_on(20, "manager", closed, canceled, wrong).contains("just what changed")
+  expect broken_by_calling_off(20, wrong).contains("just what changed")
 }
 
 test "no district gets a day back by going over its allowance" {
-  short = north_loses(22).applied_in(closed_outing(), "north")
+  short = lost(22).applied_in(closed_outing(), "north")
   amendment = each(Amendment.made_up(april(24)), :put_back(april(22)))
-  expect broken_by_amending(24, "manager", short, amendment, allowance: 7) == "none"
+  expect broken_by_amending(24, "manager", short, amendment, allowance: 7) == "nothing"
   expect broken_by_amending(24, "manager", short, amendment, allowance: 6)
     .contains("past its allowance")
 }
@@ -320,7 +319,7 @@ test "an entry can't be backdated, doubled, or made for an outing that doesn't e
     Moment.epoch() + 1s,
     db => save(edit db, "manager", "open", canceled, :canceled),
   )
-  expect backdated is some(name) and name.contains("and when")
+  expect backdated.contains("and when")
   expect breaks("just what changed", "manager", db => {
     save(edit db, "manager", "open", canceled, :canceled)
     db.history.insert(("open", "2"), entry)
@@ -330,21 +329,21 @@ test "an entry can't be backdated, doubled, or made for an outing that doesn't e
 }
 
 test "no engineer makes a 101st change in a day, though a manager may" {
-  (user_id, role) = each(("ann", Role.engineer), ("manager", Role.manager))
+  user_id = each("ann", "manager")
   (earlier_changes, now) = (each(99, 100), Moment.epoch() + each(23h, 24h))
   var before = starting_state()
   for i in 0..earlier_changes {
     before.history.insert(("closed", "{i}"), entry_by(user_id, :posted))
   }
 
-  var after = copy before, tx = saved_state.fake_tx(user_id, now, role.rank())
-  after.outings.put("open", open_outing().without("north"))
-  after.record(edit tx, "open", :withdrew("north"))
-  saved_state.run_rules(before, after, edit tx)
-  if role is :engineer and earlier_changes == 100 and now < Moment.epoch() + 24h {
-    expect tx.broken_rule is some(error) and error.text().contains("more than 100 changes")
+  broken = broken_by(user_id, now, before, db => {
+    save(edit db, user_id, "open", open_outing().without("north"), :withdrew("north"), now)
+  })
+
+  if user_id == "ann" and earlier_changes == 100 and now < Moment.epoch() + 24h {
+    expect broken.contains("more than 100 changes")
   } else {
-    expect tx.broken_rule is none
+    expect broken == "nothing"
   }
 }
 
@@ -374,7 +373,7 @@ test "an engineer changes only their own district's days, and only before the tr
   stranger = each("bo", "nobody")
   expect breaks("their own district's", stranger, db => save(edit db, stranger, "open", changed))
   too_late = broken_by("ann", april(5).start_of_day(), db => save(edit db, "ann", "open", changed))
-  expect too_late is some(name) and name.contains("before the truck leaves")
+  expect too_late.contains("before the truck leaves")
 }
 
 test "nobody moves a district's place in the order of joining" {
@@ -426,18 +425,13 @@ test "closing an outing fixes its days and shares just as they stood" {
 test "an outing is never canceled once a reserved day has passed" {
   (canceled, midnight) = (Outing { ..open_outing(), status: :canceled }, april(8).start_of_day())
   expect broken_by("manager", midnight - 1s, db => {
-    db.outings.put("open", canceled)
-    db.history.insert(("open", "1"), HistoryEntry {
-      at: midnight - 1s,
-      user_id: "manager",
-      event: :canceled,
-    })
-  }) is none
+    save(edit db, "manager", "open", canceled, :canceled, midnight - 1s)
+  }) == "nothing"
 
   // Taking off the days in the same change is no way round it.
   changed = each(canceled, Outing { ..canceled, bookings: [] })
   too_late = broken_by("manager", midnight, db => save(edit db, "manager", "open", changed))
-  expect too_late is some(name) and name.contains("a reserved day in the past")
+  expect too_late.contains("a reserved day in the past")
 }
 
 test "closed outings never charge a district more than its allowance" {
@@ -453,7 +447,7 @@ test "closed outings never charge a district more than its allowance" {
 }
 
 test "a day that's given back in a closed outing can't overdraw an allowance either" {
-  short = north_loses(22).applied_in(closed_outing(), "north")
+  short = lost(22).applied_in(closed_outing(), "north")
   allowance = each(Allowance(2), 3)
   var before = starting_state()
   before.outings.put("closed", short)

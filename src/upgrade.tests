@@ -8,7 +8,7 @@ import ./districts
 import ./helpers/accounts { accepts, id_of, send_invitation, signed_in }
 import ./helpers/mailboxes { whole_mail_to }
 import ./helpers/region { Region }
-import ./helpers/screens { sheet_of }
+import ./helpers/screens { download, idle_hills, salt_canyon }
 import ./main { play_from }
 import ./outings
 import ./people
@@ -61,8 +61,11 @@ test "an outing that the last release closed is the same, and can lose and make 
     wait(10s)
     kill()
     start([])
-    expect sheet_of(region)
-      == ["North,2.0,3.0,5.0,1.0,1.0,20.0,15.0", "Coast,1.0,1.0,2.0,3.0,0.0,10.0,8.0"]
+    expect download(region.manager) == [
+      "{salt_canyon},Fixed,North,2.0,3.0,5.0,1.0,1.0,20.0,15.0",
+      "{salt_canyon},Fixed,Coast,1.0,1.0,2.0,3.0,0.0,10.0,8.0",
+      idle_hills,
+    ]
     make_up_and_lose_again(region)
   })
 }

@@ -15,11 +15,10 @@ pub fn signed_in(name: Str) -> TestClient {
   as_user(name).with_login(anonymous().post_call(signing_in))
 }
 
-// Returns someone whom the manager has invited, and their account's id.
+// Returns someone who has accepted the manager's invitation, and their account's id.
 pub fn invited(name: Str, job: Job) -> (TestClient, Text) {
-  (manager, since) = (signed_in("manager"), checkpoint())
-  manager.send(Server.people.invite(name, "{name}@example.com", job))
-  anonymous().send(Server.reset.set_password(mailed_code(name, since), "a-password"))
+  manager = signed_in("manager")
+  expect accepts(send_invitation(manager, name, job))
   (signed_in(name), id_of(manager, name))
 }
 
@@ -30,6 +29,7 @@ pub fn send_invitation(sender: TestClient, name: Str, job: Job) -> Text {
   mailed_code(name, since)
 }
 
+// Chooses a password with that code, and says whether it worked.
 pub fn accepts(code: Str) -> Bool {
   anonymous().post_call(Server.reset.set_password(code, "a-password")).status() < 300
 }

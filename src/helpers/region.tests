@@ -126,6 +126,11 @@ pub fn Region.enter(self, id: Str, district_id: Str, days: List<Date>) {
 
 pub fn Region.outing(self) -> Outing { @manager.send(Server.outings.get(@canyon)) }
 
+// Gives the days of April that a district holds.
+pub fn Region.held_by(self, district_id: Str) -> List<Int> {
+  @outing().days_of(district_id).map(day => Int(day.day))
+}
+
 pub fn open_canyon(region: Region, client: TestClient) -> BrowserTab {
   client.open_tab("/outings/{region.canyon}")
 }

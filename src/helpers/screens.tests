@@ -1,7 +1,6 @@
 // Reading and filling in the screens, and downloading the spreadsheet.
 import test_tabs { BrowserTab, css }
 import server/scenarios { TestClient }
-import ./region { Region }
 
 pub fn sign_in_by_form(tab: BrowserTab, name: Str, password: Str) {
   tab.type("Email", "{name}@example.com")
@@ -18,19 +17,16 @@ pub fn rows_of(tab: BrowserTab) -> List<Text> {
   })
 }
 
-// Gives the rows under the headings.
+// The cells that begin a row for Salt Canyon, and the row that Hills has while it's in no outing.
+pub const salt_canyon = "Salt Canyon,2027-04-05,2027-04-18"
+pub const idle_hills = ",,,,Hills,0.0,0.0,0.0,0.0,0.0,5.0,5.0"
+
+// Gives the spreadsheet's rows under the headings.
 pub fn download(client: TestClient, year: Int = 2027) -> List<Text> {
   lines = client.get("/charges/{year}").body.lines()
   expect lines[0]
     == "Area,Leaves,Returns,Status,District,Work,Travel share,Charged,Saved,Lost,Allowance,Left"
   lines[1..].map(line => Text(line))
-}
-
-// Gives the outing's rows of the spreadsheet: the district, Work, Travel share, Charged, Saved,
-// Lost, Allowance and Left.
-pub fn sheet_of(region: Region) -> List<Text> {
-  rows = region.manager.get("/charges/2027").body.lines()
-  rows.filter_map(row => Text(try row.strip_prefix("Salt Canyon,2027-04-05,2027-04-18,Fixed,")))
 }
 
 // ## The booking form at Salt Canyon
