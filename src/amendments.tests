@@ -1,7 +1,7 @@
 // Salt Canyon is closed. North has April 7 to 9 for a charge of 6 days, and Coast April 13 for 2.
 import json
 import test_tabs { BrowserTab, css }
-import server/scenarios { becomes_true, checkpoint, kill, move_clock, start, wait }
+import server/scenarios { becomes_true, checkpoint, move_clock, wait }
 import ../share/samples { april, date, lost, made_up, moved, put_back }
 import ./allowances
 import ./helpers/mailboxes { whole_mail_to }
@@ -154,12 +154,7 @@ test "a reason isn't blank, and has up to 200 characters" with scenarios {
 
 test "a day can be marked lost from midnight in the region" with scenarios {
   play(() => {
-    var region = set_up_closed_outing()
-    kill()
-    start(["TIME_ZONE=America/Denver"])
-    midnight = april(8).start_of_day() + 6h  // Denver is on summer time by then.
-    move_clock(midnight - 1m - Clock.now())
-    region = region.signed_in_again()
+    region = set_up_closed_outing().in_denver_just_before(april(8))
     expect region.amend(region.manager, region.north, lost(8)) fails e
       and e.message.contains("hasn't come yet")
     move_clock(1m)
@@ -384,7 +379,7 @@ test "a manager moves a day, marks one lost, puts it back and makes one up"
     with scenarios, test_tabs {
   play(() => {
     region = set_up_closed_outing().on(april(8))
-    tab = region.manager.open_tab("/outings/{region.canyon}")
+    tab = region.open_canyon(region.manager)
     expect not tab.is_visible("Act for Hills")
     tab.click("Act for Coast")
     expect tab.is_disabled("Mark a day lost") and not tab.is_visible("Make up a day")
@@ -429,9 +424,9 @@ test "an engineer sees how many days they can make up, and takes them" with scen
   play(() => {
     region = set_up_lost_day().on(april(11))
     region.amend(region.manager, region.north, lost(9))
-    address = "/outings/{region.canyon}"
-    expect region.carl.open_tab(address).texts(css(".make-up p")) == ["It has no days to make up."]
-    tab = region.nina.open_tab(address)
+    expect region.open_canyon(region.carl).texts(css(".make-up p"))
+      == ["It has no days to make up."]
+    tab = region.open_canyon(region.nina)
     expect tab.texts(css(".desk button")) == ["Make up a day"]
     expect tab.texts(css(".make-up p")) == ["It can still make up 2 days."]
     tab.click("Make up a day")
@@ -449,7 +444,6 @@ test "an engineer is told if the allowance or the spare days have run out"
     with scenarios, test_tabs {
   play(() => {
     region = set_up_lost_day()
-    address = "/outings/{region.canyon}"
     (engineer, reason) = if each(true, false) {
       region.allow(region.north, 5)
       (copy region.nina, "One more would put it 1 day over its allowance for 2027.")
@@ -457,7 +451,7 @@ test "an engineer is told if the allowance or the spare days have run out"
       (region.on(april(17)).nina, "No spare day is left to take.")
     }
 
-    tab = engineer.open_tab(address)
+    tab = region.open_canyon(engineer)
     expect tab.texts(css(".make-up p")) == ["It can still make up 1 day.", Text(reason)]
     expect tab.is_disabled("Make up a day")
   })
@@ -467,7 +461,7 @@ test "if the chosen day is taken meanwhile, no other is taken in its place"
     with scenarios, test_tabs {
   play(() => {
     region = set_up_lost_day()
-    tab = region.nina.open_tab("/outings/{region.canyon}")
+    tab = region.open_canyon(region.nina)
     tab.click("Make up a day")
     tab.type("Spare day", "Apr 14")
     region.amend(region.manager, region.coast, moved(13, 14))

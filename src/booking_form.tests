@@ -6,7 +6,7 @@ import ../share/outing { Booking }
 import ../share/plan { Plan }
 import ../share/samples { april, booking, canyon_plan }
 import ./helpers/accounts { invited }
-import ./helpers/region { Region, open_canyon, set_up_shared_outing }
+import ./helpers/region { Region, set_up_shared_outing }
 import ./helpers/screens { charge, rows_of, squares, ticked_days, unsaved }
 import ./main { play }
 import ./people
@@ -15,7 +15,7 @@ test "a ticked day isn't shown as held until it's reserved, even after a reload"
     with scenarios, test_tabs {
   play(() => {
     region = set_up_shared_outing()
-    tab = open_canyon(region, region.hana)
+    tab = region.open_canyon(region.hana)
     tab.resize(each(1280, 390), 800)
     tab.click("Apr 11")
     if each(false, true) { tab.reload() }
@@ -32,7 +32,7 @@ test "a ticked day isn't shown as held until it's reserved, even after a reload"
 test "an unticked day is shown as held until it's given up" with scenarios, test_tabs {
   play(() => {
     region = set_up_shared_outing()
-    tab = open_canyon(region, region.nina)
+    tab = region.open_canyon(region.nina)
     tab.click("Apr 9")
     expect squares(tab, [8, 9, 10]) == ["North", "North Giving up", "Free"]
     expect unsaved(tab) == ["Your ticks aren't saved.", "They would give up Apr 9."]
@@ -61,7 +61,7 @@ test "if the held days change under unsaved ticks, nothing is saved until one or
       invited("ned", :engineer(region.north)).0
     }
 
-    tab = open_canyon(region, region.nina)
+    tab = region.open_canyon(region.nina)
     tab.click("Apr 10")
     give_north(region, other, [7, 8, 9, 11])
     expect unsaved(tab) == [
@@ -93,7 +93,7 @@ test "ticks that match the held days follow them, and the bridges stay as typed"
     with scenarios, test_tabs {
   play(() => {
     region = set_up_shared_outing()
-    tab = open_canyon(region, region.nina)
+    tab = region.open_canyon(region.nina)
     for _ in 0..2 { tab.click("Apr 7") }
     tab.type("Bridges to inspect", "Dry Fork")
     give_north(region, region.manager, [14, 15])
@@ -109,7 +109,7 @@ test "a tick that has come to match the held days doesn't come back after a relo
     with scenarios, test_tabs {
   play(() => {
     region = set_up_shared_outing()
-    tab = open_canyon(region, region.nina)
+    tab = region.open_canyon(region.nina)
     for day in ["Apr 9", "Apr 10"] { tab.click(day) }
     is_away = each(false, true)
     if is_away { tab.click("Calendar") }
@@ -124,7 +124,7 @@ test "a save that's on its way doesn't give up a day that the form hadn't shown"
     with scenarios, test_tabs {
   play(() => {
     region = set_up_shared_outing()
-    tab = open_canyon(region, region.nina)
+    tab = region.open_canyon(region.nina)
     tab.click("Apr 10")
     tab.set_network(:late_request(5s))
     tab.click("Save changes")
@@ -143,7 +143,7 @@ test "two people who change the bridges at once are still asked which to keep"
     with scenarios, test_tabs {
   play(() => {
     region = set_up_shared_outing()
-    (tab, office) = (open_canyon(region, region.nina), open_canyon(region, region.manager))
+    (tab, office) = (region.open_canyon(region.nina), region.open_canyon(region.manager))
     tab.click("Apr 10")
     tab.type("Bridges to inspect", "Dry Fork")
     office.click("Act for North")
@@ -164,7 +164,7 @@ test "an engineer who is moved to another district doesn't take their ticks alon
   play(() => {
     region = set_up_shared_outing()
     (ned, ned_id) = invited("ned", :engineer(region.north))
-    tab = open_canyon(region, ned)
+    tab = region.open_canyon(ned)
     tab.click("Apr 10")
     _ = region.manager.send(Server.people.set_job(ned_id, :engineer(region.coast)))
     wait(5s)
@@ -177,7 +177,7 @@ test "withdrawing leaves the form empty and ready to use" with scenarios, test_t
   play(() => {
     region = set_up_shared_outing()
     is_manager = each(false, true)
-    tab = open_canyon(region, if is_manager { region.manager } else { region.nina })
+    tab = region.open_canyon(if is_manager { region.manager } else { region.nina })
     if is_manager { tab.click("Act for North") }
     tab.type("Bridges to inspect", "Mill Creek")
     if each(false, true) { tab.click("Save changes") }
@@ -202,7 +202,7 @@ test "a save or a withdrawal whose reply is lost leaves nothing unsaved, and ask
     with scenarios, test_tabs {
   play(() => {
     region = set_up_shared_outing()
-    tab = open_canyon(region, region.nina)
+    tab = region.open_canyon(region.nina)
     tab.click("Apr 10")
     tab.set_network(:lost_reply(1))
     tab.click("Save changes")
@@ -223,7 +223,7 @@ test "a save or a withdrawal whose reply is lost leaves nothing unsaved, and ask
 test "a tick on a day that has become a travel day has to be dropped" with scenarios, test_tabs {
   play(() => {
     region = set_up_shared_outing()
-    tab = open_canyon(region, region.hana)
+    tab = region.open_canyon(region.hana)
     for day in ["Apr 15", "Apr 16"] { tab.click(day) }
     region.revise(Plan { ..canyon_plan(), returns: april(17) })
     wait(5s)
@@ -245,7 +245,7 @@ test "the form comes back if the manager puts off leaving after that day has com
     with scenarios, test_tabs {
   play(() => {
     region = set_up_shared_outing().on(april(5))
-    tab = open_canyon(region, region.nina)
+    tab = region.open_canyon(region.nina)
     expect tab.is_visible("The truck has left, so only the fleet manager can change these days.")
     expect tab.texts(css(".desk dt"))
       == ["Work", "Share of travel, for now", "Charged", "Going alone"]
@@ -263,7 +263,7 @@ test "the marks and the question can be read whole at any width" with scenarios,
   browser_only()
   play(() => {
     region = set_up_shared_outing()
-    tab = open_canyon(region, region.nina)
+    tab = region.open_canyon(region.nina)
     tab.click("Apr 10")
     give_north(region, region.manager, [7, 8, 9, 11])
     for width in [360, 390, 640, 960, 1280] {

@@ -4,7 +4,7 @@ import random
 import test_tabs { BrowserTab }
 import server/scenarios { wait }
 import ../share/samples { booking, lost }
-import ./helpers/region { Region, open_canyon, set_up_shared_outing }
+import ./helpers/region { Region, set_up_shared_outing }
 import ./helpers/screens { charge, squares, ticked_days, unsaved }
 import ./main { play }
 
@@ -143,7 +143,7 @@ fn expect_truth(tab: BrowserTab, region: Region, model: Model) {
 fn play_steps(seed: Int) {
   play(() => {
     region = set_up_shared_outing()
-    tab = open_canyon(region, region.nina)
+    tab = region.open_canyon(region.nina)
     var rng = random.new(seed), model = Model { north: [7, 8, 9], coast: [13], ticked: [7, 8, 9] }
     for _ in 0..40 {
       step = random_step(edit rng, model)

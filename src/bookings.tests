@@ -99,15 +99,11 @@ test "from the day that the truck leaves, only a manager can change days" with s
 
 test "the day that the truck leaves begins at midnight in the region" with scenarios {
   play(() => {
-    region = set_up_region()
-    kill()
-    start(["TIME_ZONE=America/Denver"])
-    midnight = april(5).start_of_day() + 6h  // Denver is on summer time by then.
-    move_clock(midnight - 1m - Clock.now())
-    nina = signed_in("nina")
-    region.book(nina, region.north, [7])
+    region = set_up_region().in_denver_just_before(april(5))
+    region.book(region.nina, region.north, [7])
     move_clock(1m)
-    expect region.give_up(nina, region.north) fails e and e.message.contains("The truck has left")
+    expect region.give_up(region.nina, region.north) fails e
+      and e.message.contains("The truck has left")
   })
 }
 
@@ -188,7 +184,7 @@ test "an engineer sees what joining saves, and is charged what they saw" with sc
   play(() => {
     region = set_up_region()
     region.book(region.nina, region.north, [7, 8, 9, 10, 11])
-    tab = region.carl.open_tab("/outings/{region.canyon}")
+    tab = region.open_canyon(region.carl)
     expect tab.count(css("input[type=checkbox]")) == 5
     for day in ["Apr 15", "Apr 13", "Apr 14"] { tab.click(day) }
     expect tab.texts(css(".quote dd")) == ["3 days", "1½ days", "4½ days", "7 days"]
@@ -218,7 +214,7 @@ test "an engineer is warned of going over the allowance, and then refused"
     with scenarios, test_tabs {
   play(() => {
     region = set_up_region()
-    tab = region.hana.open_tab("/outings/{region.canyon}")
+    tab = region.open_canyon(region.hana)
     tab.click("Reserve")
     expect tab.is_visible("Choose at least one day.")
     for day in ["Apr 7", "Apr 8"] { tab.click(day) }
@@ -231,7 +227,7 @@ test "an engineer is warned of going over the allowance, and then refused"
 test "a chosen day that another district takes can be dropped" with scenarios, test_tabs {
   play(() => {
     region = set_up_region()
-    tab = region.carl.open_tab("/outings/{region.canyon}")
+    tab = region.open_canyon(region.carl)
     for day in ["Apr 7", "Apr 8"] { tab.click(day) }
     region.book(region.nina, region.north, [7])
     expect becomes_true(5s, () => tab.is_visible("No longer free: Apr 7"))
@@ -246,7 +242,7 @@ test "a chosen day that another district takes can be dropped" with scenarios, t
 test "a reservation is stopped if the travel changes before it arrives" with scenarios, test_tabs {
   play(() => {
     (region, plan) = (set_up_region(), canyon_plan())
-    tab = region.nina.open_tab("/outings/{region.canyon}")
+    tab = region.open_canyon(region.nina)
     tab.click("Apr 12")
     expect tab.texts(css(".quote dd")) == ["1 day", "4 days", "5 days", "5 days"]
     tab.set_network(:late_request(5s))
@@ -269,7 +265,7 @@ test "a reservation is stopped once if the travel changes while days are being p
     with scenarios, test_tabs {
   play(() => {
     (region, plan) = (set_up_region(), canyon_plan())
-    tab = region.nina.open_tab("/outings/{region.canyon}")
+    tab = region.open_canyon(region.nina)
     tab.click("Apr 12")
     farther = Edit.of(plan, Plan { ..plan, days_back: 3 })
     _ = region.manager.send(Server.planning.revise(region.canyon, farther))
@@ -284,7 +280,7 @@ test "a reservation is stopped once if the travel changes while days are being p
 test "a reservation whose reply is lost is made once" with scenarios, test_tabs {
   play(() => {
     region = set_up_region()
-    tab = region.carl.open_tab("/outings/{region.canyon}")
+    tab = region.open_canyon(region.carl)
     tab.click("Apr 7")
     tab.set_network(:lost_reply(1))
     tab.click("Reserve")
@@ -299,7 +295,7 @@ test "closing takes the form from an engineer's screen" with scenarios, test_tab
     region = set_up_region()
     region.book(region.nina, region.north, [7, 8, 9])
     region.book(region.carl, region.coast, [10])
-    tab = region.carl.open_tab("/outings/{region.canyon}")
+    tab = region.open_canyon(region.carl)
     region.close(region.manager)
     expect becomes_true(5s, () => not tab.is_visible("Withdraw"))
     expect tab.texts(css(".desk dt")) == ["Work", "Share of travel", "Charged", "Going alone"]
@@ -313,7 +309,7 @@ test "closing takes the form from an engineer's screen" with scenarios, test_tab
 test "a manager acts for one district and then another" with scenarios, test_tabs {
   play(() => {
     region = set_up_region()
-    tab = region.manager.open_tab("/outings/{region.canyon}")
+    tab = region.open_canyon(region.manager)
     for (name, day) in [("North", "Apr 7"), ("Hills", "Apr 9")] {
       tab.click("Act for {name}")
       tab.click(day)

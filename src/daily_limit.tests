@@ -9,7 +9,7 @@ import ./bookings { Request }
 import ./helpers/accounts { invited, signed_in }
 import ./helpers/region {
   Region, canyon_travel, first_request, set_up_lost_day, set_up_region, set_up_shared_outing,
-  skip_to,
+  skip_to, skip_to_minute_before,
 }
 import ./main { play }
 import ./outings
@@ -27,9 +27,7 @@ fn make_changes(region: Region, count: Int) {
 test "an engineer's 101st change is refused until the next day, and nobody else's is"
     with scenarios {
   play(() => {
-    var region = set_up_shared_outing()
-    skip_to(march(2))
-    region = region.signed_in_again()
+    region = set_up_shared_outing().on(march(2))
     colleague = invited("noor", :engineer(region.north)).0
     make_changes(region, 98)
     expect region.book(region.nina, region.north, [13]) fails e
@@ -126,16 +124,12 @@ test "a 101st change that's also over the allowance is refused for the limit" wi
 test "the count runs from midnight to midnight in the region, even when its clocks change"
     with scenarios {
   play(() => {
-    var region = set_up_region()
-    kill()
-    start(["TIME_ZONE=America/Denver"])
-    midnight = march(14).start_of_day() + 7h  // Summer time begins, so this day has 23 hours.
-    move_clock(midnight - 1m - Clock.now())
-    region = region.signed_in_again()
+    // Summer time begins on March 14, so that day has 23 hours.
+    region = set_up_region().in_denver_just_before(march(14))
     region.book(region.nina, region.north, [7])
     move_clock(1m)
     make_changes(region, 100)
-    move_clock(midnight + 23h - 1m - Clock.now())
+    skip_to_minute_before(march(15))
     nina = signed_in("nina")
     expect region.book(nina, region.north, [7]) fails e and e.message == at_the_limit
     move_clock(1m)
@@ -165,7 +159,7 @@ test "the screen says why a 101st change is refused, and a resent change counts 
   play(() => {
     region = set_up_region()
     make_changes(region, 98)
-    tab = region.nina.open_tab("/outings/{region.canyon}")
+    tab = region.open_canyon(region.nina)
     tab.set_network(:lost_reply(1))
     for day in ["Apr 7", "Apr 8"] {
       tab.click(day)

@@ -13,7 +13,7 @@ import ../share/samples { date }
 import ./allowances
 import ./amendments
 import ./bookings { Request }
-import ./helpers/region { Region, set_up_region, skip_to }
+import ./helpers/region { Region, set_up_region }
 import ./helpers/screens { download }
 import ./main { play }
 import ./model { Fix, Mail, Model, Person, Route, Step, Trip }
@@ -229,9 +229,7 @@ fn expect_mail(since: Checkpoint, due: [Mail?]) {
 fn play_against_model(steps: [Step]) {
   play(() => {
     // The outing to Salt Canyon is long past by then, and nobody has joined it.
-    var world = World { region: set_up_region() }, expected = model.starting_model()
-    skip_to(date_of(0))
-    world.region = world.region.signed_in_again()
+    var world = World { region: set_up_region().on(date_of(0)) }, expected = model.starting_model()
     for step in steps {
       (reasons, since) = (expected.refusals(step), checkpoint())
       if reasons.is_empty() {

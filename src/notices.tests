@@ -6,7 +6,7 @@ import ./bookings { Request }
 import ./helpers/accounts { invited }
 import ./helpers/mailboxes { inbox_of, mail_to, whole_mail_to }
 import ./helpers/region {
-  Region, canyon_travel, seen_by, set_up_region, set_up_season, set_up_shared_outing,
+  Region, canyon_travel, set_up_region, set_up_season, set_up_shared_outing,
 }
 import ./main { play }
 import ./people
@@ -86,9 +86,7 @@ test "news of a cancellation outlasts a mail outage and a crash" with scenarios 
     region = set_up_region()
     region.book(region.carl, region.coast, [10])
     set_peer("smtp", :down)
-    region.manager.send(
-      Server.planning.cancel(region.canyon, seen_by(region.manager, region.canyon))
-    )
+    region.cancel()
     wait(5s)
     kill()
     set_peer("smtp", :ok)
@@ -427,8 +425,7 @@ fn play_turns(region: Region, turns: [Turn], ending: Ending) -> List<Text> {
       )
     }
     :canceled => {
-      seen = seen_by(region.manager, region.canyon)
-      region.manager.send(Server.planning.cancel(region.canyon, seen))
+      region.cancel()
       news.push("The outing is canceled, so your district won't have the truck on April 16.")
     }
   }

@@ -153,7 +153,7 @@ test "an outing shows each district's share, and how it was worked out" with sce
   play(() => {
     region = set_up_season()
     region.book(region.hana, region.hills, [16])
-    tab = region.manager.open_tab("/outings/{region.canyon}")
+    tab = region.open_canyon(region.manager)
     expect tab.is_visible("Apr 5 – Apr 18, 2027 · 4 days of travel")
 
     // Of 8 half days, the exact parts are 4.44, 2.67 and 0.89, so two are left over.
@@ -172,7 +172,7 @@ test "the mark for a leftover half day is only explained if a share has one"
     with scenarios, test_tabs {
   play(() => {
     region = set_up_shared_outing()
-    tab = region.manager.open_tab("/outings/{region.canyon}")
+    tab = region.open_canyon(region.manager)
     expect not tab.has_text(css("main"), "↑")
     region.book(region.hana, region.hills, [16])
     expect becomes_true(5s, () => tab.has_text(css(".small-print"), "left over (↑) go to"))
@@ -182,7 +182,7 @@ test "the mark for a leftover half day is only explained if a share has one"
 test "an outing's screen follows what others do, and says who did it" with scenarios, test_tabs {
   play(() => {
     region = set_up_region()
-    tab = region.manager.open_tab("/outings/{region.canyon}")
+    tab = region.open_canyon(region.manager)
     expect rows_of(tab).is_empty() and tab.has_text(css("main"), "Nobody has joined.")
     region.book(region.nina, region.north, [7, 8, 10])
     region.book(region.carl, region.coast, [9])
@@ -202,7 +202,7 @@ test "an outing's screen follows what others do, and says who did it" with scena
 test "the history shows a change to the bridges, and what they were" with scenarios, test_tabs {
   play(() => {
     region = set_up_region()
-    tab = region.carl.open_tab("/outings/{region.canyon}")
+    tab = region.open_canyon(region.carl)
     tab.click("Apr 7")
     tab.type("Bridges to inspect", "Dry Fork")
     tab.click("Reserve")
@@ -234,7 +234,7 @@ test "the table explains the shares by the days at closing, whatever has been lo
   play(() => {
     region = set_up_closed_outing().on(april(13))
     region.amend(region.manager, region.coast, lost(13))
-    tab = region.carl.open_tab("/outings/{region.canyon}")
+    tab = region.open_canyon(region.carl)
     expect tab.texts(css("th"))[1..4] == ["Work", "Days at closing", "Exact part"]
     expect rows_of(tab) == ["North | 3 | 3 | 3.00 | 3 | 6 | 1", "Coast | 0 | 1 | 1.00 | 1 | 1 | 3"]
     expect tab.has_text(css(".small-print"), "in proportion to its days at closing")
@@ -256,7 +256,7 @@ test "the history gives the days and any reason of each amendment" with scenario
     region.amend(region.manager, region.north, lost(7, "Flooded road"))
     region.amend(region.nina, region.north, made_up(12))
     region.amend(region.manager, region.coast, moved(13, 14))
-    expect region.hana.open_tab("/outings/{region.canyon}").texts(css(".history p"))[..5] == [
+    expect region.open_canyon(region.hana).texts(css(".history p"))[..5] == [
       "Moved Coast from Apr 13 to Apr 14",
       "North took Apr 12 to make up a day",
       "North lost Apr 7: Flooded road",
@@ -270,7 +270,7 @@ test "a long history is shown a page at a time" with scenarios, test_tabs {
   play(() => {
     region = set_up_region()
     for turn in 0..100 { region.book(region.carl, region.coast, [7 + turn % 3]) }
-    tab = region.manager.open_tab("/outings/{region.canyon}")
+    tab = region.open_canyon(region.manager)
     expect tab.count(css(".history p")) == 50
     expect tab.texts(css(".history p"))[0] == "Coast reserved Apr 7"
     tab.click("Earlier changes")

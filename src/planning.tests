@@ -191,9 +191,7 @@ test "canceling an outing gives its days back" with scenarios {
   play(() => {
     region = set_up_region()
     region.book(region.nina, region.north, [7, 8, 9])
-    region.manager.send(
-      Server.planning.cancel(region.canyon, seen_by(region.manager, region.canyon))
-    )
+    region.cancel()
     expect region.days_left() == ["20", "10", "5"]
   })
 }
@@ -204,12 +202,7 @@ const has_been_worked = "This outing can't be canceled, since a reserved day has
 
 test "an outing can be canceled until its first reserved day ends in the region" with scenarios {
   play(() => {
-    var region = set_up_shared_outing()
-    kill()
-    start(["TIME_ZONE=America/Denver"])
-    midnight = april(8).start_of_day() + 6h  // Denver is on summer time by then.
-    move_clock(midnight - 1m - Clock.now())
-    region = region.signed_in_again()
+    region = set_up_shared_outing().in_denver_just_before(april(8))
     if each(false, true) {
       move_clock(1m)
       expect region.cancel() fails e and e.message == has_been_worked
@@ -222,9 +215,7 @@ test "an outing can be canceled until its first reserved day ends in the region"
 
 test "an outing isn't canceled until the days that have passed are taken off" with scenarios {
   play(() => {
-    var region = set_up_shared_outing()
-    skip_to(april(8))
-    region = region.signed_in_again()
+    region = set_up_shared_outing().on(april(8))
     reading_history = Server.outings.history(region.canyon)
     (outing, history) = (region.outing(), region.manager.send(reading_history))
     expect region.cancel() fails e and e.message == has_been_worked
@@ -288,12 +279,7 @@ test "a closed outing that's canceled charges nobody, frees its dates and never 
 
 test "a closed outing can be canceled until the day of leaving ends in the region" with scenarios {
   play(() => {
-    var region = set_up_closed_outing()
-    kill()
-    start(["TIME_ZONE=America/Denver"])
-    midnight = april(6).start_of_day() + 6h  // Denver is on summer time by then.
-    move_clock(midnight - 1m - Clock.now())
-    region = region.signed_in_again()
+    region = set_up_closed_outing().in_denver_just_before(april(6))
     if each(false, true) {
       move_clock(1m)
       expect region.cancel() fails e and e.message == has_left
@@ -325,7 +311,7 @@ test "a district with a share but no days is told of the canceling too" with sce
         "Coast has no days there, and isn't charged.",
       ],
     ]
-    expect region.carl.open_tab("/outings/{region.canyon}").texts(css(".history p"))[..2]
+    expect region.open_canyon(region.carl).texts(css(".history p"))[..2]
       == ["Canceled after closing", "Coast lost Apr 20: High wind"]
   })
 }
@@ -385,8 +371,8 @@ test "closing is stopped once if a district joins while the manager is deciding"
   play(() => {
     region = set_up_region()
     region.book(region.nina, region.north, [7, 8, 9])
-    expect not region.nina.open_tab("/outings/{region.canyon}").is_visible("Close outing")
-    tab = region.manager.open_tab("/outings/{region.canyon}")
+    expect not region.open_canyon(region.nina).is_visible("Close outing")
+    tab = region.open_canyon(region.manager)
     tab.click("Close outing")
     expect tab.has_text(css("dialog"), "This charges North 7 days.")
     region.book(region.carl, region.coast, [10])
@@ -404,10 +390,9 @@ test "closing is stopped once if a district joins while the manager is deciding"
 test "the manager is told beforehand that a worked trip can't be canceled"
     with scenarios, test_tabs {
   play(() => {
-    address = "/outings/{set_up_shared_outing().canyon}"
-    skip_to(april(8))
-    expect not signed_in("nina").open_tab(address).is_visible(has_been_worked)
-    tab = signed_in("manager").open_tab(address)
+    region = set_up_shared_outing().on(april(8))
+    expect not region.open_canyon(region.nina).is_visible(has_been_worked)
+    tab = region.open_canyon(region.manager)
     expect tab.is_visible(has_been_worked) and tab.is_disabled("Cancel outing")
 
     tab.click("Act for North")
@@ -425,9 +410,8 @@ test "a manager calls off a closed outing, or is told beforehand that it's too l
   play(() => {
     day = each(5, 6)
     region = set_up_closed_outing().on(april(day))
-    address = "/outings/{region.canyon}"
-    expect not region.nina.open_tab(address).is_visible(each("Cancel outing", has_left))
-    tab = region.manager.open_tab(address)
+    expect not region.open_canyon(region.nina).is_visible(each("Cancel outing", has_left))
+    tab = region.open_canyon(region.manager)
     expect not tab.is_visible("Edit") and not tab.is_visible("Close outing")
     expect tab.is_visible(has_left) == (day == 6) and tab.is_disabled("Cancel outing") == (day == 6)
     if day == 6 { return }
@@ -445,7 +429,7 @@ test "a closed outing's screen says why it can't be canceled only until the truc
   play(() => {
     day = each(6, 18, 19)
     region = set_up_closed_outing().on(april(day))
-    tab = region.manager.open_tab("/outings/{region.canyon}")
+    tab = region.open_canyon(region.manager)
     expect tab.is_visible(has_left) == (day <= 18)
       and tab.is_visible("Cancel outing") == (day <= 18)
     if day <= 18 { expect tab.is_disabled("Cancel outing") }
@@ -465,7 +449,7 @@ test "an outing that's still open after the truck is back keeps its notice and i
     with scenarios, test_tabs {
   play(() => {
     region = set_up_shared_outing().on(april(19))
-    tab = region.manager.open_tab("/outings/{region.canyon}")
+    tab = region.open_canyon(region.manager)
     expect tab.is_visible(has_been_worked) and tab.is_disabled("Cancel outing")
     expect tab.is_visible("Edit") and tab.is_visible("Close outing")
   })

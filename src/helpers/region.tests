@@ -2,7 +2,7 @@
 import calls { Edit, Seen }
 import test_tabs { BrowserTab }
 import time { Date }
-import server/scenarios { TestClient, move_clock, wait }
+import server/scenarios { TestClient, kill, move_clock, start, wait }
 import ../../share/amendment { Amendment }
 import ../../share/half_days { HalfDays }
 import ../../share/ledger { Allowance }
@@ -131,8 +131,8 @@ pub fn Region.held_by(self, district_id: Str) -> List<Int> {
   @outing().days_of(district_id).map(day => Int(day.day))
 }
 
-pub fn open_canyon(region: Region, client: TestClient) -> BrowserTab {
-  client.open_tab("/outings/{region.canyon}")
+pub fn Region.open_canyon(self, client: TestClient) -> BrowserTab {
+  client.open_tab("/outings/{@canyon}")
 }
 
 // Replaces a district's days with these days of April.
@@ -207,5 +207,20 @@ pub fn Region.signed_in_again(self) -> Region {
 // Moves the clock on to this day, and signs everyone in again.
 pub fn Region.on(self, day: Date) -> Region {
   skip_to(day)
+  @signed_in_again()
+}
+
+// Moves the clock on to a minute before this day begins in Denver. Summer time starts there during
+// March 14.
+pub fn skip_to_minute_before(day: Date) {
+  midnight = day.start_of_day() + if day > march(14) { 6h } else { 7h }
+  move_clock(midnight - 1m - Clock.now())
+}
+
+// Restarts the server on Denver's time, a minute before this day, and signs everyone in again.
+pub fn Region.in_denver_just_before(self, day: Date) -> Region {
+  kill()
+  start(["TIME_ZONE=America/Denver"])
+  skip_to_minute_before(day)
   @signed_in_again()
 }
