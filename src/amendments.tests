@@ -328,18 +328,9 @@ test "a day only comes back if it fits the allowance, counting open outings" wit
   play(() => {
     region = set_up_lost_day()
     region.allow(region.north, 8)
-    in_may = Region {
-      ..region,
-      canyon: region.post(
-        "Pine Gap",
-        date("2027-05-03"),
-        date("2027-05-07"),
-        days_out: 1,
-        days_back: 1,
-      ),
-    }
-
-    region.enter(in_may.canyon, region.north, [date("2027-05-05")])
+    in_may =
+      region.post("Pine Gap", date("2027-05-03"), date("2027-05-07"), days_out: 1, days_back: 1)
+    region.enter(in_may, region.north, [date("2027-05-05")])
     for (client, amendment) in [
       (copy region.nina, made_up(14)),
       (copy region.manager, made_up(14)),
@@ -350,7 +341,7 @@ test "a day only comes back if it fits the allowance, counting open outings" wit
     }
 
     region.amend(region.manager, region.north, moved(9, 15))
-    in_may.give_up(region.nina, region.north)
+    region.give_up(region.nina, region.north, at: in_may)
     region.amend(region.nina, region.north, made_up(14))
     expect region.held_by(region.north) == [7, 14, 15] and region.days_left()[0] == "2"
   })

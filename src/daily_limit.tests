@@ -2,7 +2,7 @@
 import calls { Edit, Seen }
 import tasks
 import test_tabs { css }
-import server/scenarios { checkpoint, kill, move_clock, start, wait }
+import server/scenarios { TestClient, checkpoint, kill, move_clock, start, wait }
 import ../share/plan { Plan }
 import ../share/samples { april, canyon_plan, lost, made_up, march }
 import ./bookings { Request }
@@ -19,9 +19,9 @@ import ./planning
 const at_the_limit =
   "You've made 100 changes today, which is the limit. Try again tomorrow, or ask the fleet manager."
 
-// Nina moves North's one day between April 10 and 11, this many times.
-fn make_changes(region: Region, count: Int) {
-  for turn in 0..count { region.book(region.nina, region.north, [10 + turn % 2]) }
+// Moves North's one day between April 10 and 11, this many times.
+fn make_changes(region: Region, client: TestClient, count: Int) {
+  for turn in 0..count { region.book(client, region.north, [10 + turn % 2]) }
 }
 
 test "an engineer's 101st change is refused until the next day, and nobody else's is"
@@ -29,7 +29,7 @@ test "an engineer's 101st change is refused until the next day, and nobody else'
   play(() => {
     region = set_up_shared_outing().on(march(2))
     colleague = invited("noor", :engineer(region.north)).0
-    make_changes(region, 98)
+    make_changes(region, region.nina, 98)
     expect region.book(region.nina, region.north, [13]) fails e
       and e.message == "Coast already has April 13."
     region.book(region.nina, region.north, [11])  // This changes nothing.
@@ -64,12 +64,16 @@ test "each day that an engineer makes up counts as one of their changes" with sc
   play(() => {
     region = set_up_lost_day()
     region.amend(region.manager, region.north, lost(7))
-    later = Region { ..region, canyon: region.post("Pine Gap", april(20), april(22)) }
-    for turn in 0..99 { later.book(region.nina, region.north, [20 + turn % 2]) }
+    later = region.post("Pine Gap", april(20), april(22))
+    for turn in 0..99 {
+      region.book(region.nina, region.north, [20 + turn % 2], at: later)
+    }
+
     region.amend(region.nina, region.north, made_up(14))
     expect region.amend(region.nina, region.north, made_up(15)) fails e
       and e.message == at_the_limit
-    expect later.give_up(region.nina, region.north) fails e and e.message == at_the_limit
+    expect region.give_up(region.nina, region.north, at: later) fails e
+      and e.message == at_the_limit
     region.amend(region.on(april(9)).nina, region.north, made_up(15))
   })
 }
@@ -79,7 +83,7 @@ test "reserving, changing bridges and withdrawing each count, over all outings" 
     region = set_up_region()
     later_plan = Plan { ..canyon_plan(), leaves: april(19), returns: april(30) }
     later = region.manager.send(Server.planning.post(later_plan))
-    make_changes(region, 97)
+    make_changes(region, region.nina, 97)
     region.give_up(region.nina, region.north)
     joining = Server.bookings.reserve(later, region.north, canyon_travel(), first_request([21]))
     joined = region.nina.send(joining)
@@ -95,7 +99,7 @@ test "reserving, changing bridges and withdrawing each count, over all outings" 
 test "a manager has no limit" with scenarios {
   play(() => {
     region = set_up_region()
-    make_changes(Region { ..region, nina: region.manager }, 101)
+    make_changes(region, region.manager, 101)
     region.give_up(region.manager, region.north)
   })
 }
@@ -104,7 +108,7 @@ test "a manager who is made an engineer keeps the day's count" with scenarios {
   play(() => {
     region = set_up_shared_outing()
     (ann, ann_id) = invited("ann", :manager)
-    for turn in 0..99 { region.book(ann, region.north, [10 + turn % 2]) }
+    make_changes(region, ann, 99)
     _ = region.manager.send(Server.people.set_job(ann_id, :engineer(region.north)))
     region.book(ann, region.north, [7])
     expect region.book(ann, region.north, [8]) fails e and e.message == at_the_limit
@@ -115,7 +119,7 @@ test "a manager who is made an engineer keeps the day's count" with scenarios {
 test "a 101st change that's also over the allowance is refused for the limit" with scenarios {
   play(() => {
     region = set_up_region()
-    make_changes(region, 100)
+    make_changes(region, region.nina, 100)
     region.allow(region.north, 5)
     expect region.book(region.nina, region.north, [7, 8]) fails e and e.message == at_the_limit
   })
@@ -128,7 +132,7 @@ test "the count runs from midnight to midnight in the region, even when its cloc
     region = set_up_region().in_denver_just_before(march(14))
     region.book(region.nina, region.north, [7])
     move_clock(1m)
-    make_changes(region, 100)
+    make_changes(region, region.nina, 100)
     skip_to_minute_before(march(15))
     nina = signed_in("nina")
     expect region.book(nina, region.north, [7]) fails e and e.message == at_the_limit
@@ -142,7 +146,7 @@ test "of two changes at once that would each be the 100th, one is refused" with 
     region = set_up_region()
     later_plan = Plan { ..canyon_plan(), leaves: april(19), returns: april(30) }
     later = region.manager.send(Server.planning.post(later_plan))
-    make_changes(region, 99)
+    make_changes(region, region.nina, 99)
     joining = Server.bookings.reserve(later, region.north, canyon_travel(), first_request([21]))
     withdrawing = Server.bookings.withdraw(region.canyon, Seen.of(region.outing().bookings[0]))
     simulate(only: [], () => {
@@ -158,7 +162,7 @@ test "the screen says why a 101st change is refused, and a resent change counts 
     with scenarios, test_tabs {
   play(() => {
     region = set_up_region()
-    make_changes(region, 98)
+    make_changes(region, region.nina, 98)
     tab = region.open_canyon(region.nina)
     tab.set_network(:lost_reply(1))
     for day in ["Apr 7", "Apr 8"] {

@@ -294,14 +294,14 @@ test "a closed outing can be canceled until the day of leaving ends in the regio
 test "a district with a share but no days is told of the canceling too" with scenarios, test_tabs {
   play(() => {
     var region = set_up_region()
-    region.canyon = region.post("Pine Gap", april(20), april(22), days_back: 1)
-    region.book(region.carl, region.coast, [20])
-    region.close(region.manager)
+    pine_gap = region.post("Pine Gap", april(20), april(22), days_back: 1)
+    region.book(region.carl, region.coast, [20], at: pine_gap)
+    region.close(region.manager, at: pine_gap)
     region = region.on(april(20))
-    region.amend(region.manager, region.coast, lost(20))
+    region.amend(region.manager, region.coast, lost(20), at: pine_gap)
     wait(10s)
     since = checkpoint()
-    region.cancel()
+    region.cancel(at: pine_gap)
     wait(10s)
     expect whole_mail_to("carl", since) == [
       [
@@ -311,7 +311,7 @@ test "a district with a share but no days is told of the canceling too" with sce
         "Coast has no days there, and isn't charged.",
       ],
     ]
-    expect region.open_canyon(region.carl).texts(css(".history p"))[..2]
+    expect region.carl.open_tab("/outings/{pine_gap}").texts(css(".history p"))[..2]
       == ["Canceled after closing", "Coast lost Apr 20: High wind"]
   })
 }

@@ -14,7 +14,8 @@ pub fn whole_mail_to(name: Str, since: Checkpoint) -> List<List<Text>> {
   })
 }
 
-// If the relay goes down before it confirms a mail, that's sent again. A mailbox shows it once.
+// Like `mail_to`, but as a mailbox shows them. If the relay goes down before it confirms a mail,
+// that one is sent again, and this gives it once.
 pub fn inbox_of(name: Str, since: Checkpoint) -> List<Text> {
   calls = since.outgoing_calls("MAIL {name}@example.com")
   expect calls.all(call => not call.header("Message-ID").is_empty())

@@ -17,8 +17,8 @@ import ../outings
 import ../planning
 import ./accounts { invited, signed_in }
 
-// Each engineer's name begins as their district's does. `canyon` is an outing that nobody has
-// joined.
+// Each engineer's name begins as their district's does. `canyon` is always the outing to Salt
+// Canyon, which nobody has joined at first.
 pub data Region {
   manager: TestClient,
   nina: TestClient,
@@ -88,11 +88,11 @@ pub fn set_up_season() -> Region {
   eel_river = region.post("Eel River", march(1), march(7), days_out: 1, days_back: 1)
   region.enter(eel_river, region.north, [march(2), march(3), march(4)])
   region.enter(eel_river, region.coast, [march(5)])
-  region.manager.send(Server.planning.close(eel_river, seen_by(region.manager, eel_river)))
+  region.close(region.manager, at: eel_river)
 
   fort_ross = region.post("Fort Ross", march(9), march(12), days_out: 1, days_back: 1)
   region.enter(fort_ross, region.coast, [march(10)])
-  region.manager.send(Server.planning.cancel(fort_ross, seen_by(region.manager, fort_ross)))
+  region.cancel(at: fort_ross)
 
   pine_gap = region.post("Pine Gap", march(15), march(26), days_out: 1, days_back: 2)
   region.enter(pine_gap, region.north, [march(16), march(17)])
@@ -103,6 +103,8 @@ pub fn set_up_season() -> Region {
   _ = region.post("Lava Beds", april(27), date("2027-05-07"), days_out: 3, days_back: 2)
   region
 }
+
+// ## Other outings, and allowances
 
 pub fn Region.post(
   self,
@@ -122,7 +124,18 @@ pub fn Region.enter(self, id: Str, district_id: Str, days: List<Date>) {
   _ = @manager.send(Server.bookings.reserve(id, district_id, travel, change))
 }
 
-// ## Steps in the outing to Salt Canyon, each as from a fresh screen
+pub fn Region.allow(self, district_id: Str, days: Allowance, year: time.Year = 2027) {
+  was = @manager.send(Server.allowances.standing(district_id, year)).allowance
+  _ = @manager.send(Server.allowances.set(district_id, year, Edit.of(was, days)))
+}
+
+// Gives what's left of North's, Coast's and Hills' allowances.
+pub fn Region.days_left(self) -> List<Text> {
+  @manager.send(Server.allowances.standings(2027)).map(it => "{it.balance.left()}")
+}
+
+// ## Steps in an outing, each as from a fresh screen
+// They're at Salt Canyon, unless `at` has another outing's id.
 
 pub fn Region.outing(self) -> Outing { @manager.send(Server.outings.get(@canyon)) }
 
@@ -136,43 +149,43 @@ pub fn Region.open_canyon(self, client: TestClient) -> BrowserTab {
 }
 
 // Replaces a district's days with these days of April.
-pub fn Region.book(self, client: TestClient, district_id: Str, days: [Int]) {
-  outing = client.send(Server.outings.get(@canyon))
+pub fn Region.book(self, client: TestClient, district_id: Str, days: [Int], at: Text? = none) {
+  id = at else @canyon
+  outing = client.send(Server.outings.get(id))
   (was, travel) = (bookings.request_in(outing, district_id), Seen.of(outing.plan.travel()))
   now = Request { ..was, days: days.map(day => april(day)) }
-  _ = client.send(Server.bookings.reserve(@canyon, district_id, travel, Edit.of(was, now)))
+  _ = client.send(Server.bookings.reserve(id, district_id, travel, Edit.of(was, now)))
 }
 
-pub fn Region.give_up(self, client: TestClient, district_id: Str) {
-  outing = client.send(Server.outings.get(@canyon))
+pub fn Region.give_up(self, client: TestClient, district_id: Str, at: Text? = none) {
+  id = at else @canyon
+  outing = client.send(Server.outings.get(id))
   booking = outing.booking_of(district_id) else panic("it has no days there")
-  client.send(Server.bookings.withdraw(@canyon, Seen.of(booking)))
-}
-
-pub fn Region.close(self, client: TestClient) {
-  client.send(Server.planning.close(@canyon, Seen.of(@outing().terms())))
-}
-
-pub fn Region.amend(self, client: TestClient, district_id: Str, amendment: Amendment) {
-  client.send(Server.amendments.make(@canyon, district_id, amendment))
-}
-
-pub fn Region.allow(self, district_id: Str, days: Allowance, year: time.Year = 2027) {
-  was = @manager.send(Server.allowances.standing(district_id, year)).allowance
-  _ = @manager.send(Server.allowances.set(district_id, year, Edit.of(was, days)))
+  client.send(Server.bookings.withdraw(id, Seen.of(booking)))
 }
 
 pub fn Region.revise(self, plan: Plan) {
   _ = @manager.send(Server.planning.revise(@canyon, Edit.of(@outing().plan, plan)))
 }
 
-pub fn Region.cancel(self) {
-  @manager.send(Server.planning.cancel(@canyon, Seen.of(@outing().terms())))
+pub fn Region.close(self, client: TestClient, at: Text? = none) {
+  id = at else @canyon
+  client.send(Server.planning.close(id, seen_by(@manager, id)))
 }
 
-// Gives what's left of North's, Coast's and Hills' allowances.
-pub fn Region.days_left(self) -> List<Text> {
-  @manager.send(Server.allowances.standings(2027)).map(it => "{it.balance.left()}")
+pub fn Region.cancel(self, at: Text? = none) {
+  id = at else @canyon
+  @manager.send(Server.planning.cancel(id, seen_by(@manager, id)))
+}
+
+pub fn Region.amend(
+  self,
+  client: TestClient,
+  district_id: Str,
+  amendment: Amendment,
+  at: Text? = none,
+) {
+  client.send(Server.amendments.make(at else @canyon, district_id, amendment))
 }
 
 // ## Arguments for calls that a test makes itself
