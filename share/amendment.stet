@@ -31,6 +31,8 @@ pub fn Amendment.applied_to(self, booking: Booking) -> Booking? {
     has.losses == booking.losses
   }
 
+  claim if result is some(has) { has.days != booking.days }
+
   match self {
     :moved(from, to) if booking.days.has(from) and not booking.days.has(to) => Booking {
       ..booking,

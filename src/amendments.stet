@@ -54,7 +54,7 @@ export mutation make(
       and has.days.all(it => had.days.has(it) or it == day)
   }
 
-  notices.queue(db, edit tx, user, id, outing, changed)
+  notices.queue(db, edit tx, user, id, :amended(district_id, amendment), outing, changed)
 }
 
 fn check_suits(db: State, today: Date, outing: Outing, district_id: Str, amendment: Amendment) {

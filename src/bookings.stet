@@ -70,7 +70,7 @@ export mutation reserve(
     spec year = changed.plan.year()
     prove exact.charged(db, district_id, year)
       <= max(exact.charged(old db, district_id, year), exact.allowed(db, district_id, year))
-    notices.queue(db, edit tx, user, id, outing, changed)
+    notices.queue(db, edit tx, user, id, :booked(booking), outing, changed)
   }
 
   request_in(changed, district_id)
@@ -87,7 +87,7 @@ export mutation withdraw(user: User, edit db: State, edit tx: Tx, id: Text, seen
   db.outings.put(id, changed)
   db.record(edit tx, id, :withdrew(district_id))
   proof exact.totals_follow(old db, db, id)
-  notices.queue(db, edit tx, user, id, outing, changed)
+  notices.queue(db, edit tx, user, id, :withdrew(district_id), outing, changed)
 }
 
 fn booking_for(db: State, outing: Outing, district_id: Str, request: Request) -> Booking {

@@ -6,13 +6,15 @@ import time { Date }
 import server/backend { Tx, User }
 import server/jobs
 import server/mail
+import ../share/amendment { Amendment }
 import ../share/ledger { Balance }
-import ../share/outing { Loss, Outing }
+import ../share/outing { Outing }
 import ../share/plan { Plan }
 import ./access
 import ./districts { District }
 import ./mail_settings { Mailer }
-import ./state { State, database }
+import ./rules
+import ./state { Event, State, database }
 import ./wording
 
 // ## An outing
@@ -29,9 +31,19 @@ Notices is jobs.Queue {
 
 // Call this in the change by which `user` turns `was` into `now`, so that a crash can't lose the
 // mail.
-pub fn queue(db: State, edit tx: Tx, user: User, outing_id: Str, was: Outing, now: Outing) {
+pub fn queue(
+  db: State,
+  edit tx: Tx,
+  user: User,
+  outing_id: Str,
+  event: Event,
+  was: Outing,
+  now: Outing,
+) {
+  proved require rules.describes(event, was, now)
+
   for engineer in db.engineers.all() {
-    news = news_for(engineer.value(), was, now, access.is_manager(user)) else continue
+    news = news_for(engineer.value(), event, was, now, access.is_manager(user)) else continue
     district = districts.get(db, engineer.value())
     (outcome, what_happened) = words_for(news, district.id, was, now)
     subject = "The outing to {now.plan.area} on {wording.day(now.plan.leaves)} {outcome}"
@@ -50,18 +62,26 @@ type News =
   | days_entered
   | days_changed
   | days_taken_off
-  | day_lost(Loss)
-  | day_regained(Date)
-  | moved
+  | amended(Amendment)
+  | new_area_or_dates
   | rise
   | closed
   | canceled
 
 // Returns none if there's nothing that the district needs to hear.
-fn news_for(district_id: Str, was: Outing, now: Outing, is_by_manager: Bool) -> News? {
+fn news_for(
+  district_id: Str,
+  event: Event,
+  was: Outing,
+  now: Outing,
+  is_by_manager: Bool,
+) -> News? {
+  proved require rules.describes(event, was, now)
+
+  // The code goes by the event, and the claims by what really changed.
   spec had = was.booking_of(district_id)
   spec has = now.booking_of(district_id)
-  spec is_moved = now.plan.area != was.plan.area
+  spec is_replanned = now.plan.area != was.plan.area
     or now.plan.leaves != was.plan.leaves
     or now.plan.returns != was.plan.returns
   spec is_dearer = now.exact_cost(district_id) > was.exact_cost(district_id)
@@ -70,39 +90,37 @@ fn news_for(district_id: Str, was: Outing, now: Outing, is_by_manager: Bool) -> 
   claim if has?.days != had?.days { (result is not none) == is_by_manager }
   claim if has?.days == had?.days {
     (result is not none)
-      == (has is not none and (is_moved or is_dearer or now.status != was.status))
+      == (has is not none and (is_replanned or is_dearer or now.status != was.status))
   }
 
-  (old_days, days) = (was.days_of(district_id), now.days_of(district_id))
-  if now.booking_of(district_id)?.days != was.booking_of(district_id)?.days {
-    if not is_by_manager { return none }  // It was the district's own change.
-    if new_loss(district_id, was, now) is some(loss) { return :day_lost(loss) }
-    if regained_day(district_id, was, now) is some(day) { return :day_regained(day) }
-    if old_days.is_empty() { return :days_entered }
-    return if days.is_empty() { :days_taken_off } else { :days_changed }
+  proof rules.entry_tells_whose_days(event, was, now, district_id)
+  if change_to_days(district_id, event, was) is some(news) {
+    return if is_by_manager { news } else { none }
   }
 
   if now.booking_of(district_id) is none { return none }
-  if now.status != was.status {
-    return if now.status is :canceled { :canceled } else { :closed }
+  match event {
+    :closed => :closed
+    :canceled | :called_off(_) => :canceled
+    :edited(from, to) if area_and_dates(from) != area_and_dates(to) => :new_area_or_dates
+    else => if now.cost_to(district_id) > was.cost_to(district_id) { :rise } else { none }
   }
-
-  if place_and_dates(now.plan) != place_and_dates(was.plan) { return :moved }
-  if now.cost_to(district_id) > was.cost_to(district_id) { :rise } else { none }
 }
 
-fn new_loss(district_id: Str, was: Outing, now: Outing) -> Loss? {
-  booking = try now.booking_of(district_id)
-  booking.losses.first_where(loss => was.booking_that_lost(loss.day) is none)
+// Returns none if the event leaves this district's days alone, as a change of its bridges does.
+fn change_to_days(district_id: Str, event: Event, was: Outing) -> News? {
+  match event {
+    :booked(booking) if booking.district_id == district_id => {
+      had = was.booking_of(district_id) else return :days_entered
+      if booking.days != had.days { :days_changed } else { none }
+    }
+    :withdrew(id) if id == district_id => :days_taken_off
+    :amended(id, amendment) if id == district_id => :amended(amendment)
+    else => none
+  }
 }
 
-fn regained_day(district_id: Str, was: Outing, now: Outing) -> Date? {
-  (had, has) = (try was.booking_of(district_id), try now.booking_of(district_id))
-  if has.shortfall >= had.shortfall { return none }
-  has.days.first_where(day => not had.days.has(day))
-}
-
-fn place_and_dates(plan: Plan) -> (Text, Date, Date) { (plan.area, plan.leaves, plan.returns) }
+fn area_and_dates(plan: Plan) -> (Text, Date, Date) { (plan.area, plan.leaves, plan.returns) }
 
 // Returns the end of the subject, and the first line.
 fn words_for(news: News, district_id: Str, was: Outing, now: Outing) -> (Text, Text) {
@@ -110,23 +128,23 @@ fn words_for(news: News, district_id: Str, was: Outing, now: Outing) -> (Text, T
   match news {
     :days_entered =>
       ("now has days for you", "The fleet manager has entered days for your district.")
-    :days_changed =>
+    :days_changed | :amended(:moved(_, _)) =>
       ("has other days for you", "The fleet manager has changed your district's days.")
     :days_taken_off =>
       ("no longer has days for you", "The fleet manager has taken off your district's days.")
-    :day_lost(loss) => (
+    :amended(:lost(loss)) => (
       "has a lost day",
       "The fleet manager has marked {wording.day(loss.day)} as lost, so it isn't charged: {loss.reason}",
     )
-    :day_regained(day) => (
+    :amended(:made_up(day)) => (
       "has another day for you",
-      if was.booking_that_lost(day) is none {
-        "The fleet manager has given your district {wording.day(day)}, to make up a lost day."
-      } else {
-        "The fleet manager has put back {wording.day(day)}, which had been marked lost."
-      },
+      "The fleet manager has given your district {wording.day(day)}, to make up a lost day.",
     )
-    :moved => (
+    :amended(:put_back(day)) => (
+      "has another day for you",
+      "The fleet manager has put back {wording.day(day)}, which had been marked lost.",
+    )
+    :new_area_or_dates => (
       "has changed",
       "The fleet manager has changed the outing. It used to be {heading_of(was.plan)}.",
     )

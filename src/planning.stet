@@ -37,9 +37,10 @@ export mutation revise(
   check_suits_bookings(db, outing, plan)
   revised = Outing { ..outing, plan }
   db.outings.put(id, revised)
-  db.record(edit tx, id, :edited(was: outing.plan, now: plan))
+  event = Event.edited(was: outing.plan, now: plan)
+  db.record(edit tx, id, event)
   proof exact.totals_follow(old db, db, id)
-  notices.queue(db, edit tx, User.of_staff(staff), id, outing, revised)
+  notices.queue(db, edit tx, User.of_staff(staff), id, event, outing, revised)
   plan
 }
 
@@ -67,7 +68,7 @@ export mutation close(staff: Staff, edit db: State, edit tx: Tx, id: Text, seen:
     exact.fixed(db, booking.district_id, year) <= exact.allowed(db, booking.district_id, year)
   }
 
-  notices.queue(db, edit tx, User.of_staff(staff), id, outing, closed)
+  notices.queue(db, edit tx, User.of_staff(staff), id, :closed, outing, closed)
 }
 
 export mutation cancel(staff: Staff, edit db: State, edit tx: Tx, id: Text, seen: Seen<Terms>) {
@@ -90,7 +91,7 @@ export mutation cancel(staff: Staff, edit db: State, edit tx: Tx, id: Text, seen
     }
   }
 
-  notices.queue(db, edit tx, User.of_staff(staff), id, outing, canceled)
+  notices.queue(db, edit tx, User.of_staff(staff), id, event, outing, canceled)
 }
 
 fn check_not_past(db: State, now: Moment, plan: Plan) {

@@ -193,7 +193,7 @@ pub fn engineers_keep_to_daily_limit(before: State, after: State, tx: Tx) -> Boo
   })
 }
 
-fn describes(event: Event, old_row: Outing?, now: Outing) -> Bool {
+pub fn describes(event: Event, old_row: Outing?, now: Outing) -> Bool {
   was = old_row else return event is :posted and now.status is :open and now.bookings.is_empty()
   if now == was { return false }
   match event {
@@ -225,6 +225,18 @@ pub proof fn entry_tells_all(event: Event, was: Outing, one: Outing, other: Outi
   require describes(event, was, one) and describes(event, was, other)
   claim one.plan == other.plan
   claim every booking in one.bookings { other.bookings.has(booking) }
+}
+
+// What the mail relies on: an entry tells whose days have changed.
+pub proof fn entry_tells_whose_days(event: Event, was: Outing, now: Outing, district_id: Str) {
+  require describes(event, was, now)
+  spec (had, has) = (was.booking_of(district_id), now.booking_of(district_id))
+  claim match event {
+    :booked(booking) if booking.district_id == district_id => has == booking
+    :withdrew(id) if id == district_id => had is not none and has is none
+    :amended(id, _) if id == district_id => has?.days != had?.days
+    else => has == had
+  }
 }
 
 fn differ_only_for(district_id: Str, was: Outing, now: Outing) -> Bool {
