@@ -220,36 +220,37 @@ pub fn queue_cut(db: State, edit tx: Tx, district: District, year: Int, balance:
 // never given up, since an outage can be long, and a relay may refuse mail only for a while.
 const options = jobs.Options { max_concurrent_per_owner: 1, give_up: :not_ever }
 
-// These two run until the server stops. account_mail.stet logs what's wrong with the settings.
+data Letter { user_id: Text, subject: Text, text: Text, link: Href }
+
 pub fn send_outing_news() {
-  (mailer, site_url) = (mail_settings.mailer(), mail_settings.site_url()) catch _ { return }
-  Notices {}.run_calls(database, :one_peer, job => {
-    Notice { user_id, outing_id, subject, text } = job.value
-    send(mailer, job.idempotency_key, user_id, subject, text, "{site_url}/outings/{outing_id}")
-  }, options)
+  send_from(Notices {}, (notice, site_url) => {
+    Notice { user_id, outing_id, subject, text } = notice
+    Letter { user_id, subject, text, link: "{site_url}/outings/{outing_id}" }
+  })
 }
 
 pub fn send_cuts() {
-  (mailer, site_url) = (mail_settings.mailer(), mail_settings.site_url()) catch _ { return }
-  Cuts {}.run_calls(database, :one_peer, job => {
-    Cut { user_id, district_id, year, subject, text } = job.value
+  send_from(Cuts {}, (cut, site_url) => {
+    Cut { user_id, district_id, year, subject, text } = cut
 
     // An allowance is private, and they may have left the district while this was waiting.
-    if not access.works_for(database.state(), user_id, district_id) { return }
-    send(
-      mailer,
-      job.idempotency_key,
-      user_id,
-      subject,
-      text,
-      "{site_url}/districts/{district_id}?year={year}",
-    )
+    if not access.works_for(database.state(), user_id, district_id) { return none }
+    Letter { user_id, subject, text, link: "{site_url}/districts/{district_id}?year={year}" }
+  })
+}
+
+// Sends a queue's mail until the server stops, and drops a job that `letter_for` has no letter for.
+fn send_from<Q: jobs.Queue>(waiting: Q, letter_for: concurrent fn(Q.Value, Href) -> Letter?) {
+  mailer = mail_settings.mailer() catch _ { return }  // account_mail.stet logs what's wrong.
+  waiting.run_calls(database, :one_peer, job => {
+    letter = letter_for(job.value, mailer.site_url) else return
+    send(mailer, job.idempotency_key, letter)
   }, options)
 }
 
 // If this fails, it's called again later.
-fn send(mailer: Mailer, key: Str, user_id: Str, subject: Str, text: Str, link: Href) {
-  member = database.members().get(user_id) else return
+fn send(mailer: Mailer, key: Str, letter: Letter) {
+  member = database.members().get(letter.user_id) else return
 
   // An address isn't known to be someone's until they've accepted their invitation.
   if member.disabled or member.invited { return }
@@ -257,8 +258,8 @@ fn send(mailer: Mailer, key: Str, user_id: Str, subject: Str, text: Str, link: H
   message = smtp.Mail {
     sender: smtp.Mailbox { name: "Bridge Truck", address: mailer.sender },
     to: [smtp.Mailbox { name: "", address }],
-    subject,
-    text: "{text}\n\n{link}\n",
+    subject: letter.subject,
+    text: "{letter.text}\n\n{letter.link}\n",
   }
 
   with mail.Transport = mailer.relay { jobs.require_sent(mail.try_send(key, message)) }

@@ -230,6 +230,7 @@ pub proof fn entry_tells_all(event: Event, was: Outing, one: Outing, other: Outi
 // What the mail relies on: an entry tells whose days have changed.
 pub proof fn entry_tells_whose_days(event: Event, was: Outing, now: Outing, district_id: Str) {
   require describes(event, was, now)
+
   spec (had, has) = (was.booking_of(district_id), now.booking_of(district_id))
   claim match event {
     :booked(booking) if booking.district_id == district_id => has == booking
