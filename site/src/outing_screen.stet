@@ -1,6 +1,6 @@
 // One outing: its days, who pays for its travel, and its history.
 import ../../share/outing { Outing }
-import ../../src/account
+import ../../src/account { Me }
 import ../../src/bookings { Desk }
 import ../../src/districts { District }
 import ../../src/outings
@@ -26,29 +26,8 @@ view OutingScreen(
   live outing = await Server.outings.get(id)
   live entries = await Server.outings.history(id, @before)
   live desk = await Server.bookings.desk(id, @district)
-  live plan = @outing.plan
-  live may_decide = @me.is_manager and @outing.status is not :canceled
 
-  // Once the truck is back from a closed outing, canceling it isn't worth a mention.
-  live is_over = @outing.status is :closed(_) and @me.today > @plan.returns
-
-  <title>{@plan.area}</title>
-  <header>
-    <hgroup>
-      <h1 class="row">{@plan.area} <StageBadge stage={@outing.stage(@me.today)}/></h1>
-      <p>"{date_range(@plan)}, {@plan.year()} · {@plan.travel().with_unit()} of travel"</p>
-    </hgroup>
-    if @may_decide and not @is_over {
-      <div class="row">
-        <ManagerButtons id={id} outing={@outing} all_districts={@all_districts} today={@me.today}/>
-      </div>
-    }
-  </header>
-  if @may_decide and not @is_over and @outing.cancel_refusal(@me.today) is some(reason) {
-    <p class="alert">{reason}</p>
-  }
-  if not @plan.note.is_blank() { <p class="outing-note">{@plan.note}</p> }
-
+  <OutingHeader id={id} outing={@outing} me={@me} all_districts={@all_districts}/>
   if @outing.status is :canceled {
     <p class="alert warning">"This outing was canceled. Nobody is charged for it."</p>
     <History entries={@entries} before={edit @before} all_districts={@all_districts}/>
@@ -56,53 +35,80 @@ view OutingScreen(
   }
 
   <div class="with-aside">
-    if @desk is some(desk) and desk.refusal is none and @outing.status is :open {
-      <BookingForm
-        key={desk.standing.district.id}
-        id={id}
-        outing={@outing}
-        desk={desk}
-        all_districts={@all_districts}
-        today={@me.today}
-      >
-        <DeskHeading desk={desk} is_manager={@me.is_manager} on.done={@district = ""}/>
-      </BookingForm>
-    } else {
-      <OutingWeeks plan={@plan} today={@me.today}>
-        view content(day) {
-          <DayChip use={use_of(@outing, day, @all_districts, @me.today)}/>
-        }
-      </OutingWeeks>
-      if @desk is some(desk) {
-        <div class="card stack desk">
-          <DeskHeading desk={desk} is_manager={@me.is_manager} on.done={@district = ""}/>
-          <DeskCharge outing={@outing} desk={desk}/>
-          if @outing.status is :closed(_)
-              and @outing.booking_of(desk.standing.district.id) is some(booking) {
-            <Amending
-              key={booking.district_id}
-              id={id}
-              outing={@outing}
-              booking={booking}
-              desk={desk}
-              is_manager={@me.is_manager}
-              today={@me.today}
-            />
-          }
-          <p class="muted">{desk.refusal else ""}</p>
-        </div>
-      } else if @may_decide {
-        <DistrictChooser
-          outing={@outing}
-          all_districts={@all_districts}
-          on.choose={@district = value}
-        />
-      }
-    }
+    <DaysAndCard
+      id={id}
+      outing={@outing}
+      me={@me}
+      desk={@desk}
+      all_districts={@all_districts}
+      district={edit @district}
+    />
     <LostDays outing={@outing} all_districts={@all_districts}/>
     <TravelShares outing={@outing} all_districts={@all_districts}/>
     <History entries={@entries} before={edit @before} all_districts={@all_districts}/>
   </div>
+}
+
+view OutingHeader(id: Text, outing: Outing, me: Me, all_districts: List<District>) {
+  live plan = outing.plan
+
+  // Once the truck is back from a closed outing, canceling it isn't worth a mention.
+  live is_over = outing.status is :closed(_) and me.today > @plan.returns
+  live may_decide = me.is_manager and outing.status is not :canceled and not @is_over
+
+  <title>{@plan.area}</title>
+  <header>
+    <hgroup>
+      <h1 class="row">{@plan.area} <StageBadge stage={outing.stage(me.today)}/></h1>
+      <p>"{date_range(@plan)}, {@plan.year()} · {@plan.travel().with_unit()} of travel"</p>
+    </hgroup>
+    if @may_decide {
+      <div class="row">
+        <ManagerButtons id={id} outing={outing} all_districts={all_districts} today={me.today}/>
+      </div>
+    }
+  </header>
+  if @may_decide and outing.cancel_refusal(me.today) is some(reason) {
+    <p class="alert">{reason}</p>
+  }
+  if not @plan.note.is_blank() { <p class="outing-note">{@plan.note}</p> }
+}
+
+// Beside the days goes one card: the booking form, or else a district's charge, or else a manager's
+// choice of district.
+view DaysAndCard(
+  id: Text,
+  outing: Outing,
+  me: Me,
+  desk: Desk?,
+  all_districts: List<District>,
+  edit district: Text,
+) {
+  // The form draws the days itself, since they're its checkboxes.
+  if desk is some(own) and own.refusal is none and outing.status is :open {
+    <BookingForm
+      key={own.standing.district.id}
+      id={id}
+      outing={outing}
+      desk={own}
+      all_districts={all_districts}
+      today={me.today}
+    >
+      <DeskHeading desk={own} is_manager={me.is_manager} on.done={@district = ""}/>
+    </BookingForm>
+    return
+  }
+
+  <OutingWeeks plan={outing.plan} today={me.today}>
+    view content(day) {
+      <DayChip use={use_of(outing, day, all_districts, me.today)}/>
+    }
+  </OutingWeeks>
+  if desk is some(own) {
+    <ChargeCard id={id} outing={outing} me={me} desk={own} on.done={@district = ""}/>
+  } else if me.is_manager {
+    <DistrictChooser outing={outing} all_districts={all_districts} on.choose={@district = value}/>
+  }
 }
 
 view DeskHeading(desk: Desk, is_manager: Bool, on.done) {
@@ -114,12 +120,30 @@ view DeskHeading(desk: Desk, is_manager: Bool, on.done) {
   </div>
 }
 
-view DeskCharge(outing: Outing, desk: Desk) {
-  if outing.charge_to(desk.standing.district.id) is some(charge) {
-    <ChargeLines charge={charge} is_fixed={outing.status is :closed(_)}/>
-  } else {
-    <p>"It has no days in this outing."</p>
-  }
+view ChargeCard(id: Text, outing: Outing, me: Me, desk: Desk, on.done) {
+  live district_id = desk.standing.district.id
+  live is_closed = outing.status is :closed(_)
+
+  <div class="card stack desk">
+    <DeskHeading desk={desk} is_manager={me.is_manager} on.done={on.done()}/>
+    if outing.charge_to(@district_id) is some(charge) {
+      <ChargeLines charge={charge} is_fixed={@is_closed}/>
+    } else {
+      <p>"It has no days in this outing."</p>
+    }
+    if @is_closed and outing.booking_of(@district_id) is some(booking) {
+      <Amending
+        key={booking.district_id}
+        id={id}
+        outing={outing}
+        booking={booking}
+        desk={desk}
+        is_manager={me.is_manager}
+        today={me.today}
+      />
+    }
+    <p class="muted">{desk.refusal else ""}</p>
+  </div>
 }
 
 view DistrictChooser(outing: Outing, all_districts: List<District>, on.choose: Text) {
