@@ -22,7 +22,7 @@ type Step =
   | reload
   | keep_mine
   | take_theirs
-  | drop_lost
+  | drop_taken
   | give_north(List<Int>)
   | give_coast(List<Int>)
 
@@ -33,20 +33,24 @@ fn Model.shown(self) -> List<Int> {
   working_days.filter(day => @ticked.has(day) and not @coast.has(day))
 }
 
-fn Model.lost(self) -> List<Int> { @ticked.filter(day => @coast.has(day)) }
+fn Model.taken(self) -> List<Int> { @ticked.filter(day => @coast.has(day)) }
 
 fn Model.apply(edit self, step: Step) {
   match step {
     :tick(day) if @ticked.has(day) => @ticked.retain(it => it != day)
     :tick(day) => @ticked.push(day)
-    :save => if @lost().is_empty() and not @ticked.is_empty() { @north = @shown() }
+    :save => if @taken().is_empty() and not @ticked.is_empty() { @north = @shown() }
     :withdraw => self = Model { north: [], coast: @coast, ticked: [] }
     :reload => {}
     :keep_mine => @is_asked = false
     :take_theirs => @ticked = @north
-    :drop_lost => @ticked = @shown()
+    :drop_taken => @ticked = @shown()
     :give_north(days) => {
-      if @shown() == @north { @ticked = days + @lost() } else if days != @north { @is_asked = true }
+      if @shown() == @north {
+        @ticked = days + @taken()
+      } else if days != @north {
+        @is_asked = true
+      }
 
       @north = days
     }
@@ -69,7 +73,7 @@ fn random_step(edit rng: random.Rng, model: Model) -> Step {
   open_days = few_days.filter(day => not model.coast.has(day))
   match rng.below(13) {
     0 | 1 | 2 if model.is_asked => if rng.below(2) == 0 { :keep_mine } else { :take_theirs }
-    0 if not model.lost().is_empty() => :drop_lost
+    0 if not model.taken().is_empty() => :drop_taken
     0 | 1 => :save
     3 => :reload
     4 | 5 | 6 => :give_north(open_days.filter(_ => rng.below(3) > 0))
@@ -112,7 +116,7 @@ fn take_step(tab: BrowserTab, region: Region, step: Step) {
     :reload => tab.reload()
     :keep_mine => tab.click("Keep my ticks")
     :take_theirs => tab.click("Take the held days")
-    :drop_lost => tab.click("Drop")
+    :drop_taken => tab.click("Drop")
     :give_north([]) => if not had.is_empty() { region.give_up(region.manager, region.north) }
     :give_north(days) => region.book(region.manager, region.north, days)
     :give_coast(days) => region.book(region.manager, region.coast, days)

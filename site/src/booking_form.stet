@@ -29,20 +29,24 @@ pub view BookingForm(
   live saved_work: Note = outing.booking_of(@district.id)?.work else ""
   var work = Draft.of(@saved_work)
 
+  // `ticks` is the truth, and all that's drawn or sent comes from it. It's worked out from the
+  // outing, from `boxes`, which is what the checkboxes are tied to, and from `last_ticks`, which
+  // lets it notice that the held days have changed. Code changes it only through `set_ticks`.
+  //
   // The form doesn't say that it `edits` the days. It would then take another order for a change,
-  // and ask about a clash inside one day's square. So `Ticks.next` follows them instead.
-  var ticked = Draft.of(outing.days_of(@district.id))
-  var shown = Ticks.matching(outing.days_of(@district.id))
-  live ticks = @shown.next(outing, @district.id, @ticked.value() else [])
+  // and ask about a clash inside one day's square.
+  var boxes = Draft.of(outing.days_of(@district.id))
+  var last_ticks = Ticks.matching(outing.days_of(@district.id))
+  live ticks = @last_ticks.next(outing, @district.id, @boxes.value() else [])
 
-  fn show(next: Ticks) {
-    @shown = next
-    @ticked.set(next.days())
+  fn set_ticks(next: Ticks) {
+    @last_ticks = next
+    @boxes.set(next.days())
   }
 
   task follow_ticks {
     restart on @ticks
-    show(@ticks)
+    set_ticks(@ticks)
   }
 
   // The server refuses this unless the district still holds just the days that were shown.
@@ -62,7 +66,7 @@ pub view BookingForm(
           day={day}
           mark={@ticks.mark(day)}
           district={@district}
-          ticked={edit @ticked}
+          boxes={edit @boxes}
         />
       } else {
         <DayChip use={use_of(outing, day, all_districts, today)}/>
@@ -81,18 +85,15 @@ pub view BookingForm(
       form.reset()
       toasts.show("The days are reserved.", kind: :success)
     }
-    on.reset={show(Ticks.matching(@ticks.held))}
+    on.reset={set_ticks(Ticks.matching(@ticks.held))}
   >
     children()
-    if not @ticks.lost.is_empty() {
-      <div class="alert warning">
-        <p>"No longer free: {day_list(@ticks.lost)}"</p>
-        <button type="button" class="small" on.click={@ticked.set(@ticks.chosen)}>"Drop"</button>
-      </div>
+    if not @ticks.unavailable.is_empty() {
+      <UnavailableTicks ticks={@ticks} on.choose={set_ticks(value)}/>
     }
     <div class="stack" aria-live="polite" tabindex="-1">
       if not @ticks.are_saved() {
-        <UnsavedTicks ticks={@ticks} district={@district} on.choose={show(value)}/>
+        <UnsavedTicks ticks={@ticks} district={@district} on.choose={set_ticks(value)}/>
       }
       <Quote outing={outing} standing={desk.standing} ticks={@ticks}/>
     </div>
@@ -108,7 +109,7 @@ pub view BookingForm(
   </form>
 }
 
-view DayBox(day: Date, mark: Mark, district: District, edit ticked: Draft<List<Date>>) {
+view DayBox(day: Date, mark: Mark, district: District, edit boxes: Draft<List<Date>>) {
   <label class="day-chip choice {mark.name} {color_of(district)}">
     <input
       type="checkbox"
@@ -116,7 +117,7 @@ view DayBox(day: Date, mark: Mark, district: District, edit ticked: Draft<List<D
       aria-label={short_date(day)}
       aria-describedby="mark-{day}"
       value={day}
-      checked={edit @ticked}
+      checked={edit @boxes}
     />
     <span id="mark-{day}">
       match mark {
@@ -130,6 +131,15 @@ view DayBox(day: Date, mark: Mark, district: District, edit ticked: Draft<List<D
       }
     </span>
   </label>
+}
+
+view UnavailableTicks(ticks: Ticks, on.choose: Ticks) {
+  <div class="alert warning">
+    <p>"No longer free: {day_list(ticks.unavailable)}"</p>
+    <button type="button" class="small" on.click={on.choose(Ticks { ..ticks, unavailable: [] })}>
+      "Drop"
+    </button>
+  </div>
 }
 
 view UnsavedTicks(ticks: Ticks, district: District, on.choose: Ticks) {
@@ -175,7 +185,7 @@ view Quote(outing: Outing, standing: Standing, ticks: Ticks) {
           .charge_to(@district_id)
         else return
       left = standing.balance.left() + outing.cost_to(@district_id) - charge.total()
-      <ChargeLines charge={charge} is_fixed={false} is_saved={ticks.are_saved()}/>
+      <ChargeLines charge={charge} state={if ticks.are_saved() { :reserved } else { :unsaved }}/>
       if left < 0 {
         <p class="danger">
           "That's {(-left).with_unit()} over the allowance for {outing.plan.year()}."

@@ -127,7 +127,7 @@ view ChargeCard(id: Text, outing: Outing, me: Me, desk: Desk, on.done) {
   <div class="card stack desk">
     <DeskHeading desk={desk} is_manager={me.is_manager} on.done={on.done()}/>
     if outing.charge_to(@district_id) is some(charge) {
-      <ChargeLines charge={charge} is_fixed={@is_closed}/>
+      <ChargeLines charge={charge} state={if @is_closed { :fixed } else { :reserved }}/>
     } else {
       <p>"It has no days in this outing."</p>
     }

@@ -2,21 +2,18 @@
 import icons { Icon }
 import ../../share/outing { Charge }
 
-pub view ChargeLines(charge: Charge, is_fixed: Bool, is_saved: Bool = true) {
+// A charge is for ticks that aren't saved, or for days in an open outing, or in a closed one.
+pub table ChargeState | travel_label: Str          | total_label: Str {
+  unsaved             | "Share of travel, for now" | "Would be charged"
+  reserved            | "Share of travel, for now" | "Charged"
+  fixed               | "Share of travel"          | "Charged"
+}
+
+pub view ChargeLines(charge: Charge, state: ChargeState) {
   <dl class="charge-lines">
     <div><dt>"Work"</dt><dd>{charge.work.with_unit()}</dd></div>
-    <div>
-      <dt>
-        if is_fixed { "Share of travel" } else { "Share of travel, for now" }
-      </dt>
-      <dd>{charge.travel.with_unit()}</dd>
-    </div>
-    <div class="total">
-      <dt>
-        if is_saved { "Charged" } else { "Would be charged" }
-      </dt>
-      <dd>{charge.total().with_unit()}</dd>
-    </div>
+    <div><dt>{state.travel_label}</dt><dd>{charge.travel.with_unit()}</dd></div>
+    <div class="total"><dt>{state.total_label}</dt><dd>{charge.total().with_unit()}</dd></div>
     <div class="muted"><dt>"Going alone"</dt><dd>{charge.total_alone().with_unit()}</dd></div>
   </dl>
   if charge.saved > 0 {

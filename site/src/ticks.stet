@@ -2,13 +2,13 @@
 import time { Date }
 import ../../share/outing { Outing }
 
-// Each list is in order. A ticked day is `chosen`, unless it's `lost` because another district has
-// taken it or the manager has changed the dates. `must_choose` says that the held days changed
-// under ticks that weren't saved, and that the user hasn't yet said which they want.
+// Each list is in order. A ticked day is `chosen`, unless it's `unavailable` because another
+// district has taken it or the manager has changed the dates. `must_choose` says that the held days
+// changed under ticks that weren't saved, and that the user hasn't yet said which they want.
 pub data Ticks {
   held: List<Date>,
   chosen: List<Date>,
-  lost: List<Date> = [],
+  unavailable: List<Date> = [],
   must_choose: Bool = false,
 }
 
@@ -22,7 +22,7 @@ pub fn Ticks.next(self, outing: Outing, district_id: Str, ticked: [Date]) -> Tic
   // Ticks that matched the held days follow them, and nothing is asked.
   claim if was_saved and result.held != @held and not @must_choose {
     not result.must_choose and every day: Date {
-      if not @lost.has(day) { result.chosen.has(day) == result.held.has(day) }
+      if not @unavailable.has(day) { result.chosen.has(day) == result.held.has(day) }
     }
   }
 
@@ -42,18 +42,18 @@ pub fn Ticks.next(self, outing: Outing, district_id: Str, ticked: [Date]) -> Tic
 
   held = outing.days_of(district_id)
   has_changed = held != @held
-  wanted: List<Date> = if has_changed and @are_saved() { held + @lost } else { copy ticked }
+  wanted: List<Date> = if has_changed and @are_saved() { held + @unavailable } else { copy ticked }
   chosen =
     outing.plan.dates().filter(day => wanted.has(day) and outing.is_free_for(district_id, day))
   Ticks {
-    lost: wanted.filter(day => not chosen.has(day)).sorted(),
+    unavailable: wanted.filter(day => not chosen.has(day)).sorted(),
     must_choose: chosen != held and (@must_choose or (has_changed and not @are_saved())),
     held,
     chosen,
   }
 }
 
-pub fn Ticks.days(self) -> List<Date> { @chosen + @lost }
+pub fn Ticks.days(self) -> List<Date> { @chosen + @unavailable }
 
 pub type Mark = free | held | to_reserve | to_give_up
 
