@@ -62,7 +62,7 @@ pub table Refusal   | words: Str {
   in_the_past       | "already passed"
   truck_away        | "The truck is away"
   travel_promised   | "on the promise of"
-  day_lost          | "has to stay a working day"
+  day_left_out      | "has to stay a working day"
   nobody_joined     | "Nobody has joined"
   was_worked        | "a reserved day has passed"
   was_driven        | "Mark days lost instead"
@@ -264,7 +264,7 @@ fn Model.is_refused_for(self, reason: Refusal, step: Step, next: Model) -> Bool 
     (:truck_away, :post(_) | :revise(_, _)) => next.has_clash()
     (:travel_promised, :revise(trip, route)) =>
       not @trips[trip].entries.is_empty() and route.travel() != @trips[trip].route.travel()
-    (:day_lost, :revise(trip, route)) =>
+    (:day_left_out, :revise(trip, route)) =>
       @trips[trip].entries.any(it => not it.days.all(day => route.works_on(day)))
     (:nobody_joined, :close(trip)) => @trips[trip].entries.is_empty()
     (:was_worked, :cancel(trip)) => @trips[trip].entries.any(it => it.days.any(day => day < @today))

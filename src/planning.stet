@@ -118,10 +118,10 @@ fn check_suits_bookings(db: State, outing: Outing, plan: Plan) {
   }
 
   for booking in outing.bookings {
-    lost = booking.days.first_where(day => not plan.is_working_day(day)) else continue
+    left_out = booking.days.first_where(day => not plan.is_working_day(day)) else continue
     name = districts.get(db, booking.district_id).name
     fail calls.invalid(
-      "{name} has reserved {wording.day(lost)}, so that has to stay a working day."
+      "{name} has reserved {wording.day(left_out)}, so that has to stay a working day."
     )
   }
 }

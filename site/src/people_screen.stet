@@ -69,7 +69,7 @@ view PeopleScreen() at "/people" in Shell {
           person={row.person}
           all_districts={@all_districts}
           on.rename={@renaming = row.person.id}
-          on.withdraw={@uninvited += value}
+          on.change_powers={@uninvited += value}
         />
         else => "{@table.cell_text(row, field)}"
       }
@@ -90,7 +90,7 @@ view PersonMenu(
   person: Person,
   all_districts: List<District>,
   on.rename,
-  on.withdraw: List<Uninvited>,
+  on.change_powers: List<Uninvited>,
 ) {
   <menus.Menu class="ghost icon small" aria-label="Change {person.email}">
     view label() { <Icon name={icons.ellipsis}/> }
@@ -99,21 +99,27 @@ view PersonMenu(
       <AccountItems
         person={person}
         all_districts={all_districts}
-        on.withdraw={await on.withdraw(value)}
+        on.change_powers={await on.change_powers(value)}
       />
     }
   </menus.Menu>
 }
 
-view AccountItems(person: Person, all_districts: List<District>, on.withdraw: List<Uninvited>) {
+// `on.change_powers` follows a new job, a disabling or an enabling, with anyone whose invitation
+// went with this person's powers.
+view AccountItems(
+  person: Person,
+  all_districts: List<District>,
+  on.change_powers: List<Uninvited>,
+) {
   fn set_job(job: Job) {
     uninvited = await Server.people.set_job(person.id, job)
-    await on.withdraw(uninvited)
+    await on.change_powers(uninvited)
   }
 
   fn set_disabled(is_disabled: Bool) {
     uninvited = await Server.people.set_disabled(person.id, is_disabled)
-    await on.withdraw(uninvited)
+    await on.change_powers(uninvited)
   }
 
   for district in all_districts if person.district?.id != district.id {
