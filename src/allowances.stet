@@ -11,6 +11,7 @@ import ./exact
 import ./notices
 import ./roles { Role }
 import ./state { State }
+import ../share/outing
 
 pub data Standing { district: District, year: Year, allowance: Allowance, balance: Balance }
 
@@ -130,4 +131,30 @@ export mutation set(
   }
 
   allowance
+}
+
+pub fn check_allowance(
+  db: State,
+  user: User,
+  district_id: Str,
+  was: outing.Outing,
+  now: outing.Outing,
+) {
+  spec year = was.plan.year()
+  spec increase = now.exact_cost(district_id) - was.exact_cost(district_id)
+  spec fits = increase <= 0
+    or exact.charged(db, district_id, year) + increase <= exact.allowed(db, district_id, year)
+
+  // The limit would hold if everything were refused, so this also says that what fits is accepted.
+  claim succeeds == (may_ask(db, user, district_id) and fits)
+
+  standing = standing_of(db, user, district_id, was.plan.year())
+  rise = now.cost_to(district_id) - was.cost_to(district_id)
+  if rise > 0 and rise > standing.balance.left() {
+    excess = rise - standing.balance.left()
+    that = if was.status is :open { "With its share of the travel, that" } else { "That" }
+    fail calls.invalid(
+      "{that} would put {standing.district.name} {excess.with_unit()} over its allowance for {was.plan.year()}."
+    )
+  }
 }

@@ -11,6 +11,8 @@ import ./exact
 import ./notices
 import ./state { State }
 import ./wording
+import ./allowances
+import ./outings
 
 // An amendment names its district and its days, so one from a screen that's out of date either does
 // what was meant or is refused.
@@ -33,7 +35,7 @@ export mutation make(
   check_suits(db, db.today(tx.now), outing, district_id, amendment)
   changed = amendment.applied_in(outing, district_id)
   access.check_daily_limit(db, user, tx.now)
-  bookings.check_allowance(db, user, district_id, outing, changed)
+  allowances.check_allowance(db, user, district_id, outing, changed)
   db.outings.put(id, changed)
   db.record(edit tx, id, :amended(district_id, amendment))
   proof exact.totals_follow(old db, db, id)
@@ -108,5 +110,5 @@ fn check_short(name: Str, booking: Booking) {
 }
 
 fn check_spare(db: State, outing: Outing, day: Date) {
-  if not outing.free_days().has(day) { fail calls.invalid(bookings.why_not_free(db, outing, day)) }
+  if not outing.free_days().has(day) { fail calls.invalid(outings.why_not_free(db, outing, day)) }
 }

@@ -11,7 +11,7 @@ import ./districts
 import ./exact
 import ./notices
 import ./state { State }
-import ./wording
+import ./outings
 
 // The days that a district wants, in any order. A district that hasn't joined has none.
 pub data Request { days: List<Date>, work: Note }
@@ -63,7 +63,7 @@ export mutation reserve(
   changed = outing.with_booking(booking)
   if changed != outing {
     access.check_daily_limit(db, user, tx.now)
-    check_allowance(db, user, district_id, outing, changed)
+    allowances.check_allowance(db, user, district_id, outing, changed)
     db.outings.put(id, changed)
     db.record(edit tx, id, :booked(booking))
     proof exact.totals_follow(old db, db, id)
@@ -104,41 +104,11 @@ fn booking_for(db: State, outing: Outing, district_id: Str, request: Request) ->
 
   for day in request.days {
     if not outing.is_free_for(district_id, day) {
-      fail calls.invalid(why_not_free(db, outing, day))
+      fail calls.invalid(outings.why_not_free(db, outing, day))
     }
   }
 
   days = outing.plan.dates().filter(day => request.days.has(day))
   if days.is_empty() { fail calls.invalid("Choose at least one day.") }
   Booking { district_id, days, work: request.work }
-}
-
-pub fn why_not_free(db: State, outing: Outing, day: Date) -> Text {
-  if outing.booking_that_lost(day) is not none {
-    return "{wording.day(day)} was lost, so nobody can use it."
-  }
-
-  holder =
-    outing.booking_on(day) else return "{wording.day(day)} isn't one of this outing's working days."
-  "{districts.get(db, holder.district_id).name} already has {wording.day(day)}."
-}
-
-pub fn check_allowance(db: State, user: User, district_id: Str, was: Outing, now: Outing) {
-  spec year = was.plan.year()
-  spec increase = now.exact_cost(district_id) - was.exact_cost(district_id)
-  spec fits = increase <= 0
-    or exact.charged(db, district_id, year) + increase <= exact.allowed(db, district_id, year)
-
-  // The limit would hold if everything were refused, so this also says that what fits is accepted.
-  claim succeeds == (allowances.may_ask(db, user, district_id) and fits)
-
-  standing = allowances.standing_of(db, user, district_id, was.plan.year())
-  rise = now.cost_to(district_id) - was.cost_to(district_id)
-  if rise > 0 and rise > standing.balance.left() {
-    excess = rise - standing.balance.left()
-    that = if was.status is :open { "With its share of the travel, that" } else { "That" }
-    fail calls.invalid(
-      "{that} would put {standing.district.name} {excess.with_unit()} over its allowance for {was.plan.year()}."
-    )
-  }
 }

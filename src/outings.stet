@@ -5,6 +5,8 @@ import ../share/outing { Outing }
 import ./access
 import ./account
 import ./state { State }
+import ./districts
+import ./wording
 
 pub data Listed { key id: Text, outing: Outing }
 
@@ -54,4 +56,14 @@ export query history(_: User, db: State, id: Text, before: Text? = none) -> List
       event: entry.event,
     }
   })
+}
+
+pub fn why_not_free(db: State, outing: Outing, day: time.Date) -> Text {
+  if outing.booking_that_lost(day) is not none {
+    return "{wording.day(day)} was lost, so nobody can use it."
+  }
+
+  holder =
+    outing.booking_on(day) else return "{wording.day(day)} isn't one of this outing's working days."
+  "{districts.get(db, holder.district_id).name} already has {wording.day(day)}."
 }
