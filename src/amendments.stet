@@ -8,7 +8,7 @@ import ./access
 import ./bookings
 import ./districts
 import ./exact
-import ./notices
+import ./saving
 import ./state { State }
 import ./wording
 import ./allowances
@@ -34,11 +34,7 @@ export mutation make(
   outing = access.outing_to_amend(db, user, tx.now, id, district_id, amendment)
   check_suits(db, db.today(tx.now), outing, district_id, amendment)
   changed = amendment.applied_in(outing, district_id)
-  access.check_daily_limit(db, user, tx.now)
-  allowances.check_allowance(db, user, district_id, outing, changed)
-  db.outings.put(id, changed)
-  db.record(edit tx, id, :amended(district_id, amendment))
-  proof exact.totals_follow(old db, db, id)
+  saving.save(edit db, edit tx, user, id, :amended(district_id, amendment), outing, changed)
   spec year = changed.plan.year()
   proof exact.fixed_is_part_of_charged(db, district_id, year)
   prove exact.charged(db, district_id, year)
@@ -55,8 +51,6 @@ export mutation make(
       and had.days.all(it => has.days.has(it))
       and has.days.all(it => had.days.has(it) or it == day)
   }
-
-  notices.queue(db, edit tx, user, id, :amended(district_id, amendment), outing, changed)
 }
 
 fn check_suits(db: State, today: Date, outing: Outing, district_id: Str, amendment: Amendment) {

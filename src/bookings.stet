@@ -9,7 +9,7 @@ import ./access
 import ./allowances { Standing }
 import ./districts
 import ./exact
-import ./notices
+import ./saving
 import ./state { State }
 import ./outings
 
@@ -62,15 +62,10 @@ export mutation reserve(
   booking = booking_for(db, outing, district_id, request)
   changed = outing.with_booking(booking)
   if changed != outing {
-    access.check_daily_limit(db, user, tx.now)
-    allowances.check_allowance(db, user, district_id, outing, changed)
-    db.outings.put(id, changed)
-    db.record(edit tx, id, :booked(booking))
-    proof exact.totals_follow(old db, db, id)
+    saving.save(edit db, edit tx, user, id, :booked(booking), outing, changed)
     spec year = changed.plan.year()
     prove exact.charged(db, district_id, year)
       <= max(exact.charged(old db, district_id, year), exact.allowed(db, district_id, year))
-    notices.queue(db, edit tx, user, id, :booked(booking), outing, changed)
   }
 
   request_in(changed, district_id)
@@ -82,12 +77,8 @@ export mutation withdraw(user: User, edit db: State, edit tx: Tx, id: Text, seen
   outing = access.outing_to_book(db, user, tx.now, id, district_id)
   booking = outing.booking_of(district_id) else return
   seen.check_unchanged(booking)
-  access.check_daily_limit(db, user, tx.now)
   changed = outing.without(district_id)
-  db.outings.put(id, changed)
-  db.record(edit tx, id, :withdrew(district_id))
-  proof exact.totals_follow(old db, db, id)
-  notices.queue(db, edit tx, user, id, :withdrew(district_id), outing, changed)
+  saving.save(edit db, edit tx, user, id, :withdrew(district_id), outing, changed)
 }
 
 fn booking_for(db: State, outing: Outing, district_id: Str, request: Request) -> Booking {

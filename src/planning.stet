@@ -7,7 +7,7 @@ import ./access
 import ./allowances
 import ./districts
 import ./exact
-import ./notices
+import ./saving
 import ./state { Event, State }
 import ./wording
 
@@ -15,9 +15,7 @@ export mutation post(_: Staff, edit db: State, edit tx: Tx, plan: Plan) -> Text 
   id = tx.new_id()
   check_not_past(db, tx.now, plan)
   check_truck_is_free(db, id, plan)
-  db.outings.insert(id, Outing { plan })
-  db.record(edit tx, id, :posted)
-  proof exact.totals_follow(old db, db, id)
+  saving.add(edit db, edit tx, id, plan)
   id
 }
 
@@ -36,11 +34,8 @@ export mutation revise(
   check_truck_is_free(db, id, plan)
   check_suits_bookings(db, outing, plan)
   revised = Outing { ..outing, plan }
-  db.outings.put(id, revised)
   event = Event.edited(was: outing.plan, now: plan)
-  db.record(edit tx, id, event)
-  proof exact.totals_follow(old db, db, id)
-  notices.queue(db, edit tx, User.of_staff(staff), id, event, outing, revised)
+  saving.save(edit db, edit tx, User.of_staff(staff), id, event, outing, revised)
   plan
 }
 
@@ -60,15 +55,11 @@ export mutation close(staff: Staff, edit db: State, edit tx: Tx, id: Text, seen:
   }
 
   closed = outing.closed()
-  db.outings.put(id, closed)
-  db.record(edit tx, id, :closed)
-  proof exact.totals_follow(old db, db, id)
+  saving.save(edit db, edit tx, User.of_staff(staff), id, :closed, outing, closed)
   spec year = closed.plan.year()
   prove every booking in closed.bookings {
     exact.fixed(db, booking.district_id, year) <= exact.allowed(db, booking.district_id, year)
   }
-
-  notices.queue(db, edit tx, User.of_staff(staff), id, :closed, outing, closed)
 }
 
 export mutation cancel(staff: Staff, edit db: State, edit tx: Tx, id: Text, seen: Seen<Terms>) {
@@ -76,22 +67,18 @@ export mutation cancel(staff: Staff, edit db: State, edit tx: Tx, id: Text, seen
   seen.check_unchanged(outing.terms())
   if outing.cancel_refusal(db.today(tx.now)) is some(reason) { fail calls.invalid(reason) }
   canceled = outing.canceled()
-  db.outings.put(id, canceled)
   event: Event = if outing.status is :open {
     :canceled
   } else {
     :called_off(outing.reserved_days())
   }
 
-  db.record(edit tx, id, event)
-  proof exact.totals_follow(old db, db, id)
+  saving.save(edit db, edit tx, User.of_staff(staff), id, event, outing, canceled)
   prove every district_id: Text {
     every year: Int {
       exact.fixed(db, district_id, year) <= exact.fixed(old db, district_id, year)
     }
   }
-
-  notices.queue(db, edit tx, User.of_staff(staff), id, event, outing, canceled)
 }
 
 fn check_not_past(db: State, now: Moment, plan: Plan) {

@@ -1,0 +1,42 @@
+// Every change to an outing is saved through these, so that none can miss its entry in the history
+// or its mail.
+import server/backend { Tx, User }
+import ../share/outing { Outing }
+import ../share/plan { Plan }
+import ./access
+import ./allowances
+import ./exact
+import ./notices
+import ./rules
+import ./state { Event, State }
+
+// Nobody has joined a new outing, so there's nobody to tell.
+pub fn add(edit db: State, edit tx: Tx, id: Text, plan: Plan) {
+  db.outings.insert(id, Outing { plan })
+  db.record(edit tx, id, :posted)
+  proof exact.totals_follow(old db, db, id)
+}
+
+pub fn save(
+  edit db: State,
+  edit tx: Tx,
+  user: User,
+  id: Text,
+  event: Event,
+  was: Outing,
+  now: Outing,
+) {
+  proved require rules.describes(event, was, now)
+
+  access.check_daily_limit(db, user, tx.now)
+  match event {
+    :booked(booking) => allowances.check_allowance(db, user, booking.district_id, was, now)
+    :amended(district_id, _) => allowances.check_allowance(db, user, district_id, was, now)
+    else => {}
+  }
+
+  db.outings.put(id, now)
+  db.record(edit tx, id, event)
+  proof exact.totals_follow(old db, db, id)
+  notices.queue(db, edit tx, user, id, event, was, now)
+}
