@@ -31,6 +31,13 @@ pub fn Amendment.applied_to(self, booking: Booking) -> Booking? {
     has.losses == booking.losses
   }
 
+  // A day that's made up is all that's added, which is why an engineer may do that.
+  claim if result is some(has) and self is :made_up(day) {
+    has.shortfall == booking.shortfall - 1
+      and booking.days.all(it => has.days.has(it))
+      and has.days.all(it => booking.days.has(it) or it == day)
+  }
+
   claim if result is some(has) { has.days != booking.days }
 
   match self {
@@ -65,6 +72,7 @@ pub fn Amendment.applied_in(self, outing: Outing, district_id: Str) -> Outing {
   require outing.status is :closed(_)
   claim result.plan == outing.plan and result.status == outing.status
   claim result.bookings_except(district_id) == outing.bookings_except(district_id)
+  claim result.keeps_order_of(outing)
   claim outing.booking_of(district_id) is some(had)
     and @applied_to(had) is some(has)
     and result.booking_of(district_id) == has

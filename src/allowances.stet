@@ -5,13 +5,13 @@ import server/backend { Now, Staff, Tx, User }
 import server/private_rows { Private }
 import ../share/half_days
 import ../share/ledger { Allowance, Balance }
+import ../share/outing { Outing }
 import ./access
 import ./districts { District }
 import ./exact
 import ./notices
 import ./roles { Role }
 import ./state { State }
-import ../share/outing
 
 pub data Standing { district: District, year: Year, allowance: Allowance, balance: Balance }
 
@@ -133,13 +133,8 @@ export mutation set(
   allowance
 }
 
-pub fn check_allowance(
-  db: State,
-  user: User,
-  district_id: Str,
-  was: outing.Outing,
-  now: outing.Outing,
-) {
+// Refuses a change to an outing that would raise the district's charges past its allowance.
+pub fn check_allowance(db: State, user: User, district_id: Str, was: Outing, now: Outing) {
   spec year = was.plan.year()
   spec increase = now.exact_cost(district_id) - was.exact_cost(district_id)
   spec fits = increase <= 0

@@ -5,14 +5,12 @@ import server/backend { Tx, User }
 import ../share/amendment { Amendment }
 import ../share/outing { Booking, Outing }
 import ./access
-import ./bookings
 import ./districts
 import ./exact
+import ./outings
 import ./saving
 import ./state { State }
 import ./wording
-import ./allowances
-import ./outings
 
 // An amendment names its district and its days, so one from a screen that's out of date either does
 // what was meant or is refused.
@@ -35,22 +33,9 @@ export mutation make(
   check_suits(db, db.today(tx.now), outing, district_id, amendment)
   changed = amendment.applied_in(outing, district_id)
   saving.save(edit db, edit tx, user, id, :amended(district_id, amendment), outing, changed)
-  spec year = changed.plan.year()
-  proof exact.fixed_is_part_of_charged(db, district_id, year)
-  prove exact.charged(db, district_id, year)
-    <= max(exact.charged(old db, district_id, year), exact.allowed(db, district_id, year))
-  prove every booking in changed.bookings {
-    outing.bookings.has(booking) or booking.district_id == district_id
-  }
 
-  prove if amendment is :made_up(day) {
-    outing.booking_of(district_id) is some(had)
-      and changed.booking_of(district_id) is some(has)
-      and has.losses == had.losses
-      and has.shortfall == had.shortfall - 1
-      and had.days.all(it => has.days.has(it))
-      and has.days.all(it => had.days.has(it) or it == day)
-  }
+  // For the rule that closed outings never charge a district more than its allowance.
+  proof exact.fixed_is_part_of_charged(db, district_id, changed.plan.year())
 }
 
 fn check_suits(db: State, today: Date, outing: Outing, district_id: Str, amendment: Amendment) {

@@ -7,11 +7,9 @@ import ../share/outing { Booking, Outing }
 import ../share/plan { Note }
 import ./access
 import ./allowances { Standing }
-import ./districts
-import ./exact
+import ./outings
 import ./saving
 import ./state { State }
-import ./outings
 
 // The days that a district wants, in any order. A district that hasn't joined has none.
 pub data Request { days: List<Date>, work: Note }
@@ -63,9 +61,6 @@ export mutation reserve(
   changed = outing.with_booking(booking)
   if changed != outing {
     saving.save(edit db, edit tx, user, id, :booked(booking), outing, changed)
-    spec year = changed.plan.year()
-    prove exact.charged(db, district_id, year)
-      <= max(exact.charged(old db, district_id, year), exact.allowed(db, district_id, year))
   }
 
   request_in(changed, district_id)

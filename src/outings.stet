@@ -1,11 +1,11 @@
 // The outings, as everyone who is signed in may read them.
-import time { Year, YearMonth }
+import time { Date, Year, YearMonth }
 import server/backend { Now, User }
 import ../share/outing { Outing }
 import ./access
 import ./account
-import ./state { State }
 import ./districts
+import ./state { State }
 import ./wording
 
 pub data Listed { key id: Text, outing: Outing }
@@ -58,7 +58,8 @@ export query history(_: User, db: State, id: Text, before: Text? = none) -> List
   })
 }
 
-pub fn why_not_free(db: State, outing: Outing, day: time.Date) -> Text {
+// Gives the refusal for a day that a district can't have.
+pub fn why_not_free(db: State, outing: Outing, day: Date) -> Text {
   if outing.booking_that_lost(day) is not none {
     return "{wording.day(day)} was lost, so nobody can use it."
   }

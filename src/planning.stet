@@ -33,9 +33,8 @@ export mutation revise(
   if plan.leaves != outing.plan.leaves { check_not_past(db, tx.now, plan) }
   check_truck_is_free(db, id, plan)
   check_suits_bookings(db, outing, plan)
-  revised = Outing { ..outing, plan }
   event = Event.edited(was: outing.plan, now: plan)
-  saving.save(edit db, edit tx, User.of_staff(staff), id, event, outing, revised)
+  saving.save(edit db, edit tx, User.of_staff(staff), id, event, outing, Outing { ..outing, plan })
   plan
 }
 
@@ -56,6 +55,8 @@ export mutation close(staff: Staff, edit db: State, edit tx: Tx, id: Text, seen:
 
   closed = outing.closed()
   saving.save(edit db, edit tx, User.of_staff(staff), id, :closed, outing, closed)
+
+  // For the rule that closed outings never charge a district more than its allowance.
   spec year = closed.plan.year()
   prove every booking in closed.bookings {
     exact.fixed(db, booking.district_id, year) <= exact.allowed(db, booking.district_id, year)
@@ -74,11 +75,6 @@ export mutation cancel(staff: Staff, edit db: State, edit tx: Tx, id: Text, seen
   }
 
   saving.save(edit db, edit tx, User.of_staff(staff), id, event, outing, canceled)
-  prove every district_id: Text {
-    every year: Int {
-      exact.fixed(db, district_id, year) <= exact.fixed(old db, district_id, year)
-    }
-  }
 }
 
 fn check_not_past(db: State, now: Moment, plan: Plan) {

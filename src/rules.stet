@@ -238,6 +238,19 @@ pub proof fn entry_tells_whose_days(event: Event, was: Outing, now: Outing, dist
     :amended(id, _) if id == district_id => has?.days != had?.days
     else => has == had
   }
+
+  match event {
+    :booked(booking) => others_keep_their_bookings(booking.district_id, was, now)
+    :withdrew(id) | :amended(id, _) => others_keep_their_bookings(id, was, now)
+    else => {}
+  }
+}
+
+proof fn others_keep_their_bookings(district_id: Str, was: Outing, now: Outing) {
+  require differ_only_for(district_id, was, now)
+  claim every id: Text {
+    id == district_id or now.booking_of(id) == was.booking_of(id)
+  }
 }
 
 fn differ_only_for(district_id: Str, was: Outing, now: Outing) -> Bool {

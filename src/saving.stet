@@ -10,13 +10,15 @@ import ./notices
 import ./rules
 import ./state { Event, State }
 
-// Nobody has joined a new outing, so there's nobody to tell.
+// Nobody has joined a new outing, so there's no allowance to check and nobody to tell.
 pub fn add(edit db: State, edit tx: Tx, id: Text, plan: Plan) {
   db.outings.insert(id, Outing { plan })
   db.record(edit tx, id, :posted)
-  proof exact.totals_follow(old db, db, id)
+  proof exact.totals_follow(old db, db, id)  // for the rules about allowances
 }
 
+// Replaces `was` with `now`. Only call it if they differ, since a save that changes nothing is
+// never refused, counted or recorded.
 pub fn save(
   edit db: State,
   edit tx: Tx,
@@ -29,6 +31,8 @@ pub fn save(
   proved require rules.describes(event, was, now)
 
   access.check_daily_limit(db, user, tx.now)
+
+  // Only these two can raise the charge of the district that they're for.
   match event {
     :booked(booking) => allowances.check_allowance(db, user, booking.district_id, was, now)
     :amended(district_id, _) => allowances.check_allowance(db, user, district_id, was, now)
@@ -37,6 +41,6 @@ pub fn save(
 
   db.outings.put(id, now)
   db.record(edit tx, id, event)
-  proof exact.totals_follow(old db, db, id)
+  proof exact.totals_follow(old db, db, id)  // for the rules about allowances
   notices.queue(db, edit tx, user, id, event, was, now)
 }
