@@ -1,7 +1,7 @@
 // A year's charges as a spreadsheet. Everyone who is signed in can see these figures on each
 // outing, but an engineer's sheet only gives their own district's allowance and what's left of it.
 import csv
-import time { Year }
+import time { Date, Year }
 import server/backend { Request, User }
 import server/http
 import server/sheets
@@ -29,11 +29,13 @@ pub fn sheet_for(db: State, user: User, year: Year) -> Text {
 
 // ## The rows
 
-// `outing` has the cells from Area to Status. `balance` is none if the reader may not see it.
+data OutingCells { area: Text, leaves: Date, returns: Date, status: Text }
+
+// `balance` is none if the reader may not see it, and `outing` if the district is in none.
 data Row {
   district_id: Text,
   balance: Balance?,
-  outing: List<Text> = ["", "", "", ""],
+  outing: OutingCells? = none,
   charge: Charge = Charge { work: 0, travel: 0, saved: 0 },
   lost: HalfDays = 0,
 }
@@ -132,7 +134,7 @@ fn rows_in(outing: Outing, standings: [Standing]) -> List<Row> {
     rows.push(Row {
       district_id: booking.district_id,
       balance: balance_in(standings, booking.district_id),
-      outing: [plan.area, "{plan.leaves}", "{plan.returns}", status],
+      outing: OutingCells { area: plan.area, leaves: plan.leaves, returns: plan.returns, status },
       charge,
       lost: half_days.of_days(booking.losses.size),
     })
@@ -147,38 +149,66 @@ fn balance_in(standings: [Standing], district_id: Str) -> Balance? {
 
 // ## The text
 
-const headings: List<Text> = [
-  "Area", "Leaves", "Returns", "Status", "District", "Work", "Travel share", "Charged", "Saved",
-  "Lost", "Allowance",
-]
+// The columns, in the file's order. The CSV writer escapes a cell by its column's format, which
+// keeps a name from running as a formula. But it would put a negative number in quotes, and that
+// can open as text. So Left, which nobody types, has no format and is written as it is.
+table Column | heading: Str   | format: csv.ColumnFormat? {
+  area       | "Area"         | :words
+  leaves     | "Leaves"       | :general
+  returns    | "Returns"      | :general
+  status     | "Status"       | :words
+  district   | "District"     | :words
+  work       | "Work"         | :general
+  travel     | "Travel share" | :general
+  charged    | "Charged"      | :general
+  saved      | "Saved"        | :general
+  lost       | "Lost"         | :general
+  allowance  | "Allowance"    | :general
+  left       | "Left"         | none
+}
+
+const formats: List<csv.ColumnFormat> = Column.all.filter_map(column => column.format)
+
+// The writer decides on quotes for a whole row at once, so the columns that it writes come first.
+expect Column.all[..formats.size].all(column => column.format is not none)
 
 fn text_of(rows: [Row], districts: [(Text, District)]) -> Text {
   var sheet = "\u{feff}"  // Without this mark, Excel garbles letters that aren't ASCII.
-  sheet.add(line_of(headings, "Left"))
+  sheet.add(line_of(Column.all.map(column => Text(column.heading))))
   for row in rows {
     (_, district) =
       districts.first_where(it => it.0 == row.district_id) else panic("no district is removed")
-    var cells = row.outing + [Text(district.name)]
-    charge = row.charge
-    for figure in [charge.work, charge.travel, charge.total(), charge.saved, row.lost] {
-      cells.push(cell_of(figure))
-    }
-
-    cells.push(row.balance.map(it => cell_of(it.allowance)) else "")
-    sheet.add(line_of(cells, row.balance.map(it => cell_of(it.left())) else ""))
+    sheet.add(line_of(Column.all.map(column => cell_of(row, district, column) else "")))
   }
 
   sheet
 }
 
-fn cell_of(figure: HalfDays) -> Text { figure.in_days().to_fixed(1) }
+// Returns none for a cell that's empty.
+fn cell_of(row: Row, district: District, column: Column) -> Text? {
+  match column {
+    :area => row.outing?.area
+    :leaves => "{try row.outing?.leaves}"
+    :returns => "{try row.outing?.returns}"
+    :status => row.outing?.status
+    :district => district.name
+    :work => figure(row.charge.work)
+    :travel => figure(row.charge.travel)
+    :charged => figure(row.charge.total())
+    :saved => figure(row.charge.saved)
+    :lost => figure(row.lost)
+    :allowance => figure(try row.balance?.allowance)
+    :left => figure(try row.balance?.left())
+  }
+}
 
-// The writer keeps a name from running as a formula, but it also puts a negative number in quotes,
-// and that can open as text. Nobody types what's under Left, so it's safe to add as it is.
-fn line_of(cells: [Text], left: Str) -> Text {
-  var writer = csv.Writer.for_people(',', [:words, :general, :general, :words, :words])
-  writer.write_row(cells)
+fn figure(amount: HalfDays) -> Text { amount.in_days().to_fixed(1) }
+
+// `cells` has one for each column.
+fn line_of(cells: [Text]) -> Text {
+  var writer = csv.Writer.for_people(',', formats)
+  writer.write_row(cells[..formats.size])
   written = writer.take_text()
-  start = written.strip_suffix("\r\n") else panic("a row ends in CR LF")
-  "{start},{left}\r\n"
+  escaped = written.strip_suffix("\r\n") else panic("a row ends in CR LF")
+  "{escaped},{cells[formats.size..].join(",")}\r\n"
 }
