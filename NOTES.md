@@ -26,7 +26,7 @@ Travel:
 - Once an outing is closed, its plan is fixed, and nobody can join or withdraw. Unless it's canceled, its shares go by the days at closing and never change, and it charges each district just its share and the days that it holds, which is never more than at closing.
 
 Allowances:
-- No district goes past its allowance by a change to its own days, whether it reserves them or has one made up or put back. That counts its working days and its shares of travel as they then stand.
+- No district goes past its allowance by a change to its own days, whether it reserves them or has one made up or put back. That counts its working days and its shares of travel as they then stand. A change isn't refused for leaving another district over.
 - What closed outings have charged a district in a year is never more than its allowance.
 
 What people are shown and told:
@@ -39,14 +39,13 @@ What people are shown and told:
 Outings:
 - An outing is some whole days of travel out, at least one working day, and some whole days of travel back, on any days of the week. It lasts up to 60 days, and lies within one year, whose allowances it's charged to.
 - An outing can't be posted or moved to leave in the past. Its leaving can be put off even after that day has come, so long as no reserved day has passed, and engineers can then change their days again.
-- Going alone means the same working days and all of the outing's travel.
 - An outing that nobody has joined can't be closed, only canceled.
 - When it's too late to cancel, the manager's screen says what to do instead. An open outing can be closed, or have its unworked days taken off first. A closed one can have days marked lost, and from the day after it returns, its screen has neither that notice nor the button for canceling.
 - An outing's history is shown 50 entries at a time, newest first.
 
 Allowances:
 - The year is the calendar year, and unused days don't carry over. A district with no allowance for a year has none to spend.
-- A change goes through even if it leaves another district over its allowance. That district and the managers are shown the overrun, and the outing can't be closed while that would overdraw the allowance. The district can still make any change that doesn't raise its charge.
+- A district that's over its allowance is shown the overrun, and so are the managers. It can still make any change that doesn't raise its charge, but an outing can't be closed while that would overdraw the allowance.
 - An offer on the calendar says when it costs more than the district has left in the outing's own year.
 
 After closing:
