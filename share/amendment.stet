@@ -72,7 +72,6 @@ pub fn Amendment.applied_in(self, outing: Outing, district_id: Str) -> Outing {
   require outing.status is :closed(_)
   claim result.plan == outing.plan and result.status == outing.status
   claim result.bookings_except(district_id) == outing.bookings_except(district_id)
-  claim result.keeps_order_of(outing)
   claim outing.booking_of(district_id) is some(had)
     and @applied_to(had) is some(has)
     and result.booking_of(district_id) == has
@@ -86,6 +85,13 @@ pub fn Amendment.applied_in(self, outing: Outing, district_id: Str) -> Outing {
     every loss in booking.losses {
       self == :lost(loss) or outing.booking_that_lost(loss.day) is not none
     }
+  }
+
+  // Each district keeps its place, and the count of days that its share goes by.
+  claim result.keeps_order_of(outing) and result.bookings.size == outing.bookings.size
+  claim every i, booking in result.bookings {
+    booking.district_id == outing.bookings[i].district_id
+      and booking.days_at_closing() == outing.bookings[i].days_at_closing()
   }
 
   // A day costs one day and no travel, and no other district's charge moves.
