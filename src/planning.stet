@@ -58,6 +58,11 @@ export mutation close(staff: Staff, edit db: State, edit tx: Tx, id: Text, seen:
 
   // For the rule that closed outings never charge a district more than its allowance.
   spec year = closed.plan.year()
+  prove every district_id: Text {
+    exact.fixed(db, district_id, year)
+      == exact.fixed(old db, district_id, year) + outing.exact_cost(district_id)
+  }
+
   prove every booking in closed.bookings {
     exact.fixed(db, booking.district_id, year) <= exact.allowed(db, booking.district_id, year)
   }
